@@ -1,0 +1,3 @@
+# whenknown
+
+A two-timeline row store for license counts. SPEC.md describes it.
