@@ -1,0 +1,34 @@
+// The row, which is the one thing that the store keeps, and the change that makes new rows.
+
+// Days since 1970-01-01.
+pub type Day = i32
+
+// Microseconds since the start of 1970, in UTC.
+pub type Micros = Int
+
+// The `known_until` of a row that's still believed. It's later than any Moment.
+pub const still_believed: Micros = Int.max_value()
+
+// The count applied from `first_day` through `last_day`. That was believed from `known_from` until
+// just before `known_until`.
+pub data Row {
+  license: u64,
+  count: u64,
+  first_day: Day,
+  last_day: Day,
+  known_from: Micros,
+  known_until: Micros = still_believed,
+}
+
+pub fn Row.overlaps(self, first_day: Day, last_day: Day) -> Bool {
+  @first_day <= last_day and first_day <= @last_day
+}
+
+// Whether this row is what was believed about the day at that moment.
+pub fn Row.answers(self, day: Day, known_at: Micros) -> Bool {
+  @first_day <= day <= @last_day and @known_from <= known_at < @known_until
+}
+
+// A new count for some days. With no count, it withdraws what was said about them.
+pub data Change { license: u64, first_day: Day, last_day: Day, count: u64? }
+  where first_day <= last_day

@@ -1,0 +1,55 @@
+// The rows of one license in memory, and the rule by which a correction closes and splits them.
+import ./rows { Change, Day, Micros, Row }
+
+pub type Timeline {
+  pub readonly current: List<Row> = [],     // In order of date, with no overlaps.
+  pub readonly superseded: List<Row> = [],  // In the order that they were closed.
+}
+
+// Closes the current rows that the change overlaps. What they said about other days is stated again
+// in new rows, so that a closed row differs from the original only in its `known_until`.
+pub fn Timeline.correct(edit self, change: Change, now: Micros) {
+  start = @current.partition_point(row => row.last_day < change.first_day)
+  var end = start
+  while end < @current.size and @current[end].first_day <= change.last_day {
+    // A row from earlier in this same commit was never believed, so it leaves no history.
+    if @current[end].known_from < now {
+      @superseded.push(Row { ..@current[end], known_until: now })
+    }
+
+    end += 1
+  }
+
+  @current.replace_range(start, end, replacements(@current[start..end], change, now))
+}
+
+fn replacements(overlapped: [Row], change: Change, now: Micros) -> List<Row> {
+  Change { license, first_day, last_day, .. } = change
+  var rows = List<Row>()
+  if overlapped.first() is some(row) and row.first_day < first_day {
+    rows.push(Row { ..row, last_day: first_day - 1, known_from: now })
+  }
+
+  if change.count is some(count) {
+    rows.push(Row { license, count, first_day, last_day, known_from: now })
+  }
+
+  if overlapped.last() is some(row) and row.last_day > last_day {
+    rows.push(Row { ..row, first_day: last_day + 1, known_from: now })
+  }
+
+  rows
+}
+
+// Returns the row that was believed about the day at that moment, if it's one of these.
+pub fn Timeline.find(self, day: Day, known_at: Micros) -> Row? {
+  at = @current.partition_point(row => row.last_day < day)
+  if @current.get(at) is some(row) and row.answers(day, known_at) { return row }
+
+  closed_later = @superseded.partition_point(row => row.known_until <= known_at)
+  for row in @superseded[closed_later..] {
+    if row.answers(day, known_at) { return row }
+  }
+
+  none
+}
