@@ -1,0 +1,61 @@
+// The header, from which everything else on the disk is found.
+//
+// Its two copies are written one after the other, so a crash can tear only one. They're the same at
+// all other times, so damage to one never takes the store back to an older state.
+import ../drive { Drive, DriveError, PageNumber }
+import ./layout { Damaged, Page, load_micros, store_micros }
+import ./rows { Micros }
+
+const magic = "WHENKNW1"
+
+pub data Header {
+  generation: u64,  // Only log pages of this generation count.
+  log_pages: u32,
+  sealed_through: Micros,  // The moment of the last commit before those in the log.
+}
+
+pub fn save(header: Header) fails DriveError {
+  save_copy(0, header)
+  save_copy(1, header)
+}
+
+fn save_copy(page: PageNumber, header: Header) fails DriveError {
+  var bytes = layout.blank_page()
+  bytes[4..12].copy_from(magic)
+  bytes.store_le32(12, header.log_pages)
+  bytes.store_le64(16, header.generation)
+  store_micros(edit bytes, 24, header.sealed_through)
+  layout.stamp(page, edit bytes)
+  Drive.write(page, bytes)
+  Drive.flush()
+}
+
+// Returns the newest header, and mends the other copy if it differs. Returns none if no store was
+// ever completely created on the disk.
+pub fn recover() -> Header? fails DriveError | Damaged {
+  var first = layout.blank_page(), second = layout.blank_page()
+  Drive.read(0, edit first)
+  Drive.read(1, edit second)
+
+  // The first copy is written first, so it's never the older one.
+  if decode(0, first) is some(header) {
+    if decode(1, second) != header { save_copy(1, header) }
+    header
+  } else if decode(1, second) is some(header) {
+    save_copy(0, header)
+    header
+  } else if second == layout.blank_page() {
+    none
+  } else {
+    fail Damaged { page: 0 }
+  }
+}
+
+fn decode(page: PageNumber, bytes: Page) -> Header? {
+  if not (layout.is_stamped(page, bytes) and bytes[4..].starts_with(magic)) { return none }
+  Header {
+    log_pages: bytes.load_le32(12),
+    generation: bytes.load_le64(16),
+    sealed_through: load_micros(bytes, 24),
+  }
+}
