@@ -6,6 +6,8 @@ pub type Timeline {
   pub readonly superseded: List<Row> = [],  // In the order that they were closed.
 }
 
+pub fn Timeline.new() -> Timeline { Timeline {} }
+
 // Closes the current rows that the change overlaps. What they said about other days is stated again
 // in new rows, so that a closed row differs from the original only in its `known_until`.
 pub fn Timeline.correct(edit self, change: Change, now: Micros) {

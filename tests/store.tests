@@ -1,0 +1,80 @@
+import time
+import whenknown { Correction, Fact, Period, Store }
+import ../drive { Drive, SimulatedDisk }
+import ./helpers { date, day, days, period, tick }
+
+with Drive = SimulatedDisk.new()
+
+test "last spring's count can be explained after the contract is corrected" {
+  signed = time.parse("2026-01-05T09:00:00+09:00") else panic("not a time")
+  corrected = time.parse("2026-09-14T09:00:00+09:00") else panic("not a time")
+  year = period("2026-01-01", "2026-12-31")
+  spring = period("2026-03-01", "2026-05-31")
+  var store = Store.create(log_pages: 4)
+  store.correct(signed, 7, year, 500)
+  store.correct(corrected, 7, spring, 450)
+  if each(false, true) { store = Store.open() }
+
+  april = date("2026-04-15")
+  expect store.fact(7, april, signed - 1us) is none
+  expect store.fact(7, april, corrected - 1us)
+    == Fact { license: 7, period: year, count: 500, known_since: signed }
+  expect store.fact(7, april, corrected)
+    == Fact { license: 7, period: spring, count: 450, known_since: corrected }
+  expect store.fact(7, april)?.count == 450
+  expect store.fact(7, date("2026-06-01"))?.period == period("2026-06-01", "2026-12-31")
+  expect store.fact(7, date("2027-01-01")) is none and store.fact(8, april) is none
+}
+
+test "a moment can't be asked about until no commit can change it" {
+  var store = Store.create(log_pages: 4)
+  expect store.sealed_through() is none and store.fact(7, day(1)) is none
+  store.correct(tick(10), 7, days(0, 9), 500)
+  expect store.fact(7, day(1), tick(11)) fails :not_sealed
+
+  store.seal(tick(20))
+  store.seal(tick(15))
+  if each(false, true) { store = Store.open() }
+  expect store.sealed_through() == tick(20)
+  expect store.correct(tick(each(5, 15, 20)), 7, days(0, 9), 1) fails :not_later
+  expect store.fact(7, day(1), tick(20))?.count == 500
+}
+
+test "a count of zero is an answer, and a withdrawn one isn't" {
+  var store = Store.create(log_pages: 4)
+  store.commit(tick(1), [
+    Correction { license: 7, period: days(0, 9), count: 0 },
+    Correction { license: 7, period: days(5, 5), count: none },
+  ])
+
+  if each(false, true) { store = Store.open() }
+  expect [4, 5, 6].map(number => store.fact(7, day(number))?.count) == [0, none, 0]
+}
+
+test "a store isn't created twice, or opened before it's created" {
+  expect Store.open() fails :no_store
+  _ = Store.create(log_pages: 1)
+  expect Store.create(log_pages: 1) fails :store_exists
+}
+
+test "a commit has to fit in the log" {
+  var store = Store.create(log_pages: 1)
+  correction = Correction { license: 7, period: Period.always(), count: 1 }
+  expect store.commit(tick(1), List.filled(163, correction)) fails :too_large
+  expect store.commit(tick(1), List.filled(162, correction)) succeeds
+}
+
+test "after a failed commit, the store answers questions but takes no more commits" {
+  var store = Store.create(log_pages: 4)
+  store.correct(tick(1), 7, days(0, 9), 500)
+  Drive.fail_after(each(0, 1))
+  expect store.correct(tick(2), 7, days(0, 9), 450) fails :failed
+  Drive.resume()
+  expect store.fact(7, day(1))?.count == 500
+  expect store.correct(tick(3), 7, days(0, 9), 400) fails :must_reopen
+
+  // The commit did reach the disk's cache. Once it has been seen, a power cut can't undo it.
+  expect Store.open().sealed_through() == tick(2)
+  Drive.cut_power(u64(each(0..6)))
+  expect Store.open().sealed_through() == tick(2)
+}
