@@ -1,0 +1,145 @@
+// The pages of a tree. A leaf holds rows, and an index page holds a Subtree for each child. Both
+// are in order of their keys, and are searched where they lie, without being decoded.
+import ../drive { page_size }
+import ./cache { PageRef }
+import ./layout { Page, load_day, load_micros, store_day, store_micros }
+import ./rows { Day, Micros, Row }
+
+const items_at = 16
+const row_size = 40
+pub const subtree_size = 56
+pub const rows_per_page = (page_size - items_at) / row_size
+pub const subtrees_per_page = (page_size - items_at) / subtree_size
+
+// No two rows have the same key, since a license's rows that were believed together don't overlap.
+// This order puts a license's current rows in order of date, and its history in order of age.
+pub data Key { license: u64, known_until: Micros, last_day: Day }
+
+pub fn key_of(row: Row) -> Key {
+  Key { license: row.license, known_until: row.known_until, last_day: row.last_day }
+}
+
+pub inline fn Key.is_before(self, other: Key) -> Bool {
+  if @license != other.license { return @license < other.license }
+  if @known_until != other.known_until { return @known_until < other.known_until }
+  @last_day < other.last_day
+}
+
+// The smallest span on each timeline that covers some rows.
+pub data Bounds { first_day: Day, last_day: Day, known_from: Micros, known_until: Micros }
+
+pub fn bounds_of(row: Row) -> Bounds {
+  Row { first_day, last_day, known_from, known_until, .. } = row
+  Bounds { first_day, last_day, known_from, known_until }
+}
+
+pub fn Bounds.union(self, other: Bounds) -> Bounds {
+  Bounds {
+    first_day: min(@first_day, other.first_day),
+    last_day: max(@last_day, other.last_day),
+    known_from: min(@known_from, other.known_from),
+    known_until: max(@known_until, other.known_until),
+  }
+}
+
+// A page and all that's below it. A leaf's level is 0. No subtree is empty.
+pub data Subtree { ref: PageRef, level: u8, last_key: Key, bounds: Bounds }
+
+pub inline fn item_count(page: Page) -> Size { page.load_le16(0) }
+
+pub fn leaf_page(rows: [Row]) -> Page {
+  var page = layout.blank_page()
+  page.store_le16(0, u16(rows.size))
+  for index, row in rows {
+    edit bytes = page[items_at + index * row_size..][..row_size]
+    store_key(edit bytes, key_of(row))
+    store_day(edit bytes, 20, row.first_day)
+    store_micros(edit bytes, 24, row.known_from)
+    bytes.store_le64(32, row.count)
+  }
+
+  page
+}
+
+pub inline fn row_at(page: Page, index: Size) -> Row {
+  bytes = page[items_at + index * row_size..][..row_size]
+  Key { license, known_until, last_day } = load_key(bytes)
+  Row {
+    license,
+    known_until,
+    last_day,
+    first_day: load_day(bytes, 20),
+    known_from: load_micros(bytes, 24),
+    count: bytes.load_le64(32),
+  }
+}
+
+pub fn index_page(children: [Subtree]) -> Page {
+  var page = layout.blank_page()
+  page.store_le16(0, u16(children.size))
+  for index, child in children {
+    store_subtree(edit page[items_at + index * subtree_size..], child)
+  }
+
+  page
+}
+
+pub inline fn child_at(page: Page, index: Size) -> Subtree {
+  load_subtree(page[items_at + index * subtree_size..][..subtree_size])
+}
+
+// Returns the position of the first row or child whose key isn't before this one.
+pub fn seek(page: Page, level: u8, key: Key) -> Size {
+  item_size = if level == 0 { row_size } else { subtree_size }
+  var low = 0, high = item_count(page)
+  while low < high {
+    middle = (low + high) / 2
+    if load_key(page[items_at + middle * item_size..]).is_before(key) {
+      low = middle + 1
+    } else {
+      high = middle
+    }
+  }
+
+  low
+}
+
+pub fn store_subtree(edit bytes: [u8], subtree: Subtree) {
+  store_key(edit bytes, subtree.last_key)
+  store_day(edit bytes, 20, subtree.bounds.first_day)
+  store_micros(edit bytes, 24, subtree.bounds.known_from)
+  store_micros(edit bytes, 32, subtree.bounds.known_until)
+  store_day(edit bytes, 40, subtree.bounds.last_day)
+  bytes.store_le32(44, subtree.ref.page)
+  bytes.store_le32(48, subtree.ref.checksum)
+  bytes[52] = subtree.level
+}
+
+pub inline fn load_subtree(bytes: [u8]) -> Subtree {
+  Subtree {
+    last_key: load_key(bytes),
+    bounds: Bounds {
+      first_day: load_day(bytes, 20),
+      known_from: load_micros(bytes, 24),
+      known_until: load_micros(bytes, 32),
+      last_day: load_day(bytes, 40),
+    },
+    ref: PageRef { page: bytes.load_le32(44), checksum: bytes.load_le32(48) },
+    level: bytes[52],
+  }
+}
+
+// Rows and subtrees both begin with their key.
+inline fn store_key(edit bytes: [u8], key: Key) {
+  bytes.store_le64(0, key.license)
+  store_micros(edit bytes, 8, key.known_until)
+  store_day(edit bytes, 16, key.last_day)
+}
+
+inline fn load_key(bytes: [u8]) -> Key {
+  Key {
+    license: bytes.load_le64(0),
+    known_until: load_micros(bytes, 8),
+    last_day: load_day(bytes, 16),
+  }
+}
