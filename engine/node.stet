@@ -74,6 +74,10 @@ pub inline fn row_at(page: Page, index: Size) -> Row {
   }
 }
 
+pub fn rows_of(page: Page) -> List<Row> {
+  List.filled_by(item_count(page), index => row_at(page, index))
+}
+
 pub fn index_page(children: [Subtree]) -> Page {
   var page = layout.blank_page()
   page.store_le16(0, u16(children.size))
@@ -86,6 +90,10 @@ pub fn index_page(children: [Subtree]) -> Page {
 
 pub inline fn child_at(page: Page, index: Size) -> Subtree {
   load_subtree(page[items_at + index * subtree_size..][..subtree_size])
+}
+
+pub fn children_of(page: Page) -> List<Subtree> {
+  List.filled_by(item_count(page), index => child_at(page, index))
 }
 
 // Returns the position of the first row or child whose key isn't before this one.

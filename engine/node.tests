@@ -1,13 +1,11 @@
 test "a full leaf reads back the same" (row: Row, last: Row) {
   rows = List.filled(rows_per_page - 1, row) + [last]
-  page = leaf_page(rows)
-  expect List.filled_by(item_count(page), index => row_at(page, index)) == rows
+  expect rows_of(leaf_page(rows)) == rows
 }
 
 test "a full index page reads back the same" (child: Subtree, last: Subtree) {
   children = List.filled(subtrees_per_page - 1, child) + [last]
-  page = index_page(children)
-  expect List.filled_by(item_count(page), index => child_at(page, index)) == children
+  expect children_of(index_page(children)) == children
 }
 
 fn as_tuple(key: Key) -> (u64, Int, i32) { (key.license, key.known_until, key.last_day) }

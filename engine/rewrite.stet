@@ -1,0 +1,179 @@
+// Makes a new version of a B+ tree in one pass, from left to right. It writes only to free pages,
+// and shares the subtrees that don't change, so the old version stays whole.
+import ../drive { DriveError, PageNumber }
+import ./cache { PageCache }
+import ./layout { Damaged }
+import ./node { Key, Subtree, key_of }
+import ./rows { Row }
+import ./space { Space }
+
+// The most that a page holds. Tests lower it, to get deep trees from a few rows.
+pub data Fanout { rows: Int = node.rows_per_page, children: Int = node.subtrees_per_page }
+  where 4 <= rows <= node.rows_per_page and 4 <= children <= node.subtrees_per_page
+
+// Every page is left at least half full, apart from the last one on each level.
+pub type Rewriter {
+  fanout: Fanout,
+  space: Space,
+  replaced: List<PageNumber> = [],
+  rows: List<Row> = [],               // These aren't in a leaf yet.
+  orphans: List<List<Subtree>> = [],  // For each level, the subtrees that have no parent yet.
+}
+
+pub fn Rewriter.new(take space: Space, fanout: Fanout) -> Rewriter { Rewriter { fanout, space } }
+
+// Returns the root of a tree that lacks some of this one's rows and has some others, or none if
+// that's empty. Both lists are in order of their keys.
+pub fn Rewriter.update(
+  edit self,
+  edit cache: PageCache,
+  root: Subtree?,
+  removed: [Key],
+  added: [Row],
+) -> Subtree? fails DriveError | Damaged {
+  if root is some(subtree) {
+    @merge(edit cache, subtree, removed, added)
+  } else {
+    @merge_leaf([], removed, added)
+  }
+
+  @write_all_rows(edit cache)
+  var level = 0
+  while level < @orphans.size {
+    if level == @orphans.size - 1 and @orphans[level].size == 1 { return @orphans.take()[level][0] }
+    @write_all_orphans(edit cache, level)
+    level += 1
+  }
+
+  none
+}
+
+// Returns what's free once the old versions are no longer needed.
+pub fn Rewriter.into_space(take self) -> Space {
+  var space = take @space
+  space.release(@replaced)
+  space
+}
+
+fn Rewriter.merge(edit self, edit cache: PageCache, subtree: Subtree, removed: [Key], added: [Row])
+    fails DriveError | Damaged {
+  // A subtree that doesn't change is still opened if what's before it is too small for a page.
+  if removed.is_empty() and added.is_empty() and @try_closing_below(edit cache, subtree.level) {
+    return @add_orphan(edit cache, subtree)
+  }
+
+  @replaced.push(subtree.ref.page)
+  if subtree.level == 0 {
+    @merge_leaf(node.rows_of(cache.read(subtree.ref)), removed, added)
+    return @write_spare_rows(edit cache)
+  }
+
+  children = node.children_of(cache.read(subtree.ref))
+  var removed_at = 0, added_at = 0
+  for index, child in children {
+    // The last child also gets the rows that come after every key in the tree.
+    is_last = index == children.size - 1
+    removed_end = removed.partition_point(key => is_last or not child.last_key.is_before(key))
+    added_end = added.partition_point(row => is_last or not child.last_key.is_before(key_of(row)))
+    @merge(edit cache, child, removed[removed_at..removed_end], added[added_at..added_end])
+    (removed_at, added_at) = (removed_end, added_end)
+  }
+}
+
+fn Rewriter.merge_leaf(edit self, stored: [Row], removed: [Key], added: [Row]) {
+  var removed_at = 0, added_at = 0
+  for row in stored {
+    if removed_at < removed.size and removed[removed_at] == key_of(row) {
+      removed_at += 1
+      continue
+    }
+
+    while added_at < added.size and key_of(added[added_at]).is_before(key_of(row)) {
+      @add_row(added[added_at])
+      added_at += 1
+    }
+
+    @add_row(row)
+  }
+
+  for row in added[added_at..] { @add_row(row) }
+  if removed_at < removed.size { panic("a row that's to be removed isn't in the tree") }
+}
+
+inline fn Rewriter.add_row(edit self, row: Row) {
+  if @rows.last() is some(last) and not key_of(last).is_before(key_of(row)) {
+    panic("a row is doubled or out of order")
+  }
+
+  @rows.push(row)
+}
+
+// Writes full leaves for as long as that leaves half a page of rows, so the last leaf isn't small.
+fn Rewriter.write_spare_rows(edit self, edit cache: PageCache) fails DriveError {
+  var at = 0
+  while @rows.size - at >= @fanout.rows + @fanout.rows / 2 {
+    @write_leaf(edit cache, at, at + @fanout.rows)
+    at += @fanout.rows
+  }
+
+  @rows.remove_range(0, at)
+}
+
+fn Rewriter.write_all_rows(edit self, edit cache: PageCache) fails DriveError {
+  @write_spare_rows(edit cache)
+  half = if @rows.size > @fanout.rows { @rows.size / 2 } else { 0 }
+  if half > 0 { @write_leaf(edit cache, 0, half) }
+  if not @rows.is_empty() { @write_leaf(edit cache, half, @rows.size) }
+  @rows.clear()
+}
+
+fn Rewriter.write_leaf(edit self, edit cache: PageCache, start: Size, end: Size) fails DriveError {
+  rows = @rows[start..end]
+  var bounds = node.bounds_of(rows[0])
+  for row in rows { bounds = bounds.union(node.bounds_of(row)) }
+  last_key = key_of(rows[rows.size - 1])
+  ref = cache.write(@space.allocate(), node.leaf_page(rows))
+  @add_orphan(edit cache, Subtree { ref, level: 0, last_key, bounds })
+}
+
+fn Rewriter.add_orphan(edit self, edit cache: PageCache, subtree: Subtree) fails DriveError {
+  level = Int(subtree.level)
+  @orphans.grow_to(level + 1, [])
+  @orphans[level].push(subtree)
+  if @orphans[level].size >= @fanout.children + @fanout.children / 2 {
+    @write_parent(edit cache, level, @fanout.children)
+  }
+}
+
+fn Rewriter.write_all_orphans(edit self, edit cache: PageCache, level: Size) fails DriveError {
+  count = @orphans[level].size
+  if count > @fanout.children { @write_parent(edit cache, level, count / 2) }
+  if count > 0 { @write_parent(edit cache, level, @orphans[level].size) }
+}
+
+// Writes an index page for the first few orphans on a level.
+fn Rewriter.write_parent(edit self, edit cache: PageCache, level: Size, count: Size)
+    fails DriveError {
+  children = @orphans[level][..count]
+  var bounds = children[0].bounds
+  for child in children { bounds = bounds.union(child.bounds) }
+  last_key = children[count - 1].last_key
+  ref = cache.write(@space.allocate(), node.index_page(children))
+  @orphans[level].remove_range(0, count)
+  @add_orphan(edit cache, Subtree { ref, level: u8(level + 1), last_key, bounds })
+}
+
+// Writes all that's waiting below a level, so that a whole subtree of that level can come next.
+// Returns false if it has to stop at a page that would be less than half full.
+fn Rewriter.try_closing_below(edit self, edit cache: PageCache, level: u8) -> Bool
+    fails DriveError {
+  if 0 < @rows.size < @fanout.rows / 2 { return false }
+  @write_all_rows(edit cache)
+  for below in 0..Int(level) {
+    if below == @orphans.size { break }
+    if 0 < @orphans[below].size < @fanout.children / 2 { return false }
+    @write_all_orphans(edit cache, below)
+  }
+
+  true
+}
