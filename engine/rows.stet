@@ -20,10 +20,6 @@ pub data Row {
   known_until: Micros = still_believed,
 }
 
-pub fn Row.overlaps(self, first_day: Day, last_day: Day) -> Bool {
-  @first_day <= last_day and first_day <= @last_day
-}
-
 // Whether this row is what was believed about the day at that moment.
 pub fn Row.answers(self, day: Day, known_at: Micros) -> Bool {
   @first_day <= day <= @last_day and @known_from <= known_at < @known_until

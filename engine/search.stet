@@ -1,0 +1,92 @@
+// Finds rows in a tree, and reads only the pages whose keys and time bounds allow a match.
+import ../drive { DriveError, PageNumber }
+import ./cache { PageCache }
+import ./layout { Damaged }
+import ./node { Bounds, Key, Subtree }
+import ./rows { Day, Micros, Row, still_believed }
+
+// Matches the rows of some licenses that apply on any of some days, that had been recorded by one
+// moment, and that were still believed at another.
+pub data Window {
+  first_license: u64,
+  last_license: u64,
+  first_day: Day,
+  last_day: Day,
+  recorded_by: Micros,
+  believed_at: Micros,
+} where believed_at < still_believed
+
+// Narrows it to the current rows, among which a search can go straight to the first day.
+pub fn Window.only_current(self) -> Window { Window { ..self, believed_at: still_believed - 1 } }
+
+pub fn Window.matches(self, row: Row) -> Bool {
+  @first_license <= row.license <= @last_license and @meets(node.bounds_of(row))
+}
+
+fn Window.meets(self, bounds: Bounds) -> Bool {
+  bounds.first_day <= @last_day
+    and @first_day <= bounds.last_day
+    and bounds.known_from <= @recorded_by
+    and @believed_at < bounds.known_until
+}
+
+// No row before this key matches.
+fn Window.start_key(self) -> Key {
+  Key { license: @first_license, known_until: @believed_at + 1, last_day: @first_day }
+}
+
+// Once a row has reached this key, none after it matches, since current rows don't overlap.
+fn Window.end_key(self) -> Key {
+  Key { license: @last_license, known_until: still_believed, last_day: @last_day }
+}
+
+// Visits the matching rows in order of their keys, until `visit` returns false.
+pub fn scan(edit cache: PageCache, root: Subtree?, window: Window, visit: fn(Row) -> Bool)
+    fails DriveError | Damaged {
+  if root is some(subtree) and window.meets(subtree.bounds) {
+    _ = scan_subtree(edit cache, subtree, window, visit)
+  }
+}
+
+// Returns whether the scan should go on.
+fn scan_subtree(
+  edit cache: PageCache,
+  subtree: Subtree,
+  window: Window,
+  visit: fn(Row) -> Bool,
+) -> Bool fails DriveError | Damaged {
+  edit page = cache.read(subtree.ref)
+  start = node.seek(page, subtree.level, window.start_key())
+  end = node.item_count(page)
+  if subtree.level == 0 {
+    for index in start..end {
+      row = node.row_at(page, index)
+      if window.matches(row) and not visit(row) { return false }
+      if not node.key_of(row).is_before(window.end_key()) { return false }
+    }
+
+    return true
+  }
+
+  for index in start..end {
+    // Reading a child may have evicted this page, so it's looked up each time.
+    child = node.child_at(cache.read(subtree.ref), index)
+    if window.meets(child.bounds) and not scan_subtree(edit cache, child, window, visit) {
+      return false
+    }
+
+    if not child.last_key.is_before(window.end_key()) { return false }
+  }
+
+  true
+}
+
+// Adds the numbers of a subtree's pages to a list, without reading its leaves.
+pub fn list_pages(edit cache: PageCache, subtree: Subtree, edit pages: List<PageNumber>)
+    fails DriveError | Damaged {
+  pages.push(subtree.ref.page)
+  if subtree.level == 0 { return }
+  for child in node.children_of(cache.read(subtree.ref)) {
+    list_pages(edit cache, child, edit pages)
+  }
+}
