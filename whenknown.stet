@@ -4,13 +4,17 @@
 pub module
 
 import time { Date }
-import ./drive { Drive, DriveError }
+import ./drive { Drive, DriveError, PageNumber }
+import ./engine/cache { PageCache }
 import ./engine/commit_log { CommitLog }
 import ./engine/facts
 import ./engine/header { Header }
 import ./engine/layout
-import ./engine/rows { Change, Micros }
-import ./engine/timeline { Timeline }
+import ./engine/pending { Pending }
+import ./engine/rewrite { Fanout, Rewriter }
+import ./engine/rows { Change, Day, Micros, Row }
+import ./engine/search { Window }
+import ./engine/space { Space }
 
 pub type Period = facts.Period
 pub type Correction = facts.Correction
@@ -35,21 +39,31 @@ Refusal is Shown {
 
 // A page's number has 32 bits, and the log can have up to half of them.
 pub type LogPages = Int where 1 <= it <= 1 << 31
+pub type CachePages = cache.CachePages
+
+const default_cache_pages = 4096
 
 // Earlier than any Moment.
 const before_any_commit: Micros = Int.min_value()
 
 // An open store. Make all of its calls with the same Drive, and open only one store on that.
 pub unique type Store {
+  saved: Header,  // This points to the trees, as the last migration left them.
   log: CommitLog,
-  timelines: Map<u64, Timeline> = Map(),
+  pending: Pending,
+  cache: PageCache,
+  space: Space,
+  fanout: Fanout = Fanout {},
   sealed: Micros,             // The moment of the last commit.
   is_in_doubt: Bool = false,  // A write failed, and only reading the disk can tell what it saved.
 }
 
-// Makes an empty store. Each commit takes a page of the log for every 162 corrections.
-pub fn Store.create(log_pages: LogPages = 4096) -> Store fails Refusal | DriveError | Damaged
-    uses drive.Drive {
+// Makes an empty store. Each commit takes a page of the log for every 162 corrections, and the
+// store migrates whenever the log is full.
+pub fn Store.create(
+  log_pages: LogPages = 4096,
+  cache_pages: CachePages = default_cache_pages,
+) -> Store fails Refusal | DriveError | Damaged uses Drive {
   if header.recover() is not none { fail Refusal.store_exists }
 
   // This reserves the log's room, and clears whatever an earlier use of the disk left there.
@@ -61,22 +75,39 @@ pub fn Store.create(log_pages: LogPages = 4096) -> Store fails Refusal | DriveEr
 
   saved = Header { generation: 1, log_pages: u32(log_pages), sealed_through: before_any_commit }
   header.save(saved)
-  Store.from_header(saved)
+  Store.from_header(saved, cache_pages)
 }
 
 // Opens the store on the disk, and recovers from a crash if there was one.
-pub fn Store.open() -> Store fails Refusal | DriveError | Damaged uses drive.Drive {
+pub fn Store.open(cache_pages: CachePages = default_cache_pages) -> Store
+    fails Refusal | DriveError | Damaged uses Drive {
   // A program that died may have left writes that can be read but aren't durable. An answer that
   // came from those could be taken back by a power cut.
   Drive.flush()
 
-  var store = Store.from_header(header.recover() else fail Refusal.no_store)
-  while store.log.read_next() is some(commit) { store.apply(commit.at, commit.changes) }
+  var store = Store.from_header(header.recover() else fail Refusal.no_store, cache_pages)
+  while store.log.read_next() is some(commit) {
+    store.adopt_overlapped(commit.changes)
+    store.apply(commit.at, commit.changes)
+  }
+
   store
 }
 
-fn Store.from_header(saved: Header) -> Store {
-  Store { log: CommitLog.new(saved.generation, saved.log_pages), sealed: saved.sealed_through }
+fn Store.from_header(saved: Header, cache_pages: CachePages) -> Store fails DriveError | Damaged {
+  var cache = PageCache.new(cache_pages), in_use = List<PageNumber>()
+  for root in [saved.current, saved.history] {
+    if root is some(subtree) { search.list_pages(edit cache, subtree, edit in_use) }
+  }
+
+  Store {
+    saved,
+    log: CommitLog.new(saved.generation, saved.log_pages),
+    pending: Pending(),
+    cache,
+    space: Space.new(layout.first_log_page + Int(saved.log_pages), in_use),
+    sealed: saved.sealed_through,
+  }
 }
 
 // The moment of the last commit or seal. What was known up to then can never change.
@@ -88,13 +119,17 @@ pub fn Store.sealed_through(self) -> Moment? { Moment.checked_from_micros(@seale
 //
 // If the disk fails, the commit may still have been saved. To find out, open the store again, and
 // see whether `sealed_through` has reached its moment.
-pub fn Store.commit(edit self, at: Moment, corrections: [Correction]) fails Refusal | DriveError
-    uses drive.Drive {
+pub fn Store.commit(edit self, at: Moment, corrections: [Correction])
+    fails Refusal | DriveError | Damaged uses Drive {
   if @is_in_doubt { fail Refusal.must_reopen }
   if at.micros() <= @sealed { fail Refusal.not_later }
-  if not @log.has_room(corrections.size) { fail Refusal.too_large }
+  if commit_log.pages_for(corrections.size) > @saved.log_pages { fail Refusal.too_large }
+  if not @log.has_room(corrections.size) { @migrate() }
 
+  // Every read comes before the write, so that nothing can fail once the commit is durable.
   changes = corrections.map(facts.change_of)
+  @adopt_overlapped(changes)
+
   @is_in_doubt = true
   @log.append(at.micros(), changes)
   @is_in_doubt = false
@@ -103,29 +138,77 @@ pub fn Store.commit(edit self, at: Moment, corrections: [Correction]) fails Refu
 
 // Commits one correction.
 pub fn Store.correct(edit self, at: Moment, license: u64, period: Period, count: u64?)
-    fails Refusal | DriveError uses drive.Drive {
+    fails Refusal | DriveError | Damaged uses Drive {
   @commit(at, [Correction { license, period, count }])
 }
 
 // Records that nothing more became known up to a moment, so that questions can be asked about it.
-pub fn Store.seal(edit self, through: Moment) fails Refusal | DriveError uses drive.Drive {
+pub fn Store.seal(edit self, through: Moment) fails Refusal | DriveError | Damaged uses Drive {
   if through.micros() > @sealed { @commit(through, []) }
 }
 
-fn Store.apply(edit self, at: Micros, changes: [Change]) {
+fn Store.adopt_overlapped(edit self, changes: [Change]) fails DriveError | Damaged {
   for change in changes {
-    @timelines.get_or_insert(change.license, Timeline()).correct(change, at)
+    window = Window.ever(change.license, change.first_day, change.last_day).only_current()
+    search.scan(edit @cache, @saved.current, window, row => {
+      @pending.adopt(row)
+      true
+    })
+  }
+}
+
+fn Store.apply(edit self, at: Micros, changes: [Change]) {
+  for change in changes { @pending.correct(change, at) }
+  @sealed = at
+}
+
+// Moves the superseded rows to history pages and the new rows to current pages, and empties the
+// log. It changes no answer, whether it succeeds, fails or is cut short by a crash.
+pub fn Store.migrate(edit self) fails Refusal | DriveError | Damaged uses Drive {
+  if @is_in_doubt { fail Refusal.must_reopen }
+  if @log.is_empty() { return }
+
+  // The new trees go on free pages, so nothing has changed until the header points to them.
+  migration = @pending.migration()
+  var rewriter = Rewriter.new(@space, @fanout)
+  next = Header {
+    generation: @saved.generation + 1,
+    log_pages: @saved.log_pages,
+    sealed_through: @sealed,
+    current: rewriter.update(edit @cache, @saved.current, migration.adopted, migration.current),
+    history: rewriter.update(edit @cache, @saved.history, [], migration.superseded),
   }
 
-  @sealed = at
+  Drive.flush()
+
+  // One write both switches to the new trees and retires the log that they've taken in.
+  @is_in_doubt = true
+  header.save(next)
+  @is_in_doubt = false
+
+  @saved = next
+  @log = CommitLog.new(next.generation, next.log_pages)
+  @pending = Pending()
+  @space = rewriter.into_space()
 }
 
 // Returns what the records said at a moment about a license on a date, or none if they said
 // nothing. With no moment, it returns what they say now.
 pub fn Store.fact(edit self, license: u64, date: Date, known_at: Moment? = none) -> Fact?
-    fails Refusal {
-  moment = @sealed_moment(known_at)
-  facts.fact_of(try (try @timelines.get(license)).find(facts.day_of(date), moment))
+    fails Refusal | DriveError | Damaged uses Drive {
+  @find(license, facts.day_of(date), @sealed_moment(known_at)).map(facts.fact_of)
+}
+
+fn Store.find(edit self, license: u64, day: Day, known_at: Micros) -> Row?
+    fails DriveError | Damaged {
+  if @pending.find(license, day, known_at) is some(row) { return row }
+
+  window = Window.point(license, day, known_at)
+  stored = search.first_match(edit @cache, @saved.current, window.only_current())
+  if stored is some(row) and not @pending.has_adopted(row) { return row }
+
+  // For a question about the present, the root's bounds rule out all of history without a read.
+  search.first_match(edit @cache, @saved.history, window)
 }
 
 fn Store.sealed_moment(self, known_at: Moment?) -> Micros fails Refusal {

@@ -26,6 +26,8 @@ pub fn CommitLog.new(generation: u64, capacity: Size) -> CommitLog {
 
 pub fn pages_for(change_count: Size) -> Size { max(1, change_count.ceil_div(changes_per_page)) }
 
+pub fn CommitLog.is_empty(self) -> Bool { @used == 0 }
+
 pub fn CommitLog.has_room(self, change_count: Size) -> Bool {
   pages_for(change_count) <= @capacity - @used
 }

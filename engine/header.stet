@@ -4,6 +4,7 @@
 // all other times, so damage to one never takes the store back to an older state.
 import ../drive { Drive, DriveError, PageNumber }
 import ./layout { Damaged, Page, load_micros, store_micros }
+import ./node { Subtree }
 import ./rows { Micros }
 
 const magic = "WHENKNW1"
@@ -11,7 +12,9 @@ const magic = "WHENKNW1"
 pub data Header {
   generation: u64,  // Only log pages of this generation count.
   log_pages: u32,
-  sealed_through: Micros,  // The moment of the last commit before those in the log.
+  sealed_through: Micros,    // The moment of the last commit before those in the log.
+  current: Subtree? = none,  // The tree of the rows that were believed at that moment.
+  history: Subtree? = none,  // The tree of those that had been superseded.
 }
 
 pub fn save(header: Header) fails DriveError {
@@ -25,6 +28,8 @@ fn save_copy(page: PageNumber, header: Header) fails DriveError {
   bytes.store_le32(12, header.log_pages)
   bytes.store_le64(16, header.generation)
   store_micros(edit bytes, 24, header.sealed_through)
+  store_root(edit bytes[32..96], header.current)
+  store_root(edit bytes[96..160], header.history)
   layout.stamp(page, edit bytes)
   Drive.write(page, bytes)
   Drive.flush()
@@ -57,5 +62,17 @@ fn decode(page: PageNumber, bytes: Page) -> Header? {
     log_pages: bytes.load_le32(12),
     generation: bytes.load_le64(16),
     sealed_through: load_micros(bytes, 24),
+    current: load_root(bytes[32..96]),
+    history: load_root(bytes[96..160]),
   }
+}
+
+fn store_root(edit bytes: [u8], root: Subtree?) {
+  subtree = root else return
+  bytes[0] = 1
+  node.store_subtree(edit bytes[8..], subtree)
+}
+
+fn load_root(bytes: [u8]) -> Subtree? {
+  if bytes[0] == 0 { none } else { node.load_subtree(bytes[8..]) }
 }

@@ -16,6 +16,29 @@ pub data Window {
   believed_at: Micros,
 } where believed_at < still_believed
 
+pub fn Window.point(license: u64, day: Day, known_at: Micros) -> Window {
+  Window {
+    first_license: license,
+    last_license: license,
+    first_day: day,
+    last_day: day,
+    recorded_by: known_at,
+    believed_at: known_at,
+  }
+}
+
+// Matches the rows of a license on some days, whenever they were believed.
+pub fn Window.ever(license: u64, first_day: Day, last_day: Day) -> Window {
+  Window {
+    first_license: license,
+    last_license: license,
+    first_day,
+    last_day,
+    recorded_by: Int.max_value(),
+    believed_at: Int.min_value(),
+  }
+}
+
 // Narrows it to the current rows, among which a search can go straight to the first day.
 pub fn Window.only_current(self) -> Window { Window { ..self, believed_at: still_believed - 1 } }
 
@@ -46,6 +69,17 @@ pub fn scan(edit cache: PageCache, root: Subtree?, window: Window, visit: fn(Row
   if root is some(subtree) and window.meets(subtree.bounds) {
     _ = scan_subtree(edit cache, subtree, window, visit)
   }
+}
+
+pub fn first_match(edit cache: PageCache, root: Subtree?, window: Window) -> Row?
+    fails DriveError | Damaged {
+  var found: Row? = none
+  scan(edit cache, root, window, row => {
+    found = row
+    false
+  })
+
+  found
 }
 
 // Returns whether the scan should go on.

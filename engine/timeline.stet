@@ -8,6 +8,16 @@ pub type Timeline {
 
 pub fn Timeline.new() -> Timeline { Timeline {} }
 
+// Adds a current row that was recorded earlier.
+pub fn Timeline.insert(edit self, row: Row) {
+  at = @current.partition_point(other => other.last_day < row.first_day)
+  if @current.get(at) is some(next) and next.first_day <= row.last_day {
+    panic("two current rows overlap")
+  }
+
+  @current.insert(at, row)
+}
+
 // Closes the current rows that the change overlaps. What they said about other days is stated again
 // in new rows, so that a closed row differs from the original only in its `known_until`.
 pub fn Timeline.correct(edit self, change: Change, now: Micros) {
