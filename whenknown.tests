@@ -91,3 +91,169 @@ test "the store agrees with the model, and its past never changes" (seed: u64) {
   expect_no_overlaps(store.all_rows())
   for moment, answers in reported { expect store.checked_answers(model, tick(moment)) == answers }
 }
+
+// Leaves a store on the disk that has both trees, and two commits in its log.
+fn fill(edit rng: random.Rng, edit model: Model) -> Store {
+  var store = create()
+  for now in 0..2 * log_pages + 2 {
+    corrections = random_corrections(edit rng, 6)
+    store.commit(tick(now), corrections)
+    model.commit(tick(now), corrections)
+  }
+
+  store
+}
+
+fn filled_disk(seed: u64) -> (SimulatedDisk, List<Row>) {
+  var disk = SimulatedDisk.new(), rng = random.new(seed), model = Model {}
+  all = with Drive = edit disk { fill(edit rng, edit model).all_rows() }
+  (disk, all)
+}
+
+fn Store.try_migrating(edit self) -> Bool {
+  @migrate() catch DriveError(_) { return false }
+  true
+}
+
+test "a crash at any call of a migration neither drops nor doubles a row" {
+  (filled, before) = filled_disk(u64(each(1, 2)))
+  power_cut = each(0..5)
+  for calls in 0..1000 {
+    var disk = copy filled
+    var store = with Drive = edit disk { reopen() }
+    disk.fail_after(calls)
+    has_finished = with Drive = edit disk { store.try_migrating() }
+    if power_cut == 0 { disk.resume() } else { disk.cut_power(u64(1000 * power_cut + calls)) }
+
+    with Drive = edit disk {
+      store = reopen()
+      expect store.all_rows() == before
+      store.migrate()
+      expect reopen().all_rows() == before
+    }
+
+    if has_finished {
+      expect calls > 20
+      return
+    }
+  }
+
+  panic("the migration never finished")
+}
+
+test "a store whose migration failed still has every row" {
+  var rng = random.new(1), model = Model {}, store = fill(edit rng, edit model)
+  before = store.all_rows()
+  var calls = 0
+  while not store.is_in_doubt {
+    Drive.fail_after(calls)
+    expect store.migrate() fails :failed
+    Drive.resume()
+    expect store.all_rows() == before
+    _ = store.checked_answers(model, tick(calls % 10))
+    calls += 1
+  }
+
+  expect store.migrate() fails :must_reopen
+  expect reopen().all_rows() == before
+}
+
+// Crashes, and may crash again in each recovery.
+fn crash_and_recover(edit disk: SimulatedDisk, edit rng: random.Rng) -> Store {
+  loop {
+    if rng.chance(0.7) { disk.cut_power(rng.next()) } else { disk.resume() }
+    disk.fail_after(if rng.chance(0.5) { rng.below(8) } else { 1000 })
+    store = with Drive = edit disk {
+      reopen() catch DriveError(_) { continue }
+    }
+
+    disk.resume()
+    return store
+  }
+}
+
+fn Store.try_committing(edit self, at: Moment, corrections: [Correction]) -> Bool {
+  @commit(at, corrections) catch DriveError(_) { return false }
+  true
+}
+
+test "through any crashes, a commit is whole or absent, and stays if acknowledged" (seed: u64) {
+  var rng = random.new(seed), disk = SimulatedDisk.new(), model = Model {}
+  var store = with Drive = edit disk { create() }
+  var reported = List<(Moment, List<Fact?>)>()
+  for step in 0..16 {
+    now = tick(step)
+    corrections = random_corrections(edit rng, if rng.chance(0.3) { 200 } else { rng.below(10) })
+    sealed_before = store.sealed_through()
+    disk.fail_after(rng.below(if rng.chance(0.5) { 8 } else { 200 }))
+    is_acknowledged = with Drive = edit disk { store.try_committing(now, corrections) }
+    disk.resume()
+    if not is_acknowledged or rng.chance(0.3) { store = crash_and_recover(edit disk, edit rng) }
+
+    if store.sealed_through() == now {
+      model.commit(now, corrections)
+      with Drive = edit disk { reported.push((now, store.checked_answers(model, now))) }
+    } else {
+      expect not is_acknowledged and store.sealed_through() == sealed_before
+    }
+  }
+
+  store = crash_and_recover(edit disk, edit rng)
+  with Drive = edit disk {
+    expect_no_overlaps(store.all_rows())
+    for (moment, answers) in reported { expect store.checked_answers(model, moment) == answers }
+  }
+}
+
+test "a crash while a store is created leaves an empty store or none" {
+  Drive.fail_after(each(0..log_pages + 7))
+  expect create() fails :failed
+  Drive.cut_power(u64(each(0..4)))
+  var store = reopen() catch :no_store { create() }
+  expect store.all_rows().is_empty()
+  store.correct(tick(1), 0, days(0, 0), 5)
+  expect reopen().all_rows().size == 1
+}
+
+test "a full disk stops a migration, and it goes through once there's room" {
+  var (disk, before) = filled_disk(1)
+  disk.capacity = layout.first_log_page + log_pages
+  var store = with Drive = edit disk { reopen() }
+  with Drive = edit disk {
+    expect store.migrate() fails :full
+    expect store.all_rows() == before
+  }
+
+  disk.capacity = 1000
+  with Drive = edit disk {
+    store.migrate()
+    expect reopen().all_rows() == before
+  }
+}
+
+test "damage to any page is reported or harmless, unless it's in the log's last commit" {
+  var filled = SimulatedDisk.new(), rng = random.new(1), model = Model {}
+  store = with Drive = edit filled { fill(edit rng, edit model) }
+  in_use = with Drive = edit filled {
+    inspect(store.saved.current, tiny).pages + inspect(store.saved.history, tiny).pages
+  }
+
+  for page in 0..u32(filled.size()) {
+    var disk = copy filled, reported: PageNumber? = none
+    disk.damage(page, rng.below(drive.page_size))
+    with Drive = edit disk {
+      {
+        var damaged = reopen()
+
+        // The last commit can't be told from one that was torn, so it's dropped.
+        last = if page == layout.first_log_page + 1 { 8 } else { 9 }
+        expect damaged.sealed_through() == tick(last)
+        for moment in 0..=last { _ = damaged.checked_answers(model, tick(moment)) }
+      } catch Damaged(e) {
+        reported = e.page
+      }
+    }
+
+    expect reported == if in_use.has(page) or page == layout.first_log_page { page } else { none }
+  }
+}
