@@ -19,6 +19,7 @@ import ./engine/space { Space }
 pub type Period = facts.Period
 pub type Correction = facts.Correction
 pub type Fact = facts.Fact
+pub type Version = facts.Version
 pub type Damaged = layout.Damaged
 
 // A call that's refused changes nothing.
@@ -209,6 +210,48 @@ fn Store.find(edit self, license: u64, day: Day, known_at: Micros) -> Row?
 
   // For a question about the present, the root's bounds rule out all of history without a read.
   search.first_match(edit @cache, @saved.history, window)
+}
+
+// Returns what the records said at a moment about every license during a period, in order of
+// license and date. With no moment, it returns what they say now. A fact keeps its whole period,
+// which may reach outside the one that was asked about.
+pub fn Store.report(edit self, period: Period, known_at: Moment? = none) -> List<Fact>
+    fails Refusal | DriveError | Damaged uses Drive {
+  moment = @sealed_moment(known_at)
+  var found = @matching(Window {
+    first_license: 0,
+    last_license: u64.max_value(),
+    first_day: facts.day_of(period.first),
+    last_day: facts.day_of(period.last),
+    recorded_by: moment,
+    believed_at: moment,
+  })
+
+  found.sort_by(row => (row.license, row.first_day))
+  found.map(facts.fact_of)
+}
+
+// Returns all that was ever believed about a license during a period, oldest first.
+pub fn Store.trail(edit self, license: u64, period: Period = Period.always()) -> List<Version>
+    fails DriveError | Damaged uses Drive {
+  var found = @matching(Window.ever(license, facts.day_of(period.first), facts.day_of(period.last)))
+  found.sort_by(row => (row.known_from, row.first_day))
+  found.map(facts.version_of)
+}
+
+fn Store.matching(edit self, window: Window) -> List<Row> fails DriveError | Damaged {
+  var found = @pending.matching(window)
+  search.scan(edit @cache, @saved.current, window.only_current(), row => {
+    if not @pending.has_adopted(row) { found.push(row) }
+    true
+  })
+
+  search.scan(edit @cache, @saved.history, window, row => {
+    found.push(row)
+    true
+  })
+
+  found
 }
 
 fn Store.sealed_moment(self, known_at: Moment?) -> Micros fails Refusal {

@@ -51,13 +51,21 @@ fn Store.all_rows(self) -> List<Row> {
 
 // The answers for every license and date at one moment, each checked against the model.
 fn Store.checked_answers(edit self, model: Model, known_at: Moment) -> List<Fact?> {
-  List.filled_by(license_count * day_count, index => {
+  answers = List.filled_by(license_count * day_count, index => {
     (license, date) = (u64(index / day_count), day(index % day_count))
     fact = @fact(license, date, known_at)
     expect fact?.count == model.count(license, date, known_at)
     if known_at == @sealed_through() { expect @fact(license, date) == fact }
     fact
   })
+
+  // A report has each of those facts once.
+  var whole = answers.filter_map(fact => fact)
+  whole.dedup()
+  expect @report(Period.always(), known_at) == whole
+  expect @report(days(3, 5), known_at)
+    == whole.filter(fact => fact.period.first <= day(5) and day(3) <= fact.period.last)
+  answers
 }
 
 fn expect_no_overlaps(all: [Row]) {
@@ -83,6 +91,8 @@ test "the store agrees with the model, and its past never changes" (seed: u64) {
     if rng.chance(0.25) { store.migrate() }
     if rng.chance(0.25) { store = reopen() }
     expect store.all_rows() == before
+    expect List.filled_by(license_count, license => store.trail(u64(license))).flatten()
+      == before.map(facts.version_of)
 
     earlier = rng.below(now + 1)
     expect store.checked_answers(model, tick(earlier)) == reported[earlier]

@@ -1,6 +1,6 @@
 // The values that callers give and get, and how they convert to and from the stored ones.
 import time { Date }
-import ./rows { Change, Day, Micros, Row }
+import ./rows { Change, Day, Micros, Row, still_believed }
 
 // The dates from `first` through `last`, including both.
 pub data Period { first: Date, last: Date } where first <= last
@@ -10,6 +10,8 @@ pub fn Period.starting(first: Date) -> Period {
   Period { first, last: Date { year: 9999, month: 12, day: 31 } }
 }
 
+pub fn Period.on(date: Date) -> Period { Period { first: date, last: date } }
+
 pub fn Period.always() -> Period { Period.starting(Date { year: 0, month: 1, day: 1 }) }
 
 // A license's count for a period. With no count, it withdraws what was said about the period.
@@ -17,6 +19,9 @@ pub data Correction { license: u64, period: Period, count: u64? }
 
 // An answer. It doesn't say whether it was corrected later, since that wasn't known at the time.
 pub data Fact { license: u64, period: Period, count: u64, known_since: Moment }
+
+// A fact, and the moment when a correction replaced it, if one has.
+pub data Version { fact: Fact, superseded_at: Moment? }
 
 pub fn day_of(date: Date) -> Day { i32(date.day_number()) }
 
@@ -35,6 +40,11 @@ pub fn fact_of(row: Row) -> Fact {
     count: row.count,
     known_since: moment_of(row.known_from),
   }
+}
+
+pub fn version_of(row: Row) -> Version {
+  superseded_at = if row.known_until == still_believed { none } else { moment_of(row.known_until) }
+  Version { fact: fact_of(row), superseded_at }
 }
 
 fn moment_of(micros: Micros) -> Moment {

@@ -1,6 +1,7 @@
 // What has changed since the last migration. It's kept in memory, and rebuilt from the log.
 import ./node { Key, key_of }
 import ./rows { Change, Day, Micros, Row, still_believed }
+import ./search { Window }
 import ./timeline { Timeline }
 
 // Before a correction, the rows that it overlaps are adopted from the current tree. From then on
@@ -42,6 +43,23 @@ pub fn Pending.correct(edit self, change: Change, now: Micros) {
 
 pub fn Pending.find(self, license: u64, day: Day, known_at: Micros) -> Row? {
   (try @licenses.get(license)).timeline.find(day, known_at)
+}
+
+// Returns the rows in a window, in no particular order.
+pub fn Pending.matching(self, window: Window) -> List<Row> {
+  var found = List<Row>()
+  if window.first_license != window.last_license {
+    for _, entry in @licenses { entry.add_matching(window, edit found) }
+  } else if @licenses.get(window.first_license) is some(entry) {
+    entry.add_matching(window, edit found)
+  }
+
+  found
+}
+
+fn Entry.add_matching(self, window: Window, edit found: List<Row>) {
+  found.append(@timeline.current.filter(row => window.matches(row)))
+  found.append(@timeline.superseded.filter(row => window.matches(row)))
 }
 
 pub fn Pending.migration(self) -> Migration {
