@@ -75,6 +75,8 @@ fn Rewriter.merge(edit self, edit cache: PageCache, subtree: Subtree, removed: [
     is_last = index == children.size - 1
     removed_end = removed.partition_point(key => is_last or not child.last_key.is_before(key))
     added_end = added.partition_point(row => is_last or not child.last_key.is_before(key_of(row)))
+
+    // allow(may-not-terminate): each call is a level lower in the tree.
     @merge(edit cache, child, removed[removed_at..removed_end], added[added_at..added_end])
     (removed_at, added_at) = (removed_end, added_end)
   }
@@ -141,6 +143,7 @@ fn Rewriter.add_orphan(edit self, edit cache: PageCache, subtree: Subtree) fails
   @orphans.grow_to(level + 1, [])
   @orphans[level].push(subtree)
   if @orphans[level].size >= @fanout.children + @fanout.children / 2 {
+    // allow(may-not-terminate): each call is a level higher in the tree.
     @write_parent(edit cache, level, @fanout.children)
   }
 }

@@ -105,6 +105,8 @@ fn scan_subtree(
   for index in start..end {
     // Reading a child may have evicted this page, so it's looked up each time.
     child = node.child_at(cache.read(subtree.ref), index)
+
+    // allow(may-not-terminate): each call is a level lower in the tree.
     if window.meets(child.bounds) and not scan_subtree(edit cache, child, window, visit) {
       return false
     }
@@ -121,6 +123,7 @@ pub fn list_pages(edit cache: PageCache, subtree: Subtree, edit pages: List<Page
   pages.push(subtree.ref.page)
   if subtree.level == 0 { return }
   for child in node.children_of(cache.read(subtree.ref)) {
+    // allow(may-not-terminate): each call is a level lower in the tree.
     list_pages(edit cache, child, edit pages)
   }
 }
