@@ -1,0 +1,59 @@
+// Makes the largest commit that the default log holds, in three shapes, and checks its answers
+// before and after recovery and migration.
+import time { Date }
+import whenknown { Correction, Period, Store }
+import ../drive { Drive, SimulatedDisk }
+
+const largest_commit = 4096 * 162
+
+data Shape { name: Str, licenses: Int, days: Int }
+
+// The days run backward, so that each new row goes in front of all the others.
+fn correction(shape: Shape, index: Int, round: Int) -> Correction {
+  date = Date.from_day_number(shape.days - index / shape.licenses % shape.days)
+  Correction {
+    license: u64(index % shape.licenses),
+    period: Period.on(date),
+    count: u64(index + round),
+  }
+}
+
+fn check(edit store: Store, shape: Shape, round: Int) {
+  // Each of these is the last correction of its license and day.
+  for index in largest_commit - shape.licenses * shape.days..largest_commit by 7 {
+    Correction { license, period, count } = correction(shape, index, round)
+    if store.fact(license, period.first, Moment.from_seconds(round))?.count != count {
+      panic("{shape.name}: correction {index} of round {round} is lost")
+    }
+  }
+
+  if store.report(Period.always(), Moment.from_seconds(round)).size != shape.licenses * shape.days {
+    panic("{shape.name}: round {round} has the wrong number of rows")
+  }
+}
+
+fn run(shape: Shape) {
+  var store = Store.create()
+  for round in 0..2 {
+    corrections = List.filled_by(largest_commit, index => correction(shape, index, round))
+    store.commit(Moment.from_seconds(round), corrections)
+    check(edit store, shape, round)
+  }
+
+  store = Store.open()
+  check(edit store, shape, 1)
+  store.migrate()
+  for round in 0..2 { check(edit store, shape, round) }
+}
+
+fn main() {
+  for shape in [
+    Shape { name: "a license each", licenses: largest_commit, days: 1 },
+    Shape { name: "one license, daily for a century", licenses: 1, days: 36_525 },
+    Shape { name: "one license and one day", licenses: 1, days: 1 },
+  ] {
+    start = Clock.monotonic()
+    with Drive = SimulatedDisk.new() { run(shape) }
+    Console.print("{shape.name}: {Clock.monotonic() - start}")
+  }
+}
