@@ -38,6 +38,10 @@ fn CommitLog.next_page(self) -> PageNumber { u32(first_log_page + @used) }
 pub fn CommitLog.append(edit self, at: Micros, changes: [Change]) fails DriveError {
   require @has_room(changes.size)
 
+  claim if succeeds {
+    after Drive.write(_, _) returned _ { Drive.flush returned _ }
+  }
+
   var body = List.filled(changes.size * change_size, u8(0))
   for index, change in changes { store_change(edit body[index * change_size..], change) }
   label = Label {
