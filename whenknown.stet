@@ -58,6 +58,7 @@ pub unique type Store {
   sealed: Micros,             // The moment of the last commit.
   is_in_doubt: Bool = false,  // A write failed, and only reading the disk can tell what it saved.
 }
+  claim every pub method { @sealed >= old @sealed }
 
 // Makes an empty store. Each commit takes a page of the log for every 162 corrections, and the
 // store migrates whenever the log is full.
@@ -122,6 +123,13 @@ pub fn Store.sealed_through(self) -> Moment? { Moment.checked_from_micros(@seale
 // see whether `sealed_through` has reached its moment.
 pub fn Store.commit(edit self, at: Moment, corrections: [Correction])
     fails Refusal | DriveError | Damaged uses Drive {
+  claim if succeeds { old @sealed < at.micros() == @sealed } else { @sealed == old @sealed }
+  claim if succeeds {
+    after Drive.write(_, _) returned _ { Drive.flush returned _ }
+  }
+
+  claim before Store.apply(_, _, _) { CommitLog.append returned _ }
+
   if @is_in_doubt { fail Refusal.must_reopen }
   if at.micros() <= @sealed { fail Refusal.not_later }
   if commit_log.pages_for(corrections.size) > @saved.log_pages { fail Refusal.too_large }
@@ -166,6 +174,9 @@ fn Store.apply(edit self, at: Micros, changes: [Change]) {
 // Moves the superseded rows to history pages and the new rows to current pages, and empties the
 // log. It changes no answer, whether it succeeds, fails or is cut short by a crash.
 pub fn Store.migrate(edit self) fails Refusal | DriveError | Damaged uses Drive {
+  claim before header.save(_) { Drive.flush returned _ }
+  claim after Drive.flush returned _ { Rewriter.update never called }
+
   if @is_in_doubt { fail Refusal.must_reopen }
   if @log.is_empty() { return }
 
@@ -197,6 +208,8 @@ pub fn Store.migrate(edit self) fails Refusal | DriveError | Damaged uses Drive 
 // nothing. With no moment, it returns what they say now.
 pub fn Store.fact(edit self, license: u64, date: Date, known_at: Moment? = none) -> Fact?
     fails Refusal | DriveError | Damaged uses Drive {
+  claim if known_at is some(asked) and asked.micros() > old @sealed { fails }
+
   @find(license, facts.day_of(date), @sealed_moment(known_at)).map(facts.fact_of)
 }
 
@@ -217,6 +230,8 @@ fn Store.find(edit self, license: u64, day: Day, known_at: Micros) -> Row?
 // which may reach outside the one that was asked about.
 pub fn Store.report(edit self, period: Period, known_at: Moment? = none) -> List<Fact>
     fails Refusal | DriveError | Damaged uses Drive {
+  claim if known_at is some(asked) and asked.micros() > old @sealed { fails }
+
   moment = @sealed_moment(known_at)
   var found = @matching(Window {
     first_license: 0,
