@@ -4,6 +4,7 @@
 - **Who says what time it is?** The caller gives each commit its moment, so that old records can be imported. The store only checks that moments rise. A moment that's far in the future by mistake therefore shuts out every earlier one for good.
 - **What is known at a moment after the last commit?** A later commit could still land before that moment and change the answer. So the store refuses the question, until a commit or a seal has reached that moment.
 - **What does a row hold?** The spec only speaks of counts, so a row has a numeric license id and a count.
+- **Must a commit survive damage to the disk, as well as a crash?** The spec only names crashes. Damage to the last commit in the log can't be told from a torn write, so opening the store drops that commit. That's the one exception to rules 2, 4 and 6, and removing it would take a second flush for each commit.
 
 ## Rules that must always hold
 1. For one license, date and moment of knowledge, there is at most one answer.
@@ -13,3 +14,14 @@
 5. A migration neither drops nor doubles a row, even if it crashes.
 6. A damaged page is reported, and never turned into an answer.
 7. Questions about the present read few pages, and older questions skip most history.
+
+## Other rules
+- A period includes both of its dates. Dates have no time zone, and run from the year 0 through 9999.
+- A correction is known from its own moment on, so a question about that very moment sees it.
+- A count of zero is an answer, and a withdrawn count isn't.
+- A correction that repeats what's already believed is still recorded, and neighboring rows with the same count aren't joined.
+- When a row is split, the parts that are left over count as known since the correction. The original stays in the trail.
+- A correction that's overruled within its own commit was never believed, and isn't in the trail.
+- History is never deleted.
+- When the disk is too full for a migration, questions are still answered, and commits fail once the log is full too.
+- After a failed write to the log or the header, questions are answered as of the last acknowledged commit, and writes are refused until the store is opened again.
