@@ -1,6 +1,7 @@
+import crc
 import time
 import whenknown { Correction, Fact, Period, Store, Version }
-import ../drive { Drive, SimulatedDisk }
+import ../drive { Drive, SimulatedDisk, page_size }
 import ./helpers { date, day, days, period, tick }
 
 with Drive = SimulatedDisk.new()
@@ -117,4 +118,27 @@ test "after a failed commit, the store answers questions but takes no more commi
   expect Store.open().sealed_through() == tick(2)
   Drive.cut_power(u64(each(0..6)))
   expect Store.open().sealed_through() == tick(2)
+}
+
+// Records are kept for years. If this fails, check that disks which were written earlier still
+// open.
+test "the format on the disk hasn't changed" {
+  var store = Store.create(log_pages: 4)
+  for now in 0..3 {
+    store.migrate()
+    store.commit(
+      tick(now),
+      List.filled_by(200, index => {
+        Correction { license: u64(index), period: days(now, 9), count: u64(index + now) }
+      }),
+    )
+  }
+
+  var bytes = List.filled(page_size, u8(0)), digest: u32 = 0
+  for page in 0..u32(Drive.size()) {
+    Drive.read(page, edit bytes)
+    digest = crc.crc32(digest, bytes)
+  }
+
+  expect Drive.size() == 17 and digest == 508818989
 }
