@@ -1,0 +1,121 @@
+// Compares every part of every kind of answer with the plain version's.
+import random
+import time { Date }
+import whenknown { Correction, Period, Store }
+import ../drive { Drive, SimulatedDisk, page_size }
+import ./helpers { day, days, tick }
+import ./plain { Plain }
+
+with Drive = SimulatedDisk.new()
+
+// Mostly a count from today on, and otherwise one for up to 90 days of the last 13 months.
+fn usual_correction(edit rng: random.Rng, license: Int, today: Int) -> Correction {
+  first = today - rng.between(1, 396)
+  period = if rng.chance(0.7) {
+    Period.starting(day(today))
+  } else {
+    days(first, first + rng.below(90))
+  }
+
+  Correction { license: u64(license), period, count: u64(rng.below(5000)) }
+}
+
+fn any_number(edit rng: random.Rng) -> u64 {
+  match rng.below(4) {
+    0 => u64.max_value() - u64(rng.below(2))
+    1 => (u64(1) << rng.below(64)) - u64(rng.below(2))
+    else => rng.next() >> rng.below(64)
+  }
+}
+
+fn any_date(edit rng: random.Rng) -> Date {
+  match rng.below(8) {
+    0 => Period.always().first
+    1 => Period.always().last
+    2 => Date.from_day_number(rng.between(-719_528, 2_932_896))
+    3 | 4 => day(rng.between(-5000, 5000))
+    else => day(rng.below(20))
+  }
+}
+
+fn odd_correction(edit rng: random.Rng, licenses: [u64]) -> Correction {
+  (one, other) = (any_date(edit rng), any_date(edit rng))
+  Correction {
+    license: licenses[rng.below(licenses.size)],
+    period: Period { first: min(one, other), last: max(one, other) },
+    count: if rng.chance(0.15) { none } else { any_number(edit rng) },
+  }
+}
+
+test "years of usual records" {
+  var rng = random.new(1), plain = Plain(), store = Store.create(log_pages: each(3, 64))
+  for week in 0..200 {
+    corrections = List.filled_by(12, _ => usual_correction(edit rng, rng.below(60), 7 * week))
+    store.commit(day(7 * week).start_of_day(), corrections)
+    plain.commit(day(7 * week).start_of_day(), corrections)
+    if week % 70 == 69 { plain.expect_same(edit store, edit rng, 5) }
+    if week == 120 { store.migrate() }
+  }
+
+  store = Store.open()
+  plain.expect_same(edit store, edit rng, 20)
+}
+
+test "odd ids, dates, counts and moments" (seed: u64) {
+  var rng = random.new(seed), plain = Plain(), store = Store.create(log_pages: 6)
+  licenses = List.filled_by(rng.between(1, 6), _ => any_number(edit rng))
+  var now = tick(-rng.below(1 << 58))
+  for _ in 0..12 {
+    now += (1 + rng.below(1 << rng.below(55))) * 1us
+    corrections = List.filled_by(rng.below(12), _ => odd_correction(edit rng, licenses))
+    store.commit(now, corrections)
+    plain.commit(now, corrections)
+    if rng.chance(0.2) { store.migrate() }
+    if rng.chance(0.2) { store = Store.open() }
+    if rng.chance(0.5) { plain.expect_same(edit store, edit rng, 2) }
+  }
+
+  plain.expect_same(edit store, edit rng, 6)
+}
+
+test "a license with many corrections of a few days each" {
+  var rng = random.new(1), plain = Plain(), store = Store.create(log_pages: 64)
+  order = each(-1, 0, 1)
+  for round in 0..30 {
+    corrections = List.filled_by(40, index => {
+      first = if order == 0 { rng.below(1500) } else { order * (40 * round + index) }
+      period = days(first, first + rng.below(4))
+      Correction { license: 7, period, count: if rng.chance(0.1) { none } else { u64(index) } }
+    })
+
+    store.commit(tick(round), corrections)
+    plain.commit(tick(round), corrections)
+    if round == 8 { store.migrate() }
+    if round % 7 == 0 { plain.expect_same(edit store, edit rng, 3) }
+  }
+
+  plain.expect_same(edit store, edit rng, 15)
+}
+
+// The first release wrote this with a log of 4 pages, from the first six commits below, and
+// migrated before the third and the fifth.
+const first_format: [u8] = embed "first_format.disk"
+
+test "a disk that the first release wrote still opens, and takes more commits" {
+  for page in 0..first_format.size / page_size {
+    Drive.write(u32(page), first_format.chunk(page, page_size))
+  }
+
+  var rng = random.new(1), asker = random.new(2), plain = Plain(), store = Store.open()
+  migrates_first = each(false, true)
+  for round in 0..12 {
+    size = if round == 4 { 170 } else { 60 }
+    corrections = List.filled_by(size, _ => usual_correction(edit rng, rng.below(30), 200 * round))
+    if round >= 6 { store.commit(day(200 * round).start_of_day(), corrections) }
+    plain.commit(day(200 * round).start_of_day(), corrections)
+    if round < 5 { continue }
+    if migrates_first and round == 5 { store.migrate() }
+    if round % 2 == 0 { store = Store.open() }
+    plain.expect_same(edit store, edit asker, 4)
+  }
+}
