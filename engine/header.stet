@@ -7,7 +7,9 @@ import ./layout { Damaged, Page, load_micros, store_micros }
 import ./node { Subtree }
 import ./rows { Micros }
 
-const magic = "WHENKNW1"
+// The first release can't read packed pages, and the new magic keeps it from trying.
+const magic = "WHENKNW2"
+const first_magic = "WHENKNW1"
 
 pub data Header {
   generation: u64,  // Only log pages of this generation count.
@@ -57,7 +59,8 @@ pub fn recover() -> Header? fails DriveError | Damaged {
 }
 
 fn decode(page: PageNumber, bytes: Page) -> Header? {
-  if not (layout.is_stamped(page, bytes) and bytes[4..].starts_with(magic)) { return none }
+  is_known = bytes[4..].starts_with(magic) or bytes[4..].starts_with(first_magic)
+  if not (is_known and layout.is_stamped(page, bytes)) { return none }
   Header {
     log_pages: bytes.load_le32(12),
     generation: bytes.load_le64(16),

@@ -1,6 +1,7 @@
 // Reads a whole tree, and expects all that the other modules rely on about its shape.
 import ../drive { PageNumber }
 import ./cache { PageCache }
+import ./leaf
 import ./node { Subtree }
 import ./rewrite { Fanout }
 import ./rows { Row }
@@ -23,12 +24,13 @@ fn visit(
 ) {
   size = node.item_count(cache.read(subtree.ref))
   limit = if subtree.level == 0 { fanout.rows } else { fanout.children }
-  expect (if is_last { 1 } else { limit / 2 }) <= size <= limit
+  fewest = if subtree.level == 0 { fanout.fewest_rows() } else { fanout.children / 2 }
+  expect (if is_last { 1 } else { fewest }) <= size <= limit
 
   start = contents.rows.size
   contents.pages.push(subtree.ref.page)
   if subtree.level == 0 {
-    contents.rows.append(node.rows_of(cache.read(subtree.ref)))
+    contents.rows.append(leaf.rows_of(cache.read(subtree.ref)))
   } else {
     for index, child in node.children_of(cache.read(subtree.ref)) {
       expect child.level + 1 == subtree.level

@@ -1,14 +1,12 @@
-// The pages of a tree. A leaf holds rows, and an index page holds a Subtree for each child. Both
-// are in order of their keys, and are searched where they lie, without being decoded.
+// The index pages of a tree. Each holds a Subtree for each child, in order of their keys, and is
+// searched where it lies, without being decoded.
 import ../drive { page_size }
 import ./cache { PageRef }
 import ./layout { Page, load_day, load_micros, store_day, store_micros }
 import ./rows { Day, Micros, Row }
 
 const items_at = 16
-const row_size = 40
 pub const subtree_size = 56
-pub const rows_per_page = (page_size - items_at) / row_size
 pub const subtrees_per_page = (page_size - items_at) / subtree_size
 
 // No two rows have the same key, since a license's rows that were believed together don't overlap.
@@ -47,37 +45,6 @@ pub data Subtree { ref: PageRef, level: u8, last_key: Key, bounds: Bounds }
 
 pub inline fn item_count(page: Page) -> Size { page.load_le16(0) }
 
-pub fn leaf_page(rows: [Row]) -> Page {
-  var page = layout.blank_page()
-  page.store_le16(0, u16(rows.size))
-  for index, row in rows {
-    edit bytes = page[items_at + index * row_size..][..row_size]
-    store_key(edit bytes, key_of(row))
-    store_day(edit bytes, 20, row.first_day)
-    store_micros(edit bytes, 24, row.known_from)
-    bytes.store_le64(32, row.count)
-  }
-
-  page
-}
-
-pub inline fn row_at(page: Page, index: Size) -> Row {
-  bytes = page[items_at + index * row_size..][..row_size]
-  Key { license, known_until, last_day } = load_key(bytes)
-  Row {
-    license,
-    known_until,
-    last_day,
-    first_day: load_day(bytes, 20),
-    known_from: load_micros(bytes, 24),
-    count: bytes.load_le64(32),
-  }
-}
-
-pub fn rows_of(page: Page) -> List<Row> {
-  List.filled_by(item_count(page), index => row_at(page, index))
-}
-
 pub fn index_page(children: [Subtree]) -> Page {
   var page = layout.blank_page()
   page.store_le16(0, u16(children.size))
@@ -96,20 +63,23 @@ pub fn children_of(page: Page) -> List<Subtree> {
   List.filled_by(item_count(page), index => child_at(page, index))
 }
 
-// Returns the position of the first row or child whose key isn't before this one.
-pub fn seek(page: Page, level: u8, key: Key) -> Size {
-  item_size = if level == 0 { row_size } else { subtree_size }
-  var low = 0, high = item_count(page)
-  while low < high {
-    middle = (low + high) / 2
-    if load_key(page[items_at + middle * item_size..]).is_before(key) {
-      low = middle + 1
-    } else {
-      high = middle
-    }
+// Returns the position of the first child whose last key isn't before this one.
+pub fn seek(page: Page, key: Key) -> Size {
+  first_where(0, item_count(page), index => {
+    not load_key(page[items_at + index * subtree_size..]).is_before(key)
+  })
+}
+
+// Returns the first position that passes a test, or else `end`. All later ones have to pass too.
+pub inline fn first_where(start: Int, end: Int, passes: fn(Int) -> Bool) -> Int {
+  var low = start, size = end - start
+  while size > 1 {
+    half = size >> 1
+    low += half * Int(not passes(low + half - 1))
+    size -= half
   }
 
-  low
+  if size == 1 { low + Int(not passes(low)) } else { low }
 }
 
 pub fn store_subtree(edit bytes: [u8], subtree: Subtree) {
@@ -137,7 +107,6 @@ pub inline fn load_subtree(bytes: [u8]) -> Subtree {
   }
 }
 
-// Rows and subtrees both begin with their key.
 inline fn store_key(edit bytes: [u8], key: Key) {
   bytes.store_le64(0, key.license)
   store_micros(edit bytes, 8, key.known_until)

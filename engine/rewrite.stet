@@ -3,15 +3,19 @@
 import ../drive { DriveError, PageNumber }
 import ./cache { PageCache }
 import ./layout { Damaged }
+import ./leaf { Plan }
 import ./node { Key, Subtree, key_of }
 import ./rows { Row }
 import ./space { Space }
 
 // The most that a page holds. Tests lower it, to get deep trees from a few rows.
-pub data Fanout { rows: Int = node.rows_per_page, children: Int = node.subtrees_per_page }
-  where 4 <= rows <= node.rows_per_page and 4 <= children <= node.subtrees_per_page
+pub data Fanout { rows: Int = leaf.most_rows, children: Int = node.subtrees_per_page }
+  where 4 <= rows <= leaf.most_rows and 4 <= children <= node.subtrees_per_page
 
-// Every page is left at least half full, apart from the last one on each level.
+// Half of what's sure to fit.
+pub fn Fanout.fewest_rows(self) -> Int { min(@rows, leaf.sure_rows) / 2 }
+
+// Every page is left at least half as full as it's sure to get, apart from the last on each level.
 pub type Rewriter {
   fanout: Fanout,
   space: Space,
@@ -64,7 +68,7 @@ fn Rewriter.merge(edit self, edit cache: PageCache, subtree: Subtree, removed: [
 
   @replaced.push(subtree.ref.page)
   if subtree.level == 0 {
-    @merge_leaf(node.rows_of(cache.read(subtree.ref)), removed, added)
+    @merge_leaf(leaf.rows_of(cache.read(subtree.ref)), removed, added)
     return @write_spare_rows(edit cache)
   }
 
@@ -112,29 +116,33 @@ inline fn Rewriter.add_row(edit self, row: Row) {
 
 // Writes full leaves for as long as that leaves half a page of rows, so the last leaf isn't small.
 fn Rewriter.write_spare_rows(edit self, edit cache: PageCache) fails DriveError {
+  @write_rows(edit cache, @fanout.rows + @fanout.rows / 2)
+}
+
+fn Rewriter.write_all_rows(edit self, edit cache: PageCache) fails DriveError {
+  @write_rows(edit cache, 1)
+}
+
+// Writes leaves until fewer than `limit` rows are left.
+fn Rewriter.write_rows(edit self, edit cache: PageCache, limit: Int) fails DriveError {
   var at = 0
-  while @rows.size - at >= @fanout.rows + @fanout.rows / 2 {
-    @write_leaf(edit cache, at, at + @fanout.rows)
-    at += @fanout.rows
+  while @rows.size - at >= limit {
+    left = @rows.size - at
+    var plan = Plan(@rows[at..].first_items(@fanout.rows))
+    if plan.size < left < plan.size + plan.size / 2 { plan = Plan(@rows[at..at + left / 2]) }
+    @write_leaf(edit cache, at, plan)
+    at += plan.size
   }
 
   @rows.remove_range(0, at)
 }
 
-fn Rewriter.write_all_rows(edit self, edit cache: PageCache) fails DriveError {
-  @write_spare_rows(edit cache)
-  half = if @rows.size > @fanout.rows { @rows.size / 2 } else { 0 }
-  if half > 0 { @write_leaf(edit cache, 0, half) }
-  if not @rows.is_empty() { @write_leaf(edit cache, half, @rows.size) }
-  @rows.clear()
-}
-
-fn Rewriter.write_leaf(edit self, edit cache: PageCache, start: Size, end: Size) fails DriveError {
-  rows = @rows[start..end]
+fn Rewriter.write_leaf(edit self, edit cache: PageCache, start: Size, plan: Plan) fails DriveError {
+  rows = @rows[start..start + plan.size]
   var bounds = node.bounds_of(rows[0])
   for row in rows { bounds = bounds.union(node.bounds_of(row)) }
   last_key = key_of(rows[rows.size - 1])
-  ref = cache.write(@space.allocate(), node.leaf_page(rows))
+  ref = cache.write(@space.allocate(), plan.page(rows))
   @add_orphan(edit cache, Subtree { ref, level: 0, last_key, bounds })
 }
 
@@ -170,7 +178,7 @@ fn Rewriter.write_parent(edit self, edit cache: PageCache, level: Size, count: S
 // Returns false if it has to stop at a page that would be less than half full.
 fn Rewriter.try_closing_below(edit self, edit cache: PageCache, level: u8) -> Bool
     fails DriveError {
-  if 0 < @rows.size < @fanout.rows / 2 { return false }
+  if 0 < @rows.size < @fanout.fewest_rows() { return false }
   @write_all_rows(edit cache)
   for below in 0..Int(level) {
     if below == @orphans.size { break }

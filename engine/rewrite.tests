@@ -41,7 +41,8 @@ test "each version has the right rows, and leaves the one before whole" (edits: 
 }
 
 test "changing one row writes one page on each level" {
-  var cache = PageCache.new(8), rewriter = Rewriter.new(Space.new(0, []), Fanout {})
+  var cache = PageCache.new(8)
+  var rewriter = Rewriter.new(Space.new(0, []), Fanout { rows: leaf.sure_rows })
   root = rewriter.update(edit cache, none, [], List.filled_by(20_000, license => row(license, 0)))
   expect root?.level == 2
 

@@ -3,6 +3,9 @@
 // Days since 1970-01-01.
 pub type Day = i32
 
+// 9999-12-31, which is the last day of a period that has no end.
+pub const end_of_time: Day = 2_932_896
+
 // Microseconds since the start of 1970, in UTC.
 pub type Micros = Int
 

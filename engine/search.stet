@@ -2,6 +2,7 @@
 import ../drive { DriveError, PageNumber }
 import ./cache { PageCache }
 import ./layout { Damaged }
+import ./leaf { Leaf }
 import ./node { Bounds, Key, Subtree }
 import ./rows { Day, Micros, Row, still_believed }
 
@@ -90,18 +91,9 @@ fn scan_subtree(
   visit: fn(Row) -> Bool,
 ) -> Bool fails DriveError | Damaged {
   edit page = cache.read(subtree.ref)
-  start = node.seek(page, subtree.level, window.start_key())
-  end = node.item_count(page)
-  if subtree.level == 0 {
-    for index in start..end {
-      row = node.row_at(page, index)
-      if window.matches(row) and not visit(row) { return false }
-      if not node.key_of(row).is_before(window.end_key()) { return false }
-    }
+  if subtree.level == 0 { return scan_leaf(page, window, visit) }
 
-    return true
-  }
-
+  (start, end) = (node.seek(page, window.start_key()), node.item_count(page))
   for index in start..end {
     // Reading a child may have evicted this page, so it's looked up each time.
     child = node.child_at(cache.read(subtree.ref), index)
@@ -112,6 +104,41 @@ fn scan_subtree(
     }
 
     if not child.last_key.is_before(window.end_key()) { return false }
+  }
+
+  true
+}
+
+fn scan_leaf(page: [u8], window: Window, visit: fn(Row) -> Bool) -> Bool {
+  if leaf.is_wide(page) {
+    return leaf.rows_of(page).all(row => not window.matches(row) or visit(row))
+  }
+
+  packed = Leaf(page)
+  first_run =
+    node.first_where(0, packed.run_count, run => packed.license(run) >= window.first_license)
+  for run in first_run..packed.run_count {
+    license = packed.license(run)
+    if license > window.last_license { return false }
+    (start, end) = (packed.run_start(run), packed.run_end(run))
+
+    // Current rows are in order of date, and superseded ones in order of age.
+    is_current = packed.known_until(start) == still_believed
+    first = if is_current {
+      node.first_where(start, end, index => packed.last_day(index) >= window.first_day)
+    } else {
+      node.first_where(start, end, index => packed.known_until(index) > window.believed_at)
+    }
+
+    for index in first..end {
+      if packed.first_day(index) > window.last_day {
+        if is_current { break }
+      } else if packed.known_from(index) <= window.recorded_by
+          and packed.last_day(index) >= window.first_day
+          and not visit(packed.row(license, index)) {
+        return false
+      }
+    }
   }
 
   true

@@ -140,5 +140,5 @@ test "the format on the disk hasn't changed" {
     digest = crc.crc32(digest, bytes)
   }
 
-  expect Drive.size() == 17 and digest == 508818989
+  expect Drive.size() == 9 and digest == 3583979478
 }
