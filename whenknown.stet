@@ -14,6 +14,7 @@ import ./engine/pending { Pending }
 import ./engine/rewrite { Fanout, Rewriter }
 import ./engine/rows { Change, Day, Micros, Row }
 import ./engine/search { Window }
+import ./engine/shelves { Moves }
 import ./engine/space { Space }
 
 pub type Period = facts.Period
@@ -97,11 +98,9 @@ pub fn Store.open(cache_pages: CachePages = default_cache_pages) -> Store
 }
 
 fn Store.from_header(saved: Header, cache_pages: CachePages) -> Store fails DriveError | Damaged {
-  var cache = PageCache.new(cache_pages), in_use = List<PageNumber>()
-  for root in [saved.current, saved.history] {
-    if root is some(subtree) { search.list_pages(edit cache, subtree, edit in_use) }
-  }
-
+  var cache = PageCache.new(cache_pages)
+  in_use =
+    shelves.list_pages(edit cache, saved.current) + shelves.list_pages(edit cache, saved.history)
   Store {
     saved,
     log: CommitLog.new(saved.generation, saved.log_pages),
@@ -159,10 +158,9 @@ pub fn Store.seal(edit self, through: Moment) fails Refusal | DriveError | Damag
 fn Store.adopt_overlapped(edit self, changes: [Change]) fails DriveError | Damaged {
   for change in changes {
     window = Window.ever(change.license, change.first_day, change.last_day).only_current()
-    search.scan(edit @cache, @saved.current, window, row => {
-      @pending.adopt(row)
-      true
-    })
+    var overlapped = List<Row>()
+    shelves.collect(edit @cache, @saved.current, window, edit overlapped)
+    for row in overlapped { @pending.adopt(row) }
   }
 }
 
@@ -183,14 +181,18 @@ pub fn Store.migrate(edit self) fails Refusal | DriveError | Damaged uses Drive 
   // The new trees go on free pages, so nothing has changed until the header points to them.
   migration = @pending.migration()
   var rewriter = Rewriter.new(@space, @fanout)
-  next = Header {
-    generation: @saved.generation + 1,
-    log_pages: @saved.log_pages,
-    sealed_through: @sealed,
-    current: rewriter.update(edit @cache, @saved.current, migration.adopted, migration.current),
-    history: rewriter.update(edit @cache, @saved.history, [], migration.superseded),
+  var next = Header { ..@saved, generation: @saved.generation + 1, sealed_through: @sealed }
+  if replace(edit next.is_first_format, false) {
+    next.current = shelves.reshelve(edit rewriter, edit @cache, @saved.current)
+    next.history = shelves.reshelve(edit rewriter, edit @cache, @saved.history)
   }
 
+  var moves = Moves()
+  for key in migration.adopted { moves.remove(key) }
+  for row in migration.current { moves.add(row) }
+  moves.carry_out(edit rewriter, edit @cache, edit next.current)
+  for row in migration.superseded { moves.add(row) }
+  moves.carry_out(edit rewriter, edit @cache, edit next.history)
   Drive.flush()
 
   // One write both switches to the new trees and retires the log that they've taken in.
@@ -217,12 +219,29 @@ fn Store.find(edit self, license: u64, day: Day, known_at: Micros) -> Row?
     fails DriveError | Damaged {
   if @pending.find(license, day, known_at) is some(row) { return row }
 
+  // What was said about a day that hadn't come yet has usually been superseded since.
   window = Window.point(license, day, known_at)
-  stored = search.first_match(edit @cache, @saved.current, window.only_current())
-  if stored is some(row) and not @pending.has_adopted(row) { return row }
+  today = rows.day_at(known_at)
+  if day >= today and shelves.first_match(edit @cache, @saved.history, window, today) is some(row) {
+    return row
+  }
 
-  // For a question about the present, the root's bounds rule out all of history without a read.
-  search.first_match(edit @cache, @saved.history, window)
+  stored = shelves.first_match(
+    edit @cache,
+    @saved.current,
+    Window.ever(license, day, day).only_current(),
+    day,
+  )
+  if stored is some(row) and row.known_from <= known_at and not @pending.has_adopted(row) {
+    return row
+  }
+
+  // For a question about the present, the roots' bounds rule out all of history without a read.
+  if day >= today {
+    none
+  } else {
+    shelves.first_match(edit @cache, @saved.history, window, today)
+  }
 }
 
 // Returns what the records said at a moment about every license during a period, in order of
@@ -255,17 +274,11 @@ pub fn Store.trail(edit self, license: u64, period: Period = Period.always()) ->
 }
 
 fn Store.matching(edit self, window: Window) -> List<Row> fails DriveError | Damaged {
-  var found = @pending.matching(window)
-  search.scan(edit @cache, @saved.current, window.only_current(), row => {
-    if not @pending.has_adopted(row) { found.push(row) }
-    true
-  })
-
-  search.scan(edit @cache, @saved.history, window, row => {
-    found.push(row)
-    true
-  })
-
+  var found = List<Row>()
+  shelves.collect(edit @cache, @saved.current, window.only_current(), edit found)
+  found.retain(row => not @pending.has_adopted(row))
+  shelves.collect(edit @cache, @saved.history, window, edit found)
+  found.append(@pending.matching(window))
   found
 }
 

@@ -1,7 +1,7 @@
 // These tests look inside the store, and make its pages tiny so that a few rows need deep trees.
 import random
 import ./drive { SimulatedDisk }
-import ./engine/inspection { inspect }
+import ./engine/inspection { inspect_shelves }
 import ./engine/space { accounts_for }
 import ./tests/helpers { day, days, tick }
 import ./tests/model { Model }
@@ -35,8 +35,8 @@ fn random_corrections(edit rng: random.Rng, size: Size) -> List<Correction> {
 
 // Every row that the store holds, wherever it is. It also checks the trees and the free pages.
 fn Store.all_rows(self) -> List<Row> {
-  current = inspect(@saved.current, tiny)
-  history = inspect(@saved.history, tiny)
+  current = inspect_shelves(@saved.current, tiny)
+  history = inspect_shelves(@saved.history, tiny)
   expect current.rows.all(row => row.known_until == rows.still_believed)
   expect history.rows.all(row => row.known_until <= @saved.sealed_through)
   expect accounts_for(@space, layout.first_log_page + log_pages, current.pages + history.pages)
@@ -245,7 +245,8 @@ test "damage to any page is reported or harmless, unless it's in the log's last 
   var filled = SimulatedDisk.new(), rng = random.new(1), model = Model {}
   store = with Drive = edit filled { fill(edit rng, edit model) }
   in_use = with Drive = edit filled {
-    inspect(store.saved.current, tiny).pages + inspect(store.saved.history, tiny).pages
+    inspect_shelves(store.saved.current, tiny).pages
+      + inspect_shelves(store.saved.history, tiny).pages
   }
 
   for page in 0..u32(filled.size()) {

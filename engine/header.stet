@@ -6,6 +6,7 @@ import ../drive { Drive, DriveError, PageNumber }
 import ./layout { Damaged, Page, load_micros, store_micros }
 import ./node { Subtree }
 import ./rows { Micros }
+import ./shelves { Shelves }
 
 // The first release can't read packed pages, and the new magic keeps it from trying.
 const magic = "WHENKNW2"
@@ -14,9 +15,10 @@ const first_magic = "WHENKNW1"
 pub data Header {
   generation: u64,  // Only log pages of this generation count.
   log_pages: u32,
-  sealed_through: Micros,    // The moment of the last commit before those in the log.
-  current: Subtree? = none,  // The tree of the rows that were believed at that moment.
-  history: Subtree? = none,  // The tree of those that had been superseded.
+  sealed_through: Micros,  // The moment of the last commit before those in the log.
+  current: Shelves = shelves.empty,  // The rows that were believed at that moment.
+  history: Shelves = shelves.empty,  // Those that had been superseded.
+  is_first_format: Bool = false,  // The first release wrote it, and the next migration converts it.
 }
 
 pub fn save(header: Header) fails DriveError {
@@ -26,12 +28,15 @@ pub fn save(header: Header) fails DriveError {
 
 fn save_copy(page: PageNumber, header: Header) fails DriveError {
   var bytes = layout.blank_page()
-  bytes[4..12].copy_from(magic)
+  bytes[4..12].copy_from(if header.is_first_format { first_magic } else { magic })
   bytes.store_le32(12, header.log_pages)
   bytes.store_le64(16, header.generation)
   store_micros(edit bytes, 24, header.sealed_through)
-  store_root(edit bytes[32..96], header.current)
-  store_root(edit bytes[96..160], header.history)
+  for shelf in 0..shelves.shelf_count {
+    store_root(edit bytes[32 + 128 * shelf..], header.current[shelf])
+    store_root(edit bytes[96 + 128 * shelf..], header.history[shelf])
+  }
+
   layout.stamp(page, edit bytes)
   Drive.write(page, bytes)
   Drive.flush()
@@ -59,15 +64,22 @@ pub fn recover() -> Header? fails DriveError | Damaged {
 }
 
 fn decode(page: PageNumber, bytes: Page) -> Header? {
-  is_known = bytes[4..].starts_with(magic) or bytes[4..].starts_with(first_magic)
-  if not (is_known and layout.is_stamped(page, bytes)) { return none }
-  Header {
+  is_first_format = bytes[4..].starts_with(first_magic)
+  if not (is_first_format or bytes[4..].starts_with(magic)) { return none }
+  if not layout.is_stamped(page, bytes) { return none }
+  var header = Header {
     log_pages: bytes.load_le32(12),
     generation: bytes.load_le64(16),
     sealed_through: load_micros(bytes, 24),
-    current: load_root(bytes[32..96]),
-    history: load_root(bytes[96..160]),
+    is_first_format,
   }
+
+  for shelf in 0..shelves.shelf_count {
+    header.current[shelf] = load_root(bytes[32 + 128 * shelf..])
+    header.history[shelf] = load_root(bytes[96 + 128 * shelf..])
+  }
+
+  header
 }
 
 fn store_root(edit bytes: [u8], root: Subtree?) {

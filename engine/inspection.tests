@@ -5,6 +5,7 @@ import ./leaf
 import ./node { Subtree }
 import ./rewrite { Fanout }
 import ./rows { Row }
+import ./shelves { Shelves }
 
 pub data Contents { rows: List<Row> = [], pages: List<PageNumber> = [] }
 
@@ -13,6 +14,18 @@ pub fn inspect(root: Subtree?, fanout: Fanout) -> Contents {
   if root is some(subtree) { visit(edit cache, subtree, fanout, true, edit contents) }
   expect contents.rows.is_sorted_by(row => (row.license, row.known_until, row.last_day))
   contents
+}
+
+pub fn inspect_shelves(roots: Shelves, fanout: Fanout) -> Contents {
+  var all = Contents {}
+  for shelf, root in roots {
+    contents = inspect(root, fanout)
+    expect contents.rows.all(row => shelves.shelf_of(node.key_of(row)) == shelf)
+    all.rows.extend(contents.rows)
+    all.pages.extend(contents.pages)
+  }
+
+  all
 }
 
 fn visit(

@@ -8,16 +8,20 @@ import ./node { Key, Subtree, key_of }
 import ./rows { Row }
 import ./space { Space }
 
-// The most that a page holds. Tests lower it, to get deep trees from a few rows.
-pub data Fanout { rows: Int = leaf.most_rows, children: Int = node.subtrees_per_page }
-  where 4 <= rows <= leaf.most_rows and 4 <= children <= node.subtrees_per_page
+// The most that a page holds, and about the most rows that a migration moves at a time. Tests lower
+// them, to get deep trees and several batches from a few rows.
+pub data Fanout {
+  rows: Int = leaf.most_rows,
+  children: Int = node.subtrees_per_page,
+  batch: Size = 1 << 18,
+} where 4 <= rows <= leaf.most_rows and 4 <= children <= node.subtrees_per_page
 
 // Half of what's sure to fit.
 pub fn Fanout.fewest_rows(self) -> Int { min(@rows, leaf.sure_rows) / 2 }
 
 // Every page is left at least half as full as it's sure to get, apart from the last on each level.
 pub type Rewriter {
-  fanout: Fanout,
+  pub readonly fanout: Fanout,
   space: Space,
   replaced: List<PageNumber> = [],
   rows: List<Row> = [],               // These aren't in a leaf yet.
@@ -51,6 +55,8 @@ pub fn Rewriter.update(
 
   none
 }
+
+pub fn Rewriter.retire(edit self, pages: [PageNumber]) { @replaced.extend(pages) }
 
 // Returns what's free once the old versions are no longer needed.
 pub fn Rewriter.into_space(take self) -> Space {

@@ -9,6 +9,8 @@ pub const end_of_time: Day = 2_932_896
 // Microseconds since the start of 1970, in UTC.
 pub type Micros = Int
 
+pub inline fn day_at(moment: Micros) -> Int { moment.floor_div(24h.micros()) }
+
 // The `known_until` of a row that's still believed. It's later than any Moment.
 pub const still_believed: Micros = Int.max_value()
 

@@ -140,5 +140,5 @@ test "the format on the disk hasn't changed" {
     digest = crc.crc32(digest, bytes)
   }
 
-  expect Drive.size() == 9 and digest == 3583979478
+  expect Drive.size() == 9 and digest == 1149524294
 }
