@@ -11,9 +11,11 @@ import ./engine/facts
 import ./engine/header { Header }
 import ./engine/layout
 import ./engine/pending { Pending }
+import ./engine/replay { Replay }
 import ./engine/rewrite { Fanout, Rewriter }
 import ./engine/rows { Change, Day, Micros, Row }
 import ./engine/search { Window }
+import ./engine/node { key_of }
 import ./engine/shelves { Moves }
 import ./engine/space { Space }
 
@@ -89,10 +91,7 @@ pub fn Store.open(cache_pages: CachePages = default_cache_pages) -> Store
   Drive.flush()
 
   var store = Store.from_header(header.recover() else fail Refusal.no_store, cache_pages)
-  while store.log.read_next() is some(commit) {
-    store.adopt_overlapped(commit.changes)
-    store.apply(commit.at, commit.changes)
-  }
+  while store.log.read_next() is some(commit) { store.apply(commit.at, commit.changes) }
 
   store
 }
@@ -134,10 +133,7 @@ pub fn Store.commit(edit self, at: Moment, corrections: [Correction])
   if commit_log.pages_for(corrections.size) > @saved.log_pages { fail Refusal.too_large }
   if not @log.has_room(corrections.size) { @migrate() }
 
-  // Every read comes before the write, so that nothing can fail once the commit is durable.
   changes = corrections.map(facts.change_of)
-  @adopt_overlapped(changes)
-
   @is_in_doubt = true
   @log.append(at.micros(), changes)
   @is_in_doubt = false
@@ -155,17 +151,8 @@ pub fn Store.seal(edit self, through: Moment) fails Refusal | DriveError | Damag
   if through.micros() > @sealed { @commit(through, []) }
 }
 
-fn Store.adopt_overlapped(edit self, changes: [Change]) fails DriveError | Damaged {
-  for change in changes {
-    window = Window.ever(change.license, change.first_day, change.last_day).only_current()
-    var overlapped = List<Row>()
-    shelves.collect(edit @cache, @saved.current, window, edit overlapped)
-    for row in overlapped { @pending.adopt(row) }
-  }
-}
-
 fn Store.apply(edit self, at: Micros, changes: [Change]) {
-  for change in changes { @pending.correct(change, at) }
+  @pending.add(at, changes)
   @sealed = at
 }
 
@@ -179,7 +166,6 @@ pub fn Store.migrate(edit self) fails Refusal | DriveError | Damaged uses Drive 
   if @log.is_empty() { return }
 
   // The new trees go on free pages, so nothing has changed until the header points to them.
-  migration = @pending.migration()
   var rewriter = Rewriter.new(@space, @fanout)
   var next = Header { ..@saved, generation: @saved.generation + 1, sealed_through: @sealed }
   if replace(edit next.is_first_format, false) {
@@ -187,12 +173,7 @@ pub fn Store.migrate(edit self) fails Refusal | DriveError | Damaged uses Drive 
     next.history = shelves.reshelve(edit rewriter, edit @cache, @saved.history)
   }
 
-  var moves = Moves()
-  for key in migration.adopted { moves.remove(key) }
-  for row in migration.current { moves.add(row) }
-  moves.carry_out(edit rewriter, edit @cache, edit next.current)
-  for row in migration.superseded { moves.add(row) }
-  moves.carry_out(edit rewriter, edit @cache, edit next.history)
+  @move_rows(edit rewriter, edit next)
   Drive.flush()
 
   // One write both switches to the new trees and retires the log that they've taken in.
@@ -206,6 +187,52 @@ pub fn Store.migrate(edit self) fails Refusal | DriveError | Damaged uses Drive 
   @space = rewriter.into_space()
 }
 
+// Closes and splits the rows that the log's corrections overlap, a batch of licenses at a time.
+fn Store.move_rows(edit self, edit rewriter: Rewriter, edit next: Header)
+    fails DriveError | Damaged {
+  var replay = Replay(), current = Moves(), history = Moves(), superseded = List<Row>()
+  licenses = @pending.sorted_licenses()
+  for index, license in licenses {
+    // The replay covers all days, since what's left of a split row may be outside the reach.
+    stored = @stored_rows(license, @pending.reach(license))
+    @pending.replay(edit replay, license, (rows.dawn_of_time, rows.end_of_time), stored)
+    for at, row in stored {
+      if replay.rows[at] != row { current.remove(key_of(row)) }
+    }
+
+    for at in replay.current {
+      if at >= stored.size { current.add(replay.rows[at]) }
+    }
+
+    superseded.clear()
+    for at in replay.closed {
+      if replay.rows[at].was_believed() { superseded.push(replay.rows[at]) }
+    }
+
+    rows.sort_ties(edit superseded, row => row.known_until)
+    for row in superseded { history.add(row) }
+
+    if current.size + history.size >= @fanout.batch or index + 1 == licenses.size {
+      current.carry_out(edit rewriter, edit @cache, edit next.current)
+      history.carry_out(edit rewriter, edit @cache, edit next.history)
+    }
+  }
+}
+
+// Returns a license's rows on some days that were current at the last migration, in order of date.
+fn Store.stored_rows(edit self, license: u64, days: (Day, Day)) -> List<Row>
+    fails DriveError | Damaged {
+  var found = List<Row>()
+  shelves.collect(
+    edit @cache,
+    @saved.current,
+    Window.ever(license, days.0, days.1).only_current(),
+    edit found,
+  )
+  found.sort_by(row => row.first_day)
+  found
+}
+
 // Returns what the records said at a moment about a license on a date, or none if they said
 // nothing. With no moment, it returns what they say now.
 pub fn Store.fact(edit self, license: u64, date: Date, known_at: Moment? = none) -> Fact?
@@ -217,7 +244,11 @@ pub fn Store.fact(edit self, license: u64, date: Date, known_at: Moment? = none)
 
 fn Store.find(edit self, license: u64, day: Day, known_at: Micros) -> Row?
     fails DriveError | Damaged {
-  if @pending.find(license, day, known_at) is some(row) { return row }
+  if known_at >= @saved.sealed_through {
+    return @pending.find(license, day, known_at, () => {
+      shelves.current_row(edit @cache, @saved.current, license, day)
+    })
+  }
 
   // What was said about a day that hadn't come yet has usually been superseded since.
   window = Window.point(license, day, known_at)
@@ -226,17 +257,8 @@ fn Store.find(edit self, license: u64, day: Day, known_at: Micros) -> Row?
     return row
   }
 
-  stored = shelves.first_match(
-    edit @cache,
-    @saved.current,
-    Window.ever(license, day, day).only_current(),
-    day,
-  )
-  if stored is some(row) and row.known_from <= known_at and not @pending.has_adopted(row) {
-    return row
-  }
-
-  // For a question about the present, the roots' bounds rule out all of history without a read.
+  stored = shelves.current_row(edit @cache, @saved.current, license, day)
+  if stored is some(row) and row.known_from <= known_at { return row }
   if day >= today {
     none
   } else {
@@ -252,34 +274,42 @@ pub fn Store.report(edit self, period: Period, known_at: Moment? = none) -> List
   claim if known_at is some(asked) and asked.micros() > old @sealed { fails }
 
   moment = @sealed_moment(known_at)
-  var found = @matching(Window {
+  days = facts.days_of(period)
+  window = Window {
     first_license: 0,
     last_license: u64.max_value(),
-    first_day: facts.day_of(period.first),
-    last_day: facts.day_of(period.last),
+    first_day: days.0,
+    last_day: days.1,
     recorded_by: moment,
     believed_at: moment,
-  })
+  }
 
-  found.sort_by(row => (row.license, row.first_day))
-  found.map(facts.fact_of)
+  // For a moment since the last migration, the roots' bounds rule out all of history without a
+  // read.
+  var stored = List<Row>()
+  shelves.collect(edit @cache, @saved.current, window, edit stored)
+  shelves.collect(edit @cache, @saved.history, window, edit stored)
+  stored.sort_by(row => (row.license, row.first_day))
+  if not @pending.had_begun(moment) { return stored.map(facts.fact_of) }
+  @pending.report(days, moment, stored).map(facts.fact_of)
 }
 
 // Returns all that was ever believed about a license during a period, oldest first.
 pub fn Store.trail(edit self, license: u64, period: Period = Period.always()) -> List<Version>
     fails DriveError | Damaged uses Drive {
-  var found = @matching(Window.ever(license, facts.day_of(period.first), facts.day_of(period.last)))
-  found.sort_by(row => (row.known_from, row.first_day))
-  found.map(facts.version_of)
-}
+  days = facts.days_of(period)
+  stored = @stored_rows(license, days)
+  var replay = Replay(), found = List<Row>()
+  @pending.replay(edit replay, license, days, stored)
+  shelves.collect(edit @cache, @saved.history, Window.ever(license, days.0, days.1), edit found)
+  found.extend(replay.rows[..stored.size])
+  found.sort_by_int(row => row.known_from)
+  for row in replay.rows[stored.size..] {
+    if row.was_believed() { found.push(row) }
+  }
 
-fn Store.matching(edit self, window: Window) -> List<Row> fails DriveError | Damaged {
-  var found = List<Row>()
-  shelves.collect(edit @cache, @saved.current, window.only_current(), edit found)
-  found.retain(row => not @pending.has_adopted(row))
-  shelves.collect(edit @cache, @saved.history, window, edit found)
-  found.append(@pending.matching(window))
-  found
+  rows.sort_ties(edit found, row => row.known_from)
+  found.map(facts.version_of)
 }
 
 fn Store.sealed_moment(self, known_at: Moment?) -> Micros fails Refusal {

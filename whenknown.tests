@@ -8,7 +8,7 @@ import ./tests/model { Model }
 
 with Drive = SimulatedDisk.new()
 
-const tiny = Fanout { rows: 4, children: 4 }
+const tiny = Fanout { rows: 4, children: 4, batch: 20 }
 const log_pages = 4
 const license_count = 3
 const day_count = 10
@@ -41,11 +41,14 @@ fn Store.all_rows(self) -> List<Row> {
   expect history.rows.all(row => row.known_until <= @saved.sealed_through)
   expect accounts_for(@space, layout.first_log_page + log_pages, current.pages + history.pages)
 
-  unmigrated = @pending.migration()
-  all = current.rows.filter(row => not @pending.has_adopted(row))
-    + history.rows
-    + unmigrated.current
-    + unmigrated.superseded
+  var all = history.rows, replay = Replay()
+  for license in 0..u64(license_count) {
+    stored = current.rows.filter(row => row.license == license).sorted_by(row => row.first_day)
+    @pending.replay(edit replay, license, facts.days_of(Period.always()), stored)
+    all.extend(replay.rows.filter(Row.was_believed))
+  }
+
+  expect current.rows.all(row => row.license < license_count)
   all.sorted_by(row => (row.license, row.known_from, row.first_day))
 }
 

@@ -25,6 +25,8 @@ pub data Version { fact: Fact, superseded_at: Moment? }
 
 pub fn day_of(date: Date) -> Day { i32(date.day_number()) }
 
+pub fn days_of(period: Period) -> (Day, Day) { (day_of(period.first), day_of(period.last)) }
+
 pub fn change_of(correction: Correction) -> Change {
   Correction { license, period, count } = correction
   Change { license, first_day: day_of(period.first), last_day: day_of(period.last), count }

@@ -1,80 +1,88 @@
 // What has changed since the last migration. It's kept in memory, and rebuilt from the log.
-import ./node { Key, key_of }
-import ./rows { Change, Day, Micros, Row, still_believed }
-import ./search { Window }
-import ./timeline { Timeline }
+//
+// It holds corrections, which take an eighth of the room of the rows that they make. The rows that
+// they overlap are closed and split when a question or a migration needs them.
+import ./changes { Changes }
+import ./replay { Replay }
+import ./rows { Change, Day, Micros, Row }
 
-// Before a correction, the rows that it overlaps are adopted from the current tree. From then on
-// the timeline speaks for them, and their copies in the tree are ignored.
-type Entry {
-  timeline: Timeline,
-  adopted: List<Day> = [],  // The last day of each adopted row, in order.
+pub type Pending {
+  licenses: Map<u64, Changes> = Map(),
+  moments: List<Micros> = [],  // Those of the commits.
 }
 
-pub type Pending { licenses: Map<u64, Entry> }
+pub fn Pending.new() -> Pending { Pending {} }
 
-// What a migration has to do to the trees. Each list is in order of its keys.
-pub data Migration { adopted: List<Key> = [], current: List<Row> = [], superseded: List<Row> = [] }
-
-pub fn Pending.new() -> Pending { Pending { licenses: Map() } }
-
-fn Pending.entry(edit self, license: u64) -> edit Entry {
-  @licenses.get_or_insert_by(license, () => Entry { timeline: Timeline() })
-}
-
-// Takes over a row of the current tree, unless it has already. This changes no answer.
-pub fn Pending.adopt(edit self, row: Row) {
-  edit entry = @entry(row.license)
-  at = entry.adopted.partition_point(day => day < row.last_day)
-  if entry.adopted.get(at) == row.last_day { return }
-  entry.adopted.insert(at, row.last_day)
-  entry.timeline.insert(row)
-}
-
-pub fn Pending.has_adopted(self, row: Row) -> Bool {
-  entry = @licenses.get(row.license) else return false
-  entry.adopted.get(entry.adopted.partition_point(day => day < row.last_day)) == row.last_day
-}
-
-// The stored rows that the change overlaps have to be adopted first.
-pub fn Pending.correct(edit self, change: Change, now: Micros) {
-  @entry(change.license).timeline.correct(change, now)
-}
-
-pub fn Pending.find(self, license: u64, day: Day, known_at: Micros) -> Row? {
-  (try @licenses.get(license)).timeline.find(day, known_at)
-}
-
-// Returns the rows in a window, in no particular order.
-pub fn Pending.matching(self, window: Window) -> List<Row> {
-  var found = List<Row>()
-  if window.first_license != window.last_license {
-    for _, entry in @licenses { entry.add_matching(window, edit found) }
-  } else if @licenses.get(window.first_license) is some(entry) {
-    entry.add_matching(window, edit found)
+pub fn Pending.add(edit self, at: Micros, all: [Change]) {
+  for Change { license, first_day, last_day, count } in all {
+    @licenses.get_or_insert(license, Changes()).add(u32(@moments.size), first_day, last_day, count)
   }
 
+  @moments.push(at)
+}
+
+// Whether any of the commits had been made by a moment.
+pub fn Pending.had_begun(self, known_at: Micros) -> Bool {
+  @moments.first() is some(first) and first <= known_at
+}
+
+fn Pending.commits_by(self, known_at: Micros) -> Size {
+  @moments.partition_point(at => at <= known_at)
+}
+
+pub fn Pending.sorted_licenses(self) -> List<u64> { @licenses.keys().sorted() }
+
+// Returns the row that was believed about a day at a moment. `stored` gives the one that was
+// current at the last migration, and is only called if it's needed.
+pub fn Pending.find<E>(
+  self,
+  license: u64,
+  day: Day,
+  known_at: Micros,
+  stored: fn() -> Row? fails E,
+) -> Row? fails E {
+  found = @licenses.get(license) else return stored()
+  found.row_on(license, day, found.made_by(@commits_by(known_at)), @moments, stored)
+}
+
+// Returns the rows that were believed about some days at a moment, given those that were current at
+// the last migration. Both are in order of license and date.
+pub fn Pending.report(self, days: (Day, Day), known_at: Micros, stored: [Row]) -> List<Row> {
+  commits = @commits_by(known_at)
+  var found = List<Row>(), replay = Replay(), at = 0
+  for license in @sorted_licenses() {
+    while at < stored.size and stored[at].license < license {
+      found.push(stored[at])
+      at += 1
+    }
+
+    start = at
+    while at < stored.size and stored[at].license == license { at += 1 }
+    own = @licenses[license]
+    own.replay_current(
+      edit replay,
+      license,
+      days,
+      own.made_by(commits),
+      @moments,
+      stored[start..at],
+    )
+    for position in replay.current { found.push(replay.rows[position]) }
+  }
+
+  found.extend(stored[at..])
   found
 }
 
-fn Entry.add_matching(self, window: Window, edit found: List<Row>) {
-  found.append(@timeline.current.filter(row => window.matches(row)))
-  found.append(@timeline.superseded.filter(row => window.matches(row)))
-}
+// Returns the first and last days that a license's corrections name. It has to have some.
+pub fn Pending.reach(self, license: u64) -> (Day, Day) { @licenses[license].reach() }
 
-pub fn Pending.migration(self) -> Migration {
-  var migration = Migration {}
-  for license in @licenses.keys().sorted() {
-    entry = @licenses.get(license) else panic("it's one of the keys")
-    for last_day in entry.adopted {
-      migration.adopted.push(Key { license, known_until: still_believed, last_day })
-    }
-
-    migration.current.extend(entry.timeline.current)
-    start = migration.superseded.size
-    migration.superseded.extend(entry.timeline.superseded)
-    migration.superseded[start..].sort_with((a, b) => key_of(a).is_before(key_of(b)))
+// Works out all of a license's rows on some days, given those that were current at the last
+// migration, in order of date.
+pub fn Pending.replay(self, edit replay: Replay, license: u64, days: (Day, Day), stored: [Row]) {
+  if @licenses.get(license) is some(found) {
+    found.replay_all(edit replay, license, days, @moments, stored)
+  } else {
+    Changes().replay_all(edit replay, license, days, @moments, stored)
   }
-
-  migration
 }

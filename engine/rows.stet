@@ -3,6 +3,9 @@
 // Days since 1970-01-01.
 pub type Day = i32
 
+// 0000-01-01.
+pub const dawn_of_time: Day = -719_528
+
 // 9999-12-31, which is the last day of a period that has no end.
 pub const end_of_time: Day = 2_932_896
 
@@ -28,6 +31,25 @@ pub data Row {
 // Whether this row is what was believed about the day at that moment.
 pub fn Row.answers(self, day: Day, known_at: Micros) -> Bool {
   @first_day <= day <= @last_day and @known_from <= known_at < @known_until
+}
+
+// A row that's overruled within its own commit never was.
+pub inline fn Row.was_believed(self) -> Bool { @known_from < @known_until }
+
+// Given rows in order of some moment, puts those that share a moment in order of date.
+pub inline fn sort_ties(edit rows: [Row], moment_of: fn(Row) -> Micros) {
+  var at = 1
+  while at < rows.size {
+    moment = moment_of(rows[at])
+    if (moment == moment_of(rows[at - 1])) & (rows[at].first_day < rows[at - 1].first_day) {
+      var start = at - 1
+      while start > 0 and moment_of(rows[start - 1]) == moment { start -= 1 }
+      while at < rows.size and moment_of(rows[at]) == moment { at += 1 }
+      rows[start..at].sort_by(row => row.first_day)
+    }
+
+    at += 1
+  }
 }
 
 // A new count for some days. With no count, it withdraws what was said about them.

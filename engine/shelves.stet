@@ -44,6 +44,11 @@ pub fn first_match(edit cache: PageCache, shelves: Shelves, window: Window, like
   search.first_match(edit cache, shelves[open_shelf], window)
 }
 
+pub fn current_row(edit cache: PageCache, current: Shelves, license: u64, day: Day) -> Row?
+    fails DriveError | Damaged {
+  first_match(edit cache, current, Window.ever(license, day, day).only_current(), day)
+}
+
 // Adds the rows that match to a list, a shelf at a time.
 pub fn collect(edit cache: PageCache, shelves: Shelves, window: Window, edit found: List<Row>)
     fails DriveError | Damaged {

@@ -5,7 +5,7 @@ import time { Date }
 import whenknown { Correction, Fact, Period, Store, Version }
 import ../engine/facts
 import ../engine/rows { Row }
-import ../engine/timeline { Timeline }
+import ./timeline { Timeline }
 
 pub type Plain { timelines: Map<u64, Timeline> = Map(), pub readonly moments: List<Moment> = [] }
 

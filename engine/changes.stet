@@ -1,0 +1,229 @@
+// One license's corrections since the last migration, in the order that they were made.
+import ./node
+import ./replay { Replay }
+import ./rows { Change, Day, Micros, Row, dawn_of_time }
+
+// A correction in 12 bytes. Each day takes 22 bits, and has half of the count's code below it.
+type Entry { commit: u32, first: u32, last: u32 }
+
+const withdrawn = (1 << 20) - 1
+const too_large = withdrawn - 1
+
+inline fn Entry.first_day(self) -> Day { i32(@first >> 10) + dawn_of_time }
+inline fn Entry.last_day(self) -> Day { i32(@last >> 10) + dawn_of_time }
+
+// A long list keeps the first and last days of each whole block, so that a search can skip it.
+const block_size = 64
+const long_list = 4 * block_size
+
+data Span { first_day: Day, last_day: Day }
+
+// What most licenses have no need of.
+type Extras { large_counts: List<u64> = [], blocks: List<Span> = [] }
+
+pub type Changes { entries: List<Entry> = [], extras: Box<Extras>? = none }
+
+pub fn Changes.new() -> Changes { Changes {} }
+
+// `commit` is the number of commits before this correction's own.
+pub inline fn Changes.add(edit self, commit: u32, first_day: Day, last_day: Day, count: u64?) {
+  code = if count is some(number) { u32(min(number, too_large)) } else { u32(withdrawn) }
+  @entries.push(Entry {
+    commit,
+    first: (u32(first_day - dawn_of_time) << 10) | (code >> 10),
+    last: (u32(last_day - dawn_of_time) << 10) | (code & 1023),
+  })
+
+  if code == too_large or @entries.size >= long_list { @add_extras(count) }
+}
+
+fn Changes.add_extras(edit self, count: u64?) {
+  if @extras is none { @extras = Box.of(Extras {}) }
+  edit extras = @extras else panic("it was just made")
+  if count is some(number) and number >= too_large {
+    extras.large_counts.grow_to(@entries.size, number)
+  }
+
+  if @entries.size < long_list { return }
+  for block in extras.blocks.size..@entries.size / block_size {
+    extras.blocks.push(span_of(@entries.chunk(block, block_size)))
+  }
+}
+
+fn span_of(entries: [Entry]) -> Span {
+  var span = Span { first_day: Day.max_value(), last_day: Day.min_value() }
+  for entry in entries {
+    span.first_day = min(span.first_day, entry.first_day())
+    span.last_day = max(span.last_day, entry.last_day())
+  }
+
+  span
+}
+
+// Returns the first and last days that any of them names.
+pub fn Changes.reach(self) -> (Day, Day) {
+  Span { first_day, last_day } = span_of(@entries)
+  (first_day, last_day)
+}
+
+inline fn Changes.change(self, license: u64, index: Size) -> Change {
+  entry = @entries[index]
+  code = ((entry.first & 1023) << 10) | (entry.last & 1023)
+  count: u64? = if code < too_large { u64(code) } else { @unusual_count(code, index) }
+  Change { license, first_day: entry.first_day(), last_day: entry.last_day(), count }
+}
+
+fn Changes.unusual_count(self, code: u32, index: Size) -> u64? {
+  if code == withdrawn { return none }
+  (@extras else panic("a large count is kept in the extras")).large_counts[index]
+}
+
+// Returns how many of them were made by the first few commits.
+pub inline fn Changes.made_by(self, commits: Size) -> Size {
+  if @entries.last() is some(entry) and entry.commit < commits { return @entries.size }
+  node.first_where(0, @entries.size, index => @entries[index].commit >= commits)
+}
+
+// Whether a block may have a correction that starts by one day and lasts through another.
+inline fn Changes.block_may_have(self, block: Int, starts_by: Day, lasts_through: Day) -> Bool {
+  span = (@extras else return true).blocks.get(block) else return true
+  span.first_day <= starts_by and lasts_through <= span.last_day
+}
+
+// Returns the last correction before `end` that names all of these days.
+inline fn Changes.last_covering(self, end: Size, first_day: Day, last_day: Day) -> Size? {
+  var at = end
+  while at > 0 {
+    start = if @extras is none { 0 } else { (at - 1) / block_size * block_size }
+    if @block_may_have(start / block_size, first_day, last_day) {
+      for index in reverse start..at {
+        entry = @entries[index]
+        if (entry.first_day() <= first_day) & (last_day <= entry.last_day()) { return index }
+      }
+    }
+
+    at = start
+  }
+
+  none
+}
+
+// Returns the first correction in a range that names any of these days, or else the range's end.
+inline fn Changes.next_overlapping(
+  self,
+  start: Size,
+  end: Size,
+  first_day: Day,
+  last_day: Day,
+) -> Size {
+  var at = start
+  while at < end {
+    stop = if @extras is none { end } else { min(end, (at / block_size + 1) * block_size) }
+    if @block_may_have(at / block_size, last_day, first_day) {
+      for index in at..stop {
+        entry = @entries[index]
+        if (entry.first_day() <= last_day) & (first_day <= entry.last_day()) { return index }
+      }
+    }
+
+    at = stop
+  }
+
+  end
+}
+
+// Returns the row for a day once the corrections before `end` were made. It only asks for the row
+// that was current before them all if none of them names the day.
+pub inline fn Changes.row_on<E>(
+  self,
+  license: u64,
+  day: Day,
+  end: Size,
+  moments: [Micros],
+  stored: fn() -> Row? fails E,
+) -> Row? fails E {
+  covering = @last_covering(end, day, day)
+  var row = if covering is some(index) {
+    Change { first_day, last_day, count, .. } = @change(license, index)
+    Row {
+      license,
+      count: try count,
+      first_day,
+      last_day,
+      known_from: moments[@entries[index].commit],
+    }
+  } else {
+    try stored()
+  }
+
+  // Each later correction that overlaps the row splits it, and the day is in what's left.
+  var at = if covering is some(index) { index + 1 } else { 0 }
+  while at < end {
+    at = @next_overlapping(at, end, row.first_day, row.last_day)
+    if at == end { break }
+    entry = @entries[at]
+    if entry.last_day() < day {
+      row.first_day = entry.last_day() + 1
+    } else {
+      row.last_day = entry.first_day() - 1
+    }
+
+    row.known_from = moments[entry.commit]
+    at += 1
+  }
+
+  row
+}
+
+// Works out the rows that were current on some days once the corrections before `end` were made.
+// `stored` has those that were current before them all, in order of date.
+pub inline fn Changes.replay_current(
+  self,
+  edit replay: Replay,
+  license: u64,
+  days: (Day, Day),
+  end: Size,
+  moments: [Micros],
+  stored: [Row],
+) {
+  // A correction that names all of the days leaves nothing of what came before it.
+  start = @last_covering(end, days.0, days.1)
+  replay.begin(days.0, days.1)
+  if start is none {
+    for row in stored { replay.add(row) }
+  }
+
+  @apply(edit replay, license, start else 0, end, moments)
+}
+
+// Works out every row that has applied on some days, from those that were current at first.
+pub fn Changes.replay_all(
+  self,
+  edit replay: Replay,
+  license: u64,
+  days: (Day, Day),
+  moments: [Micros],
+  stored: [Row],
+) {
+  replay.begin(days.0, days.1)
+  for row in stored { replay.add(row) }
+  @apply(edit replay, license, 0, @entries.size, moments)
+}
+
+inline fn Changes.apply(
+  self,
+  edit replay: Replay,
+  license: u64,
+  start: Size,
+  end: Size,
+  moments: [Micros],
+) {
+  var at = start
+  while at < end {
+    (first_day, last_day) = replay.reach()
+    at = @next_overlapping(at, end, first_day, last_day)
+    if at == end { break }
+    replay.correct(@change(license, at), moments[@entries[at].commit])
+    at += 1
+  }
+}
