@@ -11,6 +11,7 @@ import ./engine/facts
 import ./engine/header { Header }
 import ./engine/layout
 import ./engine/pending { Pending }
+import ./engine/record { Record }
 import ./engine/replay { Replay }
 import ./engine/rewrite { Fanout, Rewriter }
 import ./engine/rows { Change, Day, Micros, Row }
@@ -152,7 +153,7 @@ pub fn Store.seal(edit self, through: Moment) fails Refusal | DriveError | Damag
 }
 
 fn Store.apply(edit self, at: Micros, changes: [Change]) {
-  @pending.add(at, changes)
+  @pending.add(Record(@pending.roster, at, changes.size, index => changes[index]))
   @sealed = at
 }
 

@@ -41,10 +41,10 @@ fn Store.all_rows(self) -> List<Row> {
   expect history.rows.all(row => row.known_until <= @saved.sealed_through)
   expect accounts_for(@space, layout.first_log_page + log_pages, current.pages + history.pages)
 
-  var all = history.rows, replay = Replay()
+  var all = history.rows, replay = Replay(), pending = copy @pending
   for license in 0..u64(license_count) {
     stored = current.rows.filter(row => row.license == license).sorted_by(row => row.first_day)
-    @pending.replay(edit replay, license, facts.days_of(Period.always()), stored)
+    pending.replay(edit replay, license, facts.days_of(Period.always()), stored)
     all.extend(replay.rows.filter(Row.was_believed))
   }
 

@@ -59,3 +59,10 @@ pub inline fn store_column(
 // These turn a signed number into an unsigned one and back, and keep their order.
 pub inline fn biased(number: Int) -> u64 { u64.wrap(number) ^ (1 << 63) }
 pub inline fn unbiased(number: u64) -> Int { Int.wrap(number ^ (1 << 63)) }
+
+// Returns how many of the first few bits are ones.
+pub inline fn ones_before(bytes: [u8], end: Size) -> Size {
+  var ones = load(bytes, end & ~63, mask_of(end & 63)).count_ones()
+  for word in 0..end >> 6 { ones += bytes.load_le64(8 * word).count_ones() }
+  ones
+}

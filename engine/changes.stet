@@ -25,6 +25,10 @@ pub type Changes { entries: List<Entry> = [], extras: Box<Extras>? = none }
 
 pub fn Changes.new() -> Changes { Changes {} }
 
+pub fn Changes.reserve(edit self, more: Size) {
+  if @entries.is_empty() { @entries.reserve_exact(more) } else { @entries.reserve(more) }
+}
+
 // `commit` is the number of commits before this correction's own.
 pub inline fn Changes.add(edit self, commit: u32, first_day: Day, last_day: Day, count: u64?) {
   code = if count is some(number) { u32(min(number, too_large)) } else { u32(withdrawn) }

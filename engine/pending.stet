@@ -1,24 +1,76 @@
 // What has changed since the last migration. It's kept in memory, and rebuilt from the log.
 //
 // It holds corrections, which take an eighth of the room of the rows that they make. The rows that
-// they overlap are closed and split when a question or a migration needs them.
+// they overlap are closed and split when a question or a migration needs them. Commits stay packed
+// until then too, since it's quicker to sort out many of them at once.
+import ./bits
 import ./changes { Changes }
+import ./record { Record }
 import ./replay { Replay }
-import ./rows { Change, Day, Micros, Row }
+import ./roster { Roster, Slot }
+import ./rows { Day, Micros, Row }
+
+// With fewer corrections than this, it isn't worth starting on other cores.
+const large_backlog = 16_384
 
 pub type Pending {
-  licenses: Map<u64, Changes> = Map(),
+  pub readonly roster: Roster = Roster(),
   moments: List<Micros> = [],  // Those of the commits.
+  backlog: List<Record> = [],  // The last few commits, which aren't in `by_slot` yet.
+  by_slot: List<Changes> = [],
+  sorted_slots: List<Slot> = [],  // In order of license, once a report has needed that.
 }
 
 pub fn Pending.new() -> Pending { Pending {} }
 
-pub fn Pending.add(edit self, at: Micros, all: [Change]) {
-  for Change { license, first_day, last_day, count } in all {
-    @licenses.get_or_insert(license, Changes()).add(u32(@moments.size), first_day, last_day, count)
+pub fn Pending.add(edit self, take record: Record) {
+  for license in record.new_licenses { @roster.add(license) }
+  @moments.push(record.at)
+  @backlog.push(record)
+}
+
+inline fn Pending.catch_up(edit self) {
+  if not @backlog.is_empty() { @unpack_backlog() }
+}
+
+fn Pending.unpack_backlog(edit self) {
+  backlog = @backlog.take()
+  first_commit = @moments.size - backlog.size
+  slots = @roster.licenses.size
+  @by_slot.grow_to(slots, Changes())
+  if backlog.sum(record => record.size()) < max(large_backlog, slots) {
+    return unpack(backlog, first_commit, 0, edit @by_slot)
   }
 
-  @moments.push(at)
+  @by_slot.parallel_chunks(max(slots.ceil_div(16), 256), (start, edit part) => {
+    var sizes = List.filled(part.size, u32(0))
+    for record in backlog {
+      record.each_slot(start, start + part.size, (_, slot) => { sizes[slot - start] += 1 })
+    }
+
+    for index, edit own in part { own.reserve(sizes[index]) }
+    unpack(backlog, first_commit, start, edit part)
+  })
+}
+
+simd fn unpack(records: [Record], first_commit: Size, first_slot: Size, edit part: [Changes]) {
+  for index, record in records {
+    commit = u32(first_commit + index)
+    record.each_change(first_slot, first_slot + part.size, (slot, first_day, last_day, count) => {
+      part[slot - first_slot].add(commit, first_day, last_day, count)
+    })
+  }
+}
+
+fn Pending.sort_slots(edit self) {
+  if @sorted_slots.size == @roster.licenses.size { return }
+  for slot in @sorted_slots.size..@roster.licenses.size { @sorted_slots.push(u32(slot)) }
+  @sorted_slots.sort_by_int(slot => bits.unbiased(@roster.licenses[slot]))
+}
+
+pub fn Pending.sorted_licenses(edit self) -> List<u64> {
+  @sort_slots()
+  @sorted_slots.map(slot => @roster.licenses[slot])
 }
 
 // Whether any of the commits had been made by a moment.
@@ -30,27 +82,29 @@ fn Pending.commits_by(self, known_at: Micros) -> Size {
   @moments.partition_point(at => at <= known_at)
 }
 
-pub fn Pending.sorted_licenses(self) -> List<u64> { @licenses.keys().sorted() }
-
 // Returns the row that was believed about a day at a moment. `stored` gives the one that was
 // current at the last migration, and is only called if it's needed.
 pub fn Pending.find<E>(
-  self,
+  edit self,
   license: u64,
   day: Day,
   known_at: Micros,
   stored: fn() -> Row? fails E,
 ) -> Row? fails E {
-  found = @licenses.get(license) else return stored()
-  found.row_on(license, day, found.made_by(@commits_by(known_at)), @moments, stored)
+  @catch_up()
+  own = @by_slot[@roster.slot_of(license) else return stored()]
+  own.row_on(license, day, own.made_by(@commits_by(known_at)), @moments, stored)
 }
 
 // Returns the rows that were believed about some days at a moment, given those that were current at
 // the last migration. Both are in order of license and date.
-pub fn Pending.report(self, days: (Day, Day), known_at: Micros, stored: [Row]) -> List<Row> {
+pub fn Pending.report(edit self, days: (Day, Day), known_at: Micros, stored: [Row]) -> List<Row> {
+  @catch_up()
+  @sort_slots()
   commits = @commits_by(known_at)
   var found = List<Row>(), replay = Replay(), at = 0
-  for license in @sorted_licenses() {
+  for slot in @sorted_slots {
+    (license, own) = (@roster.licenses[slot], @by_slot[slot])
     while at < stored.size and stored[at].license < license {
       found.push(stored[at])
       at += 1
@@ -58,7 +112,6 @@ pub fn Pending.report(self, days: (Day, Day), known_at: Micros, stored: [Row]) -
 
     start = at
     while at < stored.size and stored[at].license == license { at += 1 }
-    own = @licenses[license]
     own.replay_current(
       edit replay,
       license,
@@ -75,13 +128,23 @@ pub fn Pending.report(self, days: (Day, Day), known_at: Micros, stored: [Row]) -
 }
 
 // Returns the first and last days that a license's corrections name. It has to have some.
-pub fn Pending.reach(self, license: u64) -> (Day, Day) { @licenses[license].reach() }
+pub fn Pending.reach(edit self, license: u64) -> (Day, Day) {
+  @catch_up()
+  @by_slot[@roster.slot_of(license) else panic("the license has corrections")].reach()
+}
 
 // Works out all of a license's rows on some days, given those that were current at the last
 // migration, in order of date.
-pub fn Pending.replay(self, edit replay: Replay, license: u64, days: (Day, Day), stored: [Row]) {
-  if @licenses.get(license) is some(found) {
-    found.replay_all(edit replay, license, days, @moments, stored)
+pub fn Pending.replay(
+  edit self,
+  edit replay: Replay,
+  license: u64,
+  days: (Day, Day),
+  stored: [Row],
+) {
+  @catch_up()
+  if @roster.slot_of(license) is some(slot) {
+    @by_slot[slot].replay_all(edit replay, license, days, @moments, stored)
   } else {
     Changes().replay_all(edit replay, license, days, @moments, stored)
   }

@@ -97,6 +97,21 @@ test "a license with many corrections of a few days each" {
   plain.expect_same(edit store, edit rng, 15)
 }
 
+test "enough licenses to share among the cores" {
+  var rng = random.new(1), plain = Plain(), store = Store.create(log_pages: 64)
+  for round in 0..5 {
+    corrections = List.filled_by(if round == 0 { 3000 } else { 6000 }, _ => {
+      usual_correction(edit rng, rng.below(1500 + 1000 * round), 100 * round)
+    })
+
+    store.commit(tick(round), corrections)
+    plain.commit(tick(round), corrections)
+    if round == 0 { store.migrate() }
+  }
+
+  plain.expect_same(edit store, edit rng, 2)
+}
+
 // The first release wrote this with a log of 4 pages, from the first six commits below, and
 // migrated before the third and the fifth.
 const first_format: [u8] = embed "first_format.disk"
