@@ -8,13 +8,14 @@ import ./drive { Drive, DriveError, PageNumber }
 import ./engine/cache { PageCache }
 import ./engine/commit_log { CommitLog }
 import ./engine/facts
+import ./engine/first_log { FirstLog }
 import ./engine/header { Header }
 import ./engine/layout
 import ./engine/pending { Pending }
 import ./engine/record { Record }
 import ./engine/replay { Replay }
 import ./engine/rewrite { Fanout, Rewriter }
-import ./engine/rows { Change, Day, Micros, Row }
+import ./engine/rows { Day, Micros, Row }
 import ./engine/search { Window }
 import ./engine/node { key_of }
 import ./engine/shelves { Moves }
@@ -51,10 +52,15 @@ const default_cache_pages = 4096
 // Earlier than any Moment.
 const before_any_commit: Micros = Int.min_value()
 
+// However badly they pack, this many corrections fit on each page of an empty log.
+const corrections_per_page = 162
+
+type Log = packed(CommitLog) | first_format(FirstLog)
+
 // An open store. Make all of its calls with the same Drive, and open only one store on that.
 pub unique type Store {
   saved: Header,  // This points to the trees, as the last migration left them.
-  log: CommitLog,
+  log: Log,
   pending: Pending,
   cache: PageCache,
   space: Space,
@@ -64,8 +70,8 @@ pub unique type Store {
 }
   claim every pub method { @sealed >= old @sealed }
 
-// Makes an empty store. Each commit takes a page of the log for every 162 corrections, and the
-// store migrates whenever the log is full.
+// Makes an empty store. A commit can have up to 162 corrections for each page of the log, though a
+// page usually holds over a thousand. The store migrates whenever the log is full.
 pub fn Store.create(
   log_pages: LogPages = 4096,
   cache_pages: CachePages = default_cache_pages,
@@ -92,7 +98,20 @@ pub fn Store.open(cache_pages: CachePages = default_cache_pages) -> Store
   Drive.flush()
 
   var store = Store.from_header(header.recover() else fail Refusal.no_store, cache_pages)
-  while store.log.read_next() is some(commit) { store.apply(commit.at, commit.changes) }
+  Header { generation, log_pages, .. } = store.saved
+  if store.saved.is_first_format {
+    var log = FirstLog.new(generation, log_pages)
+    while log.read_next() is some(commit) {
+      store.apply(
+        Record(store.pending.roster, commit.at, commit.changes.size, index => commit.changes[index])
+      )
+    }
+
+    store.log = :first_format(log)
+  } else {
+    log = CommitLog.recover(generation, log_pages, bytes => store.apply(Record.from_bytes(bytes)))
+    store.log = :packed(log)
+  }
 
   store
 }
@@ -103,7 +122,7 @@ fn Store.from_header(saved: Header, cache_pages: CachePages) -> Store fails Driv
     shelves.list_pages(edit cache, saved.current) + shelves.list_pages(edit cache, saved.history)
   Store {
     saved,
-    log: CommitLog.new(saved.generation, saved.log_pages),
+    log: :packed(CommitLog.new(saved.generation, saved.log_pages)),
     pending: Pending(),
     cache,
     space: Space.new(layout.first_log_page + Int(saved.log_pages), in_use),
@@ -127,18 +146,51 @@ pub fn Store.commit(edit self, at: Moment, corrections: [Correction])
     after Drive.write(_, _) returned _ { Drive.flush returned _ }
   }
 
-  claim before Store.apply(_, _, _) { CommitLog.append returned _ }
+  claim before Store.apply(_, _) { Store.append returned _ }
 
   if @is_in_doubt { fail Refusal.must_reopen }
   if at.micros() <= @sealed { fail Refusal.not_later }
-  if commit_log.pages_for(corrections.size) > @saved.log_pages { fail Refusal.too_large }
-  if not @log.has_room(corrections.size) { @migrate() }
+  if corrections.size > corrections_per_page * Int(@saved.log_pages) { fail Refusal.too_large }
 
-  changes = corrections.map(facts.change_of)
+  // A migration empties the roster that the record refers to, so it has to be packed again.
+  var record = @pack(at, corrections)
+  if not @has_room(record) {
+    @migrate()
+    record = @pack(at, corrections)
+  }
+
   @is_in_doubt = true
-  @log.append(at.micros(), changes)
+  @append(record, corrections)
   @is_in_doubt = false
-  @apply(at.micros(), changes)
+  @apply(record)
+}
+
+fn Store.pack(self, at: Moment, corrections: [Correction]) -> Record {
+  Record(
+    @pending.roster,
+    at.micros(),
+    corrections.size,
+    index => facts.change_of(corrections[index]),
+  )
+}
+
+fn Store.has_room(self, record: Record) -> Bool {
+  match @log {
+    :packed(log) => log.has_room(record.bytes(), @fanout.log_bytes)
+      and @pending.has_room(record, @saved.log_pages)
+    :first_format(log) => log.has_room(record.size())
+  }
+}
+
+fn Store.append(edit self, record: Record, corrections: [Correction]) fails DriveError {
+  claim if succeeds {
+    after Drive.write(_, _) returned _ { Drive.flush returned _ }
+  }
+
+  match edit @log {
+    :packed(log) => log.append(record.bytes(), @fanout.log_bytes)
+    :first_format(log) => log.append(record.at, corrections.map(facts.change_of))
+  }
 }
 
 // Commits one correction.
@@ -152,9 +204,9 @@ pub fn Store.seal(edit self, through: Moment) fails Refusal | DriveError | Damag
   if through.micros() > @sealed { @commit(through, []) }
 }
 
-fn Store.apply(edit self, at: Micros, changes: [Change]) {
-  @pending.add(Record(@pending.roster, at, changes.size, index => changes[index]))
-  @sealed = at
+fn Store.apply(edit self, take record: Record) {
+  @sealed = record.at
+  @pending.add(record)
 }
 
 // Moves the superseded rows to history pages and the new rows to current pages, and empties the
@@ -164,7 +216,7 @@ pub fn Store.migrate(edit self) fails Refusal | DriveError | Damaged uses Drive 
   claim after Drive.flush returned _ { Rewriter.update never called }
 
   if @is_in_doubt { fail Refusal.must_reopen }
-  if @log.is_empty() { return }
+  if not @pending.had_begun(@sealed) { return }
 
   // The new trees go on free pages, so nothing has changed until the header points to them.
   var rewriter = Rewriter.new(@space, @fanout)
@@ -183,7 +235,7 @@ pub fn Store.migrate(edit self) fails Refusal | DriveError | Damaged uses Drive 
   @is_in_doubt = false
 
   @saved = next
-  @log = CommitLog.new(next.generation, next.log_pages)
+  @log = :packed(CommitLog.new(next.generation, next.log_pages))
   @pending = Pending()
   @space = rewriter.into_space()
 }

@@ -8,7 +8,7 @@ import ./tests/model { Model }
 
 with Drive = SimulatedDisk.new()
 
-const tiny = Fanout { rows: 4, children: 4, batch: 20 }
+const tiny = Fanout { rows: 4, children: 4, batch: 20, log_bytes: 200 }
 const log_pages = 4
 const license_count = 3
 const day_count = 10
@@ -105,11 +105,13 @@ test "the store agrees with the model, and its past never changes" (seed: u64) {
   for moment, answers in reported { expect store.checked_answers(model, tick(moment)) == answers }
 }
 
-// Leaves a store on the disk that has both trees, and two commits in its log.
+// Leaves a store on the disk that has current rows, history, and two commits in its log. The first
+// of those takes two pages, and the second writes a longer copy of the last one on a third.
 fn fill(edit rng: random.Rng, edit model: Model) -> Store {
   var store = create()
-  for now in 0..2 * log_pages + 2 {
-    corrections = random_corrections(edit rng, 6)
+  for now in 0..10 {
+    if now % 4 == 0 { store.migrate() }
+    corrections = random_corrections(edit rng, if now == 8 { 80 } else { 6 })
     store.commit(tick(now), corrections)
     model.commit(tick(now), corrections)
   }
@@ -260,7 +262,7 @@ test "damage to any page is reported or harmless, unless it's in the log's last 
         var damaged = reopen()
 
         // The last commit can't be told from one that was torn, so it's dropped.
-        last = if page == layout.first_log_page + 1 { 8 } else { 9 }
+        last = if page == layout.first_log_page + 2 { 8 } else { 9 }
         expect damaged.sealed_through() == tick(last)
         for moment in 0..=last { _ = damaged.checked_answers(model, tick(moment)) }
       } catch Damaged(e) {

@@ -1,148 +1,223 @@
 // The log of the commits since the last migration.
 //
-// Each commit starts on a page of its own, so a torn write can't harm an earlier one. A page holds
-// its checksum, the commit's label, and as many of the commit's changes as fit.
+// It's one stream of records, on a chain of pages that each point to the one before. A commit never
+// overwrites a page of the chain, so a torn write can't harm an earlier commit. To share the last
+// page, it writes a longer copy of that page somewhere else.
 import crc
+import leb128
 import ../drive { Drive, DriveError, PageNumber, page_size }
-import ./layout { Damaged, Page, first_log_page, load_day, load_micros, store_day, store_micros }
-import ./rows { Change, Micros }
+import ./cache { PageRef }
+import ./layout { Damaged, first_log_page }
+import ./space { Space }
 
-const changes_at = 32
-const change_size = 25
-pub const changes_per_page = (page_size - changes_at) / change_size
+const stream_at = 40
+pub const bytes_per_page = page_size - stream_at
+
+// Page 0 is a header's, so it's never in the log.
+const no_page = PageRef { page: 0, checksum: 0 }
+
+// Every page that a commit writes has the same label. Its digest covers the whole record, so pages
+// that are left from a torn commit can't complete another one that was tried in its place.
+data Label {
+  generation: u64,
+  number: u64,  // The first commit of a generation has the number 1.
+  digest: u32,
+  replaced: PageNumber,  // The page that this commit wrote a longer copy of, or 0.
+}
 
 // The log's pages are used again after each migration, under a new generation.
-pub type CommitLog { generation: u64, capacity: Size, used: Size }
+pub type CommitLog {
+  generation: u64,
+  space: Space,
+  free_pages: Size,
+  commits: u64 = 0,
+  last: PageRef = no_page,
+  before_last: PageRef = no_page,
+  tail: List<u8> = [],  // The last page's part of the stream.
 
-pub data Commit { at: Micros, changes: List<Change> }
-
-// Every page of a commit has the same label. Its digest covers all of the changes, so pages that
-// are left from a torn commit can't complete another one that was tried in its place.
-data Label { generation: u64, at: Micros, start: PageNumber, change_count: u32, digest: u32 }
+  // The last commit's shorter copy is kept for one more commit. If the last page is damaged, the
+  // earlier commits on it are then still there.
+  replaced: PageNumber = 0,
+}
 
 pub fn CommitLog.new(generation: u64, capacity: Size) -> CommitLog {
-  CommitLog { generation, capacity, used: 0 }
+  CommitLog { generation, space: Space.new(first_log_page, []), free_pages: capacity }
 }
 
-pub fn pages_for(change_count: Size) -> Size { max(1, change_count.ceil_div(changes_per_page)) }
+// A record comes after its size.
+fn framed_size(record: [u8]) -> Size { max(1, record.size.bit_width().ceil_div(7)) + record.size }
 
-pub fn CommitLog.is_empty(self) -> Bool { @used == 0 }
-
-pub fn CommitLog.has_room(self, change_count: Size) -> Bool {
-  pages_for(change_count) <= @capacity - @used
+// `room` is how much of the stream a page holds. Tests lower it, to fill the log with a few
+// commits.
+pub fn CommitLog.has_room(self, record: [u8], room: Size = bytes_per_page) -> Bool {
+  framed_size(record).ceil_div(room) <= @free_pages
 }
 
-fn CommitLog.next_page(self) -> PageNumber { u32(first_log_page + @used) }
+// It's worth one more write to save a quarter of a page.
+fn CommitLog.should_share(self, size: Size, room: Size) -> Bool {
+  pages = (@tail.size + size).ceil_div(room)
+  @commits > 0
+    and pages <= @free_pages
+    and (pages == size.ceil_div(room) or 4 * @tail.size < 3 * room)
+}
 
-// Writes a commit, which is durable once this returns.
-pub fn CommitLog.append(edit self, at: Micros, changes: [Change]) fails DriveError {
-  require @has_room(changes.size)
+// Writes a commit, which is durable once this returns. If it fails, the log has to be recovered.
+pub fn CommitLog.append(edit self, record: [u8], room: Size = bytes_per_page) fails DriveError {
+  require @has_room(record, room)
 
   claim if succeeds {
     after Drive.write(_, _) returned _ { Drive.flush returned _ }
   }
 
-  var body = List.filled(changes.size * change_size, u8(0))
-  for index, change in changes { store_change(edit body[index * change_size..], change) }
+  is_sharing = @should_share(framed_size(record), room)
   label = Label {
     generation: @generation,
-    at,
-    start: @next_page(),
-    change_count: u32(changes.size),
-    digest: crc.crc32c(0, body),
+    number: @commits + 1,
+    digest: crc.crc32c(0, record),
+    replaced: if is_sharing { @last.page } else { 0 },
   }
 
-  for index in 0..pages_for(changes.size) {
-    part =
-      body[index * changes_per_page * change_size..].first_items(changes_per_page * change_size)
-    page = label.start + u32(index)
-    var bytes = layout.blank_page()
-    store_label(edit bytes, label)
-    bytes[changes_at..changes_at + part.size].copy_from(part)
-    layout.stamp(page, edit bytes)
-    Drive.write(page, bytes)
+  if is_sharing { @last = @before_last } else { @tail.clear() }
+  leb128.put(edit @tail, u64(record.size))
+  @tail.extend(record)
+
+  pages = @tail.size.ceil_div(room)
+  for index in 0..pages {
+    written = write_page(
+      @space.allocate(),
+      label,
+      @last,
+      @tail.chunk_up_to(index, room),
+      index + 1 == pages,
+    )
+    (@before_last, @last) = (@last, written)
   }
 
   Drive.flush()
-  @used += pages_for(changes.size)
-}
-
-// Returns the next commit, or none at the end of the log, where the next one will be appended.
-pub fn CommitLog.read_next(edit self) -> Commit? fails DriveError | Damaged {
-  commit = @read_whole_commit() else {
-    @check_nothing_follows()
-    return none
+  if pages > 1 { @tail = copy @tail[(pages - 1) * room..] }
+  @commits += 1
+  @free_pages -= pages
+  if @replaced != 0 {
+    @space.release([@replaced])
+    @free_pages += 1
   }
 
-  @used += pages_for(commit.changes.size)
-  commit
+  @replaced = label.replaced
 }
 
-fn CommitLog.read_whole_commit(self) -> Commit? fails DriveError {
-  if @used == @capacity { return none }
+fn write_page(
+  page: PageNumber,
+  label: Label,
+  previous: PageRef,
+  part: [u8],
+  is_last: Bool,
+) -> PageRef fails DriveError {
   var bytes = layout.blank_page()
-  label = try @read_page(@next_page(), edit bytes)
-  if label.start != @next_page() { return none }
+  bytes.store_le16(4, u16(part.size))
+  bytes[6] = u8(is_last)
+  bytes.store_le64(8, label.generation)
+  bytes.store_le64(16, label.number)
+  bytes.store_le32(24, label.digest)
+  bytes.store_le32(28, label.replaced)
+  bytes.store_le32(32, previous.page)
+  bytes.store_le32(36, previous.checksum)
+  bytes[stream_at..stream_at + part.size].copy_from(part)
+  layout.stamp(page, edit bytes)
+  Drive.write(page, bytes)
+  PageRef { page, checksum: bytes.load_le32(0) }
+}
 
-  var changes = List<Change>()
-  for index in 0..pages_for(label.change_count) {
-    if index > 0 and @read_page(label.start + u32(index), edit bytes) != label { return none }
-    for slot in 0..min(changes_per_page, label.change_count - changes.size) {
-      changes.push(load_change(bytes[changes_at + slot * change_size..]))
+// A whole page of this generation.
+type Link {
+  ref: PageRef,
+  previous: PageRef,
+  number: u64,
+  replaced: PageNumber,
+  is_last: Bool,
+  part: List<u8>,
+}
+
+fn read_links(generation: u64, capacity: Size) -> Map<PageNumber, Link> fails DriveError {
+  var links = Map<PageNumber, Link>(), bytes = layout.blank_page()
+  for index in 0..capacity {
+    page = u32(first_log_page + index)
+    Drive.read(page, edit bytes)
+    if bytes.load_le64(8) != generation or not layout.is_stamped(page, bytes) { continue }
+    links[page] = Link {
+      ref: PageRef { page, checksum: bytes.load_le32(0) },
+      previous: PageRef { page: bytes.load_le32(32), checksum: bytes.load_le32(36) },
+      number: bytes.load_le64(16),
+      replaced: bytes.load_le32(28),
+      is_last: bytes[6] == 1,
+      part: copy bytes[stream_at..stream_at + bytes.load_le16(4)],
     }
   }
 
-  Commit { at: label.at, changes }
+  links
 }
 
-// A commit is only written once all those before it are durable. So if there's one beyond the end,
-// the log didn't end with a torn write, and stopping there would lose acknowledged commits.
-fn CommitLog.check_nothing_follows(self) fails DriveError | Damaged {
-  var bytes = layout.blank_page()
-  for index in @used + 1..@capacity {
-    label = @read_page(u32(first_log_page + index), edit bytes) else continue
-    if label.start > @next_page() { fail Damaged { page: @next_page() } }
+// Returns the pages of the chain that ends at a link, in order.
+fn chain_to(links: Map<PageNumber, Link>, last: Link) -> List<PageNumber> fails Damaged {
+  var pages: List<PageNumber> = [last.ref.page], previous = last.previous
+  for _ in 0..links.size {
+    if previous == no_page { return pages.reversed() }
+    link = links.get(previous.page) else break
+    if link.ref != previous { break }
+    pages.push(previous.page)
+    previous = link.previous
   }
+
+  fail Damaged { page: previous.page }
 }
 
-// Returns the page's label, if the page is whole and belongs to this generation.
-fn CommitLog.read_page(self, page: PageNumber, edit bytes: Page) -> Label? fails DriveError {
-  Drive.read(page, edit bytes)
-  label = load_label(bytes)
-  if label.generation == @generation and layout.is_stamped(page, bytes) { label } else { none }
-}
-
-fn store_label(edit bytes: Page, label: Label) {
-  bytes.store_le32(4, label.change_count)
-  bytes.store_le64(8, label.generation)
-  store_micros(edit bytes, 16, label.at)
-  bytes.store_le32(24, label.start)
-  bytes.store_le32(28, label.digest)
-}
-
-fn load_label(bytes: Page) -> Label {
-  Label {
-    change_count: bytes.load_le32(4),
-    generation: bytes.load_le64(8),
-    at: load_micros(bytes, 16),
-    start: bytes.load_le32(24),
-    digest: bytes.load_le32(28),
+// A commit is only written once all those before it are durable. So only the newest can be torn,
+// and stopping any earlier would lose acknowledged commits.
+fn newest_chain(links: Map<PageNumber, Link>) -> List<PageNumber> fails Damaged {
+  newest = links.map((_, link) => link.number).max() else return []
+  var damaged = Damaged { page: first_log_page }
+  for number in [newest, newest - 1] {
+    if number == 0 { return [] }
+    for _, link in links {
+      if link.number != number or not link.is_last { continue }
+      return chain_to(links, link) catch broken {
+        damaged = broken
+        continue
+      }
+    }
   }
+
+  fail damaged
 }
 
-fn store_change(edit bytes: [u8], change: Change) {
-  bytes.store_le64(0, change.license)
-  store_day(edit bytes, 8, change.first_day)
-  store_day(edit bytes, 12, change.last_day)
-  bytes.store_le64(16, change.count else 0)
-  bytes[24] = u8(change.count is not none)
-}
+// Visits the record of each whole commit, and returns the log, ready for the next one.
+pub fn CommitLog.recover(generation: u64, capacity: Size, visit: fn([u8])) -> CommitLog
+    fails DriveError | Damaged {
+  var links = read_links(generation, capacity)
+  chain = newest_chain(links)
+  last = copy links[chain.last() else return CommitLog(generation, capacity)]
 
-fn load_change(bytes: [u8]) -> Change {
-  Change {
-    license: bytes.load_le64(0),
-    first_day: load_day(bytes, 8),
-    last_day: load_day(bytes, 12),
-    count: if bytes[24] == 0 { none } else { bytes.load_le64(16) },
+  var stream = List<u8>()
+  for page in chain {
+    stream.append(links[page].part.take())
+    var at = 0, used = 0
+    while leb128.read(stream, edit at) is some(size) and size <= stream.size - at {
+      used = at + Int(size)
+      visit(stream[at..used])
+      at = used
+    }
+
+    stream.remove_range(0, used)
+  }
+
+  in_use = if last.replaced == 0 { chain } else { chain + [last.replaced] }
+  CommitLog {
+    generation,
+    free_pages: capacity - in_use.size,
+    space: Space.new(first_log_page, in_use),
+    commits: last.number,
+    last: last.ref,
+    before_last: last.previous,
+    tail: last.part,
+    replaced: last.replaced,
   }
 }

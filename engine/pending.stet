@@ -14,6 +14,7 @@ import ./rows { Day, Micros, Row }
 const large_backlog = 16_384
 
 pub type Pending {
+  corrections: Size = 0,
   pub readonly roster: Roster = Roster(),
   moments: List<Micros> = [],  // Those of the commits.
   backlog: List<Record> = [],  // The last few commits, which aren't in `by_slot` yet.
@@ -23,8 +24,17 @@ pub type Pending {
 
 pub fn Pending.new() -> Pending { Pending {} }
 
+// Corrections that are all alike pack into a few bits each, so the log's size alone wouldn't limit
+// the memory that they take once they're unpacked.
+pub fn Pending.has_room(self, record: Record, log_pages: Size) -> Bool {
+  @corrections + record.size() <= 2048 * log_pages
+    and @roster.licenses.size + record.new_licenses.size <= 162 * log_pages
+    and @moments.size < u32.max_value()
+}
+
 pub fn Pending.add(edit self, take record: Record) {
   for license in record.new_licenses { @roster.add(license) }
+  @corrections += record.size()
   @moments.push(record.at)
   @backlog.push(record)
 }

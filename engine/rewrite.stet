@@ -2,6 +2,7 @@
 // and shares the subtrees that don't change, so the old version stays whole.
 import ../drive { DriveError, PageNumber }
 import ./cache { PageCache }
+import ./commit_log
 import ./layout { Damaged }
 import ./leaf { Plan }
 import ./node { Key, Subtree, key_of }
@@ -14,6 +15,7 @@ pub data Fanout {
   rows: Int = leaf.most_rows,
   children: Int = node.subtrees_per_page,
   batch: Size = 1 << 18,
+  log_bytes: Size = commit_log.bytes_per_page,
 } where 4 <= rows <= leaf.most_rows and 4 <= children <= node.subtrees_per_page
 
 // Half of what's sure to fit.

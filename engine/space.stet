@@ -20,6 +20,8 @@ pub fn Space.new(start: Size, take in_use: List<PageNumber>) -> Space {
   space
 }
 
+pub Space is Equal
+
 pub fn Space.allocate(edit self) -> PageNumber fails DriveError {
   if @free.pop() is some(page) { return page }
   page = u32.of(@end) else fail :full

@@ -1,4 +1,5 @@
 import crc
+import random
 import time
 import whenknown { Correction, Fact, Period, Store, Version }
 import ../drive { Drive, SimulatedDisk, page_size }
@@ -105,6 +106,43 @@ test "a commit has to fit in the log" {
   expect store.commit(tick(1), List.filled(162, correction)) succeeds
 }
 
+test "the largest commit fits however badly it packs" (seed: u64) {
+  var rng = random.new(seed), store = Store.create(log_pages: 2)
+  for now in 0..2 {
+    corrections = List.filled_by(2 * 162, _ => {
+      first = rng.between(-700_000, 2_900_000)
+      period = days(first, rng.between(first, 2_900_000))
+      Correction {
+        license: rng.next(),
+        period,
+        count: if rng.chance(0.1) { none } else { rng.next() },
+      }
+    })
+
+    expect store.commit(tick(now), corrections) succeeds
+  }
+}
+
+test "corrections that pack into almost nothing are still migrated in time" {
+  var store = Store.create(log_pages: 3)
+  has_new_licenses = each(false, true)
+  for now in 0..if has_new_licenses { 2 } else { 13 } {
+    expect Drive.size() == 5
+    store.commit(
+      tick(now),
+      List.filled_by(3 * 162, index => {
+        Correction {
+          license: if has_new_licenses { u64(1000 * now + index) } else { 7 },
+          period: days(0, 9),
+          count: 1,
+        }
+      }),
+    )
+  }
+
+  expect Drive.size() > 5
+}
+
 test "after a failed commit, the store answers questions but takes no more commits" {
   var store = Store.create(log_pages: 4)
   store.correct(tick(1), 7, days(0, 9), 500)
@@ -140,5 +178,5 @@ test "the format on the disk hasn't changed" {
     digest = crc.crc32(digest, bytes)
   }
 
-  expect Drive.size() == 9 and digest == 1149524294
+  expect Drive.size() == 9 and digest == 2552692864
 }
