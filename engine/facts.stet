@@ -1,5 +1,6 @@
 // The values that callers give and get, and how they convert to and from the stored ones.
 import time { Date }
+import ./calendar
 import ./rows { Change, Day, Micros, Row, still_believed }
 
 // The dates from `first` through `last`, including both.
@@ -23,32 +24,33 @@ pub data Fact { license: u64, period: Period, count: u64, known_since: Moment }
 // A fact, and the moment when a correction replaced it, if one has.
 pub data Version { fact: Fact, superseded_at: Moment? }
 
-pub fn day_of(date: Date) -> Day { i32(date.day_number()) }
+pub inline fn day_of(date: Date) -> Day { calendar.day_of(date) }
 
 pub fn days_of(period: Period) -> (Day, Day) { (day_of(period.first), day_of(period.last)) }
 
-pub fn change_of(correction: Correction) -> Change {
+pub inline fn change_of(correction: Correction) -> Change {
   Correction { license, period, count } = correction
   Change { license, first_day: day_of(period.first), last_day: day_of(period.last), count }
 }
 
-pub fn fact_of(row: Row) -> Fact {
-  Fact {
-    license: row.license,
-    period: Period {
-      first: Date.from_day_number(row.first_day),
-      last: Date.from_day_number(row.last_day),
-    },
-    count: row.count,
-    known_since: moment_of(row.known_from),
-  }
+pub inline fn fact_of(row: Row) -> Fact {
+  period = period_of(calendar.date_of(row.first_day), calendar.date_of(row.last_day))
+  Fact { license: row.license, period, count: row.count, known_since: moment_of(row.known_from) }
 }
 
-pub fn version_of(row: Row) -> Version {
+// Comparing two dates part by part takes branches that are hard to predict, and this takes one.
+inline fn period_of(first: Date, last: Date) -> Period {
+  if rank(first) > rank(last) { panic("a row doesn't end before it starts") }
+  Period { first, last }
+}
+
+inline fn rank(date: Date) -> Int { date.year * 512 + date.month * 32 + date.day }
+
+pub inline fn version_of(row: Row) -> Version {
   superseded_at = if row.known_until == still_believed { none } else { moment_of(row.known_until) }
   Version { fact: fact_of(row), superseded_at }
 }
 
-fn moment_of(micros: Micros) -> Moment {
+inline fn moment_of(micros: Micros) -> Moment {
   Moment.checked_from_micros(micros) else panic("a row's times are those of commits")
 }
