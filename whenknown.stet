@@ -344,7 +344,7 @@ pub fn Store.report(edit self, period: Period, known_at: Moment? = none) -> List
   shelves.collect(edit @cache, @saved.history, window, edit stored)
   stored.sort_by(row => (row.license, row.first_day))
   if not @pending.had_begun(moment) { return stored.map(facts.fact_of) }
-  @pending.report(days, moment, stored).map(facts.fact_of)
+  @pending.report(days, moment, stored)
 }
 
 // Returns all that was ever believed about a license during a period, oldest first.

@@ -82,10 +82,33 @@ fn Changes.unusual_count(self, code: u32, index: Size) -> u64? {
   (@extras else panic("a large count is kept in the extras")).large_counts[index]
 }
 
-// Returns how many of them were made by the first few commits.
-pub inline fn Changes.made_by(self, commits: Size) -> Size {
-  if @entries.last() is some(entry) and entry.commit < commits { return @entries.size }
-  node.first_where(0, @entries.size, index => @entries[index].commit >= commits)
+// A point in the log. `share` is the part of its corrections that come before it, out of 2^16.
+pub data Progress { commits: Size, share: Size }
+
+// A license's corrections are usually spread through the log as everyone's are.
+inline fn Changes.likely_made_by(self, progress: Progress) -> Size {
+  (@entries.size * progress.share) >> 16
+}
+
+// Returns how many of them had been made by a point in the log.
+pub inline fn Changes.made_by(self, progress: Progress) -> Size {
+  likely = @likely_made_by(progress)
+  (start, end) = (max(likely - 8, 0), min(likely + 8, @entries.size))
+  is_later = start > 0 and @entries[start - 1].commit >= progress.commits
+  is_earlier = end < @entries.size and @entries[end].commit < progress.commits
+  if is_later or is_earlier {
+    return node.first_where(0, @entries.size, index => @entries[index].commit >= progress.commits)
+  }
+
+  node.first_where(start, end, index => @entries[index].commit >= progress.commits)
+}
+
+// Starts to fetch the corrections from around a point in the log, and some from before it.
+pub inline fn Changes.prefetch(self, progress: Progress, earlier: Size) {
+  likely = @likely_made_by(progress)
+  for index in max(likely - earlier, 0)..min(likely + 13, @entries.size + 4) by 5 {
+    @entries.prefetch(index)
+  }
 }
 
 // Whether a block may have a correction that starts by one day and lasts through another.

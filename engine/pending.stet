@@ -3,8 +3,11 @@
 // It holds corrections, which take an eighth of the room of the rows that they make. The rows that
 // they overlap are closed and split when a question or a migration needs them. Commits stay packed
 // until then too, since it's quicker to sort out many of them at once.
+import parallel
 import ./bits
-import ./changes { Changes }
+import ./changes { Changes, Progress }
+import ./facts { Fact }
+import ./node
 import ./record { Record }
 import ./replay { Replay }
 import ./roster { Roster, Slot }
@@ -13,11 +16,15 @@ import ./rows { Day, Micros, Row }
 // With fewer corrections than this, it isn't worth starting on other cores.
 const large_backlog = 16_384
 
+// A report gives each core this many licenses at a time.
+const report_part = 2048
+
 pub type Pending {
   corrections: Size = 0,
   pub readonly roster: Roster = Roster(),
-  moments: List<Micros> = [],  // Those of the commits.
-  backlog: List<Record> = [],  // The last few commits, which aren't in `by_slot` yet.
+  moments: List<Micros> = [],    // Those of the commits.
+  made_before: List<Size> = [],  // For each commit, the number of corrections before it.
+  backlog: List<Record> = [],    // The last few commits, which aren't in `by_slot` yet.
   by_slot: List<Changes> = [],
   sorted_slots: List<Slot> = [],  // In order of license, once a report has needed that.
 }
@@ -34,6 +41,7 @@ pub fn Pending.has_room(self, record: Record, log_pages: Size) -> Bool {
 
 pub fn Pending.add(edit self, take record: Record) {
   for license in record.new_licenses { @roster.add(license) }
+  @made_before.push(@corrections)
   @corrections += record.size()
   @moments.push(record.at)
   @backlog.push(record)
@@ -88,8 +96,13 @@ pub fn Pending.had_begun(self, known_at: Micros) -> Bool {
   @moments.first() is some(first) and first <= known_at
 }
 
-fn Pending.commits_by(self, known_at: Micros) -> Size {
-  @moments.partition_point(at => at <= known_at)
+inline fn Pending.progress_at(self, known_at: Micros) -> Progress {
+  if @moments.last() is some(last) and last <= known_at {
+    return Progress { commits: @moments.size, share: 1 << 16 }
+  }
+
+  commits = node.first_where(0, @moments.size, index => @moments[index] > known_at)
+  Progress { commits, share: ((@made_before.get(commits) else 0) << 16) / max(@corrections, 1) }
 }
 
 // Returns the row that was believed about a day at a moment. `stored` gives the one that was
@@ -103,37 +116,71 @@ pub fn Pending.find<E>(
 ) -> Row? fails E {
   @catch_up()
   own = @by_slot[@roster.slot_of(license) else return stored()]
-  own.row_on(license, day, own.made_by(@commits_by(known_at)), @moments, stored)
+  progress = @progress_at(known_at)
+  own.prefetch(progress, 128)
+  own.row_on(license, day, own.made_by(progress), @moments, stored)
 }
 
-// Returns the rows that were believed about some days at a moment, given those that were current at
-// the last migration. Both are in order of license and date.
-pub fn Pending.report(edit self, days: (Day, Day), known_at: Micros, stored: [Row]) -> List<Row> {
+// Returns what was believed about some days at a moment, given the rows that were current at the
+// last migration. Both are in order of license and date.
+pub fn Pending.report(edit self, days: (Day, Day), known_at: Micros, stored: [Row]) -> List<Fact> {
   @catch_up()
   @sort_slots()
-  commits = @commits_by(known_at)
-  var found = List<Row>(), replay = Replay(), at = 0
-  for slot in @sorted_slots {
+  progress = @progress_at(known_at)
+  part_count = @sorted_slots.size.ceil_div(report_part)
+  if part_count <= 1 { return @report_on(@sorted_slots, days, progress, stored) }
+
+  // Each part also takes the stored rows of the licenses between its own.
+  starts = List.filled_by(part_count + 1, part => {
+    if part == 0 { return 0 }
+    license = @roster.licenses[@sorted_slots.get(part * report_part) else return stored.size]
+    stored.partition_point(row => row.license < license)
+  })
+
+  parallel
+    .filled_by(part_count, part => {
+      @report_on(
+        @sorted_slots.chunk_up_to(part, report_part),
+        days,
+        progress,
+        stored[starts[part]..starts[part + 1]],
+      )
+    })
+    .flatten()
+}
+
+fn Pending.report_on(
+  self,
+  slots: [Slot],
+  days: (Day, Day),
+  progress: Progress,
+  stored: [Row],
+) -> List<Fact> {
+  var found = List<Fact>(), replay = Replay(), at = 0
+  found.reserve(slots.size)
+  for index, slot in slots {
+    if slots.get(index + 16) is some(ahead) { @by_slot.prefetch(ahead) }
+    if slots.get(index + 6) is some(ahead) { @by_slot[ahead].prefetch(progress, 12) }
+
     (license, own) = (@roster.licenses[slot], @by_slot[slot])
     while at < stored.size and stored[at].license < license {
-      found.push(stored[at])
+      found.push(facts.fact_of(stored[at]))
       at += 1
     }
 
     start = at
     while at < stored.size and stored[at].license == license { at += 1 }
-    own.replay_current(
-      edit replay,
-      license,
-      days,
-      own.made_by(commits),
-      @moments,
-      stored[start..at],
-    )
-    for position in replay.current { found.push(replay.rows[position]) }
+    (own_stored, end) = (stored[start..at], own.made_by(progress))
+    if days.0 == days.1 {
+      row = own.row_on(license, days.0, end, @moments, () => own_stored.first()) else continue
+      found.push(facts.fact_of(row))
+    } else {
+      own.replay_current(edit replay, license, days, end, @moments, own_stored)
+      for position in replay.current { found.push(facts.fact_of(replay.rows[position])) }
+    }
   }
 
-  found.extend(stored[at..])
+  for row in stored[at..] { found.push(facts.fact_of(row)) }
   found
 }
 
