@@ -56,6 +56,15 @@ pub inline fn store_column(
   8 * size
 }
 
+// The same, for one bit each.
+pub inline fn store_flags(edit bytes: [u8], size: Size, is_set: fn(Int) -> Bool) {
+  for start in 0..size by 64 {
+    var word: u64 = 0
+    for index in reverse start..min(start + 64, size) { word = (word <<% 1) | u64(is_set(index)) }
+    bytes.store_le64(start >> 3, word)
+  }
+}
+
 // These turn a signed number into an unsigned one and back, and keep their order.
 pub inline fn biased(number: Int) -> u64 { u64.wrap(number) ^ (1 << 63) }
 pub inline fn unbiased(number: u64) -> Int { Int.wrap(number ^ (1 << 63)) }

@@ -137,16 +137,22 @@ pub fn Pending.report(edit self, days: (Day, Day), known_at: Micros, stored: [Ro
     stored.partition_point(row => row.license < license)
   })
 
-  parallel
-    .filled_by(part_count, part => {
-      @report_on(
-        @sorted_slots.chunk_up_to(part, report_part),
-        days,
-        progress,
-        stored[starts[part]..starts[part + 1]],
-      )
-    })
-    .flatten()
+  parts = parallel.filled_by(part_count, part => {
+    slots = @sorted_slots.chunk_up_to(part, report_part)
+    @report_on(slots, days, progress, stored[starts[part]..starts[part + 1]])
+  })
+
+  joined(parts)
+}
+
+// The parts are in several cores' caches, and it's quicker to copy them on all cores too.
+fn joined(parts: [List<Fact>]) -> List<Fact> {
+  var bounds: List<Int> = [0]
+  for part in parts { bounds.push(bounds[bounds.size - 1] + part.size) }
+  any_fact = parts.first_where(part => not part.is_empty())?.first() else return []
+  var all = List.filled(bounds[parts.size], any_fact)
+  parallel.parts(edit all, bounds, (index, edit part) => part.copy_from(parts[index]))
+  all
 }
 
 fn Pending.report_on(
@@ -157,7 +163,7 @@ fn Pending.report_on(
   stored: [Row],
 ) -> List<Fact> {
   var found = List<Fact>(), replay = Replay(), at = 0
-  found.reserve(slots.size)
+  found.reserve(stored.size + slots.size * if days.0 == days.1 { 1 } else { 4 })
   for index, slot in slots {
     if slots.get(index + 16) is some(ahead) { @by_slot.prefetch(ahead) }
     if slots.get(index + 6) is some(ahead) { @by_slot[ahead].prefetch(progress, 12) }

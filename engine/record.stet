@@ -81,9 +81,28 @@ pub inline fn Record.new(
     Item { count: count else 0, first_day, last_day, is_withdrawn: count is none }
   })
 
-  // It keeps the order of one license's corrections.
-  order.sort_by_int(key => slot_in(key))
-  pack(at, newcomers.licenses, items, order)
+  sort_by_slot(edit order, roster.licenses.size + newcomers.licenses.size)
+  pack(at, newcomers.licenses, order.map(key => items[index_in(key)]), order)
+}
+
+// A radix sort, a byte at a time. It keeps the order of one license's corrections.
+fn sort_by_slot(edit order: List<u64>, slots: Size) {
+  if order.size < 32 { return order.sort() }
+  if order.is_sorted() { return }
+
+  var sorted = List.filled(order.size, u64(0))
+  for shift in 32..32 + u32(slots - 1).bit_width() by 8 {
+    var places = [u32(0); 256], total: u32 = 0
+    for key in order { places[u8.wrap(key >> shift)] += 1 }
+    for edit place in places { (place, total) = (total, total + place) }
+    for key in order {
+      edit place = places[u8.wrap(key >> shift)]
+      sorted[place] = key
+      place += 1
+    }
+
+    swap(edit order, edit sorted)
+  }
 }
 
 inline fn slot_in(key: u64) -> Slot { u32(key >> 32) }
@@ -138,7 +157,10 @@ fn Extremes.scale(self) -> Scale {
   Scale { base: @low, width: bits.width_of(u64(Int(@high) - @low)) }
 }
 
+// The items and their keys are both in order of slot.
 fn pack(at: Micros, take new_licenses: List<u64>, items: [Item], order: [u64]) -> Record {
+  require items.size == order.size
+
   shape = shape_of(items, slot_in(order.last() else 0))
   var bytes = List<u8>()
   bytes.reserve(64)
@@ -147,7 +169,8 @@ fn pack(at: Micros, take new_licenses: List<u64>, items: [Item], order: [u64]) -
   bytes.reserve_exact(starts.end + bits.padding - bytes.size)
   bytes.grow_to(starts.end + bits.padding, 0)
 
-  Shape { size, low_width, open_firsts, bounded_firsts, lengths, .. } = shape
+  size = items.size
+  Shape { low_width, open_firsts, bounded_firsts, lengths, .. } = shape
   for index, key in order {
     bit = (slot_in(key) >> low_width) + index
     bytes[starts.highs + (bit >> 3)] |= u8(1) << (bit & 7)
@@ -161,23 +184,20 @@ fn pack(at: Micros, take new_licenses: List<u64>, items: [Item], order: [u64]) -
     low_width,
     index => slot_in(order[index]) & low_mask,
   )
-  _ = bits.store_column(edit bytes[starts.kinds..], size, 1, index => {
-    u64(items[index_in(order[index])].last_day != end_of_time)
-  })
-
-  _ = bits.store_column(edit bytes[starts.withdrawn..], size, shape.withdrawn_width, index => {
-    u64(items[index_in(order[index])].is_withdrawn)
-  })
+  bits.store_flags(edit bytes[starts.kinds..], size, index => items[index].last_day != end_of_time)
+  if shape.withdrawn_width > 0 {
+    bits.store_flags(edit bytes[starts.withdrawn..], size, index => items[index].is_withdrawn)
+  }
 
   count_base = u64.wrap(shape.counts.base)
   _ = bits.store_column(edit bytes[starts.counts..], size, shape.counts.width, index => {
-    items[index_in(order[index])].count - count_base
+    items[index].count - count_base
   })
 
   firsts = [open_firsts.base, bounded_firsts.base]
   widths: [Width; 2] = [open_firsts.width, bounded_firsts.width + lengths.width]
   _ = bits.store_fields(edit bytes[starts.periods..], size, index => {
-    Item { first_day, last_day, .. } = items[index_in(order[index])]
+    Item { first_day, last_day, .. } = items[index]
     kind = Int(last_day != end_of_time)
     length = (last_day - first_day - lengths.base) * kind
     (u64(first_day - firsts[kind]) | (u64(length) << bounded_firsts.width), widths[kind])
