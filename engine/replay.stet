@@ -56,14 +56,14 @@ pub inline fn Replay.reach(self) -> (Day, Day) {
 // Closes the current rows that the change overlaps. What they said about other days is stated again
 // in new rows, so that a closed row differs from the original only in its `known_until`.
 pub fn Replay.correct(edit self, change: Change, now: Micros) {
-  tested claim if (old self).is_in_order() { @is_in_order() }
+  claim if (old self).is_in_order() { @is_in_order() }
 
   // Nothing that was believed is lost, and nothing is made to look as if it had been.
-  tested claim every at, row in old @rows {
+  claim every at, row in old @rows {
     @rows[at] == row or @rows[at] == Row { ..row, known_until: now }
   }
 
-  tested claim every row in @rows[(old @rows).size..] { row.known_from == now }
+  claim every row in @rows[(old @rows).size..] { row.known_from == now }
 
   Change { license, first_day, last_day, .. } = change
   end = @rows_starting_by(last_day)
