@@ -25,6 +25,12 @@ spec fn Replay.is_in_order(self) -> Bool {
     }
 }
 
+spec fn Replay.gives(self, day: Int, count: Int) -> Bool {
+  any at in @current {
+    @rows[at].first_day <= day <= @rows[at].last_day and @rows[at].count == count
+  }
+}
+
 pub fn Replay.new() -> Replay { Replay {} }
 
 // Starts again with no rows, to work out those that apply on any of these days.
@@ -58,9 +64,21 @@ pub inline fn Replay.reach(self) -> (Day, Day) {
 pub fn Replay.correct(edit self, change: Change, now: Micros) {
   claim if (old self).is_in_order() { @is_in_order() }
 
+  // The days that it names get the new count, and the others keep theirs.
+  tested claim every day: Int, count: u64 {
+    if (old self).is_in_order() and @first_day <= day <= @last_day {
+      @gives(day, count)
+        == if change.first_day <= day <= change.last_day {
+          change.count == count
+        } else {
+          (old self).gives(day, count)
+        }
+    }
+  }
+
   // Nothing that was believed is lost, and nothing is made to look as if it had been.
   claim every at, row in old @rows {
-    @rows[at] == row or @rows[at] == Row { ..row, known_until: now }
+    @rows[at] == row or ((old @current).has(at) and @rows[at] == Row { ..row, known_until: now })
   }
 
   claim every row in @rows[(old @rows).size..] { row.known_from == now }
