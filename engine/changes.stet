@@ -18,8 +18,19 @@ const long_list = 4 * block_size
 
 data Span { first_day: Day, last_day: Day }
 
+// Blocks don't help if the days come in no order. So a very long list also keeps a summary, which
+// is the current rows that its first corrections leave, and those that they withdrew.
+const most_unsummarized = 4096
+
+data Piece { first_day: Day, last_day: Day, source: Size, commit: u32 }
+
 // What most licenses have no need of.
-type Extras { large_counts: List<u64> = [], blocks: List<Span> = [] }
+type Extras {
+  large_counts: List<u64> = [],
+  blocks: List<Span> = [],
+  summary: List<Piece> = [],  // In order of date.
+  summarized: Size = 0,
+}
 
 pub type Changes { entries: List<Entry> = [], extras: Box<Extras>? = none }
 
@@ -62,6 +73,35 @@ fn span_of(entries: [Entry]) -> Span {
   }
 
   span
+}
+
+pub inline fn Changes.summarize_if_due(edit self) {
+  if @extras is some(extras) and @entries.size - extras.summarized > most_unsummarized {
+    @summarize()
+  }
+}
+
+// It replays each correction with its position for a count, and its commit for a moment.
+fn Changes.summarize(edit self) {
+  if @extras is none { @extras = Box.of(Extras {}) }
+  edit extras = @extras else panic("it was just made")
+  var replay = Replay()
+  replay.begin(dawn_of_time, rows.end_of_time)
+  for Piece { first_day, last_day, source, commit } in extras.summary {
+    replay.add(Row { license: 0, count: u64(source), first_day, last_day, known_from: commit })
+  }
+
+  for index in extras.summarized..@entries.size {
+    entry = @entries[index]
+    (first_day, last_day) = (entry.first_day(), entry.last_day())
+    replay.correct(Change { license: 0, first_day, last_day, count: u64(index) }, entry.commit)
+  }
+
+  extras.summarized = @entries.size
+  extras.summary = replay.current.map(at => {
+    Row { first_day, last_day, count, known_from, .. } = replay.rows[at]
+    Piece { first_day, last_day, source: Int(count), commit: u32(known_from) }
+  })
 }
 
 // Returns the first and last days that any of them names.
@@ -117,11 +157,17 @@ inline fn Changes.block_may_have(self, block: Int, starts_by: Day, lasts_through
   span.first_day <= starts_by and lasts_through <= span.last_day
 }
 
-// Returns the last correction before `end` that names all of these days.
-inline fn Changes.last_covering(self, end: Size, first_day: Day, last_day: Day) -> Size? {
+// Returns the last correction in a range that names all of these days.
+inline fn Changes.last_covering(
+  self,
+  floor: Size,
+  end: Size,
+  first_day: Day,
+  last_day: Day,
+) -> Size? {
   var at = end
-  while at > 0 {
-    start = if @extras is none { 0 } else { (at - 1) / block_size * block_size }
+  while at > floor {
+    start = if @extras is none { floor } else { max(floor, (at - 1) / block_size * block_size) }
     if @block_may_have(start / block_size, first_day, last_day) {
       for index in reverse start..at {
         entry = @entries[index]
@@ -159,6 +205,22 @@ inline fn Changes.next_overlapping(
   end
 }
 
+// Of the corrections before `end`, finds the last that names a day. Returns what was left of it at
+// some point, and the position of the first correction after that.
+inline fn Changes.piece_on(self, day: Day, end: Size) -> (Piece, Size)? {
+  floor = if @extras is some(extras) and extras.summarized <= end { extras.summarized } else { 0 }
+  if @last_covering(floor, end, day, day) is some(source) {
+    entry = @entries[source]
+    (first_day, last_day) = (entry.first_day(), entry.last_day())
+    return (Piece { first_day, last_day, source, commit: entry.commit }, source + 1)
+  }
+
+  if floor == 0 { return none }
+  summary = (try @extras).summary
+  piece = try summary.get(summary.partition_point(it => it.last_day < day))
+  if piece.first_day <= day { (piece, floor) } else { none }
+}
+
 // Returns the row for a day once the corrections before `end` were made. It only asks for the row
 // that was current before them all if none of them names the day.
 pub inline fn Changes.row_on<E>(
@@ -169,23 +231,16 @@ pub inline fn Changes.row_on<E>(
   moments: [Micros],
   stored: fn() -> Row? fails E,
 ) -> Row? fails E {
-  covering = @last_covering(end, day, day)
-  var row = if covering is some(index) {
-    Change { first_day, last_day, count, .. } = @change(license, index)
-    Row {
-      license,
-      count: try count,
-      first_day,
-      last_day,
-      known_from: moments[@entries[index].commit],
-    }
+  var (row, at) = if @piece_on(day, end)
+      is some((Piece { first_day, last_day, source, commit }, next)) {
+    count = try @change(license, source).count
+    (Row { license, count, first_day, last_day, known_from: moments[commit] }, next)
   } else {
-    try stored()
+    (try stored(), 0)
   }
 
   // Each later correction that overlaps the row splits it, and the day is in what's left.
-  var at = if covering is some(index) { index + 1 } else { 0 }
-  while at < end {
+  while at < end and row.first_day < row.last_day {
     at = @next_overlapping(at, end, row.first_day, row.last_day)
     if at == end { break }
     entry = @entries[at]
@@ -214,7 +269,7 @@ pub inline fn Changes.replay_current(
   stored: [Row],
 ) {
   // A correction that names all of the days leaves nothing of what came before it.
-  start = @last_covering(end, days.0, days.1)
+  start = @last_covering(0, end, days.0, days.1)
   replay.begin(days.0, days.1)
   if start is none {
     for row in stored { replay.add(row) }

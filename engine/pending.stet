@@ -115,7 +115,9 @@ pub fn Pending.find<E>(
   stored: fn() -> Row? fails E,
 ) -> Row? fails E {
   @catch_up()
-  own = @by_slot[@roster.slot_of(license) else return stored()]
+  slot = @roster.slot_of(license) else return stored()
+  @by_slot[slot].summarize_if_due()
+  own = @by_slot[slot]
   progress = @progress_at(known_at)
   own.prefetch(progress, 128)
   own.row_on(license, day, own.made_by(progress), @moments, stored)
