@@ -1,8 +1,8 @@
 // Compares every part of every kind of answer with the plain version's.
 import random
 import time { Date }
-import whenknown { Correction, Period, Store }
-import ../drive { Drive, SimulatedDisk, page_size }
+import whenknown { Correction, Period, Store, Version }
+import ../drive { Drive, DriveError, SimulatedDisk, page_size }
 import ./helpers { day, days, tick }
 import ./plain { Plain }
 
@@ -116,11 +116,16 @@ test "enough licenses to share among the cores" {
 // migrated before the third and the fifth.
 const first_format: [u8] = embed "first_format.disk"
 
-test "a disk that the first release wrote still opens, and takes more commits" {
+fn write_first_format() {
   for page in 0..first_format.size / page_size {
     Drive.write(u32(page), first_format.chunk(page, page_size))
   }
 
+  Drive.flush()
+}
+
+test "a disk that the first release wrote still opens, and takes more commits" {
+  write_first_format()
   var rng = random.new(1), asker = random.new(2), plain = Plain(), store = Store.open()
   migrates_first = each(false, true)
   for round in 0..12 {
@@ -133,4 +138,39 @@ test "a disk that the first release wrote still opens, and takes more commits" {
     if round % 2 == 0 { store = Store.open() }
     plain.expect_same(edit store, edit asker, 4)
   }
+}
+
+fn every_trail(edit store: Store) -> List<List<Version>> {
+  List.filled_by(30, license => store.trail(u64(license)))
+}
+
+test "a crash while that disk is converted neither drops nor doubles a row" {
+  var original = SimulatedDisk.new()
+  before = with Drive = edit original {
+    write_first_format()
+    var store = Store.open()
+    every_trail(edit store)
+  }
+
+  for calls in 0..100 {
+    var disk = copy original
+    var store = with Drive = edit disk { Store.open(cache_pages: 2) }
+    disk.fail_after(calls)
+    var has_finished = true
+    with Drive = edit disk {
+      store.migrate() catch DriveError(_) { has_finished = false }
+    }
+
+    disk.cut_power(u64(calls))
+    with Drive = edit disk {
+      store = Store.open()
+      expect every_trail(edit store) == before
+      store.migrate()
+      expect every_trail(edit store) == before
+    }
+
+    if has_finished { return }
+  }
+
+  panic("the migration never finished")
 }
