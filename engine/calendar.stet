@@ -1,5 +1,4 @@
 // Turns dates into days and back by looking them up, which is several times quicker than `time`.
-import hint
 import time { Date }
 import ./rows { Day, end_of_time }
 
@@ -32,10 +31,5 @@ pub inline fn date_of(day: Day) -> Date {
     return dates[min(day, listed_days)]
   }
 
-  unlisted_date(day)
-}
-
-fn unlisted_date(day: Day) -> Date {
-  hint.no_inline()
   Date.from_day_number(day)
 }
