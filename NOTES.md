@@ -5,6 +5,7 @@
 - **What is known at a moment after the last commit?** A later commit could still land before that moment and change the answer. So the store refuses the question, until a commit or a seal has reached that moment.
 - **What does a row hold?** The spec only speaks of counts, so a row has a numeric license id and a count.
 - **Must a commit survive damage to the disk, as well as a crash?** The spec only names crashes. Damage to the last commit in the log can't be told from a torn write, so opening the store drops that commit. That's the one exception to rules 2, 4 and 6, and removing it would take a second flush for each commit.
+- **Should superseded rows migrate before the log is full?** The spec doesn't say when. The default log holds about ten years of 50,000 licenses' corrections, and until it's full they're answered from memory, with no history pages. Damage to the log keeps the whole store from opening, while damage to a leaf only stops the questions that need it. A caller who minds can call `migrate()`, or create a smaller log.
 
 ## Rules that must always hold
 1. For one license, date and moment of knowledge, there is at most one answer.
@@ -23,5 +24,7 @@
 - When a row is split, the parts that are left over count as known since the correction. The original stays in the trail.
 - A correction that's overruled within its own commit was never believed, and isn't in the trail.
 - History is never deleted.
+- The log also counts as full at 2,048 corrections or 162 licenses for each of its pages, which limits the memory that it takes.
+- A commit reads no pages unless it has to migrate, so it's a question or a migration that reports a damaged leaf.
 - When the disk is too full for a migration, questions are still answered, and commits fail once the log is full too.
 - After a failed write to the log or the header, questions are answered as of the last acknowledged commit, and writes are refused until the store is opened again.

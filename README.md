@@ -44,34 +44,52 @@ demo/main.stet goes on to cut the power and explain the difference. Build it wit
 
 - **Moments only move forward.** Each commit needs a later moment than the one before. A question about a moment after the last commit is refused, since its answer could still change, so seal up to today before an audit.
 - **If the disk fails during a commit,** the commit may or may not have been saved. Open the store again, and see whether `sealed_through()` has reached its moment.
-- **A commit has to fit in the log.** By default that's 663,552 corrections, and `log_pages` changes it.
+- **A commit has to fit in the log.** By default that's 663,552 corrections, and `log_pages` changes it. Smaller commits pack tightly, so the default log holds about 4 million usual corrections in all.
+- **A disk from the first release still opens,** and its next migration converts it. The first release can't open a converted or new one.
 - **The disk** is the port `Drive`, which reads, writes and flushes pages of 4 KiB. `SimulatedDisk` keeps them in memory, and can fill up, fail, tear writes and be damaged. Use a store only with the disk that it was opened on, and open one store on a disk at a time.
 
 ## How it works
-A commit appends its corrections to a log and flushes once. The rows that it overlaps are closed and split in memory. A migration merges those into two B+ trees, one of current rows and one of history. It writes only to free pages, and then one header switches to both new trees and retires the log. Each pointer to a page holds the page's checksum and its bounds on both timelines, so a search skips the pages that can't hold its answer.
+A commit packs its corrections into about 26 bits each, appends them to a log and flushes once. Small commits share a page, without overwriting it. The log's corrections are also kept in memory by license, and the rows that they overlap are closed and split when a question or a migration needs them.
 
-bench/main.stet makes 12 million corrections to 50,000 licenses over ten years, which fill 350,000 pages. Its times are for the simulated disk, so a real one adds its own time for each page and flush.
+A migration merges those rows into B+ trees, with current rows apart from history, and a tree for each two years. A row takes about 7 bytes there. It writes only to free pages, and then one header switches to all the new trees and retires the log. Each pointer to a page holds the page's checksum and its bounds on both timelines, so a search skips the pages that can't hold its answer.
+
+Reports, and the first question after many commits or after opening the store, use all cores.
+
+## Speed
+bench/decade.stet keeps ten years of records for 50,000 licenses (4 million corrections), and then asks for 200,000 facts, 10,000 trails and 60 reports. Each page that's read or written counts as 10 µs. The times are from four shared cores, on which the first varies from 0.7 to 1.1 s, and the memory includes the simulated disk.
+
+| Load | Time | Pages | Memory | First release |
+|-|-|-|-|-|
+| As above | 1.0 s | 32,000 | 125 MB | 110 s, 1,140 MB |
+| With `migrate()` before the questions | 6.8 s | 394,000 | 180 MB | 107 s |
+| With random ids, 30-bit counts and irregular commit times | 6.9 s | 420,000 | 260 MB | 103 s, 1,140 MB |
+| With only 10 licenses | 1.7 s | 32,000 | 29 MB | 2.5 s, 22 MB |
+
+The first load fills nine tenths of the default log, so it never migrates, and its questions read no pages. An eleventh or twelfth year, more licenses or larger counts would fill the log, and then the next two rows are the better guide.
+
+bench/main.stet makes 12 million corrections and migrates them, which fills 37,000 pages. Its times leave out the disk's.
 
 | Call | Time | Pages read |
 |-|-|-|
-| A fact about the present | 1.4 µs | 1.0, or 4 with no cache |
-| A fact about the past | 2.9 µs | 2.3, or 6.6 with no cache |
-| A correction in a batch of 1,000, with its share of migration | 1.1 µs | 0.4 |
-| A correction in its own commit, likewise | 10 µs | 2.8 |
-| A report on one date, for the present | 74 ms | 1.2 for each license |
-| The same for five years ago | 200 ms | 3.9 for each license |
+| A fact about the present | 1.3 µs | 0.4, or 3 with no cache |
+| A fact about the past | 2.1 µs | 1.0, or 3.7 with no cache |
+| A correction in a batch of 1,000, with its share of migration | 0.22 µs | Under 0.01 |
+| A correction in its own commit | 0.6 µs | None, and it writes 1 |
+| A report on one date, for the present | 13 ms | 1,400 |
+| The same for five years ago | 76 ms | 9,600 |
 
-History is ordered by license, so a report reads a few pages for each one. It only skips most of history once a license has many pages of it.
+Until a migration, a trail or a report on a long period goes through all of a license's corrections in the log each time. That takes a tenth of a second or so if one license has 600,000 of them.
 
 ## What's proved
-- Among a license's rows in memory, no two current ones overlap. For a row that comes from the disk, that's checked as it comes in.
-- A correction of those rows gives its days the new count, and leaves the counts of other days alone.
-- It keeps each row that was believed earlier, either as it was or closed at the correction's moment, and dates no new row earlier than that.
+- When a correction closes and splits a license's rows, no two current ones overlap afterward, if none did before. For rows that come from the disk, that's checked as they come in.
+- That step leaves each earlier row as it was, or else closes a current one at the correction's moment, and dates each new row at that moment. Trails, migrations and reports on a period use it. A fact, or a report on one date, takes a shortcut that's only tested.
 - While a store is open, a commit that succeeds is later than the one before, and `fact` and `report` refuse any moment after the last commit.
 - A commit's writes are flushed before it's applied or acknowledged, and a migration flushes its new trees before it writes the header.
 
 ## What's only tested
-Everything that involves the pages' contents: bringing the right rows into memory for a correction, finding an answer, recovery and migration. So the rules in NOTES.md are tested, and not proved, for the store as a whole.
+That a correction gives its days the new count and leaves other days alone, and everything that involves the pages' contents: packing, choosing the rows and corrections that a question needs, recovery and migration. So the rules in NOTES.md are tested, and not proved, for the store as a whole.
+- Facts, reports and trails are compared with those of a plain version, on usual and odd records and on a disk that the first release wrote. The plain version's rule for closing and splitting rows (tests/timeline.stet) is proved.
+- The answers to the ten-year load are compared with the first release's, by a digest.
 - Random corrections, migrations and crashes are compared with a model that just remembers what it was told, and each earlier moment's answers are compared with those that it gave at the time.
 - A migration is crashed at each of its disk calls, with writes kept, lost and torn, and the rows are compared one by one.
 - Each page is damaged in turn. That's reported or harmless, with one exception: damage to the log's last commit looks like a torn write, so that commit is dropped. `migrate()` leaves the log empty.
