@@ -2,6 +2,7 @@
 //
 // A leaf has a column of bits for each part of a row, as wide as the spread of its values there.
 // The rows of one license are a run, and two more columns give each run's license and its end.
+// A page is trusted here, since the cache has checked its checksum.
 import ../drive { page_size }
 import ./bits { Width, biased, unbiased }
 import ./layout { Page, load_day, load_micros }
@@ -40,7 +41,7 @@ pub type Leaf {
 }
 
 // The page mustn't be a wide one.
-pub inline fn Leaf.new(page: [u8]) -> Leaf {
+pub inline fn Leaf.new(page: Page) -> Leaf {
   Leaf {
     run_count: page.load_le16(2),
     licenses: column_of(page, 0),
@@ -53,7 +54,7 @@ pub inline fn Leaf.new(page: [u8]) -> Leaf {
   }
 }
 
-inline fn column_of(page: [u8], number: Int) -> Column {
+inline fn column_of(page: Page, number: Int) -> Column {
   at = descriptions_at + number * description_size
   width: Width = page[at + 18]
   Column {
@@ -98,7 +99,7 @@ pub inline fn Leaf.row(self, license: u64, index: Int) -> Row {
 }
 
 // The first release gave each row 40 bytes. Its leaves are read, but no longer written.
-pub inline fn is_wide(page: [u8]) -> Bool { page.load_le16(2) == 0 }
+pub inline fn is_wide(page: Page) -> Bool { page.load_le16(2) == 0 }
 
 fn wide_row(bytes: [u8]) -> Row {
   Row {
@@ -111,7 +112,7 @@ fn wide_row(bytes: [u8]) -> Row {
   }
 }
 
-pub fn rows_of(page: [u8]) -> List<Row> {
+pub fn rows_of(page: Page) -> List<Row> {
   size = page.load_le16(0)
   if is_wide(page) {
     return List.filled_by(size, index => wide_row(page[16 + 40 * index..][..40]))

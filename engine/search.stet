@@ -1,7 +1,7 @@
 // Finds rows in a tree, and reads only the pages whose keys and time bounds allow a match.
 import ../drive { DriveError, PageNumber }
 import ./cache { PageCache }
-import ./layout { Damaged }
+import ./layout { Damaged, Page }
 import ./leaf { Leaf }
 import ./node { Bounds, Key, Subtree }
 import ./rows { Day, Micros, Row, still_believed }
@@ -109,7 +109,7 @@ fn scan_subtree(
   true
 }
 
-fn scan_leaf(page: [u8], window: Window, visit: fn(Row) -> Bool) -> Bool {
+fn scan_leaf(page: Page, window: Window, visit: fn(Row) -> Bool) -> Bool {
   if leaf.is_wide(page) {
     return leaf.rows_of(page).all(row => not window.matches(row) or visit(row))
   }
