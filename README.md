@@ -65,6 +65,8 @@ bench/decade.stet keeps ten years of records for 50,000 licenses (4 million corr
 | With random ids, 30-bit counts and irregular commit times | 6.9 s | 420,000 | 260 MB | 103 s, 1,140 MB |
 | With only 10 licenses | 1.7 s | 32,000 | 29 MB | 2.5 s, 22 MB |
 
+On a second machine with four cores, the first two rows took 1.4 s and 8.2 s.
+
 The first load fills nine tenths of the default log, so it never migrates, and its questions read no pages. An eleventh or twelfth year, more licenses or larger counts would fill the log, and then the next two rows are the better guide.
 
 bench/main.stet makes 12 million corrections and migrates them, which fills 37,000 pages. Its times leave out the disk's.
