@@ -14,21 +14,23 @@ pub type Replay {
   pub readonly current: List<Size> = [],  // Positions in `rows`, in order of date.
   pub readonly closed: List<Size> = [],   // Likewise, in the order that they were closed.
 }
+  // No day has two current rows.
+  claim are_in_order(@rows, @current)
 
-// The rows are in order of date, and no day is in two of them.
-spec fn Replay.is_in_order(self) -> Bool {
-  (every at in @current {
-    at < @rows.size and @rows[at].first_day <= @rows[at].last_day
-  })
-    and every i in 1..@current.size {
-      @rows[@current[i - 1]].last_day < @rows[@current[i]].first_day
+// The rows at these positions are in order of date, and no day is in two of them.
+spec fn are_in_order(rows: [Row], positions: [Size]) -> Bool {
+  (every at in positions { at < rows.size and rows[at].first_day <= rows[at].last_day })
+    and every j in 0..positions.size {
+      every i in 0..j { rows[positions[i]].last_day < rows[positions[j]].first_day }
     }
 }
 
+spec fn says(row: Row, day: Int, count: Int) -> Bool {
+  row.first_day <= day <= row.last_day and row.count == count
+}
+
 spec fn Replay.gives(self, day: Int, count: Int) -> Bool {
-  any at in @current {
-    @rows[at].first_day <= day <= @rows[at].last_day and @rows[at].count == count
-  }
+  any at in @current { says(@rows[at], day, count) }
 }
 
 pub fn Replay.new() -> Replay { Replay {} }
@@ -44,6 +46,8 @@ pub inline fn Replay.begin(edit self, first_day: Day, last_day: Day) {
 
 // Adds a current row that was recorded earlier, and comes after all the others.
 pub inline fn Replay.add(edit self, row: Row) {
+  require row.first_day <= row.last_day
+
   if @current.last() is some(at) and @rows[at].last_day >= row.first_day {
     panic("two current rows overlap")
   }
@@ -62,11 +66,9 @@ pub inline fn Replay.reach(self) -> (Day, Day) {
 // Closes the current rows that the change overlaps. What they said about other days is stated again
 // in new rows, so that a closed row differs from the original only in its `known_until`.
 pub fn Replay.correct(edit self, change: Change, now: Micros) {
-  claim if (old self).is_in_order() { @is_in_order() }
-
   // The days that it names get the new count, and the others keep theirs.
-  tested claim every day: Int, count: u64 {
-    if (old self).is_in_order() and @first_day <= day <= @last_day {
+  claim every day: Int, count: u64 {
+    if @first_day <= day <= @last_day {
       @gives(day, count)
         == if change.first_day <= day <= change.last_day {
           change.count == count
@@ -83,42 +85,45 @@ pub fn Replay.correct(edit self, change: Change, now: Micros) {
 
   claim every row in @rows[(old @rows).size..] { row.known_from == now }
 
-  Change { license, first_day, last_day, .. } = change
-  end = @rows_starting_by(last_day)
-  var start = end
-  while start > 0 and @rows[@current[start - 1]].last_day >= first_day { start -= 1 }
-
+  (start, end) = @overlapped_by(change)
   made_at = @rows.size
-  if start < end and @first_day < first_day {
-    row = @rows[@current[start]]
-    if row.first_day < first_day {
-      @rows.push(Row { ..row, last_day: first_day - 1, known_from: now })
-    }
+  add_replacements(edit @rows, @current[start..end], change, now, (@first_day, @last_day))
+  close(edit @rows, edit @closed, @current[start..end], now)
+  replace_with_run(edit @current, start, end, made_at, @rows.size - made_at)
+}
+
+spec fn overlaps(row: Row, change: Change) -> Bool {
+  row.first_day <= change.last_day and change.first_day <= row.last_day
+}
+
+// Returns the range of `current` that a change overlaps.
+inline fn Replay.overlapped_by(self, change: Change) -> (Size, Size) {
+  claim result.0 <= result.1 <= @current.size
+  claim every i, at in @current { (i < result.0) == (@rows[at].last_day < change.first_day) }
+  claim every i, at in @current { (i < result.1) == (@rows[at].first_day <= change.last_day) }
+
+  end = @rows_starting_by(change.last_day)
+  var start = end
+  while start > 0 and @rows[@current[start - 1]].last_day >= change.first_day {
+    invariant start <= end
+    invariant every i in start..end { @rows[@current[i]].last_day >= change.first_day }
+
+    start -= 1
   }
 
-  if change.count is some(count) and first_day <= @last_day and @first_day <= last_day {
-    @rows.push(Row { license, count, first_day, last_day, known_from: now })
-  }
-
-  if start < end and last_day < @last_day {
-    row = @rows[@current[end - 1]]
-    if row.last_day > last_day {
-      @rows.push(Row { ..row, first_day: last_day + 1, known_from: now })
-    }
-  }
-
-  for at in @current[start..end] {
-    @rows[at].known_until = now
-    @closed.push(at)
-  }
-
-  @replace_current(start, end, made_at)
+  (start, end)
 }
 
 // Most corrections are of recent days, so it tries the last few rows first.
 inline fn Replay.rows_starting_by(self, day: Day) -> Size {
+  claim result <= @current.size
+  claim every i, at in @current { (i < result) == (@rows[at].first_day <= day) }
+
   var end = @current.size
   for _ in 0..16 {
+    invariant end <= @current.size
+    invariant every i in end..@current.size { @rows[@current[i]].first_day > day }
+
     if end == 0 or @rows[@current[end - 1]].first_day <= day { return end }
     end -= 1
   }
@@ -126,18 +131,106 @@ inline fn Replay.rows_starting_by(self, day: Day) -> Size {
   @current[..end].partition_point(at => @rows[at].first_day <= day)
 }
 
-// Puts the rows from `made_at` on in the place of some current ones.
-inline fn Replay.replace_current(edit self, start: Size, end: Size, made_at: Size) {
-  made = @rows.size - made_at
-  after = @current.size - end
+// Adds the change's own row and what's left of those that it overlaps, if they're on these days.
+inline fn add_replacements(
+  edit rows: List<Row>,
+  overlapped: [Size],
+  change: Change,
+  now: Micros,
+  days: (Day, Day),
+) {
+  proved require are_in_order(rows, overlapped)
+  proved require every at in overlapped { overlaps(rows[at], change) }
+  spec was = old rows
+  claim rows.size >= was.size and every at, row in was { rows[at] == row }
+  claim every at in was.size..rows.size {
+    row = rows[at]
+    row.known_from == now
+      and row.first_day <= row.last_day
+      and (change.first_day <= row.first_day
+        or (overlapped.size > 0 and was[overlapped[0]].first_day <= row.first_day))
+      and (row.last_day <= change.last_day
+        or (overlapped.size > 0 and row.last_day <= was[overlapped[overlapped.size - 1]].last_day))
+  }
+
+  claim every j in was.size..rows.size {
+    every i in was.size..j { rows[i].last_day < rows[j].first_day }
+  }
+
+  claim every day: Int, count: u64 {
+    if days.0 <= day <= days.1 {
+      (any at in was.size..rows.size { says(rows[at], day, count) })
+        == if change.first_day <= day <= change.last_day {
+          change.count == count
+        } else {
+          any at in overlapped { says(was[at], day, count) }
+        }
+    }
+  }
+
+  Change { license, first_day, last_day, .. } = change
+  if not overlapped.is_empty() and days.0 < first_day {
+    row = rows[overlapped[0]]
+    if row.first_day < first_day {
+      rows.push(Row { ..row, last_day: first_day - 1, known_from: now })
+    }
+  }
+
+  if change.count is some(count) and first_day <= days.1 and days.0 <= last_day {
+    rows.push(Row { license, count, first_day, last_day, known_from: now })
+  }
+
+  if not overlapped.is_empty() and last_day < days.1 {
+    row = rows[overlapped[overlapped.size - 1]]
+    if row.last_day > last_day {
+      rows.push(Row { ..row, first_day: last_day + 1, known_from: now })
+    }
+  }
+}
+
+inline fn close(edit rows: [Row], edit closed: List<Size>, positions: [Size], now: Micros) {
+  claim closed == old closed + positions
+  claim every at, row in old rows {
+    rows[at] == if positions.has(at) { Row { ..row, known_until: now } } else { row }
+  }
+
+  for index, at in positions {
+    invariant closed == old closed + positions[..index]
+    invariant every other, row in old rows {
+      rows[other]
+        == if positions[..index].has(other) { Row { ..row, known_until: now } } else { row }
+    }
+
+    rows[at].known_until = now
+    closed.push(at)
+  }
+}
+
+// Puts `size` positions, which count up from `first`, in the place of a range.
+inline fn replace_with_run(
+  edit positions: List<Size>,
+  start: Size,
+  end: Size,
+  first: Size,
+  size: Size,
+) {
+  proved require start <= end <= positions.size
+  claim positions.size == (old positions).size - (end - start) + size
+  claim every i in 0..start { positions[i] == (old positions)[i] }
+  claim every i in start..start + size { positions[i] == first + i - start }
+  claim every i in start + size..positions.size {
+    positions[i] == (old positions)[i - start - size + end]
+  }
+
+  after = positions.size - end
   if after == 0 {
-    @current.truncate(start)
-    for at in made_at..@rows.size { @current.push(at) }
+    positions.truncate(start)
+    for at in first..first + size { positions.push(at) }
     return
   }
 
-  @current.grow_to(start + made + after, 0)
-  if start + made != end { @current.copy_items(end, start + made, after) }
-  @current.truncate(start + made + after)
-  for index in 0..made { @current[start + index] = made_at + index }
+  positions.grow_to(start + size + after, 0)
+  if start + size != end { positions.copy_items(end, start + size, after) }
+  positions.truncate(start + size + after)
+  for index in 0..size { positions[start + index] = first + index }
 }
