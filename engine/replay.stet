@@ -16,6 +16,11 @@ pub type Replay {
 }
   // No day has two current rows.
   claim are_in_order(@rows, @current)
+  // Each row is listed just once, as current or as closed. A migration takes its rows from there.
+  claim every at in @closed { at < @rows.size }
+  claim every at in 0..@rows.size { @current.has(at) != @closed.has(at) }
+  claim are_distinct(@closed)
+  claim every at in @current { @rows[at].known_until == still_believed }
 
 // The rows at these positions are in order of date, and no day is in two of them.
 spec fn are_in_order(rows: [Row], positions: [Size]) -> Bool {
@@ -23,6 +28,12 @@ spec fn are_in_order(rows: [Row], positions: [Size]) -> Bool {
     and every j in 0..positions.size {
       every i in 0..j { rows[positions[i]].last_day < rows[positions[j]].first_day }
     }
+}
+
+spec fn are_distinct(positions: [Size]) -> Bool {
+  every j in 0..positions.size {
+    every i in 0..j { positions[i] != positions[j] }
+  }
 }
 
 spec fn says(row: Row, day: Int, count: Int) -> Bool {
@@ -33,10 +44,16 @@ spec fn Replay.gives(self, day: Int, count: Int) -> Bool {
   any at in @current { says(@rows[at], day, count) }
 }
 
+pub spec fn Replay.is_all_of(self, license: u64) -> Bool {
+  every row in @rows { row.license == license }
+}
+
 pub fn Replay.new() -> Replay { Replay {} }
 
 // Starts again with no rows, to work out those that apply on any of these days.
 pub inline fn Replay.begin(edit self, first_day: Day, last_day: Day) {
+  claim @rows.is_empty() and @first_day == first_day and @last_day == last_day
+
   @first_day = first_day
   @last_day = last_day
   @rows.clear()
@@ -46,7 +63,8 @@ pub inline fn Replay.begin(edit self, first_day: Day, last_day: Day) {
 
 // Adds a current row that was recorded earlier, and comes after all the others.
 pub inline fn Replay.add(edit self, row: Row) {
-  require row.first_day <= row.last_day
+  require row.first_day <= row.last_day and row.known_until == still_believed
+  claim @rows == old @rows + [row] and @closed == old @closed
 
   if @current.last() is some(at) and @rows[at].last_day >= row.first_day {
     panic("two current rows overlap")
@@ -78,12 +96,24 @@ pub fn Replay.correct(edit self, change: Change, now: Micros) {
     }
   }
 
-  // Nothing that was believed is lost, and nothing is made to look as if it had been.
+  // It closes just the current rows that it overlaps, and changes nothing else about an earlier
+  // row.
+  claim @closed.starts_with(old @closed)
   claim every at, row in old @rows {
-    @rows[at] == row or ((old @current).has(at) and @rows[at] == Row { ..row, known_until: now })
+    if (old @current).has(at) and overlaps(row, change) {
+      @rows[at] == Row { ..row, known_until: now } and @closed.has(at)
+    } else {
+      @rows[at] == row and @closed.has(at) == (old @closed).has(at)
+    }
   }
 
-  claim every row in @rows[(old @rows).size..] { row.known_from == now }
+  // A new row is current, and isn't made to look as if it had been believed before now.
+  claim every at in (old @rows).size..@rows.size {
+    @current.has(at) and @rows[at].known_from == now and @rows[at].known_until == still_believed
+  }
+
+  // It makes no row for another license.
+  claim if (old self).is_all_of(change.license) { @is_all_of(change.license) }
 
   (start, end) = @overlapped_by(change)
   made_at = @rows.size
@@ -141,7 +171,13 @@ inline fn add_replacements(
 ) {
   proved require are_in_order(rows, overlapped)
   proved require every at in overlapped { overlaps(rows[at], change) }
+  proved require every at in overlapped { rows[at].known_until == still_believed }
   spec was = old rows
+  claim every at in was.size..rows.size { rows[at].known_until == still_believed }
+  claim if every row in was { row.license == change.license } {
+    every row in rows { row.license == change.license }
+  }
+
   claim rows.size >= was.size and every at, row in was { rows[at] == row }
   claim every at in was.size..rows.size {
     row = rows[at]
@@ -189,7 +225,10 @@ inline fn add_replacements(
 }
 
 inline fn close(edit rows: [Row], edit closed: List<Size>, positions: [Size], now: Micros) {
+  proved require are_distinct(closed), are_distinct(positions)
+  proved require every at in positions { not closed.has(at) }
   claim closed == old closed + positions
+  claim are_distinct(closed)
   claim every at, row in old rows {
     rows[at] == if positions.has(at) { Row { ..row, known_until: now } } else { row }
   }
