@@ -2,11 +2,11 @@
 //
 // Each row's fate depends only on the corrections that overlap it, so a replay can leave out the
 // rows that are outside the days that it's asked about.
-import ./rows { Change, Day, Micros, Row, still_believed }
+import ./rows { Change, Day, Micros, Row, corrected, remainder, still_believed }
 
 pub type Replay {
-  first_day: Day = 0,
-  last_day: Day = 0,
+  pub readonly first_day: Day = 0,
+  pub readonly last_day: Day = 0,
 
   // The rows that it began with, and then the others in the order that they were made. One that was
   // overruled within its own commit is closed at the moment when it was made.
@@ -42,6 +42,21 @@ spec fn says(row: Row, day: Int, count: Int) -> Bool {
 
 spec fn Replay.gives(self, day: Int, count: Int) -> Bool {
   any at in @current { says(@rows[at], day, count) }
+}
+
+// The current row that has a day.
+pub spec fn Replay.row_on(self, day: Day) -> Row? {
+  opaque
+
+  claim every at in @current {
+    if @rows[at].covers(day) { result == @rows[at] }
+  }
+
+  claim if result is some(row) {
+    row.covers(day) and any at in @current { @rows[at] == row }
+  }
+
+  @rows[@current[try @current.find_where(at => @rows.get(at) is some(row) and row.covers(day))]]
 }
 
 pub spec fn Replay.is_all_of(self, license: u64) -> Bool {
@@ -96,6 +111,13 @@ pub fn Replay.correct(edit self, change: Change, now: Micros) {
     }
   }
 
+  // The same goes for the period and the moment of each day's row.
+  claim every day: Day {
+    if @first_day <= day <= @last_day {
+      @row_on(day) == corrected((old self).row_on(day), day, change, now)
+    }
+  }
+
   // It closes just the current rows that it overlaps, and changes nothing else about an earlier
   // row.
   claim @closed.starts_with(old @closed)
@@ -120,6 +142,34 @@ pub fn Replay.correct(edit self, change: Change, now: Micros) {
   add_replacements(edit @rows, @current[start..end], change, now, (@first_day, @last_day))
   close(edit @rows, edit @closed, @current[start..end], now)
   replace_with_run(edit @current, start, end, made_at, @rows.size - made_at)
+
+  prove every at in made_at..@rows.size {
+    @current[start + at - made_at] == at and @current.has(at)
+  }
+
+  prove every at in old @current {
+    if not overlaps((old @rows)[at], change) { @current.has(at) and @rows[at] == (old @rows)[at] }
+  }
+
+  prove every at in @current {
+    at >= made_at
+      or ((old @current).has(at)
+        and @rows[at] == (old @rows)[at]
+        and not overlaps(@rows[at], change))
+  }
+
+  prove every day: Day {
+    if @first_day <= day <= @last_day
+        and corrected((old self).row_on(day), day, change, now) is some(row) {
+      row.covers(day) and any at in @current { @rows[at] == row }
+    }
+  }
+
+  prove every day: Day {
+    if @row_on(day) is not none {
+      corrected((old self).row_on(day), day, change, now) is not none
+    }
+  }
 }
 
 spec fn overlaps(row: Row, change: Change) -> Bool {
@@ -173,6 +223,36 @@ inline fn add_replacements(
   proved require every at in overlapped { overlaps(rows[at], change) }
   proved require every at in overlapped { rows[at].known_until == still_believed }
   spec was = old rows
+  claim every day: Day {
+    if days.0 <= day <= days.1 and corrected(none, day, change, now) is some(row) {
+      any at in was.size..rows.size { rows[at] == row }
+    }
+  }
+
+  claim every day: Day {
+    every from in overlapped {
+      if days.0 <= day <= days.1
+          and was[from].covers(day)
+          and not (change.first_day <= day <= change.last_day) {
+        any at in was.size..rows.size {
+          rows[at] == remainder(was[from], day, change.first_day, change.last_day, now)
+        }
+      }
+    }
+  }
+
+  claim every day: Day {
+    every at in was.size..rows.size {
+      if rows[at].covers(day) {
+        if change.first_day <= day <= change.last_day {
+          change.count is not none
+        } else {
+          any from in overlapped { was[from].covers(day) }
+        }
+      }
+    }
+  }
+
   claim every at in was.size..rows.size { rows[at].known_until == still_believed }
   claim if every row in was { row.license == change.license } {
     every row in rows { row.license == change.license }

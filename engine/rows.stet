@@ -55,3 +55,27 @@ pub inline fn sort_ties(edit rows: [Row], moment_of: fn(Row) -> Micros) {
 // A new count for some days. With no count, it withdraws what was said about them.
 pub data Change { license: u64, first_day: Day, last_day: Day, count: u64? }
   where first_day <= last_day
+
+pub spec fn Row.covers(self, day: Int) -> Bool { @first_day <= day <= @last_day }
+
+// The part of a row that has this day, once some other days have been corrected.
+pub spec fn remainder(row: Row, day: Day, first_day: Day, last_day: Day, now: Micros) -> Row {
+  if row.first_day <= last_day < day {
+    Row { ..row, first_day: last_day + 1, known_from: now }
+  } else if day < first_day <= row.last_day {
+    Row { ..row, last_day: first_day - 1, known_from: now }
+  } else {
+    row
+  }
+}
+
+// A day's row after a change, given its row before. The replay and the shortcut that facts take are
+// both proved to follow this rule.
+pub spec fn corrected(before: Row?, day: Day, change: Change, now: Micros) -> Row? {
+  Change { license, first_day, last_day, .. } = change
+  if first_day <= day <= last_day {
+    Row { license, count: try change.count, first_day, last_day, known_from: now }
+  } else {
+    remainder(try before, day, first_day, last_day, now)
+  }
+}
