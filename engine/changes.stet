@@ -2,6 +2,7 @@
 import ./node
 import ./replay { Replay }
 import ./rows { Change, Day, Micros, Row, dawn_of_time }
+import ./told { Told, are_in_order, is_end_of }
 
 // A correction in 12 bytes. Each day takes 22 bits, and has half of the count's code below it.
 type Entry { commit: u32, first: u32, last: u32 }
@@ -11,6 +12,26 @@ const too_large = withdrawn - 1
 
 inline fn Entry.first_day(self) -> Day { i32(@first >> 10) + dawn_of_time }
 inline fn Entry.last_day(self) -> Day { i32(@last >> 10) + dawn_of_time }
+inline fn Entry.code(self) -> u32 { ((@first & 1023) << 10) | (@last & 1023) }
+
+inline fn Entry.new(commit: u32, first_day: Day, last_day: Day, code: u32) -> Entry {
+  proved require code <= withdrawn
+  claim result.commit == commit and result.code() == code
+  claim result.first_day() == first_day and result.last_day() == last_day
+
+  Entry {
+    commit,
+    first: (u32(first_day - dawn_of_time) << 10) | (code >> 10),
+    last: (u32(last_day - dawn_of_time) << 10) | (code & 1023),
+  }
+}
+
+spec fn Entry.stands_for(self, told: Told) -> Bool {
+  @commit == told.commit
+    and @first_day() == told.first_day
+    and @last_day() == told.last_day
+    and @code() == if told.count is some(count) { min(count, too_large) } else { withdrawn }
+}
 
 // A long list keeps the first and last days of each whole block, so that a search can skip it.
 const block_size = 64
@@ -32,36 +53,57 @@ type Extras {
   summarized: Size = 0,
 }
 
-pub type Changes { entries: List<Entry> = [], extras: Box<Extras>? = none }
+pub type Changes {
+  entries: List<Entry> = [],
+  extras: Box<Extras>? = none,
+  pub readonly told: ProofOnly<List<Told>> = proof_only([]),  // All that `add` was given.
+}
+  claim are_in_order(@told)
+  // Packing loses nothing.
+  claim @entries.size == @told.size
+  claim every i, entry in @entries { entry.stands_for(@told[i]) }
+  claim every i, one in @told {
+    if one.count is some(count) and count >= too_large {
+      @extras is some(extras) and extras.large_counts.get(i) == count
+    }
+  }
+  claim if @extras is some(extras) { extras.large_counts.size <= @told.size }
 
-pub fn Changes.new() -> Changes { Changes {} }
+pub fn Changes.new() -> Changes {
+  claim result.told.is_empty()
+
+  Changes {}
+}
 
 pub fn Changes.reserve(edit self, more: Size) {
+  claim @told == old @told
+
   if @entries.is_empty() { @entries.reserve_exact(more) } else { @entries.reserve(more) }
 }
 
 // `commit` is the number of commits before this correction's own.
 pub inline fn Changes.add(edit self, commit: u32, first_day: Day, last_day: Day, count: u64?) {
-  code = if count is some(number) { u32(min(number, too_large)) } else { u32(withdrawn) }
-  @entries.push(Entry {
-    commit,
-    first: (u32(first_day - dawn_of_time) << 10) | (code >> 10),
-    last: (u32(last_day - dawn_of_time) << 10) | (code & 1023),
-  })
+  require first_day <= last_day
+  claim @told == old @told + [Told { commit, first_day, last_day, count }]
 
-  if code == too_large or @entries.size >= long_list { @add_extras(count) }
+  if @entries.last() is some(last) and last.commit > commit { panic("a commit is out of order") }
+  code = if count is some(number) { u32(min(number, too_large)) } else { u32(withdrawn) }
+  @entries.push(Entry(commit, first_day, last_day, code))
+  @told = proof_only(@told + [Told { commit, first_day, last_day, count }])
+  if code == too_large or @entries.size >= long_list { add_extras(edit @extras, @entries, count) }
 }
 
-fn Changes.add_extras(edit self, count: u64?) {
-  if @extras is none { @extras = Box.of(Extras {}) }
-  edit extras = @extras else panic("it was just made")
+// Brings the extras up to date with the last entry, which has this count.
+fn add_extras(edit kept: Box<Extras>?, entries: [Entry], count: u64?) {
+  if kept is none { kept = Box.of(Extras {}) }
+  edit extras = kept else panic("it was just made")
   if count is some(number) and number >= too_large {
-    extras.large_counts.grow_to(@entries.size, number)
+    extras.large_counts.grow_to(entries.size, number)
   }
 
-  if @entries.size < long_list { return }
-  for block in extras.blocks.size..@entries.size / block_size {
-    extras.blocks.push(span_of(@entries.chunk(block, block_size)))
+  if entries.size < long_list { return }
+  for block in extras.blocks.size..entries.size / block_size {
+    extras.blocks.push(span_of(entries.chunk(block, block_size)))
   }
 }
 
@@ -111,8 +153,10 @@ pub fn Changes.reach(self) -> (Day, Day) {
 }
 
 inline fn Changes.change(self, license: u64, index: Size) -> Change {
+  claim index < @told.size and result == @told[index].change(license)
+
   entry = @entries[index]
-  code = ((entry.first & 1023) << 10) | (entry.last & 1023)
+  code = entry.code()
   count: u64? = if code < too_large { u64(code) } else { @unusual_count(code, index) }
   Change { license, first_day: entry.first_day(), last_day: entry.last_day(), count }
 }
@@ -132,6 +176,8 @@ inline fn Changes.likely_made_by(self, progress: Progress) -> Size {
 
 // Returns how many of them had been made by a point in the log.
 pub inline fn Changes.made_by(self, progress: Progress) -> Size {
+  claim is_end_of(@told, progress.commits, result)
+
   likely = @likely_made_by(progress)
   (start, end) = (max(likely - 8, 0), min(likely + 8, @entries.size))
   is_later = start > 0 and @entries[start - 1].commit >= progress.commits

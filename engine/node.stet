@@ -74,6 +74,10 @@ pub fn seek(page: Page, key: Key) -> Size {
 pub inline fn first_where(start: Int, end: Int, passes: fn(Int) -> Bool) -> Int {
   var low = start, size = end - start
   while size > 1 {
+    invariant start <= low and low + size <= end and (size >= 1 or size == end - start)
+    invariant low == start or not passes(low - 1)
+    invariant low + size == end or any at in start..low + size { passes(at) }
+
     half = size >> 1
     low += half * Int(not passes(low + half - 1))
     size -= half

@@ -1,0 +1,22 @@
+// What the store was told about one license, and the answers that follow from it. Only claims use
+// this module, so it's as plain as it can be.
+import ./rows { Change, Day }
+
+// A correction. `commit` is the number of commits before its own.
+pub data Told { commit: u32, first_day: Day, last_day: Day, count: u64? }
+  where first_day <= last_day
+
+pub spec fn Told.change(self, license: u64) -> Change {
+  Change { license, first_day: @first_day, last_day: @last_day, count: @count }
+}
+
+pub spec fn are_in_order(told: [Told]) -> Bool {
+  every j in 0..told.size {
+    every i in 0..j { told[i].commit <= told[j].commit }
+  }
+}
+
+// The corrections before `end` are just those of the first few commits.
+pub spec fn is_end_of(told: [Told], commits: Int, end: Int) -> Bool {
+  0 <= end <= told.size and every i, one in told { (i < end) == (one.commit < commits) }
+}
