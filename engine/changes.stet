@@ -39,6 +39,15 @@ const long_list = 4 * block_size
 
 data Span { first_day: Day, last_day: Day }
 
+spec fn Span.holds(self, entry: Entry) -> Bool {
+  @first_day <= entry.first_day() and entry.last_day() <= @last_day
+}
+
+spec fn are_blocks_of(blocks: [Span], entries: [Entry]) -> Bool {
+  blocks.size * block_size <= entries.size
+    and every i in 0..blocks.size * block_size { blocks[i / block_size].holds(entries[i]) }
+}
+
 // Blocks don't help if the days come in no order. So a very long list also keeps a summary, which
 // is the current rows that its first corrections leave, and those that they withdrew.
 const most_unsummarized = 4096
@@ -68,6 +77,7 @@ pub type Changes {
     }
   }
   claim if @extras is some(extras) { extras.large_counts.size <= @told.size }
+  claim if @extras is some(extras) { are_blocks_of(extras.blocks, @entries) }
 
 pub fn Changes.new() -> Changes {
   claim result.told.is_empty()
@@ -95,6 +105,9 @@ pub inline fn Changes.add(edit self, commit: u32, first_day: Day, last_day: Day,
 
 // Brings the extras up to date with the last entry, which has this count.
 fn add_extras(edit kept: Box<Extras>?, entries: [Entry], count: u64?) {
+  proved require if kept is some(extras) { are_blocks_of(extras.blocks, entries) }
+  claim kept is some(extras) and are_blocks_of(extras.blocks, entries)
+
   if kept is none { kept = Box.of(Extras {}) }
   edit extras = kept else panic("it was just made")
   if count is some(number) and number >= too_large {
@@ -103,11 +116,15 @@ fn add_extras(edit kept: Box<Extras>?, entries: [Entry], count: u64?) {
 
   if entries.size < long_list { return }
   for block in extras.blocks.size..entries.size / block_size {
+    invariant are_blocks_of(extras.blocks, entries) and extras.blocks.size == block
+
     extras.blocks.push(span_of(entries.chunk(block, block_size)))
   }
 }
 
 fn span_of(entries: [Entry]) -> Span {
+  claim every entry in entries { result.holds(entry) }
+
   var span = Span { first_day: Day.max_value(), last_day: Day.min_value() }
   for entry in entries {
     span.first_day = min(span.first_day, entry.first_day())
@@ -199,6 +216,12 @@ pub inline fn Changes.prefetch(self, progress: Progress, earlier: Size) {
 
 // Whether a block may have a correction that starts by one day and lasts through another.
 inline fn Changes.block_may_have(self, block: Int, starts_by: Day, lasts_through: Day) -> Bool {
+  claim every i, one in @told {
+    if i / block_size == block and one.spans(starts_by, lasts_through) { result }
+  }
+
+  claim if @extras is none { result }
+
   span = (@extras else return true).blocks.get(block) else return true
   span.first_day <= starts_by and lasts_through <= span.last_day
 }
@@ -211,11 +234,25 @@ inline fn Changes.last_covering(
   first_day: Day,
   last_day: Day,
 ) -> Size? {
+  proved require end <= @told.size
+  claim if result is some(index) {
+    floor <= index < end and @told[index].spans(first_day, last_day)
+  }
+
+  claim every i in floor..end {
+    if @told[i].spans(first_day, last_day) { result is some(index) and i <= index }
+  }
+
   var at = end
   while at > floor {
+    invariant 0 <= at <= end
+    invariant every i in at..end { not @told[i].spans(first_day, last_day) }
+
     start = if @extras is none { floor } else { max(floor, (at - 1) / block_size * block_size) }
     if @block_may_have(start / block_size, first_day, last_day) {
       for index in reverse start..at {
+        invariant every i in index..end { not @told[i].spans(first_day, last_day) }
+
         entry = @entries[index]
         if (entry.first_day() <= first_day) & (last_day <= entry.last_day()) { return index }
       }
@@ -235,11 +272,21 @@ inline fn Changes.next_overlapping(
   first_day: Day,
   last_day: Day,
 ) -> Size {
+  proved require start <= end <= @told.size
+  claim start <= result <= end
+  claim result == end or @told[result].spans(last_day, first_day)
+  claim every i in start..result { not @told[i].spans(last_day, first_day) }
+
   var at = start
   while at < end {
+    invariant start <= at <= end
+    invariant every i in start..at { not @told[i].spans(last_day, first_day) }
+
     stop = if @extras is none { end } else { min(end, (at / block_size + 1) * block_size) }
     if @block_may_have(at / block_size, last_day, first_day) {
       for index in at..stop {
+        invariant every i in start..index { not @told[i].spans(last_day, first_day) }
+
         entry = @entries[index]
         if (entry.first_day() <= last_day) & (first_day <= entry.last_day()) { return index }
       }
@@ -254,6 +301,8 @@ inline fn Changes.next_overlapping(
 // Of the corrections before `end`, finds the last that names a day. Returns what was left of it at
 // some point, and the position of the first correction after that.
 inline fn Changes.piece_on(self, day: Day, end: Size) -> (Piece, Size)? {
+  proved require end <= @told.size
+
   floor = if @extras is some(extras) and extras.summarized <= end { extras.summarized } else { 0 }
   if @last_covering(floor, end, day, day) is some(source) {
     entry = @entries[source]
@@ -277,6 +326,8 @@ pub inline fn Changes.row_on<E>(
   moments: [Micros],
   stored: fn() -> Row? fails E,
 ) -> Row? fails E {
+  proved require end <= @told.size
+
   var (row, at) = if @piece_on(day, end)
       is some((Piece { first_day, last_day, source, commit }, next)) {
     count = try @change(license, source).count
@@ -314,6 +365,8 @@ pub inline fn Changes.replay_current(
   moments: [Micros],
   stored: [Row],
 ) {
+  proved require end <= @told.size
+
   // A correction that names all of the days leaves nothing of what came before it.
   start = @last_covering(0, end, days.0, days.1)
   replay.begin(days.0, days.1)
@@ -346,6 +399,8 @@ inline fn Changes.apply(
   end: Size,
   moments: [Micros],
 ) {
+  proved require end <= @told.size
+
   var at = start
   while at < end {
     (first_day, last_day) = replay.reach()

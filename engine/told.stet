@@ -6,6 +6,10 @@ import ./rows { Change, Day }
 pub data Told { commit: u32, first_day: Day, last_day: Day, count: u64? }
   where first_day <= last_day
 
+pub spec fn Told.spans(self, starts_by: Int, lasts_through: Int) -> Bool {
+  @first_day <= starts_by and lasts_through <= @last_day
+}
+
 pub spec fn Told.change(self, license: u64) -> Change {
   Change { license, first_day: @first_day, last_day: @last_day, count: @count }
 }
