@@ -2,7 +2,7 @@
 import ./node
 import ./replay { Replay }
 import ./rows { Change, Day, Micros, Row, dawn_of_time }
-import ./told { Told, are_in_order, is_end_of }
+import ./told { Told, are_in_order, is_end_of, source_row }
 
 // A correction in 12 bytes. Each day takes 22 bits, and has half of the count's code below it.
 type Entry { commit: u32, first: u32, last: u32 }
@@ -54,6 +54,28 @@ const most_unsummarized = 4096
 
 data Piece { first_day: Day, last_day: Day, source: Size, commit: u32 }
 
+inline fn Piece.row(self) -> Row {
+  Piece { first_day, last_day, source, commit } = self
+  Row { license: 0, count: u64(source), first_day, last_day, known_from: commit }
+}
+
+spec fn is_summary_of(summary: [Piece], told: [Told]) -> Bool {
+  opaque
+
+  (every piece in summary { piece.first_day <= piece.last_day })
+    and (every j in 0..summary.size {
+      every i in 0..j { summary[i].last_day < summary[j].first_day }
+    })
+    and (every day in dawn_of_time..=rows.end_of_time {
+      every piece in summary {
+        if piece.row().covers(day) { source_row(told, day) == piece.row() }
+      }
+    })
+    and every day in dawn_of_time..=rows.end_of_time {
+      source_row(told, day) is none or any piece in summary { piece.row().covers(day) }
+    }
+}
+
 // What most licenses have no need of.
 type Extras {
   large_counts: List<u64> = [],
@@ -78,6 +100,9 @@ pub type Changes {
   }
   claim if @extras is some(extras) { extras.large_counts.size <= @told.size }
   claim if @extras is some(extras) { are_blocks_of(extras.blocks, @entries) }
+  claim if @extras is some(extras) {
+    extras.summarized <= @told.size and is_summary_of(extras.summary, @told[..extras.summarized])
+  }
 
 pub fn Changes.new() -> Changes {
   claim result.told.is_empty()
@@ -107,6 +132,12 @@ pub inline fn Changes.add(edit self, commit: u32, first_day: Day, last_day: Day,
 fn add_extras(edit kept: Box<Extras>?, entries: [Entry], count: u64?) {
   proved require if kept is some(extras) { are_blocks_of(extras.blocks, entries) }
   claim kept is some(extras) and are_blocks_of(extras.blocks, entries)
+  claim kept is some(extras)
+    and if old kept is some(was) {
+      extras.summary == was.summary and extras.summarized == was.summarized
+    } else {
+      extras.summary.is_empty() and extras.summarized == 0
+    }
 
   if kept is none { kept = Box.of(Extras {}) }
   edit extras = kept else panic("it was just made")
@@ -135,32 +166,79 @@ fn span_of(entries: [Entry]) -> Span {
 }
 
 pub inline fn Changes.summarize_if_due(edit self) {
+  claim @told == old @told
+
   if @extras is some(extras) and @entries.size - extras.summarized > most_unsummarized {
     @summarize()
   }
 }
 
-// It replays each correction with its position for a count, and its commit for a moment.
 fn Changes.summarize(edit self) {
-  if @extras is none { @extras = Box.of(Extras {}) }
-  edit extras = @extras else panic("it was just made")
-  var replay = Replay()
-  replay.begin(dawn_of_time, rows.end_of_time)
-  for Piece { first_day, last_day, source, commit } in extras.summary {
-    replay.add(Row { license: 0, count: u64(source), first_day, last_day, known_from: commit })
-  }
+  claim @told == old @told
 
+  if @extras is none { @extras = Box.of(Extras {}) }
+  summary = @next_summary()
+  edit extras = @extras else panic("it was just made")
+  extras.summarized = @entries.size
+  extras.summary = summary
+}
+
+// It replays each correction with its position for a count, and its commit for a moment.
+fn Changes.next_summary(self) -> List<Piece> {
+  claim is_summary_of(result, @told)
+
+  extras = @extras else panic("a summary is kept in the extras")
+  var replay = replay_of(extras.summary, proof_only(@told[..extras.summarized]))
   for index in extras.summarized..@entries.size {
+    invariant replays_sources(replay, @told[..index])
+
     entry = @entries[index]
     (first_day, last_day) = (entry.first_day(), entry.last_day())
     replay.correct(Change { license: 0, first_day, last_day, count: u64(index) }, entry.commit)
+    prove @told[..index + 1][..index] == @told[..index]
   }
 
-  extras.summarized = @entries.size
-  extras.summary = replay.current.map(at => {
+  pieces_of(replay, proof_only(@told))
+}
+
+spec fn replays_sources(replay: Replay, told: [Told]) -> Bool {
+  replay.first_day == dawn_of_time
+    and replay.last_day == rows.end_of_time
+    and replay.is_all_of(0)
+    and every day in dawn_of_time..=rows.end_of_time { replay.row_on(day) == source_row(told, day) }
+}
+
+fn replay_of(summary: [Piece], told: ProofOnly<List<Told>>) -> Replay {
+  proved require is_summary_of(summary, told)
+  claim replays_sources(result, told)
+
+  var replay = Replay()
+  replay.begin(dawn_of_time, rows.end_of_time)
+  for index, piece in summary {
+    invariant replay.rows.size == index and replay.current.size == index
+    invariant every i in 0..index {
+      replay.current[i] == i and replay.rows[i] == summary[i].row()
+    }
+
+    replay.add(piece.row())
+  }
+
+  prove every i, piece in summary { replay.rows[replay.current[i]] == piece.row() }
+  replay
+}
+
+fn pieces_of(replay: Replay, told: ProofOnly<List<Told>>) -> List<Piece> {
+  proved require replays_sources(replay, told)
+  claim is_summary_of(result, told)
+
+  pieces = replay.current.map(at => {
     Row { first_day, last_day, count, known_from, .. } = replay.rows[at]
     Piece { first_day, last_day, source: Int(count), commit: u32(known_from) }
   })
+
+  prove every i, piece in pieces { piece.row() == replay.rows[replay.current[i]] }
+  prove every i, at in replay.current { pieces[i].row() == replay.rows[at] }
+  pieces
 }
 
 // Returns the first and last days that any of them names.

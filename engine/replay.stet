@@ -79,7 +79,7 @@ pub inline fn Replay.begin(edit self, first_day: Day, last_day: Day) {
 // Adds a current row that was recorded earlier, and comes after all the others.
 pub inline fn Replay.add(edit self, row: Row) {
   require row.first_day <= row.last_day and row.known_until == still_believed
-  claim @rows == old @rows + [row] and @closed == old @closed
+  claim @rows == old @rows + [row] and @current == old @current + [(old @rows).size]
 
   if @current.last() is some(at) and @rows[at].last_day >= row.first_day {
     panic("two current rows overlap")

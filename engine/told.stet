@@ -1,6 +1,6 @@
 // What the store was told about one license, and the answers that follow from it. Only claims use
 // this module, so it's as plain as it can be.
-import ./rows { Change, Day }
+import ./rows { Change, Day, Row, corrected }
 
 // A correction. `commit` is the number of commits before its own.
 pub data Told { commit: u32, first_day: Day, last_day: Day, count: u64? }
@@ -23,4 +23,13 @@ pub spec fn are_in_order(told: [Told]) -> Bool {
 // The corrections before `end` are just those of the first few commits.
 pub spec fn is_end_of(told: [Told], commits: Int, end: Int) -> Bool {
   0 <= end <= told.size and every i, one in told { (i < end) == (one.commit < commits) }
+}
+
+// The row that corrections leave for a day, if each has its position for a count and its commit for
+// a moment. So it tells which of them was the last to name the day, even by a withdrawal.
+pub spec fn source_row(told: [Told], day: Day) -> Row? {
+  last = try told.last()
+  position = told.size - 1
+  change = Change { ..last.change(0), count: u64.wrap(position) }
+  corrected(source_row(told[..position], day), day, change, last.commit)
 }
