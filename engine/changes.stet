@@ -2,7 +2,7 @@
 import ./node
 import ./replay { Replay }
 import ./rows { Change, Day, Micros, Row, dawn_of_time }
-import ./told { Told, are_in_order, is_end_of, source_row }
+import ./told { Told, are_in_order, is_end_of, is_row_for, leads_to, row_after, source_row }
 
 // A correction in 12 bytes. Each day takes 22 bits, and has half of the count's code below it.
 type Entry { commit: u32, first: u32, last: u32 }
@@ -376,10 +376,25 @@ inline fn Changes.next_overlapping(
   end
 }
 
+// None of the corrections in a range names the day.
+spec fn Changes.leaves_alone(self, day: Day, start: Int, end: Int) -> Bool {
+  every i, one in @told {
+    if start <= i < end { not one.spans(day, day) }
+  }
+}
+
 // Of the corrections before `end`, finds the last that names a day. Returns what was left of it at
 // some point, and the position of the first correction after that.
 inline fn Changes.piece_on(self, day: Day, end: Size) -> (Piece, Size)? {
   proved require end <= @told.size
+  claim if result is some((_, next)) { next <= end }
+  claim if dawn_of_time <= day <= rows.end_of_time {
+    if result is some((piece, next)) {
+      source_row(@told[..next], day) == piece.row() and @leaves_alone(day, next, end)
+    } else {
+      @leaves_alone(day, 0, end)
+    }
+  }
 
   floor = if @extras is some(extras) and extras.summarized <= end { extras.summarized } else { 0 }
   if @last_covering(floor, end, day, day) is some(source) {
@@ -405,20 +420,73 @@ pub inline fn Changes.row_on<E>(
   stored: fn() -> Row? fails E,
 ) -> Row? fails E {
   proved require end <= @told.size
-
-  var (row, at) = if @piece_on(day, end)
-      is some((Piece { first_day, last_day, source, commit }, next)) {
-    count = try @change(license, source).count
-    (Row { license, count, first_day, last_day, known_from: moments[commit] }, next)
-  } else {
-    (try stored(), 0)
+  claim every before: Row? {
+    if succeeds and is_row_for(before, day) and every ask(_) returned row { row == before } {
+      result == row_after(@told[..end], license, day, moments, before)
+    }
   }
 
-  // Each later correction that overlaps the row splits it, and the day is in what's left.
+  (row, next) = if @piece_on(day, end) is some((piece, next)) {
+    named = @row_of(piece, license, moments)
+    prove every before: Row? {
+      if is_row_for(before, day) {
+        named == row_after(@told[..next], license, day, moments, before)
+      }
+    } by {
+      told.source_gives_row(@told[..next], license, day, moments, before)
+    }
+
+    (named, next)
+  } else {
+    (ask(stored), 0)
+  }
+
+  @left_of(row, license, day, next, end, moments)
+}
+
+// A claim can't name a callback's calls, but it can name these.
+pub inline fn ask<E>(stored: fn() -> Row? fails E) -> Row? fails E { stored() }
+
+inline fn Changes.row_of(self, piece: Piece, license: u64, moments: [Micros]) -> Row? {
+  Piece { first_day, last_day, source, commit } = piece
+  count = try @change(license, source).count
+  Row { license, count, first_day, last_day, known_from: moments[commit] }
+}
+
+// Returns what's left of a day's row after a range of corrections that don't name the day. Each of
+// them that overlaps the row splits it.
+inline fn Changes.left_of(
+  self,
+  whole: Row?,
+  license: u64,
+  day: Day,
+  start: Size,
+  end: Size,
+  moments: [Micros],
+) -> Row? {
+  proved require start <= end <= @told.size
+  claim every before: Row? {
+    if @leaves_alone(day, start, end)
+        and leads_to(@told[..start], license, day, moments, before, whole) {
+      leads_to(@told[..end], license, day, moments, before, result)
+    }
+  }
+
+  proof told.unaffected(@told, start, end, license, day, moments, whole)
+  var row = try whole, at = start
   while at < end and row.first_day < row.last_day {
-    at = @next_overlapping(at, end, row.first_day, row.last_day)
-    if at == end { break }
-    entry = @entries[at]
+    invariant start <= at <= end
+    invariant every before: Row? {
+      if @leaves_alone(day, start, end)
+          and leads_to(@told[..start], license, day, moments, before, whole) {
+        leads_to(@told[..at], license, day, moments, before, row)
+      }
+    }
+
+    next = @next_overlapping(at, end, row.first_day, row.last_day)
+    proof told.unaffected(@told, at, next, license, day, moments, row)
+    if next == end { return row }
+    entry = @entries[next]
     if entry.last_day() < day {
       row.first_day = entry.last_day() + 1
     } else {
@@ -426,9 +494,11 @@ pub inline fn Changes.row_on<E>(
     }
 
     row.known_from = moments[entry.commit]
-    at += 1
+    at = next + 1
+    prove @told[..at][..next] == @told[..next]
   }
 
+  proof told.unaffected(@told, at, end, license, day, moments, row)
   row
 }
 

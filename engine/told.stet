@@ -1,6 +1,6 @@
 // What the store was told about one license, and the answers that follow from it. Only claims use
 // this module, so it's as plain as it can be.
-import ./rows { Change, Day, Row, corrected }
+import ./rows { Change, Day, Micros, Row, corrected }
 
 // A correction. `commit` is the number of commits before its own.
 pub data Told { commit: u32, first_day: Day, last_day: Day, count: u64? }
@@ -25,11 +25,118 @@ pub spec fn is_end_of(told: [Told], commits: Int, end: Int) -> Bool {
   0 <= end <= told.size and every i, one in told { (i < end) == (one.commit < commits) }
 }
 
+// Whether a row could be the one that was stored for a day.
+pub spec fn is_row_for(stored: Row?, day: Day) -> Bool {
+  rows.dawn_of_time <= day <= rows.end_of_time
+    and if stored is some(row) { row.covers(day) } else { true }
+}
+
+// The row that corrections leave for a day. `stored` is its row before them all.
+pub spec fn row_after(
+  told: [Told],
+  license: u64,
+  day: Day,
+  moments: [Micros],
+  stored: Row?,
+) -> Row? {
+  claim if is_row_for(stored, day) { is_row_for(result, day) }
+
+  last = told.last() else return stored
+  before = row_after(told[..told.size - 1], license, day, moments, stored)
+  corrected(before, day, last.change(license), moments.get(last.commit) else 0)
+}
+
+// A day has the count of the last correction that names it, or else keeps the one that it had.
+pub proof fn last_correction_wins(
+  told: [Told],
+  license: u64,
+  day: Day,
+  moments: [Micros],
+  stored: Row?,
+) {
+  spec count = row_after(told, license, day, moments, stored)?.count
+  claim if every one in told { not one.spans(day, day) } { count == stored?.count }
+  claim every i, one in told {
+    if one.spans(day, day) and every j in i + 1..told.size { not told[j].spans(day, day) } {
+      count == one.count
+    }
+  }
+
+  if not told.is_empty() {
+    last_correction_wins(told[..told.size - 1], license, day, moments, stored)
+  }
+}
+
 // The row that corrections leave for a day, if each has its position for a count and its commit for
 // a moment. So it tells which of them was the last to name the day, even by a withdrawal.
 pub spec fn source_row(told: [Told], day: Day) -> Row? {
+  claim if result is none {
+    every one in told { not one.spans(day, day) }
+  }
+
   last = try told.last()
   position = told.size - 1
   change = Change { ..last.change(0), count: u64.wrap(position) }
   corrected(source_row(told[..position], day), day, change, last.commit)
+}
+
+pub proof fn source_gives_row(
+  told: [Told],
+  license: u64,
+  day: Day,
+  moments: [Micros],
+  stored: Row?,
+) {
+  require told.size <= u64.max_value()
+  claim if source_row(told, day) is some(source) {
+    source.count < told.size
+      and row_after(told, license, day, moments, stored)
+        == if told[Int(source.count)].count is some(count) {
+          some(Row { ..source, license, count, known_from: moments.get(source.known_from) else 0 })
+        } else {
+          none
+        }
+  }
+
+  if not told.is_empty() {
+    source_gives_row(told[..told.size - 1], license, day, moments, stored)
+  }
+}
+
+pub spec fn leads_to(
+  told: [Told],
+  license: u64,
+  day: Day,
+  moments: [Micros],
+  stored: Row?,
+  row: Row?,
+) -> Bool {
+  is_row_for(stored, day) and row == row_after(told, license, day, moments, stored)
+}
+
+// Corrections that overlap neither a day nor its row leave that row as it is.
+pub proof fn unaffected(
+  told: [Told],
+  start: Int,
+  end: Int,
+  license: u64,
+  day: Day,
+  moments: [Micros],
+  row: Row?,
+) {
+  require 0 <= start <= end <= told.size
+  claim if every i in start..end {
+    not told[i].spans(row?.last_day else day, row?.first_day else day)
+  } {
+    every stored: Row? {
+      if leads_to(told[..start], license, day, moments, stored, row) {
+        leads_to(told[..end], license, day, moments, stored, row)
+      }
+    }
+  }
+
+  if start < end {
+    unaffected(told, start, end - 1, license, day, moments, row)
+    prove told[..end][..end - 1] == told[..end - 1]
+  }
 }
