@@ -20,6 +20,7 @@ import ./engine/search { Window }
 import ./engine/node { key_of }
 import ./engine/shelves { Moves }
 import ./engine/space { Space }
+import ./engine/told { last_naming }
 
 pub type Period = facts.Period
 pub type Correction = facts.Correction
@@ -291,6 +292,13 @@ fn Store.stored_rows(edit self, license: u64, days: (Day, Day)) -> List<Row>
 pub fn Store.fact(edit self, license: u64, date: Date, known_at: Moment? = none) -> Fact?
     fails Refusal | DriveError | Damaged uses Drive {
   claim if known_at is some(asked) and asked.micros() > old @sealed { fails }
+
+  // If the log has corrections of that date by that moment, the last of them gives the count.
+  spec moment = known_at?.micros() else old @sealed
+  claim if @saved.sealed_through <= moment <= @sealed
+      and last_naming(@pending.known_by(license, moment), facts.day_of(date)) is some(last) {
+    succeeds and result?.count == last.count
+  }
 
   @find(license, facts.day_of(date), @sealed_moment(known_at)).map(facts.fact_of)
 }

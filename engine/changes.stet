@@ -1,8 +1,11 @@
 // One license's corrections since the last migration, in the order that they were made.
 import ./node
 import ./replay { Replay }
-import ./rows { Change, Day, Micros, Row, dawn_of_time }
-import ./told { Told, are_in_order, is_end_of, is_row_for, leads_to, row_after, source_row }
+import ./rows { Change, Day, Micros, Row, dawn_of_time, end_of_time, row_among }
+import ./told {
+  Told, are_in_order, can_start_at, is_end_of, is_row_for, known_by, last_naming, leads_to,
+  row_after, source_row,
+}
 
 // A correction in 12 bytes. Each day takes 22 bits, and has half of the count's code below it.
 type Entry { commit: u32, first: u32, last: u32 }
@@ -66,12 +69,12 @@ spec fn is_summary_of(summary: [Piece], told: [Told]) -> Bool {
     and (every j in 0..summary.size {
       every i in 0..j { summary[i].last_day < summary[j].first_day }
     })
-    and (every day in dawn_of_time..=rows.end_of_time {
+    and (every day in dawn_of_time..=end_of_time {
       every piece in summary {
         if piece.row().covers(day) { source_row(told, day) == piece.row() }
       }
     })
-    and every day in dawn_of_time..=rows.end_of_time {
+    and every day in dawn_of_time..=end_of_time {
       source_row(told, day) is none or any piece in summary { piece.row().covers(day) }
     }
 }
@@ -203,9 +206,9 @@ fn Changes.next_summary(self) -> List<Piece> {
 
 spec fn replays_sources(replay: Replay, told: [Told]) -> Bool {
   replay.first_day == dawn_of_time
-    and replay.last_day == rows.end_of_time
+    and replay.last_day == end_of_time
     and replay.is_all_of(0)
-    and every day in dawn_of_time..=rows.end_of_time { replay.row_on(day) == source_row(told, day) }
+    and every day in dawn_of_time..=end_of_time { replay.row_on(day) == source_row(told, day) }
 }
 
 fn replay_of(summary: [Piece], told: ProofOnly<List<Told>>) -> Replay {
@@ -213,7 +216,7 @@ fn replay_of(summary: [Piece], told: ProofOnly<List<Told>>) -> Replay {
   claim replays_sources(result, told)
 
   var replay = Replay()
-  replay.begin(dawn_of_time, rows.end_of_time)
+  replay.begin(dawn_of_time, end_of_time)
   for index, piece in summary {
     invariant replay.rows.size == index and replay.current.size == index
     invariant every i in 0..index {
@@ -262,7 +265,7 @@ fn Changes.unusual_count(self, code: u32, index: Size) -> u64? {
 }
 
 // A point in the log. `share` is the part of its corrections that come before it, out of 2^16.
-pub data Progress { commits: Size, share: Size }
+pub data Progress { commits: Size, share: Size, known_at: ProofOnly<Micros> = proof_only(0) }
 
 // A license's corrections are usually spread through the log as everyone's are.
 inline fn Changes.likely_made_by(self, progress: Progress) -> Size {
@@ -388,7 +391,7 @@ spec fn Changes.leaves_alone(self, day: Day, start: Int, end: Int) -> Bool {
 inline fn Changes.piece_on(self, day: Day, end: Size) -> (Piece, Size)? {
   proved require end <= @told.size
   claim if result is some((_, next)) { next <= end }
-  claim if dawn_of_time <= day <= rows.end_of_time {
+  claim if dawn_of_time <= day <= end_of_time {
     if result is some((piece, next)) {
       source_row(@told[..next], day) == piece.row() and @leaves_alone(day, next, end)
     } else {
@@ -409,6 +412,33 @@ inline fn Changes.piece_on(self, day: Day, end: Size) -> (Piece, Size)? {
   if piece.first_day <= day { (piece, floor) } else { none }
 }
 
+// Returns the row that was believed about a day at a point in the log.
+pub inline fn Changes.believed<E>(
+  self,
+  license: u64,
+  day: Day,
+  progress: Progress,
+  moments: [Micros],
+  stored: fn() -> Row? fails E,
+) -> Row? fails E {
+  proved require told.were_made_by(moments, progress.commits, progress.known_at)
+  spec known = known_by(@told, moments, progress.known_at)
+  claim if is_row_for(none, day) and last_naming(known, day) is some(last) {
+    succeeds and result?.count == last.count
+  }
+
+  claim every before: Row? {
+    if succeeds and is_row_for(before, day) and every ask(_) returned row { row == before } {
+      result == row_after(known, license, day, moments, before)
+    }
+  }
+
+  end = @made_by(progress)
+  proof told.known_by_is_prefix(@told, moments, progress.known_at, progress.commits, end)
+  proof told.last_correction_wins(known, license, day, moments, none)
+  @row_on(license, day, end, moments, stored)
+}
+
 // Returns the row for a day once the corrections before `end` were made. It only asks for the row
 // that was current before them all if none of them names the day.
 pub inline fn Changes.row_on<E>(
@@ -424,6 +454,10 @@ pub inline fn Changes.row_on<E>(
     if succeeds and is_row_for(before, day) and every ask(_) returned row { row == before } {
       result == row_after(@told[..end], license, day, moments, before)
     }
+  }
+
+  claim if is_row_for(none, day) and last_naming(@told[..end], day) is not none {
+    succeeds and ask never called
   }
 
   (row, next) = if @piece_on(day, end) is some((piece, next)) {
@@ -502,6 +536,22 @@ inline fn Changes.left_of(
   row
 }
 
+// Each of the days has the same row in the replay as `Changes.row_on` gives it.
+spec fn is_replay_of(
+  replay: Replay,
+  told: [Told],
+  license: u64,
+  days: (Day, Day),
+  moments: [Micros],
+  stored: [Row],
+) -> Bool {
+  every day: Day {
+    if days.0 <= day <= days.1 and dawn_of_time <= day <= end_of_time {
+      replay.row_on(day) == row_after(told, license, day, moments, row_among(stored, day))
+    }
+  }
+}
+
 // Works out the rows that were current on some days once the corrections before `end` were made.
 // `stored` has those that were current before them all, in order of date.
 pub inline fn Changes.replay_current(
@@ -514,14 +564,11 @@ pub inline fn Changes.replay_current(
   stored: [Row],
 ) {
   proved require end <= @told.size
+  claim is_replay_of(replay, @told[..end], license, days, moments, stored)
 
   // A correction that names all of the days leaves nothing of what came before it.
   start = @last_covering(0, end, days.0, days.1)
-  replay.begin(days.0, days.1)
-  if start is none {
-    for row in stored { replay.add(row) }
-  }
-
+  replay.begin_with(days, if start is none { stored } else { stored[..0] })
   @apply(edit replay, license, start else 0, end, moments)
 }
 
@@ -534,8 +581,11 @@ pub fn Changes.replay_all(
   moments: [Micros],
   stored: [Row],
 ) {
-  replay.begin(days.0, days.1)
-  for row in stored { replay.add(row) }
+  claim is_replay_of(replay, @told, license, days, moments, stored)
+  claim replay.began_with(stored)
+  claim if every row in stored { row.license == license } { replay.is_all_of(license) }
+
+  replay.begin_with(days, stored)
   @apply(edit replay, license, 0, @entries.size, moments)
 }
 
@@ -547,14 +597,42 @@ inline fn Changes.apply(
   end: Size,
   moments: [Micros],
 ) {
-  proved require end <= @told.size
+  proved require start <= end <= @told.size
+  spec was = old replay
+  claim replay.began_with(was.rows)
+  claim if was.is_all_of(license) { replay.is_all_of(license) }
+  claim every day: Day, before: Row? {
+    if was.first_day <= day <= was.last_day
+        and can_start_at(@told[..end], start, license, day, moments, before, was.row_on(day)) {
+      replay.row_on(day) == row_after(@told[..end], license, day, moments, before)
+    }
+  }
 
   var at = start
   while at < end {
+    invariant start <= at <= end and replay.began_with(was.rows)
+    invariant if was.is_all_of(license) { replay.is_all_of(license) }
+    invariant every day: Day, before: Row? {
+      if was.first_day <= day <= was.last_day
+          and can_start_at(@told[..end], start, license, day, moments, before, was.row_on(day)) {
+        can_start_at(@told[..end], at, license, day, moments, before, replay.row_on(day))
+      }
+    }
+
     (first_day, last_day) = replay.reach()
-    at = @next_overlapping(at, end, first_day, last_day)
-    if at == end { break }
-    replay.correct(@change(license, at), moments[@entries[at].commit])
-    at += 1
+    next = @next_overlapping(at, end, first_day, last_day)
+    prove every day: Day, before: Row? {
+      if was.first_day <= day <= was.last_day
+          and can_start_at(@told[..end], at, license, day, moments, before, replay.row_on(day)) {
+        can_start_at(@told[..end], next, license, day, moments, before, replay.row_on(day))
+      }
+    } by {
+      told.unaffected(@told[..end], at, next, license, day, moments, replay.row_on(day))
+    }
+
+    if next == end { break }
+    replay.correct(@change(license, next), moments[@entries[next].commit])
+    at = next + 1
+    prove @told[..end][..at][..next] == @told[..end][..next]
   }
 }

@@ -5,13 +5,14 @@
 // until then too, since it's quicker to sort out many of them at once.
 import parallel
 import ./bits
-import ./changes { Changes, Progress }
+import ./changes { Changes, Progress, ask }
 import ./facts { Fact }
 import ./node
 import ./record { Record }
 import ./replay { Replay }
 import ./roster { Roster, Slot }
 import ./rows { Day, Micros, Row }
+import ./told { Told, is_row_for, last_naming, row_after, were_made_by }
 
 // With fewer corrections than this, it isn't worth starting on other cores.
 const large_backlog = 16_384
@@ -28,6 +29,16 @@ pub type Pending {
   by_slot: List<Changes> = [],
   sorted_slots: List<Slot> = [],  // In order of license, once a report has needed that.
 }
+  claim every j in 0..@moments.size {
+    every i in 0..j { @moments[i] < @moments[j] }
+  }
+
+// A license's unpacked corrections that had been made by a moment.
+pub spec fn Pending.known_by(self, license: u64, known_at: Micros) -> [Told] {
+  slot = @roster.slot_of(license) else return []
+  own = @by_slot.get(slot) else return []
+  told.known_by(own.told, @moments, known_at)
+}
 
 pub fn Pending.new() -> Pending { Pending {} }
 
@@ -40,6 +51,7 @@ pub fn Pending.has_room(self, record: Record, log_pages: Size) -> Bool {
 }
 
 pub fn Pending.add(edit self, take record: Record) {
+  if @moments.last() is some(last) and last >= record.at { panic("a commit is out of order") }
   for license in record.new_licenses { @roster.add(license) }
   @made_before.push(@corrections)
   @corrections += record.size()
@@ -97,12 +109,15 @@ pub fn Pending.had_begun(self, known_at: Micros) -> Bool {
 }
 
 inline fn Pending.progress_at(self, known_at: Micros) -> Progress {
+  claim were_made_by(@moments, result.commits, known_at) and result.known_at == known_at
+
   if @moments.last() is some(last) and last <= known_at {
-    return Progress { commits: @moments.size, share: 1 << 16 }
+    return Progress { commits: @moments.size, share: 1 << 16, known_at: proof_only(known_at) }
   }
 
   commits = node.first_where(0, @moments.size, index => @moments[index] > known_at)
-  Progress { commits, share: ((@made_before.get(commits) else 0) << 16) / max(@corrections, 1) }
+  share = ((@made_before.get(commits) else 0) << 16) / max(@corrections, 1)
+  Progress { commits, share, known_at: proof_only(known_at) }
 }
 
 // Returns the row that was believed about a day at a moment. `stored` gives the one that was
@@ -114,13 +129,30 @@ pub fn Pending.find<E>(
   known_at: Micros,
   stored: fn() -> Row? fails E,
 ) -> Row? fails E {
+  // It leaves no commit packed, and otherwise changes nothing that was known.
+  claim @backlog.is_empty() and @moments == old @moments and identical(@roster, old @roster)
+  claim if (old @backlog).is_empty() {
+    @by_slot.size == (old @by_slot).size
+      and every slot, own in old @by_slot { @by_slot[slot].told == own.told }
+  }
+
+  claim if is_row_for(none, day) and last_naming(@known_by(license, known_at), day) is some(last) {
+    succeeds and result?.count == last.count
+  }
+
+  claim every before: Row? {
+    if succeeds and is_row_for(before, day) and every ask(_) returned row { row == before } {
+      result == row_after(@known_by(license, known_at), license, day, @moments, before)
+    }
+  }
+
   @catch_up()
-  slot = @roster.slot_of(license) else return stored()
+  slot = @roster.slot_of(license) else return ask(stored)
   @by_slot[slot].summarize_if_due()
   own = @by_slot[slot]
   progress = @progress_at(known_at)
   own.prefetch(progress, 128)
-  own.row_on(license, day, own.made_by(progress), @moments, stored)
+  own.believed(license, day, progress, @moments, stored)
 }
 
 // Returns what was believed about some days at a moment, given the rows that were current at the
@@ -164,6 +196,8 @@ fn Pending.report_on(
   progress: Progress,
   stored: [Row],
 ) -> List<Fact> {
+  proved require were_made_by(@moments, progress.commits, progress.known_at)
+
   var found = List<Fact>(), replay = Replay(), at = 0
   found.reserve(stored.size + slots.size * if days.0 == days.1 { 1 } else { 4 })
   for index, slot in slots {
@@ -178,12 +212,13 @@ fn Pending.report_on(
 
     start = at
     while at < stored.size and stored[at].license == license { at += 1 }
-    (own_stored, end) = (stored[start..at], own.made_by(progress))
+    own_stored = stored[start..at]
     if days.0 == days.1 {
-      row = own.row_on(license, days.0, end, @moments, () => own_stored.first()) else continue
+      row = own.believed(license, days.0, progress, @moments, () => own_stored.first())
+        else continue
       found.push(facts.fact_of(row))
     } else {
-      own.replay_current(edit replay, license, days, end, @moments, own_stored)
+      own.replay_current(edit replay, license, days, own.made_by(progress), @moments, own_stored)
       for position in replay.current { found.push(facts.fact_of(replay.rows[position])) }
     }
   }

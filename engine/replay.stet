@@ -2,7 +2,7 @@
 //
 // Each row's fate depends only on the corrections that overlap it, so a replay can leave out the
 // rows that are outside the days that it's asked about.
-import ./rows { Change, Day, Micros, Row, corrected, remainder, still_believed }
+import ./rows { Change, Day, Micros, Row, corrected, remainder, row_among, still_believed }
 
 pub type Replay {
   pub readonly first_day: Day = 0,
@@ -63,6 +63,13 @@ pub spec fn Replay.is_all_of(self, license: u64) -> Bool {
   every row in @rows { row.license == license }
 }
 
+// Its first rows are these, though some may have been closed since.
+pub spec fn Replay.began_with(self, stored: [Row]) -> Bool {
+  stored.size <= @rows.size and every at, row in stored {
+    @rows[at] == Row { ..row, known_until: @rows[at].known_until }
+  }
+}
+
 pub fn Replay.new() -> Replay { Replay {} }
 
 // Starts again with no rows, to work out those that apply on any of these days.
@@ -89,8 +96,29 @@ pub inline fn Replay.add(edit self, row: Row) {
   @rows.push(row)
 }
 
+// Starts again with some current rows, which are in order of date.
+pub inline fn Replay.begin_with(edit self, days: (Day, Day), stored: [Row]) {
+  claim (@first_day, @last_day) == days and @rows == stored
+  claim every day: Day { @row_on(day) == row_among(stored, day) }
+
+  @begin(days.0, days.1)
+  for index, row in stored {
+    invariant @rows == stored[..index] and @current.size == index
+    invariant every i in 0..index { @current[i] == i }
+
+    @add(row)
+  }
+
+  prove every i, row in stored { @rows[@current[i]] == row }
+}
+
 // Returns the first and last days on which a correction would make a difference.
 pub inline fn Replay.reach(self) -> (Day, Day) {
+  claim result.0 <= @first_day and @last_day <= result.1
+  claim every at in @current {
+    result.0 <= @rows[at].first_day and @rows[at].last_day <= result.1
+  }
+
   if @current.is_empty() { return (@first_day, @last_day) }
   (first, last) = (@current[0], @current[@current.size - 1])
   (min(@first_day, @rows[first].first_day), max(@last_day, @rows[last].last_day))

@@ -11,6 +11,7 @@ pub type Roster {
   in_sequence: u64 = 0,
   others: Map<u64, Slot> = Map(),
 }
+  claim @in_sequence <= @licenses.size <= 1 << 32
 
 pub fn Roster.new() -> Roster { Roster {} }
 

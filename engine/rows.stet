@@ -58,6 +58,10 @@ pub data Change { license: u64, first_day: Day, last_day: Day, count: u64? }
 
 pub spec fn Row.covers(self, day: Int) -> Bool { @first_day <= day <= @last_day }
 
+pub spec fn row_among(rows: [Row], day: Day) -> Row? {
+  rows[try rows.find_where(row => row.covers(day))]
+}
+
 // The part of a row that has this day, once some other days have been corrected.
 pub spec fn remainder(row: Row, day: Day, first_day: Day, last_day: Day, now: Micros) -> Row {
   if row.first_day <= last_day < day {

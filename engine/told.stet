@@ -46,6 +46,91 @@ pub spec fn row_after(
   corrected(before, day, last.change(license), moments.get(last.commit) else 0)
 }
 
+pub spec fn last_naming(told: [Told], day: Day) -> Told? {
+  claim (result is none) == every one in told { not one.spans(day, day) }
+
+  last = try told.last()
+  if last.first_day <= day <= last.last_day {
+    last
+  } else {
+    last_naming(told[..told.size - 1], day)
+  }
+}
+
+// The corrections that had been made by a moment. `moments` has those of the commits.
+pub spec fn known_by(told: [Told], moments: [Micros], known_at: Micros) -> [Told] {
+  told.filter(one => moments.get(one.commit) is some(moment) and moment <= known_at)
+}
+
+// The first few commits are just those that had been made by a moment.
+pub spec fn were_made_by(moments: [Micros], commits: Int, known_at: Micros) -> Bool {
+  0 <= commits <= moments.size
+    and every i, moment in moments { (i < commits) == (moment <= known_at) }
+}
+
+// Later commits change nothing about the row that was believed at a moment.
+pub proof fn the_past_is_fixed(
+  told: [Told],
+  moments: [Micros],
+  later: [Told],
+  later_moments: [Micros],
+  known_at: Micros,
+  license: u64,
+  day: Day,
+  stored: Row?,
+) {
+  require every one in later { one.commit >= moments.size }
+  require every moment in later_moments { moment > known_at }
+
+  spec all_moments = moments + later_moments
+  claim row_after(known_by(told + later, all_moments, known_at), license, day, all_moments, stored)
+    == row_after(known_by(told, moments, known_at), license, day, moments, stored)
+
+  prove known_by(later, all_moments, known_at).is_empty()
+  prove known_by(told, all_moments, known_at) == known_by(told, moments, known_at)
+  prove known_by(told + later, all_moments, known_at) == known_by(told, moments, known_at)
+  ignores_other_moments(
+    known_by(told, moments, known_at),
+    license,
+    day,
+    moments,
+    later_moments,
+    stored,
+  )
+}
+
+proof fn ignores_other_moments(
+  told: [Told],
+  license: u64,
+  day: Day,
+  moments: [Micros],
+  others: [Micros],
+  stored: Row?,
+) {
+  require every one in told { one.commit < moments.size }
+  claim row_after(told, license, day, moments + others, stored)
+    == row_after(told, license, day, moments, stored)
+
+  if not told.is_empty() {
+    ignores_other_moments(told[..told.size - 1], license, day, moments, others, stored)
+  }
+}
+
+pub proof fn known_by_is_prefix(
+  told: [Told],
+  moments: [Micros],
+  known_at: Micros,
+  commits: Int,
+  end: Int,
+) {
+  require were_made_by(moments, commits, known_at), is_end_of(told, commits, end)
+  claim known_by(told, moments, known_at) == told[..end]
+
+  prove known_by(told[..end], moments, known_at) == told[..end]
+  prove known_by(told[end..], moments, known_at).is_empty()
+  prove told == told[..end] + told[end..]
+}
+
 // A day has the count of the last correction that names it, or else keeps the one that it had.
 pub proof fn last_correction_wins(
   told: [Told],
@@ -55,12 +140,7 @@ pub proof fn last_correction_wins(
   stored: Row?,
 ) {
   spec count = row_after(told, license, day, moments, stored)?.count
-  claim if every one in told { not one.spans(day, day) } { count == stored?.count }
-  claim every i, one in told {
-    if one.spans(day, day) and every j in i + 1..told.size { not told[j].spans(day, day) } {
-      count == one.count
-    }
-  }
+  claim count == if last_naming(told, day) is some(one) { one.count } else { stored?.count }
 
   if not told.is_empty() {
     last_correction_wins(told[..told.size - 1], license, day, moments, stored)
@@ -112,6 +192,20 @@ pub spec fn leads_to(
   row: Row?,
 ) -> Bool {
   is_row_for(stored, day) and row == row_after(told, license, day, moments, stored)
+}
+
+// A replay can start at a correction if the day has the right row by then, or is about to lose it.
+pub spec fn can_start_at(
+  told: [Told],
+  start: Size,
+  license: u64,
+  day: Day,
+  moments: [Micros],
+  stored: Row?,
+  row: Row?,
+) -> Bool {
+  if told.get(start) is some(next) and next.spans(day, day) { return is_row_for(stored, day) }
+  start <= told.size and leads_to(told[..start], license, day, moments, stored, row)
 }
 
 // Corrections that overlap neither a day nor its row leave that row as it is.
