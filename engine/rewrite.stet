@@ -29,6 +29,14 @@ pub type Rewriter {
   rows: List<Row> = [],               // These aren't in a leaf yet.
   orphans: List<List<Subtree>> = [],  // For each level, the subtrees that have no parent yet.
 }
+  // No row is waiting twice.
+  claim are_in_order(@rows)
+
+spec fn are_in_order(rows: [Row]) -> Bool {
+  every j in 0..rows.size {
+    every i in 0..j { key_of(rows[i]).is_before(key_of(rows[j])) }
+  }
+}
 
 pub fn Rewriter.new(take space: Space, fanout: Fanout) -> Rewriter { Rewriter { fanout, space } }
 
@@ -95,14 +103,43 @@ fn Rewriter.merge(edit self, edit cache: PageCache, subtree: Subtree, removed: [
 }
 
 fn Rewriter.merge_leaf(edit self, stored: [Row], removed: [Key], added: [Row]) {
+  // It keeps each stored row that isn't removed and each added one, once, and takes in no other.
+  spec is_sorted = are_in_order(stored)
+  claim if is_sorted {
+    every row: Row {
+      @rows.count_of(row)
+        == (old @rows).count_of(row) + times_kept(row, stored, removed) + added.count_of(row)
+    }
+  }
+
   var removed_at = 0, added_at = 0
-  for row in stored {
+  for index, row in stored {
+    invariant 0 <= removed_at <= removed.size and 0 <= added_at <= added.size
+    invariant if is_sorted {
+      every r in 0..removed_at {
+        every i in index..stored.size { removed[r].is_before(key_of(stored[i])) }
+      }
+    }
+
+    invariant if is_sorted {
+      every one: Row {
+        @rows.count_of(one)
+          == (old @rows).count_of(one)
+            + times_kept(one, stored[..index], removed[..removed_at])
+            + added[..added_at].count_of(one)
+      }
+    }
+
     if removed_at < removed.size and removed[removed_at] == key_of(row) {
       removed_at += 1
       continue
     }
 
+    spec waiting = @rows
+    spec from = added_at
     while added_at < added.size and key_of(added[added_at]).is_before(key_of(row)) {
+      invariant from <= added_at <= added.size and @rows == waiting + added[from..added_at]
+
       @add_row(added[added_at])
       added_at += 1
     }
@@ -110,11 +147,23 @@ fn Rewriter.merge_leaf(edit self, stored: [Row], removed: [Key], added: [Row]) {
     @add_row(row)
   }
 
-  for row in added[added_at..] { @add_row(row) }
+  spec merged = @rows
+  for index, row in added[added_at..] {
+    invariant @rows == merged + added[added_at..added_at + index]
+
+    @add_row(row)
+  }
+
   if removed_at < removed.size { panic("a row that's to be removed isn't in the tree") }
 }
 
+spec fn times_kept(row: Row, stored: [Row], removed: [Key]) -> Int {
+  if removed.has(key_of(row)) { 0 } else { stored.count_of(row) }
+}
+
 inline fn Rewriter.add_row(edit self, row: Row) {
+  claim @rows == old @rows + [row]
+
   if @rows.last() is some(last) and not key_of(last).is_before(key_of(row)) {
     panic("a row is doubled or out of order")
   }
