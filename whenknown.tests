@@ -119,6 +119,15 @@ fn fill(edit rng: random.Rng, edit model: Model) -> Store {
   store
 }
 
+test "a question about the present reads no page of history" (seed: u64) {
+  var rng = random.new(seed), model = Model {}, store = fill(edit rng, edit model)
+  if each(false, true) { store.migrate() }
+  history = inspect_shelves(store.saved.history, tiny).pages
+  reads = Drive.read.calls.size
+  _ = store.checked_answers(model, tick(9))
+  expect not Drive.read.calls[reads..].any(call => history.has(call.args.page))
+}
+
 fn filled_disk(seed: u64) -> (SimulatedDisk, List<Row>) {
   var disk = SimulatedDisk.new(), rng = random.new(seed), model = Model {}
   all = with Drive = edit disk { fill(edit rng, edit model).all_rows() }
