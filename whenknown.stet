@@ -17,7 +17,6 @@ import ./engine/replay { Replay }
 import ./engine/rewrite { Fanout, Rewriter }
 import ./engine/rows { Day, Micros, Row }
 import ./engine/search { Window }
-import ./engine/node { key_of }
 import ./engine/shelves { Moves }
 import ./engine/space { Space }
 import ./engine/told { last_naming }
@@ -250,21 +249,9 @@ fn Store.move_rows(edit self, edit rewriter: Rewriter, edit next: Header)
     // The replay covers all days, since what's left of a split row may be outside the reach.
     stored = @stored_rows(license, @pending.reach(license))
     @pending.replay(edit replay, license, (rows.dawn_of_time, rows.end_of_time), stored)
-    for at, row in stored {
-      if replay.rows[at] != row { current.remove(key_of(row)) }
-    }
-
-    for at in replay.current {
-      if at >= stored.size { current.add(replay.rows[at]) }
-    }
-
-    superseded.clear()
-    for at in replay.closed {
-      if replay.rows[at].was_believed() { superseded.push(replay.rows[at]) }
-    }
-
-    rows.sort_ties(edit superseded, row => row.known_until)
-    for row in superseded { history.add(row) }
+    current.remove_closed(replay, stored)
+    current.add_current(replay, stored.size)
+    history.add_closed(replay, edit superseded)
 
     if current.size + history.size >= @fanout.batch or index + 1 == licenses.size {
       current.carry_out(edit rewriter, edit @cache, edit next.current)

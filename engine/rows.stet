@@ -38,8 +38,12 @@ pub inline fn Row.was_believed(self) -> Bool { @known_from < @known_until }
 
 // Given rows in order of some moment, puts those that share a moment in order of date.
 pub inline fn sort_ties(edit rows: [Row], moment_of: fn(Row) -> Micros) {
+  claim is_permutation(rows, old rows)
+
   var at = 1
   while at < rows.size {
+    invariant is_permutation(rows, old rows)
+
     moment = moment_of(rows[at])
     if (moment == moment_of(rows[at - 1])) & (rows[at].first_day < rows[at - 1].first_day) {
       var start = at - 1

@@ -7,6 +7,7 @@ import ../drive { DriveError, PageNumber }
 import ./cache { PageCache }
 import ./layout { Damaged }
 import ./node { Key, Subtree, key_of }
+import ./replay { Replay }
 import ./rewrite { Rewriter }
 import ./rows { Day, Row, end_of_time, still_believed }
 import ./search { Window }
@@ -79,14 +80,104 @@ pub type Moves {
 
 pub fn Moves.new() -> Moves { Moves {} }
 
-pub inline fn Moves.remove(edit self, key: Key) {
+spec fn Moves.times_removed(self, key: Key) -> Int {
+  listed = @removed.get(shelf_of(key)) else return 0
+  listed.count_of(key)
+}
+
+spec fn Moves.times_added(self, row: Row) -> Int {
+  listed = @added.get(shelf_of(key_of(row))) else return 0
+  listed.count_of(row)
+}
+
+inline fn Moves.remove(edit self, key: Key) {
+  claim every one: Key {
+    @times_removed(one) == (old self).times_removed(one) + Int(one == key)
+  }
+
   @removed[shelf_of(key)].push(key)
   @size += 1
 }
 
-pub inline fn Moves.add(edit self, row: Row) {
+inline fn Moves.add(edit self, row: Row) {
+  claim every one: Row {
+    @times_added(one) == (old self).times_added(one) + Int(one == row)
+  }
+
   @added[shelf_of(key_of(row))].push(row)
   @size += 1
+}
+
+// Removes each of the stored rows that a replay began with and has closed, once.
+pub fn Moves.remove_closed(edit self, replay: Replay, stored: [Row]) {
+  claim @added == old @added
+  claim every key: Key {
+    @times_removed(key)
+      == (old self).times_removed(key) + times_changed(key, replay, stored, stored.size)
+  }
+
+  for at, row in stored {
+    invariant every key: Key {
+      @times_removed(key) == (old self).times_removed(key) + times_changed(key, replay, stored, at)
+    }
+
+    if replay.rows[at] != row { @remove(key_of(row)) }
+  }
+}
+
+spec fn times_changed(key: Key, replay: Replay, stored: [Row], end: Int) -> Int {
+  range_list(0, end).count(at => {
+    stored.get(at) is some(row) and key_of(row) == key and replay.rows.get(at) != row
+  })
+}
+
+// Adds each of a replay's current rows once, apart from those that it began with.
+pub fn Moves.add_current(edit self, replay: Replay, stored: Size) {
+  claim @removed == old @removed
+  claim every row: Row {
+    @times_added(row)
+      == (old self).times_added(row)
+        + replay.current.count(at => at >= stored and replay.rows.get(at) == row)
+  }
+
+  for index, position in replay.current {
+    invariant every row: Row {
+      @times_added(row)
+        == (old self).times_added(row)
+          + replay.current[..index].count(at => at >= stored and replay.rows.get(at) == row)
+    }
+
+    if position >= stored { @add(replay.rows[position]) }
+  }
+}
+
+// Adds each of a replay's closed rows once, if it was ever believed. It sorts them in `buffer`.
+pub fn Moves.add_closed(edit self, replay: Replay, edit buffer: List<Row>) {
+  claim @removed == old @removed
+  claim every row: Row {
+    @times_added(row)
+      == (old self).times_added(row)
+        + replay.closed.count(at => row.was_believed() and replay.rows.get(at) == row)
+  }
+
+  buffer.clear()
+  for index, position in replay.closed {
+    invariant every row: Row {
+      buffer.count_of(row)
+        == replay.closed[..index].count(at => row.was_believed() and replay.rows.get(at) == row)
+    }
+
+    if replay.rows[position].was_believed() { buffer.push(replay.rows[position]) }
+  }
+
+  rows.sort_ties(edit buffer, row => row.known_until)
+  for index, closed in buffer {
+    invariant every row: Row {
+      @times_added(row) == (old self).times_added(row) + buffer[..index].count_of(row)
+    }
+
+    @add(closed)
+  }
 }
 
 // Writes new versions of the shelves that the moves change, and forgets the moves.
