@@ -34,6 +34,9 @@ pub inline fn change_of(correction: Correction) -> Change {
 }
 
 pub inline fn fact_of(row: Row) -> Fact {
+  claim result.license == row.license and result.count == row.count
+  claim result.known_since.micros() == row.known_from
+
   period = period_of(calendar.date_of(row.first_day), calendar.date_of(row.last_day))
   Fact { license: row.license, period, count: row.count, known_since: moment_of(row.known_from) }
 }

@@ -83,10 +83,24 @@ fn Pending.unpack_backlog(edit self) {
   })
 }
 
+// Each license keeps the corrections that it had, and gains none from before a commit.
+spec fn only_gains(before: [Changes], after: [Changes], commit: Int) -> Bool {
+  before.size == after.size and every slot, own in after {
+    own.told.starts_with(before[slot].told)
+      and every i in before[slot].told.size..own.told.size { own.told[i].commit >= commit }
+  }
+}
+
 simd fn unpack(records: [Record], first_commit: Size, first_slot: Size, edit part: [Changes]) {
+  claim only_gains(old part, part, first_commit)
+
   for index, record in records {
+    invariant only_gains(old part, part, first_commit)
+
     commit = u32(first_commit + index)
     record.each_change(first_slot, first_slot + part.size, (slot, first_day, last_day, count) => {
+      invariant only_gains(old part, part, first_commit)
+
       part[slot - first_slot].add(commit, first_day, last_day, count)
     })
   }
@@ -214,9 +228,7 @@ fn Pending.report_on(
     while at < stored.size and stored[at].license == license { at += 1 }
     own_stored = stored[start..at]
     if days.0 == days.1 {
-      row = own.believed(license, days.0, progress, @moments, () => own_stored.first())
-        else continue
-      found.push(facts.fact_of(row))
+      add_fact(edit found, own, license, days.0, progress, @moments, own_stored)
     } else {
       own.replay_current(edit replay, license, days, own.made_by(progress), @moments, own_stored)
       for position in replay.current { found.push(facts.fact_of(replay.rows[position])) }
@@ -225,6 +237,31 @@ fn Pending.report_on(
 
   for row in stored[at..] { found.push(facts.fact_of(row)) }
   found
+}
+
+// Adds a license's one fact about a day to a report, if it has one.
+inline fn add_fact(
+  edit found: List<Fact>,
+  own: Changes,
+  license: u64,
+  day: Day,
+  progress: Progress,
+  moments: [Micros],
+  stored: [Row],
+) {
+  proved require were_made_by(moments, progress.commits, progress.known_at)
+  spec known = told.known_by(own.told, moments, progress.known_at)
+  claim if is_row_for(stored.first(), day) {
+    if row_after(known, license, day, moments, stored.first()) is some(row) {
+      found == old found + [facts.fact_of(row)]
+    } else {
+      found == old found
+    }
+  }
+
+  if own.believed(license, day, progress, moments, () => stored.first()) is some(row) {
+    found.push(facts.fact_of(row))
+  }
 }
 
 // Returns the first and last days that a license's corrections name. It has to have some.
