@@ -112,6 +112,33 @@ test "enough licenses to share among the cores" {
   plain.expect_same(edit store, edit rng, 2)
 }
 
+test "a report on thousands of licenses can be empty" {
+  var store = Store.create(log_pages: 64)
+  store.commit(
+    tick(1),
+    List.filled_by(3000, license => {
+      Correction { license: u64(license), period: days(0, 9), count: 1 }
+    }),
+  )
+
+  expect store.report(days(10, each(10, 20))).is_empty()
+}
+
+test "a license that's summarized again, after each of several large commits" {
+  var rng = random.new(1), plain = Plain(), store = Store.create(log_pages: 128)
+  for round, size in [17_000, 17_000, 20] {
+    corrections = List.filled_by(size, index => {
+      first = 100 * round + rng.below(200)
+      period = days(first, first + rng.below(9))
+      Correction { license: 7, period, count: if rng.chance(0.1) { none } else { u64(index) } }
+    })
+
+    store.commit(tick(round), corrections)
+    plain.commit(tick(round), corrections)
+    plain.expect_same(edit store, edit rng, 4)
+  }
+}
+
 // The first release wrote this with a log of 4 pages, from the first six commits below, and
 // migrated before the third and the fifth.
 const first_format: [u8] = embed "first_format.disk"
