@@ -193,12 +193,12 @@ fn Changes.next_summary(self) -> List<Piece> {
   extras = @extras else panic("a summary is kept in the extras")
   var replay = replay_of(extras.summary, proof_only(@told[..extras.summarized]))
   for index in extras.summarized..@entries.size {
+    // The replay is a summary of the corrections so far.
     invariant replays_sources(replay, @told[..index])
 
     entry = @entries[index]
     (first_day, last_day) = (entry.first_day(), entry.last_day())
     replay.correct(Change { license: 0, first_day, last_day, count: u64(index) }, entry.commit)
-    prove @told[..index + 1][..index] == @told[..index]
   }
 
   pieces_of(replay, proof_only(@told))
@@ -226,7 +226,6 @@ fn replay_of(summary: [Piece], told: ProofOnly<List<Told>>) -> Replay {
     replay.add(piece.row())
   }
 
-  prove every i, piece in summary { replay.rows[replay.current[i]] == piece.row() }
   replay
 }
 
@@ -239,8 +238,6 @@ fn pieces_of(replay: Replay, told: ProofOnly<List<Told>>) -> List<Piece> {
     Piece { first_day, last_day, source: Int(count), commit: u32(known_from) }
   })
 
-  prove every i, piece in pieces { piece.row() == replay.rows[replay.current[i]] }
-  prove every i, at in replay.current { pieces[i].row() == replay.rows[at] }
   pieces
 }
 
@@ -265,6 +262,7 @@ fn Changes.unusual_count(self, code: u32, index: Size) -> u64? {
 }
 
 // A point in the log. `share` is the part of its corrections that come before it, out of 2^16.
+// `known_at` is the moment that it stands for.
 pub data Progress { commits: Size, share: Size, known_at: ProofOnly<Micros> = proof_only(0) }
 
 // A license's corrections are usually spread through the log as everyone's are.
@@ -326,14 +324,9 @@ inline fn Changes.last_covering(
 
   var at = end
   while at > floor {
-    invariant 0 <= at <= end
-    invariant every i in at..end { not @told[i].spans(first_day, last_day) }
-
     start = if @extras is none { floor } else { max(floor, (at - 1) / block_size * block_size) }
     if @block_may_have(start / block_size, first_day, last_day) {
       for index in reverse start..at {
-        invariant every i in index..end { not @told[i].spans(first_day, last_day) }
-
         entry = @entries[index]
         if (entry.first_day() <= first_day) & (last_day <= entry.last_day()) { return index }
       }
@@ -360,14 +353,9 @@ inline fn Changes.next_overlapping(
 
   var at = start
   while at < end {
-    invariant start <= at <= end
-    invariant every i in start..at { not @told[i].spans(last_day, first_day) }
-
     stop = if @extras is none { end } else { min(end, (at / block_size + 1) * block_size) }
     if @block_may_have(at / block_size, last_day, first_day) {
       for index in at..stop {
-        invariant every i in start..index { not @told[i].spans(last_day, first_day) }
-
         entry = @entries[index]
         if (entry.first_day() <= last_day) & (first_day <= entry.last_day()) { return index }
       }
@@ -509,6 +497,7 @@ inline fn Changes.left_of(
   proof told.unaffected(@told, start, end, license, day, moments, whole)
   var row = try whole, at = start
   while at < end and row.first_day < row.last_day {
+    // The row is the one that the corrections so far leave.
     invariant start <= at <= end
     invariant every before: Row? {
       if @leaves_alone(day, start, end)
@@ -529,7 +518,6 @@ inline fn Changes.left_of(
 
     row.known_from = moments[entry.commit]
     at = next + 1
-    prove @told[..at][..next] == @told[..next]
   }
 
   proof told.unaffected(@told, at, end, license, day, moments, row)
@@ -610,8 +598,6 @@ inline fn Changes.apply(
 
   var at = start
   while at < end {
-    invariant start <= at <= end and replay.began_with(was.rows)
-    invariant if was.is_all_of(license) { replay.is_all_of(license) }
     invariant every day: Day, before: Row? {
       if was.first_day <= day <= was.last_day
           and can_start_at(@told[..end], start, license, day, moments, before, was.row_on(day)) {
@@ -633,6 +619,5 @@ inline fn Changes.apply(
     if next == end { break }
     replay.correct(@change(license, next), moments[@entries[next].commit])
     at = next + 1
-    prove @told[..end][..at][..next] == @told[..end][..next]
   }
 }

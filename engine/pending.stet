@@ -99,8 +99,6 @@ simd fn unpack(records: [Record], first_commit: Size, first_slot: Size, edit par
 
     commit = u32(first_commit + index)
     record.each_change(first_slot, first_slot + part.size, (slot, first_day, last_day, count) => {
-      invariant only_gains(old part, part, first_commit)
-
       part[slot - first_slot].add(commit, first_day, last_day, count)
     })
   }

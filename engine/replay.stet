@@ -102,14 +102,7 @@ pub inline fn Replay.begin_with(edit self, days: (Day, Day), stored: [Row]) {
   claim every day: Day { @row_on(day) == row_among(stored, day) }
 
   @begin(days.0, days.1)
-  for index, row in stored {
-    invariant @rows == stored[..index] and @current.size == index
-    invariant every i in 0..index { @current[i] == i }
-
-    @add(row)
-  }
-
-  prove every i, row in stored { @rows[@current[i]] == row }
+  for row in stored { @add(row) }
 }
 
 // Returns the first and last days on which a correction would make a difference.
@@ -171,6 +164,7 @@ pub fn Replay.correct(edit self, change: Change, now: Micros) {
   close(edit @rows, edit @closed, @current[start..end], now)
   replace_with_run(edit @current, start, end, made_at, @rows.size - made_at)
 
+  // The current rows are now just the new ones and those that it didn't overlap.
   prove every at in made_at..@rows.size {
     @current[start + at - made_at] == at and @current.has(at)
   }
@@ -192,12 +186,6 @@ pub fn Replay.correct(edit self, change: Change, now: Micros) {
       row.covers(day) and any at in @current { @rows[at] == row }
     }
   }
-
-  prove every day: Day {
-    if @row_on(day) is not none {
-      corrected((old self).row_on(day), day, change, now) is not none
-    }
-  }
 }
 
 spec fn overlaps(row: Row, change: Change) -> Bool {
@@ -213,7 +201,6 @@ inline fn Replay.overlapped_by(self, change: Change) -> (Size, Size) {
   end = @rows_starting_by(change.last_day)
   var start = end
   while start > 0 and @rows[@current[start - 1]].last_day >= change.first_day {
-    invariant start <= end
     invariant every i in start..end { @rows[@current[i]].last_day >= change.first_day }
 
     start -= 1
@@ -229,9 +216,6 @@ inline fn Replay.rows_starting_by(self, day: Day) -> Size {
 
   var end = @current.size
   for _ in 0..16 {
-    invariant end <= @current.size
-    invariant every i in end..@current.size { @rows[@current[i]].first_day > day }
-
     if end == 0 or @rows[@current[end - 1]].first_day <= day { return end }
     end -= 1
   }

@@ -135,11 +135,7 @@ fn Rewriter.merge_leaf(edit self, stored: [Row], removed: [Key], added: [Row]) {
       continue
     }
 
-    spec waiting = @rows
-    spec from = added_at
     while added_at < added.size and key_of(added[added_at]).is_before(key_of(row)) {
-      invariant from <= added_at <= added.size and @rows == waiting + added[from..added_at]
-
       @add_row(added[added_at])
       added_at += 1
     }

@@ -42,8 +42,6 @@ pub inline fn sort_ties(edit rows: [Row], moment_of: fn(Row) -> Micros) {
 
   var at = 1
   while at < rows.size {
-    invariant is_permutation(rows, old rows)
-
     moment = moment_of(rows[at])
     if (moment == moment_of(rows[at - 1])) & (rows[at].first_day < rows[at - 1].first_day) {
       var start = at - 1

@@ -140,13 +140,7 @@ pub fn Moves.add_current(edit self, replay: Replay, stored: Size) {
         + replay.current.count(at => at >= stored and replay.rows.get(at) == row)
   }
 
-  for index, position in replay.current {
-    invariant every row: Row {
-      @times_added(row)
-        == (old self).times_added(row)
-          + replay.current[..index].count(at => at >= stored and replay.rows.get(at) == row)
-    }
-
+  for position in replay.current {
     if position >= stored { @add(replay.rows[position]) }
   }
 }

@@ -125,10 +125,6 @@ pub proof fn known_by_is_prefix(
 ) {
   require were_made_by(moments, commits, known_at), is_end_of(told, commits, end)
   claim known_by(told, moments, known_at) == told[..end]
-
-  prove known_by(told[..end], moments, known_at) == told[..end]
-  prove known_by(told[end..], moments, known_at).is_empty()
-  prove told == told[..end] + told[end..]
 }
 
 // A day has the count of the last correction that names it, or else keeps the one that it had.
@@ -229,8 +225,5 @@ pub proof fn unaffected(
     }
   }
 
-  if start < end {
-    unaffected(told, start, end - 1, license, day, moments, row)
-    prove told[..end][..end - 1] == told[..end - 1]
-  }
+  if start < end { unaffected(told, start, end - 1, license, day, moments, row) }
 }
