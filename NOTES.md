@@ -6,6 +6,7 @@
 - **What does a row hold?** The spec only speaks of counts, so a row has a numeric license id and a count.
 - **Must a commit survive damage to the disk, as well as a crash?** The spec only names crashes. Damage to the last commit in the log can't be told from a torn write, so opening the store drops that commit. That's the one exception to rules 2, 4 and 6, and removing it would take a second flush for each commit.
 - **Should superseded rows migrate before the log is full?** The spec doesn't say when. The default log holds about ten years of 50,000 licenses' corrections, and until it's full they're answered from memory, with no history pages. Damage to the log keeps the whole store from opening, while damage to a leaf only stops the questions that need it. A caller who minds can call `migrate()`, or create a smaller log.
+- **Must a past report skip most history in a young store too?** History is divided into two-year eras, and a report reads most of its own. So until there are several eras, rule 7 holds for facts but not for past reports: with one year of records, they read nearly every page. Shorter eras would help, but would slow trails and change the disk's format.
 
 ## Rules that must always hold
 1. For one license, date and moment of knowledge, there is at most one answer.

@@ -82,19 +82,45 @@ bench/main.stet makes 12 million corrections and migrates them, which fills 37,0
 
 Until a migration, a trail or a report on a long period goes through all of a license's corrections in the log each time. That takes a tenth of a second or so if one license has 600,000 of them.
 
+**A report on a past moment reads most of that moment's two-year era,** and the next era too if it's near the end of one. So it only skips most history once there are several eras. These are the most pages that test/pages.stet sees, with 8 corrections a year for each license, all migrated.
+
+| Report | 5,000 licenses, ten years (about 1,500 pages) | 20,000 licenses, one year (about 520 pages) |
+|-|-|-|
+| On today | 9 | 33 |
+| On the last quarter, as it's known now | 60 | 257 |
+| On any quarter, as it's known now | 234 | 257 |
+| On a date or a quarter, as it was known then | 456 | 513 |
+
 ## What's proved
-- When a correction closes and splits a license's rows, no two current ones overlap afterward, if none did before. For rows that come from the disk, that's checked as they come in.
-- That step leaves each earlier row as it was, or else closes a current one at the correction's moment, and dates each new row at that moment. Trails, migrations and reports on a period use it. A fact, or a report on one date, takes a shortcut that's only tested.
+The proofs are about rows and corrections in memory, and stop at the pages. So each rule in NOTES.md is only tested for the store as a whole, and these parts of them are proved. The plain definitions that the claims use are `corrected` in engine/rows.stet, and engine/told.stet.
+
+**One answer (rule 1).** Trails, migrations and reports on a period replay a license's corrections over its stored rows. No two of a replay's current rows ever overlap. For the stored rows, that's checked as they come in.
+
+**The past is fixed (rule 2).**
+- A license's row for a date, at a moment since the last migration, is decided by its stored row and the corrections made by that moment. Later corrections can't change its count, its period or when it became known. That the store keeps the same earlier corrections and stored rows through commits, migrations and crashes is only tested.
 - While a store is open, a commit that succeeds is later than the one before, and `fact` and `report` refuse any moment after the last commit.
-- A commit's writes are flushed before it's applied or acknowledged, and a migration flushes its new trees before it writes the header.
+
+**A correction changes just its own dates (rule 3).**
+- In a replay, a correction gives its days the new count and leaves the others theirs, on all the days that were asked about. It makes no row for another license.
+- If the log has corrections of a license and date by the moment that's asked about, `fact` gives the count of the last one, or none if that withdrew it. "The log" here is the corrections as they were unpacked. That those are the ones that were committed is only tested.
+- The shortcut that facts and reports on one date take gives a day the same row as a replay does, however it skips blocks or uses a summary. If no correction names the day, that has the stored row's count. Such a report gets just that row for a license in the log, but going through the licenses and joining the parts are only tested.
+
+**Commits are durable (rule 4).** A commit's writes are flushed before it's applied or acknowledged. Recovery is only tested.
+
+**No row is dropped or doubled (rule 5).** Each of these steps is proved, but carrying the rows from one to the next, down the trees and onto pages, is only tested.
+- A replay lists each row just once, as current or as closed. A correction closes just the current rows that it overlaps, at its own moment, and changes nothing else in them. Its new rows are current, and known from that moment.
+- A migration lists for history each closed row that was ever believed, once. It lists each new current row once, and each stored row that changed once for removal.
+- If a leaf's rows are in order, merging it keeps each one that isn't removed and each added one, once, and takes in no other.
+- A migration flushes its new trees before it writes the header.
 
 ## What's only tested
-That a correction gives its days the new count and leaves other days alone, and everything that involves the pages' contents: packing, choosing the rows and corrections that a question needs, recovery and migration. So the rules in NOTES.md are tested, and not proved, for the store as a whole.
+Rules 6 and 7, converting dates, and everything that involves the pages' contents: packing commits and leaves, finding the stored rows, recovery and writing trees. That includes every answer about a moment before the last migration.
 - Facts, reports and trails are compared with those of a plain version, on usual and odd records and on a disk that the first release wrote. The plain version's rule for closing and splitting rows (tests/timeline.stet) is proved.
 - The answers to the ten-year load are compared with the first release's, by a digest.
 - Random corrections, migrations and crashes are compared with a model that just remembers what it was told, and each earlier moment's answers are compared with those that it gave at the time.
 - A migration is crashed at each of its disk calls, with writes kept, lost and torn, and the rows are compared one by one.
 - Each page is damaged in turn. That's reported or harmless, with one exception: damage to the log's last commit looks like a torn write, so that commit is dropped. `migrate()` leaves the log empty.
-- The pages that each kind of question reads are counted.
+- The pages that each kind of question reads are counted, on a few licenses with long histories and on the two shapes above. A fact or a report about the present reads no leaf of history.
 
-As it runs, the store checks the checksum of each page that it reads from the disk, and panics if a migration would put the same row in a leaf twice or can't find one that it's moving.
+## What's checked as it runs
+The store checks the checksum of each page that it reads from the disk. It panics if a license's stored current rows overlap, end before they start or are already closed, if the log's commits are out of order, or if a migration would put the same row in a leaf twice or can't find one that it's moving. The proofs rely on those checks, and don't show that a call never panics.
