@@ -99,6 +99,23 @@ test "a store isn't created twice, or opened before it's created" {
   expect Store.create(log_pages: 1) fails :store_exists
 }
 
+test "trying to create a store doesn't harm one whose migration was cut short" {
+  var store = Store.create(log_pages: 4)
+  store.correct(tick(1), 7, days(0, 9), 500)
+
+  // The program dies with the header's first copy written but not flushed.
+  Drive.fail_after(3)
+  expect store.migrate() fails :failed
+  Drive.resume()
+
+  // It starts again, and then the power fails.
+  Drive.fail_after(3)
+  expect Store.create(log_pages: 4) fails :failed
+  Drive.cut_power(u64(each(0..100)))
+  store = Store.open()
+  expect store.fact(7, day(1))?.count == 500
+}
+
 test "a commit has to fit in the log" {
   var store = Store.create(log_pages: 1)
   correction = Correction { license: 7, period: Period.always(), count: 1 }
