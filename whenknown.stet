@@ -76,6 +76,9 @@ pub fn Store.create(
   log_pages: LogPages = 4096,
   cache_pages: CachePages = default_cache_pages,
 ) -> Store fails Refusal | DriveError | Damaged uses Drive {
+  // Nothing is decided from a page that a power cut could still change.
+  claim before Drive.read(_, _) { Drive.flush returned _ }
+
   if header.recover() is not none { fail Refusal.store_exists }
 
   // This reserves the log's room, and clears whatever an earlier use of the disk left there.
@@ -93,6 +96,8 @@ pub fn Store.create(
 // Opens the store on the disk, and recovers from a crash if there was one.
 pub fn Store.open(cache_pages: CachePages = default_cache_pages) -> Store
     fails Refusal | DriveError | Damaged uses Drive {
+  claim before Drive.read(_, _) { Drive.flush returned _ }
+
   // A program that died may have left writes that can be read but aren't durable. An answer that
   // came from those could be taken back by a power cut.
   Drive.flush()
