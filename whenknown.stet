@@ -98,10 +98,6 @@ pub fn Store.open(cache_pages: CachePages = default_cache_pages) -> Store
     fails Refusal | DriveError | Damaged uses Drive {
   claim before Drive.read(_, _) { Drive.flush returned _ }
 
-  // A program that died may have left writes that can be read but aren't durable. An answer that
-  // came from those could be taken back by a power cut.
-  Drive.flush()
-
   var store = Store.from_header(header.recover() else fail Refusal.no_store, cache_pages)
   Header { generation, log_pages, .. } = store.saved
   if store.saved.is_first_format {

@@ -230,7 +230,7 @@ test "through any crashes, a commit is whole or absent, and stays if acknowledge
 }
 
 test "a crash while a store is created leaves an empty store or none" {
-  Drive.fail_after(each(0..log_pages + 7))
+  Drive.fail_after(each(0..log_pages + 8))
   expect create() fails :failed
   Drive.cut_power(u64(each(0..4)))
   var store = reopen() catch :no_store { create() }

@@ -45,6 +45,10 @@ fn save_copy(page: PageNumber, header: Header) fails DriveError {
 // Returns the newest header, and mends the other copy if it differs. Returns none if no store was
 // ever completely created on the disk.
 pub fn recover() -> Header? fails DriveError | Damaged {
+  // A program that died may have left writes that can be read but aren't durable. A power cut could
+  // take back an answer that came from those, or tear one copy while the other is being mended.
+  Drive.flush()
+
   var first = layout.blank_page(), second = layout.blank_page()
   Drive.read(0, edit first)
   Drive.read(1, edit second)
