@@ -175,6 +175,24 @@ test "after a failed commit, the store answers questions but takes no more commi
   expect Store.open().sealed_through() == tick(2)
 }
 
+test "a commit that wasn't saved doesn't come back in place of the next one" {
+  // This leaves the log's pages with old contents, as they are after any migration.
+  var store = Store.create(log_pages: 4)
+  for now in 0..30 { store.correct(tick(now), 7, days(0, 9), 500) }
+  store.migrate()
+
+  seed = each(0..200)
+  for count in [u64(111), 222] {
+    Drive.fail_after(1)
+    expect store.correct(tick(100), 7, days(0, 9), count) fails :failed
+    Drive.cut_power(u64(1000 * seed) + count)
+    store = Store.open()
+    is_saved = store.sealed_through() == tick(100)
+    expect store.fact(7, day(1))?.count == if is_saved { count } else { 500 }
+    if is_saved { return }
+  }
+}
+
 // Records are kept for years. If this fails, check that disks which were written earlier still
 // open.
 test "the format on the disk hasn't changed" {
