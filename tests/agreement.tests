@@ -201,3 +201,56 @@ test "a crash while that disk is converted neither drops nor doubles a row" {
 
   panic("the migration never finished")
 }
+
+// Cuts the power, and may cut it again during each recovery.
+fn recover_from_power_cut(edit disk: SimulatedDisk, edit rng: random.Rng) -> Store {
+  loop {
+    disk.cut_power(rng.next())
+    if rng.chance(0.3) { disk.fail_after(rng.below(16)) }
+    store = with Drive = edit disk {
+      Store.open() catch DriveError(_) { continue }
+    }
+
+    disk.resume()
+    return store
+  }
+}
+
+// Tries a commit until it's saved, with a power cut each time. As a caller's retries do, the tries
+// differ in little, so what's left of one may fit another.
+fn retry_until_saved(edit disk: SimulatedDisk, edit rng: random.Rng, size: Size) {
+  date = day(9000)
+  var at = date.start_of_day(), store = recover_from_power_cut(edit disk, edit rng)
+  var corrections = List.filled_by(size, index => {
+    Correction { license: u64(1000 + index), period: Period.on(date), count: rng.next() }
+  })
+
+  sealed_before = store.sealed_through()
+  while store.sealed_through() == sealed_before {
+    if rng.chance(0.5) { at += 1s } else { corrections[rng.below(size)].count = rng.next() }
+    disk.fail_after(rng.below(3))
+    with Drive = edit disk {
+      store.commit(at, corrections) catch DriveError(_) {}
+    }
+
+    store = recover_from_power_cut(edit disk, edit rng)
+  }
+
+  expect store.sealed_through() == at
+  saved = with Drive = edit disk { store.report(Period.on(date)) }
+  expect saved.filter(fact => fact.license >= 1000).map(fact => some(fact.count))
+    == corrections.map(correction => correction.count)
+}
+
+test "of several tries at a commit, only the latest can turn out to be saved" (seed: u64) {
+  var rng = random.new(seed), original = SimulatedDisk.new()
+  is_first_format = each(false, true)
+  with Drive = edit original {
+    if is_first_format { write_first_format() } else { _ = Store.create(log_pages: 4) }
+  }
+
+  for _ in 0..10 {
+    var disk = copy original
+    retry_until_saved(edit disk, edit rng, rng.between(1, if is_first_format { 162 } else { 600 }))
+  }
+}
