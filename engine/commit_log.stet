@@ -137,11 +137,14 @@ type Link {
   part: List<u8>,
 }
 
-fn read_links(generation: u64, capacity: Size) -> Map<PageNumber, Link> fails DriveError {
-  var links = Map<PageNumber, Link>(), bytes = layout.blank_page()
+// Returns the log's links, and its torn pages.
+fn read_pages(generation: u64, capacity: Size) -> (Map<PageNumber, Link>, List<PageNumber>)
+    fails DriveError {
+  var links = Map<PageNumber, Link>(), torn = List<PageNumber>(), bytes = layout.blank_page()
   for index in 0..capacity {
     page = u32(first_log_page + index)
     Drive.read(page, edit bytes)
+    if layout.is_torn(page, bytes) { torn.push(page) }
     if bytes.load_le64(8) != generation or not layout.is_stamped(page, bytes) { continue }
     links[page] = Link {
       ref: PageRef { page, checksum: bytes.load_le32(0) },
@@ -153,7 +156,7 @@ fn read_links(generation: u64, capacity: Size) -> Map<PageNumber, Link> fails Dr
     }
   }
 
-  links
+  (links, torn)
 }
 
 // Returns the pages of the chain that ends at a link, in order.
@@ -192,8 +195,9 @@ fn newest_chain(links: Map<PageNumber, Link>) -> List<PageNumber> fails Damaged 
 // Visits the record of each whole commit, and returns the log, ready for the next one.
 pub fn CommitLog.recover(generation: u64, capacity: Size, visit: fn([u8])) -> CommitLog
     fails DriveError | Damaged {
-  var links = read_links(generation, capacity)
+  var (links, torn) = read_pages(generation, capacity)
   chain = newest_chain(links)
+  layout.erase_stamps(torn)
   last = copy links[chain.last() else return CommitLog(generation, capacity)]
 
   var stream = List<u8>()

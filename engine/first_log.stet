@@ -68,7 +68,7 @@ pub fn FirstLog.append(edit self, at: Micros, changes: [Change]) fails DriveErro
 // Returns the next commit, or none at the end of the log, where the next one will be appended.
 pub fn FirstLog.read_next(edit self) -> Commit? fails DriveError | Damaged {
   commit = @read_whole_commit() else {
-    @check_nothing_follows()
+    layout.erase_stamps(@torn_pages_at_end())
     return none
   }
 
@@ -95,12 +95,18 @@ fn FirstLog.read_whole_commit(self) -> Commit? fails DriveError {
 
 // A commit is only written once all those before it are durable. So if there's one beyond the end,
 // the log didn't end with a torn write, and stopping there would lose acknowledged commits.
-fn FirstLog.check_nothing_follows(self) fails DriveError | Damaged {
-  var bytes = layout.blank_page()
-  for index in @used + 1..@capacity {
-    label = @read_page(u32(first_log_page + index), edit bytes) else continue
-    if label.start > @next_page() { fail Damaged { page: @next_page() } }
+fn FirstLog.torn_pages_at_end(self) -> List<PageNumber> fails DriveError | Damaged {
+  var torn = List<PageNumber>(), bytes = layout.blank_page()
+  for index in @used..@capacity {
+    page = u32(first_log_page + index)
+    if @read_page(page, edit bytes) is some(label) and label.start > @next_page() {
+      fail Damaged { page: @next_page() }
+    }
+
+    if layout.is_torn(page, bytes) { torn.push(page) }
   }
+
+  torn
 }
 
 // Returns the page's label, if the page is whole and belongs to this generation.

@@ -3,7 +3,7 @@
 // Pages 0 and 1 hold two copies of the header. The log comes next, and the trees' pages after it.
 // All numbers are little-endian.
 import crc
-import ../drive { PageNumber, page_size }
+import ../drive { Drive, DriveError, PageNumber, page_size }
 
 pub const first_log_page = 2
 
@@ -26,6 +26,30 @@ pub fn stamp(page: PageNumber, edit bytes: Page) { bytes.store_le32(0, checksum(
 
 pub fn is_stamped(page: PageNumber, bytes: Page) -> Bool {
   bytes.load_le32(0) == checksum(page, bytes[4..])
+}
+
+// Whether the page has a stamp that the rest of it doesn't match.
+pub fn is_torn(page: PageNumber, bytes: Page) -> Bool {
+  bytes.load_le32(0) != 0 and not is_stamped(page, bytes)
+}
+
+// A second torn write could supply just what a torn page lacks, and so bring back a commit that was
+// found not to be saved. It can't once the stamp is gone. The rest of the page is left as it is,
+// since it may be all that's left of a damaged commit.
+pub fn erase_stamps(pages: [PageNumber]) fails DriveError {
+  claim if succeeds {
+    after Drive.write(_, _) returned _ { Drive.flush returned _ }
+  }
+
+  if pages.is_empty() { return }
+  var bytes = blank_page()
+  for page in pages {
+    Drive.read(page, edit bytes)
+    bytes.store_le32(0, 0)
+    Drive.write(page, bytes)
+  }
+
+  Drive.flush()
 }
 
 pub inline fn load_day(bytes: [u8], at: Int) -> i32 { i32.wrap(bytes.load_le32(at)) }

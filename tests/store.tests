@@ -193,6 +193,20 @@ test "a commit that wasn't saved doesn't come back in place of the next one" {
   }
 }
 
+test "opening a store only writes to the disk once after a page is torn" {
+  var store = Store.create(log_pages: 4)
+  for now in 0..3 { store.correct(tick(now), 7, days(0, 9), 500) }
+  store.migrate()
+  store.correct(tick(3), 7, days(0, 9), 450)
+  writes = Drive.writes
+  expect Store.open().sealed_through() == tick(3) and Drive.writes == writes
+
+  Drive.damage(3, 100)
+  for _ in 0..2 {
+    expect Store.open().sealed_through() == tick(3) and Drive.writes == writes + 1
+  }
+}
+
 // Records are kept for years. If this fails, check that disks which were written earlier still
 // open.
 test "the format on the disk hasn't changed" {
