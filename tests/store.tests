@@ -207,6 +207,21 @@ test "opening a store only writes to the disk once after a page is torn" {
   }
 }
 
+test "an old first copy of the header doesn't take the store back" {
+  var store = Store.create(log_pages: 4), old_copy = List.filled(page_size, u8(0))
+  store.correct(tick(1), 7, days(0, 9), 500)
+  store.migrate()
+  Drive.read(0, edit old_copy)
+  store.correct(tick(2), 7, days(0, 9), 450)
+  store.migrate()
+  store.correct(tick(3), 7, days(0, 9), 400)
+
+  // It's as if the disk had dropped the last write to that page.
+  Drive.write(0, old_copy)
+  store = Store.open()
+  expect store.trail(7).map(version => version.fact.count) == [500, 450, 400]
+}
+
 // Records are kept for years. If this fails, check that disks which were written earlier still
 // open.
 test "the format on the disk hasn't changed" {
