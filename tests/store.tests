@@ -1,8 +1,8 @@
 import crc
 import random
 import time
-import whenknown { Correction, Fact, Period, Store, Version }
-import ../drive { Drive, SimulatedDisk, page_size }
+import whenknown { Correction, Damaged, Fact, Period, Store, Version }
+import ../drive { Drive, DriveError, PageNumber, SimulatedDisk, page_size }
 import ./helpers { date, day, days, period, tick }
 
 with Drive = SimulatedDisk.new()
@@ -220,6 +220,74 @@ test "an old first copy of the header doesn't take the store back" {
   Drive.write(0, old_copy)
   store = Store.open()
   expect store.trail(7).map(version => version.fact.count) == [500, 450, 400]
+}
+
+// A disk that says that it made one of its writes, and didn't.
+type ForgetfulDisk {
+  disk: SimulatedDisk = SimulatedDisk.new(),
+  writes_before: Int,
+  dropped: PageNumber? = none,
+}
+
+ForgetfulDisk is Drive {
+  fn read(edit self, page: PageNumber, edit bytes: [u8]) fails DriveError {
+    with Drive = edit @disk { Drive.read(page, edit bytes) }
+  }
+
+  fn write(edit self, page: PageNumber, bytes: [u8]) fails DriveError {
+    @writes_before -= 1
+    if @writes_before == -1 {
+      @dropped = page
+    } else {
+      with Drive = edit @disk { Drive.write(page, bytes) }
+    }
+  }
+
+  fn flush(edit self) fails DriveError {
+    with Drive = edit @disk { Drive.flush() }
+  }
+}
+
+// Makes small and large commits, with some migrations.
+fn keep_records(seed: u64, commits: Size) -> Store {
+  var rng = random.new(seed), store = Store.create(log_pages: 8)
+  for now in 0..commits {
+    corrections = List.filled_by(if rng.chance(0.2) { 500 } else { 3 }, index => {
+      Correction { license: u64(index), period: days(rng.below(9), 9), count: rng.next() }
+    })
+
+    store.commit(tick(now), corrections)
+    if rng.chance(0.3) { store.migrate() }
+  }
+
+  store
+}
+
+fn every_report(edit store: Store, commits: Size) -> List<List<Fact>> {
+  List.filled_by(commits, now => store.report(Period.always(), tick(now)))
+}
+
+test "a dropped write is reported or harmless, unless it's the log's last commit" {
+  (seed, commits) = (u64(each(0..3)), each(3, 9))
+  var kept = keep_records(seed, commits)
+  expected = every_report(edit kept, commits)
+  for writes_before in 0..Drive.writes {
+    var disk = ForgetfulDisk { writes_before }, reported: PageNumber? = none
+    with Drive = edit disk {
+      {
+        var store = keep_records(seed, commits)
+        store.seal(tick(commits))
+        store = Store.open()
+        expect store.sealed_through() == tick(commits)
+        reports = every_report(edit store, commits)
+        expect reports == expected
+      } catch Damaged(e) {
+        reported = e.page
+      }
+    }
+
+    expect disk.dropped is not none and (reported is none or reported == disk.dropped)
+  }
 }
 
 // Records are kept for years. If this fails, check that disks which were written earlier still
