@@ -53,11 +53,12 @@ pub fn recover() -> Header? fails DriveError | Damaged {
   Drive.read(0, edit first)
   Drive.read(1, edit second)
 
-  // The first copy is written first, so it's never the older one.
-  if decode(0, first) is some(header) {
-    if decode(1, second) != header { save_copy(1, header) }
+  // The first copy is written first, but it's the older one if the disk dropped that write.
+  (one, other) = (decode(0, first), decode(1, second))
+  if one is some(header) and header.generation >= (other?.generation else 0) {
+    if other != header { save_copy(1, header) }
     header
-  } else if decode(1, second) is some(header) {
+  } else if other is some(header) {
     save_copy(0, header)
     header
   } else if second == layout.blank_page() {
