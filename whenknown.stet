@@ -143,11 +143,22 @@ pub fn Store.sealed_through(self) -> Moment? { Moment.checked_from_micros(@seale
 pub fn Store.commit(edit self, at: Moment, corrections: [Correction])
     fails Refusal | DriveError | Damaged uses Drive {
   claim if succeeds { old @sealed < at.micros() == @sealed } else { @sealed == old @sealed }
+  claim if succeeds { Store.append returned _ }
   claim if succeeds {
     after Drive.write(_, _) returned _ { Drive.flush returned _ }
   }
 
   claim before Store.apply(_, _) { Store.append returned _ }
+
+  // It's refused for just these reasons, and then writes nothing.
+  spec is_refused = old @is_in_doubt
+    or at.micros() <= old @sealed
+    or corrections.size > corrections_per_page * Int(old @saved.log_pages)
+  claim (fails Refusal(_)) == is_refused
+  claim if is_refused { Drive.write never called }
+
+  // After a write that may or may not have been saved, every commit is refused.
+  claim if old @is_in_doubt or Store.append failed _ or header.save failed _ { @is_in_doubt }
 
   if @is_in_doubt { fail Refusal.must_reopen }
   if at.micros() <= @sealed { fail Refusal.not_later }
@@ -185,7 +196,7 @@ fn Store.has_room(self, record: Record) -> Bool {
 
 fn Store.append(edit self, record: Record, corrections: [Correction]) fails DriveError {
   claim if succeeds {
-    after Drive.write(_, _) returned _ { Drive.flush returned _ }
+    Drive.write returned _ and after Drive.write(_, _) returned _ { Drive.flush returned _ }
   }
 
   match edit @log {
@@ -215,6 +226,8 @@ fn Store.apply(edit self, take record: Record) {
 pub fn Store.migrate(edit self) fails Refusal | DriveError | Damaged uses Drive {
   claim before header.save(_) { Drive.flush returned _ }
   claim after Drive.flush returned _ { Rewriter.update never called }
+  claim (fails Refusal(_)) == old @is_in_doubt
+  claim if old @is_in_doubt or header.save failed _ { @is_in_doubt }
 
   if @is_in_doubt { fail Refusal.must_reopen }
   if not @pending.had_begun(@sealed) { return }

@@ -66,7 +66,7 @@ pub fn CommitLog.append(edit self, record: [u8], room: Size = bytes_per_page) fa
   require @has_room(record, room)
 
   claim if succeeds {
-    after Drive.write(_, _) returned _ { Drive.flush returned _ }
+    Drive.write returned _ and after Drive.write(_, _) returned _ { Drive.flush returned _ }
   }
 
   is_sharing = @should_share(framed_size(record), room)

@@ -37,7 +37,7 @@ pub fn FirstLog.append(edit self, at: Micros, changes: [Change]) fails DriveErro
   require @has_room(changes.size)
 
   claim if succeeds {
-    after Drive.write(_, _) returned _ { Drive.flush returned _ }
+    Drive.write returned _ and after Drive.write(_, _) returned _ { Drive.flush returned _ }
   }
 
   var body = List.filled(changes.size * change_size, u8(0))

@@ -22,6 +22,19 @@ pub data Header {
 }
 
 pub fn save(header: Header) fails DriveError {
+  // Both copies are written, and they're never at risk together.
+  claim if succeeds {
+    Drive.write(0, _) returned _ and Drive.write(1, _) returned _
+  }
+
+  claim before Drive.write(_, _) {
+    after Drive.write(_, _) returned _ { Drive.flush returned _ }
+  }
+
+  claim if succeeds {
+    after Drive.write(_, _) returned _ { Drive.flush returned _ }
+  }
+
   save_copy(0, header)
   save_copy(1, header)
 }
