@@ -292,7 +292,7 @@ fn Store.stored_rows(edit self, license: u64, days: (Day, Day)) -> List<Row>
 // nothing. With no moment, it returns what they say now.
 pub fn Store.fact(edit self, license: u64, date: Date, known_at: Moment? = none) -> Fact?
     fails Refusal | DriveError | Damaged uses Drive {
-  claim if known_at is some(asked) and asked.micros() > old @sealed { fails }
+  claim (fails Refusal(_)) == (known_at is some(asked) and asked.micros() > old @sealed)
 
   // If the log has corrections of that date by that moment, the last of them gives the count.
   spec moment = known_at?.micros() else old @sealed
@@ -333,7 +333,10 @@ fn Store.find(edit self, license: u64, day: Day, known_at: Micros) -> Row?
 // which may reach outside the one that was asked about.
 pub fn Store.report(edit self, period: Period, known_at: Moment? = none) -> List<Fact>
     fails Refusal | DriveError | Damaged uses Drive {
-  claim if known_at is some(asked) and asked.micros() > old @sealed { fails }
+  claim (fails Refusal(_)) == (known_at is some(asked) and asked.micros() > old @sealed)
+
+  // The log is only asked about this moment, so no later correction gets into the report.
+  claim before Pending.report(known_at: asked) { asked == (known_at?.micros() else old @sealed) }
 
   moment = @sealed_moment(known_at)
   days = facts.days_of(period)

@@ -170,6 +170,8 @@ pub fn Pending.find<E>(
 // Returns what was believed about some days at a moment, given the rows that were current at the
 // last migration. Both are in order of license and date.
 pub fn Pending.report(edit self, days: (Day, Day), known_at: Micros, stored: [Row]) -> List<Fact> {
+  claim before Pending.progress_at(known_at: asked) { asked == known_at }
+
   @catch_up()
   @sort_slots()
   progress = @progress_at(known_at)
@@ -209,6 +211,12 @@ fn Pending.report_on(
   stored: [Row],
 ) -> List<Fact> {
   proved require were_made_by(@moments, progress.commits, progress.known_at)
+
+  // Each license's answer comes from just the corrections that had been made by then.
+  claim before add_fact(progress: used) { used.known_at == progress.known_at }
+  claim before Changes.replay_current(own, end: end) {
+    told.is_end_of(own.told, progress.commits, end)
+  }
 
   var found = List<Fact>(), replay = Replay(), at = 0
   found.reserve(stored.size + slots.size * if days.0 == days.1 { 1 } else { 4 })
