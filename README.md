@@ -80,7 +80,7 @@ bench/main.stet makes 12 million corrections and migrates them, which fills 37,0
 | A report on one date, for the present | 13 ms | 1,400 |
 | The same for five years ago | 76 ms | 9,600 |
 
-Until a migration, a trail or a report on a long period goes through all of a license's corrections in the log each time. That takes a tenth of a second or so if one license has 600,000 of them.
+Until a migration, a trail or a report on a long period goes through all of a license's corrections in the log each time. That takes a tenth of a second or so if one license has 600,000 of them. It's slower if the license has very many separate periods that didn't come in order of date, and so is a migration: 36,500 single days, latest first, take 0.16 s, and 292,000 take 10 s.
 
 **A report on a past moment reads most of that moment's two-year era,** and the next era too if it's near the end of one. So it only skips most history once there are several eras. These are the most pages that test/pages.stet sees, with 8 corrections a year for each license, all migrated.
 
@@ -98,14 +98,19 @@ The proofs are about rows and corrections in memory, and stop at the pages. So e
 
 **The past is fixed (rule 2).**
 - A license's row for a date, at a moment since the last migration, is decided by its stored row and the corrections made by that moment. Later corrections can't change its count, its period or when it became known. That the store keeps the same earlier corrections and stored rows through commits, migrations and crashes is only tested.
-- While a store is open, a commit that succeeds is later than the one before, and `fact` and `report` refuse any moment after the last commit.
+- While a store is open, a commit that succeeds is later than the one before, and `fact` and `report` refuse just the moments after the last commit.
+- A report asks the log about its own moment, and takes just the corrections that were made by then. Choosing its stored rows is only tested.
 
 **A correction changes just its own dates (rule 3).**
 - In a replay, a correction gives its days the new count and leaves the others theirs, on all the days that were asked about. It makes no row for another license.
 - If the log has corrections of a license and date by the moment that's asked about, `fact` gives the count of the last one, or none if that withdrew it. "The log" here is the corrections as they were unpacked. That those are the ones that were committed is only tested.
 - The shortcut that facts and reports on one date take gives a day the same row as a replay does, however it skips blocks or uses a summary. If no correction names the day, that has the stored row's count. Such a report gets just that row for a license in the log, but going through the licenses and joining the parts are only tested.
 
-**Commits are durable (rule 4).** A commit's writes are flushed before it's applied or acknowledged. Recovery is only tested.
+**Commits are durable (rule 4).** What the writes hold, and recovery, are only tested.
+- A commit writes to the disk, and flushes all that it wrote, before it's applied or acknowledged.
+- It's refused just if its moment isn't later, it's over the size limit, or an earlier write is in doubt, and then it writes nothing. A commit that fails to write the log, or a migration that fails to write the header, leaves the store in doubt.
+- `create` and `open` flush the disk before they read anything from it.
+- Saving a new header writes both copies, and flushes each before it goes on.
 
 **No row is dropped or doubled (rule 5).** Each of these steps is proved, but carrying the rows from one to the next, down the trees and onto pages, is only tested.
 - A replay lists each row just once, as current or as closed. A correction closes just the current rows that it overlaps, at its own moment, and changes nothing else in them. Its new rows are current, and known from that moment.
@@ -119,7 +124,8 @@ Rules 6 and 7, converting dates, and everything that involves the pages' content
 - The answers to the ten-year load are compared with the first release's, by a digest.
 - Random corrections, migrations and crashes are compared with a model that just remembers what it was told, and each earlier moment's answers are compared with those that it gave at the time.
 - A migration is crashed at each of its disk calls, with writes kept, lost and torn, and the rows are compared one by one.
-- Each page is damaged in turn. That's reported or harmless, with one exception: damage to the log's last commit looks like a torn write, so that commit is dropped. `migrate()` leaves the log empty.
+- A commit is retried through power cuts, with small changes, and only the latest try may turn out to be saved.
+- Each page is damaged in turn, and each write is dropped in turn. That's reported or harmless, with one exception: damage to the log's last commit looks like a torn write, so that commit is dropped. Damage to several of the log's last pages can drop several commits. `migrate()` leaves the log empty.
 - The pages that each kind of question reads are counted, on a few licenses with long histories and on the two shapes above. A fact or a report about the present reads no leaf of history.
 
 ## What's checked as it runs
