@@ -1,16 +1,10 @@
 # Notes
 
 ## Open questions about the spec
-- **Who says what time it is?** The caller gives each commit its moment, so that old records can be imported. The store only checks that moments rise. A moment that's far in the future by mistake therefore shuts out every earlier one for good.
-- **What is known at a moment after the last commit?** A later commit could still land before that moment and change the answer. So the store refuses the question, until a commit or a seal has reached that moment.
-- **What does a row hold?** The spec only speaks of counts, so a row has a numeric license id and a count.
+- **Should a moment that's far in the future be refused?** The store only checks that moments rise. One that's far in the future by mistake therefore shuts out every earlier one for good.
 - **Must a commit survive damage to the disk, as well as a crash?** The spec only names crashes. Damage to the last commit in the log can't be told from a torn write, so opening the store drops that commit without an error. If several of the log's last pages are damaged, it drops all the commits that were only on them. These are exceptions to rules 2, 4 and 6. Removing them would take a second flush for each commit, or for one damaged page a second copy of each.
 - **Is a disk with two blank headers an empty one?** It's taken to be, even if it has a log or trees. So if both are wiped by accident, `open` says that there's no store, and `create` clears the log. Looking further would catch that, but then blanking the headers wouldn't be enough to reuse a disk.
-- **Should commits go on once a leaf is damaged?** There's no repair. A damaged leaf stops the questions that need it, and every migration that needs it, and then all commits fail once the log is full. A damaged index page keeps the store from opening.
 - **Must a second store on the same disk be refused?** `Drive` has no lock, so that's left to the caller. If two open stores both commit, one silently overwrites the other's commits. Noticing that would take a read in each commit.
-- **Should superseded rows migrate before the log is full?** The spec doesn't say when. The default log holds about ten years of 50,000 licenses' corrections, and until it's full they're answered from memory, with no history pages. Damage to the log keeps the whole store from opening, while damage to a leaf doesn't. A caller who minds can call `migrate()`, or create a smaller log.
-- **Must a past report skip most history in a young store too?** History is divided into two-year eras, and a report reads most of its own. So until there are several eras, rule 7 holds for facts but not for past reports: with one year of records, they read nearly every page. Shorter eras would help, but would slow trails and change the disk's format.
-- **How many separate periods can one license have?** There's no limit, but the time to correct them can grow with the square of their number (see README.md's Speed). It's only noticeable beyond a century of daily counts. A tree in place of the replay's list would mend it, but its proofs would have to be redone.
 
 ## Rules that must always hold
 1. For one license, date and moment of knowledge, there is at most one answer.
@@ -19,9 +13,10 @@
 4. A commit happens completely or not at all, and once it's acknowledged it survives a crash. One that's found not to be saved never comes back.
 5. A migration neither drops nor doubles a row, even if it crashes.
 6. A damaged page is reported, and never turned into an answer.
-7. Questions about the present read few pages, and older questions skip most history.
+7. Questions about the present read few pages, and a past report skips the other eras' history. An era is two years.
 
 ## Other rules
+- A row holds a numeric license id and a count.
 - A period includes both of its dates. Dates have no time zone, and run from the year 0 through 9999.
 - A correction is known from its own moment on, so a question about that very moment sees it.
 - A count of zero is an answer, and a withdrawn count isn't.

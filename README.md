@@ -42,9 +42,11 @@ demo/main.stet goes on to cut the power and explain the difference. Build it wit
 | `trail(license, period)` | Returns all that was ever believed, and when it was superseded. |
 | `migrate()` | Moves superseded rows to history pages. It also happens whenever the log is full. |
 
-- **Moments only move forward.** Each commit needs a later moment than the one before. A question about a moment after the last commit is refused, since its answer could still change, so seal up to today before an audit.
+- **Moments only move forward.** You give each commit its moment, so old records can be imported, and it has to be later than the one before. A question about a moment after the last commit is refused, since its answer could still change, so seal up to today before an audit.
 - **If the disk fails during a commit,** the commit may or may not have been saved. Open the store again, and see whether `sealed_through()` has reached its moment.
 - **A commit has to fit in the log.** By default that's 663,552 corrections, and `log_pages` changes it. Smaller commits pack tightly, so the default log holds about 4 million usual corrections in all.
+- **Migrate after each audit period.** Rows only migrate when the log is full or when you call `migrate()`, and the default log holds about ten years of 50,000 licenses' corrections. Damage to the log keeps the whole store from opening, while damage to a leaf doesn't.
+- **A damaged page isn't repaired.** A damaged leaf stops the questions and migrations that need it, and then all commits fail once the log is full. A damaged index page keeps the store from opening.
 - **A disk from the first release still opens,** and its next migration converts it. The first release can't open a converted or new one.
 - **The disk** is the port `Drive`, which reads, writes and flushes pages of 4 KiB. `SimulatedDisk` keeps them in memory, and can fill up, fail, tear writes and be damaged. Use a store only with the disk that it was opened on, and open one store on a disk at a time.
 
@@ -80,7 +82,7 @@ bench/main.stet makes 12 million corrections and migrates them, which fills 37,0
 | A report on one date, for the present | 13 ms | 1,400 |
 | The same for five years ago | 76 ms | 9,600 |
 
-Until a migration, a trail or a report on a long period goes through all of a license's corrections in the log each time. That takes a tenth of a second or so if one license has 600,000 of them. It's slower if the license has very many separate periods that didn't come in order of date, and so is a migration: 36,500 single days, latest first, take 0.16 s, and 292,000 take 10 s.
+Until a migration, a trail or a report on a long period goes through all of a license's corrections in the log each time. That takes a tenth of a second or so if one license has 600,000 of them. A license can have any number of separate periods, but it's slower if very many of them didn't come in order of date, and so is a migration: 36,500 single days, latest first, take 0.16 s, and 292,000 take 10 s.
 
 **A report on a past moment reads most of that moment's two-year era,** and the next era too if it's near the end of one. So it only skips most history once there are several eras. These are the most pages that test/pages.stet sees, with 8 corrections a year for each license, all migrated.
 
