@@ -2,8 +2,8 @@
 import random
 import time { Date }
 import whenknown { Correction, Period, Store, Version }
-import ../drive { Drive, DriveError, SimulatedDisk, page_size }
-import ./helpers { day, days, tick }
+import ../drive { Drive, DriveError, SimulatedDisk }
+import ./helpers { day, days, first_format, tick, write_disk }
 import ./plain { Plain }
 
 with Drive = SimulatedDisk.new()
@@ -139,20 +139,8 @@ test "a license that's summarized again, after each of several large commits" {
   }
 }
 
-// The first release wrote this with a log of 4 pages, from the first six commits below, and
-// migrated before the third and the fifth.
-const first_format: [u8] = embed "first_format.disk"
-
-fn write_first_format() {
-  for page in 0..first_format.size / page_size {
-    Drive.write(u32(page), first_format.chunk(page, page_size))
-  }
-
-  Drive.flush()
-}
-
 test "a disk that the first release wrote still opens, and takes more commits" {
-  write_first_format()
+  write_disk(first_format)
   var rng = random.new(1), asker = random.new(2), plain = Plain(), store = Store.open()
   migrates_first = each(false, true)
   for round in 0..12 {
@@ -174,7 +162,7 @@ fn every_trail(edit store: Store) -> List<List<Version>> {
 test "a crash while that disk is converted neither drops nor doubles a row" {
   var original = SimulatedDisk.new()
   before = with Drive = edit original {
-    write_first_format()
+    write_disk(first_format)
     var store = Store.open()
     every_trail(edit store)
   }
@@ -246,7 +234,7 @@ test "of several tries at a commit, only the latest can turn out to be saved" (s
   var rng = random.new(seed), original = SimulatedDisk.new()
   is_first_format = each(false, true)
   with Drive = edit original {
-    if is_first_format { write_first_format() } else { _ = Store.create(log_pages: 4) }
+    if is_first_format { write_disk(first_format) } else { _ = Store.create(log_pages: 4) }
   }
 
   for _ in 0..10 {

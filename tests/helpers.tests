@@ -1,5 +1,6 @@
 import time { Date }
 import whenknown { Period }
+import ../drive { Drive, page_size }
 
 pub fn date(text: Str) -> Date { Date.parse(text) else panic("not a date: {text}") }
 pub fn period(first: Str, last: Str) -> Period { Period { first: date(first), last: date(last) } }
@@ -8,3 +9,16 @@ pub fn period(first: Str, last: Str) -> Period { Period { first: date(first), la
 pub fn day(number: Int) -> Date { Date.from_day_number(20_454 + number) }
 pub fn days(first: Int, last: Int) -> Period { Period { first: day(first), last: day(last) } }
 pub fn tick(number: Int) -> Moment { Moment.epoch() + number * 1us }
+
+// The first release wrote this with a log of 4 pages, from the first six commits of a test in
+// agreement.tests, and migrated before the third and the fifth.
+pub const first_format: [u8] = embed "first_format.disk"
+
+// The last build whose header didn't count the log's commits wrote this, with a log of 4 pages. It
+// migrated the January record of spring.tests, corrected the spring, and sealed through 2062-09-14.
+pub const second_format: [u8] = embed "second_format.disk"
+
+pub fn write_disk(image: [u8]) {
+  for page in 0..image.size / page_size { Drive.write(u32(page), image.chunk(page, page_size)) }
+  Drive.flush()
+}

@@ -3,7 +3,8 @@ import random
 import time
 import whenknown { Correction, Damaged, Fact, Period, Store, Version }
 import ../drive { Drive, DriveError, PageNumber, SimulatedDisk, page_size }
-import ./helpers { date, day, days, period, tick }
+import ./helpers { date, day, days, period, second_format, tick, write_disk }
+import ./spring { april_count, correct_spring, moment }
 
 with Drive = SimulatedDisk.new()
 
@@ -288,6 +289,17 @@ test "a dropped write is reported or harmless, unless it's the log's last commit
 
     expect disk.dropped is not none and (reported is none or reported == disk.dropped)
   }
+}
+
+test "a disk with a packed log from an earlier build still opens, and takes more commits" {
+  write_disk(second_format)
+  var store = Store.open()
+  expect store.sealed_through() == moment("2062-09-14") and april_count(edit store) == 450
+  if each(false, true) { store.migrate() }
+  correct_spring(edit store, "2062-09-15", 400)
+  store = Store.open()
+  expect store.trail(4711, Period.on(date("2026-04-15"))).map(version => version.fact.count)
+    == [500, 450, 400]
 }
 
 // Records are kept for years. If this fails, check that disks which were written earlier still
