@@ -1,8 +1,9 @@
 // Damage is harmless or reported, and never takes a saved commit back.
-import whenknown { Damaged, Store }
-import ../drive { Drive, DriveError, SimulatedDisk }
+import random
+import whenknown { Damaged, Period, Store }
+import ../drive { Drive, DriveError, PageNumber, SimulatedDisk, page_size }
+import ./helpers { any_corrections, any_start, date, day }
 import ./spring { april_count, correct_spring, january_store, log_pages, moment }
-import ./helpers { date }
 
 with Drive = SimulatedDisk.new()
 
@@ -83,4 +84,65 @@ test "a correction that a reopened store shows as saved isn't taken back by dama
   }
 
   panic("the correction never finished")
+}
+
+// Changes a byte of a page, zeroes it, or puts back what it held on an earlier copy of the disk.
+fn harm(edit disk: SimulatedDisk, page: PageNumber, earlier: SimulatedDisk, edit rng: random.Rng) {
+  if rng.chance(0.4) { return disk.damage(page, rng.below(page_size)) }
+  var bytes = List.filled(page_size, u8(0)), source = copy earlier
+  if rng.chance(0.5) {
+    with Drive = edit source { Drive.read(page, edit bytes) }
+  }
+
+  with Drive = edit disk { Drive.write(page, bytes) }
+}
+
+test "what was acknowledged or shown as saved outlasts damage, or that's reported" (seed: u64) {
+  var rng = random.new(seed), disk = SimulatedDisk.new()
+  var store = with Drive = edit disk { any_start(edit rng) }
+  var earlier: List<SimulatedDisk> = [disk], has_committed = false
+  for _ in 0..8 {
+    at = (store.sealed_through() else day(0).start_of_day()) + 1h
+    if rng.chance(0.4) { disk.fail_after(rng.below(12)) }
+    with Drive = edit disk {
+      {
+        store.commit(at, any_corrections(edit rng))
+        if rng.chance(0.2) { store.migrate() }
+      } catch DriveError(_) {
+        Drive.cut_power(rng.next())
+        store = Store.open()
+      }
+    }
+
+    // A disk from an earlier build needn't be protected until its next commit.
+    disk.resume()
+    if store.sealed_through() == at { has_committed = true }
+    if not has_committed { continue }
+
+    saved = with Drive = edit disk { store.report(Period.always()) }
+    for _ in 0..6 {
+      pages = if rng.chance(0.5) { [rng.below(disk.size())] } else { any_log_pages(edit rng) }
+      var damaged = copy disk
+      for page in pages {
+        harm(edit damaged, u32(page), earlier[rng.below(earlier.size)], edit rng)
+      }
+
+      for _ in 0..2 {
+        with Drive = edit damaged {
+          {
+            var reopened = Store.open()
+            expect reopened.sealed_through() == store.sealed_through()
+            found = reopened.report(Period.always())
+            expect found == saved
+          } catch Damaged(_) {}
+        }
+      }
+    }
+
+    earlier.push(disk)
+  }
+}
+
+fn any_log_pages(edit rng: random.Rng) -> List<Int> {
+  List.filled_by(rng.between(1, 6), _ => rng.between(2, 5))
 }

@@ -1,5 +1,6 @@
+import random
 import time { Date }
-import whenknown { Period }
+import whenknown { Correction, Period, Store }
 import ../drive { Drive, page_size }
 
 pub fn date(text: Str) -> Date { Date.parse(text) else panic("not a date: {text}") }
@@ -21,4 +22,18 @@ pub const second_format: [u8] = embed "second_format.disk"
 pub fn write_disk(image: [u8]) {
   for page in 0..image.size / page_size { Drive.write(u32(page), image.chunk(page, page_size)) }
   Drive.flush()
+}
+
+// A new store or one from an earlier build. Its log is pages 2 through 5.
+pub fn any_start(edit rng: random.Rng) -> Store {
+  if rng.chance(0.5) { return Store.create(log_pages: 4) }
+  write_disk(if rng.chance(0.5) { first_format } else { second_format })
+  Store.open()
+}
+
+// A seal, a commit that shares a page of the log, or one that needs two pages.
+pub fn any_corrections(edit rng: random.Rng) -> List<Correction> {
+  List.filled_by([0, 3, 3, 500][rng.below(4)], _ => {
+    Correction { license: u64(rng.below(20)), period: days(rng.below(9), 9), count: rng.next() }
+  })
 }
