@@ -2,7 +2,6 @@
 
 ## Open questions about the spec
 - **Should a moment that's far in the future be refused?** The store only checks that moments rise. One that's far in the future by mistake therefore shuts out every earlier one for good.
-- **Must a commit survive damage to the disk, as well as a crash?** The spec only names crashes. Damage to the last commit in the log can't be told from a torn write, so opening the store drops that commit without an error. If several of the log's last pages are damaged, it drops all the commits that were only on them. These are exceptions to rules 2, 4 and 6. Removing them would take a second flush for each commit, or for one damaged page a second copy of each.
 - **Is a disk with two blank headers an empty one?** It's taken to be, even if it has a log or trees. So if both are wiped by accident, `open` says that there's no store, and `create` clears the log. Looking further would catch that, but then blanking the headers wouldn't be enough to reuse a disk.
 - **Must a second store on the same disk be refused?** `Drive` has no lock, so that's left to the caller. If two open stores both commit, one silently overwrites the other's commits. Noticing that would take a read in each commit.
 
@@ -12,7 +11,7 @@
 3. A correction changes the dates that it names, and no other date or license.
 4. A commit happens completely or not at all, and once it's acknowledged it survives a crash. One that's found not to be saved never comes back.
 5. A migration neither drops nor doubles a row, even if it crashes.
-6. A damaged page is reported, and never turned into an answer.
+6. A damaged page is reported, and never turned into an answer. Once a commit or seal has been acknowledged, or a reopened store has shown it as saved, damage to any one page, or to any number of the log's pages, is harmless or reported. A crash alone never keeps a store from opening.
 7. Questions about the present read few pages, and a past report skips the other eras' history. An era is two years.
 
 ## Other rules
@@ -27,5 +26,6 @@
 - The log also counts as full at 2,048 corrections or 162 licenses for each of its pages, which limits the memory that it takes.
 - A commit reads no pages unless it has to migrate, so it's a question or a migration that reports a damaged leaf.
 - When the disk is too full for a migration, questions are still answered, and commits fail once the log is full too.
-- Opening a store writes to the disk if it finds a torn page in the log, or copies of the header that differ. A refused `create` may mend the header too.
+- Opening a store writes to the disk if it finds a torn page in the log, or a copy of the header that's damaged or doesn't count just the log's commits. So the first opening of a disk from an earlier build may write, and from then on that disk has rule 6.
+- If a crash cuts a commit short, and the header's second copy is damaged before the store is next opened, that may be reported as damage to the log.
 - After a failed write to the log or the header, questions are answered as of the last acknowledged commit, and writes are refused until the store is opened again.

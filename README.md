@@ -51,7 +51,7 @@ demo/main.stet goes on to cut the power and explain the difference. Build it wit
 - **The disk** is the port `Drive`, which reads, writes and flushes pages of 4 KiB. `SimulatedDisk` keeps them in memory, and can fill up, fail, tear writes and be damaged. Use a store only with the disk that it was opened on, and open one store on a disk at a time.
 
 ## How it works
-A commit packs its corrections into about 26 bits each, appends them to a log and flushes once. Small commits share a page, without overwriting it. The log's corrections are also kept in memory by license, and the rows that they overlap are closed and split when a question or a migration needs them.
+A commit packs its corrections into about 26 bits each, appends them to a log and flushes. Small commits share a page, without overwriting it. The header's two copies count the log's commits: the first is written along with each commit, and the second after it, with another flush. So a log that ends too soon is known to be damaged. The log's corrections are also kept in memory by license, and the rows that they overlap are closed and split when a question or a migration needs them.
 
 A migration merges those rows into B+ trees, with current rows apart from history, and a tree for each two years. A row takes about 7 bytes there. It writes only to free pages, and then one header switches to all the new trees and retires the log. Each pointer to a page holds the page's checksum and its bounds on both timelines, so a search skips the pages that can't hold its answer.
 
@@ -127,7 +127,7 @@ Rules 6 and 7, converting dates, and everything that involves the pages' content
 - Random corrections, migrations and crashes are compared with a model that just remembers what it was told, and each earlier moment's answers are compared with those that it gave at the time.
 - A migration is crashed at each of its disk calls, with writes kept, lost and torn, and the rows are compared one by one.
 - A commit is retried through power cuts, with small changes, and only the latest try may turn out to be saved.
-- Each page is damaged in turn, and each write is dropped in turn. That's reported or harmless, with one exception: damage to the log's last commit looks like a torn write, so that commit is dropped. Damage to several of the log's last pages can drop several commits. `migrate()` leaves the log empty.
+- Each page is damaged in turn, and each write is dropped in turn. Sets of the log's pages are changed, zeroed or put back as they were, after random commits and crashes. That's always reported or harmless.
 - The pages that each kind of question reads are counted, on a few licenses with long histories and on the two shapes above. A fact or a report about the present reads no leaf of history.
 
 ## What's checked as it runs

@@ -59,7 +59,7 @@ type Log = packed(CommitLog) | first_format(FirstLog)
 
 // An open store. Make all of its calls with the same Drive, and open only one store on that.
 pub unique type Store {
-  saved: Header,  // This points to the trees, as the last migration left them.
+  saved: Header,  // This points to the last migration's trees, and counts the commits since.
   log: Log,
   pending: Pending,
   cache: PageCache,
@@ -98,11 +98,12 @@ pub fn Store.open(cache_pages: CachePages = default_cache_pages) -> Store
     fails Refusal | DriveError | Damaged uses Drive {
   claim before Drive.read(_, _) { Drive.flush returned _ }
 
-  var store = Store.from_header(header.recover() else fail Refusal.no_store, cache_pages)
-  Header { generation, log_pages, .. } = store.saved
+  copies = header.recover() else fail Refusal.no_store
+  var store = Store.from_header(Header { ..copies.trusted, commits: 0 }, cache_pages)
+  Header { generation, log_pages, commits, .. } = copies.trusted
   if store.saved.is_first_format {
     var log = FirstLog.new(generation, log_pages)
-    while log.read_next() is some(commit) {
+    while log.read_next(is_saved: store.saved.commits < commits) is some(commit) {
       store.apply(
         Record(store.pending.roster, commit.at, commit.changes.size, index => commit.changes[index])
       )
@@ -110,10 +111,15 @@ pub fn Store.open(cache_pages: CachePages = default_cache_pages) -> Store
 
     store.log = :first_format(log)
   } else {
-    log = CommitLog.recover(generation, log_pages, bytes => store.apply(Record.from_bytes(bytes)))
+    log = CommitLog.recover(generation, log_pages, commits, bytes => {
+      store.apply(Record.from_bytes(bytes))
+    })
+
     store.log = :packed(log)
   }
 
+  // A commit that was never acknowledged may be whole, and is about to be shown as saved.
+  copies.mend(store.saved)
   store
 }
 
@@ -199,10 +205,14 @@ fn Store.append(edit self, record: Record, corrections: [Correction]) fails Driv
     Drive.write returned _ and after Drive.write(_, _) returned _ { Drive.flush returned _ }
   }
 
+  next = Header { ..@saved, commits: @saved.commits + 1 }
+  header.announce(next)
   match edit @log {
     :packed(log) => log.append(record.bytes(), @fanout.log_bytes)
     :first_format(log) => log.append(record.at, corrections.map(facts.change_of))
   }
+
+  header.confirm(next)
 }
 
 // Commits one correction.
@@ -218,6 +228,7 @@ pub fn Store.seal(edit self, through: Moment) fails Refusal | DriveError | Damag
 
 fn Store.apply(edit self, take record: Record) {
   @sealed = record.at
+  @saved.commits += 1
   @pending.add(record)
 }
 
@@ -234,7 +245,13 @@ pub fn Store.migrate(edit self) fails Refusal | DriveError | Damaged uses Drive 
 
   // The new trees go on free pages, so nothing has changed until the header points to them.
   var rewriter = Rewriter.new(@space, @fanout)
-  var next = Header { ..@saved, generation: @saved.generation + 1, sealed_through: @sealed }
+  var next = Header {
+    ..@saved,
+    generation: @saved.generation + 1,
+    sealed_through: @sealed,
+    commits: 0,
+  }
+
   if replace(edit next.is_first_format, false) {
     next.current = shelves.reshelve(edit rewriter, edit @cache, @saved.current)
     next.history = shelves.reshelve(edit rewriter, edit @cache, @saved.history)

@@ -255,7 +255,7 @@ test "a full disk stops a migration, and it goes through once there's room" {
   }
 }
 
-test "damage to any page is reported or harmless, unless it's in the log's last commit" {
+test "damage to any page is reported or harmless" {
   var filled = SimulatedDisk.new(), rng = random.new(1), model = Model {}
   store = with Drive = edit filled { fill(edit rng, edit model) }
   in_use = with Drive = edit filled {
@@ -269,16 +269,14 @@ test "damage to any page is reported or harmless, unless it's in the log's last 
     with Drive = edit disk {
       {
         var damaged = reopen()
-
-        // The last commit can't be told from one that was torn, so it's dropped.
-        last = if page == layout.first_log_page + 2 { 8 } else { 9 }
-        expect damaged.sealed_through() == tick(last)
-        for moment in 0..=last { _ = damaged.checked_answers(model, tick(moment)) }
+        expect damaged.sealed_through() == tick(9)
+        for moment in 0..=9 { _ = damaged.checked_answers(model, tick(moment)) }
       } catch Damaged(e) {
         reported = e.page
       }
     }
 
-    expect reported == if in_use.has(page) or page == layout.first_log_page { page } else { none }
+    is_in_log = page == layout.first_log_page or page == layout.first_log_page + 2
+    expect reported == if in_use.has(page) or is_in_log { page } else { none }
   }
 }

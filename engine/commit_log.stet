@@ -35,8 +35,8 @@ pub type CommitLog {
   before_last: PageRef = no_page,
   tail: List<u8> = [],  // The last page's part of the stream.
 
-  // The last commit's shorter copy is kept for one more commit. If the last page is damaged, the
-  // earlier commits on it are then still there.
+  // The last commit's shorter copy is kept for one more commit. If the last page is damaged before
+  // the header counts that commit, the earlier commits on it are then still there.
   replaced: PageNumber = 0,
 }
 
@@ -192,12 +192,30 @@ fn newest_chain(links: Map<PageNumber, Link>) -> List<PageNumber> fails Damaged 
   fail damaged
 }
 
-// Visits the record of each whole commit, and returns the log, ready for the next one.
-pub fn CommitLog.recover(generation: u64, capacity: Size, visit: fn([u8])) -> CommitLog
+// Visits the record of each whole commit, and returns the log, ready for the next one. `saved` is
+// how many commits are known to have been durable.
+pub fn CommitLog.recover(generation: u64, capacity: Size, saved: u64, visit: fn([u8])) -> CommitLog
     fails DriveError | Damaged {
   var (links, torn) = read_pages(generation, capacity)
-  chain = newest_chain(links)
+  var log = CommitLog.from_links(generation, capacity, edit links, visit)
+
+  // The next commit went on the first pages that are free, and isn't on one of them.
+  while log.commits < saved {
+    page = log.space.allocate()
+    if links.get(page)?.number != log.commits + 1 { fail Damaged { page } }
+  }
+
   layout.erase_stamps(torn)
+  log
+}
+
+fn CommitLog.from_links(
+  generation: u64,
+  capacity: Size,
+  edit links: Map<PageNumber, Link>,
+  visit: fn([u8]),
+) -> CommitLog fails Damaged {
+  chain = newest_chain(links)
   last = copy links[chain.last() else return CommitLog(generation, capacity)]
 
   var stream = List<u8>()

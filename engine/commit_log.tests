@@ -7,9 +7,9 @@ const capacity = 8
 
 fn record_of(size: Size, byte: u8) -> List<u8> { List.filled(size, byte) }
 
-fn recover(generation: u64 = 1) -> (CommitLog, List<List<u8>>) {
+fn recover(generation: u64 = 1, saved: u64 = 0) -> (CommitLog, List<List<u8>>) {
   var records = List<List<u8>>()
-  log = CommitLog.recover(generation, capacity, record => records.push(copy record))
+  log = CommitLog.recover(generation, capacity, saved, record => records.push(copy record))
   (log, records)
 }
 
@@ -95,7 +95,7 @@ test "damage before the last commit isn't taken for the end of the log" {
   expect recovered() fails Damaged { page }
 }
 
-test "damage to a shared page loses only the last commit, even after a crash" {
+test "damage to a shared page loses only the last commit, if that one is uncounted" {
   var log = CommitLog.new(1, capacity)
   records = List.filled_by(each(2, 3, 6), index => record_of(10, u8(index)))
   for record in records { log.append(record) }
@@ -109,4 +109,18 @@ test "damage to a shared page loses only the last commit, even after a crash" {
 
   Drive.damage(last, 100)
   expect recovered() == records[..records.size - 1]
+}
+
+test "each page of a counted commit is reported if it's lost, and nothing is erased" {
+  var log = CommitLog.new(1, capacity)
+  commits = each(1, 2, 4)
+  for _ in 1..commits { log.append(record_of(10, 5)) }
+  writes = Drive.writes
+  log.append(record_of(2 * bytes_per_page, 6))
+  page = Drive.write.calls[writes + each(0..3)].args.page
+  if each(false, true) { Drive.damage(page, 100) } else { Drive.write(page, layout.blank_page()) }
+
+  before = Drive.writes
+  expect recover(saved: u64(commits)) fails Damaged { page }
+  expect Drive.writes == before
 }

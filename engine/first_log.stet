@@ -66,8 +66,10 @@ pub fn FirstLog.append(edit self, at: Micros, changes: [Change]) fails DriveErro
 }
 
 // Returns the next commit, or none at the end of the log, where the next one will be appended.
-pub fn FirstLog.read_next(edit self) -> Commit? fails DriveError | Damaged {
+// `is_saved` says that there's known to be one more commit.
+pub fn FirstLog.read_next(edit self, is_saved: Bool = false) -> Commit? fails DriveError | Damaged {
   commit = @read_whole_commit() else {
+    if is_saved { fail Damaged { page: @next_page() } }
     layout.erase_stamps(@torn_pages_at_end())
     return none
   }

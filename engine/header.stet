@@ -2,6 +2,9 @@
 //
 // Its two copies are written one after the other, so a crash can tear only one. They're the same at
 // all other times, so damage to one never takes the store back to an older state.
+//
+// It counts the log's commits, so that a damaged end of the log isn't taken for a torn one. The
+// first copy is written along with each commit, and the second once that's durable.
 import ../drive { Drive, DriveError, PageNumber }
 import ./layout { Damaged, Page, load_micros, store_micros }
 import ./node { Subtree }
@@ -12,6 +15,8 @@ import ./shelves { Shelves }
 const magic = "WHENKNW2"
 const first_magic = "WHENKNW1"
 
+const commits_at = 32 + 128 * shelves.shelf_count
+
 pub data Header {
   generation: u64,  // Only log pages of this generation count.
   log_pages: u32,
@@ -19,6 +24,14 @@ pub data Header {
   current: Shelves = shelves.empty,  // The rows that were believed at that moment.
   history: Shelves = shelves.empty,  // Those that had been superseded.
   is_first_format: Bool = false,  // The first release wrote it, and the next migration converts it.
+  commits: u64 = 0,  // How many the log has. Earlier builds left this at 0.
+}
+
+// The header's two copies, as they were read. One that's torn or damaged is none.
+pub type Copies {
+  pub readonly trusted: Header,  // The store has at least the commits that this one counts.
+  other: Header?,
+  other_page: PageNumber,
 }
 
 pub fn save(header: Header) fails DriveError {
@@ -39,7 +52,18 @@ pub fn save(header: Header) fails DriveError {
   save_copy(1, header)
 }
 
+// Writes the header that a commit will leave. The commit's own flush makes it durable.
+pub fn announce(header: Header) fails DriveError { write_copy(0, header) }
+
+// Records that the commit which was announced is durable.
+pub fn confirm(header: Header) fails DriveError { save_copy(1, header) }
+
 fn save_copy(page: PageNumber, header: Header) fails DriveError {
+  write_copy(page, header)
+  Drive.flush()
+}
+
+fn write_copy(page: PageNumber, header: Header) fails DriveError {
   var bytes = layout.blank_page()
   bytes[4..12].copy_from(if header.is_first_format { first_magic } else { magic })
   bytes.store_le32(12, header.log_pages)
@@ -50,14 +74,13 @@ fn save_copy(page: PageNumber, header: Header) fails DriveError {
     store_root(edit bytes[96 + 128 * shelf..], header.history[shelf])
   }
 
+  bytes.store_le64(commits_at, header.commits)
   layout.stamp(page, edit bytes)
   Drive.write(page, bytes)
-  Drive.flush()
 }
 
-// Returns the newest header, and mends the other copy if it differs. Returns none if no store was
-// ever completely created on the disk.
-pub fn recover() -> Header? fails DriveError | Damaged {
+// Returns none if no store was ever completely created on the disk.
+pub fn recover() -> Copies? fails DriveError | Damaged {
   // A program that died may have left writes that can be read but aren't durable. A power cut could
   // take back an answer that came from those, or tear one copy while the other is being mended.
   Drive.flush()
@@ -66,19 +89,24 @@ pub fn recover() -> Header? fails DriveError | Damaged {
   Drive.read(0, edit first)
   Drive.read(1, edit second)
 
-  // The first copy is written first, but it's the older one if the disk dropped that write.
+  // The first copy may count a commit that wasn't saved. It's the newer one if a migration was cut
+  // short, and the older one if the disk dropped a write.
   (one, other) = (decode(0, first), decode(1, second))
-  if one is some(header) and header.generation >= (other?.generation else 0) {
-    if other != header { save_copy(1, header) }
-    header
-  } else if other is some(header) {
-    save_copy(0, header)
-    header
+  if other is some(trusted) and trusted.generation >= (one?.generation else 0) {
+    Copies { trusted, other: one, other_page: 0 }
+  } else if one is some(trusted) {
+    Copies { trusted, other, other_page: 1 }
   } else if second == layout.blank_page() {
     none
   } else {
     fail Damaged { page: 0 }
   }
+}
+
+// Saves a header over each copy that differs. The trusted one is last, since the other may be torn.
+pub fn Copies.mend(self, header: Header) fails DriveError {
+  if @other != header { save_copy(@other_page, header) }
+  if @trusted != header { save_copy(1 - @other_page, header) }
 }
 
 fn decode(page: PageNumber, bytes: Page) -> Header? {
@@ -90,6 +118,7 @@ fn decode(page: PageNumber, bytes: Page) -> Header? {
     generation: bytes.load_le64(16),
     sealed_through: load_micros(bytes, 24),
     is_first_format,
+    commits: bytes.load_le64(commits_at),
   }
 
   for shelf in 0..shelves.shelf_count {

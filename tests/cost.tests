@@ -67,13 +67,13 @@ test "a question reads a few pages, and skips the rest of a long history" {
   expect Drive.reads - reads <= 3 * license_count
 }
 
-test "a commit is one write and one flush" {
+test "a commit writes one page of the log and the header's two copies, and flushes twice" {
   var store = Store.create(log_pages: 4)
   store.correct(tick(1), 7, days(0, 9), 500)
   store.migrate()
   (writes, flushes) = (Drive.writes, Drive.flushes)
   store.correct(tick(2), 7, days(3, 5), 450)
-  expect (Drive.writes - writes, Drive.flushes - flushes) == (1, 1)
+  expect (Drive.writes - writes, Drive.flushes - flushes) == (3, 2)
 }
 
 test "migrations reuse the pages that they free" {

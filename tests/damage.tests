@@ -86,6 +86,32 @@ test "a correction that a reopened store shows as saved isn't taken back by dama
   panic("the correction never finished")
 }
 
+test "a crash in a commit, and another in the recovery, never keep the store from opening" {
+  var disk = SimulatedDisk.new(), rng = random.new(u64(each(0..8)))
+  var store = with Drive = edit disk { january_store() }
+  disk.fail_after(each(0..8))
+  with Drive = edit disk {
+    correct_spring(edit store) catch DriveError(_) {}
+  }
+
+  disk.cut_power(rng.next())
+  for calls in 0..100 {
+    var again = copy disk, has_opened = true
+    again.fail_after(calls)
+    with Drive = edit again {
+      _ = Store.open() catch DriveError(_) { has_opened = false }
+    }
+
+    again.cut_power(rng.next())
+    found = outcome(edit again)
+    expect found == :opened(moment("2026-01-05"), 500)
+      or found == :opened(moment("2026-09-14"), 450)
+    if has_opened { return }
+  }
+
+  panic("the store never opened")
+}
+
 // Changes a byte of a page, zeroes it, or puts back what it held on an earlier copy of the disk.
 fn harm(edit disk: SimulatedDisk, page: PageNumber, earlier: SimulatedDisk, edit rng: random.Rng) {
   if rng.chance(0.4) { return disk.damage(page, rng.below(page_size)) }

@@ -109,9 +109,13 @@ test "trying to create a store doesn't harm one whose migration was cut short" {
   expect store.migrate() fails :failed
   Drive.resume()
 
-  // It starts again, and then the power fails.
-  Drive.fail_after(3)
-  expect Store.create(log_pages: 4) fails :failed
+  // It starts again, and the power fails as it mends the second copy.
+  writes = Drive.writes
+  expect Store.create(log_pages: 4) fails :store_exists
+  expect Drive.writes == writes
+  Drive.fail_after(7)
+  expect Store.open() fails :failed
+  expect Drive.writes == writes + 1
   Drive.cut_power(u64(each(0..100)))
   store = Store.open()
   expect store.fact(7, day(1))?.count == 500
@@ -164,7 +168,7 @@ test "corrections that pack into almost nothing are still migrated in time" {
 test "after a failed commit, the store answers questions but takes no more commits" {
   var store = Store.create(log_pages: 4)
   store.correct(tick(1), 7, days(0, 9), 500)
-  Drive.fail_after(each(0, 1))
+  Drive.fail_after(each(1..5))  // From the write to the log through the last flush.
   expect store.correct(tick(2), 7, days(0, 9), 450) fails :failed
   Drive.resume()
   expect store.fact(7, day(1))?.count == 500
@@ -184,7 +188,7 @@ test "a commit that wasn't saved doesn't come back in place of the next one" {
 
   seed = each(0..200)
   for count in [u64(111), 222] {
-    Drive.fail_after(1)
+    Drive.fail_after(2)  // The log's page is written, and isn't flushed.
     expect store.correct(tick(100), 7, days(0, 9), count) fails :failed
     Drive.cut_power(u64(1000 * seed) + count)
     store = Store.open()
@@ -268,8 +272,8 @@ fn every_report(edit store: Store, commits: Size) -> List<List<Fact>> {
   List.filled_by(commits, now => store.report(Period.always(), tick(now)))
 }
 
-test "a dropped write is reported or harmless, unless it's the log's last commit" {
-  (seed, commits) = (u64(each(0..3)), each(3, 9))
+test "a dropped write is reported or harmless" {
+  (seed, commits, is_sealed) = (u64(each(0..3)), each(3, 9), each(false, true))
   var kept = keep_records(seed, commits)
   expected = every_report(edit kept, commits)
   for writes_before in 0..Drive.writes {
@@ -277,9 +281,9 @@ test "a dropped write is reported or harmless, unless it's the log's last commit
     with Drive = edit disk {
       {
         var store = keep_records(seed, commits)
-        store.seal(tick(commits))
+        if is_sealed { store.seal(tick(commits)) }
         store = Store.open()
-        expect store.sealed_through() == tick(commits)
+        expect store.sealed_through() == tick(if is_sealed { commits } else { commits - 1 })
         reports = every_report(edit store, commits)
         expect reports == expected
       } catch Damaged(e) {
@@ -319,6 +323,13 @@ test "the format on the disk hasn't changed" {
   var bytes = List.filled(page_size, u8(0)), digest: u32 = 0
   for page in 0..u32(Drive.size()) {
     Drive.read(page, edit bytes)
+    if page < 2 {
+      // Earlier builds wrote the same, apart from the header's count of commits.
+      expect bytes.load_le64(2080) == 1
+      bytes.store_le64(2080, 0)
+      bytes.store_le32(0, crc.crc32c(page, bytes[4..]))
+    }
+
     digest = crc.crc32(digest, bytes)
   }
 
