@@ -1,7 +1,8 @@
 // A store that hasn't seen what another one did on its disk can't overwrite that.
-import whenknown { Store }
-import ../drive { Drive, SimulatedDisk }
-import ./helpers { period }
+import random
+import whenknown { Damaged, Fact, Period, Store }
+import ../drive { Drive, SimulatedDisk, page_size }
+import ./helpers { any_corrections, any_start, day, period }
 import ./spring { april_count, correct_spring, january_store, moment }
 
 with Drive = SimulatedDisk.new()
@@ -39,4 +40,68 @@ test "it's refused even if a copy of the header has been damaged since" {
   if each(false, true) { a.migrate() } else { correct_spring(edit a) }
   Drive.damage(each(0, 1), 100)
   expect_refused(edit b)
+}
+
+// An open store, and what the disk held when it was opened or last wrote.
+type Caller { store: Store, seen: History }
+
+data History { writes: Int = 0, has_log: Bool, sealed: Moment?, facts: List<Fact> }
+
+fn Caller.take_turn(edit self, edit history: History, edit rng: random.Rng) {
+  at = (history.sealed else day(0).start_of_day()) + 1h
+  (is_behind, writes) = (@seen != history, Drive.writes)
+  match rng.below(5) {
+    0 => (@store, @seen) = (Store.open(cache_pages: 1), history)
+    1 => {
+      facts = @store.report(Period.always()) catch Damaged(_) {
+        expect is_behind
+        return
+      }
+
+      expect facts == @seen.facts and @store.sealed_through() == @seen.sealed
+    }
+    2 => if not @seen.has_log {
+      @store.migrate()
+      expect Drive.writes == writes
+    } else if is_behind {
+      expect @store.migrate() fails :must_reopen
+      expect Drive.writes == writes
+    } else {
+      @store.migrate()
+      history = History { ..history, writes: history.writes + 1, has_log: false }
+      @seen = history
+    }
+    else => if is_behind {
+      expect @store.commit(at, any_corrections(edit rng)) fails :must_reopen
+      expect Drive.writes == writes
+    } else {
+      @store.commit(at, any_corrections(edit rng))
+      facts = @store.report(Period.always())
+      history = History { writes: history.writes + 1, has_log: true, sealed: at, facts }
+      @seen = history
+    }
+  }
+}
+
+test "of stores that take turns, just those that are behind are refused" (seed: u64) {
+  var rng = random.new(seed), first = any_start(edit rng)
+  sealed = first.sealed_through()
+  var history = History {
+    has_log: sealed is not none,
+    sealed,
+    facts: first.report(Period.always()),
+  }
+
+  var callers = List.filled_by(3, _ => Caller { store: Store.open(), seen: history })
+
+  // One copy of the header is damaged now and then.
+  page = u32(rng.below(2))
+  for _ in 0..25 {
+    if rng.chance(0.2) { Drive.damage(page, rng.below(page_size)) }
+    callers[rng.below(3)].take_turn(edit history, edit rng)
+  }
+
+  var last = Store.open()
+  facts = last.report(Period.always())
+  expect facts == history.facts and last.sealed_through() == history.sealed
 }
