@@ -3,7 +3,6 @@
 ## Open questions about the spec
 - **Should a moment that's far in the future be refused?** The store only checks that moments rise. One that's far in the future by mistake therefore shuts out every earlier one for good.
 - **Is a disk with two blank headers an empty one?** It's taken to be, even if it has a log or trees. So if both are wiped by accident, `open` says that there's no store, and `create` clears the log. Looking further would catch that, but then blanking the headers wouldn't be enough to reuse a disk.
-- **Must a second store on the same disk be refused?** `Drive` has no lock, so that's left to the caller. If two open stores both commit, one silently overwrites the other's commits. Noticing that would take a read in each commit.
 
 ## Rules that must always hold
 1. For one license, date and moment of knowledge, there is at most one answer.
@@ -13,6 +12,8 @@
 5. A migration neither drops nor doubles a row, even if it crashes.
 6. A damaged page is reported, and never turned into an answer. Once a commit or seal has been acknowledged, or a reopened store has shown it as saved, damage to any one page, or to any number of the log's pages, is harmless or reported. A crash alone never keeps a store from opening.
 7. Questions about the present read few pages, and a past report skips the other eras' history. An era is two years.
+8. Once another store on the disk has committed or migrated, a store that hasn't seen this writes nothing until it's opened again. Its questions get their answers as of its own last commit, or an error.
+9. A refused call changes nothing.
 
 ## Other rules
 - A row holds a numeric license id and a count.
@@ -24,7 +25,10 @@
 - A correction that's overruled within its own commit was never believed, and isn't in the trail.
 - History is never deleted.
 - The log also counts as full at 2,048 corrections or 162 licenses for each of its pages, which limits the memory that it takes.
-- A commit reads no pages unless it has to migrate, so it's a question or a migration that reports a damaged leaf.
+- A commit reads only the header unless it has to migrate, so it's a question or a migration that reports a damaged leaf.
+- A commit or migration first mends a copy of the header that's damaged. If both are, it reports that and writes nothing.
+- A commit that fails partway also stops the other stores, since it may have been saved.
+- A store that's behind isn't refused a seal or a migration that has nothing to write.
 - When the disk is too full for a migration, questions are still answered, and commits fail once the log is full too.
 - Opening a store writes to the disk if it finds a torn page in the log, or a copy of the header that's damaged or doesn't count just the log's commits. So the first opening of a disk from an earlier build may write, and from then on that disk has rule 6.
 - If a crash cuts a commit short, and the header's second copy is damaged before the store is next opened, that may be reported as damage to the log.

@@ -48,7 +48,8 @@ demo/main.stet goes on to cut the power and explain the difference. Build it wit
 - **Migrate after each audit period.** Rows only migrate when the log is full or when you call `migrate()`, and the default log holds about ten years of 50,000 licenses' corrections. Damage to the log keeps the whole store from opening, while damage to a leaf doesn't.
 - **A damaged page isn't repaired.** A damaged leaf stops the questions and migrations that need it, and then all commits fail once the log is full. A damaged index page keeps the store from opening.
 - **A disk from the first release still opens,** and its next migration converts it. The first release can't open a converted or new one.
-- **The disk** is the port `Drive`, which reads, writes and flushes pages of 4 KiB. `SimulatedDisk` keeps them in memory, and can fill up, fail, tear writes and be damaged. Use a store only with the disk that it was opened on, and open one store on a disk at a time.
+- **The disk** is the port `Drive`, which reads, writes and flushes pages of 4 KiB. `SimulatedDisk` keeps them in memory, and can fill up, fail, tear writes and be damaged. Use a store only with the disk that it was opened on.
+- **Several stores can be open on a disk, if their calls take turns.** Once one commits or migrates, the others refuse to write, with `:must_reopen`. Their answers stay as of the last commit that they know. If a migration has reused a page that they need, they report it as damaged, and opening them again mends that. A store of an earlier build doesn't take part in this, so don't use one beside another store.
 
 ## How it works
 A commit packs its corrections into about 26 bits each, appends them to a log and flushes. Small commits share a page, without overwriting it. The header's two copies count the log's commits: the first is written along with each commit, and the second after it, with another flush. So a log that ends too soon is known to be damaged. The log's corrections are also kept in memory by license, and the rows that they overlap are closed and split when a question or a migration needs them.

@@ -9,7 +9,7 @@ import ./engine/cache { PageCache }
 import ./engine/commit_log { CommitLog }
 import ./engine/facts
 import ./engine/first_log { FirstLog }
-import ./engine/header { Header }
+import ./engine/header { Copies, Header }
 import ./engine/layout
 import ./engine/pending { Pending }
 import ./engine/record { Record }
@@ -38,7 +38,7 @@ Refusal is Shown {
       :not_later => "a commit's moment has to be later than the one before"
       :not_sealed => "no commit or seal has reached that moment yet, so its answer could change"
       :too_large => "the commit is larger than the log, whose size is set by log_pages"
-      :must_reopen => "an earlier write may or may not have been saved, so open the store again"
+      :must_reopen => "a write failed, or another store has written, so open the store again"
     }
   }
 }
@@ -57,7 +57,8 @@ const corrections_per_page = 162
 
 type Log = packed(CommitLog) | first_format(FirstLog)
 
-// An open store. Make all of its calls with the same Drive, and open only one store on that.
+// An open store. Make all of its calls with the same Drive. If other stores are open on that, their
+// calls have to take turns, and once one has written the rest can't until they're opened again.
 pub unique type Store {
   saved: Header,  // This points to the last migration's trees, and counts the commits since.
   log: Log,
@@ -160,20 +161,25 @@ pub fn Store.commit(edit self, at: Moment, corrections: [Correction])
   spec is_refused = old @is_in_doubt
     or at.micros() <= old @sealed
     or corrections.size > corrections_per_page * Int(old @saved.log_pages)
-  claim (fails Refusal(_)) == is_refused
-  claim if is_refused { Drive.write never called }
+  claim (fails Refusal(_)) == (is_refused or has_read_another(old @saved))
+  claim if fails Refusal(_) { Drive.write never called }
+
+  // It never writes over what another store has done.
+  claim before Drive.write(_, _) { has_read_nothing_after(old @saved) }
 
   // After a write that may or may not have been saved, every commit is refused.
   claim if old @is_in_doubt or Store.append failed _ or header.save failed _ { @is_in_doubt }
+  claim if Copies.mend failed _ { @is_in_doubt }
 
   if @is_in_doubt { fail Refusal.must_reopen }
   if at.micros() <= @sealed { fail Refusal.not_later }
   if corrections.size > corrections_per_page * Int(@saved.log_pages) { fail Refusal.too_large }
+  @mend_header(@check_header())
 
   // A migration empties the roster that the record refers to, so it has to be packed again.
   var record = @pack(at, corrections)
   if not @has_room(record) {
-    @migrate()
+    @empty_log()
     record = @pack(at, corrections)
   }
 
@@ -181,6 +187,39 @@ pub fn Store.commit(edit self, at: Moment, corrections: [Correction])
   @append(record, corrections)
   @is_in_doubt = false
   @apply(record)
+}
+
+// Whether the header on the disk turned out not to be this one.
+spec fn has_read_another(own: Header) -> Bool {
+  any header.read returned found { found is some(copies) and copies.latest() != own }
+}
+
+// Whether the header was read, and neither copy had a later migration or commit than this one.
+spec fn has_read_nothing_after(own: Header) -> Bool {
+  any header.read returned found {
+    found is some(copies)
+      and not is_after(copies.trusted, own)
+      and not (copies.other is some(other) and is_after(other, own))
+  }
+}
+
+spec fn is_after(one: Header, other: Header) -> Bool {
+  one.generation > other.generation
+    or (one.generation == other.generation and one.commits > other.commits)
+}
+
+// A store that's behind would take the pages that another one has filled for free ones.
+fn Store.check_header(self) -> Copies fails Refusal | DriveError | Damaged {
+  copies = header.read() else fail Damaged { page: 0 }
+  if copies.latest() != @saved { fail Refusal.must_reopen }
+  copies
+}
+
+// If one copy has been damaged, a crash mustn't get the chance to tear the other.
+fn Store.mend_header(edit self, copies: Copies) fails DriveError {
+  @is_in_doubt = true
+  copies.mend(@saved)
+  @is_in_doubt = false
 }
 
 fn Store.pack(self, at: Moment, corrections: [Correction]) -> Record {
@@ -235,13 +274,20 @@ fn Store.apply(edit self, take record: Record) {
 // Moves the superseded rows to history pages and the new rows to current pages, and empties the
 // log. It changes no answer, whether it succeeds, fails or is cut short by a crash.
 pub fn Store.migrate(edit self) fails Refusal | DriveError | Damaged uses Drive {
-  claim before header.save(_) { Drive.flush returned _ }
-  claim after Drive.flush returned _ { Rewriter.update never called }
-  claim (fails Refusal(_)) == old @is_in_doubt
-  claim if old @is_in_doubt or header.save failed _ { @is_in_doubt }
+  claim (fails Refusal(_)) == (old @is_in_doubt or has_read_another(old @saved))
+  claim if fails Refusal(_) { Drive.write never called }
+  claim before Drive.write(_, _) { has_read_nothing_after(old @saved) }
+  claim if old @is_in_doubt or header.save failed _ or Copies.mend failed _ { @is_in_doubt }
 
   if @is_in_doubt { fail Refusal.must_reopen }
   if not @pending.had_begun(@sealed) { return }
+  @mend_header(@check_header())
+  @empty_log()
+}
+
+fn Store.empty_log(edit self) fails DriveError | Damaged {
+  claim before header.save(_) { Drive.flush returned _ }
+  claim after Drive.flush returned _ { Rewriter.update never called }
 
   // The new trees go on free pages, so nothing has changed until the header points to them.
   var rewriter = Rewriter.new(@space, @fanout)

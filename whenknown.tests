@@ -209,7 +209,7 @@ test "through any crashes, a commit is whole or absent, and stays if acknowledge
     now = tick(step)
     corrections = random_corrections(edit rng, if rng.chance(0.3) { 200 } else { rng.below(10) })
     sealed_before = store.sealed_through()
-    disk.fail_after(rng.below(if rng.chance(0.5) { 8 } else { 200 }))
+    disk.fail_after(rng.below(if rng.chance(0.5) { 13 } else { 200 }))
     is_acknowledged = with Drive = edit disk { store.try_committing(now, corrections) }
     disk.resume()
     if not is_acknowledged or rng.chance(0.3) { store = crash_and_recover(edit disk, edit rng) }

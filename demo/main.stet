@@ -46,7 +46,7 @@ fn main() {
   var store = with Drive = edit disk { Store.create() }
   with Drive = edit disk { keep_records(edit store) }
 
-  disk.fail_after(1)
+  disk.fail_after(3)
   with Drive = edit disk {
     store.migrate() catch DriveError(_) { Console.print("The power fails during a migration.") }
   }

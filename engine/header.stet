@@ -30,7 +30,7 @@ pub data Header {
 // The header's two copies, as they were read. One that's torn or damaged is none.
 pub type Copies {
   pub readonly trusted: Header,  // The store has at least the commits that this one counts.
-  other: Header?,
+  pub readonly other: Header?,
   other_page: PageNumber,
 }
 
@@ -52,7 +52,8 @@ pub fn save(header: Header) fails DriveError {
   save_copy(1, header)
 }
 
-// Writes the header that a commit will leave. The commit's own flush makes it durable.
+// Writes the header that a commit will leave, which stops any other store from writing over that
+// commit. The commit's own flush makes it durable.
 pub fn announce(header: Header) fails DriveError { write_copy(0, header) }
 
 // Records that the commit which was announced is durable.
@@ -84,7 +85,16 @@ pub fn recover() -> Copies? fails DriveError | Damaged {
   // A program that died may have left writes that can be read but aren't durable. A power cut could
   // take back an answer that came from those, or tear one copy while the other is being mended.
   Drive.flush()
+  if read() is some(copies) { return copies }
 
+  var bytes = layout.blank_page()
+  Drive.read(1, edit bytes)
+  if bytes != layout.blank_page() { fail Damaged { page: 0 } }
+  none
+}
+
+// Returns none if neither copy is whole.
+pub fn read() -> Copies? fails DriveError {
   var first = layout.blank_page(), second = layout.blank_page()
   Drive.read(0, edit first)
   Drive.read(1, edit second)
@@ -96,12 +106,17 @@ pub fn recover() -> Copies? fails DriveError | Damaged {
     Copies { trusted, other: one, other_page: 0 }
   } else if one is some(trusted) {
     Copies { trusted, other, other_page: 1 }
-  } else if second == layout.blank_page() {
-    none
   } else {
-    fail Damaged { page: 0 }
+    none
   }
 }
+
+// The header that a store last wrote, or began to write.
+pub fn Copies.latest(self) -> Header {
+  if @other is some(other) and other.progress() > @trusted.progress() { other } else { @trusted }
+}
+
+fn Header.progress(self) -> (u64, u64) { (@generation, @commits) }
 
 // Saves a header over each copy that differs. The trusted one is last, since the other may be torn.
 pub fn Copies.mend(self, header: Header) fails DriveError {

@@ -216,7 +216,7 @@ fn retry_until_saved(edit disk: SimulatedDisk, edit rng: random.Rng, size: Size)
   sealed_before = store.sealed_through()
   while store.sealed_through() == sealed_before {
     if rng.chance(0.5) { at += 1s } else { corrections[rng.below(size)].count = rng.next() }
-    disk.fail_after(rng.below(4))
+    disk.fail_after(2 + rng.below(4))  // A commit starts with two reads.
     with Drive = edit disk {
       store.commit(at, corrections) catch DriveError(_) {}
     }

@@ -1,7 +1,7 @@
 // How much of the disk each call reads and writes, with pages of their real size.
 import random
 import whenknown { Correction, Period, Store }
-import ../drive { Drive, SimulatedDisk }
+import ../drive { Drive, DriveError, PageNumber, SimulatedDisk }
 import ./helpers { day, days, tick }
 
 with Drive = SimulatedDisk.new()
@@ -24,7 +24,26 @@ fn run_rounds(edit store: Store, start: Int, end: Int) {
   }
 }
 
-test "a question reads a few pages, and skips the rest of a long history" {
+// A disk that lists the pages that are read. `Drive.read.calls` can't hold so many calls.
+type WatchedDisk { disk: SimulatedDisk = SimulatedDisk.new(), pages_read: List<PageNumber> = [] }
+
+WatchedDisk is Drive {
+  fn read(edit self, page: PageNumber, edit bytes: [u8]) fails DriveError {
+    @pages_read.push(page)
+    with Drive = edit @disk { Drive.read(page, edit bytes) }
+  }
+
+  fn write(edit self, page: PageNumber, bytes: [u8]) fails DriveError {
+    with Drive = edit @disk { Drive.write(page, bytes) }
+  }
+
+  fn flush(edit self) fails DriveError {
+    with Drive = edit @disk { Drive.flush() }
+  }
+}
+
+test "a question reads a few pages, and skips the rest of a long history"
+    with Drive = WatchedDisk {} {
   rounds = 2000  // These supersede 19,700 rows, which need at least 194 leaves.
   var store = Store.create(log_pages: 256)
   run_rounds(edit store, 0, rounds)
@@ -36,44 +55,46 @@ test "a question reads a few pages, and skips the rest of a long history" {
   for _ in 0..200 {
     (license, round) = (u64(rng.below(license_count)), rng.between(day_count, rounds - 1))
     date = day(round % day_count)
-    var reads = Drive.reads
+    var reads = Drive.pages_read.size
     expect store.fact(license, date) is not none
     expect store.fact(license, day(day_count)) is none
-    expect Drive.reads - reads <= 2  // The current tree has two levels, and history isn't read.
 
-    reads = Drive.reads
+    // The current tree has two levels, and history isn't read.
+    expect Drive.pages_read.size - reads <= 2
+
+    reads = Drive.pages_read.size
     expect store.fact(license, date, tick(round))?.count == u64(round)
 
     // The row was closed 30 rounds later, so it's in one of two neighboring leaves of history.
     // Those have at most two parents, and the root.
-    expect Set.of(Drive.read.calls[reads..].map(call => call.args.page)).size <= 2 + (2 + 2 + 1)
+    expect Set.of(Drive.pages_read[reads..]).size <= 2 + (2 + 2 + 1)
 
     // The roots' bounds rule out a date that the records never mention.
-    reads = Drive.reads
+    reads = Drive.pages_read.size
     expect store.fact(license, day(day_count), tick(round)) is none
-    expect Drive.reads == reads
+    expect Drive.pages_read.size == reads
 
     // Bounds don't rule out the license's oldest rows, which may lie in two leaves, or the leaf
     // that it shares with the next license's oldest.
     expect store.fact(license, day(day_count - 1), tick(0)) is none
-    expect Set.of(Drive.read.calls[reads..].map(call => call.args.page)).size <= 3 + 2 + 1
+    expect Set.of(Drive.pages_read[reads..]).size <= 3 + 2 + 1
   }
 
   // A report reads up to three leaves for each license, in the same way. Opening the store has left
   // the index pages in the cache.
   store = Store.open()
-  reads = Drive.reads
+  reads = Drive.pages_read.size
   expect store.report(Period.on(day(3)), tick(1000)).size == license_count
-  expect Drive.reads - reads <= 3 * license_count
+  expect Drive.pages_read.size - reads <= 3 * license_count
 }
 
-test "a commit writes one page of the log and the header's two copies, and flushes twice" {
-  var store = Store.create(log_pages: 4)
-  store.correct(tick(1), 7, days(0, 9), 500)
+test "a commit reads and writes the header's copies, writes a page of log, and flushes twice" {
+  var store = Store.create(log_pages: each(4, 256))
+  run_rounds(edit store, 0, each(1, 300))
   store.migrate()
-  (writes, flushes) = (Drive.writes, Drive.flushes)
-  store.correct(tick(2), 7, days(3, 5), 450)
-  expect (Drive.writes - writes, Drive.flushes - flushes) == (3, 2)
+  (reads, writes, flushes) = (Drive.reads, Drive.writes, Drive.flushes)
+  store.correct(tick(300), 7, days(3, 5), 450)
+  expect (Drive.reads - reads, Drive.writes - writes, Drive.flushes - flushes) == (2, 3, 2)
 }
 
 test "migrations reuse the pages that they free" {

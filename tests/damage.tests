@@ -112,6 +112,29 @@ test "a crash in a commit, and another in the recovery, never keep the store fro
   panic("the store never opened")
 }
 
+test "a copy of the header that's damaged in an open store is mended before the other is at risk" {
+  var store = january_store()
+  Drive.damage(each(0, 1), 100)
+  Drive.fail_after(each(0..12))
+  {
+    if each(false, true) { store.migrate() } else { correct_spring(edit store) }
+  } catch DriveError(_) {}
+
+  Drive.cut_power(u64(each(0..10)))
+  store = Store.open()
+  expect april_count(edit store)
+    == if store.sealed_through() == moment("2026-09-14") { 450 } else { 500 }
+}
+
+test "an open store writes nothing once both copies of the header are damaged" {
+  var store = january_store()
+  for page in 0..u32(2) { Drive.damage(page, 100) }
+  writes = Drive.writes
+  expect correct_spring(edit store) fails Damaged { page: 0 }
+  expect store.migrate() fails Damaged { page: 0 }
+  expect Drive.writes == writes and april_count(edit store) == 500
+}
+
 // Changes a byte of a page, zeroes it, or puts back what it held on an earlier copy of the disk.
 fn harm(edit disk: SimulatedDisk, page: PageNumber, earlier: SimulatedDisk, edit rng: random.Rng) {
   if rng.chance(0.4) { return disk.damage(page, rng.below(page_size)) }

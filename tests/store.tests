@@ -105,7 +105,7 @@ test "trying to create a store doesn't harm one whose migration was cut short" {
   store.correct(tick(1), 7, days(0, 9), 500)
 
   // The program dies with the header's first copy written but not flushed.
-  Drive.fail_after(3)
+  Drive.fail_after(5)
   expect store.migrate() fails :failed
   Drive.resume()
 
@@ -168,7 +168,7 @@ test "corrections that pack into almost nothing are still migrated in time" {
 test "after a failed commit, the store answers questions but takes no more commits" {
   var store = Store.create(log_pages: 4)
   store.correct(tick(1), 7, days(0, 9), 500)
-  Drive.fail_after(each(1..5))  // From the write to the log through the last flush.
+  Drive.fail_after(each(3..7))  // From the write to the log through the last flush.
   expect store.correct(tick(2), 7, days(0, 9), 450) fails :failed
   Drive.resume()
   expect store.fact(7, day(1))?.count == 500
@@ -188,7 +188,7 @@ test "a commit that wasn't saved doesn't come back in place of the next one" {
 
   seed = each(0..200)
   for count in [u64(111), 222] {
-    Drive.fail_after(2)  // The log's page is written, and isn't flushed.
+    Drive.fail_after(4)  // The log's page is written, and isn't flushed.
     expect store.correct(tick(100), 7, days(0, 9), count) fails :failed
     Drive.cut_power(u64(1000 * seed) + count)
     store = Store.open()

@@ -1,7 +1,7 @@
 // A store that hasn't seen what another one did on its disk can't overwrite that.
 import random
 import whenknown { Damaged, Fact, Period, Store }
-import ../drive { Drive, SimulatedDisk, page_size }
+import ../drive { Drive, DriveError, SimulatedDisk, page_size }
 import ./helpers { any_corrections, any_start, day, period }
 import ./spring { april_count, correct_spring, january_store, moment }
 
@@ -40,6 +40,24 @@ test "it's refused even if a copy of the header has been damaged since" {
   if each(false, true) { a.migrate() } else { correct_spring(edit a) }
   Drive.damage(each(0, 1), 100)
   expect_refused(edit b)
+}
+
+test "a commit or migration that fails stops the other store once it may have been saved" {
+  var a = january_store(), b = Store.open()
+  (is_migration, calls) = (each(false, true), each(0..9))
+  Drive.fail_after(calls)
+  {
+    if is_migration { a.migrate() } else { correct_spring(edit a) }
+  } catch DriveError(_) {}
+
+  Drive.resume()
+
+  // Each reads the header's two copies, and a migration writes a leaf and flushes it.
+  if calls >= if is_migration { 4 } else { 2 } { return expect_refused(edit b) }
+  record_4712(edit b)
+  expect correct_spring(edit a) fails :must_reopen
+  b = Store.open()
+  expect april_count(edit b) == 500 and april_count(edit b, 4712) == 30
 }
 
 // An open store, and what the disk held when it was opened or last wrote.
