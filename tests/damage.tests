@@ -195,3 +195,23 @@ test "what was acknowledged or shown as saved outlasts damage, or that's reporte
 fn any_log_pages(edit rng: random.Rng) -> List<Int> {
   List.filled_by(rng.between(1, 6), _ => rng.between(2, 5))
 }
+
+fn zero(pages: [Int]) {
+  for page in pages { Drive.write(u32(page), List.filled(page_size, u8(0))) }
+  Drive.flush()
+}
+
+fn expect_not_empty(log_size: Int) {
+  writes = Drive.writes
+  expect Store.open() fails Damaged { page: 0 }
+  expect Store.create(log_size) fails Damaged { page: 0 }
+  expect Drive.writes == writes
+}
+
+test "a store whose headers are blank isn't taken for an empty disk" {
+  var store = january_store()
+  correct_spring(edit store)
+  if each(false, true) { store.migrate() }
+  zero([0, 1])
+  expect_not_empty(log_pages)
+}
