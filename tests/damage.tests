@@ -135,6 +135,8 @@ test "an open store writes nothing once both copies of the header are damaged" {
   expect Drive.writes == writes and april_count(edit store) == 500
 }
 
+fn next_hour(store: Store) -> Moment { (store.sealed_through() else day(0).start_of_day()) + 1h }
+
 // Changes a byte of a page, zeroes it, or puts back what it held on an earlier copy of the disk.
 fn harm(edit disk: SimulatedDisk, page: PageNumber, earlier: SimulatedDisk, edit rng: random.Rng) {
   if rng.chance(0.4) { return disk.damage(page, rng.below(page_size)) }
@@ -151,7 +153,7 @@ test "what was acknowledged or shown as saved outlasts damage, or that's reporte
   var store = with Drive = edit disk { any_start(edit rng) }
   var earlier: List<SimulatedDisk> = [disk], has_committed = false
   for _ in 0..8 {
-    at = (store.sealed_through() else day(0).start_of_day()) + 1h
+    at = next_hour(store)
     if rng.chance(0.4) { disk.fail_after(rng.below(12)) }
     with Drive = edit disk {
       {
@@ -214,4 +216,24 @@ test "a store whose headers are blank isn't taken for an empty disk" {
   if each(false, true) { store.migrate() }
   zero([0, 1])
   expect_not_empty(log_pages)
+}
+
+test "a disk that still has commits or rows is never taken for an empty one" (seed: u64) {
+  var rng = random.new(seed), store = any_start(edit rng)
+  for _ in 0..rng.between(1, 4) {
+    store.correct(next_hour(store), 7, Period.always(), 1)
+    if rng.chance(0.5) { store.migrate() }
+  }
+
+  // A torn commit may have spoiled the first page of a log that a migration had emptied.
+  has_rows = Drive.size() > 6
+  Drive.fail_after(rng.below(8))
+  store.commit(next_hour(store), any_corrections(edit rng)) catch DriveError(_) {}
+  Drive.cut_power(rng.next())
+  if rng.chance(0.5) { _ = Store.open() }
+
+  // The zeros may run on through the log, and the first copy may be damaged rather than blank.
+  zero(List.filled_by(if has_rows { rng.between(2, 6) } else { 2 }, page => page))
+  if rng.chance(0.2) { Drive.damage(0, rng.below(page_size)) }
+  expect_not_empty(rng.between(1, 8))
 }
