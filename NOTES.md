@@ -2,7 +2,6 @@
 
 ## Open questions about the spec
 - **Should a moment that's far in the future be refused?** The store only checks that moments rise. One that's far in the future by mistake therefore shuts out every earlier one for good.
-- **Is a disk with two blank headers an empty one?** It's taken to be, even if it has a log or trees. So if both are wiped by accident, `open` says that there's no store, and `create` clears the log. Looking further would catch that, but then blanking the headers wouldn't be enough to reuse a disk.
 
 ## Rules that must always hold
 1. For one license, date and moment of knowledge, there is at most one answer.
@@ -13,7 +12,8 @@
 6. A damaged page is reported, and never turned into an answer. Once a commit or seal has been acknowledged, or a reopened store has shown it as saved, damage to any one page, or to any number of the log's pages, is harmless or reported. A crash alone never keeps a store from opening.
 7. Questions about the present read few pages, and a past report skips the other eras' history. An era is two years.
 8. Once another store on the disk has committed or migrated, a store that hasn't seen this writes nothing until it's opened again. Its questions get their answers as of its own last commit, or an error.
-9. A refused call changes nothing.
+9. A disk whose headers are blank, and that otherwise still holds a store's commits or rows, is reported as damaged by `open` and `create`, and isn't written to. A blank disk, or one whose creation was cut short, is empty.
+10. A refused call changes nothing.
 
 ## Other rules
 - A row holds a numeric license id and a count.

@@ -47,6 +47,7 @@ demo/main.stet goes on to cut the power and explain the difference. Build it wit
 - **A commit has to fit in the log.** By default that's 663,552 corrections, and `log_pages` changes it. Smaller commits pack tightly, so the default log holds about 4 million usual corrections in all.
 - **Migrate after each audit period.** Rows only migrate when the log is full or when you call `migrate()`, and the default log holds about ten years of 50,000 licenses' corrections. Damage to the log keeps the whole store from opening, while damage to a leaf doesn't.
 - **A damaged page isn't repaired.** A damaged leaf stops the questions and migrations that need it, and then all commits fail once the log is full. A damaged index page keeps the store from opening.
+- **`create` needs a blank disk.** With no header, `create` and `open` look at the log's pages and the 16 after them, and report damage if any isn't blank, since other data can't be told from a damaged store's. `create` goes by its `log_pages`, and `open` by the default. So to reuse a disk, zero all of it.
 - **A disk from the first release still opens,** and its next migration converts it. The first release can't open a converted or new one.
 - **The disk** is the port `Drive`, which reads, writes and flushes pages of 4 KiB. `SimulatedDisk` keeps them in memory, and can fill up, fail, tear writes and be damaged. Use a store only with the disk that it was opened on.
 - **Several stores can be open on a disk, if their calls take turns.** Once one commits or migrates, the others refuse to write, with `:must_reopen`. Their answers stay as of the last commit that they know. If a migration has reused a page that they need, they report it as damaged, and opening them again mends that. A store of an earlier build doesn't take part in this, so don't use one beside another store.

@@ -47,6 +47,7 @@ Refusal is Shown {
 pub type LogPages = Int where 1 <= it <= 1 << 31
 pub type CachePages = cache.CachePages
 
+const default_log_pages = 4096
 const default_cache_pages = 4096
 
 // Earlier than any Moment.
@@ -74,15 +75,17 @@ pub unique type Store {
 // Makes an empty store. A commit can have up to 162 corrections for each page of the log, though a
 // page usually holds over a thousand. The store migrates whenever the log is full.
 pub fn Store.create(
-  log_pages: LogPages = 4096,
+  log_pages: LogPages = default_log_pages,
   cache_pages: CachePages = default_cache_pages,
 ) -> Store fails Refusal | DriveError | Damaged uses Drive {
   // Nothing is decided from a page that a power cut could still change.
   claim before Drive.read(_, _) { Drive.flush returned _ }
+  claim if fails Refusal(_) { Drive.write never called }
+  claim before Drive.write(_, _) { header.recover returned none }
 
-  if header.recover() is not none { fail Refusal.store_exists }
+  if header.recover(log_pages) is not none { fail Refusal.store_exists }
 
-  // This reserves the log's room, and clears whatever an earlier use of the disk left there.
+  // This reserves the log's room.
   for index in 0..log_pages {
     Drive.write(u32(layout.first_log_page + index), layout.blank_page())
   }
@@ -99,7 +102,7 @@ pub fn Store.open(cache_pages: CachePages = default_cache_pages) -> Store
     fails Refusal | DriveError | Damaged uses Drive {
   claim before Drive.read(_, _) { Drive.flush returned _ }
 
-  copies = header.recover() else fail Refusal.no_store
+  copies = header.recover(default_log_pages) else fail Refusal.no_store
   var store = Store.from_header(Header { ..copies.trusted, commits: 0 }, cache_pages)
   Header { generation, log_pages, commits, .. } = copies.trusted
   if store.saved.is_first_format {

@@ -230,7 +230,9 @@ test "through any crashes, a commit is whole or absent, and stays if acknowledge
 }
 
 test "a crash while a store is created leaves an empty store or none" {
-  Drive.fail_after(each(0..log_pages + 8))
+  var whole = SimulatedDisk.new()
+  with Drive = edit whole { _ = create() }
+  Drive.fail_after(each(0..whole.reads + whole.writes + whole.flushes))
   expect create() fails :failed
   Drive.cut_power(u64(each(0..4)))
   var store = reopen() catch :no_store { create() }

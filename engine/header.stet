@@ -17,6 +17,10 @@ const first_magic = "WHENKNW1"
 
 const commits_at = 32 + 128 * shelves.shelf_count
 
+// A Drive doesn't say where it ends, so the search for a store with no header has to stop
+// somewhere.
+const tree_pages_searched = 16
+
 pub data Header {
   generation: u64,  // Only log pages of this generation count.
   log_pages: u32,
@@ -80,16 +84,22 @@ fn write_copy(page: PageNumber, header: Header) fails DriveError {
   Drive.write(page, bytes)
 }
 
-// Returns none if no store was ever completely created on the disk.
-pub fn recover() -> Copies? fails DriveError | Damaged {
+// Returns none if no store was ever completely created on the disk. To tell that from a store that
+// has lost its header, it looks where a log of this size would be, and at the first tree pages.
+pub fn recover(log_pages: Size) -> Copies? fails DriveError | Damaged {
   // A program that died may have left writes that can be read but aren't durable. A power cut could
   // take back an answer that came from those, or tear one copy while the other is being mended.
   Drive.flush()
   if read() is some(copies) { return copies }
 
+  // A creation that's cut short can only leave something on page 0. A store's first commit is on
+  // the log's first page, and that's never blank again, though it may be torn.
   var bytes = layout.blank_page()
-  Drive.read(1, edit bytes)
-  if bytes != layout.blank_page() { fail Damaged { page: 0 } }
+  for page in 1..layout.first_log_page + log_pages + tree_pages_searched {
+    Drive.read(u32(page), edit bytes)
+    if bytes != layout.blank_page() { fail Damaged { page: 0 } }
+  }
+
   none
 }
 

@@ -5,7 +5,7 @@ with Drive = SimulatedDisk.new()
 fn numbered(generation: u64) -> Header { Header { generation, log_pages: 4, sealed_through: -5 } }
 
 fn mended() -> Header? {
-  copies = try recover()
+  copies = try recover(4)
   copies.mend(copies.trusted)
   copies.trusted
 }
@@ -44,7 +44,7 @@ test "a commit is only relied on once it's confirmed" {
   next = Header { ..numbered(1), commits: 1 }
   save(numbered(1))
   announce(next)
-  expect recover()?.trusted == numbered(1)
+  expect recover(4)?.trusted == numbered(1)
   confirm(next)
-  expect recover()?.trusted == next
+  expect recover(4)?.trusted == next
 }
