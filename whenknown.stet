@@ -167,6 +167,11 @@ pub fn Store.commit(edit self, at: Moment, corrections: [Correction])
   claim (fails Refusal(_)) == (is_refused or has_read_another(old @saved))
   claim if fails Refusal(_) { Drive.write never called }
 
+  // No slip in a moment can shut the store for more than a year.
+  claim if succeeds and old @sealed != before_any_commit {
+    @sealed - old @sealed <= 365 * 24 * 60 * 60 * 1_000_000
+  }
+
   // It never writes over what another store has done.
   claim before Drive.write(_, _) { has_read_nothing_after(old @saved) }
 
