@@ -1,7 +1,7 @@
 # Notes
 
 ## Open questions about the spec
-- **Should a moment that's far in the future be refused?** The store only checks that moments rise. One that's far in the future by mistake therefore shuts out every earlier one for good.
+None.
 
 ## Rules that must always hold
 1. For one license, date and moment of knowledge, there is at most one answer.
@@ -13,10 +13,12 @@
 7. Questions about the present read few pages, and a past report skips the other eras' history. An era is two years.
 8. Once another store on the disk has committed or migrated, a store that hasn't seen this writes nothing until it's opened again. Its questions get their answers as of its own last commit, or an error.
 9. A disk whose headers are blank, and that otherwise still holds a store's commits or rows, is reported as damaged by `open` and `create`, and isn't written to. A blank disk, or one whose creation was cut short, is empty.
-10. A refused call changes nothing.
+10. A commit or seal more than 365 days after the last one is refused, unless that call says that the leap is meant. A store's first has no such limit, and leaps that are already saved stay valid.
+11. A refused call changes nothing.
 
 ## Other rules
 - A row holds a numeric license id and a count.
+- A seal on an empty store counts as its first commit, so the 365 days run from it.
 - A period includes both of its dates. Dates have no time zone, and run from the year 0 through 9999.
 - A correction is known from its own moment on, so a question about that very moment sees it.
 - A count of zero is an answer, and a withdrawn count isn't.

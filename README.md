@@ -43,6 +43,7 @@ demo/main.stet goes on to cut the power and explain the difference. Build it wit
 | `migrate()` | Moves superseded rows to history pages. It also happens whenever the log is full. |
 
 - **Moments only move forward.** You give each commit its moment, so old records can be imported, and it has to be later than the one before. A question about a moment after the last commit is refused, since its answer could still change, so seal up to today before an audit.
+- **A commit or seal can be at most 365 days after the last one,** so that a mistyped year can't shut the store. A later one is refused with `:too_far_ahead`, unless that call passes `is_leap_meant: true`. A store's first commit or seal has no such limit, so check its moment yourself.
 - **If the disk fails during a commit,** the commit may or may not have been saved. Open the store again, and see whether `sealed_through()` has reached its moment.
 - **A commit has to fit in the log.** By default that's 663,552 corrections, and `log_pages` changes it. Smaller commits pack tightly, so the default log holds about 4 million usual corrections in all.
 - **Migrate after each audit period.** Rows only migrate when the log is full or when you call `migrate()`, and the default log holds about ten years of 50,000 licenses' corrections. Damage to the log keeps the whole store from opening, while damage to a leaf doesn't.

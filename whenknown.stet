@@ -28,7 +28,14 @@ pub type Version = facts.Version
 pub type Damaged = layout.Damaged
 
 // A call that's refused changes nothing.
-pub type Refusal = no_store | store_exists | not_later | not_sealed | too_large | must_reopen
+pub type Refusal =
+  | no_store
+  | store_exists
+  | not_later
+  | not_sealed
+  | too_large
+  | must_reopen
+  | too_far_ahead
 
 Refusal is Shown {
   fn text(self) -> Text {
@@ -39,6 +46,7 @@ Refusal is Shown {
       :not_sealed => "no commit or seal has reached that moment yet, so its answer could change"
       :too_large => "the commit is larger than the log, whose size is set by log_pages"
       :must_reopen => "a write failed, or another store has written, so open the store again"
+      :too_far_ahead => "the moment is over 365 days after the last, and is_leap_meant isn't set"
     }
   }
 }
@@ -52,6 +60,9 @@ const default_cache_pages = 4096
 
 // Earlier than any Moment.
 const before_any_commit: Micros = Int.min_value()
+
+// Moments only move forward, so a mistyped year would shut out every commit until then.
+const longest_step = 365 * 24h
 
 // However badly they pack, this many corrections fit on each page of an empty log.
 const corrections_per_page = 162
@@ -148,9 +159,11 @@ pub fn Store.sealed_through(self) -> Moment? { Moment.checked_from_micros(@seale
 // last commit. They're saved together or not at all, and are durable once this returns. Where two
 // of them overlap, the later one in the list wins.
 //
+// A moment more than 365 days after the last commit's is refused, unless `is_leap_meant` is set.
+//
 // If the disk fails, the commit may still have been saved. To find out, open the store again, and
 // see whether `sealed_through` has reached its moment.
-pub fn Store.commit(edit self, at: Moment, corrections: [Correction])
+pub fn Store.commit(edit self, at: Moment, corrections: [Correction], is_leap_meant: Bool = false)
     fails Refusal | DriveError | Damaged uses Drive {
   claim if succeeds { old @sealed < at.micros() == @sealed } else { @sealed == old @sealed }
   claim if succeeds { Store.append returned _ }
@@ -164,11 +177,15 @@ pub fn Store.commit(edit self, at: Moment, corrections: [Correction])
   spec is_refused = old @is_in_doubt
     or at.micros() <= old @sealed
     or corrections.size > corrections_per_page * Int(old @saved.log_pages)
-  claim (fails Refusal(_)) == (is_refused or has_read_another(old @saved))
+  spec is_slip = not is_leap_meant
+    and old @sealed != before_any_commit
+    and at.micros() - old @sealed > 365 * 24 * 60 * 60 * 1_000_000
+  claim (fails Refusal(_))
+    == (is_refused or has_read_another(old @saved) or (is_slip and header.read returned some(_)))
   claim if fails Refusal(_) { Drive.write never called }
 
   // No slip in a moment can shut the store for more than a year.
-  claim if succeeds and old @sealed != before_any_commit {
+  claim if succeeds and not is_leap_meant and old @sealed != before_any_commit {
     @sealed - old @sealed <= 365 * 24 * 60 * 60 * 1_000_000
   }
 
@@ -182,7 +199,11 @@ pub fn Store.commit(edit self, at: Moment, corrections: [Correction])
   if @is_in_doubt { fail Refusal.must_reopen }
   if at.micros() <= @sealed { fail Refusal.not_later }
   if corrections.size > corrections_per_page * Int(@saved.log_pages) { fail Refusal.too_large }
-  @mend_header(@check_header())
+
+  // This comes before the test for a leap, since a store that's behind can't judge one.
+  copies = @check_header()
+  if not is_leap_meant and @is_leap(at) { fail Refusal.too_far_ahead }
+  @mend_header(copies)
 
   // A migration empties the roster that the record refers to, so it has to be packed again.
   var record = @pack(at, corrections)
@@ -195,6 +216,10 @@ pub fn Store.commit(edit self, at: Moment, corrections: [Correction])
   @append(record, corrections)
   @is_in_doubt = false
   @apply(record)
+}
+
+fn Store.is_leap(self, at: Moment) -> Bool {
+  @sealed != before_any_commit and at.micros() - longest_step.micros() > @sealed
 }
 
 // Whether the header on the disk turned out not to be this one.
@@ -263,14 +288,21 @@ fn Store.append(edit self, record: Record, corrections: [Correction]) fails Driv
 }
 
 // Commits one correction.
-pub fn Store.correct(edit self, at: Moment, license: u64, period: Period, count: u64?)
-    fails Refusal | DriveError | Damaged uses Drive {
-  @commit(at, [Correction { license, period, count }])
+pub fn Store.correct(
+  edit self,
+  at: Moment,
+  license: u64,
+  period: Period,
+  count: u64?,
+  is_leap_meant: Bool = false,
+) fails Refusal | DriveError | Damaged uses Drive {
+  @commit(at, [Correction { license, period, count }], is_leap_meant)
 }
 
 // Records that nothing more became known up to a moment, so that questions can be asked about it.
-pub fn Store.seal(edit self, through: Moment) fails Refusal | DriveError | Damaged uses Drive {
-  if through.micros() > @sealed { @commit(through, []) }
+pub fn Store.seal(edit self, through: Moment, is_leap_meant: Bool = false)
+    fails Refusal | DriveError | Damaged uses Drive {
+  if through.micros() > @sealed { @commit(through, [], is_leap_meant) }
 }
 
 fn Store.apply(edit self, take record: Record) {

@@ -68,7 +68,7 @@ test "odd ids, dates, counts and moments" (seed: u64) {
   for _ in 0..12 {
     now += (1 + rng.below(1 << rng.below(55))) * 1us
     corrections = List.filled_by(rng.below(12), _ => odd_correction(edit rng, licenses))
-    store.commit(now, corrections)
+    store.commit(now, corrections, is_leap_meant: true)
     plain.commit(now, corrections)
     if rng.chance(0.2) { store.migrate() }
     if rng.chance(0.2) { store = Store.open() }
@@ -218,7 +218,7 @@ fn retry_until_saved(edit disk: SimulatedDisk, edit rng: random.Rng, size: Size)
     if rng.chance(0.5) { at += 1s } else { corrections[rng.below(size)].count = rng.next() }
     disk.fail_after(2 + rng.below(4))  // A commit starts with two reads.
     with Drive = edit disk {
-      store.commit(at, corrections) catch DriveError(_) {}
+      store.commit(at, corrections, is_leap_meant: true) catch DriveError(_) {}
     }
 
     store = recover_from_power_cut(edit disk, edit rng)

@@ -49,11 +49,11 @@ test "the first and last licenses, dates, counts and moments are kept" {
   expect store.report(Period.always()).is_empty() and store.trail(license).is_empty()
   store.correct(earliest, license, Period.always(), most)
   if each(false, true) { store.migrate() }
-  store.commit(latest, [dawn, dusk].map(end => Correction {
-    license,
-    period: Period.on(end),
-    count: 0,
-  }))
+  store.commit(
+    latest,
+    [dawn, dusk].map(end => Correction { license, period: Period.on(end), count: 0 }),
+    is_leap_meant: true,
+  )
 
   if each(false, true) { store.migrate() }
   store = Store.open()
