@@ -277,6 +277,16 @@ fn Store.append(edit self, record: Record, corrections: [Correction]) fails Driv
     Drive.write returned _ and after Drive.write(_, _) returned _ { Drive.flush returned _ }
   }
 
+  // The trusted header counts each commit that's acknowledged, and none that could be torn.
+  claim if succeeds {
+    any header.confirm(written) returned _ { written.commits == old @saved.commits + 1 }
+  }
+
+  claim before header.confirm(_) {
+    (CommitLog.append returned _ or FirstLog.append returned _)
+      and after Drive.write(_, _) returned _ { Drive.flush returned _ }
+  }
+
   next = Header { ..@saved, commits: @saved.commits + 1 }
   header.announce(next)
   match edit @log {

@@ -196,6 +196,9 @@ fn newest_chain(links: Map<PageNumber, Link>) -> List<PageNumber> fails Damaged 
 // how many commits are known to have been durable.
 pub fn CommitLog.recover(generation: u64, capacity: Size, saved: u64, visit: fn([u8])) -> CommitLog
     fails DriveError | Damaged {
+  claim if succeeds { result.commits >= saved }
+  claim if fails Damaged(_) { Drive.write never called }
+
   var (links, torn) = read_pages(generation, capacity)
   var log = CommitLog.from_links(generation, capacity, edit links, visit)
 

@@ -17,8 +17,7 @@ const first_magic = "WHENKNW1"
 
 const commits_at = 32 + 128 * shelves.shelf_count
 
-// A Drive doesn't say where it ends, so the search for a store with no header has to stop
-// somewhere.
+// A Drive doesn't say where it ends, so the search for a store with no header needs a limit.
 const tree_pages_searched = 16
 
 pub data Header {
@@ -33,7 +32,7 @@ pub data Header {
 
 // The header's two copies, as they were read. One that's torn or damaged is none.
 pub type Copies {
-  pub readonly trusted: Header,  // The store has at least the commits that this one counts.
+  pub readonly trusted: Header,  // The log has to have every commit that this one counts.
   pub readonly other: Header?,
   other_page: PageNumber,
 }
