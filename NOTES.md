@@ -1,7 +1,7 @@
 # Notes
 
 ## Open questions about the spec
-None.
+- **Is a disk with blank headers and someone else's data an empty one?** Rule 9 only names a store's own pages, but a leaf or a torn page of the log has no stamp to know it by. So any data where the log or the first trees would be is reported as damage, and the disk has to be zeroed before `create` takes it.
 
 ## Rules that must always hold
 1. For one license, date and moment of knowledge, there is at most one answer.

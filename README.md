@@ -44,14 +44,14 @@ demo/main.stet goes on to cut the power and explain the difference. Build it wit
 
 - **Moments only move forward.** You give each commit its moment, so old records can be imported, and it has to be later than the one before. A question about a moment after the last commit is refused, since its answer could still change, so seal up to today before an audit.
 - **A commit or seal can be at most 365 days after the last one,** so that a mistyped year can't shut the store. A later one is refused with `:too_far_ahead`, unless that call passes `is_leap_meant: true`. A store's first commit or seal has no such limit, so check its moment yourself.
-- **If the disk fails during a commit,** the commit may or may not have been saved. Open the store again, and see whether `sealed_through()` has reached its moment.
+- **If the disk fails during a commit,** the commit may or may not have been saved. Open the store again, and see whether `sealed_through()` has reached its moment. If another store may have committed since, look for it in the trail instead.
 - **A commit has to fit in the log.** By default that's 663,552 corrections, and `log_pages` changes it. Smaller commits pack tightly, so the default log holds about 4 million usual corrections in all.
 - **Migrate after each audit period.** Rows only migrate when the log is full or when you call `migrate()`, and the default log holds about ten years of 50,000 licenses' corrections. Damage to the log keeps the whole store from opening, while damage to a leaf doesn't.
 - **A damaged page isn't repaired.** A damaged leaf stops the questions and migrations that need it, and then all commits fail once the log is full. A damaged index page keeps the store from opening.
 - **`create` needs a blank disk.** With no header, `create` and `open` look at the log's pages and the 16 after them, and report damage if any isn't blank, since other data can't be told from a damaged store's. `create` goes by its `log_pages`, and `open` by the default. So to reuse a disk, zero all of it.
-- **A disk from the first release still opens,** and its next migration converts it. The first release can't open a converted or new one.
+- **A disk from any earlier build still opens,** and from then on damage to its last commit is reported too. One from the first release is converted by its next migration. The first release can't open a converted or new one.
 - **The disk** is the port `Drive`, which reads, writes and flushes pages of 4 KiB. `SimulatedDisk` keeps them in memory, and can fill up, fail, tear writes and be damaged. Use a store only with the disk that it was opened on.
-- **Several stores can be open on a disk, if their calls take turns.** Once one commits or migrates, the others refuse to write, with `:must_reopen`. Their answers stay as of the last commit that they know. If a migration has reused a page that they need, they report it as damaged, and opening them again mends that. A store of an earlier build doesn't take part in this, so don't use one beside another store.
+- **Several stores can be open on a disk, if their calls take turns.** Once one commits or migrates, the others refuse to write, with `:must_reopen`. Their answers stay as of the last commit that they know. If a migration has reused a page that they need, they report it as damaged until they're opened again. A store of an earlier build doesn't take part in this, so don't use one beside another store.
 
 ## How it works
 A commit packs its corrections into about 26 bits each, appends them to a log and flushes. Small commits share a page, without overwriting it. The header's two copies count the log's commits: the first is written along with each commit, and the second after it, with another flush. So a log that ends too soon is known to be damaged. The log's corrections are also kept in memory by license, and the rows that they overlap are closed and split when a question or a migration needs them.
@@ -61,16 +61,16 @@ A migration merges those rows into B+ trees, with current rows apart from histor
 Reports, and the first question after many commits or after opening the store, use all cores.
 
 ## Speed
-bench/decade.stet keeps ten years of records for 50,000 licenses (4 million corrections), and then asks for 200,000 facts, 10,000 trails and 60 reports. Each page that's read or written counts as 10 µs. The times are from four shared cores, on which the first varies from 0.7 to 1.1 s, and the memory includes the simulated disk.
+bench/decade.stet keeps ten years of records for 50,000 licenses (4 million corrections), and then asks for 200,000 facts, 10,000 trails and 60 reports. Each page that's read or written counts as 10 µs. The times are from four shared cores, and the memory includes the simulated disk.
 
 | Load | Time | Pages | Memory | First release |
 |-|-|-|-|-|
-| As above | 1.0 s | 32,000 | 125 MB | 110 s, 1,140 MB |
-| With `migrate()` before the questions | 6.8 s | 394,000 | 180 MB | 107 s |
-| With random ids, 30-bit counts and irregular commit times | 6.9 s | 420,000 | 260 MB | 103 s, 1,140 MB |
-| With only 10 licenses | 1.7 s | 32,000 | 29 MB | 2.5 s, 22 MB |
+| As above | 1.9 s | 131,000 | 125 MB | 110 s, 1,140 MB |
+| With `migrate()` before the questions | 7.2 s | 493,000 | 180 MB | 107 s |
+| With random ids, 30-bit counts and irregular commit times | 7.2 s | 519,000 | 260 MB | 103 s, 1,140 MB |
+| With only 10 licenses | 2.8 s | 131,000 | 29 MB | 2.5 s, 22 MB |
 
-On a second machine with four cores, the first two rows took 1.4 s and 8.2 s.
+Each commit reads and writes the header's two copies, which is 95,000 of those pages, so batch corrections where you can.
 
 The first load fills nine tenths of the default log, so it never migrates, and its questions read no pages. An eleventh or twelfth year, more licenses or larger counts would fill the log, and then the next two rows are the better guide.
 
@@ -80,8 +80,8 @@ bench/main.stet makes 12 million corrections and migrates them, which fills 37,0
 |-|-|-|
 | A fact about the present | 1.3 µs | 0.4, or 3 with no cache |
 | A fact about the past | 2.1 µs | 1.0, or 3.7 with no cache |
-| A correction in a batch of 1,000, with its share of migration | 0.22 µs | Under 0.01 |
-| A correction in its own commit | 0.6 µs | None, and it writes 1 |
+| A correction in a batch of 1,000, with its share of migration | 0.24 µs | Under 0.01 |
+| A correction in its own commit | 1.9 µs | 2, and it writes 3 |
 | A report on one date, for the present | 13 ms | 1,400 |
 | The same for five years ago | 76 ms | 9,600 |
 
@@ -113,7 +113,7 @@ The proofs are about rows and corrections in memory, and stop at the pages. So e
 
 **Commits are durable (rule 4).** What the writes hold, and recovery, are only tested.
 - A commit writes to the disk, and flushes all that it wrote, before it's applied or acknowledged.
-- It's refused just if its moment isn't later, it's over the size limit, or an earlier write is in doubt, and then it writes nothing. A commit that fails to write the log, or a migration that fails to write the header, leaves the store in doubt.
+- It's refused just if its moment isn't later, it's over the size limit, an earlier write is in doubt, the header that it reads isn't its own, or it's a leap that isn't meant, and then it writes nothing. A commit or migration that fails to write the log or the header leaves the store in doubt.
 - `create` and `open` flush the disk before they read anything from it.
 - Saving a new header writes both copies, and flushes each before it goes on.
 
@@ -121,16 +121,28 @@ The proofs are about rows and corrections in memory, and stop at the pages. So e
 - A replay lists each row just once, as current or as closed. A correction closes just the current rows that it overlaps, at its own moment, and changes nothing else in them. Its new rows are current, and known from that moment.
 - A migration lists for history each closed row that was ever believed, once. It lists each new current row once, and each stored row that changed once for removal.
 - If a leaf's rows are in order, merging it keeps each one that isn't removed and each added one, once, and takes in no other.
-- A migration flushes its new trees before it writes the header.
+- A migration flushes its new trees before it writes the new header.
+
+**Damage to the log is reported (rule 6).** Reading and writing the count, the first release's log, and that `open` counts a commit before it shows it are only tested.
+- Before a commit is acknowledged, the header's second copy is saved with a count that's one higher. That only happens once the log has been flushed.
+- Recovering a packed log fails unless it finds as many commits as it's told were saved. If it reports damage, it has written nothing.
+
+**A store that's behind writes nothing (rule 8).** `commit` and `migrate` write nothing until they've read the header, and found no later commit or migration than their own in a whole copy. That another store's work shows there is only tested.
+
+**`create` writes nothing until it has looked for a store and found none (rule 9).** The looking is only tested.
+
+**A leap has to be meant (rule 10).** Otherwise no commit but the first moves an open store on by more than 365 days. That `correct` and `seal` pass on what they're told is only tested.
 
 ## What's only tested
-Rules 6 and 7, converting dates, and everything that involves the pages' contents: packing commits and leaves, finding the stored rows, recovery and writing trees. That includes every answer about a moment before the last migration.
+Rule 7, converting dates, and everything that involves the pages' contents: packing commits and leaves, finding the stored rows, recovery and writing trees. That includes every answer about a moment before the last migration.
 - Facts, reports and trails are compared with those of a plain version, on usual and odd records and on a disk that the first release wrote. The plain version's rule for closing and splitting rows (tests/timeline.stet) is proved.
 - The answers to the ten-year load are compared with the first release's, by a digest.
 - Random corrections, migrations and crashes are compared with a model that just remembers what it was told, and each earlier moment's answers are compared with those that it gave at the time.
 - A migration is crashed at each of its disk calls, with writes kept, lost and torn, and the rows are compared one by one.
 - A commit is retried through power cuts, with small changes, and only the latest try may turn out to be saved.
 - Each page is damaged in turn, and each write is dropped in turn. Sets of the log's pages are changed, zeroed or put back as they were, after random commits and crashes. That's always reported or harmless.
+- Three stores take random turns on a disk, while a copy of the header is damaged now and then. Just those that are behind are refused.
+- Stores of each format have their headers zeroed, and sometimes their logs too, and none is taken for an empty disk.
 - The pages that each kind of question reads are counted, on a few licenses with long histories and on the two shapes above. A fact or a report about the present reads no leaf of history.
 
 ## What's checked as it runs
