@@ -60,7 +60,13 @@ pub fn save(header: Header) fails DriveError {
 pub fn announce(header: Header) fails DriveError { write_copy(0, header) }
 
 // Records that the commit which was announced is durable.
-pub fn confirm(header: Header) fails DriveError { save_copy(1, header) }
+pub fn confirm(header: Header) fails DriveError {
+  claim if succeeds {
+    Drive.write(1, _) returned _ and after Drive.write(_, _) returned _ { Drive.flush returned _ }
+  }
+
+  save_copy(1, header)
+}
 
 fn save_copy(page: PageNumber, header: Header) fails DriveError {
   write_copy(page, header)
