@@ -1,7 +1,7 @@
 # Notes
 
 ## Open questions about the spec
-- **Is a disk with blank headers and someone else's data an empty one?** Rule 9 only names a store's own pages, but a leaf or a torn page of the log has no stamp to know it by. So any data where the log or the first trees would be is reported as damage, and the disk has to be zeroed before `create` takes it.
+None.
 
 ## Rules that must always hold
 1. For one license, date and moment of knowledge, there is at most one answer.
@@ -12,9 +12,14 @@
 6. A damaged page is reported, and never turned into an answer. Once a commit or seal has been acknowledged, or a reopened store has shown it as saved, damage to any one page, or to any number of the log's pages, is harmless or reported. A crash alone never keeps a store from opening.
 7. Questions about the present read few pages, and a past report skips the other eras' history. An era is two years.
 8. Once another store on the disk has committed or migrated, a store that hasn't seen this writes nothing until it's opened again. Its questions get their answers as of its own last commit, or an error.
-9. A disk whose headers are blank, and that otherwise still holds a store's commits or rows, is reported as damaged by `open` and `create`, and isn't written to. A blank disk, or one whose creation was cut short, is empty.
+9. A disk whose headers are blank, and that otherwise still holds a store's commits or rows or someone else's data, is reported as damaged by `open` and `create`, and isn't written to. A blank disk, or one whose creation was cut short, is empty.
 10. A commit or seal more than 365 days after the last one is refused, unless that call says that the leap is meant. A store's first has no such limit, and leaps that are already saved stay valid.
 11. A refused call changes nothing.
+12. Nothing is unexplained. For any license and day in the period, its steps lead without a gap from its count at the earlier moment to its count at the later one. It's in the differences, once, just if those two counts differ.
+13. An answer about two sealed moments never changes, reasons included, whatever is committed or migrated afterwards.
+14. A reason is saved with its commit, all or none, and is returned exactly as given. Rules 4, 5 and 6 hold for reasons as they do for counts.
+15. An earlier build may refuse a disk that has reasons, but never loses them.
+16. Reasons add no pages to what facts, reports and trails read of the trees. Differences read no more pages than the two reports would. An explanation reads few pages, and doesn't go through every license's reasons.
 
 ## Other rules
 - A row holds a numeric license id and a count.
@@ -35,3 +40,6 @@
 - Opening a store writes to the disk if it finds a torn page in the log, or a copy of the header that's damaged or doesn't count just the log's commits. So the first opening of a disk from an earlier build may write, and from then on that disk has rule 6.
 - If a crash cuts a commit short, and the header's second copy is damaged before the store is next opened, that may be reported as damage to the log.
 - After a failed write to the log or the header, questions are answered as of the last acknowledged commit, and writes are refused until the store is opened again.
+- A reason that's over 300 bytes refuses its commit even if its correction is overruled, or the commit is too large as well.
+- If a question's moment is unsealed and its two moments are out of order too, it's refused as unsealed. So is an earlier moment that's after the present, with no later one.
+- A step is cut off at the period's ends, as a difference is.
