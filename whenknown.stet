@@ -7,6 +7,7 @@ import time { Date }
 import ./drive { Drive, DriveError, PageNumber }
 import ./engine/cache { PageCache }
 import ./engine/commit_log { CommitLog }
+import ./engine/compare
 import ./engine/facts
 import ./engine/first_log { FirstLog }
 import ./engine/header { Copies, Header }
@@ -25,6 +26,7 @@ pub type Period = facts.Period
 pub type Correction = facts.Correction
 pub type Fact = facts.Fact
 pub type Version = facts.Version
+pub type Difference = facts.Difference
 pub type Damaged = layout.Damaged
 
 // A call that's refused changes nothing.
@@ -36,6 +38,7 @@ pub type Refusal =
   | too_large
   | must_reopen
   | too_far_ahead
+  | out_of_order
 
 Refusal is Shown {
   fn text(self) -> Text {
@@ -47,6 +50,7 @@ Refusal is Shown {
       :too_large => "the commit is larger than the log, whose size is set by log_pages"
       :must_reopen => "a write failed, or another store has written, so open the store again"
       :too_far_ahead => "the moment is over 365 days after the last, and is_leap_meant isn't set"
+      :out_of_order => "the earlier moment is after the later one"
     }
   }
 }
@@ -488,6 +492,36 @@ pub fn Store.trail(edit self, license: u64, period: Period = Period.always()) ->
 
   rows.sort_ties(edit found, row => row.known_from)
   found.map(facts.version_of)
+}
+
+// Returns the days of a period whose counts at the later moment aren't what they were at the
+// earlier one, in order of license and date. Neighboring days with the same two counts are one
+// entry. With no earlier moment it starts before the first commit, and with no later one it ends at
+// the present.
+pub fn Store.differences(
+  edit self,
+  period: Period,
+  earlier: Moment? = none,
+  later: Moment? = none,
+) -> List<Difference> fails Refusal | DriveError | Damaged uses Drive {
+  (start, end) = @sealed_moments(earlier, later)
+  if start == end { return [] }
+  before: List<Row> = if earlier is none { [] } else { @report(period, earlier).map(facts.row_of) }
+  after = @report(period, later).map(facts.row_of)
+
+  var found = List<Difference>()
+  compare.each_difference(before, after, facts.days_of(period), (license, stretch) => {
+    found.push(facts.difference_of(license, stretch))
+  })
+
+  found
+}
+
+fn Store.sealed_moments(self, earlier: Moment?, later: Moment?) -> (Micros, Micros) fails Refusal {
+  start = if earlier is none { before_any_commit } else { @sealed_moment(earlier) }
+  end = @sealed_moment(later)
+  if start > end { fail :out_of_order }
+  (start, end)
 }
 
 fn Store.sealed_moment(self, known_at: Moment?) -> Micros fails Refusal {

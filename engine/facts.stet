@@ -1,6 +1,7 @@
 // The values that callers give and get, and how they convert to and from the stored ones.
 import time { Date }
 import ./calendar
+import ./compare { Stretch }
 import ./rows { Change, Day, Micros, Row, still_believed }
 
 // The dates from `first` through `last`, including both.
@@ -24,6 +25,9 @@ pub data Fact { license: u64, period: Period, count: u64, known_since: Moment }
 // A fact, and the moment when a correction replaced it, if one has.
 pub data Version { fact: Fact, superseded_at: Moment? }
 
+// Days on which a license had one count at an earlier moment, and another at a later one.
+pub data Difference { license: u64, period: Period, before: u64?, after: u64? }
+
 pub inline fn day_of(date: Date) -> Day { calendar.day_of(date) }
 
 pub fn days_of(period: Period) -> (Day, Day) { (day_of(period.first), day_of(period.last)) }
@@ -39,6 +43,18 @@ pub inline fn fact_of(row: Row) -> Fact {
 
   period = period_of(calendar.date_of(row.first_day), calendar.date_of(row.last_day))
   Fact { license: row.license, period, count: row.count, known_since: moment_of(row.known_from) }
+}
+
+pub inline fn row_of(fact: Fact) -> Row {
+  Fact { license, period, count, known_since } = fact
+  (first_day, last_day) = days_of(period)
+  Row { license, count, first_day, last_day, known_from: known_since.micros() }
+}
+
+pub fn difference_of(license: u64, stretch: Stretch) -> Difference {
+  Stretch { first_day, last_day, before, after } = stretch
+  period = period_of(calendar.date_of(first_day), calendar.date_of(last_day))
+  Difference { license, period, before, after }
 }
 
 // Comparing two dates part by part takes branches that are hard to predict, and this takes one.

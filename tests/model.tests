@@ -1,6 +1,6 @@
 // The store as SPEC.md describes it, with no rows or pages. It only remembers what it was told.
 import time { Date }
-import whenknown { Correction }
+import whenknown { Correction, Difference, Period }
 
 pub data Model { told: List<(Moment, Correction)> = [] }
 
@@ -19,4 +19,50 @@ pub fn Model.count(self, license: u64, date: Date, known_at: Moment) -> u64? {
   }
 
   none
+}
+
+// Cuts a period wherever a correction of the license starts or ends. So all the days of a piece
+// have been told the same things.
+fn Model.pieces(self, license: u64, period: Period) -> List<Period> {
+  var starts: List<Date> = [period.first]
+  for (_, said) in @told {
+    if said.license != license { continue }
+    starts.push(said.period.first)
+    if said.period.last.plus_days(1) is some(next) { starts.push(next) }
+  }
+
+  starts = starts.filter(start => period.first <= start <= period.last).sorted()
+  starts.dedup()
+  List.filled_by(starts.size, index => {
+    Period { first: starts[index], last: starts.get(index + 1)?.plus_days(-1) else period.last }
+  })
+}
+
+fn are_neighbors(one: Period, next: Period) -> Bool { one.last.plus_days(1) == next.first }
+
+pub fn Model.differences(
+  self,
+  period: Period,
+  earlier: Moment?,
+  later: Moment,
+) -> List<Difference> {
+  var found = List<Difference>()
+  for license in Set.of(@told.map(((_, said)) => said.license)).keys().sorted() {
+    for piece in @pieces(license, period) {
+      before = if earlier is some(moment) { @count(license, piece.first, moment) } else { none }
+      after = @count(license, piece.first, later)
+      if before == after { continue }
+      var entry = Difference { license, period: piece, before, after }
+      if found.last() is some(last)
+          and are_neighbors(last.period, piece)
+          and Difference { ..last, period: piece } == entry {
+        entry.period = Period { first: last.period.first, last: piece.last }
+        _ = found.pop()
+      }
+
+      found.push(entry)
+    }
+  }
+
+  found
 }
