@@ -20,6 +20,7 @@ import ./engine/rows { Day, Micros, Row }
 import ./engine/search { Window }
 import ./engine/shelves { Moves }
 import ./engine/space { Space }
+import ./engine/steps
 import ./engine/told { last_naming }
 
 pub type Period = facts.Period
@@ -27,6 +28,7 @@ pub type Correction = facts.Correction
 pub type Fact = facts.Fact
 pub type Version = facts.Version
 pub type Difference = facts.Difference
+pub type Step = facts.Step
 pub type Damaged = layout.Damaged
 
 // A call that's refused changes nothing.
@@ -480,10 +482,18 @@ pub fn Store.report(edit self, period: Period, known_at: Moment? = none) -> List
 pub fn Store.trail(edit self, license: u64, period: Period = Period.always()) -> List<Version>
     fails DriveError | Damaged uses Drive {
   days = facts.days_of(period)
+  @believed_rows(Window.ever(license, days.0, days.1)).map(facts.version_of)
+}
+
+// Returns all the rows that match a window on one license, oldest first. It may return some from
+// other moments too.
+fn Store.believed_rows(edit self, window: Window) -> List<Row> fails DriveError | Damaged {
+  license = window.first_license
+  days = (window.first_day, window.last_day)
   stored = @stored_rows(license, days)
   var replay = Replay(), found = List<Row>()
   @pending.replay(edit replay, license, days, stored)
-  shelves.collect(edit @cache, @saved.history, Window.ever(license, days.0, days.1), edit found)
+  shelves.collect(edit @cache, @saved.history, window, edit found)
   found.extend(replay.rows[..stored.size])
   found.sort_by_int(row => row.known_from)
   for row in replay.rows[stored.size..] {
@@ -491,7 +501,7 @@ pub fn Store.trail(edit self, license: u64, period: Period = Period.always()) ->
   }
 
   rows.sort_ties(edit found, row => row.known_from)
-  found.map(facts.version_of)
+  found
 }
 
 // Returns the days of a period whose counts at the later moment aren't what they were at the
@@ -512,6 +522,29 @@ pub fn Store.differences(
   var found = List<Difference>()
   compare.each_difference(before, after, facts.days_of(period), (license, stretch) => {
     found.push(facts.difference_of(license, stretch))
+  })
+
+  found
+}
+
+// Returns the steps that a license's counts took during a period, in the commits after the earlier
+// moment and up to the later one. They're in order of moment and date. The moments can be left out,
+// as for `differences`.
+pub fn Store.explanation(
+  edit self,
+  license: u64,
+  period: Period,
+  earlier: Moment? = none,
+  later: Moment? = none,
+) -> List<Step> fails Refusal | DriveError | Damaged uses Drive {
+  (start, end) = @sealed_moments(earlier, later)
+  if start == end { return [] }
+  days = facts.days_of(period)
+  window = Window { ..Window.ever(license, days.0, days.1), recorded_by: end, believed_at: start }
+
+  var found = List<Step>()
+  steps.each_step(@believed_rows(window), days, (start, end), (at, stretch) => {
+    found.push(facts.step_of(at, stretch))
   })
 
   found

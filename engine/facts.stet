@@ -28,6 +28,9 @@ pub data Version { fact: Fact, superseded_at: Moment? }
 // Days on which a license had one count at an earlier moment, and another at a later one.
 pub data Difference { license: u64, period: Period, before: u64?, after: u64? }
 
+// What one commit did to a license's count on some days.
+pub data Step { at: Moment, period: Period, before: u64?, after: u64? }
+
 pub inline fn day_of(date: Date) -> Day { calendar.day_of(date) }
 
 pub fn days_of(period: Period) -> (Day, Day) { (day_of(period.first), day_of(period.last)) }
@@ -52,9 +55,16 @@ pub inline fn row_of(fact: Fact) -> Row {
 }
 
 pub fn difference_of(license: u64, stretch: Stretch) -> Difference {
-  Stretch { first_day, last_day, before, after } = stretch
-  period = period_of(calendar.date_of(first_day), calendar.date_of(last_day))
-  Difference { license, period, before, after }
+  Difference { license, period: dates_of(stretch), before: stretch.before, after: stretch.after }
+}
+
+pub fn step_of(at: Micros, stretch: Stretch) -> Step {
+  Stretch { before, after, .. } = stretch
+  Step { at: moment_of(at), period: dates_of(stretch), before, after }
+}
+
+fn dates_of(stretch: Stretch) -> Period {
+  period_of(calendar.date_of(stretch.first_day), calendar.date_of(stretch.last_day))
 }
 
 // Comparing two dates part by part takes branches that are hard to predict, and this takes one.

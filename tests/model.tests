@@ -1,6 +1,6 @@
 // The store as SPEC.md describes it, with no rows or pages. It only remembers what it was told.
 import time { Date }
-import whenknown { Correction, Difference, Period }
+import whenknown { Correction, Difference, Period, Step }
 
 pub data Model { told: List<(Moment, Correction)> = [] }
 
@@ -61,6 +61,35 @@ pub fn Model.differences(
       }
 
       found.push(entry)
+    }
+  }
+
+  found
+}
+
+pub fn Model.explanation(
+  self,
+  license: u64,
+  period: Period,
+  earlier: Moment?,
+  later: Moment,
+) -> List<Step> {
+  var found = List<Step>()
+  pieces = @pieces(license, period)
+  for at in Set.of(@told.map(((at, _)) => at)) {
+    if (earlier is some(moment) and at <= moment) or at > later { continue }
+    for piece in pieces {
+      (before, after) = (@count(license, piece.first, at - 1us), @count(license, piece.first, at))
+      if before == after { continue }
+      var step = Step { at, period: piece, before, after }
+      if found.last() is some(last)
+          and are_neighbors(last.period, piece)
+          and Step { ..last, period: piece } == step {
+        step.period = Period { first: last.period.first, last: piece.last }
+        _ = found.pop()
+      }
+
+      found.push(step)
     }
   }
 

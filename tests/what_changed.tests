@@ -71,9 +71,52 @@ test "the differences are the model's, and never change" (seed: u64) {
   })
 }
 
-test "an empty store has no differences, and no moment that can be asked about" {
+test "the steps are the model's, and never change" (seed: u64) {
+  var rng = random.new(seed), asked = List<Question>()
+  keep_records(edit rng, (edit store, model, question) => {
+    asked.push(question)
+    for index, Question { period, earlier, later } in asked {
+      license = licenses[index % licenses.size]
+      expect store.explanation(license, period, earlier, later)
+        == model.explanation(license, period, earlier, later)
+    }
+  })
+}
+
+fn has(period: Period, date: Date) -> Bool { period.first <= date <= period.last }
+
+// This goes by the store's own facts, and not by the model.
+test "nothing is unexplained" (seed: u64) {
+  var rng = random.new(seed)
+  dates =
+    List.filled_by(10, number => day(number - 1)) + [Period.always().first, Period.always().last]
+  keep_records(edit rng, (edit store, _, question) => {
+    Question { period, earlier, later } = question
+    differences = store.differences(period, earlier, later)
+    for license in licenses {
+      steps = store.explanation(license, period, earlier, later)
+      for date in dates.filter(date => has(period, date)) {
+        before = if earlier is none { none } else { store.fact(license, date, earlier)?.count }
+        after = store.fact(license, date, later)?.count
+        var count = before
+        for step in steps.filter(step => has(step.period, date)) {
+          expect step.before == count
+          count = step.after
+        }
+
+        expect count == after
+        listed = differences.filter(entry => entry.license == license and has(entry.period, date))
+        expect listed.size == Int(before != after)
+        expect listed.all(entry => entry.before == before and entry.after == after)
+      }
+    }
+  })
+}
+
+test "an empty store has no differences or steps, and no moment that can be asked about" {
   var store = Store.create(log_pages: 1)
   expect store.differences(Period.always()).is_empty()
+  expect store.explanation(7, Period.always()).is_empty()
   expect store.differences(Period.always(), earlier: tick(0)) fails :not_sealed
   expect store.differences(Period.always(), later: tick(0)) fails :not_sealed
 }
@@ -83,4 +126,6 @@ test "an earlier moment has to be sealed, and can't be after the later one" {
   store.correct(tick(5), 7, Period.always(), 1)
   expect store.differences(Period.always(), tick(6), each(none, tick(5))) fails :not_sealed
   expect store.differences(Period.always(), tick(5), tick(4)) fails :out_of_order
+  expect store.explanation(7, Period.always(), tick(6), each(none, tick(5))) fails :not_sealed
+  expect store.explanation(7, Period.always(), tick(5), tick(4)) fails :out_of_order
 }
