@@ -346,7 +346,7 @@ fn Store.empty_log(edit self) fails DriveError | Damaged {
   claim after Drive.flush returned _ { Rewriter.update never called }
 
   // The new trees go on free pages, so nothing has changed until the header points to them.
-  var rewriter = Rewriter.new(@space, @fanout)
+  var rewriter = Rewriter<Row>.new(@space, @fanout)
   var next = Header {
     ..@saved,
     generation: @saved.generation + 1,
@@ -374,7 +374,7 @@ fn Store.empty_log(edit self) fails DriveError | Damaged {
 }
 
 // Closes and splits the rows that the log's corrections overlap, a batch of licenses at a time.
-fn Store.move_rows(edit self, edit rewriter: Rewriter, edit next: Header)
+fn Store.move_rows(edit self, edit rewriter: Rewriter<Row>, edit next: Header)
     fails DriveError | Damaged {
   var replay = Replay(), current = Moves(), history = Moves(), superseded = List<Row>()
   licenses = @pending.sorted_licenses()

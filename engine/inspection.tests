@@ -37,7 +37,7 @@ fn visit(
 ) {
   size = node.item_count(cache.read(subtree.ref))
   limit = if subtree.level == 0 { fanout.rows } else { fanout.children }
-  fewest = if subtree.level == 0 { fanout.fewest_rows() } else { fanout.children / 2 }
+  fewest = if subtree.level == 0 { fanout.fewest_rows(leaf.sure_rows) } else { fanout.children / 2 }
   expect (if is_last { 1 } else { fewest }) <= size <= limit
 
   start = contents.rows.size

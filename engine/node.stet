@@ -3,6 +3,7 @@
 import ../drive { page_size }
 import ./cache { PageRef }
 import ./layout { Page, load_day, load_micros, store_day, store_micros }
+import ./leaf { Plan }
 import ./rows { Day, Micros, Row }
 
 const items_at = 16
@@ -38,6 +39,33 @@ pub fn Bounds.union(self, other: Bounds) -> Bounds {
     known_from: min(@known_from, other.known_from),
     known_until: max(@known_until, other.known_until),
   }
+}
+
+// What a tree's leaves hold.
+pub trait Item: Owned + Copy + Equal {
+  // This many fit in a leaf whatever they hold.
+  const sure_to_fit: Int
+
+  key(self) -> Key uses nothing
+  bounds(self) -> Bounds uses nothing
+
+  // Returns a leaf with as many of the items as fit, and their number.
+  pack(items: [Self]) -> (Page, Size) uses nothing
+  unpack(page: Page) -> List<Self> uses nothing
+}
+
+pub Row is Item {
+  sure_to_fit = leaf.sure_rows
+
+  fn key(self) -> Key { key_of(self) }
+  fn bounds(self) -> Bounds { bounds_of(self) }
+
+  fn pack(rows: [Row]) -> (Page, Size) {
+    plan = Plan(rows)
+    (plan.page(rows[..plan.size]), plan.size)
+  }
+
+  fn unpack(page: Page) -> List<Row> { leaf.rows_of(page) }
 }
 
 // A page and all that's below it. A leaf's level is 0. No subtree is empty.

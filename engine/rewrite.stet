@@ -1,12 +1,13 @@
 // Makes a new version of a B+ tree in one pass, from left to right. It writes only to free pages,
 // and shares the subtrees that don't change, so the old version stays whole.
+//
+// Whatever the leaves hold is called a row here.
 import ../drive { DriveError, PageNumber }
 import ./cache { PageCache }
 import ./commit_log
-import ./layout { Damaged }
-import ./leaf { Plan }
-import ./node { Key, Subtree, key_of }
-import ./rows { Row }
+import ./layout { Damaged, Page }
+import ./leaf
+import ./node { Item, Key, Subtree }
 import ./space { Space }
 
 // The most that a page holds, and about the most rows that a migration moves at a time. Tests lower
@@ -19,26 +20,26 @@ pub data Fanout {
 } where 4 <= rows <= leaf.most_rows and 4 <= children <= node.subtrees_per_page
 
 // Half of what's sure to fit.
-pub fn Fanout.fewest_rows(self) -> Int { min(@rows, leaf.sure_rows) / 2 }
+pub fn Fanout.fewest_rows(self, sure_to_fit: Int) -> Int { min(@rows, sure_to_fit) / 2 }
 
 // Every page is left at least half as full as it's sure to get, apart from the last on each level.
-pub type Rewriter {
+pub type Rewriter<T: Item> {
   pub readonly fanout: Fanout,
   space: Space,
   replaced: List<PageNumber> = [],
-  rows: List<Row> = [],               // These aren't in a leaf yet.
+  rows: List<T> = [],                 // These aren't in a leaf yet.
   orphans: List<List<Subtree>> = [],  // For each level, the subtrees that have no parent yet.
 }
   // No row is waiting twice.
   claim are_in_order(@rows)
 
-spec fn are_in_order(rows: [Row]) -> Bool {
+spec fn are_in_order<T: Item>(rows: [T]) -> Bool {
   every j in 0..rows.size {
-    every i in 0..j { key_of(rows[i]).is_before(key_of(rows[j])) }
+    every i in 0..j { rows[i].key().is_before(rows[j].key()) }
   }
 }
 
-pub fn Rewriter.new(take space: Space, fanout: Fanout) -> Rewriter { Rewriter { fanout, space } }
+pub fn Rewriter.new(take space: Space, fanout: Fanout) -> Rewriter<T> { Rewriter { fanout, space } }
 
 // Returns the root of a tree that lacks some of this one's rows and has some others, or none if
 // that's empty. Both lists are in order of their keys.
@@ -47,7 +48,7 @@ pub fn Rewriter.update(
   edit cache: PageCache,
   root: Subtree?,
   removed: [Key],
-  added: [Row],
+  added: [T],
 ) -> Subtree? fails DriveError | Damaged {
   if root is some(subtree) {
     @merge(edit cache, subtree, removed, added)
@@ -75,7 +76,7 @@ pub fn Rewriter.into_space(take self) -> Space {
   space
 }
 
-fn Rewriter.merge(edit self, edit cache: PageCache, subtree: Subtree, removed: [Key], added: [Row])
+fn Rewriter.merge(edit self, edit cache: PageCache, subtree: Subtree, removed: [Key], added: [T])
     fails DriveError | Damaged {
   // A subtree that doesn't change is still opened if what's before it is too small for a page.
   if removed.is_empty() and added.is_empty() and @try_closing_below(edit cache, subtree.level) {
@@ -84,7 +85,7 @@ fn Rewriter.merge(edit self, edit cache: PageCache, subtree: Subtree, removed: [
 
   @replaced.push(subtree.ref.page)
   if subtree.level == 0 {
-    @merge_leaf(leaf.rows_of(cache.read(subtree.ref)), removed, added)
+    @merge_leaf(T.unpack(cache.read(subtree.ref)), removed, added)
     return @write_spare_rows(edit cache)
   }
 
@@ -94,7 +95,7 @@ fn Rewriter.merge(edit self, edit cache: PageCache, subtree: Subtree, removed: [
     // The last child also gets the rows that come after every key in the tree.
     is_last = index == children.size - 1
     removed_end = removed.partition_point(key => is_last or not child.last_key.is_before(key))
-    added_end = added.partition_point(row => is_last or not child.last_key.is_before(key_of(row)))
+    added_end = added.partition_point(row => is_last or not child.last_key.is_before(row.key()))
 
     // allow(may-not-terminate): each call is a level lower in the tree.
     @merge(edit cache, child, removed[removed_at..removed_end], added[added_at..added_end])
@@ -102,11 +103,11 @@ fn Rewriter.merge(edit self, edit cache: PageCache, subtree: Subtree, removed: [
   }
 }
 
-fn Rewriter.merge_leaf(edit self, stored: [Row], removed: [Key], added: [Row]) {
+fn Rewriter.merge_leaf(edit self, stored: [T], removed: [Key], added: [T]) {
   // It keeps each stored row that isn't removed and each added one, once, and takes in no other.
   spec is_sorted = are_in_order(stored)
   claim if is_sorted {
-    every row: Row {
+    every row: T {
       @rows.count_of(row)
         == (old @rows).count_of(row) + times_kept(row, stored, removed) + added.count_of(row)
     }
@@ -117,12 +118,12 @@ fn Rewriter.merge_leaf(edit self, stored: [Row], removed: [Key], added: [Row]) {
     invariant 0 <= removed_at <= removed.size and 0 <= added_at <= added.size
     invariant if is_sorted {
       every r in 0..removed_at {
-        every i in index..stored.size { removed[r].is_before(key_of(stored[i])) }
+        every i in index..stored.size { removed[r].is_before(stored[i].key()) }
       }
     }
 
     invariant if is_sorted {
-      every one: Row {
+      every one: T {
         @rows.count_of(one)
           == (old @rows).count_of(one)
             + times_kept(one, stored[..index], removed[..removed_at])
@@ -130,12 +131,12 @@ fn Rewriter.merge_leaf(edit self, stored: [Row], removed: [Key], added: [Row]) {
       }
     }
 
-    if removed_at < removed.size and removed[removed_at] == key_of(row) {
+    if removed_at < removed.size and removed[removed_at] == row.key() {
       removed_at += 1
       continue
     }
 
-    while added_at < added.size and key_of(added[added_at]).is_before(key_of(row)) {
+    while added_at < added.size and added[added_at].key().is_before(row.key()) {
       @add_row(added[added_at])
       added_at += 1
     }
@@ -153,14 +154,14 @@ fn Rewriter.merge_leaf(edit self, stored: [Row], removed: [Key], added: [Row]) {
   if removed_at < removed.size { panic("a row that's to be removed isn't in the tree") }
 }
 
-spec fn times_kept(row: Row, stored: [Row], removed: [Key]) -> Int {
-  if removed.has(key_of(row)) { 0 } else { stored.count_of(row) }
+spec fn times_kept<T: Item>(row: T, stored: [T], removed: [Key]) -> Int {
+  if removed.has(row.key()) { 0 } else { stored.count_of(row) }
 }
 
-inline fn Rewriter.add_row(edit self, row: Row) {
+inline fn Rewriter.add_row(edit self, row: T) {
   claim @rows == old @rows + [row]
 
-  if @rows.last() is some(last) and not key_of(last).is_before(key_of(row)) {
+  if @rows.last() is some(last) and not last.key().is_before(row.key()) {
     panic("a row is doubled or out of order")
   }
 
@@ -181,21 +182,22 @@ fn Rewriter.write_rows(edit self, edit cache: PageCache, limit: Int) fails Drive
   var at = 0
   while @rows.size - at >= limit {
     left = @rows.size - at
-    var plan = Plan(@rows[at..].first_items(@fanout.rows))
-    if plan.size < left < plan.size + plan.size / 2 { plan = Plan(@rows[at..at + left / 2]) }
-    @write_leaf(edit cache, at, plan)
-    at += plan.size
+    var (page, size) = T.pack(@rows[at..].first_items(@fanout.rows))
+    if size < left < size + size / 2 { (page, size) = T.pack(@rows[at..at + left / 2]) }
+    @write_leaf(edit cache, page, at, size)
+    at += size
   }
 
   @rows.remove_range(0, at)
 }
 
-fn Rewriter.write_leaf(edit self, edit cache: PageCache, start: Size, plan: Plan) fails DriveError {
-  rows = @rows[start..start + plan.size]
-  var bounds = node.bounds_of(rows[0])
-  for row in rows { bounds = bounds.union(node.bounds_of(row)) }
-  last_key = key_of(rows[rows.size - 1])
-  ref = cache.write(@space.allocate(), plan.page(rows))
+fn Rewriter.write_leaf(edit self, edit cache: PageCache, page: Page, start: Size, size: Size)
+    fails DriveError {
+  rows = @rows[start..start + size]
+  var bounds = rows[0].bounds()
+  for row in rows { bounds = bounds.union(row.bounds()) }
+  last_key = rows[rows.size - 1].key()
+  ref = cache.write(@space.allocate(), page)
   @add_orphan(edit cache, Subtree { ref, level: 0, last_key, bounds })
 }
 
@@ -231,7 +233,7 @@ fn Rewriter.write_parent(edit self, edit cache: PageCache, level: Size, count: S
 // Returns false if it has to stop at a page that would be less than half full.
 fn Rewriter.try_closing_below(edit self, edit cache: PageCache, level: u8) -> Bool
     fails DriveError {
-  if 0 < @rows.size < @fanout.fewest_rows() { return false }
+  if 0 < @rows.size < @fanout.fewest_rows(T.sure_to_fit) { return false }
   @write_all_rows(edit cache)
   for below in 0..Int(level) {
     if below == @orphans.size { break }

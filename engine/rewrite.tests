@@ -1,5 +1,7 @@
 import ../drive { Drive, SimulatedDisk }
 import ./inspection { inspect }
+import ./node { key_of }
+import ./rows { Row }
 import ./space { accounts_for }
 
 with Drive = SimulatedDisk.new()
@@ -27,7 +29,7 @@ test "each version has the right rows, and leaves the one before whole" (edits: 
       }
     }
 
-    var rewriter = Rewriter.new(space, fanout)
+    var rewriter = Rewriter<Row>.new(space, fanout)
     new_root = rewriter.update(edit cache, root, removed.map(key_of), added)
     space = rewriter.into_space()
 
@@ -42,7 +44,7 @@ test "each version has the right rows, and leaves the one before whole" (edits: 
 
 test "changing one row writes one page on each level" {
   var cache = PageCache.new(8)
-  var rewriter = Rewriter.new(Space.new(0, []), Fanout { rows: leaf.sure_rows })
+  var rewriter = Rewriter<Row>.new(Space.new(0, []), Fanout { rows: leaf.sure_rows })
   root = rewriter.update(edit cache, none, [], List.filled_by(20_000, license => row(license, 0)))
   expect root?.level == 2
 

@@ -67,6 +67,12 @@ fn Window.end_key(self) -> Key {
 // Visits the matching rows in order of their keys, until `visit` returns false.
 pub fn scan(edit cache: PageCache, root: Subtree?, window: Window, visit: fn(Row) -> Bool)
     fails DriveError | Damaged {
+  scan_leaves(edit cache, root, window, page => scan_leaf(page, window, visit))
+}
+
+// Visits the leaves that may have a match, in order, until `visit` returns false.
+pub fn scan_leaves(edit cache: PageCache, root: Subtree?, window: Window, visit: fn(Page) -> Bool)
+    fails DriveError | Damaged {
   if root is some(subtree) and window.meets(subtree.bounds) {
     _ = scan_subtree(edit cache, subtree, window, visit)
   }
@@ -88,10 +94,10 @@ fn scan_subtree(
   edit cache: PageCache,
   subtree: Subtree,
   window: Window,
-  visit: fn(Row) -> Bool,
+  visit: fn(Page) -> Bool,
 ) -> Bool fails DriveError | Damaged {
   edit page = cache.read(subtree.ref)
-  if subtree.level == 0 { return scan_leaf(page, window, visit) }
+  if subtree.level == 0 { return visit(page) }
 
   (start, end) = (node.seek(page, window.start_key()), node.item_count(page))
   for index in start..end {

@@ -35,7 +35,7 @@ fn random_rows(edit rng: random.Rng) -> List<Row> {
 }
 
 fn tree_of(edit cache: PageCache, rows: [Row]) -> Subtree? {
-  var rewriter = Rewriter.new(Space.new(0, []), fanout)
+  var rewriter = Rewriter<Row>.new(Space.new(0, []), fanout)
   rewriter.update(edit cache, none, [], rows)
 }
 

@@ -177,7 +177,7 @@ pub fn Moves.add_closed(edit self, replay: Replay, edit buffer: List<Row>) {
 // Writes new versions of the shelves that the moves change, and forgets the moves.
 pub fn Moves.carry_out(
   edit self,
-  edit rewriter: Rewriter,
+  edit rewriter: Rewriter<Row>,
   edit cache: PageCache,
   edit shelves: Shelves,
 ) fails DriveError | Damaged {
@@ -191,7 +191,7 @@ pub fn Moves.carry_out(
 }
 
 // Returns shelves that have the rows of a tree in the first release's format, each on its own one.
-pub fn reshelve(edit rewriter: Rewriter, edit cache: PageCache, unsorted: Shelves) -> Shelves
+pub fn reshelve(edit rewriter: Rewriter<Row>, edit cache: PageCache, unsorted: Shelves) -> Shelves
     fails DriveError | Damaged {
   var shelves = empty, moves = Moves(), next_license: u64? = 0
   while next_license.take() is some(first_license) {

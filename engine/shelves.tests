@@ -17,7 +17,9 @@ fn yearly_rows() -> List<Row> {
 }
 
 test "one tree's rows are shelved by era, and each is found again" {
-  var cache = PageCache.new(3), rewriter = Rewriter.new(Space.new(0, []), fanout), unsorted = empty
+  var cache = PageCache.new(3)
+  var rewriter = Rewriter<Row>.new(Space.new(0, []), fanout)
+  var unsorted = empty
   unsorted[open_shelf] = rewriter.update(edit cache, none, [], yearly_rows())
   shelves = reshelve(edit rewriter, edit cache, unsorted)
 
