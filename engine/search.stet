@@ -3,7 +3,7 @@ import ../drive { DriveError, PageNumber }
 import ./cache { PageCache }
 import ./layout { Damaged, Page }
 import ./leaf { Leaf }
-import ./node { Bounds, Key, Subtree }
+import ./node { Bounds, Item, Key, Subtree }
 import ./rows { Day, Micros, Row, still_believed }
 
 // Matches the rows of some licenses that apply on any of some days, that had been recorded by one
@@ -43,8 +43,8 @@ pub fn Window.ever(license: u64, first_day: Day, last_day: Day) -> Window {
 // Narrows it to the current rows, among which a search can go straight to the first day.
 pub fn Window.only_current(self) -> Window { Window { ..self, believed_at: still_believed - 1 } }
 
-pub fn Window.matches(self, row: Row) -> Bool {
-  @first_license <= row.license <= @last_license and @meets(node.bounds_of(row))
+pub fn Window.matches(self, item: any Item) -> Bool {
+  @first_license <= item.key().license <= @last_license and @meets(item.bounds())
 }
 
 fn Window.meets(self, bounds: Bounds) -> Bool {

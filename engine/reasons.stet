@@ -1,0 +1,133 @@
+// The reasons that have been migrated. They have trees of their own, so a search for rows reads
+// none of them. Like history, they're shelved by era, and are in order of license and age.
+//
+// A leaf has its number of reasons, and then each one as it differs from the one before.
+import leb128
+import ../drive { DriveError, page_size }
+import ./cache { PageCache }
+import ./layout { Damaged, Page }
+import ./node { Bounds, Item, Key }
+import ./rewrite { Rewriter }
+import ./rows { Day, Micros, end_of_time }
+import ./search { Window }
+import ./shelves { Shelves }
+
+pub const most_bytes = 300
+
+// Why the commit at a moment gave a license its count on some days. The text isn't empty, and no
+// later correction in that commit names any of the days.
+pub data Reason { license: u64, at: Micros, first_day: Day, last_day: Day, text: Text }
+
+const reasons_at = 2
+const blank = Reason { license: 0, at: 0, first_day: 0, last_day: 0, text: "" }
+
+pub Reason is Item {
+  sure_to_fit = (page_size - reasons_at) / (5 * leb128.max_size + most_bytes)
+
+  fn key(self) -> Key {
+    Key { license: @license, known_until: @at, last_day: @last_day }
+  }
+
+  fn bounds(self) -> Bounds {
+    Bounds { first_day: @first_day, last_day: @last_day, known_from: @at, known_until: @at }
+  }
+
+  fn pack(reasons: [Reason]) -> (Page, Size) {
+    var page = layout.blank_page(), end = reasons_at, size = 0, bytes = List<u8>()
+    for reason in reasons {
+      bytes.clear()
+      if size == 0 {
+        put(edit bytes, reason, blank)
+      } else {
+        put(edit bytes, reason, reasons[size - 1])
+      }
+
+      if bytes.size > page_size - end { break }
+      page[end..end + bytes.size].copy_from(bytes)
+      end += bytes.size
+      size += 1
+    }
+
+    page.store_le16(0, u16(size))
+    (page, size)
+  }
+
+  fn unpack(page: Page) -> List<Reason> {
+    var reasons = List<Reason>(), at = reasons_at
+    for index in 0..node.item_count(page) {
+      reason = if index == 0 {
+        load(page, edit at, blank)
+      } else {
+        load(page, edit at, reasons[index - 1])
+      }
+
+      reasons.push(reason)
+    }
+
+    reasons
+  }
+}
+
+// A period with no end has the length 0. A text that's the same as the one before has the size 0,
+// so the parts of a correction that was split don't repeat it.
+fn put(edit bytes: List<u8>, reason: Reason, previous: Reason) {
+  Reason { license, at, first_day, last_day, text } = reason
+  leb128.put(edit bytes, license -% previous.license)
+  leb128.put_zigzag(edit bytes, at -% previous.at)
+  leb128.put_zigzag(edit bytes, first_day - previous.first_day)
+  leb128.put(edit bytes, if last_day == end_of_time { 0 } else { u64(last_day - first_day + 1) })
+  if text == previous.text { return leb128.put(edit bytes, 0) }
+  leb128.put(edit bytes, u64(text.size))
+  bytes.extend(text)
+}
+
+// A page is trusted here, since the cache has checked its checksum.
+fn load(page: Page, edit at: Int, previous: Reason) -> Reason {
+  license = previous.license +% next(page, edit at)
+  moment = previous.at +% leb128.from_zigzag(next(page, edit at))
+  first_day = i32(previous.first_day + leb128.from_zigzag(next(page, edit at)))
+  length = i32(next(page, edit at))
+  last_day = if length == 0 { end_of_time } else { first_day + length - 1 }
+  size = Int(next(page, edit at))
+  text: Str = if size == 0 {
+    previous.text
+  } else {
+    page[at..at + size].utf8() else panic("a reason is text")
+  }
+
+  at += size
+  Reason { license, at: moment, first_day, last_day, text }
+}
+
+fn next(page: Page, edit at: Int) -> u64 {
+  leb128.read(page, edit at) else panic("a leaf is whole")
+}
+
+// Returns the reasons that match, a shelf at a time. A reason matches if its commit is after the
+// window's `believed_at`, and no later than its `recorded_by`.
+pub fn collect(edit cache: PageCache, roots: Shelves, window: Window) -> List<Reason>
+    fails DriveError | Damaged {
+  var found = List<Reason>()
+  for root in roots {
+    search.scan_leaves(edit cache, root, window, page => {
+      found.append(Reason.unpack(page).filter(reason => window.matches(reason)))
+      true
+    })
+  }
+
+  found
+}
+
+// Writes new versions of the shelves that some reasons go on. Those are in order of their keys.
+pub fn shelve(
+  edit rewriter: Rewriter<Reason>,
+  edit cache: PageCache,
+  edit roots: Shelves,
+  take added: List<Reason>,
+) fails DriveError | Damaged {
+  var by_shelf = List.filled(shelves.shelf_count, List<Reason>())
+  for reason in take added { by_shelf[shelves.shelf_of(reason.key())].push(reason) }
+  for shelf, edit root in roots {
+    root = rewriter.update(edit cache, root, [], by_shelf[shelf])
+  }
+}
