@@ -4,6 +4,9 @@
 // in order of slot. Each part of a correction is a column of bits, as wide as its spread in this
 // commit. A slot's low bits are such a column, and its high bits are the number of zeros before
 // the correction's own one in a bitmap (Elias-Fano coding). So a reader can start at any slot.
+//
+// Any reasons come last, each after its size and the number of corrections that it skips. So a
+// record with none is as earlier builds wrote it.
 import leb128
 import ./bits { Width }
 import ./roster { Roster, Slot }
@@ -59,16 +62,19 @@ pub type Record {
 }
 
 pub fn Record.size(self) -> Size { @shape.size }
-pub fn Record.bytes(self) -> [u8] { @padded[..@starts.end] }
+pub fn Record.bytes(self) -> [u8] { @padded[..@padded.size - bits.padding] }
+pub fn Record.has_reasons(self) -> Bool { @bytes().size > @starts.end }
 
 data Item { count: u64, first_day: Day, last_day: Day, is_withdrawn: Bool }
 
-// Packs a commit that's to follow those whose licenses are in the roster.
+// Packs a commit that's to follow those whose licenses are in the roster. It has a reason for
+// each change, which may be empty, or else no reasons at all.
 pub inline fn Record.new(
   roster: Roster,
   at: Micros,
   size: Size,
   change_at: fn(Int) -> Change,
+  reasons: [Text] = [],
 ) -> Record {
   var newcomers = Roster(), order = List.filled(size, u64(0))
   items = List.filled_by(size, index => {
@@ -82,7 +88,42 @@ pub inline fn Record.new(
   })
 
   sort_by_slot(edit order, roster.licenses.size + newcomers.licenses.size)
-  pack(at, newcomers.licenses, order.map(key => items[index_in(key)]), order)
+  var record = pack(at, newcomers.licenses, order.map(key => items[index_in(key)]), order)
+  if not reasons.is_empty() { record.put_reasons(reasons, order) }
+  record
+}
+
+fn Record.put_reasons(edit self, reasons: [Text], order: [u64]) {
+  @padded.truncate(@starts.end)
+  var skipped: u64 = 0
+  for key in order {
+    reason = reasons[index_in(key)]
+    if reason.is_empty() {
+      skipped += 1
+      continue
+    }
+
+    leb128.put(edit @padded, replace(edit skipped, 0))
+    leb128.put(edit @padded, u64(reason.size))
+    @padded.extend(reason)
+  }
+
+  @padded.grow_by(bits.padding, 0)
+}
+
+// Returns each correction's reason, by its position. It's empty for one that has none.
+pub fn Record.reasons(self) -> List<Str> {
+  bytes = @bytes()
+  var reasons = List<Str>(), at: Int = @starts.end
+  while at < bytes.size {
+    reasons.grow_by(Int(next(bytes, edit at)), "")
+    size = Int(next(bytes, edit at))
+    reasons.push(bytes[at..at + size].utf8() else panic("a reason is text"))
+    at += size
+  }
+
+  reasons.grow_to(@size(), "")
+  reasons
 }
 
 // A radix sort, a byte at a time. It keeps the order of one license's corrections.

@@ -45,6 +45,22 @@ test "a record gives back each license's corrections in order, from any slot" (s
     == changes.sorted_by(change => roster.slot_of(change.license) else panic("it was added"))
 }
 
+test "a record gives back each correction's reason" (told: List<(u8, Text)>) {
+  record = Record(
+    Roster(),
+    0,
+    told.size,
+    index => Change { license: told[index].0 % 3, first_day: 0, last_day: 0, count: u64(index) },
+    told.map(((_, reason)) => reason),
+  )
+
+  back = Record.from_bytes(record.bytes())
+  expect back == record and back.has_reasons() == told.any(((_, reason)) => not reason.is_empty())
+  var expected = List<Text>()
+  back.each_change(0, 3, (_, _, _, index) => expected.push(told[index else panic("it has one")].1))
+  expect back.reasons().map(reason => "{reason}") == expected
+}
+
 test "a usual correction takes under 28 bits" {
   var rng = random.new(1), roster = roster_of(List.filled_by(50_000, index => u64(index)))
   record = Record(roster, 0, 1100, _ => {

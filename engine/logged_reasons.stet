@@ -1,0 +1,65 @@
+// The reasons that have been given since the last migration. They're kept in memory by license, and
+// rebuilt from the log. Which of them were overruled is worked out when they're needed.
+import ./reasons { Reason }
+import ./record { Record }
+import ./replay { Replay }
+import ./roster { Roster }
+import ./rows { Change, Day, Micros }
+import ./search { Window }
+
+// A correction, and where its reason is among the texts.
+data Entry { at: Micros, first_day: Day, last_day: Day, start: Size, end: Size }
+
+pub type LoggedReasons {
+  by_license: Map<u64, List<Entry>> = Map(),  // In the order that they were made.
+  texts: Text = "",
+}
+
+pub fn LoggedReasons.new() -> LoggedReasons { LoggedReasons {} }
+
+// The roster has to have the record's licenses.
+pub fn LoggedReasons.add(edit self, record: Record, roster: Roster) {
+  if not record.has_reasons() { return }
+  texts = record.reasons()
+  var position = 0, reasoned_slot: Size? = none
+  record.each_change(0, roster.licenses.size, (slot, first_day, last_day, _) => {
+    start = @texts.size
+    @texts.add(texts[position])
+    position += 1
+
+    // A correction with no reason only matters if it may overrule one that has.
+    if @texts.size > start { reasoned_slot = slot }
+    if reasoned_slot == slot {
+      entry = Entry { at: record.at, first_day, last_day, start, end: @texts.size }
+      @by_license.get_or_insert(roster.licenses[slot], []).push(entry)
+    }
+  })
+}
+
+pub fn LoggedReasons.sorted_licenses(self) -> List<u64> { @by_license.keys().sorted() }
+
+// Adds the reasons that match a window on one license to a list, in order of moment and date.
+// They're only right about the window's days.
+pub fn LoggedReasons.collect(self, window: Window, edit found: List<Reason>) {
+  license = window.first_license
+  entries = @by_license.get(license) else return
+  var replay = Replay()
+  for commit in entries.chunks_by(entry => entry.at) {
+    at = commit[0].at
+    if not (window.believed_at < at <= window.recorded_by) { continue }
+
+    // It replays each correction with its position for a count.
+    replay.begin(window.first_day, window.last_day)
+    for index, Entry { first_day, last_day, .. } in commit {
+      replay.correct(Change { license, first_day, last_day, count: u64(index) }, at)
+    }
+
+    for position in replay.current {
+      row = replay.rows[position]
+      Entry { start, end, .. } = commit[row.count]
+      if start == end { continue }
+      text = @texts[start..end]
+      found.push(Reason { license, at, first_day: row.first_day, last_day: row.last_day, text })
+    }
+  }
+}
