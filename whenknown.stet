@@ -122,7 +122,7 @@ pub fn Store.open(cache_pages: CachePages = default_cache_pages) -> Store
   copies = header.recover(default_log_pages) else fail Refusal.no_store
   var store = Store.from_header(Header { ..copies.trusted, commits: 0 }, cache_pages)
   Header { generation, log_pages, commits, .. } = copies.trusted
-  if store.saved.is_first_format {
+  if store.saved.format == :first {
     var log = FirstLog.new(generation, log_pages)
     while log.read_next(is_saved: store.saved.commits < commits) is some(commit) {
       store.apply(
@@ -354,7 +354,8 @@ fn Store.empty_log(edit self) fails DriveError | Damaged {
     commits: 0,
   }
 
-  if replace(edit next.is_first_format, false) {
+  if next.format == :first {
+    next.format = :packed
     next.current = shelves.reshelve(edit rewriter, edit @cache, @saved.current)
     next.history = shelves.reshelve(edit rewriter, edit @cache, @saved.history)
   }

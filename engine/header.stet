@@ -11,11 +11,16 @@ import ./node { Subtree }
 import ./rows { Micros }
 import ./shelves { Shelves }
 
-// The first release can't read packed pages, and the new magic keeps it from trying.
-const magic = "WHENKNW2"
-const first_magic = "WHENKNW1"
+// A build refuses a disk whose magic it doesn't know. The next migration converts the first format,
+// and a store only takes the last one when it's given a reason, which an earlier build would drop.
+pub table Format | magic: Str {
+  first          | "WHENKNW1"
+  packed         | "WHENKNW2"
+  with_reasons   | "WHENKNW3"
+}
 
 const commits_at = 32 + 128 * shelves.shelf_count
+const reasons_at = commits_at + 8
 
 // A Drive doesn't say where it ends, so the search for a store with no header needs a limit.
 const tree_pages_searched = 16
@@ -23,10 +28,11 @@ const tree_pages_searched = 16
 pub data Header {
   generation: u64,  // Only log pages of this generation count.
   log_pages: u32,
-  sealed_through: Micros,  // The moment of the last commit before those in the log.
+  sealed_through: Micros,            // The moment of the last commit before those in the log.
   current: Shelves = shelves.empty,  // The rows that were believed at that moment.
   history: Shelves = shelves.empty,  // Those that had been superseded.
-  is_first_format: Bool = false,  // The first release wrote it, and the next migration converts it.
+  reasons: Shelves = shelves.empty,  // Those of the commits up to that moment.
+  format: Format = :packed,
   commits: u64 = 0,  // How many the log has. Earlier builds left this at 0.
 }
 
@@ -75,13 +81,14 @@ fn save_copy(page: PageNumber, header: Header) fails DriveError {
 
 fn write_copy(page: PageNumber, header: Header) fails DriveError {
   var bytes = layout.blank_page()
-  bytes[4..12].copy_from(if header.is_first_format { first_magic } else { magic })
+  bytes[4..12].copy_from(header.format.magic)
   bytes.store_le32(12, header.log_pages)
   bytes.store_le64(16, header.generation)
   store_micros(edit bytes, 24, header.sealed_through)
   for shelf in 0..shelves.shelf_count {
     store_root(edit bytes[32 + 128 * shelf..], header.current[shelf])
     store_root(edit bytes[96 + 128 * shelf..], header.history[shelf])
+    store_root(edit bytes[reasons_at + 64 * shelf..], header.reasons[shelf])
   }
 
   bytes.store_le64(commits_at, header.commits)
@@ -140,20 +147,20 @@ pub fn Copies.mend(self, header: Header) fails DriveError {
 }
 
 fn decode(page: PageNumber, bytes: Page) -> Header? {
-  is_first_format = bytes[4..].starts_with(first_magic)
-  if not (is_first_format or bytes[4..].starts_with(magic)) { return none }
+  format = try Format.all.first_where(it => bytes[4..].starts_with(it.magic))
   if not layout.is_stamped(page, bytes) { return none }
   var header = Header {
     log_pages: bytes.load_le32(12),
     generation: bytes.load_le64(16),
     sealed_through: load_micros(bytes, 24),
-    is_first_format,
+    format,
     commits: bytes.load_le64(commits_at),
   }
 
   for shelf in 0..shelves.shelf_count {
     header.current[shelf] = load_root(bytes[32 + 128 * shelf..])
     header.history[shelf] = load_root(bytes[96 + 128 * shelf..])
+    header.reasons[shelf] = load_root(bytes[reasons_at + 64 * shelf..])
   }
 
   header
