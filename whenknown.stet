@@ -13,6 +13,7 @@ import ./engine/first_log { FirstLog }
 import ./engine/header { Copies, Header }
 import ./engine/layout
 import ./engine/pending { Pending }
+import ./engine/reasons as reason_trees { Reason, most_reason_bytes }
 import ./engine/record { Record }
 import ./engine/replay { Replay }
 import ./engine/rewrite { Fanout, Rewriter }
@@ -41,6 +42,7 @@ pub type Refusal =
   | must_reopen
   | too_far_ahead
   | out_of_order
+  | reason_too_long
 
 Refusal is Shown {
   fn text(self) -> Text {
@@ -53,6 +55,7 @@ Refusal is Shown {
       :must_reopen => "a write failed, or another store has written, so open the store again"
       :too_far_ahead => "the moment is over 365 days after the last, and is_leap_meant isn't set"
       :out_of_order => "the earlier moment is after the later one"
+      :reason_too_long => "a reason is longer than {most_reason_bytes} bytes"
     }
   }
 }
@@ -72,6 +75,9 @@ const longest_step = 365 * 24h
 
 // However badly they pack, this many corrections fit on each page of an empty log.
 const corrections_per_page = 162
+
+// So many bytes of a reason take no more of the log than a correction may.
+const reason_bytes_per_correction = 20
 
 type Log = packed(CommitLog) | first_format(FirstLog)
 
@@ -146,8 +152,11 @@ pub fn Store.open(cache_pages: CachePages = default_cache_pages) -> Store
 
 fn Store.from_header(saved: Header, cache_pages: CachePages) -> Store fails DriveError | Damaged {
   var cache = PageCache.new(cache_pages)
-  in_use =
-    shelves.list_pages(edit cache, saved.current) + shelves.list_pages(edit cache, saved.history)
+
+  // The rows' index pages come last, so they're the ones that stay in a small cache.
+  in_use = shelves.list_pages(edit cache, saved.reasons)
+    + shelves.list_pages(edit cache, saved.current)
+    + shelves.list_pages(edit cache, saved.history)
   Store {
     saved,
     log: :packed(CommitLog.new(saved.generation, saved.log_pages)),
@@ -165,12 +174,23 @@ pub fn Store.sealed_through(self) -> Moment? { Moment.checked_from_micros(@seale
 // last commit. They're saved together or not at all, and are durable once this returns. Where two
 // of them overlap, the later one in the list wins.
 //
+// To say why, give one reason for each correction, in the same order. Each has up to 300 bytes, and
+// an empty one is no reason. Toward the commit's size, a reason counts as one more correction for
+// each 20 bytes or part of that.
+//
 // A moment more than 365 days after the last commit's is refused, unless `is_leap_meant` is set.
 //
 // If the disk fails, the commit may still have been saved. To find out, open the store again, and
 // see whether `sealed_through` has reached its moment.
-pub fn Store.commit(edit self, at: Moment, corrections: [Correction], is_leap_meant: Bool = false)
-    fails Refusal | DriveError | Damaged uses Drive {
+pub fn Store.commit(
+  edit self,
+  at: Moment,
+  corrections: [Correction],
+  is_leap_meant: Bool = false,
+  reasons: [Text] = [],
+) fails Refusal | DriveError | Damaged uses Drive {
+  require reasons.is_empty() or reasons.size == corrections.size
+
   claim if succeeds { old @sealed < at.micros() == @sealed } else { @sealed == old @sealed }
   claim if succeeds { Store.append returned _ }
   claim if succeeds {
@@ -182,7 +202,9 @@ pub fn Store.commit(edit self, at: Moment, corrections: [Correction], is_leap_me
   // It's refused for just these reasons, and then writes nothing.
   spec is_refused = old @is_in_doubt
     or at.micros() <= old @sealed
-    or corrections.size > corrections_per_page * Int(old @saved.log_pages)
+    or reasons.any(reason => reason.size > 300)
+    or corrections.size + reasons.sum(reason => reason.size.ceil_div(20))
+      > corrections_per_page * Int(old @saved.log_pages)
   spec is_slip = not is_leap_meant
     and old @sealed != before_any_commit
     and at.micros() - old @sealed > 365 * 24 * 60 * 60 * 1_000_000
@@ -204,7 +226,9 @@ pub fn Store.commit(edit self, at: Moment, corrections: [Correction], is_leap_me
 
   if @is_in_doubt { fail Refusal.must_reopen }
   if at.micros() <= @sealed { fail Refusal.not_later }
-  if corrections.size > corrections_per_page * Int(@saved.log_pages) { fail Refusal.too_large }
+  if reasons.any(reason => reason.size > most_reason_bytes) { fail Refusal.reason_too_long }
+  size = corrections.size + reasons.sum(reason => reason.size.ceil_div(reason_bytes_per_correction))
+  if size > corrections_per_page * Int(@saved.log_pages) { fail Refusal.too_large }
 
   // This comes before the test for a leap, since a store that's behind can't judge one.
   copies = @check_header()
@@ -212,12 +236,13 @@ pub fn Store.commit(edit self, at: Moment, corrections: [Correction], is_leap_me
   @mend_header(copies)
 
   // A migration empties the roster that the record refers to, so it has to be packed again.
-  var record = @pack(at, corrections)
+  var record = @pack(at, corrections, reasons)
   if not @has_room(record) {
     @empty_log()
-    record = @pack(at, corrections)
+    record = @pack(at, corrections, reasons)
   }
 
+  if record.has_reasons() and @saved.format != :with_reasons { @shut_out_earlier_builds() }
   @is_in_doubt = true
   @append(record, corrections)
   @is_in_doubt = false
@@ -261,12 +286,22 @@ fn Store.mend_header(edit self, copies: Copies) fails DriveError {
   @is_in_doubt = false
 }
 
-fn Store.pack(self, at: Moment, corrections: [Correction]) -> Record {
+// An earlier build would open the disk by either copy of the header, and its next migration would
+// lose the reasons. So both copies change before the first reason is written.
+fn Store.shut_out_earlier_builds(edit self) fails DriveError {
+  @is_in_doubt = true
+  header.save(Header { ..@saved, format: :with_reasons })
+  @is_in_doubt = false
+  @saved.format = :with_reasons
+}
+
+fn Store.pack(self, at: Moment, corrections: [Correction], reasons: [Text]) -> Record {
   Record(
     @pending.roster,
     at.micros(),
     corrections.size,
     index => facts.change_of(corrections[index]),
+    reasons,
   )
 }
 
@@ -274,7 +309,7 @@ fn Store.has_room(self, record: Record) -> Bool {
   match @log {
     :packed(log) => log.has_room(record.bytes(), @fanout.log_bytes)
       and @pending.has_room(record, @saved.log_pages)
-    :first_format(log) => log.has_room(record.size())
+    :first_format(log) => log.has_room(record.size()) and not record.has_reasons()
   }
 }
 
@@ -311,8 +346,9 @@ pub fn Store.correct(
   period: Period,
   count: u64?,
   is_leap_meant: Bool = false,
+  reason: Str = "",
 ) fails Refusal | DriveError | Damaged uses Drive {
-  @commit(at, [Correction { license, period, count }], is_leap_meant)
+  @commit(at, [Correction { license, period, count }], is_leap_meant, [reason])
 }
 
 // Records that nothing more became known up to a moment, so that questions can be asked about it.
@@ -324,11 +360,15 @@ pub fn Store.seal(edit self, through: Moment, is_leap_meant: Bool = false)
 fn Store.apply(edit self, take record: Record) {
   @sealed = record.at
   @saved.commits += 1
+
+  // The store may have been opened by an old copy of the header, which is about to be mended.
+  if record.has_reasons() { @saved.format = :with_reasons }
   @pending.add(record)
 }
 
-// Moves the superseded rows to history pages and the new rows to current pages, and empties the
-// log. It changes no answer, whether it succeeds, fails or is cut short by a crash.
+// Moves the superseded rows to history pages, the new rows to current pages and the reasons to
+// their own, and empties the log. It changes no answer, whether it succeeds, fails or is cut short
+// by a crash.
 pub fn Store.migrate(edit self) fails Refusal | DriveError | Damaged uses Drive {
   claim (fails Refusal(_)) == (old @is_in_doubt or has_read_another(old @saved))
   claim if fails Refusal(_) { Drive.write never called }
@@ -361,6 +401,8 @@ fn Store.empty_log(edit self) fails DriveError | Damaged {
   }
 
   @move_rows(edit rewriter, edit next)
+  var reason_rewriter: Rewriter<Reason> = rewrite.switch_items(rewriter)
+  @move_reasons(edit reason_rewriter, edit next)
   Drive.flush()
 
   // One write both switches to the new trees and retires the log that they've taken in.
@@ -371,7 +413,7 @@ fn Store.empty_log(edit self) fails DriveError | Damaged {
   @saved = next
   @log = :packed(CommitLog.new(next.generation, next.log_pages))
   @pending = Pending()
-  @space = rewriter.into_space()
+  @space = reason_rewriter.into_space()
 }
 
 // Closes and splits the rows that the log's corrections overlap, a batch of licenses at a time.
@@ -390,6 +432,18 @@ fn Store.move_rows(edit self, edit rewriter: Rewriter<Row>, edit next: Header)
     if current.size + history.size >= @fanout.batch or index + 1 == licenses.size {
       current.carry_out(edit rewriter, edit @cache, edit next.current)
       history.carry_out(edit rewriter, edit @cache, edit next.history)
+    }
+  }
+}
+
+fn Store.move_reasons(edit self, edit rewriter: Rewriter<Reason>, edit next: Header)
+    fails DriveError | Damaged {
+  var batch = List<Reason>()
+  licenses = @pending.reasons.sorted_licenses()
+  for index, license in licenses {
+    @pending.reasons.collect(Window.ever(license, rows.dawn_of_time, rows.end_of_time), edit batch)
+    if batch.size >= @fanout.batch or index + 1 == licenses.size {
+      reason_trees.shelve(edit rewriter, edit @cache, edit next.reasons, batch.take())
     }
   }
 }
@@ -529,8 +583,8 @@ pub fn Store.differences(
 }
 
 // Returns the steps that a license's counts took during a period, in the commits after the earlier
-// moment and up to the later one. They're in order of moment and date. The moments can be left out,
-// as for `differences`.
+// moment and up to the later one. They're in order of moment and date. A correction that changed no
+// count only makes a step if it has a reason. The moments can be left out, as for `differences`.
 pub fn Store.explanation(
   edit self,
   license: u64,
@@ -543,8 +597,11 @@ pub fn Store.explanation(
   days = facts.days_of(period)
   window = Window { ..Window.ever(license, days.0, days.1), recorded_by: end, believed_at: start }
 
+  var reasons = reason_trees.collect(edit @cache, @saved.reasons, window)
+  @pending.reasons.collect(window, edit reasons)
+
   var found = List<Step>()
-  steps.each_step(@believed_rows(window), days, (start, end), (at, stretch) => {
+  steps.each_step(@believed_rows(window), reasons, days, (start, end), (at, stretch) => {
     found.push(facts.step_of(at, stretch))
   })
 

@@ -1,8 +1,9 @@
 // Compares two sets of rows day by day, so that it makes no difference how the rows were split.
+import ./reasons { Reason }
 import ./rows { Day, Row }
 
-// Neighboring days that have the same two counts.
-pub data Stretch { first_day: Day, last_day: Day, before: u64?, after: u64? }
+// Neighboring days that have the same two counts, and the same reason or none.
+pub data Stretch { first_day: Day, last_day: Day, before: u64?, after: u64?, reason: Text? }
 
 // Visits the stretches on which each license's counts differ. Both lists of rows are in order of
 // license and date.
@@ -10,7 +11,7 @@ pub fn each_difference(before: [Row], after: [Row], days: (Day, Day), visit: fn(
   var earlier = before, later = after
   while lowest(earlier.first()?.license, later.first()?.license) is some(license) {
     (earlier_end, later_end) = (end_of_license(earlier, license), end_of_license(later, license))
-    for stretch in stretches(earlier[..earlier_end], later[..later_end], days) {
+    for stretch in stretches(earlier[..earlier_end], later[..later_end], [], days) {
       visit(license, stretch)
     }
 
@@ -24,16 +25,22 @@ fn end_of_license(rows: [Row], license: u64) -> Size {
   rows.find_where(row => row.license != license) else rows.size
 }
 
-// Returns the longest stretches of some days on which one license's counts differ. Both lists of
-// rows are in order of date.
-pub fn stretches(before: [Row], after: [Row], days: (Day, Day)) -> List<Stretch> {
+// Returns the longest stretches of some days on which one license's counts differ, or that have
+// a reason. Each list is in order of date.
+pub fn stretches(
+  before: [Row],
+  after: [Row],
+  reasons: [Reason],
+  days: (Day, Day),
+) -> List<Stretch> {
   var found = List<Stretch>(), day = days.0
   while day <= days.1 {
     (was, was_through) = count_from(before, day)
     (now, now_through) = count_from(after, day)
-    last_day = min(days.1, min(was_through, now_through))
-    if was != now {
-      join(edit found, Stretch { first_day: day, last_day, before: was, after: now })
+    (reason, reason_through) = reason_from(reasons, day)
+    last_day = min(min(days.1, reason_through), min(was_through, now_through))
+    if was != now or reason is not none {
+      join(edit found, Stretch { first_day: day, last_day, before: was, after: now, reason })
     }
 
     day = last_day + 1
@@ -48,7 +55,17 @@ fn count_from(rows: [Row], day: Day) -> (u64?, Day) {
   if row.first_day <= day { (row.count, row.last_day) } else { (none, row.first_day - 1) }
 }
 
-fn join(edit found: List<Stretch>, next: Stretch) {
+fn reason_from(reasons: [Reason], day: Day) -> (Text?, Day) {
+  next = reasons.partition_point(it => it.last_day < day)
+  reason = reasons.get(next) else return (none, Day.max_value())
+  if reason.first_day <= day {
+    (reason.text, reason.last_day)
+  } else {
+    (none, reason.first_day - 1)
+  }
+}
+
+fn join(edit found: List<Stretch>, take next: Stretch) {
   if found.last() is some(last) and last.runs_into(next) {
     found[found.size - 1].last_day = next.last_day
   } else {
@@ -57,5 +74,8 @@ fn join(edit found: List<Stretch>, next: Stretch) {
 }
 
 fn Stretch.runs_into(self, next: Stretch) -> Bool {
-  @last_day + 1 == next.first_day and @before == next.before and @after == next.after
+  @last_day + 1 == next.first_day
+    and @before == next.before
+    and @after == next.after
+    and @reason == next.reason
 }

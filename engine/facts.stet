@@ -28,8 +28,8 @@ pub data Version { fact: Fact, superseded_at: Moment? }
 // Days on which a license had one count at an earlier moment, and another at a later one.
 pub data Difference { license: u64, period: Period, before: u64?, after: u64? }
 
-// What one commit did to a license's count on some days.
-pub data Step { at: Moment, period: Period, before: u64?, after: u64? }
+// What one commit did to a license's count on some days, and why.
+pub data Step { at: Moment, period: Period, before: u64?, after: u64?, reason: Text? }
 
 pub inline fn day_of(date: Date) -> Day { calendar.day_of(date) }
 
@@ -59,8 +59,8 @@ pub fn difference_of(license: u64, stretch: Stretch) -> Difference {
 }
 
 pub fn step_of(at: Micros, stretch: Stretch) -> Step {
-  Stretch { before, after, .. } = stretch
-  Step { at: moment_of(at), period: dates_of(stretch), before, after }
+  Stretch { before, after, reason, .. } = stretch
+  Step { at: moment_of(at), period: dates_of(stretch), before, after, reason }
 }
 
 fn dates_of(stretch: Stretch) -> Period {

@@ -7,6 +7,7 @@ import parallel
 import ./bits
 import ./changes { Changes, Progress, ask }
 import ./facts { Fact }
+import ./logged_reasons { LoggedReasons }
 import ./node
 import ./record { Record }
 import ./replay { Replay }
@@ -23,6 +24,7 @@ const report_part = 2048
 pub type Pending {
   corrections: Size = 0,
   pub readonly roster: Roster = Roster(),
+  pub readonly reasons: LoggedReasons = LoggedReasons(),
   moments: List<Micros> = [],    // Those of the commits.
   made_before: List<Size> = [],  // For each commit, the number of corrections before it.
   backlog: List<Record> = [],    // The last few commits, which aren't in `by_slot` yet.
@@ -53,6 +55,7 @@ pub fn Pending.has_room(self, record: Record, log_pages: Size) -> Bool {
 pub fn Pending.add(edit self, take record: Record) {
   if @moments.last() is some(last) and last >= record.at { panic("a commit is out of order") }
   for license in record.new_licenses { @roster.add(license) }
+  @reasons.add(record, @roster)
   @made_before.push(@corrections)
   @corrections += record.size()
   @moments.push(record.at)

@@ -12,7 +12,7 @@ import ./rows { Day, Micros, end_of_time }
 import ./search { Window }
 import ./shelves { Shelves }
 
-pub const most_bytes = 300
+pub const most_reason_bytes = 300
 
 // Why the commit at a moment gave a license its count on some days. The text isn't empty, and no
 // later correction in that commit names any of the days.
@@ -22,7 +22,7 @@ const reasons_at = 2
 const blank = Reason { license: 0, at: 0, first_day: 0, last_day: 0, text: "" }
 
 pub Reason is Item {
-  sure_to_fit = (page_size - reasons_at) / (5 * leb128.max_size + most_bytes)
+  sure_to_fit = (page_size - reasons_at) / (5 * leb128.max_size + most_reason_bytes)
 
   fn key(self) -> Key {
     Key { license: @license, known_until: @at, last_day: @last_day }

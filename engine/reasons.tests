@@ -52,7 +52,7 @@ fn reasons_of_year(edit rng: random.Rng, number: Int) -> List<Reason> {
       at: number * year,
       first_day,
       last_day: first_day + i32(rng.below(3)),
-      text: "{rng.below(3)}".repeat(if rng.chance(0.5) { most_bytes } else { 1 }),
+      text: "{rng.below(3)}".repeat(if rng.chance(0.5) { most_reason_bytes } else { 1 }),
     }
   })
 

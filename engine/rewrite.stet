@@ -69,6 +69,12 @@ pub fn Rewriter.update(
 
 pub fn Rewriter.retire(edit self, pages: [PageNumber]) { @replaced.extend(pages) }
 
+// Returns a rewriter for another kind of tree, which keeps off the pages that this one has
+// replaced.
+pub fn switch_items<T: Item, U: Item>(take done: Rewriter<T>) -> Rewriter<U> {
+  Rewriter { fanout: done.fanout, space: take done.space, replaced: take done.replaced }
+}
+
 // Returns what's free once the old versions are no longer needed.
 pub fn Rewriter.into_space(take self) -> Space {
   var space = take @space

@@ -37,3 +37,8 @@ pub fn any_corrections(edit rng: random.Rng) -> List<Correction> {
     Correction { license: u64(rng.below(20)), period: days(rng.below(9), 9), count: rng.next() }
   })
 }
+
+// There are few, so that neighboring days often have the same one.
+pub fn any_reason(edit rng: random.Rng) -> Text {
+  if rng.chance(0.1) { "가".repeat(100) } else { ["", "", "A", "B"][rng.below(4)] }
+}

@@ -2,10 +2,12 @@
 import time { Date }
 import whenknown { Correction, Difference, Period, Step }
 
-pub data Model { told: List<(Moment, Correction)> = [] }
+pub data Model { told: List<(Moment, Correction)> = [], reasons: List<Text> = [] }
 
-pub fn Model.commit(edit self, at: Moment, corrections: [Correction]) {
+pub fn Model.commit(edit self, at: Moment, corrections: [Correction], reasons: [Text] = []) {
   for correction in corrections { @told.push((at, correction)) }
+  @reasons.extend(reasons)
+  @reasons.grow_to(@told.size, "")
 }
 
 // What was known about a date is the last thing that had been said about it.
@@ -19,6 +21,15 @@ pub fn Model.count(self, license: u64, date: Date, known_at: Moment) -> u64? {
   }
 
   none
+}
+
+// A day's reason is that of the commit's last correction to name that day.
+fn Model.reason(self, license: u64, date: Date, commit: Moment) -> Text? {
+  last = try @told.find_last_where(((at, said)) => {
+    at == commit and said.license == license and said.period.first <= date <= said.period.last
+  })
+
+  if @reasons[last].is_empty() { none } else { @reasons[last] }
 }
 
 // Cuts a period wherever a correction of the license starts or ends. So all the days of a piece
@@ -80,8 +91,9 @@ pub fn Model.explanation(
     if (earlier is some(moment) and at <= moment) or at > later { continue }
     for piece in pieces {
       (before, after) = (@count(license, piece.first, at - 1us), @count(license, piece.first, at))
-      if before == after { continue }
-      var step = Step { at, period: piece, before, after }
+      reason = @reason(license, piece.first, at)
+      if before == after and reason is none { continue }
+      var step = Step { at, period: piece, before, after, reason }
       if found.last() is some(last)
           and are_neighbors(last.period, piece)
           and Step { ..last, period: piece } == step {

@@ -145,6 +145,50 @@ test "the largest commit fits however badly it packs" (seed: u64) {
   }
 }
 
+test "a reason counts as a correction for each 20 bytes, or part of that" {
+  var store = Store.create(log_pages: 1)
+  (bytes, weight) = each((0, 0), (1, 1), (20, 1), (21, 2), (300, 15))
+  correction = Correction { license: 7, period: Period.always(), count: 1 }
+  for size in [163 - weight, 162 - weight] {
+    reasons = List.filled_by(size, index => "a".repeat(if index == 0 { bytes } else { 0 }))
+    if size + weight > 162 {
+      expect store.commit(tick(1), List.filled(size, correction), reasons: reasons) fails :too_large
+    } else {
+      expect store.commit(tick(1), List.filled(size, correction), reasons: reasons) succeeds
+    }
+  }
+}
+
+test "the largest commit with reasons fits however badly it packs" (seed: u64) {
+  var rng = random.new(seed), store = Store.create(log_pages: 1)
+  weight = each(1, 2, 8, 15)
+  for now in 0..2 {
+    var corrections = List<Correction>(), reasons = List<Text>(), room = 162
+    while room > 0 {
+      first = rng.between(-700_000, 2_900_000)
+      period = days(first, rng.between(first, 2_900_000))
+      count: u64? = if rng.chance(0.1) { none } else { rng.next() }
+      corrections.push(Correction { license: rng.next(), period, count })
+      own = if room > weight and (now == 0 or rng.chance(0.1)) { weight } else { 0 }
+      reasons.push("a".repeat(20 * own))
+      room -= 1 + own
+    }
+
+    expect store.commit(tick(now), corrections, reasons: reasons) succeeds
+  }
+}
+
+test "a reason is returned exactly as it was given" (reason: Text) {
+  var store = Store.create(log_pages: 1)
+  for now, text in [reason.first_bytes(300), " \u{0}\r\n\u{feff}\u{1100}\u{1161} "] {
+    store.correct(tick(now), 7, days(0, 9), u64(now), reason: text)
+    if each(false, true) { store.migrate() }
+    store = Store.open()
+    [step] = store.explanation(7, Period.always(), tick(now - 1)) else panic("it has one step")
+    expect (step.reason else "") == text and (step.reason is none) == text.is_empty()
+  }
+}
+
 test "corrections that pack into almost nothing are still migrated in time" {
   var store = Store.create(log_pages: 3)
   has_new_licenses = each(false, true)

@@ -3,7 +3,7 @@ import random
 import time { Date }
 import whenknown { Correction, Period, Store }
 import ../drive { Drive, SimulatedDisk }
-import ./helpers { day, tick }
+import ./helpers { any_reason, day, tick }
 import ./model { Model }
 
 with Drive = SimulatedDisk.new()
@@ -53,8 +53,14 @@ fn keep_records(edit rng: random.Rng, check: fn(edit Store, Model, Question)) {
   var store = Store.create(log_pages: 4), model = Model {}
   for commit in 0..10 {
     corrections = List.filled_by(rng.below(8), _ => any_correction(edit rng))
-    store.commit(moment_of(commit), corrections)
-    model.commit(moment_of(commit), corrections)
+    reasons: List<Text> = if rng.chance(0.2) {
+      []
+    } else {
+      corrections.map(_ => any_reason(edit rng))
+    }
+
+    store.commit(moment_of(commit), corrections, reasons: reasons)
+    model.commit(moment_of(commit), corrections, reasons)
     if rng.chance(0.3) { store.migrate() }
     if rng.chance(0.3) { store = Store.open() }
     check(edit store, model, any_question(edit rng, commit))
