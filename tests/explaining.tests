@@ -1,0 +1,196 @@
+// The cases of the ticket "Explain why the counts changed". Dates are in 2026.
+import whenknown { Correction, Damaged, Difference, Period, Step, Store }
+import ../drive { Drive, DriveError, SimulatedDisk }
+import ./helpers { date, period, write_disk }
+
+with Drive = SimulatedDisk.new()
+
+fn on(day: Str) -> Moment { date("2026-{day}").start_of_day() }
+fn span(first: Str, last: Str) -> Period { period("2026-{first}", "2026-{last}") }
+
+const filing = on("06-30")
+const year = span("01-01", "12-31")
+const spring = span("03-01", "05-31")
+const april = span("04-01", "04-30")
+const june = span("06-01", "06-30")
+
+fn step(at: Str, days: Period, before: u64?, after: u64?, reason: Text?) -> Step {
+  Step { at: on(at), period: days, before, after, reason }
+}
+
+fn difference(license: u64, days: Period, before: u64?, after: u64?) -> Difference {
+  Difference { license, period: days, before, after }
+}
+
+// Each test is run with and without a migration after each commit, and a reopening after that.
+fn settle(edit store: Store) {
+  if each(false, true) { store.migrate() }
+  if each(false, true) { store = Store.open() }
+}
+
+fn sign(edit store: Store) {
+  store.correct(on("01-05"), 4711, Period.starting(year.first), 500, reason: "계약 C-17")
+}
+
+fn amend(edit store: Store) {
+  store.correct(on("09-14"), 4711, spring, 450, reason: "Amendment 3")
+}
+
+fn starting_store() -> Store {
+  var store = Store.create(log_pages: 4)
+  sign(edit store)
+  if each(false, true) { store.migrate() }
+  amend(edit store)
+  settle(edit store)
+  store
+}
+
+fn expect_case_1(edit store: Store, signed: Text?, amended: Text?) {
+  expect store.differences(span("04-01", "06-30"), filing)
+    == [difference(4711, span("04-01", "05-31"), 500, 450)]
+  expect store.differences(span("06-01", "12-31"), filing).is_empty()
+  expect store.explanation(4711, span("06-01", "12-31"), filing).is_empty()
+  expect store.explanation(4711, year)
+    == [step("01-05", year, none, 500, signed), step("09-14", spring, 500, 450, amended)]
+}
+
+test "1: a split row's leftovers are neither differences nor steps" {
+  var store = starting_store()
+  expect_case_1(edit store, "계약 C-17", "Amendment 3")
+}
+
+test "2: the moments have to be sealed and in order, and equal ones give nothing" {
+  var store = starting_store()
+  amended = on("09-14")
+  expect store.differences(year, amended - 1us, amended) == [difference(4711, spring, 500, 450)]
+  expect store.differences(year, amended, amended).is_empty()
+  expect store.explanation(4711, year, amended, amended).is_empty()
+  expect store.differences(year, filing, amended + 1us) fails :not_sealed
+  expect store.explanation(4711, year, filing, amended + 1us) fails :not_sealed
+  expect store.differences(year, amended, filing) fails :out_of_order
+  expect store.explanation(4711, year, amended, filing) fails :out_of_order
+}
+
+fn amend_june(edit store: Store) {
+  store.correct(on("10-01"), 4711, june, 450, reason: "Amendment 4")
+  settle(edit store)
+}
+
+test "3: two commits' neighboring days are one difference, and two steps" {
+  var store = starting_store()
+  amend_june(edit store)
+  first = step("09-14", spring, 500, 450, "Amendment 3")
+  expect store.differences(year, filing) == [difference(4711, span("03-01", "06-30"), 500, 450)]
+  expect store.explanation(4711, year, filing)
+    == [first, step("10-01", june, 500, 450, "Amendment 4")]
+  expect store.differences(year, filing, on("09-30")) == [difference(4711, spring, 500, 450)]
+  expect store.explanation(4711, year, filing, on("09-30")) == [first]
+}
+
+test "4: a count that's put back is no difference, and a repeat is a step if it has a reason" {
+  var store = starting_store()
+  for (at, reason) in [("10-01", "Amendment 3 void"), ("10-02", ""), ("10-03", "Checked")] {
+    store.correct(on(at), 4711, spring, 500, reason: reason)
+    if each(false, true) { store.migrate() }
+  }
+
+  if each(false, true) { store = Store.open() }
+  expect store.differences(year, filing).is_empty()
+  expect store.explanation(4711, year, filing) == [
+    step("09-14", spring, 500, 450, "Amendment 3"),
+    step("10-01", spring, 450, 500, "Amendment 3 void"),
+    step("10-03", spring, 500, 500, "Checked"),
+  ]
+}
+
+fn commit_case_5(edit store: Store) {
+  corrections = [
+    Correction { license: 4712, period: span("04-15", "04-15"), count: 9 },
+    Correction { license: 4711, period: april, count: 400 },
+    Correction { license: 4711, period: span("04-10", "04-20"), count: none },
+    Correction { license: 4712, period: span("04-15", "04-15"), count: 0 },
+  ]
+
+  store.commit(on("10-01"), corrections, reasons: ["C", "A", "B", ""])
+}
+
+const case_5_differences = [
+  difference(4711, span("04-01", "04-09"), 450, 400),
+  difference(4711, span("04-10", "04-20"), 450, none),
+  difference(4711, span("04-21", "04-30"), 450, 400),
+  difference(4712, span("04-15", "04-15"), none, 0),
+]
+
+fn case_5_steps(license: u64) -> List<Step> {
+  if license == 4712 {
+    return [step("10-01", span("04-15", "04-15"), none, 0, none)]
+  }
+
+  [
+    step("10-01", span("04-01", "04-09"), 450, 400, "A"),
+    step("10-01", span("04-10", "04-20"), 450, none, "B"),
+    step("10-01", span("04-21", "04-30"), 450, 400, "A"),
+  ]
+}
+
+fn expect_case_5(edit store: Store) {
+  expect store.differences(april, on("09-14")) == case_5_differences
+  for license in [u64(4711), 4712] {
+    expect store.explanation(license, april, on("09-14")) == case_5_steps(license)
+  }
+}
+
+test "5: a day's reason is that of the commit's last correction to name it" {
+  var store = starting_store()
+  commit_case_5(edit store)
+  settle(edit store)
+  expect_case_5(edit store)
+}
+
+test "6: a reason of 301 bytes refuses the whole commit, and one of 300 is kept" {
+  var store = starting_store()
+  (may, longest, writes) = (span("05-01", "05-31"), "가".repeat(100), Drive.writes)
+  corrections = [
+    Correction { license: 4711, period: april, count: 400 },
+    Correction { license: 4711, period: may, count: 300 },
+  ]
+
+  expect store.commit(on("10-01"), corrections, reasons: [
+    "A",
+    longest + "a",
+  ]) fails :reason_too_long
+  expect Drive.writes == writes and store.sealed_through() == on("09-14")
+
+  store.commit(on("10-01"), corrections, reasons: ["A", longest])
+  settle(edit store)
+  expect store.explanation(4711, may, on("09-14")) == [step("10-01", may, 450, 300, longest)]
+}
+
+// The first release and the last build with no reasons each made the two starting commits, with a
+// log of one page, and migrated. The builds between them wrote the same bytes as the last.
+const first_spring: [u8] = embed "first_spring.disk"
+const second_spring: [u8] = embed "second_spring.disk"
+
+fn earlier_store() -> Store {
+  write_disk(if each(false, true) { first_spring } else { second_spring })
+  Store.open()
+}
+
+test "8: an earlier build's disk explains its history, and takes new reasons" {
+  var store = earlier_store()
+  expect_case_1(edit store, none, none)
+  settle(edit store)
+  expect_case_1(edit store, none, none)
+  amend_june(edit store)
+  expect store.explanation(4711, year, filing)
+    == [step("09-14", spring, 500, 450, none), step("10-01", june, 500, 450, "Amendment 4")]
+}
+
+test "a withdrawal of nothing is a step only if it has a reason" {
+  var store = starting_store()
+  store.correct(on("10-01"), 4712, april, none)
+  store.correct(on("10-02"), 4712, june, none, reason: "Never bought")
+  settle(edit store)
+  expect store.differences(year, on("09-14")).is_empty()
+  expect store.explanation(4712, year) == [step("10-02", june, none, none, "Never bought")]
+}
