@@ -33,13 +33,37 @@ fn random_corrections(edit rng: random.Rng, size: Size) -> List<Correction> {
   })
 }
 
+// They're short, so that the largest of these tests' commits still fits in a tiny log.
+fn random_reasons(edit rng: random.Rng, size: Size) -> List<Text> {
+  List.filled_by(size, _ => if rng.below(size) < 6 { "{rng.below(3)}" } else { "" })
+}
+
+fn Store.reason_pages(self) -> List<PageNumber> {
+  var cache = PageCache.new(1)
+  shelves.list_pages(edit cache, @saved.reasons)
+}
+
+fn Store.all_steps(edit self) -> List<List<Step>> {
+  List.filled_by(license_count, license => @explanation(u64(license), Period.always()))
+}
+
+fn Store.check_steps(edit self, model: Model) {
+  now = @sealed_through() else return
+  steps = @all_steps()
+  expect steps == List.filled_by(
+    license_count,
+    license => model.explanation(u64(license), Period.always(), none, now),
+  )
+}
+
 // Every row that the store holds, wherever it is. It also checks the trees and the free pages.
 fn Store.all_rows(self) -> List<Row> {
   current = inspect_shelves(@saved.current, tiny)
   history = inspect_shelves(@saved.history, tiny)
   expect current.rows.all(row => row.known_until == rows.still_believed)
   expect history.rows.all(row => row.known_until <= @saved.sealed_through)
-  expect accounts_for(@space, layout.first_log_page + log_pages, current.pages + history.pages)
+  in_use = current.pages + history.pages + @reason_pages()
+  expect accounts_for(@space, layout.first_log_page + log_pages, in_use)
 
   var all = history.rows, replay = Replay(), pending = copy @pending
   for license in 0..u64(license_count) {
@@ -86,8 +110,9 @@ test "the store agrees with the model, and its past never changes" (seed: u64) {
   var rng = random.new(seed), store = create(), model = Model {}, reported = List<List<Fact?>>()
   for now in 0..14 {
     corrections = random_corrections(edit rng, rng.below(10))
-    store.commit(tick(now), corrections)
-    model.commit(tick(now), corrections)
+    reasons = random_reasons(edit rng, corrections.size)
+    store.commit(tick(now), corrections, reasons: reasons)
+    model.commit(tick(now), corrections, reasons)
     reported.push(store.checked_answers(model, tick(now)))
 
     before = store.all_rows()
@@ -101,28 +126,31 @@ test "the store agrees with the model, and its past never changes" (seed: u64) {
     expect store.checked_answers(model, tick(earlier)) == reported[earlier]
   }
 
+  store.check_steps(model)
   expect_no_overlaps(store.all_rows())
   for moment, answers in reported { expect store.checked_answers(model, tick(moment)) == answers }
 }
 
-// Leaves a store on the disk that has current rows, history, and two commits in its log. The first
-// of those takes two pages, and the second writes a longer copy of the last one on a third.
+// Leaves a store on the disk that has current rows, history, reasons, and two commits in its log.
+// The first of those takes two pages, and the second writes a longer copy of the last one on a
+// third.
 fn fill(edit rng: random.Rng, edit model: Model) -> Store {
   var store = create()
   for now in 0..10 {
     if now % 4 == 0 { store.migrate() }
     corrections = random_corrections(edit rng, if now == 8 { 80 } else { 6 })
-    store.commit(tick(now), corrections)
-    model.commit(tick(now), corrections)
+    reasons = random_reasons(edit rng, corrections.size)
+    store.commit(tick(now), corrections, reasons: reasons)
+    model.commit(tick(now), corrections, reasons)
   }
 
   store
 }
 
-test "a question about the present reads no page of history" (seed: u64) {
+test "a question about the present reads no page of history or reasons" (seed: u64) {
   var rng = random.new(seed), model = Model {}, store = fill(edit rng, edit model)
   if each(false, true) { store.migrate() }
-  history = inspect_shelves(store.saved.history, tiny).pages
+  history = inspect_shelves(store.saved.history, tiny).pages + store.reason_pages()
   reads = Drive.read.calls.size
   _ = store.checked_answers(model, tick(9))
   expect not Drive.read.calls[reads..].any(call => history.has(call.args.page))
@@ -139,8 +167,13 @@ fn Store.try_migrating(edit self) -> Bool {
   true
 }
 
-test "a crash at any call of a migration neither drops nor doubles a row" {
-  (filled, before) = filled_disk(u64(each(1, 2)))
+test "a crash at any call of a migration neither drops nor doubles a row or a reason" {
+  var (filled, before) = filled_disk(u64(each(1, 2)))
+  steps_before = with Drive = edit filled {
+    var store = reopen()
+    store.all_steps()
+  }
+
   power_cut = each(0..5)
   for calls in 0..1000 {
     var disk = copy filled
@@ -151,9 +184,9 @@ test "a crash at any call of a migration neither drops nor doubles a row" {
 
     with Drive = edit disk {
       store = reopen()
-      expect store.all_rows() == before
+      expect store.all_rows() == before and store.all_steps() == steps_before
       store.migrate()
-      expect reopen().all_rows() == before
+      expect reopen().all_rows() == before and store.all_steps() == steps_before
     }
 
     if has_finished {
@@ -175,6 +208,7 @@ test "a store whose migration failed still has every row" {
     Drive.resume()
     expect store.all_rows() == before
     _ = store.checked_answers(model, tick(calls % 10))
+    store.check_steps(model)
     calls += 1
   }
 
@@ -196,8 +230,8 @@ fn crash_and_recover(edit disk: SimulatedDisk, edit rng: random.Rng) -> Store {
   }
 }
 
-fn Store.try_committing(edit self, at: Moment, corrections: [Correction]) -> Bool {
-  @commit(at, corrections) catch DriveError(_) { return false }
+fn Store.try_committing(edit self, at: Moment, corrections: [Correction], reasons: [Text]) -> Bool {
+  @commit(at, corrections, reasons: reasons) catch DriveError(_) { return false }
   true
 }
 
@@ -208,14 +242,15 @@ test "through any crashes, a commit is whole or absent, and stays if acknowledge
   for step in 0..16 {
     now = tick(step)
     corrections = random_corrections(edit rng, if rng.chance(0.3) { 200 } else { rng.below(10) })
+    reasons = random_reasons(edit rng, corrections.size)
     sealed_before = store.sealed_through()
     disk.fail_after(rng.below(if rng.chance(0.5) { 13 } else { 200 }))
-    is_acknowledged = with Drive = edit disk { store.try_committing(now, corrections) }
+    is_acknowledged = with Drive = edit disk { store.try_committing(now, corrections, reasons) }
     disk.resume()
     if not is_acknowledged or rng.chance(0.3) { store = crash_and_recover(edit disk, edit rng) }
 
     if store.sealed_through() == now {
-      model.commit(now, corrections)
+      model.commit(now, corrections, reasons)
       with Drive = edit disk { reported.push((now, store.checked_answers(model, now))) }
     } else {
       expect not is_acknowledged and store.sealed_through() == sealed_before
@@ -224,6 +259,7 @@ test "through any crashes, a commit is whole or absent, and stays if acknowledge
 
   store = crash_and_recover(edit disk, edit rng)
   with Drive = edit disk {
+    store.check_steps(model)
     expect_no_overlaps(store.all_rows())
     for (moment, answers) in reported { expect store.checked_answers(model, moment) == answers }
   }
@@ -263,6 +299,7 @@ test "damage to any page is reported or harmless" {
   in_use = with Drive = edit filled {
     inspect_shelves(store.saved.current, tiny).pages
       + inspect_shelves(store.saved.history, tiny).pages
+      + store.reason_pages()
   }
 
   for page in 0..u32(filled.size()) {
@@ -273,6 +310,7 @@ test "damage to any page is reported or harmless" {
         var damaged = reopen()
         expect damaged.sealed_through() == tick(9)
         for moment in 0..=9 { _ = damaged.checked_answers(model, tick(moment)) }
+        damaged.check_steps(model)
       } catch Damaged(e) {
         reported = e.page
       }

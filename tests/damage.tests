@@ -2,7 +2,7 @@
 import random
 import whenknown { Damaged, Period, Store }
 import ../drive { Drive, DriveError, PageNumber, SimulatedDisk, page_size }
-import ./helpers { any_corrections, any_start, date, day }
+import ./helpers { any_corrections, any_start, commit_any, date, day, every_step }
 import ./spring { april_count, correct_spring, january_store, log_pages, moment }
 
 with Drive = SimulatedDisk.new()
@@ -157,7 +157,7 @@ test "what was acknowledged or shown as saved outlasts damage, or that's reporte
     if rng.chance(0.4) { disk.fail_after(rng.below(12)) }
     with Drive = edit disk {
       {
-        store.commit(at, any_corrections(edit rng))
+        commit_any(edit store, at, edit rng)
         if rng.chance(0.2) { store.migrate() }
       } catch DriveError(_) {
         Drive.cut_power(rng.next())
@@ -171,6 +171,7 @@ test "what was acknowledged or shown as saved outlasts damage, or that's reporte
     if not has_committed { continue }
 
     saved = with Drive = edit disk { store.report(Period.always()) }
+    saved_steps = with Drive = edit disk { every_step(edit store) }
     for _ in 0..6 {
       pages = if rng.chance(0.5) { [rng.below(disk.size())] } else { any_log_pages(edit rng) }
       var damaged = copy disk
@@ -185,6 +186,8 @@ test "what was acknowledged or shown as saved outlasts damage, or that's reporte
             expect reopened.sealed_through() == store.sealed_through()
             found = reopened.report(Period.always())
             expect found == saved
+            steps = every_step(edit reopened)
+            expect steps == saved_steps
           } catch Damaged(_) {}
         }
       }

@@ -1,6 +1,7 @@
 // The cases of the ticket "Explain why the counts changed". Dates are in 2026.
 import whenknown { Correction, Damaged, Difference, Period, Step, Store }
 import ../drive { Drive, DriveError, SimulatedDisk }
+import ../engine/layout
 import ./helpers { date, period, write_disk }
 
 with Drive = SimulatedDisk.new()
@@ -134,9 +135,11 @@ fn case_5_steps(license: u64) -> List<Step> {
 }
 
 fn expect_case_5(edit store: Store) {
-  expect store.differences(april, on("09-14")) == case_5_differences
+  differences = store.differences(april, on("09-14"))
+  expect differences == case_5_differences
   for license in [u64(4711), 4712] {
-    expect store.explanation(license, april, on("09-14")) == case_5_steps(license)
+    steps = store.explanation(license, april, on("09-14"))
+    expect steps == case_5_steps(license)
   }
 }
 
@@ -184,6 +187,109 @@ test "8: an earlier build's disk explains its history, and takes new reasons" {
   amend_june(edit store)
   expect store.explanation(4711, year, filing)
     == [step("09-14", spring, 500, 450, none), step("10-01", june, 500, 450, "Amendment 4")]
+}
+
+// Every earlier build goes by a whole copy of the header that has one of these magics. With none,
+// it reports damage and writes nothing.
+fn is_open_to_earlier_builds() -> Bool {
+  var bytes = layout.blank_page()
+  for page in 0..u32(2) {
+    Drive.read(page, edit bytes)
+    is_known = bytes[4..].starts_with("WHENKNW1") or bytes[4..].starts_with("WHENKNW2")
+    if is_known and layout.is_stamped(page, bytes) { return true }
+  }
+
+  false
+}
+
+test "7: a power cut in a commit or its migration leaves all of its reasons, or no commit" {
+  // On an earlier build's disk, these are the first reasons.
+  _ = if each(false, true) { earlier_store() } else { starting_store() }
+  var original = SimulatedDisk.new(), bytes = layout.blank_page()
+  for page in 0..u32(Drive.size()) {
+    Drive.read(page, edit bytes)
+    with Drive = edit original { Drive.write(page, bytes) }
+  }
+
+  for calls in 0..100 {
+    var disk = copy original, is_acknowledged = false, has_finished = false
+    var store = with Drive = edit disk { Store.open() }
+    disk.fail_after(calls)
+    with Drive = edit disk {
+      {
+        commit_case_5(edit store)
+        is_acknowledged = true
+        store.migrate()
+        has_finished = true
+      } catch DriveError(_) {}
+    }
+
+    for seed in 0..8 {
+      var cut = copy disk
+      if seed == 0 { cut.resume() } else { cut.cut_power(u64(100 * seed + calls)) }
+      with Drive = edit cut { expect_all_or_nothing(is_acknowledged) }
+    }
+
+    if has_finished { return }
+  }
+
+  panic("the migration never finished")
+}
+
+fn expect_all_or_nothing(is_acknowledged: Bool) {
+  was_open_to_earlier_builds = is_open_to_earlier_builds()
+  var store = Store.open()
+  if store.sealed_through() == on("10-01") {
+    expect not was_open_to_earlier_builds and not is_open_to_earlier_builds()
+    return expect_case_5(edit store)
+  }
+
+  expect not is_acknowledged and store.sealed_through() == on("09-14")
+  expect store.differences(april, on("09-14")).is_empty()
+  for license in [u64(4711), 4712] {
+    expect store.explanation(license, april, on("09-14")).is_empty()
+  }
+}
+
+test "7: damage to any page is reported, or leaves each step its reason" {
+  var store = starting_store()
+  commit_case_5(edit store)
+  if each(false, true) { store.migrate() }
+
+  var whole = layout.blank_page(), reported = 0
+  for page in 0..u32(Drive.size()) {
+    Drive.read(page, edit whole)
+    Drive.damage(page, 20)
+    {
+      store = Store.open()
+      expect_case_5(edit store)
+    } catch Damaged(e) {
+      expect e.page == page
+      reported += 1
+    }
+
+    Drive.write(page, whole)
+  }
+
+  expect reported > 0
+}
+
+test "a disk is open to earlier builds until it has a reason, and never after" {
+  var store = earlier_store(), old_copy = layout.blank_page()
+  store.correct(on("09-15"), 4712, june, 1, reason: "")
+  store.migrate()
+  expect store.correct(on("09-15"), 4712, june, 1, reason: "A") fails :not_later
+  expect is_open_to_earlier_builds()
+
+  Drive.read(1, edit old_copy)
+  amend_june(edit store)
+  expect not is_open_to_earlier_builds()
+
+  // Opening the store mends an old copy of the header, even if that's the one it goes by.
+  Drive.write(1, old_copy)
+  store = Store.open()
+  expect not is_open_to_earlier_builds()
+  expect store.explanation(4711, june, filing) == [step("10-01", june, 500, 450, "Amendment 4")]
 }
 
 test "a withdrawal of nothing is a step only if it has a reason" {

@@ -1,6 +1,6 @@
 import random
 import time { Date }
-import whenknown { Correction, Period, Store }
+import whenknown { Correction, Period, Step, Store }
 import ../drive { Drive, page_size }
 
 pub fn date(text: Str) -> Date { Date.parse(text) else panic("not a date: {text}") }
@@ -41,4 +41,17 @@ pub fn any_corrections(edit rng: random.Rng) -> List<Correction> {
 // There are few, so that neighboring days often have the same one.
 pub fn any_reason(edit rng: random.Rng) -> Text {
   if rng.chance(0.1) { "가".repeat(100) } else { ["", "", "A", "B"][rng.below(4)] }
+}
+
+// Makes a commit of `any_corrections`, some of which may have reasons.
+pub fn commit_any(edit store: Store, at: Moment, edit rng: random.Rng) {
+  corrections = any_corrections(edit rng)
+  reasons =
+    corrections.map(_ => if rng.below(corrections.size) < 2 { any_reason(edit rng) } else { "" })
+  store.commit(at, corrections, reasons: reasons)
+}
+
+// The steps of each license that `any_corrections` names.
+pub fn every_step(edit store: Store) -> List<Step> {
+  List.filled_by(20, license => store.explanation(u64(license), days(0, 9))).flatten()
 }

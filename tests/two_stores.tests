@@ -1,8 +1,8 @@
 // A store that hasn't seen what another one did on its disk can't overwrite that.
 import random
-import whenknown { Damaged, Fact, Period, Store }
+import whenknown { Damaged, Fact, Period, Step, Store }
 import ../drive { Drive, DriveError, SimulatedDisk, page_size }
-import ./helpers { any_corrections, any_start, day, period }
+import ./helpers { any_start, commit_any, day, every_step, period }
 import ./spring { april_count, correct_spring, january_store, moment }
 
 with Drive = SimulatedDisk.new()
@@ -60,10 +60,31 @@ test "a commit or migration that fails stops the other store once it may have be
   expect april_count(edit b) == 500 and april_count(edit b, 4712) == 30
 }
 
+test "a first reason that fails stops the other store once the header's second copy has changed" {
+  var a = january_store(), b = Store.open()
+  calls = each(0..11)
+  Drive.fail_after(calls)
+  expect a.correct(moment("2026-09-14"), 4711, Period.always(), 1, reason: "A") fails :failed
+  Drive.resume()
+
+  // It reads the two copies, and then writes and flushes each.
+  if calls >= 4 { return expect_refused(edit b) }
+  record_4712(edit b)
+  expect correct_spring(edit a) fails :must_reopen
+  b = Store.open()
+  expect april_count(edit b) == 500 and april_count(edit b, 4712) == 30
+}
+
 // An open store, and what the disk held when it was opened or last wrote.
 type Caller { store: Store, seen: History }
 
-data History { writes: Int = 0, has_log: Bool, sealed: Moment?, facts: List<Fact> }
+data History {
+  writes: Int = 0,
+  has_log: Bool,
+  sealed: Moment?,
+  facts: List<Fact>,
+  steps: List<Step>,
+}
 
 fn Caller.take_turn(edit self, edit history: History, edit rng: random.Rng) {
   at = (history.sealed else day(0).start_of_day()) + 1h
@@ -90,12 +111,13 @@ fn Caller.take_turn(edit self, edit history: History, edit rng: random.Rng) {
       @seen = history
     }
     else => if is_behind {
-      expect @store.commit(at, any_corrections(edit rng)) fails :must_reopen
+      expect commit_any(edit @store, at, edit rng) fails :must_reopen
       expect Drive.writes == writes
     } else {
-      @store.commit(at, any_corrections(edit rng))
+      commit_any(edit @store, at, edit rng)
       facts = @store.report(Period.always())
-      history = History { writes: history.writes + 1, has_log: true, sealed: at, facts }
+      steps = every_step(edit @store)
+      history = History { writes: history.writes + 1, has_log: true, sealed: at, facts, steps }
       @seen = history
     }
   }
@@ -108,6 +130,7 @@ test "of stores that take turns, just those that are behind are refused" (seed: 
     has_log: sealed is not none,
     sealed,
     facts: first.report(Period.always()),
+    steps: every_step(edit first),
   }
 
   var callers = List.filled_by(3, _ => Caller { store: Store.open(), seen: history })
@@ -122,4 +145,5 @@ test "of stores that take turns, just those that are behind are refused" (seed: 
   var last = Store.open()
   facts = last.report(Period.always())
   expect facts == history.facts and last.sealed_through() == history.sealed
+  expect every_step(edit last) == history.steps
 }
