@@ -1,10 +1,11 @@
 // Keeps ten years of a telecom's license records, audits them, and prints what each part costs. A
 // page that's read or written counts as 10 µs. The digest covers every answer, so two builds can be
-// compared.
+// compared. Differences and explanations come after the total, with a digest of their own.
 //
-// Usage: decade [LICENSES] [migrated] [scattered]
+// Usage: decade [LICENSES] [migrated] [scattered] [reasons]
 //   migrated   migrates before the audit, so that every answer comes from the trees' pages.
 //   scattered  draws ids from 64 bits, counts from 30, and commit times down to the microsecond.
+//   reasons    gives each correction its own reason of 40 bytes.
 import random
 import time { Date }
 import whenknown { Correction, Fact, Period, Store }
@@ -17,12 +18,20 @@ const single_commits = 20_000
 const questions = 200_000
 const trails = 10_000
 const reports = 60
+const comparisons = 20
+const explanations = 1000
 
-data Options { licenses: Int = 50_000, is_migrated: Bool = false, is_scattered: Bool = false }
+data Options {
+  licenses: Int = 50_000,
+  is_migrated: Bool = false,
+  is_scattered: Bool = false,
+  has_reasons: Bool = false,
+}
+
 data BadUsage {}
 
 BadUsage is Shown {
-  fn text(self) -> Text { "usage: decade [LICENSES] [migrated] [scattered]" }
+  fn text(self) -> Text { "usage: decade [LICENSES] [migrated] [scattered] [reasons]" }
 }
 
 type Run {
@@ -31,6 +40,7 @@ type Run {
   rng: random.Rng,
   disk: SimulatedDisk,
   digest: u64 = 0,
+  reasons_given: Int = 0,
   elapsed: Duration = 0s,  // In the store's calls, since the last line was printed.
   pages_shown: Int = 0,
   total: Duration = 0s,
@@ -61,6 +71,14 @@ fn Run.correction(edit self, license: u64, today: Int) -> Correction {
   first = today - @rng.between(1, 396)
   last = min(first + @rng.below(90), today - 1)
   Correction { license, period: Period { first: date(first), last: date(last) }, count }
+}
+
+fn Run.reasons(edit self, size: Size) -> List<Text> {
+  if not @options.has_reasons { return [] }
+  List.filled_by(size, _ => {
+    @reasons_given += 1
+    "Amendment {@reasons_given.zero_pad(9)} to the main contract"
+  })
 }
 
 fn Run.timed<R, E>(edit self, call: fn(edit SimulatedDisk) -> R fails E) -> R fails E {
@@ -105,7 +123,10 @@ fn Run.keep_year(edit self, edit store: Store, year: Int) {
     corrections = licenses.map(license => @correction(license, start + offset))
     delay = if @options.is_scattered { @rng.below(3_600_000_000) * 1us } else { 0s }
     at = evening(start + offset) - delay
-    @timed((edit disk) => with Drive = edit disk { store.commit(at, corrections) })
+    reasons = @reasons(corrections.size)
+    @timed((edit disk) => with Drive = edit disk {
+      store.commit(at, corrections, reasons: reasons)
+    })
   }
 }
 
@@ -118,11 +139,16 @@ fn Run.keep_records(edit self) {
     Correction { license: @licenses[index], period, count: @any_count() }
   })
 
-  @timed((edit disk) => with Drive = edit disk { store.commit(evening(first_day - 1), begun) })
+  first_reasons = @reasons(begun.size)
+  @timed((edit disk) => with Drive = edit disk {
+    store.commit(evening(first_day - 1), begun, reasons: first_reasons)
+  })
+
   for year in first_year..=last_year { @keep_year(edit store, year) }
   @show("daily commits")
 
   singles = List.filled_by(single_commits, _ => @correction(@any_license(), last_day))
+  reasons = @reasons(singles.size)
   @timed((edit disk) => with Drive = edit disk {
     for index, single in singles {
       store.correct(
@@ -130,6 +156,7 @@ fn Run.keep_records(edit self) {
         single.license,
         single.period,
         single.count,
+        reason: reasons.get(index) else "",
       )
     }
   })
@@ -200,7 +227,52 @@ fn Run.ask_reports(edit self, edit store: Store) {
   }
 }
 
-fn Run.audit(edit self) {
+fn Run.note_change(edit self, period: Period, before: u64?, after: u64?) {
+  for end in [period.first, period.last] { @mix(end.day_number()) }
+  for count in [before, after] { @mix(count.map(number => Int(number)) else -1) }
+}
+
+// Each asks how a quarter's counts have changed since they were filed, a month after its end.
+fn Run.ask_differences(edit self, edit store: Store) {
+  for _ in 0..comparisons {
+    start = day(@rng.between(first_year, last_year - 1), 1 + 3 * @rng.below(4), 1)
+    period = Period { first: date(start), last: date(start + 91) }
+    found = @timed((edit disk) => with Drive = edit disk {
+      store.differences(period, evening(start + 121))
+    })
+
+    for entry in found {
+      @mix(Int.wrap(entry.license))
+      @note_change(entry.period, entry.before, entry.after)
+    }
+  }
+}
+
+// Each asks for all ten years of a license.
+fn Run.ask_explanations(edit self, edit store: Store) {
+  for _ in 0..explanations {
+    license = @any_license()
+    found =
+      @timed((edit disk) => with Drive = edit disk { store.explanation(license, Period.always()) })
+    for step in found {
+      if (step.reason?.size else 0) != 40 * Int(@options.has_reasons) { panic("a reason is lost") }
+      @mix(step.at.micros())
+      @note_change(step.period, step.before, step.after)
+      for byte in (step.reason else "").bytes { @mix(byte) }
+    }
+  }
+}
+
+fn Run.explain(edit self, edit store: Store) {
+  @digest = 0
+  @ask_differences(edit store)
+  @show("differences")
+  @ask_explanations(edit store)
+  @show("explanations")
+  Console.print("Digest of the changes: {@digest.hex(16)}")
+}
+
+fn Run.audit(edit self) -> Store {
   var store = @timed((edit disk) => with Drive = edit disk { Store.open() })
   @show("open")
   @ask_facts(edit store)
@@ -209,6 +281,7 @@ fn Run.audit(edit self) {
   @show("trails")
   @ask_reports(edit store)
   @show("reports")
+  store
 }
 
 fn read_options() -> Options {
@@ -218,6 +291,8 @@ fn read_options() -> Options {
       options.is_migrated = true
     } else if argument == "scattered" {
       options.is_scattered = true
+    } else if argument == "reasons" {
+      options.has_reasons = true
     } else if argument.to_int() is some(licenses) and licenses > 0 {
       options.licenses = licenses
     } else {
@@ -238,7 +313,8 @@ fn main() {
   var run = Run { options, licenses, rng, disk: SimulatedDisk.new() }
   print_line("", ["ms working", "pages", "ms in all"])
   run.keep_records()
-  run.audit()
+  var store = run.audit()
   print_line("total", ["", run.pages_shown.with_commas(), run.total.ms().with_commas()])
   Console.print("The disk has {run.disk.size().with_commas()} pages. Digest: {run.digest.hex(16)}")
+  run.explain(edit store)
 }

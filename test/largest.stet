@@ -1,5 +1,5 @@
 // Makes the largest commit that the default log holds, in three shapes, and checks its answers
-// before and after recovery and migration.
+// before and after recovery and migration. It does the same with short and long reasons.
 import time { Date }
 import whenknown { Correction, Period, Store }
 import ../drive { Drive, SimulatedDisk }
@@ -30,6 +30,15 @@ fn check(edit store: Store, shape: Shape, round: Int) {
   if store.report(Period.always(), Moment.from_seconds(round)).size != shape.licenses * shape.days {
     panic("{shape.name}: round {round} has the wrong number of rows")
   }
+
+  (earlier, later) = (Moment.from_seconds(round - 1), Moment.from_seconds(round))
+  if store.differences(Period.always(), earlier, later).size != shape.licenses * shape.days {
+    panic("{shape.name}: round {round} has the wrong number of differences")
+  }
+
+  if store.explanation(0, Period.always(), earlier, later).size != shape.days {
+    panic("{shape.name}: round {round} has the wrong number of steps")
+  }
 }
 
 fn run(shape: Shape) {
@@ -46,6 +55,27 @@ fn run(shape: Shape) {
   for round in 0..2 { check(edit store, shape, round) }
 }
 
+// Each correction counts once, and once more for each 20 bytes of its reason.
+fn run_with_reasons(shape: Shape, bytes: Int) {
+  var store = Store.create()
+  size = largest_commit / (1 + bytes / 20)
+  corrections = List.filled_by(size, index => correction(shape, index, 0))
+  reasons = List.filled_by(size, index => index.zero_pad(bytes))
+  store.commit(Moment.epoch(), corrections, reasons: reasons)
+  for stage in 0..3 {
+    if stage == 1 { store = Store.open() }
+    if stage == 2 { store.migrate() }
+
+    // A correction's count is its position, and so is its reason.
+    for license in 0..min(shape.licenses, size) by 97 {
+      steps = store.explanation(u64(license), Period.always())
+      if steps.size != shape.days or steps.any(step => step.reason?.to_u64() != step.after) {
+        panic("{shape.name}: license {license} has lost a reason of {bytes} bytes")
+      }
+    }
+  }
+}
+
 fn main() {
   for shape in [
     Shape { name: "a license each", licenses: largest_commit, days: 1 },
@@ -54,6 +84,10 @@ fn main() {
   ] {
     start = Clock.monotonic()
     with Drive = SimulatedDisk.new() { run(shape) }
+    for bytes in [20, 300] {
+      with Drive = SimulatedDisk.new() { run_with_reasons(shape, bytes) }
+    }
+
     Console.print("{shape.name}: {Clock.monotonic() - start}")
   }
 }

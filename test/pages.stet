@@ -1,5 +1,5 @@
 // Counts the pages that questions read on the usual shape of records: thousands of licenses with a
-// few corrections a year each, all migrated.
+// few corrections a year each, all migrated. The limits are the same with and without reasons.
 import random
 import time { Date }
 import whenknown { Correction, Period, Store }
@@ -49,18 +49,20 @@ const shapes = [
   },
 ]
 
-fn keep_records(licenses: Int, days: Int) {
+fn commit(edit store: Store, day: Int, corrections: [Correction], has_reasons: Bool) {
+  reasons =
+    List.filled_by(corrections.size * Int(has_reasons), index => "{day}/{index}".pad_end(40))
+  store.commit(moment(day), corrections, reasons: reasons)
+}
+
+fn keep_records(licenses: Int, days: Int, has_reasons: Bool) {
   var rng = random.new(1), store = Store.create()
-  store.commit(
-    moment(0),
-    List.filled_by(licenses, license => usual_correction(edit rng, license, 0)),
-  )
+  begun = List.filled_by(licenses, license => usual_correction(edit rng, license, 0))
+  commit(edit store, 0, begun, has_reasons)
   for day in 1..=days {
     daily = licenses * corrections_per_year / 365
-    store.commit(
-      moment(day),
-      List.filled_by(daily, _ => usual_correction(edit rng, rng.below(licenses), day)),
-    )
+    corrections = List.filled_by(daily, _ => usual_correction(edit rng, rng.below(licenses), day))
+    commit(edit store, day, corrections, has_reasons)
   }
 
   store.migrate()
@@ -114,23 +116,52 @@ fn check_license(edit disk: SimulatedDisk, license: u64, day: Int) {
   check("the trail of license {license}", 16, edit disk, (edit store, edit drive) => {
     with Drive = edit drive { not store.trail(license).is_empty() }
   })
+
+  // It reads what a trail does, and a leaf or two of reasons for each era.
+  check("the explanation of license {license}", 16 + 8, edit disk, (edit store, edit drive) => {
+    with Drive = edit drive { not store.explanation(license, Period.always()).is_empty() }
+  })
+}
+
+fn check_differences(edit disk: SimulatedDisk, day: Int) {
+  period = Period { first: date(day - 91), last: date(day) }
+  var reporter = with Drive = edit disk { Store.open() }
+  before = disk.reads
+  with Drive = edit disk {
+    _ = reporter.report(period, moment(day))
+    _ = reporter.report(period)
+  }
+
+  check(
+    "the differences since day {day}",
+    disk.reads - before,
+    edit disk,
+    (edit store, edit drive) => {
+      with Drive = edit drive { not store.differences(period, moment(day)).is_empty() }
+    },
+  )
+}
+
+fn check_shape(shape: Shape, has_reasons: Bool) {
+  Shape { licenses, days: today, limits } = shape
+  var disk = SimulatedDisk.new(), rng = random.new(2)
+  with Drive = edit disk { keep_records(licenses, today, has_reasons) }
+
+  check_report(shape, edit disk, (today, today), today, limits.today)
+  check_report(shape, edit disk, (today - 91, today), today, limits.last_quarter)
+  for day in 91..today by 73 {
+    for days in [(day, day), (day - 91, day), (0, 91)] {
+      check_report(shape, edit disk, days, today, limits.any_quarter)
+      check_report(shape, edit disk, days, day, limits.past)
+    }
+
+    check_differences(edit disk, day)
+    check_license(edit disk, u64(rng.below(licenses)), day)
+  }
 }
 
 fn main() {
   for shape in shapes {
-    Shape { licenses, days: today, limits } = shape
-    var disk = SimulatedDisk.new(), rng = random.new(2)
-    with Drive = edit disk { keep_records(licenses, today) }
-
-    check_report(shape, edit disk, (today, today), today, limits.today)
-    check_report(shape, edit disk, (today - 91, today), today, limits.last_quarter)
-    for day in 91..today by 73 {
-      for days in [(day, day), (day - 91, day), (0, 91)] {
-        check_report(shape, edit disk, days, today, limits.any_quarter)
-        check_report(shape, edit disk, days, day, limits.past)
-      }
-
-      check_license(edit disk, u64(rng.below(licenses)), day)
-    }
+    for has_reasons in [false, true] { check_shape(shape, has_reasons) }
   }
 }
