@@ -15,6 +15,9 @@ test "the filing of June is explained" {
       500 seats for 2026-01-01 to 2026-02-28, recorded on 2026-09-14, current
       450 seats for 2026-03-01 to 2026-05-31, recorded on 2026-09-14, current
       500 seats for 2026-06-01 to 2026-12-31, recorded on 2026-09-14, current
+    What has changed since the filing of 2026-06-30, and why?
+      License 4711: 2026-03-01 to 2026-05-31 went from 500 to 450
+        On 2026-09-14, 2026-03-01 to 2026-05-31 went from 500 to 450: Amendment 3
 
     """
 }
