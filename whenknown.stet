@@ -220,6 +220,14 @@ pub fn Store.commit(
   // It never writes over what another store has done.
   claim before Drive.write(_, _) { has_read_nothing_after(old @saved) }
 
+  // No reason reaches the log while the header is one that an earlier build would open.
+  claim before Store.append(_, record, _) {
+    if record.has_reasons() {
+      old @saved.format == :with_reasons
+        or any header.save(written) returned _ { written.format == :with_reasons }
+    }
+  }
+
   // After a write that may or may not have been saved, every commit is refused.
   claim if old @is_in_doubt or Store.append failed _ or header.save failed _ { @is_in_doubt }
   claim if Copies.mend failed _ { @is_in_doubt }
@@ -569,6 +577,8 @@ pub fn Store.differences(
   earlier: Moment? = none,
   later: Moment? = none,
 ) -> List<Difference> fails Refusal | DriveError | Damaged uses Drive {
+  claim (fails Refusal(_)) == are_refused(earlier, later, old @sealed)
+
   (start, end) = @sealed_moments(earlier, later)
   if start == end { return [] }
   before: List<Row> = if earlier is none { [] } else { @report(period, earlier).map(facts.row_of) }
@@ -592,6 +602,8 @@ pub fn Store.explanation(
   earlier: Moment? = none,
   later: Moment? = none,
 ) -> List<Step> fails Refusal | DriveError | Damaged uses Drive {
+  claim (fails Refusal(_)) == are_refused(earlier, later, old @sealed)
+
   (start, end) = @sealed_moments(earlier, later)
   if start == end { return [] }
   days = facts.days_of(period)
@@ -606,6 +618,12 @@ pub fn Store.explanation(
   })
 
   found
+}
+
+// Whether either moment is unsealed, or they're out of order.
+spec fn are_refused(earlier: Moment?, later: Moment?, sealed: Micros) -> Bool {
+  (later is some(end) and end.micros() > sealed)
+    or (earlier is some(start) and start.micros() > (later?.micros() else sealed))
 }
 
 fn Store.sealed_moments(self, earlier: Moment?, later: Moment?) -> (Micros, Micros) fails Refusal {
