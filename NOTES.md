@@ -1,7 +1,7 @@
 # Notes
 
 ## Open questions about the spec
-None.
+- **May reasons bring migrations sooner?** The ticket lets them count toward a commit's size, so they're in the log, and fill it faster. Facts, reports and trails read as few pages as on a migrated store with no reasons. But the ten-year load with no reasons never migrates, and reads none at all. A larger `log_pages` puts migrations off.
 
 ## Rules that must always hold
 1. For one license, date and moment of knowledge, there is at most one answer.
@@ -43,3 +43,4 @@ None.
 - A reason that's over 300 bytes refuses its commit even if its correction is overruled, or the commit is too large as well.
 - If a question's moment is unsealed and its two moments are out of order too, it's refused as unsealed. So is an earlier moment that's after the present, with no later one.
 - A step is cut off at the period's ends, as a difference is.
+- A first reason changes the disk's format for good, even if its commit then fails. On a disk from the first release, that commit migrates first.

@@ -1,5 +1,5 @@
 # whenknown
-A row store for software license counts, with two timelines. It tells what was true on a date, and what the records claimed about that date at any earlier moment, however they've been corrected since.
+A row store for software license counts, with two timelines. It tells what was true on a date, and what the records claimed about that date at any earlier moment, however they've been corrected since. It also tells what changed between two moments, and why.
 
 Add it to a Stet program with `stet add PATH_TO_THIS_FOLDER audit/whenknown`.
 
@@ -18,38 +18,47 @@ fn main() {
 
     // In January we record 500 seats. In September we learn that the spring had only 450.
     store.correct(date(1, 5).start_of_day(), license, Period.starting(date(1, 1)), 500)
-    store.correct(date(9, 14).start_of_day(), license, spring, 450)
+    store.correct(date(9, 14).start_of_day(), license, spring, 450, reason: "Amendment 3")
 
     for known_at in [date(6, 30).start_of_day(), date(9, 14).start_of_day()] {
       if store.fact(license, date(4, 15), known_at) is some(fact) {
         Console.print("{fact.count}")  // 500, and then 450
       }
     }
+
+    for step in store.explanation(license, spring, earlier: date(6, 30).start_of_day()) {
+      Console.print(step.reason else "no reason")  // Amendment 3
+    }
   }
 }
 ```
 
-demo/main.stet goes on to cut the power and explain the difference. Build it with `stet build demo/main.stet -o tmp/demo`, and run tmp/demo.
+demo/main.stet goes on to cut the power, and explains the difference with `differences` and `explanation`. Build it with `stet build demo/main.stet -o tmp/demo`, and run tmp/demo.
 
 | Call | What it does |
 |-|-|
 | `Store.create()`, `Store.open()` | Makes an empty store, or opens one and recovers from any crash. There's nothing to close. |
-| `correct(at, license, period, count)` | Records a count for a period, as known from the moment `at`. A count of `none` withdraws what was said. |
-| `commit(at, corrections)` | Records several corrections, all or none. Where they overlap, the later one wins. |
+| `correct(at, license, period, count)` | Records a count for a period, as known from the moment `at`. A count of `none` withdraws what was said. Add `reason: text` to say why. |
+| `commit(at, corrections)` | Records several corrections, all or none. Where they overlap, the later one wins. To say why, add `reasons: texts`, with one for each correction in the same order. |
 | `seal(moment)` | Records that nothing more became known up to a moment. |
 | `fact(license, date, known_at)` | Returns the one answer, or `none`. Leave out `known_at` to ask about the present. |
 | `report(period, known_at)` | Returns the answers for every license. |
 | `trail(license, period)` | Returns all that was ever believed, and when it was superseded. |
+| `differences(period, earlier, later)` | Returns each stretch of days on which a license's count isn't what it was at the earlier moment, with both counts, by license and date. Neighboring days with the same two counts are one entry. |
+| `explanation(license, period, earlier, later)` | Returns the steps that the commits after `earlier` and up to `later` took, by moment and date. Each has its moment, its days, the counts before and after, and any reason. |
 | `migrate()` | Moves superseded rows to history pages. It also happens whenever the log is full. |
 
 - **Moments only move forward.** You give each commit its moment, so old records can be imported, and it has to be later than the one before. A question about a moment after the last commit is refused, since its answer could still change, so seal up to today before an audit.
 - **A commit or seal can be at most 365 days after the last one,** so that a mistyped year can't shut the store. A later one is refused with `:too_far_ahead`, unless that call passes `is_leap_meant: true`. A store's first commit or seal has no such limit, so check its moment yourself.
+- **For both questions about changes,** leave out `earlier` to start before the first commit, and `later` to end at the present. An earlier moment that's after the later one is refused with `:out_of_order`. Answers are cut off at the period's ends, and a count of `none` differs from 0.
+- **A reason is up to 300 bytes of text,** and an empty one is no reason. A longer one refuses the whole commit, with `:reason_too_long`. A day's reason is that of the commit's last correction to name it, even if that has none. A correction that changes no count makes a step only if it has a reason.
 - **If the disk fails during a commit,** the commit may or may not have been saved. Open the store again, and see whether `sealed_through()` has reached its moment. If another store may have committed since, look for it in the trail instead.
-- **A commit has to fit in the log.** By default that's 663,552 corrections, and `log_pages` changes it. Smaller commits pack tightly, so the default log holds about 4 million usual corrections in all.
+- **A commit has to fit in the log.** By default that's 663,552 corrections, and `log_pages` changes it. A reason counts as one more correction for each 20 bytes, or part of that. So a commit can have 221,184 corrections with 40-byte reasons, or 41,472 with 300-byte ones. Smaller commits pack tightly, so the default log holds about 4 million usual corrections in all, or about 370,000 with 40-byte reasons.
 - **Migrate after each audit period.** Rows only migrate when the log is full or when you call `migrate()`, and the default log holds about ten years of 50,000 licenses' corrections. Damage to the log keeps the whole store from opening, while damage to a leaf doesn't.
 - **A damaged page isn't repaired.** A damaged leaf stops the questions and migrations that need it, and then all commits fail once the log is full. A damaged index page keeps the store from opening.
 - **`create` needs a blank disk.** With no header, `create` and `open` look at the log's pages and the 16 after them, and report damage if any isn't blank, since other data can't be told from a damaged store's. `create` goes by its `log_pages`, and `open` by the default. So to reuse a disk, zero all of it.
 - **A disk from any earlier build still opens,** and from then on damage to its last commit is reported too. One from the first release is converted by its next migration. The first release can't open a converted or new one.
+- **No earlier build opens a disk that has had a reason.** It reports page 0 as damaged, and writes nothing. Until its first reason, a disk has the same bytes as the last build would have written.
 - **The disk** is the port `Drive`, which reads, writes and flushes pages of 4 KiB. `SimulatedDisk` keeps them in memory, and can fill up, fail, tear writes and be damaged. Use a store only with the disk that it was opened on.
 - **Several stores can be open on a disk, if their calls take turns.** Once one commits or migrates, the others refuse to write, with `:must_reopen`. Their answers stay as of the last commit that they know. If a migration has reused a page that they need, they report it as damaged until they're opened again. A store of an earlier build doesn't take part in this, so don't use one beside another store.
 
@@ -57,6 +66,8 @@ demo/main.stet goes on to cut the power and explain the difference. Build it wit
 A commit packs its corrections into about 26 bits each, appends them to a log and flushes. Small commits share a page, without overwriting it. The header's two copies count the log's commits: the first is written along with each commit, and the second after it, with another flush. So a log that ends too soon is known to be damaged. The log's corrections are also kept in memory by license, and the rows that they overlap are closed and split when a question or a migration needs them.
 
 A migration merges those rows into B+ trees, with current rows apart from history, and a tree for each two years. A row takes about 7 bytes there. It writes only to free pages, and then one header switches to all the new trees and retires the log. Each pointer to a page holds the page's checksum and its bounds on both timelines, so a search skips the pages that can't hold its answer.
+
+Reasons are in their commit's record in the log. A migration moves those that weren't overruled to trees of their own, by era and license, which facts, reports and trails never search. Differences compare two reports. An explanation compares the rows that each commit closed with those that it made, and adds the reasons, so it works on history from before there were any.
 
 Reports, and the first question after many commits or after opening the store, use all cores.
 
@@ -74,6 +85,20 @@ Each commit reads and writes the header's two copies, which is 95,000 of those p
 
 The first load fills nine tenths of the default log, so it never migrates, and its questions read no pages. An eleventh or twelfth year, more licenses or larger counts would fill the log, and then the next two rows are the better guide.
 
+`decade reasons` gives every correction its own reason of 40 bytes. The load then goes on to ask for 20 lists of differences, each of a quarter since its filing, and 1,000 explanations, each of a license's ten years. These times are from one run of each, on one machine.
+
+| Part of the load | No reasons | No reasons, migrated | With reasons |
+|-|-|-|-|
+| Commits and migrations | 1.5 s, 118,000 pages | 2.4 s, 136,000 pages | 10.4 s, 361,000 pages |
+| Opening | 55 ms, 4,100 pages | 48 ms, 4,400 pages | 80 ms, 5,100 pages |
+| Facts, trails and reports | 0.5 s, no pages | 5.6 s, 344,000 pages | 4.9 s, 307,000 pages |
+| One list of differences | 33 ms, no pages | 106 ms, 4,100 pages | 97 ms, 3,700 pages |
+| One explanation | 0.04 ms, no pages | 0.17 ms, 9 pages | 0.31 ms, 19 pages |
+| The disk's size | 4,100 pages | 20,700 pages | 79,600 pages |
+| Memory, with the simulated disk | 130 MB | 180 MB | 490 MB |
+
+Those reasons fill the default log about once a year, so that store's questions cost what a migrated one's do. Each migration writes the current era's reasons again, which is most of the extra time.
+
 bench/main.stet makes 12 million corrections and migrates them, which fills 37,000 pages. Its times leave out the disk's.
 
 | Call | Time | Pages read |
@@ -85,7 +110,7 @@ bench/main.stet makes 12 million corrections and migrates them, which fills 37,0
 | A report on one date, for the present | 13 ms | 1,400 |
 | The same for five years ago | 76 ms | 9,600 |
 
-Until a migration, a trail or a report on a long period goes through all of a license's corrections in the log each time. That takes a tenth of a second or so if one license has 600,000 of them. A license can have any number of separate periods, but it's slower if very many of them didn't come in order of date, and so is a migration: 36,500 single days, latest first, take 0.16 s, and 292,000 take 10 s.
+Until a migration, a trail, an explanation or a report on a long period goes through all of a license's corrections in the log each time. That takes a tenth of a second or so if one license has 600,000 of them. A license can have any number of separate periods, but it's slower if very many of them didn't come in order of date, and so is a migration: 36,500 single days, latest first, take 0.16 s, and 292,000 take 10 s.
 
 **A report on a past moment reads most of that moment's two-year era,** and the next era too if it's near the end of one. So it only skips most history once there are several eras. These are the most pages that test/pages.stet sees, with 8 corrections a year for each license, all migrated.
 
@@ -113,14 +138,14 @@ The proofs are about rows and corrections in memory, and stop at the pages. So e
 
 **Commits are durable (rule 4).** What the writes hold, and recovery, are only tested.
 - A commit writes to the disk, and flushes all that it wrote, before it's applied or acknowledged.
-- It's refused just if its moment isn't later, it's over the size limit, an earlier write is in doubt, the header that it reads isn't its own, or it's a leap that isn't meant, and then it writes nothing. A commit or migration that fails to write the log or the header leaves the store in doubt.
+- It's refused just if its moment isn't later, a reason is too long, it's over the size limit, an earlier write is in doubt, the header that it reads isn't its own, or it's a leap that isn't meant, and then it writes nothing. A commit or migration that fails to write the log or the header leaves the store in doubt.
 - `create` and `open` flush the disk before they read anything from it.
 - Saving a new header writes both copies, and flushes each before it goes on.
 
 **No row is dropped or doubled (rule 5).** Each of these steps is proved, but carrying the rows from one to the next, down the trees and onto pages, is only tested.
 - A replay lists each row just once, as current or as closed. A correction closes just the current rows that it overlaps, at its own moment, and changes nothing else in them. Its new rows are current, and known from that moment.
 - A migration lists for history each closed row that was ever believed, once. It lists each new current row once, and each stored row that changed once for removal.
-- If a leaf's rows are in order, merging it keeps each one that isn't removed and each added one, once, and takes in no other.
+- If a leaf's rows are in order, merging it keeps each one that isn't removed and each added one, once, and takes in no other. The same goes for a leaf of reasons.
 - A migration flushes its new trees before it writes the new header.
 
 **Damage to the log is reported (rule 6).** Reading and writing the count, the first release's log, and that `open` counts a commit before it shows it are only tested.
@@ -133,17 +158,24 @@ The proofs are about rows and corrections in memory, and stop at the pages. So e
 
 **A leap has to be meant (rule 10).** Otherwise no commit but the first moves an open store on by more than 365 days. That `correct` and `seal` pass on what they're told is only tested.
 
+**Nothing is unexplained (rule 12).** Both questions compare two lists of a license's rows. Choosing those rows and their reasons, going through the licenses and commits, and so that steps follow on from each other, are only tested.
+- If each list is in order and doesn't overlap itself, the comparison lists a day just if it's in the period, and its counts differ or it has a reason. It lists it once, with those counts and that reason, in order of date and in stretches that are as long as possible.
+- Both questions refuse just the moments that are unsealed or out of order.
+
+**An earlier build never loses a reason (rule 15).** A commit with reasons isn't logged until both copies of the header have been saved in the new format, unless the store already had that format. That they keep it is only tested. That earlier builds refuse it was tried by hand, on four of them.
+
 ## What's only tested
-Rule 7, converting dates, and everything that involves the pages' contents: packing commits and leaves, finding the stored rows, recovery and writing trees. That includes every answer about a moment before the last migration.
+Rules 7, 13, 14 and 16, converting dates, and everything that involves the pages' contents: packing commits and leaves, finding the stored rows, recovery and writing trees. That includes every answer about a moment before the last migration.
 - Facts, reports and trails are compared with those of a plain version, on usual and odd records and on a disk that the first release wrote. The plain version's rule for closing and splitting rows (tests/timeline.stet) is proved.
+- Differences and steps, with their reasons, are compared with a model's, and again after each later commit, migration and reopening. Each day's steps are followed from its earlier fact to its later one.
 - The answers to the ten-year load are compared with the first release's, by a digest.
 - Random corrections, migrations and crashes are compared with a model that just remembers what it was told, and each earlier moment's answers are compared with those that it gave at the time.
-- A migration is crashed at each of its disk calls, with writes kept, lost and torn, and the rows are compared one by one.
+- A migration is crashed at each of its disk calls, with writes kept, lost and torn, and the rows and steps are compared one by one. So is a commit with reasons, even if they're a disk's first.
 - A commit is retried through power cuts, with small changes, and only the latest try may turn out to be saved.
 - Each page is damaged in turn, and each write is dropped in turn. Sets of the log's pages are changed, zeroed or put back as they were, after random commits and crashes. That's always reported or harmless.
 - Three stores take random turns on a disk, while a copy of the header is damaged now and then. Just those that are behind are refused.
 - Stores of each format have their headers zeroed, and sometimes their logs too, and none is taken for an empty disk.
-- The pages that each kind of question reads are counted, on a few licenses with long histories and on the two shapes above. A fact or a report about the present reads no leaf of history.
+- The pages that each kind of question reads are counted, on a few licenses with long histories and on the two shapes above. A fact or a report about the present reads no leaf of history or reasons. Facts, reports and trails meet the same limits with reasons as without, and differences read no more than their two reports.
 
 ## What's checked as it runs
-The store checks the checksum of each page that it reads from the disk. It panics if a license's stored current rows overlap, end before they start or are already closed, if the log's commits are out of order, or if a migration would put the same row in a leaf twice or can't find one that it's moving. The proofs rely on those checks, and don't show that a call never panics.
+The store checks the checksum of each page that it reads from the disk. It panics if `commit` is given reasons but not one for each correction, if a license's stored current rows overlap, end before they start or are already closed, if the log's commits are out of order, or if a migration would put the same row or reason in a leaf twice or can't find one that it's moving. The proofs rely on those checks, and don't show that a call never panics.
