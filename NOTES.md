@@ -1,7 +1,7 @@
 # Notes
 
 ## Open questions about the spec
-- **May reasons bring migrations sooner?** The ticket lets them count toward a commit's size, so they're in the log, and fill it faster. Facts, reports and trails read as few pages as on a migrated store with no reasons. But the ten-year load with no reasons never migrates, and reads none at all. A larger `log_pages` puts migrations off.
+- **Should a rewording show in an explanation that ends before it was made?** The ticket says that explanations show the new text in place of the old. But rule 13 says that an answer about two sealed moments never changes, reasons included, and the ticket doesn't lift it. So a rewording is known from its own moment on, as a correction is, and an explanation whose later moment is before that keeps the text that it had. One that ends at the present always has the newest.
 
 ## Rules that must always hold
 1. For one license, date and moment of knowledge, there is at most one answer.
@@ -11,15 +11,17 @@
 5. A migration neither drops nor doubles a row, even if it crashes.
 6. A damaged page is reported, and never turned into an answer. Once a commit or seal has been acknowledged, or a reopened store has shown it as saved, damage to any one page, or to any number of the log's pages, is harmless or reported. A crash alone never keeps a store from opening.
 7. Questions about the present read few pages, and a past report skips the other eras' history. An era is two years.
-8. Once another store on the disk has committed or migrated, a store that hasn't seen this writes nothing until it's opened again. Its questions get their answers as of its own last commit, or an error.
+8. Once another store on the disk has committed, reworded or migrated, a store that hasn't seen this writes nothing until it's opened again. Its questions get their answers as of its own last commit, or an error.
 9. A disk whose headers are blank, and that otherwise still holds a store's commits or rows or someone else's data, is reported as damaged by `open` and `create`, and isn't written to. A blank disk, or one whose creation was cut short, is empty.
-10. A commit or seal more than 365 days after the last one is refused, unless that call says that the leap is meant. A store's first has no such limit, and leaps that are already saved stay valid.
+10. A commit, seal or rewording more than 365 days after the last one is refused, unless that call says that the leap is meant. A store's first has no such limit, and leaps that are already saved stay valid.
 11. A refused call changes nothing.
 12. Nothing is unexplained. For any license and day in the period, its steps lead without a gap from its count at the earlier moment to its count at the later one. It's in the differences, once, just if those two counts differ.
-13. An answer about two sealed moments never changes, reasons included, whatever is committed or migrated afterwards.
-14. A reason is saved with its commit, all or none, and is returned exactly as given. Rules 4, 5 and 6 hold for reasons as they do for counts.
-15. An earlier build may refuse a disk that has reasons, but never loses them.
+13. An answer about two sealed moments never changes, reasons included, whatever is committed, reworded or migrated afterwards.
+14. A reason is saved with its commit, all or none, and is returned exactly as given, until it's reworded. Rules 4, 5 and 6 hold for reasons as they do for counts.
+15. An earlier build may refuse a disk that has reasons or rewordings, but never loses them.
 16. Reasons add no pages to what facts, reports and trails read of the trees. Differences read no more pages than the two reports would. An explanation reads few pages, and doesn't go through every license's reasons.
+17. A rewording changes no count, and no reason but those of the license, commit and days that it names. It makes no step, and takes none away.
+18. A rewording happens completely or not at all. Once it's acknowledged, it survives crashes and migrations, and rule 6 holds for it.
 
 ## Other rules
 - A row holds a numeric license id and a count.
@@ -43,4 +45,8 @@
 - A reason that's over 300 bytes refuses its commit even if its correction is overruled, or the commit is too large as well.
 - If a question's moment is unsealed and its two moments are out of order too, it's refused as unsealed. So is an earlier moment that's after the present, with no later one.
 - A step is cut off at the period's ends, as a difference is.
-- A first reason changes the disk's format for good, even if its commit then fails. On a disk from the first release, that commit migrates first.
+- A first reason changes the disk's format for good, even if its commit then fails, and so does a first rewording. On a disk from the first release, that call migrates first.
+- Reasons and rewordings take room in the log, so they may bring migrations sooner.
+- A rewording is only refused as having no such step if nothing else refuses it. A seal and a rewording have no steps, so naming the moment of one is refused in that way.
+- A rewording reads the pages that an explanation of its commit would, so it can report a damaged leaf. It then writes nothing.
+- A rewording to the text that a step already has is still saved.
