@@ -16,13 +16,27 @@ pub const most_reason_bytes = 300
 
 // Why the commit at a moment gave a license its count on some days. The text isn't empty, and no
 // later correction in that commit names any of the days.
-pub data Reason { license: u64, at: Micros, first_day: Day, last_day: Day, text: Text }
+//
+// A rewording is kept as a reason of its own moment, beside the one that it replaces, so that the
+// answers about earlier moments stay as they were. It has all the days that it was given, and only
+// applies to those on which its commit has a step.
+pub data Reason {
+  license: u64,
+  at: Micros,
+  first_day: Day,
+  last_day: Day,
+  text: Text,
+  rewords: Micros? = none,  // In a rewording, the moment of the commit that it's about.
+}
 
 const reasons_at = 2
+
+// This is added to the size of a rewording's text. No text is so long.
+const rewording_mark = 512
 const blank = Reason { license: 0, at: 0, first_day: 0, last_day: 0, text: "" }
 
 pub Reason is Item {
-  sure_to_fit = (page_size - reasons_at) / (5 * leb128.max_size + most_reason_bytes)
+  sure_to_fit = (page_size - reasons_at) / (6 * leb128.max_size + most_reason_bytes)
 
   fn key(self) -> Key {
     Key { license: @license, known_until: @at, last_day: @last_day }
@@ -69,16 +83,18 @@ pub Reason is Item {
 }
 
 // A period with no end has the length 0. A text that's the same as the one before has the size 0,
-// so the parts of a correction that was split don't repeat it.
+// so the parts of a correction that was split don't repeat it. A rewording ends with its commit's
+// moment.
 fn put(edit bytes: List<u8>, reason: Reason, previous: Reason) {
-  Reason { license, at, first_day, last_day, text } = reason
+  Reason { license, at, first_day, last_day, text, rewords } = reason
   leb128.put(edit bytes, license -% previous.license)
   leb128.put_zigzag(edit bytes, at -% previous.at)
   leb128.put_zigzag(edit bytes, first_day - previous.first_day)
   leb128.put(edit bytes, if last_day == end_of_time { 0 } else { u64(last_day - first_day + 1) })
-  if text == previous.text { return leb128.put(edit bytes, 0) }
-  leb128.put(edit bytes, u64(text.size))
-  bytes.extend(text)
+  size = if text == previous.text { 0 } else { text.size }
+  leb128.put(edit bytes, u64(if rewords is none { size } else { size + rewording_mark }))
+  bytes.extend(text.bytes[..size])
+  if rewords is some(commit) { leb128.put_zigzag(edit bytes, at -% commit) }
 }
 
 // A page is trusted here, since the cache has checked its checksum.
@@ -88,7 +104,8 @@ fn load(page: Page, edit at: Int, previous: Reason) -> Reason {
   first_day = i32(previous.first_day + leb128.from_zigzag(next(page, edit at)))
   length = i32(next(page, edit at))
   last_day = if length == 0 { end_of_time } else { first_day + length - 1 }
-  size = Int(next(page, edit at))
+  marked_size = Int(next(page, edit at))
+  size = marked_size % rewording_mark
   text: Str = if size == 0 {
     previous.text
   } else {
@@ -96,15 +113,21 @@ fn load(page: Page, edit at: Int, previous: Reason) -> Reason {
   }
 
   at += size
-  Reason { license, at: moment, first_day, last_day, text }
+  rewords: Micros? = if marked_size < rewording_mark {
+    none
+  } else {
+    moment -% leb128.from_zigzag(next(page, edit at))
+  }
+
+  Reason { license, at: moment, first_day, last_day, text, rewords }
 }
 
 fn next(page: Page, edit at: Int) -> u64 {
   leb128.read(page, edit at) else panic("a leaf is whole")
 }
 
-// Returns the reasons that match, a shelf at a time. A reason matches if its commit is after the
-// window's `believed_at`, and no later than its `recorded_by`.
+// Returns the reasons that match, a shelf at a time. A reason matches if its own moment is after
+// the window's `believed_at`, and no later than its `recorded_by`.
 pub fn collect(edit cache: PageCache, roots: Shelves, window: Window) -> List<Reason>
     fails DriveError | Damaged {
   var found = List<Reason>()

@@ -20,6 +20,7 @@ test "a leaf of the longest reasons, with nothing in common, reads back the same
         i32(rng.between(first_day, end_of_time))
       },
       text: "가".repeat(99) + index.zero_pad(3),
+      rewords: if rng.chance(0.5) { none } else { Int.wrap(rng.next()) },
     }
   })
 
@@ -40,6 +41,12 @@ test "the parts of a split correction share its text" {
 
   (page, size) = Reason.pack(reasons)
   expect size == 500 and Reason.unpack(page) == reasons
+}
+
+test "a rewording that repeats the text before it is still read back as a rewording" {
+  given = Reason { license: 7, at: 5, first_day: 0, last_day: 9, text: "A" }
+  reasons = [given, Reason { ..given, at: 6, rewords: 5 }, Reason { ..given, at: 7 }]
+  expect Reason.unpack(Reason.pack(reasons).0) == reasons
 }
 
 const year = 365 * 24h.micros()
