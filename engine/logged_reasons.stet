@@ -4,11 +4,18 @@ import ./reasons { Reason }
 import ./record { Record }
 import ./replay { Replay }
 import ./roster { Roster }
-import ./rows { Change, Day, Micros }
+import ./rows { Change, Day, Micros, Row }
 import ./search { Window }
 
-// A correction, and where its reason is among the texts.
-data Entry { at: Micros, first_day: Day, last_day: Day, start: Size, end: Size }
+// A correction or a rewording, and where its reason is among the texts.
+data Entry {
+  at: Micros,
+  first_day: Day,
+  last_day: Day,
+  start: Size,
+  end: Size,
+  rewords: Micros? = none,
+}
 
 pub type LoggedReasons {
   by_license: Map<u64, List<Entry>> = Map(),  // In the order that they were made.
@@ -20,6 +27,7 @@ pub fn LoggedReasons.new() -> LoggedReasons { LoggedReasons {} }
 // The roster has to have the record's licenses.
 pub fn LoggedReasons.add(edit self, record: Record, roster: Roster) {
   if not record.has_reasons() { return }
+  if record.rewording() is some(rewording) { return @add_rewording(rewording) }
   texts = record.reasons()
   var position = 0, reasoned_slot: Size? = none
   record.each_change(0, roster.licenses.size, (slot, first_day, last_day, _) => {
@@ -34,6 +42,14 @@ pub fn LoggedReasons.add(edit self, record: Record, roster: Roster) {
       @by_license.get_or_insert(roster.licenses[slot], []).push(entry)
     }
   })
+}
+
+fn LoggedReasons.add_rewording(edit self, rewording: Reason) {
+  Reason { license, at, first_day, last_day, text, rewords } = rewording
+  start = @texts.size
+  @texts.add(text)
+  entry = Entry { at, first_day, last_day, start, end: @texts.size, rewords }
+  @by_license.get_or_insert(license, []).push(entry)
 }
 
 pub fn LoggedReasons.sorted_licenses(self) -> List<u64> { @by_license.keys().sorted() }
@@ -55,11 +71,11 @@ pub fn LoggedReasons.collect(self, window: Window, edit found: List<Reason>) {
     }
 
     for position in replay.current {
-      row = replay.rows[position]
-      Entry { start, end, .. } = commit[row.count]
+      Row { first_day, last_day, count: index, .. } = replay.rows[position]
+      Entry { start, end, rewords, .. } = commit[index]
       if start == end { continue }
       text = @texts[start..end]
-      found.push(Reason { license, at, first_day: row.first_day, last_day: row.last_day, text })
+      found.push(Reason { license, at, first_day, last_day, text, rewords })
     }
   }
 }

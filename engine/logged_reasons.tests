@@ -45,3 +45,15 @@ test "a day's reason is that of its commit's last correction, even if that has n
   expect reasons.listed(7, after: 0) == ["2: 2-2 D"]
   expect reasons.listed(8).is_empty() and reasons.listed(9).is_empty()
 }
+
+test "a rewording is listed at its own moment, beside the reason that it replaces" {
+  var log = logged([[said(7, 1, 9, "A")]]), found = List<Reason>()
+  rewording = Reason { license: 7, at: 5, first_day: 3, last_day: 20, text: "B", rewords: 0 }
+  log.add(Record.of_rewording(rewording), Roster())
+  expect log.listed(7) == ["0: 1-9 A", "5: 3-20 B"]
+
+  log.collect(Window { ..Window.ever(7, 0, 30), recorded_by: 4 }, edit found)
+  expect found.map(reason => reason.rewords) == [none]
+  log.collect(Window { ..Window.ever(7, 0, 30), believed_at: 4 }, edit found)
+  expect found[1..] == [rewording]
+}

@@ -6,9 +6,11 @@
 // the correction's own one in a bitmap (Elias-Fano coding). So a reader can start at any slot.
 //
 // Any reasons come last, each after its size and the number of corrections that it skips. So a
-// record with none is as earlier builds wrote it.
+// record with none is as earlier builds wrote it. A rewording has no corrections, and comes where
+// their reasons would.
 import leb128
 import ./bits { Width }
+import ./reasons { Reason }
 import ./roster { Roster, Slot }
 import ./rows { Change, Day, Micros, end_of_time }
 
@@ -63,7 +65,10 @@ pub type Record {
 
 pub fn Record.size(self) -> Size { @shape.size }
 pub fn Record.bytes(self) -> [u8] { @padded[..@padded.size - bits.padding] }
+
+// A rewording counts as a reason.
 pub fn Record.has_reasons(self) -> Bool { @bytes().size > @starts.end }
+pub fn Record.is_rewording(self) -> Bool { @has_reasons() and @size() == 0 }
 
 data Item { count: u64, first_day: Day, last_day: Day, is_withdrawn: Bool }
 
@@ -113,6 +118,8 @@ fn Record.put_reasons(edit self, reasons: [Text], order: [u64]) {
 
 // Returns each correction's reason, by its position. It's empty for one that has none.
 pub fn Record.reasons(self) -> List<Str> {
+  require not @is_rewording()
+
   bytes = @bytes()
   var reasons = List<Str>(), at: Int = @starts.end
   while at < bytes.size {
@@ -124,6 +131,33 @@ pub fn Record.reasons(self) -> List<Str> {
 
   reasons.grow_to(@size(), "")
   reasons
+}
+
+// It names its license in full, since the roster only has those with corrections in the log.
+pub fn Record.of_rewording(rewording: Reason) -> Record {
+  Reason { license, at, first_day, last_day, text, rewords } = rewording
+  commit = rewords else panic("a rewording is about a commit")
+  var record = pack(at, [], [], [])
+  record.padded.truncate(record.starts.end)
+  leb128.put(edit record.padded, license)
+  for number in [commit, first_day, last_day] { leb128.put_zigzag(edit record.padded, number) }
+  record.padded.extend(text)
+  record.padded.grow_by(bits.padding, 0)
+  record
+}
+
+pub fn Record.rewording(self) -> Reason? {
+  if not @is_rewording() { return none }
+  bytes = @bytes()
+  var at: Int = @starts.end
+  Reason {
+    at: @at,
+    license: next(bytes, edit at),
+    rewords: leb128.from_zigzag(next(bytes, edit at)),
+    first_day: i32(leb128.from_zigzag(next(bytes, edit at))),
+    last_day: i32(leb128.from_zigzag(next(bytes, edit at))),
+    text: bytes[at..].utf8() else panic("a reason is text"),
+  }
 }
 
 // A radix sort, a byte at a time. It keeps the order of one license's corrections.
