@@ -11,7 +11,7 @@ pub fn each_difference(before: [Row], after: [Row], days: (Day, Day), visit: fn(
   var earlier = before, later = after
   while lowest(earlier.first()?.license, later.first()?.license) is some(license) {
     (earlier_end, later_end) = (end_of_license(earlier, license), end_of_license(later, license))
-    for stretch in stretches(earlier[..earlier_end], later[..later_end], [], days) {
+    for stretch in stretches(earlier[..earlier_end], later[..later_end], [], [], days) {
       visit(license, stretch)
     }
 
@@ -60,14 +60,22 @@ spec fn are_longest(found: [Stretch], first_day: Int, last_day: Int) -> Bool {
     }
 }
 
-// Each day of a stretch has the counts and the reason that it gives, and needs to be listed.
-spec fn are_true(found: [Stretch], before: [Row], after: [Row], reasons: [Reason]) -> Bool {
+// Each day of a stretch has the counts and the reason that it gives, and would need to be listed
+// even with no rewordings.
+spec fn are_true(
+  found: [Stretch],
+  before: [Row],
+  after: [Row],
+  reasons: [Reason],
+  rewordings: [Reason],
+) -> Bool {
   every one in found {
     (one.before != one.after or one.reason is not none) and every day: Day {
       if one.covers(day) {
         one.before == count_on(before, day)
           and one.after == count_on(after, day)
-          and one.reason == reason_on(reasons, day)
+          and one.reason == (reason_on(rewordings, day) else reason_on(reasons, day))
+          and (one.before != one.after or reason_on(reasons, day) is not none)
       }
     }
   }
@@ -91,16 +99,21 @@ spec fn miss_nothing(
 }
 
 // Returns the longest stretches of some days on which one license's counts differ, or that have
-// a reason. Each list is in order of date.
+// a reason. A rewording gives its text to the days that are listed anyway. Each list is in order of
+// date.
 pub fn stretches(
   before: [Row],
   after: [Row],
   reasons: [Reason],
+  rewordings: [Reason],
   days: (Day, Day),
 ) -> List<Stretch> {
-  spec is_sorted = rows_are_apart(before) and rows_are_apart(after) and reasons_are_apart(reasons)
+  spec is_sorted = rows_are_apart(before)
+    and rows_are_apart(after)
+    and reasons_are_apart(reasons)
+    and reasons_are_apart(rewordings)
   claim if is_sorted { are_longest(result, days.0, days.1) }
-  claim if is_sorted { are_true(result, before, after, reasons) }
+  claim if is_sorted { are_true(result, before, after, reasons, rewordings) }
   claim if is_sorted { miss_nothing(result, before, after, reasons, days.0, days.1) }
 
   var found = List<Stretch>(), day = days.0
@@ -109,15 +122,23 @@ pub fn stretches(
       days.0 <= day and are_longest(found, days.0, min(day - 1, days.1))
     }
 
-    invariant if is_sorted { are_true(found, before, after, reasons) }
+    invariant if is_sorted { are_true(found, before, after, reasons, rewordings) }
     invariant if is_sorted { miss_nothing(found, before, after, reasons, days.0, day - 1) }
 
     (was, was_through) = count_from(before, day)
     (now, now_through) = count_from(after, day)
     (reason, reason_through) = reason_from(reasons, day)
-    last_day = min(min(days.1, reason_through), min(was_through, now_through))
+    (reworded, reworded_through) = reason_from(rewordings, day)
+    last_day =
+      min(min(days.1, min(reason_through, reworded_through)), min(was_through, now_through))
     if was != now or reason is not none {
-      join(edit found, Stretch { first_day: day, last_day, before: was, after: now, reason })
+      join(edit found, Stretch {
+        first_day: day,
+        last_day,
+        before: was,
+        after: now,
+        reason: reworded else reason,
+      })
     }
 
     day = last_day + 1

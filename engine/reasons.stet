@@ -29,6 +29,9 @@ pub data Reason {
   rewords: Micros? = none,  // In a rewording, the moment of the commit that it's about.
 }
 
+// The moment of the commit that it explains.
+pub fn Reason.commit(self) -> Micros { @rewords else @at }
+
 const reasons_at = 2
 
 // This is added to the size of a rewording's text. No text is so long.

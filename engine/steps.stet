@@ -2,11 +2,12 @@
 // made.
 import ./compare { Stretch }
 import ./reasons { Reason }
-import ./rows { Day, Micros, Row }
+import ./replay { Replay }
+import ./rows { Change, Day, Micros, Row }
 
 // Visits the stretches that each commit after one moment and up to another changed or gave a reason
 // for, in order of moment and date. `believed` has the license's rows that were believed at any
-// time between those.
+// time between those, and `reasons` has the reasons and rewordings that it was given between them.
 pub fn each_step(
   believed: [Row],
   take reasons: List<Reason>,
@@ -16,10 +17,10 @@ pub fn each_step(
 ) {
   closed = believed.sorted_by(row => (row.known_until, row.first_day))
   made = believed.sorted_by(row => (row.known_from, row.first_day))
-  reasons.sort_by(reason => (reason.at, reason.first_day))
+  reasons.sort_by(reason => (reason.commit(), reason.at, reason.first_day))
   var commits = closed.map(row => row.known_until)
     + made.map(row => row.known_from)
-    + reasons.map(reason => reason.at)
+    + reasons.map(Reason.commit)
   commits.retain(at => moments.0 < at <= moments.1)
   commits.sort()
   commits.dedup()
@@ -28,9 +29,29 @@ pub fn each_step(
   for at in commits {
     before = with_moment(closed, at, row => row.known_until)
     after = with_moment(made, at, row => row.known_from)
-    given = with_moment(reasons, at, reason => reason.at)
-    for stretch in compare.stretches(before, after, given, days) { visit(at, stretch) }
+    said = with_moment(reasons, at, Reason.commit)
+    own = said.partition_point(reason => reason.rewords is none)
+    rewordings = still_standing(said[own..], days)
+    for stretch in compare.stretches(before, after, said[..own], rewordings, days) {
+      visit(at, stretch)
+    }
   }
+}
+
+// Given one commit's rewordings, oldest first, returns the parts that no later one names, in order
+// of date. They're only right about these days.
+fn still_standing(rewordings: [Reason], days: (Day, Day)) -> List<Reason> {
+  // It replays each with its position for a count.
+  var replay = Replay()
+  replay.begin(days.0, days.1)
+  for index, Reason { license, at, first_day, last_day, .. } in rewordings {
+    replay.correct(Change { license, first_day, last_day, count: u64(index) }, at)
+  }
+
+  replay.current.map(position => {
+    Row { first_day, last_day, count: index, .. } = replay.rows[position]
+    Reason { ..rewordings[index], first_day, last_day }
+  })
 }
 
 // The items are in order of their moments.
