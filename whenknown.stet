@@ -10,7 +10,7 @@ import ./engine/commit_log { CommitLog }
 import ./engine/compare
 import ./engine/facts
 import ./engine/first_log { FirstLog }
-import ./engine/header { Copies, Header }
+import ./engine/header { Copies, Format, Header }
 import ./engine/layout
 import ./engine/pending { Pending }
 import ./engine/reasons as reason_trees { Reason, most_reason_bytes }
@@ -43,6 +43,8 @@ pub type Refusal =
   | too_far_ahead
   | out_of_order
   | reason_too_long
+  | reason_empty
+  | no_such_step
 
 Refusal is Shown {
   fn text(self) -> Text {
@@ -56,6 +58,8 @@ Refusal is Shown {
       :too_far_ahead => "the moment is over 365 days after the last, and is_leap_meant isn't set"
       :out_of_order => "the earlier moment is after the later one"
       :reason_too_long => "a reason is longer than {most_reason_bytes} bytes"
+      :reason_empty => "a reason can't be reworded to an empty text"
+      :no_such_step => "no commit at that moment has a step for that license in that period"
     }
   }
 }
@@ -167,7 +171,7 @@ fn Store.from_header(saved: Header, cache_pages: CachePages) -> Store fails Driv
   }
 }
 
-// The moment of the last commit or seal. What was known up to then can never change.
+// The moment of the last commit, seal or rewording. What was known up to then can never change.
 pub fn Store.sealed_through(self) -> Moment? { Moment.checked_from_micros(@sealed) }
 
 // Records that the corrections became known at a moment, which has to be later than that of the
@@ -223,8 +227,9 @@ pub fn Store.commit(
   // No reason reaches the log while the header is one that an earlier build would open.
   claim before Store.append(_, record, _) {
     if record.has_reasons() {
-      old @saved.format == :with_reasons
-        or any header.save(written) returned _ { written.format == :with_reasons }
+      old @saved.format is :with_reasons | :with_rewordings or any header.save(written) returned _ {
+        written.format is :with_reasons | :with_rewordings
+      }
     }
   }
 
@@ -250,11 +255,23 @@ pub fn Store.commit(
     record = @pack(at, corrections, reasons)
   }
 
-  if record.has_reasons() and @saved.format != :with_reasons { @shut_out_earlier_builds() }
+  @save(record, corrections)
+}
+
+// The log has to have room for the record.
+fn Store.save(edit self, take record: Record, corrections: [Correction]) fails DriveError {
+  format = format_for(record)
+  if not @saved.format.includes(format) { @shut_out_earlier_builds(format) }
   @is_in_doubt = true
   @append(record, corrections)
   @is_in_doubt = false
   @apply(record)
+}
+
+// The earliest format whose builds would keep all that a record says.
+fn format_for(record: Record) -> Format {
+  if record.is_rewording() { return :with_rewordings }
+  if record.has_reasons() { :with_reasons } else { :first }
 }
 
 fn Store.is_leap(self, at: Moment) -> Bool {
@@ -295,12 +312,12 @@ fn Store.mend_header(edit self, copies: Copies) fails DriveError {
 }
 
 // An earlier build would open the disk by either copy of the header, and its next migration would
-// lose the reasons. So both copies change before the first reason is written.
-fn Store.shut_out_earlier_builds(edit self) fails DriveError {
+// lose the reasons. So both copies change before the first reason or rewording is written.
+fn Store.shut_out_earlier_builds(edit self, format: Format) fails DriveError {
   @is_in_doubt = true
-  header.save(Header { ..@saved, format: :with_reasons })
+  header.save(Header { ..@saved, format })
   @is_in_doubt = false
-  @saved.format = :with_reasons
+  @saved.format = format
 }
 
 fn Store.pack(self, at: Moment, corrections: [Correction], reasons: [Text]) -> Record {
@@ -365,12 +382,52 @@ pub fn Store.seal(edit self, through: Moment, is_leap_meant: Bool = false)
   if through.micros() > @sealed { @commit(through, [], is_leap_meant) }
 }
 
+// Gives a new reason to the days of a period on which an earlier commit has a step for a license.
+// It has 1 to 300 bytes. It's refused with `:no_such_step` if there's no such day.
+//
+// It's saved as a commit is, and is known from its own moment, `at`. So an explanation that ends
+// before that moment keeps the old text.
+pub fn Store.reword(
+  edit self,
+  at: Moment,
+  license: u64,
+  commit: Moment,
+  period: Period,
+  reason: Str,
+  is_leap_meant: Bool = false,
+) fails Refusal | DriveError | Damaged uses Drive {
+  if @is_in_doubt { fail Refusal.must_reopen }
+  if at.micros() <= @sealed { fail Refusal.not_later }
+  if reason.is_empty() { fail Refusal.reason_empty }
+  if reason.size > most_reason_bytes { fail Refusal.reason_too_long }
+
+  // A store that's behind can't judge a leap, and may not know of the commit.
+  copies = @check_header()
+  if not is_leap_meant and @is_leap(at) { fail Refusal.too_far_ahead }
+  (days, rewords) = (facts.days_of(period), commit.micros())
+  if @steps_between(license, days, rewords - 1, rewords).is_empty() { fail Refusal.no_such_step }
+  @mend_header(copies)
+
+  record = Record.of_rewording(Reason {
+    license,
+    at: at.micros(),
+    first_day: days.0,
+    last_day: days.1,
+    text: reason,
+    rewords,
+  })
+
+  if not @has_room(record) { @empty_log() }
+  @save(record, [])
+}
+
 fn Store.apply(edit self, take record: Record) {
   @sealed = record.at
   @saved.commits += 1
 
   // The store may have been opened by an old copy of the header, which is about to be mended.
-  if record.has_reasons() { @saved.format = :with_reasons }
+  format = format_for(record)
+  if not @saved.format.includes(format) { @saved.format = format }
   @pending.add(record)
 }
 
@@ -594,7 +651,8 @@ pub fn Store.differences(
 
 // Returns the steps that a license's counts took during a period, in the commits after the earlier
 // moment and up to the later one. They're in order of moment and date. A correction that changed no
-// count only makes a step if it has a reason. The moments can be left out, as for `differences`.
+// count only makes a step if it has a reason. The reasons are as they had been worded by the later
+// moment. The moments can be left out, as for `differences`.
 pub fn Store.explanation(
   edit self,
   license: u64,
@@ -606,7 +664,17 @@ pub fn Store.explanation(
 
   (start, end) = @sealed_moments(earlier, later)
   if start == end { return [] }
-  days = facts.days_of(period)
+  @steps_between(license, facts.days_of(period), start, end)
+}
+
+fn Store.steps_between(
+  edit self,
+  license: u64,
+  days: (Day, Day),
+  start: Micros,
+  end: Micros,
+) -> List<Step> fails DriveError | Damaged {
+  // A rewording comes after its commit, so this has each one that had been made by the end.
   window = Window { ..Window.ever(license, days.0, days.1), recorded_by: end, believed_at: start }
 
   var reasons = reason_trees.collect(edit @cache, @saved.reasons, window)

@@ -12,12 +12,17 @@ import ./rows { Micros }
 import ./shelves { Shelves }
 
 // A build refuses a disk whose magic it doesn't know. The next migration converts the first format,
-// and a store only takes the last one when it's given a reason, which an earlier build would drop.
-pub table Format | magic: Str {
-  first          | "WHENKNW1"
-  packed         | "WHENKNW2"
-  with_reasons   | "WHENKNW3"
+// and a store only takes one of the last two when it's given a reason or a rewording, which an
+// earlier build would drop.
+pub table Format  | magic: Str {
+  first           | "WHENKNW1"
+  packed          | "WHENKNW2"
+  with_reasons    | "WHENKNW3"
+  with_rewordings | "WHENKNW4"
 }
+
+// Whether a disk in this format can hold all that one in another can.
+pub fn Format.includes(self, other: Format) -> Bool { Int(self) >= Int(other) }
 
 const commits_at = 32 + 128 * shelves.shelf_count
 const reasons_at = commits_at + 8

@@ -6,38 +6,38 @@ import ./helpers { date, period, write_disk }
 
 with Drive = SimulatedDisk.new()
 
-fn on(day: Str) -> Moment { date("2026-{day}").start_of_day() }
-fn span(first: Str, last: Str) -> Period { period("2026-{first}", "2026-{last}") }
+pub fn on(day: Str) -> Moment { date("2026-{day}").start_of_day() }
+pub fn span(first: Str, last: Str) -> Period { period("2026-{first}", "2026-{last}") }
 
-const filing = on("06-30")
-const year = span("01-01", "12-31")
-const spring = span("03-01", "05-31")
-const april = span("04-01", "04-30")
-const june = span("06-01", "06-30")
+pub const filing = on("06-30")
+pub const year = span("01-01", "12-31")
+pub const spring = span("03-01", "05-31")
+pub const april = span("04-01", "04-30")
+pub const june = span("06-01", "06-30")
 
-fn step(at: Str, days: Period, before: u64?, after: u64?, reason: Text?) -> Step {
+pub fn step(at: Str, days: Period, before: u64?, after: u64?, reason: Text?) -> Step {
   Step { at: on(at), period: days, before, after, reason }
 }
 
-fn difference(license: u64, days: Period, before: u64?, after: u64?) -> Difference {
+pub fn difference(license: u64, days: Period, before: u64?, after: u64?) -> Difference {
   Difference { license, period: days, before, after }
 }
 
 // Each test is run with and without a migration after each commit, and a reopening after that.
-fn settle(edit store: Store) {
+pub fn settle(edit store: Store) {
   if each(false, true) { store.migrate() }
   if each(false, true) { store = Store.open() }
 }
 
-fn sign(edit store: Store) {
+pub fn sign(edit store: Store) {
   store.correct(on("01-05"), 4711, Period.starting(year.first), 500, reason: "계약 C-17")
 }
 
-fn amend(edit store: Store) {
+pub fn amend(edit store: Store) {
   store.correct(on("09-14"), 4711, spring, 450, reason: "Amendment 3")
 }
 
-fn starting_store() -> Store {
+pub fn starting_store() -> Store {
   var store = Store.create(log_pages: 4)
   sign(edit store)
   if each(false, true) { store.migrate() }
@@ -174,7 +174,7 @@ test "6: a reason of 301 bytes refuses the whole commit, and one of 300 is kept"
 const first_spring: [u8] = embed "first_spring.disk"
 const second_spring: [u8] = embed "second_spring.disk"
 
-fn earlier_store() -> Store {
+pub fn earlier_store() -> Store {
   write_disk(if each(false, true) { first_spring } else { second_spring })
   Store.open()
 }

@@ -1,0 +1,134 @@
+// The cases of the ticket "Fix a mistyped reason". Dates are in 2026.
+import whenknown { Correction, Period, Step, Store }
+import ../drive { Drive, SimulatedDisk }
+import ./explaining {
+  april, difference, earlier_store, filing, june, on, settle, span, spring, starting_store, step,
+  year,
+}
+import ./helpers { date, period }
+
+with Drive = SimulatedDisk.new()
+
+const amended = on("09-14")
+
+fn reword_spring(edit store: Store) {
+  store.reword(on("10-01"), 4711, amended, spring, "Amendment 8")
+}
+
+fn years_steps(first_reason: Text?, second_reason: Text?) -> List<Step> {
+  [step("01-05", year, none, 500, first_reason), step("09-14", spring, 500, 450, second_reason)]
+}
+
+test "1: a rewording replaces the text, and makes no step, row or difference" {
+  var store = starting_store()
+  trail = store.trail(4711)
+  reword_spring(edit store)
+  settle(edit store)
+  expect store.sealed_through() == on("10-01")
+  expect store.explanation(4711, year) == years_steps("계약 C-17", "Amendment 8")
+  expect store.explanation(4711, year, amended).is_empty()
+  expect trail.size == 4 and store.trail(4711) == trail
+  expect store.differences(year, filing) == [difference(4711, spring, 500, 450)]
+}
+
+test "2: steps are split and joined by their new reasons, and the latest text wins" {
+  var store = starting_store()
+  store.reword(on("10-01"), 4711, amended, april, "Amendment 8")
+  settle(edit store)
+  split = [
+    step("09-14", span("03-01", "03-31"), 500, 450, "Amendment 3"),
+    step("09-14", april, 500, 450, "Amendment 8"),
+    step("09-14", span("05-01", "05-31"), 500, 450, "Amendment 3"),
+  ]
+
+  expect store.explanation(4711, year, filing) == split
+
+  store.reword(on("10-02"), 4711, amended, span("04-01", "12-31"), "Amendment 3")
+  settle(edit store)
+  expect store.explanation(4711, year, filing) == [step("09-14", spring, 500, 450, "Amendment 3")]
+  expect store.explanation(4711, year, filing, on("10-01")) == split
+}
+
+test "3: another commit's steps, and the days outside the period, keep their reasons" {
+  var store = starting_store()
+  store.reword(on("10-01"), 4711, on("01-05"), year, "계약 C-71")
+  settle(edit store)
+  january = period("2027-01-01", "2027-01-31")
+  expect store.explanation(4711, year) == years_steps("계약 C-71", "Amendment 3")
+  expect store.explanation(4711, january) == [step("01-05", january, none, 500, "계약 C-17")]
+}
+
+test "4: a step with no reason gets one, and a repeat or another license's step doesn't" {
+  var store = starting_store()
+  store.commit(on("10-01"), [
+    Correction { license: 4711, period: june, count: 450 },
+    Correction { license: 4711, period: span("07-01", "07-31"), count: 500 },
+    Correction { license: 4712, period: june, count: 7 },
+  ])
+
+  settle(edit store)
+  store.reword(on("10-02"), 4711, on("10-01"), span("06-01", "07-31"), "Amendment 4")
+  settle(edit store)
+  expect store.explanation(4711, year, amended) == [step("10-01", june, 500, 450, "Amendment 4")]
+  expect store.explanation(4712, year, amended) == [step("10-01", june, none, 7, none)]
+}
+
+test "5: a rewording that's refused writes nothing, even to mend the header" {
+  var store = starting_store()
+  if each(false, true) { Drive.damage(0, 100) }
+  (at, text, writes) = (on("10-01"), "Amendment 8", Drive.writes)
+  expect store.reword(at, 4711, on("09-13"), spring, text) fails :no_such_step
+  expect store.reword(at, 4712, amended, spring, text) fails :no_such_step
+  expect store.reword(at, 4711, amended, june, text) fails :no_such_step
+  expect store.reword(at, 4711, amended, spring, "") fails :reason_empty
+  expect store.reword(at, 4711, amended, spring, "가".repeat(100) + "a") fails :reason_too_long
+  expect store.reword(amended, 4711, amended, spring, text) fails :not_later
+  expect store.reword(
+    date("2027-09-15").start_of_day(),
+    4711,
+    amended,
+    spring,
+    text,
+  ) fails :too_far_ahead
+  expect Drive.writes == writes and store.sealed_through() == amended
+  expect store.explanation(4711, year) == years_steps("계약 C-17", "Amendment 3")
+}
+
+test "7: the steps on an earlier build's disk can be reworded" {
+  var store = earlier_store()
+  reword_spring(edit store)
+  settle(edit store)
+  expect store.explanation(4711, year) == years_steps(none, "Amendment 8")
+}
+
+test "an explanation that ends before a rewording keeps the text that it had" {
+  var store = starting_store()
+  reword_spring(edit store)
+  settle(edit store)
+  for (later, text) in [
+    (amended, "Amendment 3"),
+    (on("10-01") - 1us, "Amendment 3"),
+    (on("10-01"), "Amendment 8"),
+  ] {
+    expect store.explanation(4711, year, later: later) == years_steps("계약 C-17", text)
+  }
+}
+
+test "a rewording can have 300 bytes, and be a leap that's meant" {
+  var store = starting_store()
+  (at, longest) = (date("2027-09-15").start_of_day(), "가".repeat(100))
+  store.reword(at, 4711, amended, spring, longest, is_leap_meant: true)
+  settle(edit store)
+  expect store.sealed_through() == at
+  expect store.explanation(4711, year) == years_steps("계약 C-17", longest)
+}
+
+test "a seal, a rewording and a moment that's nearly a commit's have no step to reword" {
+  var store = starting_store()
+  store.seal(on("09-20"))
+  reword_spring(edit store)
+  settle(edit store)
+  for commit in [amended - 1us, amended + 1us, on("09-20"), on("10-01"), on("10-02"), on("12-31")] {
+    expect store.reword(on("10-02"), 4711, commit, Period.always(), "A") fails :no_such_step
+  }
+}
