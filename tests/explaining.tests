@@ -189,28 +189,35 @@ test "8: an earlier build's disk explains its history, and takes new reasons" {
     == [step("09-14", spring, 500, 450, none), step("10-01", june, 500, 450, "Amendment 4")]
 }
 
-// Every earlier build goes by a whole copy of the header that has one of these magics. With none,
-// it reports damage and writes nothing.
-fn is_open_to_earlier_builds() -> Bool {
+// A build goes by a whole copy of the header whose magic it knows. With none, it reports damage and
+// writes nothing.
+pub fn is_open_to(magics: [Str]) -> Bool {
   var bytes = layout.blank_page()
   for page in 0..u32(2) {
     Drive.read(page, edit bytes)
-    is_known = bytes[4..].starts_with("WHENKNW1") or bytes[4..].starts_with("WHENKNW2")
+    is_known = magics.any(magic => bytes[4..].starts_with(magic))
     if is_known and layout.is_stamped(page, bytes) { return true }
   }
 
   false
 }
 
+fn is_open_to_earlier_builds() -> Bool { is_open_to(["WHENKNW1", "WHENKNW2"]) }
+
+pub fn copy_of_disk() -> SimulatedDisk {
+  var disk = SimulatedDisk.new(), bytes = layout.blank_page()
+  for page in 0..u32(Drive.size()) {
+    Drive.read(page, edit bytes)
+    with Drive = edit disk { Drive.write(page, bytes) }
+  }
+
+  disk
+}
+
 test "7: a power cut in a commit or its migration leaves all of its reasons, or no commit" {
   // On an earlier build's disk, these are the first reasons.
   _ = if each(false, true) { earlier_store() } else { starting_store() }
-  var original = SimulatedDisk.new(), bytes = layout.blank_page()
-  for page in 0..u32(Drive.size()) {
-    Drive.read(page, edit bytes)
-    with Drive = edit original { Drive.write(page, bytes) }
-  }
-
+  original = copy_of_disk()
   for calls in 0..100 {
     var disk = copy original, is_acknowledged = false, has_finished = false
     var store = with Drive = edit disk { Store.open() }

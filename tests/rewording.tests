@@ -1,11 +1,12 @@
 // The cases of the ticket "Fix a mistyped reason". Dates are in 2026.
-import whenknown { Correction, Period, Step, Store }
-import ../drive { Drive, SimulatedDisk }
+import whenknown { Correction, Damaged, Period, Step, Store }
+import ../drive { Drive, DriveError, SimulatedDisk, page_size }
+import ../engine/layout
 import ./explaining {
-  april, difference, earlier_store, filing, june, on, settle, span, spring, starting_store, step,
-  year,
+  amend, april, copy_of_disk, is_open_to, sign, difference, earlier_store, filing, june, on, settle,
+  span, spring, starting_store, step, year,
 }
-import ./helpers { date, period }
+import ./helpers { date, period, write_disk }
 
 with Drive = SimulatedDisk.new()
 
@@ -94,6 +95,62 @@ test "5: a rewording that's refused writes nothing, even to mend the header" {
   expect store.explanation(4711, year) == years_steps("계약 C-17", "Amendment 3")
 }
 
+// The last build with no rewordings made the two starting commits, with a log of one page, and
+// migrated between them.
+const third_spring: [u8] = embed "third_spring.disk"
+
+fn last_builds_store() -> Store {
+  write_disk(third_spring)
+  Store.open()
+}
+
+fn is_open_to_earlier_builds() -> Bool { is_open_to(["WHENKNW1", "WHENKNW2", "WHENKNW3"]) }
+
+test "6: a power cut in a rewording or its migration leaves all of it or none" {
+  var store = match each(0..3) {
+    0 => starting_store()
+    1 => last_builds_store()
+    else => earlier_store()
+  }
+
+  (original, before) = (copy_of_disk(), store.explanation(4711, year))
+  for calls in 0..100 {
+    var disk = copy original, is_acknowledged = false, has_finished = false
+    store = with Drive = edit disk { Store.open() }
+    disk.fail_after(calls)
+    with Drive = edit disk {
+      {
+        reword_spring(edit store)
+        is_acknowledged = true
+        store.migrate()
+        has_finished = true
+      } catch DriveError(_) {}
+    }
+
+    for seed in 0..8 {
+      var cut = copy disk
+      if seed == 0 { cut.resume() } else { cut.cut_power(u64(100 * seed + calls)) }
+      with Drive = edit cut { expect_all_or_nothing(before, is_acknowledged) }
+    }
+
+    if has_finished { return }
+  }
+
+  panic("the migration never finished")
+}
+
+fn expect_all_or_nothing(before: [Step], is_acknowledged: Bool) {
+  was_open_to_earlier_builds = is_open_to_earlier_builds()
+  var store = Store.open()
+  expect store.explanation(4711, year, later: amended) == before
+  if store.sealed_through() == on("10-01") {
+    expect not was_open_to_earlier_builds and not is_open_to_earlier_builds()
+    expect store.explanation(4711, year) == years_steps(before[0].reason, "Amendment 8")
+  } else {
+    expect not is_acknowledged and store.sealed_through() == amended
+  }
+}
+
 test "7: the steps on an earlier build's disk can be reworded" {
   var store = earlier_store()
   reword_spring(edit store)
@@ -131,4 +188,80 @@ test "a seal, a rewording and a moment that's nearly a commit's have no step to 
   for commit in [amended - 1us, amended + 1us, on("09-20"), on("10-01"), on("10-02"), on("12-31")] {
     expect store.reword(on("10-02"), 4711, commit, Period.always(), "A") fails :no_such_step
   }
+}
+
+test "a disk has the last build's bytes until its first rewording" {
+  var store = Store.create(log_pages: 1), bytes = layout.blank_page()
+  sign(edit store)
+  store.migrate()
+  amend(edit store)
+  expect store.reword(on("10-01"), 4711, amended, june, "A") fails :no_such_step
+  expect Drive.size() * page_size == third_spring.size
+  for page in 0..Drive.size() {
+    Drive.read(u32(page), edit bytes)
+    expect bytes[..] == third_spring.chunk(page, page_size)
+  }
+}
+
+test "after a rewording, nothing opens the disk to earlier builds again" {
+  var store = starting_store(), old_copy = layout.blank_page()
+  Drive.read(1, edit old_copy)
+  reword_spring(edit store)
+  store.correct(on("10-02"), 4712, june, 1, reason: "A")
+  expect not is_open_to_earlier_builds()
+
+  // Opening the store mends an old copy of the header, even if that's the one it goes by.
+  if each(false, true) { store.migrate() }
+  Drive.write(1, old_copy)
+  store = Store.open()
+  expect not is_open_to_earlier_builds()
+  expect store.explanation(4711, year) == years_steps("계약 C-17", "Amendment 8")
+}
+
+test "damage to any page is reported, or leaves the new text" {
+  var store = starting_store()
+  reword_spring(edit store)
+  if each(false, true) { store.migrate() }
+
+  var whole = layout.blank_page(), reported = 0
+  for page in 0..u32(Drive.size()) {
+    Drive.read(page, edit whole)
+    Drive.damage(page, 20)
+    {
+      store = Store.open()
+      steps = store.explanation(4711, year)
+      expect steps == years_steps("계약 C-17", "Amendment 8")
+    } catch Damaged(e) {
+      expect e.page == page
+      reported += 1
+    }
+
+    Drive.write(page, whole)
+  }
+
+  expect reported > 0
+}
+
+test "a rewording that needs a damaged leaf reports it, and writes nothing" {
+  var store = starting_store()
+  store.migrate()
+  store = Store.open()
+  for page in 6..u32(Drive.size()) { Drive.damage(page, 20) }
+  writes = Drive.writes
+  expect reword_spring(edit store) fails Damaged { .. }
+  expect Drive.writes == writes and store.sealed_through() == amended
+}
+
+test "a store that's behind is told to open again, even about a commit that it hasn't seen" {
+  var a = starting_store(), b = Store.open()
+  a.correct(on("09-20"), 4711, june, 450)
+  writes = Drive.writes
+  for commit in [amended, on("09-20")] {
+    expect b.reword(on("10-01"), 4711, commit, year, "A") fails :must_reopen
+  }
+
+  expect Drive.writes == writes
+  b = Store.open()
+  reword_spring(edit b)
+  expect a.seal(on("10-02")) fails :must_reopen
 }
