@@ -2,12 +2,24 @@
 import time { Date }
 import whenknown { Correction, Difference, Period, Step }
 
-pub data Model { told: List<(Moment, Correction)> = [], reasons: List<Text> = [] }
+pub data Rewording { at: Moment, license: u64, commit: Moment, period: Period, text: Text }
+
+pub data Model {
+  told: List<(Moment, Correction)> = [],
+  reasons: List<Text> = [],
+  rewordings: List<Rewording> = [],
+}
 
 pub fn Model.commit(edit self, at: Moment, corrections: [Correction], reasons: [Text] = []) {
   for correction in corrections { @told.push((at, correction)) }
   @reasons.extend(reasons)
   @reasons.grow_to(@told.size, "")
+}
+
+// A rewording is refused unless its commit has a step in the period.
+pub fn Model.allows(self, rewording: Rewording) -> Bool {
+  Rewording { license, commit, period, .. } = rewording
+  @explanation(license, period, none, commit).any(step => step.at == commit)
 }
 
 // What was known about a date is the last thing that had been said about it.
@@ -32,14 +44,30 @@ fn Model.reason(self, license: u64, date: Date, commit: Moment) -> Text? {
   if @reasons[last].is_empty() { none } else { @reasons[last] }
 }
 
-// Cuts a period wherever a correction of the license starts or ends. So all the days of a piece
-// have been told the same things.
+// Of the rewordings that had been made by a moment, the latest to name a day wins.
+fn Model.new_text(self, license: u64, date: Date, commit: Moment, known_at: Moment) -> Text? {
+  for one in reverse @rewordings {
+    if one.at <= known_at
+        and one.license == license
+        and one.commit == commit
+        and one.period.first <= date <= one.period.last {
+      return one.text
+    }
+  }
+
+  none
+}
+
+// Cuts a period wherever a correction or a rewording of the license starts or ends. So all the days
+// of a piece have been told the same things.
 fn Model.pieces(self, license: u64, period: Period) -> List<Period> {
   var starts: List<Date> = [period.first]
-  for (_, said) in @told {
-    if said.license != license { continue }
-    starts.push(said.period.first)
-    if said.period.last.plus_days(1) is some(next) { starts.push(next) }
+  named = @told.map(((_, said)) => (said.license, said.period))
+    + @rewordings.map(one => (one.license, one.period))
+  for (owner, days) in named {
+    if owner != license { continue }
+    starts.push(days.first)
+    if days.last.plus_days(1) is some(next) { starts.push(next) }
   }
 
   starts = starts.filter(start => period.first <= start <= period.last).sorted()
@@ -91,8 +119,9 @@ pub fn Model.explanation(
     if (earlier is some(moment) and at <= moment) or at > later { continue }
     for piece in pieces {
       (before, after) = (@count(license, piece.first, at - 1us), @count(license, piece.first, at))
-      reason = @reason(license, piece.first, at)
-      if before == after and reason is none { continue }
+      given = @reason(license, piece.first, at)
+      if before == after and given is none { continue }
+      reason = @new_text(license, piece.first, at, later) else given
       var step = Step { at, period: piece, before, after, reason }
       if found.last() is some(last)
           and are_neighbors(last.period, piece)
