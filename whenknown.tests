@@ -4,7 +4,7 @@ import ./drive { SimulatedDisk }
 import ./engine/inspection { inspect_shelves }
 import ./engine/space { accounts_for }
 import ./tests/helpers { day, days, tick }
-import ./tests/model { Model }
+import ./tests/model { Model, Rewording }
 
 with Drive = SimulatedDisk.new()
 
@@ -262,6 +262,57 @@ test "through any crashes, a commit is whole or absent, and stays if acknowledge
     store.check_steps(model)
     expect_no_overlaps(store.all_rows())
     for (moment, answers) in reported { expect store.checked_answers(model, moment) == answers }
+  }
+}
+
+// It's about one of the commits that `fill` made. A few of the long texts fill a tiny log.
+fn allowed_rewording(edit rng: random.Rng, model: Model, at: Moment) -> Rewording {
+  loop {
+    first = rng.below(day_count)
+    rewording = Rewording {
+      at,
+      license: u64(rng.below(license_count)),
+      commit: tick(rng.below(10)),
+      period: days(first, rng.between(first, day_count)),
+      text: "{rng.below(3)}".repeat(if rng.chance(0.5) { most_reason_bytes } else { 1 }),
+    }
+
+    if model.allows(rewording) { return rewording }
+  }
+}
+
+fn Store.try_rewording(edit self, rewording: Rewording) -> Bool {
+  Rewording { at, license, commit, period, text } = rewording
+  @reword(at, license, commit, period, text) catch DriveError(_) { return false }
+  true
+}
+
+test "through any crashes, a rewording is whole or absent, and stays if acknowledged" (seed: u64) {
+  var rng = random.new(seed), disk = SimulatedDisk.new(), model = Model {}
+  var store = with Drive = edit disk { fill(edit rng, edit model) }
+  (rows_before, steps_before) = with Drive = edit disk { (store.all_rows(), store.all_steps()) }
+  for step in 10..26 {
+    rewording = allowed_rewording(edit rng, model, tick(step))
+    sealed_before = store.sealed_through()
+    disk.fail_after(rng.below(if rng.chance(0.5) { 30 } else { 300 }))
+    is_acknowledged = with Drive = edit disk { store.try_rewording(rewording) }
+    disk.resume()
+    if not is_acknowledged or rng.chance(0.3) { store = crash_and_recover(edit disk, edit rng) }
+
+    if store.sealed_through() == rewording.at {
+      model.rewordings.push(rewording)
+    } else {
+      expect not is_acknowledged and store.sealed_through() == sealed_before
+    }
+  }
+
+  store = crash_and_recover(edit disk, edit rng)
+  with Drive = edit disk {
+    store.check_steps(model)
+    expect store.all_rows() == rows_before
+    for license, steps in steps_before {
+      expect store.explanation(u64(license), Period.always(), later: tick(9)) == steps
+    }
   }
 }
 

@@ -97,6 +97,20 @@ test "a commit reads and writes the header's copies, writes a page of log, and f
   expect (Drive.reads - reads, Drive.writes - writes, Drive.flushes - flushes) == (2, 3, 2)
 }
 
+test "a rewording reads a few pages of a long history, and writes what a commit does" {
+  var store = Store.create(log_pages: 256)
+  run_rounds(edit store, 0, 2000)
+  store.migrate()
+  store.reword(tick(2000), 7, tick(500), Period.always(), "A first one changes the header")
+  store = Store.open()
+  (reads, writes, flushes) = (Drive.reads, Drive.writes, Drive.flushes)
+  store.reword(tick(2001), 7, tick(1000), Period.always(), "A")
+
+  // Besides the header, it reads the current rows' leaf, and up to three of history.
+  expect Drive.reads - reads <= 2 + 1 + 3
+  expect (Drive.writes - writes, Drive.flushes - flushes) == (3, 2)
+}
+
 test "migrations reuse the pages that they free" {
   var store = Store.create(log_pages: 1)
   run_rounds(edit store, 0, 300)

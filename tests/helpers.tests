@@ -43,8 +43,15 @@ pub fn any_reason(edit rng: random.Rng) -> Text {
   if rng.chance(0.1) { "가".repeat(100) } else { ["", "", "A", "B"][rng.below(4)] }
 }
 
-// Makes a commit of `any_corrections`, some of which may have reasons.
+// Makes a commit of `any_corrections`, some of which may have reasons. Now and then it rewords the
+// last commit instead, if that has a step.
 pub fn commit_any(edit store: Store, at: Moment, edit rng: random.Rng) {
+  if rng.chance(0.3) and store.sealed_through() is some(last) {
+    {
+      return store.reword(at, u64(rng.below(20)), last, days(rng.below(9), 9), "Reworded")
+    } catch :no_such_step {}
+  }
+
   corrections = any_corrections(edit rng)
   reasons =
     corrections.map(_ => if rng.below(corrections.size) < 2 { any_reason(edit rng) } else { "" })
