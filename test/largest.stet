@@ -1,5 +1,6 @@
 // Makes the largest commit that the default log holds, in three shapes, and checks its answers
-// before and after recovery and migration. It does the same with short and long reasons.
+// before and after recovery and migration. It does the same with short and long reasons, and
+// rewords all of a license's steps, both at once and a day at a time.
 import time { Date }
 import whenknown { Correction, Period, Store }
 import ../drive { Drive, SimulatedDisk }
@@ -55,6 +56,41 @@ fn run(shape: Shape) {
   for round in 0..2 { check(edit store, shape, round) }
 }
 
+fn check_texts(edit store: Store, shape: Shape, later: Int, text_of: fn(Int) -> Text) {
+  steps = store.explanation(0, Period.always(), later: Moment.from_seconds(later))
+  if steps.size != shape.days
+      or steps.any(step => step.reason != text_of(step.period.first.day_number())) {
+    panic("{shape.name}: the texts as of second {later} are wrong")
+  }
+}
+
+// Two rounds of a century's days are more than the log holds.
+fn run_with_rewordings(shape: Shape) {
+  var store = Store.create(), now = 1
+  (commit, longest) = (Moment.epoch(), "가".repeat(100))
+  store.commit(commit, List.filled_by(largest_commit, index => correction(shape, index, 0)))
+  store.reword(Moment.from_seconds(now), 0, commit, Period.always(), longest)
+  check_texts(edit store, shape, now, _ => longest)
+  store.migrate()
+
+  for round in 0..2 {
+    for day in reverse 1..=shape.days {
+      now += 1
+      period = Period.on(Date.from_day_number(day))
+      store.reword(Moment.from_seconds(now), 0, commit, period, (day + round).zero_pad(300))
+    }
+  }
+
+  for stage in 0..3 {
+    if stage == 1 { store = Store.open() }
+    if stage == 2 { store.migrate() }
+    check_texts(edit store, shape, 1, _ => longest)
+    check_texts(edit store, shape, now, day => (day + 1).zero_pad(300))
+  }
+
+  check(edit store, shape, 0)
+}
+
 // Each correction counts once, and once more for each 20 bytes of its reason.
 fn run_with_reasons(shape: Shape, bytes: Int) {
   var store = Store.create()
@@ -88,6 +124,7 @@ fn main() {
       with Drive = SimulatedDisk.new() { run_with_reasons(shape, bytes) }
     }
 
+    with Drive = SimulatedDisk.new() { run_with_rewordings(shape) }
     Console.print("{shape.name}: {Clock.monotonic() - start}")
   }
 }
