@@ -98,6 +98,10 @@ pub unique type Store {
   is_in_doubt: Bool = false,  // A write failed, and only reading the disk can tell what it saved.
 }
   claim every pub method { @sealed >= old @sealed }
+  // Once it has a rewording, it never goes back to a format that an earlier build would open.
+  claim every pub method {
+    if old @saved.format == :with_rewordings { @saved.format == :with_rewordings }
+  }
 
 // Makes an empty store. A commit can have up to 162 corrections for each page of the log, though a
 // page usually holds over a thousand. The store migrates whenever the log is full.
@@ -396,6 +400,50 @@ pub fn Store.reword(
   reason: Str,
   is_leap_meant: Bool = false,
 ) fails Refusal | DriveError | Damaged uses Drive {
+  claim if succeeds { old @sealed < at.micros() == @sealed } else { @sealed == old @sealed }
+  claim if succeeds { Store.append returned _ }
+  claim if succeeds {
+    after Drive.write(_, _) returned _ { Drive.flush returned _ }
+  }
+
+  claim before Store.apply(_, _) { Store.append returned _ }
+
+  // It logs no correction, and so can't change a count.
+  claim before Store.append(_, record, corrections) {
+    record.size() == 0 and corrections.is_empty()
+  }
+
+  // It's refused for just these reasons, and then writes nothing.
+  spec is_refused = old @is_in_doubt or at.micros() <= old @sealed or not (1 <= reason.size <= 300)
+  spec is_slip = not is_leap_meant
+    and old @sealed != before_any_commit
+    and at.micros() - old @sealed > 365 * 24 * 60 * 60 * 1_000_000
+  claim (fails Refusal(_))
+    == (is_refused
+      or has_read_another(old @saved)
+      or (is_slip and header.read returned some(_))
+      or any Store.steps_between returned found { found.is_empty() })
+  claim if fails Refusal(_) { Drive.write never called }
+  claim before Drive.write(_, _) { Store.steps_between returned _ }
+
+  // No slip in a moment can shut the store for more than a year.
+  claim if succeeds and not is_leap_meant and old @sealed != before_any_commit {
+    @sealed - old @sealed <= 365 * 24 * 60 * 60 * 1_000_000
+  }
+
+  // It never writes over what another store has done.
+  claim before Drive.write(_, _) { has_read_nothing_after(old @saved) }
+
+  // It doesn't reach the log while the header is one that an earlier build would open.
+  claim before Store.append(_, _, _) {
+    old @saved.format == :with_rewordings
+      or any header.save(written) returned _ { written.format == :with_rewordings }
+  }
+
+  // After a write that may or may not have been saved, every commit is refused.
+  claim if old @is_in_doubt or Store.append failed _ or header.save failed _ { @is_in_doubt }
+  claim if Copies.mend failed _ { @is_in_doubt }
+
   if @is_in_doubt { fail Refusal.must_reopen }
   if at.micros() <= @sealed { fail Refusal.not_later }
   if reason.is_empty() { fail Refusal.reason_empty }

@@ -31,7 +31,7 @@ spec fn rows_are_apart(rows: [Row]) -> Bool {
   }
 }
 
-spec fn reasons_are_apart(reasons: [Reason]) -> Bool {
+pub spec fn reasons_are_apart(reasons: [Reason]) -> Bool {
   (every one in reasons { one.first_day <= one.last_day }) and every j in 0..reasons.size {
     every i in 0..j { reasons[i].last_day < reasons[j].first_day }
   }
@@ -39,7 +39,7 @@ spec fn reasons_are_apart(reasons: [Reason]) -> Bool {
 
 spec fn count_on(rows: [Row], day: Day) -> u64? { row_among(rows, day)?.count }
 
-spec fn reason_on(reasons: [Reason], day: Day) -> Text? {
+pub spec fn reason_on(reasons: [Reason], day: Day) -> Text? {
   reasons[try reasons.find_where(one => one.first_day <= day <= one.last_day)].text
 }
 

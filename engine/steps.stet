@@ -1,6 +1,6 @@
 // Works out what each commit did to one license, from the rows that it closed and those that it
 // made.
-import ./compare { Stretch }
+import ./compare { Stretch, reason_on, reasons_are_apart }
 import ./reasons { Reason }
 import ./replay { Replay }
 import ./rows { Change, Day, Micros, Row }
@@ -38,13 +38,40 @@ pub fn each_step(
   }
 }
 
+// The position of the last of the first few rewordings that names a day.
+spec fn last_naming(rewordings: [Reason], end: Int, day: Day) -> Int? {
+  claim if result is some(index) { 0 <= index < end and index < rewordings.size }
+
+  one = try rewordings.get(end - 1)
+  if one.first_day <= day <= one.last_day { end - 1 } else { last_naming(rewordings, end - 1, day) }
+}
+
 // Given one commit's rewordings, oldest first, returns the parts that no later one names, in order
 // of date. They're only right about these days.
 fn still_standing(rewordings: [Reason], days: (Day, Day)) -> List<Reason> {
+  claim reasons_are_apart(result)
+  claim every day: Day {
+    if days.0 <= day <= days.1 {
+      reason_on(result, day)
+        == if last_naming(rewordings, rewordings.size, day) is some(index) {
+          some(rewordings[index].text)
+        } else {
+          none
+        }
+    }
+  }
+
   // It replays each with its position for a count.
   var replay = Replay()
   replay.begin(days.0, days.1)
   for index, Reason { license, at, first_day, last_day, .. } in rewordings {
+    invariant (replay.first_day, replay.last_day) == days
+    invariant every day: Day {
+      if days.0 <= day <= days.1 {
+        replay.row_on(day).map(row => Int(row.count)) == last_naming(rewordings, index, day)
+      }
+    }
+
     replay.correct(Change { license, first_day, last_day, count: u64(index) }, at)
   }
 
