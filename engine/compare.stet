@@ -122,6 +122,7 @@ pub fn stretches(
       days.0 <= day and are_longest(found, days.0, min(day - 1, days.1))
     }
 
+    // What's been found so far is true, and leaves out no earlier day.
     invariant if is_sorted { are_true(found, before, after, reasons, rewordings) }
     invariant if is_sorted { miss_nothing(found, before, after, reasons, days.0, day - 1) }
 

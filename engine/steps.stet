@@ -65,7 +65,6 @@ fn still_standing(rewordings: [Reason], days: (Day, Day)) -> List<Reason> {
   var replay = Replay()
   replay.begin(days.0, days.1)
   for index, Reason { license, at, first_day, last_day, .. } in rewordings {
-    invariant (replay.first_day, replay.last_day) == days
     invariant every day: Day {
       if days.0 <= day <= days.1 {
         replay.row_on(day).map(row => Int(row.count)) == last_naming(rewordings, index, day)
