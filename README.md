@@ -29,6 +29,13 @@ fn main() {
     for step in store.explanation(license, spring, earlier: date(6, 30).start_of_day()) {
       Console.print(step.reason else "no reason")  // Amendment 3
     }
+
+    // In October we see that the contract says "Amendment 8", and reword September's commit.
+    september = date(9, 14).start_of_day()
+    store.reword(date(10, 1).start_of_day(), license, september, spring, "Amendment 8")
+    for step in store.explanation(license, spring, earlier: date(6, 30).start_of_day()) {
+      Console.print(step.reason else "no reason")  // Amendment 8
+    }
   }
 }
 ```
@@ -40,6 +47,7 @@ demo/main.stet goes on to cut the power, and explains the difference with `diffe
 | `Store.create()`, `Store.open()` | Makes an empty store, or opens one and recovers from any crash. There's nothing to close. |
 | `correct(at, license, period, count)` | Records a count for a period, as known from the moment `at`. A count of `none` withdraws what was said. Add `reason: text` to say why. |
 | `commit(at, corrections)` | Records several corrections, all or none. Where they overlap, the later one wins. To say why, add `reasons: texts`, with one for each correction in the same order. |
+| `reword(at, license, commit, period, reason)` | Gives a new reason to the days of the period on which the commit at the moment `commit` has a step for that license, as known from the moment `at`. It changes no count, and makes no step. |
 | `seal(moment)` | Records that nothing more became known up to a moment. |
 | `fact(license, date, known_at)` | Returns the one answer, or `none`. Leave out `known_at` to ask about the present. |
 | `report(period, known_at)` | Returns the answers for every license. |
@@ -52,22 +60,24 @@ demo/main.stet goes on to cut the power, and explains the difference with `diffe
 - **A commit or seal can be at most 365 days after the last one,** so that a mistyped year can't shut the store. A later one is refused with `:too_far_ahead`, unless that call passes `is_leap_meant: true`. A store's first commit or seal has no such limit, so check its moment yourself.
 - **For both questions about changes,** leave out `earlier` to start before the first commit, and `later` to end at the present. An earlier moment that's after the later one is refused with `:out_of_order`. Answers are cut off at the period's ends, and a count of `none` differs from 0.
 - **A reason is up to 300 bytes of text,** and an empty one is no reason. A longer one refuses the whole commit, with `:reason_too_long`. A day's reason is that of the commit's last correction to name it, even if that has none. A correction that changes no count makes a step only if it has a reason.
+- **A rewording is saved as a commit is,** so what's said here of a commit's moment, leaps, disk failures and other stores goes for it too. It works on a step that had no reason, and the latest text wins. It's refused with `:no_such_step` if the commit has no step there or doesn't exist, with `:reason_empty`, or with `:reason_too_long`.
+- **An explanation has the reasons as they were worded at its later moment.** So one that ends before a rewording keeps the old text, and an answer that an auditor was given can always be shown again. To see an old step with today's text, leave out `later`.
 - **If the disk fails during a commit,** the commit may or may not have been saved. Open the store again, and see whether `sealed_through()` has reached its moment. If another store may have committed since, look for it in the trail instead.
 - **A commit has to fit in the log.** By default that's 663,552 corrections, and `log_pages` changes it. A reason counts as one more correction for each 20 bytes, or part of that. So a commit can have 221,184 corrections with 40-byte reasons, or 41,472 with 300-byte ones. Smaller commits pack tightly, so the default log holds about 4 million usual corrections in all, or about 370,000 with 40-byte reasons.
 - **Migrate after each audit period.** Rows only migrate when the log is full or when you call `migrate()`, and the default log holds about ten years of 50,000 licenses' corrections. Damage to the log keeps the whole store from opening, while damage to a leaf doesn't.
 - **A damaged page isn't repaired.** A damaged leaf stops the questions and migrations that need it, and then all commits fail once the log is full. A damaged index page keeps the store from opening.
 - **`create` needs a blank disk.** With no header, `create` and `open` look at the log's pages and the 16 after them, and report damage if any isn't blank, since other data can't be told from a damaged store's. `create` goes by its `log_pages`, and `open` by the default. So to reuse a disk, zero all of it.
 - **A disk from any earlier build still opens,** and from then on damage to its last commit is reported too. One from the first release is converted by its next migration. The first release can't open a converted or new one.
-- **No earlier build opens a disk that has had a reason.** It reports page 0 as damaged, and writes nothing. Until its first reason, a disk has the same bytes as the last build would have written.
+- **A build from before reasons doesn't open a disk that has had one,** and the same goes for rewordings. It reports page 0 as damaged, and writes nothing. Until its first rewording, a disk has the same bytes as the last build would have written.
 - **The disk** is the port `Drive`, which reads, writes and flushes pages of 4 KiB. `SimulatedDisk` keeps them in memory, and can fill up, fail, tear writes and be damaged. Use a store only with the disk that it was opened on.
-- **Several stores can be open on a disk, if their calls take turns.** Once one commits or migrates, the others refuse to write, with `:must_reopen`. Their answers stay as of the last commit that they know. If a migration has reused a page that they need, they report it as damaged until they're opened again. A store of an earlier build doesn't take part in this, so don't use one beside another store.
+- **Several stores can be open on a disk, if their calls take turns.** Once one commits, rewords or migrates, the others refuse to write, with `:must_reopen`. Their answers stay as of the last commit that they know. If a migration has reused a page that they need, they report it as damaged until they're opened again. A store of an earlier build doesn't take part in this, so don't use one beside another store.
 
 ## How it works
 A commit packs its corrections into about 26 bits each, appends them to a log and flushes. Small commits share a page, without overwriting it. The header's two copies count the log's commits: the first is written along with each commit, and the second after it, with another flush. So a log that ends too soon is known to be damaged. The log's corrections are also kept in memory by license, and the rows that they overlap are closed and split when a question or a migration needs them.
 
 A migration merges those rows into B+ trees, with current rows apart from history, and a tree for each two years. A row takes about 7 bytes there. It writes only to free pages, and then one header switches to all the new trees and retires the log. Each pointer to a page holds the page's checksum and its bounds on both timelines, so a search skips the pages that can't hold its answer.
 
-Reasons are in their commit's record in the log. A migration moves those that weren't overruled to trees of their own, by era and license, which facts, reports and trails never search. Differences compare two reports. An explanation compares the rows that each commit closed with those that it made, and adds the reasons, so it works on history from before there were any.
+Reasons are in their commit's record in the log. A migration moves those that weren't overruled to trees of their own, by era and license, which facts, reports and trails never search. Differences compare two reports. An explanation compares the rows that each commit closed with those that it made, and adds the reasons, so it works on history from before there were any. A rewording is one more record in the log, however many steps it names, and migrates to the reasons' trees under its own moment. An explanation lays it over its commit's steps, and the old text stays where it was.
 
 Reports, and the first question after many commits or after opening the store, use all cores.
 
@@ -110,7 +120,9 @@ bench/main.stet makes 12 million corrections and migrates them, which fills 37,0
 | A report on one date, for the present | 13 ms | 1,400 |
 | The same for five years ago | 76 ms | 9,600 |
 
-Until a migration, a trail, an explanation or a report on a long period goes through all of a license's corrections in the log each time. That takes a tenth of a second or so if one license has 600,000 of them. A license can have any number of separate periods, but it's slower if very many of them didn't come in order of date, and so is a migration: 36,500 single days, latest first, take 0.16 s, and 292,000 take 10 s.
+A rewording costs an explanation of its commit and period, and then a commit. Rewording a century's days one at a time, twice over, takes about 0.12 ms each, without the disk's time.
+
+Until a migration, a trail, an explanation, a rewording or a report on a long period goes through all of a license's corrections in the log each time. That takes a tenth of a second or so if one license has 600,000 of them. A license can have any number of separate periods, but it's slower if very many of them didn't come in order of date, and so is a migration: 36,500 single days, latest first, take 0.16 s, and 292,000 take 10 s.
 
 **A report on a past moment reads most of that moment's two-year era,** and the next era too if it's near the end of one. So it only skips most history once there are several eras. These are the most pages that test/pages.stet sees, with 8 corrections a year for each license, all migrated.
 
@@ -152,25 +164,35 @@ The proofs are about rows and corrections in memory, and stop at the pages. So e
 - Before a commit is acknowledged, the header's second copy is saved with a count that's one higher. That only happens once the log has been flushed.
 - Recovering a packed log fails unless it finds as many commits as it's told were saved. If it reports damage, it has written nothing.
 
-**A store that's behind writes nothing (rule 8).** `commit` and `migrate` write nothing until they've read the header, and found no later commit or migration than their own in a whole copy. That another store's work shows there is only tested.
+**A store that's behind writes nothing (rule 8).** `commit`, `reword` and `migrate` write nothing until they've read the header, and found no later commit or migration than their own in a whole copy. That another store's work shows there is only tested.
 
 **`create` writes nothing until it has looked for a store and found none (rule 9).** The looking is only tested.
 
-**A leap has to be meant (rule 10).** Otherwise no commit but the first moves an open store on by more than 365 days. That `correct` and `seal` pass on what they're told is only tested.
+**A leap has to be meant (rule 10).** Otherwise no commit but the first, and no rewording, moves an open store on by more than 365 days. That `correct` and `seal` pass on what they're told is only tested.
 
 **Nothing is unexplained (rule 12).** Both questions compare two lists of a license's rows. Choosing those rows and their reasons, going through the licenses and commits, and so that steps follow on from each other, are only tested.
-- If each list is in order and doesn't overlap itself, the comparison lists a day just if it's in the period, and its counts differ or it has a reason. It lists it once, with those counts and that reason, in order of date and in stretches that are as long as possible.
+- If each list is in order and doesn't overlap itself, the comparison lists a day just if it's in the period, and its counts differ or it has a reason. It lists it once, with those counts and that reason or its rewording, in order of date and in stretches that are as long as possible.
 - Both questions refuse just the moments that are unsealed or out of order.
 
-**An earlier build never loses a reason (rule 15).** A commit with reasons isn't logged until both copies of the header have been saved in the new format, unless the store already had that format. That they keep it is only tested. That earlier builds refuse it was tried by hand, on four of them.
+**An earlier build never loses a reason (rule 15).** A commit with reasons isn't logged until both copies of the header have been saved in a format for reasons, unless the store already had one. The same goes for a rewording and its own format, which an open store then never goes back from. That the copies on the disk keep their format is only tested. That earlier builds refuse these formats was tried by hand, on four of them for reasons and on the last for rewordings.
+
+**A rewording changes just what it names (rule 17).** Storing its license, commit, days and text, and finding the rewordings of a commit, are only tested.
+- The record that it logs has no correction.
+- Of the rewordings that were found for a commit, a day gets the text of the last in the list that names it. Putting them in order of age is only tested.
+- In the comparison above, rewordings add no day, drop none and change no count, and a day that none of them names keeps its reason.
+
+**A rewording is durable (rule 18).** What the writes hold, recovery and migration are only tested.
+- It writes to the disk, and flushes all that it wrote, before it's applied or acknowledged. The store is then sealed through its moment. If it fails to write the log or the header, the store is in doubt.
+- It's refused just if its moment isn't later, its text is empty or too long, an earlier write is in doubt, the header that it reads isn't its own, it's a leap that isn't meant, or its search finds no step, and then it writes nothing. That search is only tested.
 
 ## What's only tested
 Rules 7, 13, 14 and 16, converting dates, and everything that involves the pages' contents: packing commits and leaves, finding the stored rows, recovery and writing trees. That includes every answer about a moment before the last migration.
 - Facts, reports and trails are compared with those of a plain version, on usual and odd records and on a disk that the first release wrote. The plain version's rule for closing and splitting rows (tests/timeline.stet) is proved.
-- Differences and steps, with their reasons, are compared with a model's, and again after each later commit, migration and reopening. Each day's steps are followed from its earlier fact to its later one.
+- Differences and steps, with their reasons, are compared with a model's, and again after each later commit, rewording, migration and reopening. Each day's steps are followed from its earlier fact to its later one.
+- Random rewordings are refused just when the model has no such step. Every license's steps are compared day by day before and after each one, and so are its trails.
 - The answers to the ten-year load are compared with the first release's, by a digest.
-- Random corrections, migrations and crashes are compared with a model that just remembers what it was told, and each earlier moment's answers are compared with those that it gave at the time.
-- A migration is crashed at each of its disk calls, with writes kept, lost and torn, and the rows and steps are compared one by one. So is a commit with reasons, even if they're a disk's first.
+- Random corrections, rewordings, migrations and crashes are compared with a model that just remembers what it was told, and each earlier moment's answers are compared with those that it gave at the time.
+- A migration is crashed at each of its disk calls, with writes kept, lost and torn, and the rows and steps are compared one by one. So are a commit with reasons and a rewording, even if they're a disk's first.
 - A commit is retried through power cuts, with small changes, and only the latest try may turn out to be saved.
 - Each page is damaged in turn, and each write is dropped in turn. Sets of the log's pages are changed, zeroed or put back as they were, after random commits and crashes. That's always reported or harmless.
 - Three stores take random turns on a disk, while a copy of the header is damaged now and then. Just those that are behind are refused.
