@@ -3,7 +3,7 @@ import whenknown { Correction, Damaged, Period, Step, Store }
 import ../drive { Drive, DriveError, SimulatedDisk, page_size }
 import ../engine/layout
 import ./explaining {
-  amend, april, copy_of_disk, is_open_to, sign, difference, earlier_store, filing, june, on, settle,
+  amend, april, copy_of_disk, difference, earlier_store, filing, is_open_to, june, on, settle, sign,
   span, spring, starting_store, step, year,
 }
 import ./helpers { date, period, write_disk }
