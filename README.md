@@ -134,56 +134,60 @@ Until a migration, a trail, an explanation, a rewording or a report on a long pe
 | On a date or a quarter, as it was known then | 456 | 513 |
 
 ## What's proved
-The proofs are about rows and corrections in memory, and stop at the pages. So each rule in NOTES.md is only tested for the store as a whole, and these parts of them are proved. The plain definitions that the claims use are `corrected` in engine/rows.stet, and engine/told.stet.
+No rule in NOTES.md is proved for the store as a whole. The proofs cover the parts below, which are about rows and corrections in memory and the order of the disk's calls. What the pages hold, and reading it back, are only tested.
 
-**One answer (rule 1).** Trails, migrations and reports on a period replay a license's corrections over its stored rows. No two of a replay's current rows ever overlap. For the stored rows, that's checked as they come in.
+A *stored row* is one that was current at the last migration. A *replay* applies a license's corrections since then to its stored rows, which is how trails, migrations and reports on a period get their rows. The claims' plain definitions are `corrected` in engine/rows.stet, and engine/told.stet.
+
+**One answer (rule 1).** No two of a replay's current rows ever overlap. For the stored rows, that's checked on every replay.
 
 **The past is fixed (rule 2).**
-- A license's row for a date, at a moment since the last migration, is decided by its stored row and the corrections made by that moment. Later corrections can't change its count, its period or when it became known. That the store keeps the same earlier corrections and stored rows through commits, migrations and crashes is only tested.
-- While a store is open, a commit that succeeds is later than the one before, and `fact` and `report` refuse just the moments after the last commit.
-- A report asks the log about its own moment, and takes just the corrections that were made by then. Choosing its stored rows is only tested.
+- For a moment since the last migration, a license's row for a date depends only on its stored row and the corrections made by that moment. Later corrections can't change its count, its period or when it became known. That the store keeps those earlier corrections and rows through commits, migrations and crashes is only tested.
+- While a store is open, each commit that succeeds is later than the one before. `fact` and `report` refuse a moment just if it's after `sealed_through()`.
+- When a report uses the log, it takes just the corrections that were made by the moment that's asked about. Deciding whether it needs the log, and choosing its stored rows, are only tested.
 
 **A correction changes just its own dates (rule 3).**
-- In a replay, a correction gives its days the new count and leaves the others theirs, on all the days that were asked about. It makes no row for another license.
-- If the log has corrections of a license and date by the moment that's asked about, `fact` gives the count of the last one, or none if that withdrew it. "The log" here is the corrections as they were unpacked. That those are the ones that were committed is only tested.
-- The shortcut that facts and reports on one date take gives a day the same row as a replay does, however it skips blocks or uses a summary. If no correction names the day, that has the stored row's count. Such a report gets just that row for a license in the log, but going through the licenses and joining the parts are only tested.
+- In a replay, a correction gives its days the new count, and the other days that were asked about keep theirs. It makes no row for another license.
+- If the log has corrections of a license and date by the moment that's asked about, `fact` gives the count of the last one, or none if that withdrew it. That the log gives back the corrections that were committed is only tested.
+- Facts and reports on one date take a shortcut, which gives a day the same row as a replay would. If no correction names the day, it keeps the stored row's count. Putting the licenses' rows together into a report is only tested.
 
-**Commits are durable (rule 4).** What the writes hold, and recovery, are only tested.
-- A commit writes to the disk, and flushes all that it wrote, before it's applied or acknowledged.
-- It's refused just if its moment isn't later, a reason is too long, it's over the size limit, an earlier write is in doubt, the header that it reads isn't its own, or it's a leap that isn't meant, and then it writes nothing. A commit or migration that fails to write the log or the header leaves the store in doubt.
+**Commits are durable (rule 4).** Recovery after a crash is only tested.
+- A commit writes to the disk, and flushes all that it wrote, before it takes effect or is acknowledged.
+- It's refused just if its moment isn't later, a reason is too long, it's over the size limit, it's a leap that isn't meant, or the store has to be opened again. A commit that's refused writes nothing.
+- A store has to be opened again if the header that it reads isn't its own, or once it has failed to write the log or the header.
 - `create` and `open` flush the disk before they read anything from it.
 - Saving a new header writes both copies, and flushes each before it goes on.
 
 **No row is dropped or doubled (rule 5).** Each of these steps is proved, but carrying the rows from one to the next, down the trees and onto pages, is only tested.
 - A replay lists each row just once, as current or as closed. A correction closes just the current rows that it overlaps, at its own moment, and changes nothing else in them. Its new rows are current, and known from that moment.
-- A migration lists for history each closed row that was ever believed, once. It lists each new current row once, and each stored row that changed once for removal.
-- If a leaf's rows are in order, merging it keeps each one that isn't removed and each added one, once, and takes in no other. The same goes for a leaf of reasons.
+- From a replay, a migration makes three lists: the closed rows that were ever believed, the new current rows, and the stored rows to remove because they changed. Each such row is on its list once.
+- If a leaf's rows are in order, merging changes into it keeps each row that isn't removed and each added one, once, and takes in no other. The same goes for a leaf of reasons.
 - A migration flushes its new trees before it writes the new header.
 
-**Damage to the log is reported (rule 6).** Reading and writing the count, the first release's log, and that `open` counts a commit before it shows it are only tested.
-- Before a commit is acknowledged, the header's second copy is saved with a count that's one higher. That only happens once the log has been flushed.
-- Recovering a packed log fails unless it finds as many commits as it's told were saved. If it reports damage, it has written nothing.
+**Damage to the log is reported (rule 6).** The header counts the log's commits. Keeping that count right, passing it to recovery, and recovering the first release's log are only tested.
+- A commit isn't acknowledged until the log has been flushed, and the header's second copy has then been saved with the store's count plus one.
+- Recovery fails if the last commit that it finds has a lower number than the count. That it reads back every commit up to that one is only tested.
+- If recovery reports damage to the log, it has written nothing.
 
-**A store that's behind writes nothing (rule 8).** `commit`, `reword` and `migrate` write nothing until they've read the header, and found no later commit or migration than their own in a whole copy. That another store's work shows there is only tested.
+**A store that's behind writes nothing (rule 8).** `commit`, `reword` and `migrate` write nothing until they've read the header, and found that it counts no more commits or migrations than their own. Reading the header's two copies, and that another store's work shows in them, are only tested. It doesn't always show if a backup is restored while a store is open, and a commit can then be lost (see REVIEWS.md). So open every store again after a restore.
 
-**`create` writes nothing until it has looked for a store and found none (rule 9).** The looking is only tested.
+**`create` looks before it writes (rule 9).** It writes nothing until it has looked for a store and found none. The looking is only tested.
 
-**A leap has to be meant (rule 10).** Otherwise no commit but the first, and no rewording, moves an open store on by more than 365 days. That `correct` and `seal` pass on what they're told is only tested.
+**A leap has to be meant (rule 10).** Without `is_leap_meant`, no rewording, and no commit but the first, moves an open store on by more than 365 days. That `correct` and `seal` pass that flag on is only tested.
 
-**Nothing is unexplained (rule 12).** Both questions compare two lists of a license's rows. Choosing those rows and their reasons, going through the licenses and commits, and so that steps follow on from each other, are only tested.
-- If each list is in order and doesn't overlap itself, the comparison lists a day just if it's in the period, and its counts differ or it has a reason. It lists it once, with those counts and that reason or its rewording, in order of date and in stretches that are as long as possible.
-- Both questions refuse just the moments that are unsealed or out of order.
+**Nothing is unexplained (rule 12).** `differences` and `explanation` both compare a license's rows from before with its rows from after. Choosing those rows and their reasons, and going through the licenses and commits, are only tested. So it's only tested that each step follows on from the last.
+- The comparison lists a day of the period just if its two counts differ or it has a reason. It lists it once, with those counts and that reason or its rewording, in order of date and in stretches that are as long as possible. This assumes that each list it's given is in order, with no overlaps.
+- Both calls refuse their moments just if one is unsealed or they're out of order.
 
-**An earlier build never loses a reason (rule 15).** A commit with reasons isn't logged until both copies of the header have been saved in a format for reasons, unless the store already had one. The same goes for a rewording and its own format, which an open store then never goes back from. That the copies on the disk keep their format is only tested. That earlier builds refuse these formats was tried by hand, on four of them for reasons and on the last for rewordings.
+**Earlier builds are shut out before a reason is saved (rule 15).** A rewording isn't logged until both copies of the header have been saved in the format for rewordings, unless the store already had that format. The same goes for a commit that's found to have reasons, and a format for those. Finding that it has reasons, and that later headers keep the format, are only tested. That earlier builds refuse these formats was tried by hand, on four of them for reasons and on the last for rewordings.
 
-**A rewording changes just what it names (rule 17).** Storing its license, commit, days and text, and finding the rewordings of a commit, are only tested.
-- The record that it logs has no correction.
-- Of the rewordings that were found for a commit, a day gets the text of the last in the list that names it. Putting them in order of age is only tested.
-- In the comparison above, rewordings add no day, drop none and change no count, and a day that none of them names keeps its reason.
+**A rewording changes just what it names (rule 17).** Storing its license, commit, days and text, finding a commit's rewordings, and putting them in order of age are only tested.
+- It logs no correction.
+- Given a commit's rewordings, oldest first, a day gets the text of the last one that names it.
+- In rule 12's comparison, rewordings add no day, drop none and change no count. A day that none of them names keeps its reason.
 
-**A rewording is durable (rule 18).** What the writes hold, recovery and migration are only tested.
-- It writes to the disk, and flushes all that it wrote, before it's applied or acknowledged. The store is then sealed through its moment. If it fails to write the log or the header, the store is in doubt.
-- It's refused just if its moment isn't later, its text is empty or too long, an earlier write is in doubt, the header that it reads isn't its own, it's a leap that isn't meant, or its search finds no step, and then it writes nothing. That search is only tested.
+**A rewording is durable (rule 18).** That it survives recovery and migration is only tested.
+- It writes to the disk, and flushes all that it wrote, before it takes effect or is acknowledged. The store is then sealed through its moment.
+- It's refused just if its moment isn't later, its text is empty or too long, it's a leap that isn't meant, the store has to be opened again, or its search finds no step. A rewording that's refused writes nothing. The search is only tested.
 
 ## What's only tested
 Rules 7, 13, 14 and 16, converting dates, and everything that involves the pages' contents: packing commits and leaves, finding the stored rows, recovery and writing trees. That includes every answer about a moment before the last migration.
