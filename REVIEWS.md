@@ -41,3 +41,35 @@ These slips were made together in a scratch copy, and all 211 claims were still 
 - A store's count of its commits never goes up.
 - Recovery counts the log's last commit without reading it back.
 - Reading the header ignores the first copy whenever the second is trusted.
+
+## 2027-01-07, a second look at the same code
+Two bugs were found, both against rule 7. The reports read far more pages than the rule allows, on records whose shape test/pages.stet doesn't have. No wrong answer or lost commit was found. The bug above isn't fixed yet, and is worse than either.
+
+### What was tried
+- Counting reports' pages on other shapes of records: periods that end, and corrections that reach back more than 13 months.
+- 5,000 random histories of three stores on one disk, compared with a store on a sound disk. Single reads, writes and flushes failed, and a failed write was kept, lost or torn in pieces of 16 bytes. The disk filled up and was given more room, and the stores stayed open through power cuts. No acknowledged commit was lost, none came back, and no store that was behind saved one.
+- 400 histories in which this build and five earlier ones took turns on a disk, with power cuts. The trails always agreed, and an earlier build either worked or reported page 0.
+- A changed byte, a page copied over another, and a disk cut short, at each of the first 30 pages of 300 stores. Unless the whole disk was gone, that was harmless or reported. One damaged page was always named rightly, though a disk that was cut short sometimes had a sound page named.
+- The speed of 600,000 ids that share their low bits, a million seals, a question after each of 300,000 commits, and one license with 400,000 corrections in no order of date. None took more than a few seconds.
+
+### Bug 1: a report on today reads two years of rows, if the counts have end dates
+**Input.** With the default log and cache, commit once a day from 2024-01-01 through 2025-11-30. Each commit gives each of 50,000 licenses a count for `Period.on(that day)`: the license's id plus the day's number, modulo 1,000. Nothing is ever corrected. Migrate, open the store again, and ask for `report(Period.on(2025-11-30))`, with no moment.
+
+**The right answer.** 50,000 facts, from few pages. SPEC.md and rule 7 say that questions about the present read few pages, and README.md only warns about a report on a past moment. If the same counts are given with `Period.starting(that day)`, the report reads 51 pages.
+
+**What it did.** It read 33,759 pages, of the 33,808 that the trees have. That's a third of a second at 10 µs a page. With 5,000 licenses and a count for each calendar month, it read 120 of 123.
+
+### Bug 2: a few corrections of an old period make a past report read every later era's history
+**Input.** The spring is 2018-03-01 through 2018-05-31.
+1. On the first of each month from 2018 through 2026, one commit gives licenses 0 to 4,999 a new count from that day on: 100 in the first month, 101 in the next, and so on.
+2. Each January from 2020 on, that commit also gives 200 of them the count 50 for the spring. They're those whose id equals the year, modulo 25. That's 1,400 corrections beside the other 540,000.
+3. Migrate, open the store again, and ask for the spring's report as it was known on 2018-06-30.
+
+**The right answer.** 15,000 facts, from about the 234 pages that it reads without step 2, and a few more for the 4,200 rows that step 2 closed. Rule 7 says that a past report skips the other eras' history. README.md says that it reads its own era, and the next only if it's near the end of one, and this moment is 17 months from the end. Contracts that are corrected backward are what SPEC.md is about.
+
+**What it did.** It read 880 pages. They include 617 of the 635 pages of the four later eras' history, none of which it reads without step 2. The ten-year load of test/pages.stet shows it too, if 3 corrections in 100 start on any earlier day: a quarter's report as of day 911 then reads 898 pages, up from 455.
+
+### A gap for the owner to decide
+README.md names this, and it was seen. The seven above still stand.
+
+8. **A store that's behind calls a sound disk damaged.** Store A commits and migrates, and B is opened. A then commits and migrates twice more. B's `fact` fails with "page 4098 is damaged", and works once B is opened again. Nothing tells that error from real damage, so someone could restore a backup for no reason, and lose the commits since.
