@@ -1,0 +1,115 @@
+// A store that's left open while a backup is restored can't replace what's saved afterwards. Dates
+// are in 2026.
+import random
+import whenknown { Correction, Store }
+import ../drive { Drive, SimulatedDisk, page_size }
+import ./explaining { on, spring }
+import ./helpers { period, write_disk }
+import ./spring as records { april_count, correct_spring }
+
+with Drive = SimulatedDisk.new()
+
+fn back_up() -> List<u8> {
+  var image = List.filled(Drive.size() * page_size, u8(0))
+  for page in 0..Drive.size() {
+    Drive.read(u32(page), edit image[page * page_size..][..page_size])
+  }
+
+  image
+}
+
+fn september_store() -> Store {
+  var store = Store.create()
+  store.correct(on("01-05"), 4711, period("2026-01-01", "9999-12-31"), 500)
+  correct_spring(edit store)
+  store
+}
+
+fn large_commit() -> List<Correction> {
+  var rng = random.new(1)
+  List.filled_by(3000, index => {
+    Correction { license: u64(10_000 + index), period: spring, count: rng.next() }
+  })
+}
+
+fn expect_refused(edit store: Store) {
+  writes = Drive.writes
+  expect store.correct(on("09-17"), 3, spring, 333) fails :must_reopen
+  expect store.seal(on("09-17")) fails :must_reopen
+  expect store.reword(on("09-17"), 4711, on("09-14"), spring, "A") fails :must_reopen
+  expect store.migrate() fails :must_reopen
+  expect Drive.writes == writes
+}
+
+// The disk opens with the backup's count, and just these others.
+fn expect_saved(sealed: Str, others: List<(u64, u64)>) {
+  var store = Store.open()
+  expect store.sealed_through() == on(sealed) and april_count(edit store) == 450
+  expect store.report(spring).map(fact => (fact.license, fact.count)) == others + [(4711, 450)]
+}
+
+test "1, 2: a store is refused if another has committed in place of its own commit" {
+  var a = september_store()
+  backup = back_up()
+  if each(false, true) {
+    a.commit(on("09-15"), large_commit())
+  } else {
+    a.correct(on("09-15"), 1, spring, 111)
+  }
+
+  write_disk(backup)
+  var b = Store.open()
+  day = each("09-16", "09-15")
+  b.correct(on(day), 2, spring, 222)
+  expect_refused(edit a)
+  expect_saved(day, [(2, 222)])
+}
+
+test "2: so it is if the other has only sealed" {
+  var a = september_store()
+  backup = back_up()
+  a.correct(on("09-15"), 1, spring, 111)
+  write_disk(backup)
+  var b = Store.open()
+  b.seal(on("09-16"))
+  expect_refused(edit a)
+  expect_saved("09-16", [])
+}
+
+test "2: so it is if their moments and their last commits are the same" {
+  var a = september_store()
+  backup = back_up()
+  a.correct(on("09-15"), 1, spring, 111)
+  a.correct(on("09-16"), 4, spring, 7)
+  write_disk(backup)
+  var b = Store.open()
+  b.correct(on("09-15"), 2, spring, 222)
+  b.correct(on("09-16"), 4, spring, 7)
+  expect_refused(edit a)
+  expect_saved("09-16", [(2, 222), (4, 7)])
+}
+
+test "so it is if the other only began to make the very same commit" {
+  var a = september_store()
+  backup = back_up()
+  a.commit(on("09-15"), large_commit())
+  write_disk(backup)
+  var b = Store.open()
+  Drive.fail_after(3)  // The header's first copy is written, and the commit's first page.
+  expect b.commit(on("09-15"), large_commit()) fails :failed
+  Drive.resume()
+  expect_refused(edit a)
+  expect_saved("09-14", [])
+}
+
+test "a store doesn't go by a commit or a migration that a restore has undone" {
+  var a = september_store()
+  backup = back_up()
+  a.correct(on("09-15"), 1, spring, 111)
+  a.migrate()
+  write_disk(backup)
+  expect a.seal(on("09-15")) fails :must_reopen
+  expect a.correct(on("09-15"), 1, spring, 111) fails :must_reopen
+  expect a.reword(on("09-15"), 4711, on("09-14"), spring, "A") fails :must_reopen
+  expect_refused(edit a)
+}
