@@ -1,10 +1,10 @@
 // A store that's left open while a backup is restored can't replace what's saved afterwards. Dates
 // are in 2026.
 import random
-import whenknown { Correction, Store }
-import ../drive { Drive, SimulatedDisk, page_size }
-import ./explaining { on, spring }
-import ./helpers { period, write_disk }
+import whenknown { Correction, Period, Store }
+import ../drive { Drive, DriveError, SimulatedDisk, page_size }
+import ./explaining { copy_of_disk, on, spring }
+import ./helpers { any_start, day, days, period, write_disk }
 import ./spring as records { april_count, correct_spring }
 
 with Drive = SimulatedDisk.new()
@@ -112,4 +112,65 @@ test "a store doesn't go by a commit or a migration that a restore has undone" {
   expect a.correct(on("09-15"), 1, spring, 111) fails :must_reopen
   expect a.reword(on("09-15"), 4711, on("09-14"), spring, "A") fails :must_reopen
   expect_refused(edit a)
+}
+
+// There are so few that two stores often make the same ones.
+type Call = seal | small | other_small | large | reword | migrate
+
+fn any_call(edit rng: random.Rng) -> Call { Call.all[rng.below(Call.all.size)] }
+
+// Each commit comes an hour after the one before. A rewording is about the commit at `first`.
+fn make(edit store: Store, call: Call, first: Moment) {
+  at = (store.sealed_through() else panic("it has a commit")) + 1h
+  match call {
+    :seal => store.seal(at)
+    :small => store.correct(at, 1, days(0, 9), 111)
+    :other_small => store.correct(at, 1, days(0, 9), 222)
+    :large => store.commit(at, large_commit()[..500])
+    :reword => store.reword(at, 0, first, days(0, 9), "Reworded")
+    :migrate => store.migrate()
+  }
+}
+
+test "whatever is restored, a store only writes after the commits that it knows" (seed: u64) {
+  var rng = random.new(seed), a = any_start(edit rng)
+  first = (a.sealed_through() else day(0).start_of_day()) + 1h
+  a.correct(first, 0, days(0, 9), 12_345)
+  for _ in 0..8 {
+    backup = back_up()
+    undone = List.filled_by(rng.below(4), _ => any_call(edit rng))
+    for call in undone { make(edit a, call, first) }
+    write_disk(backup)
+
+    // The other store makes much the same calls, and the disk may fail in the last.
+    var b = Store.open()
+    var made = undone.map(it => if rng.chance(0.7) { it } else { any_call(edit rng) })
+    if rng.chance(0.2) { made.push(any_call(edit rng)) }
+    var has_failed = false
+    for index, call in made {
+      if index == made.size - 1 and rng.chance(0.4) { Drive.fail_after(rng.below(9)) }
+      make(edit b, call, first) catch DriveError(_) { has_failed = true }
+    }
+
+    Drive.resume()
+    var disk = copy_of_disk()
+    (sealed, saved) = with Drive = edit disk {
+      var store = Store.open()
+      (store.sealed_through(), store.report(Period.always()))
+    }
+
+    if not has_failed and rng.chance(0.3) { Drive.damage(u32(rng.below(2)), 100) }
+    (known, on_disk) = (undone.filter(it => it != :migrate), made.filter(it => it != :migrate))
+    is_same = sealed == a.sealed_through() and on_disk.starts_with(known)
+    writes = Drive.writes
+    {
+      make(edit a, any_call(edit rng), first)
+      expect is_same
+    } catch :must_reopen {
+      expect (has_failed or made != undone) and Drive.writes == writes
+    }
+
+    a = Store.open()
+    expect a.report(Period.always(), sealed) == saved
+  }
 }
