@@ -54,7 +54,7 @@ Refusal is Shown {
       :not_later => "a commit's moment has to be later than the one before"
       :not_sealed => "no commit or seal has reached that moment yet, so its answer could change"
       :too_large => "the commit is larger than the log, whose size is set by log_pages"
-      :must_reopen => "a write failed, or another store has written, so open the store again"
+      :must_reopen => "a write failed, or the disk has changed, so open the store again"
       :too_far_ahead => "the moment is over 365 days after the last, and is_leap_meant isn't set"
       :out_of_order => "the earlier moment is after the later one"
       :reason_too_long => "a reason is longer than {most_reason_bytes} bytes"
@@ -134,7 +134,7 @@ pub fn Store.open(cache_pages: CachePages = default_cache_pages) -> Store
   claim before Drive.read(_, _) { Drive.flush returned _ }
 
   copies = header.recover(default_log_pages) else fail Refusal.no_store
-  var store = Store.from_header(Header { ..copies.trusted, commits: 0 }, cache_pages)
+  var store = Store.from_header(copies.trusted.without_log(), cache_pages)
   Header { generation, log_pages, commits, .. } = copies.trusted
   if store.saved.format == :first {
     var log = FirstLog.new(generation, log_pages)
@@ -208,8 +208,7 @@ pub fn Store.commit(
   claim before Store.apply(_, _) { Store.append returned _ }
 
   // It's refused for just these reasons, and then writes nothing.
-  spec is_refused = old @is_in_doubt
-    or at.micros() <= old @sealed
+  spec is_refused = at.micros() <= old @sealed
     or reasons.any(reason => reason.size > 300)
     or corrections.size + reasons.sum(reason => reason.size.ceil_div(20))
       > corrections_per_page * Int(old @saved.log_pages)
@@ -217,7 +216,7 @@ pub fn Store.commit(
     and old @sealed != before_any_commit
     and at.micros() - old @sealed > 365 * 24 * 60 * 60 * 1_000_000
   claim (fails Refusal(_))
-    == (is_refused or has_read_another(old @saved) or (is_slip and header.read returned some(_)))
+    == (must_reopen(old self) or ((is_refused or is_slip) and Store.check_header returned _))
   claim if fails Refusal(_) { Drive.write never called }
 
   // No slip in a moment can shut the store for more than a year.
@@ -241,14 +240,11 @@ pub fn Store.commit(
   claim if old @is_in_doubt or Store.append failed _ or header.save failed _ { @is_in_doubt }
   claim if Copies.mend failed _ { @is_in_doubt }
 
-  if @is_in_doubt { fail Refusal.must_reopen }
+  copies = @check_header()
   if at.micros() <= @sealed { fail Refusal.not_later }
   if reasons.any(reason => reason.size > most_reason_bytes) { fail Refusal.reason_too_long }
   size = corrections.size + reasons.sum(reason => reason.size.ceil_div(reason_bytes_per_correction))
   if size > corrections_per_page * Int(@saved.log_pages) { fail Refusal.too_large }
-
-  // This comes before the test for a leap, since a store that's behind can't judge one.
-  copies = @check_header()
   if not is_leap_meant and @is_leap(at) { fail Refusal.too_far_ahead }
   @mend_header(copies)
 
@@ -282,6 +278,11 @@ fn Store.is_leap(self, at: Moment) -> Bool {
   @sealed != before_any_commit and at.micros() - longest_step.micros() > @sealed
 }
 
+// Whether a write had failed, or the disk turned out not to be as the store knows it.
+spec fn must_reopen(store: Store) -> Bool {
+  store.is_in_doubt or has_read_another(store.saved) or Store.is_log_on_disk returned false
+}
+
 // Whether the header on the disk turned out not to be this one.
 spec fn has_read_another(own: Header) -> Bool {
   any header.read returned found { found is some(copies) and copies.latest() != own }
@@ -301,11 +302,23 @@ spec fn is_after(one: Header, other: Header) -> Bool {
     or (one.generation == other.generation and one.commits > other.commits)
 }
 
-// A store that's behind would take the pages that another one has filled for free ones.
+// A store that's behind would take the pages that another one has filled for free ones. This comes
+// before any other test, since such a store may be wrong about the last commit's moment too.
 fn Store.check_header(self) -> Copies fails Refusal | DriveError | Damaged {
+  if @is_in_doubt { fail Refusal.must_reopen }
   copies = header.read() else fail Damaged { page: 0 }
   if copies.latest() != @saved { fail Refusal.must_reopen }
+
+  // A restore may have undone this store's last commit, and left a failed try at the same one.
+  if not copies.is_confirmed() and not @is_log_on_disk() { fail Refusal.must_reopen }
   copies
+}
+
+fn Store.is_log_on_disk(self) -> Bool fails DriveError {
+  match @log {
+    :packed(log) => log.is_on_disk()
+    :first_format(log) => log.is_on_disk()
+  }
 }
 
 // If one copy has been damaged, a crash mustn't get the chance to tear the other.
@@ -357,7 +370,7 @@ fn Store.append(edit self, record: Record, corrections: [Correction]) fails Driv
       and after Drive.write(_, _) returned _ { Drive.flush returned _ }
   }
 
-  next = Header { ..@saved, commits: @saved.commits + 1 }
+  next = @saved.after(record.bytes())
   header.announce(next)
   match edit @log {
     :packed(log) => log.append(record.bytes(), @fanout.log_bytes)
@@ -383,7 +396,7 @@ pub fn Store.correct(
 // Records that nothing more became known up to a moment, so that questions can be asked about it.
 pub fn Store.seal(edit self, through: Moment, is_leap_meant: Bool = false)
     fails Refusal | DriveError | Damaged uses Drive {
-  if through.micros() > @sealed { @commit(through, [], is_leap_meant) }
+  if through.micros() > @sealed { @commit(through, [], is_leap_meant) } else { _ = @check_header() }
 }
 
 // Gives a new reason to the days of a period on which an earlier commit has a step for a license.
@@ -414,14 +427,13 @@ pub fn Store.reword(
   }
 
   // It's refused for just these reasons, and then writes nothing.
-  spec is_refused = old @is_in_doubt or at.micros() <= old @sealed or not (1 <= reason.size <= 300)
+  spec is_refused = at.micros() <= old @sealed or not (1 <= reason.size <= 300)
   spec is_slip = not is_leap_meant
     and old @sealed != before_any_commit
     and at.micros() - old @sealed > 365 * 24 * 60 * 60 * 1_000_000
   claim (fails Refusal(_))
-    == (is_refused
-      or has_read_another(old @saved)
-      or (is_slip and header.read returned some(_))
+    == (must_reopen(old self)
+      or ((is_refused or is_slip) and Store.check_header returned _)
       or any Store.steps_between returned found { found.is_empty() })
   claim if fails Refusal(_) { Drive.write never called }
   claim before Drive.write(_, _) { Store.steps_between returned _ }
@@ -444,13 +456,10 @@ pub fn Store.reword(
   claim if old @is_in_doubt or Store.append failed _ or header.save failed _ { @is_in_doubt }
   claim if Copies.mend failed _ { @is_in_doubt }
 
-  if @is_in_doubt { fail Refusal.must_reopen }
+  copies = @check_header()
   if at.micros() <= @sealed { fail Refusal.not_later }
   if reason.is_empty() { fail Refusal.reason_empty }
   if reason.size > most_reason_bytes { fail Refusal.reason_too_long }
-
-  // A store that's behind can't judge a leap, and may not know of the commit.
-  copies = @check_header()
   if not is_leap_meant and @is_leap(at) { fail Refusal.too_far_ahead }
   (days, rewords) = (facts.days_of(period), commit.micros())
   if @steps_between(license, days, rewords - 1, rewords).is_empty() { fail Refusal.no_such_step }
@@ -471,7 +480,7 @@ pub fn Store.reword(
 
 fn Store.apply(edit self, take record: Record) {
   @sealed = record.at
-  @saved.commits += 1
+  @saved = @saved.after(record.bytes())
 
   // The store may have been opened by an old copy of the header, which is about to be mended.
   format = format_for(record)
@@ -483,14 +492,14 @@ fn Store.apply(edit self, take record: Record) {
 // their own, and empties the log. It changes no answer, whether it succeeds, fails or is cut short
 // by a crash.
 pub fn Store.migrate(edit self) fails Refusal | DriveError | Damaged uses Drive {
-  claim (fails Refusal(_)) == (old @is_in_doubt or has_read_another(old @saved))
+  claim (fails Refusal(_)) == must_reopen(old self)
   claim if fails Refusal(_) { Drive.write never called }
   claim before Drive.write(_, _) { has_read_nothing_after(old @saved) }
   claim if old @is_in_doubt or header.save failed _ or Copies.mend failed _ { @is_in_doubt }
 
-  if @is_in_doubt { fail Refusal.must_reopen }
+  copies = @check_header()
   if not @pending.had_begun(@sealed) { return }
-  @mend_header(@check_header())
+  @mend_header(copies)
   @empty_log()
 }
 
@@ -505,6 +514,7 @@ fn Store.empty_log(edit self) fails DriveError | Damaged {
     generation: @saved.generation + 1,
     sealed_through: @sealed,
     commits: 0,
+    migrated_digest: @saved.digest,
   }
 
   if next.format == :first {

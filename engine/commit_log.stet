@@ -7,7 +7,7 @@ import crc
 import leb128
 import ../drive { Drive, DriveError, PageNumber, page_size }
 import ./cache { PageRef }
-import ./layout { Damaged, first_log_page }
+import ./layout { Damaged, Page, first_log_page }
 import ./space { Space }
 
 const stream_at = 40
@@ -127,6 +127,22 @@ fn write_page(
   PageRef { page, checksum: bytes.load_le32(0) }
 }
 
+// Whether the disk has each page of this log's chain.
+pub fn CommitLog.is_on_disk(self) -> Bool fails DriveError {
+  var ref = @last, bytes = layout.blank_page()
+  while ref != no_page {
+    Drive.read(ref.page, edit bytes)
+    if bytes.load_le32(0) != ref.checksum or not layout.is_stamped(ref.page, bytes) { return false }
+    ref = previous_of(bytes)
+  }
+
+  true
+}
+
+fn previous_of(bytes: Page) -> PageRef {
+  PageRef { page: bytes.load_le32(32), checksum: bytes.load_le32(36) }
+}
+
 // A whole page of this generation.
 type Link {
   ref: PageRef,
@@ -148,7 +164,7 @@ fn read_pages(generation: u64, capacity: Size) -> (Map<PageNumber, Link>, List<P
     if bytes.load_le64(8) != generation or not layout.is_stamped(page, bytes) { continue }
     links[page] = Link {
       ref: PageRef { page, checksum: bytes.load_le32(0) },
-      previous: PageRef { page: bytes.load_le32(32), checksum: bytes.load_le32(36) },
+      previous: previous_of(bytes),
       number: bytes.load_le64(16),
       replaced: bytes.load_le32(28),
       is_last: bytes[6] == 1,

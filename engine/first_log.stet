@@ -78,6 +78,17 @@ pub fn FirstLog.read_next(edit self, is_saved: Bool = false) -> Commit? fails Dr
   commit
 }
 
+// Whether the disk has whole commits on just the pages that this log has used.
+pub fn FirstLog.is_on_disk(self) -> Bool fails DriveError {
+  var found = FirstLog.new(@generation, @capacity)
+  while found.used < @used {
+    commit = found.read_whole_commit() else return false
+    found.used += pages_for(commit.changes.size)
+  }
+
+  found.used == @used
+}
+
 fn FirstLog.read_whole_commit(self) -> Commit? fails DriveError {
   if @used == @capacity { return none }
   var bytes = layout.blank_page()

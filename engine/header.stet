@@ -5,6 +5,10 @@
 //
 // It counts the log's commits, so that a damaged end of the log isn't taken for a torn one. The
 // first copy is written along with each commit, and the second once that's durable.
+//
+// It also has a digest of all the commits, since after a backup is restored there may be as many as
+// before, and not the same ones.
+import xxh
 import ../drive { Drive, DriveError, PageNumber }
 import ./layout { Damaged, Page, load_micros, store_micros }
 import ./node { Subtree }
@@ -26,6 +30,7 @@ pub fn Format.includes(self, other: Format) -> Bool { Int(self) >= Int(other) }
 
 const commits_at = 32 + 128 * shelves.shelf_count
 const reasons_at = commits_at + 8
+const digests_at = reasons_at + 64 * shelves.shelf_count
 
 // A Drive doesn't say where it ends, so the search for a store with no header needs a limit.
 const tree_pages_searched = 16
@@ -38,7 +43,19 @@ pub data Header {
   history: Shelves = shelves.empty,  // Those that had been superseded.
   reasons: Shelves = shelves.empty,  // Those of the commits up to that moment.
   format: Format = :packed,
-  commits: u64 = 0,  // How many the log has. Earlier builds left this at 0.
+  commits: u64 = 0,          // How many the log has. Earlier builds left this at 0.
+  migrated_digest: u64 = 0,  // That of the commits before those in the log.
+  digest: u64 = 0,           // That of the log's too. Earlier builds left both at 0.
+}
+
+// The header as it was before the log's first commit.
+pub fn Header.without_log(self) -> Header {
+  Header { ..self, commits: 0, digest: @migrated_digest }
+}
+
+// The header once the log has one more record.
+pub fn Header.after(self, record: [u8]) -> Header {
+  Header { ..self, commits: @commits + 1, digest: xxh.xxh64(record, seed: @digest) }
 }
 
 // The header's two copies, as they were read. One that's torn or damaged is none.
@@ -97,6 +114,8 @@ fn write_copy(page: PageNumber, header: Header) fails DriveError {
   }
 
   bytes.store_le64(commits_at, header.commits)
+  bytes.store_le64(digests_at, header.migrated_digest)
+  bytes.store_le64(digests_at + 8, header.digest)
   layout.stamp(page, edit bytes)
   Drive.write(page, bytes)
 }
@@ -143,6 +162,9 @@ pub fn Copies.latest(self) -> Header {
   if @other is some(other) and other.progress() > @trusted.progress() { other } else { @trusted }
 }
 
+// Whether the second copy is the latest too. If it isn't, the last commit may only have been begun.
+pub fn Copies.is_confirmed(self) -> Bool { @other_page == 0 and @trusted == @latest() }
+
 fn Header.progress(self) -> (u64, u64) { (@generation, @commits) }
 
 // Saves a header over each copy that differs. The trusted one is last, since the other may be torn.
@@ -160,6 +182,8 @@ fn decode(page: PageNumber, bytes: Page) -> Header? {
     sealed_through: load_micros(bytes, 24),
     format,
     commits: bytes.load_le64(commits_at),
+    migrated_digest: bytes.load_le64(digests_at),
+    digest: bytes.load_le64(digests_at + 8),
   }
 
   for shelf in 0..shelves.shelf_count {

@@ -115,7 +115,7 @@ test "a crash in a commit, and another in the recovery, never keep the store fro
 test "a copy of the header that's damaged in an open store is mended before the other is at risk" {
   var store = january_store()
   Drive.damage(each(0, 1), 100)
-  Drive.fail_after(each(0..12))
+  Drive.fail_after(each(0..13))
   {
     if each(false, true) { store.migrate() } else { correct_spring(edit store) }
   } catch DriveError(_) {}

@@ -190,7 +190,7 @@ test "a seal, a rewording and a moment that's nearly a commit's have no step to 
   }
 }
 
-test "a disk has the last build's bytes until its first rewording" {
+test "a disk has the last build's bytes until its first rewording, apart from the digests" {
   var store = Store.create(log_pages: 1), bytes = layout.blank_page()
   sign(edit store)
   store.migrate()
@@ -199,6 +199,11 @@ test "a disk has the last build's bytes until its first rewording" {
   expect Drive.size() * page_size == third_spring.size
   for page in 0..Drive.size() {
     Drive.read(u32(page), edit bytes)
+    if page < 2 {
+      bytes[3112..3128].fill(0)
+      layout.stamp(u32(page), edit bytes)
+    }
+
     expect bytes[..] == third_spring.chunk(page, page_size)
   }
 }

@@ -368,9 +368,9 @@ test "the format on the disk hasn't changed" {
   for page in 0..u32(Drive.size()) {
     Drive.read(page, edit bytes)
     if page < 2 {
-      // Earlier builds wrote the same, apart from the header's count of commits.
+      // Earlier builds wrote the same, apart from the header's count of commits and their digests.
       expect bytes.load_le64(2080) == 1
-      bytes.store_le64(2080, 0)
+      for at in [2080, 3112, 3120] { bytes.store_le64(at, 0) }
       bytes.store_le32(0, crc.crc32c(page, bytes[4..]))
     }
 

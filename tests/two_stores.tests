@@ -99,11 +99,11 @@ fn Caller.take_turn(edit self, edit history: History, edit rng: random.Rng) {
 
       expect facts == @seen.facts and @store.sealed_through() == @seen.sealed
     }
-    2 => if not @seen.has_log {
-      @store.migrate()
-      expect Drive.writes == writes
-    } else if is_behind {
+    2 => if is_behind {
       expect @store.migrate() fails :must_reopen
+      expect Drive.writes == writes
+    } else if not @seen.has_log {
+      @store.migrate()
       expect Drive.writes == writes
     } else {
       @store.migrate()
