@@ -75,6 +75,44 @@ test "a first reason that fails stops the other store once the header's second c
   expect april_count(edit b) == 500 and april_count(edit b, 4712) == 30
 }
 
+type Question = fact | report | trail | differences | explanation
+
+fn answer(edit store: Store, question: Question) -> Text {
+  all = Period.always()
+  match question {
+    :fact => "{[u64(0), 7, 4711].map(license => april_count(edit store, license))}"
+    :report => "{store.report(all)}"
+    :trail => "{[u64(0), 7, 4711].map(license => store.trail(license))}"
+    :differences => "{store.differences(all)}"
+    :explanation => "{[u64(0), 7, 4711].map(license => store.explanation(license, all))}"
+  }
+}
+
+test "3: a store whose pages have been used again is told to open again" {
+  var a = january_store()
+  a.migrate()
+  var b = Store.open()
+  for (on, count) in [("2026-09-14", u64(450)), ("2026-09-15", 400)] {
+    correct_spring(edit a, on, count)
+    a.migrate()
+  }
+
+  writes = Drive.writes
+  expect answer(edit b, each(Question.all)) fails :must_reopen
+  expect Drive.writes == writes
+  b = Store.open()
+  expect april_count(edit b) == 400
+}
+
+test "4: a store that isn't behind reports a damaged leaf" {
+  var store = january_store()
+  store.migrate()
+  store = Store.open()
+  page = u32(Drive.size() - 1)
+  Drive.damage(page, 100)
+  expect answer(edit store, each(Question.all)) fails Damaged { page }
+}
+
 // An open store, and what the disk held when it was opened or last wrote.
 type Caller { store: Store, seen: History }
 
