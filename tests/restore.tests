@@ -9,7 +9,7 @@ import ./spring as records { april_count, correct_spring }
 
 with Drive = SimulatedDisk.new()
 
-fn back_up() -> List<u8> {
+pub fn back_up() -> List<u8> {
   var image = List.filled(Drive.size() * page_size, u8(0))
   for page in 0..Drive.size() {
     Drive.read(u32(page), edit image[page * page_size..][..page_size])

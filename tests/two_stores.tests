@@ -2,7 +2,8 @@
 import random
 import whenknown { Damaged, Fact, Period, Step, Store }
 import ../drive { Drive, DriveError, SimulatedDisk, page_size }
-import ./helpers { any_start, commit_any, day, every_step, period }
+import ./helpers { any_start, commit_any, day, every_step, period, write_disk }
+import ./restore { back_up }
 import ./spring { april_count, correct_spring, january_store, moment }
 
 with Drive = SimulatedDisk.new()
@@ -78,13 +79,13 @@ test "a first reason that fails stops the other store once the header's second c
 type Question = fact | report | trail | differences | explanation
 
 fn answer(edit store: Store, question: Question) -> Text {
-  all = Period.always()
+  (licenses, all) = ([u64(0), 7, 4711], Period.always())
   match question {
-    :fact => "{[u64(0), 7, 4711].map(license => april_count(edit store, license))}"
+    :fact => "{licenses.map(license => [day(9), day(104)].map(on => store.fact(license, on)))}"
     :report => "{store.report(all)}"
-    :trail => "{[u64(0), 7, 4711].map(license => store.trail(license))}"
+    :trail => "{licenses.map(license => store.trail(license))}"
     :differences => "{store.differences(all)}"
-    :explanation => "{[u64(0), 7, 4711].map(license => store.explanation(license, all))}"
+    :explanation => "{licenses.map(license => store.explanation(license, all))}"
   }
 }
 
@@ -117,11 +118,23 @@ test "4: a store that isn't behind reports a damaged leaf" {
 type Caller { store: Store, seen: History }
 
 data History {
-  writes: Int = 0,
+  writes: Int,
   has_log: Bool,
   sealed: Moment?,
   facts: List<Fact>,
   steps: List<Step>,
+  answers: List<Text>,  // One for each kind of question.
+}
+
+fn History.of(edit store: Store, writes: Int) -> History {
+  History {
+    writes,
+    has_log: store.sealed_through() is not none,
+    sealed: store.sealed_through(),
+    facts: store.report(Period.always()),
+    steps: every_step(edit store),
+    answers: Question.all.map(question => answer(edit store, question)),
+  }
 }
 
 fn Caller.take_turn(edit self, edit history: History, edit rng: random.Rng) {
@@ -130,12 +143,16 @@ fn Caller.take_turn(edit self, edit history: History, edit rng: random.Rng) {
   match rng.below(5) {
     0 => (@store, @seen) = (Store.open(cache_pages: 1), history)
     1 => {
-      facts = @store.report(Period.always()) catch Damaged(_) {
-        expect is_behind
-        return
+      for index, question in Question.all {
+        found = answer(edit @store, question) catch :must_reopen {
+          expect is_behind
+          continue
+        }
+
+        expect found == @seen.answers[index]
       }
 
-      expect facts == @seen.facts and @store.sealed_through() == @seen.sealed
+      expect @store.sealed_through() == @seen.sealed and Drive.writes == writes
     }
     2 => if is_behind {
       expect @store.migrate() fails :must_reopen
@@ -153,9 +170,8 @@ fn Caller.take_turn(edit self, edit history: History, edit rng: random.Rng) {
       expect Drive.writes == writes
     } else {
       commit_any(edit @store, at, edit rng)
-      facts = @store.report(Period.always())
-      steps = every_step(edit @store)
-      history = History { writes: history.writes + 1, has_log: true, sealed: at, facts, steps }
+      history = History.of(edit @store, history.writes + 1)
+      expect history.sealed == at
       @seen = history
     }
   }
@@ -163,14 +179,7 @@ fn Caller.take_turn(edit self, edit history: History, edit rng: random.Rng) {
 
 test "of stores that take turns, just those that are behind are refused" (seed: u64) {
   var rng = random.new(seed), first = any_start(edit rng)
-  sealed = first.sealed_through()
-  var history = History {
-    has_log: sealed is not none,
-    sealed,
-    facts: first.report(Period.always()),
-    steps: every_step(edit first),
-  }
-
+  var history = History.of(edit first, 0)
   var callers = List.filled_by(3, _ => Caller { store: Store.open(), seen: history })
 
   // One copy of the header is damaged now and then.
@@ -184,4 +193,30 @@ test "of stores that take turns, just those that are behind are refused" (seed: 
   facts = last.report(Period.always())
   expect facts == history.facts and last.sealed_through() == history.sealed
   expect every_step(edit last) == history.steps
+}
+
+test "on a sound disk, a store that's behind answers as before or is told to open again" (
+  seed: u64,
+) {
+  var rng = random.new(seed), a = any_start(edit rng)
+  var left_open = List<Caller>(), backups = List<List<u8>>()
+  for _ in 0..8 {
+    if rng.chance(0.3) and rng.choice(backups) is some(backup) {
+      write_disk(backup)
+      a = Store.open()
+    }
+
+    commit_any(edit a, (a.sealed_through() else day(0).start_of_day()) + 1h, edit rng)
+    if rng.chance(0.7) { a.migrate() }
+    backups.push(back_up())
+    left_open.push(Caller { store: Store.open(cache_pages: 1), seen: History.of(edit a, 0) })
+
+    (index, writes) = (rng.below(Question.all.size), Drive.writes)
+    for edit caller in left_open {
+      found = answer(edit caller.store, Question.all[index]) catch :must_reopen { continue }
+      expect found == caller.seen.answers[index]
+    }
+
+    expect Drive.writes == writes
+  }
 }
