@@ -11,7 +11,7 @@
 5. A migration neither drops nor doubles a row, even if it crashes.
 6. A damaged page is reported, and never turned into an answer. Once a commit or seal has been acknowledged, or a reopened store has shown it as saved, damage to any one page, or to any number of the log's pages, is harmless or reported. A crash alone never keeps a store from opening.
 7. Questions about the present read few pages, and a past report skips the other eras' history. An era is two years.
-8. If the disk's commits, rewordings and migrations aren't the ones that a store knows, because another store has written or a backup was restored, that store is behind. It writes nothing until it's opened again, so it never undoes a commit that was acknowledged. Its questions get their answers as of its own last commit, or an error.
+8. If the disk's commits, rewordings and migrations aren't the ones that a store knows, because another store has written or a backup was restored, that store is behind. It writes nothing until it's opened again, so it never undoes a commit that was acknowledged. Its questions get their answers as of its own last commit, or tell the caller to open it again. It never calls a sound disk damaged.
 9. A disk whose headers are blank, and that otherwise still holds a store's commits or rows or someone else's data, is reported as damaged by `open` and `create`, and isn't written to. A blank disk, or one whose creation was cut short, is empty.
 10. A commit, seal or rewording more than 365 days after the last one is refused, unless that call says that the leap is meant. A store's first has no such limit, and leaps that are already saved stay valid.
 11. A refused call changes nothing.
@@ -35,6 +35,7 @@
 - History is never deleted.
 - The log also counts as full at 2,048 corrections or 162 licenses for each of its pages, which limits the memory that it takes.
 - A commit reads only the header unless it has to migrate, so it's a question or a migration that reports a damaged leaf. If the header's second copy is damaged or old, it reads the log too.
+- A question reads the header only once a page has failed its checksum. If the store is behind, or its own failed write changed the header, even real damage is only reported after it's opened again.
 - A commit or migration first mends a copy of the header that's damaged. If both are, it reports that and writes nothing.
 - A commit that fails partway also stops the other stores, since it may have been saved.
 - A store that's behind, or whose write has failed, is told to open again before any other refusal, and even for a seal or a migration that has nothing to write.

@@ -87,6 +87,7 @@ type Log = packed(CommitLog) | first_format(FirstLog)
 
 // An open store. Make all of its calls with the same Drive. If other stores are open on that, their
 // calls have to take turns, and once one has written the rest can't until they're opened again.
+// Their questions are answered as of their own last commit, or refused with `:must_reopen`.
 pub unique type Store {
   saved: Header,  // This points to the last migration's trees, and counts the commits since.
   log: Log,
@@ -319,6 +320,13 @@ fn Store.is_log_on_disk(self) -> Bool fails DriveError {
     :packed(log) => log.is_on_disk()
     :first_format(log) => log.is_on_disk()
   }
+}
+
+// A page that doesn't match is only damaged if this store isn't behind. If it is, a migration may
+// have used the page again, or a restore may have put back what it held before.
+fn Store.real_damage(self, mismatch: Damaged) -> Damaged fails Refusal | DriveError {
+  if header.read() is some(copies) and copies.latest() != @saved { fail Refusal.must_reopen }
+  mismatch
 }
 
 // If one copy has been damaged, a crash mustn't get the chance to tear the other.
@@ -589,7 +597,8 @@ fn Store.stored_rows(edit self, license: u64, days: (Day, Day)) -> List<Row>
 // nothing. With no moment, it returns what they say now.
 pub fn Store.fact(edit self, license: u64, date: Date, known_at: Moment? = none) -> Fact?
     fails Refusal | DriveError | Damaged uses Drive {
-  claim (fails Refusal(_)) == (known_at is some(asked) and asked.micros() > old @sealed)
+  claim (fails Refusal(_))
+    == ((known_at is some(asked) and asked.micros() > old @sealed) or has_read_another(old @saved))
 
   // If the log has corrections of that date by that moment, the last of them gives the count.
   spec moment = known_at?.micros() else old @sealed
@@ -598,7 +607,11 @@ pub fn Store.fact(edit self, license: u64, date: Date, known_at: Moment? = none)
     succeeds and result?.count == last.count
   }
 
-  @find(license, facts.day_of(date), @sealed_moment(known_at)).map(facts.fact_of)
+  row = @find(license, facts.day_of(date), @sealed_moment(known_at)) catch Damaged(e) {
+    fail @real_damage(e)
+  }
+
+  row.map(facts.fact_of)
 }
 
 fn Store.find(edit self, license: u64, day: Day, known_at: Micros) -> Row?
@@ -630,7 +643,8 @@ fn Store.find(edit self, license: u64, day: Day, known_at: Micros) -> Row?
 // which may reach outside the one that was asked about.
 pub fn Store.report(edit self, period: Period, known_at: Moment? = none) -> List<Fact>
     fails Refusal | DriveError | Damaged uses Drive {
-  claim (fails Refusal(_)) == (known_at is some(asked) and asked.micros() > old @sealed)
+  claim (fails Refusal(_))
+    == ((known_at is some(asked) and asked.micros() > old @sealed) or has_read_another(old @saved))
 
   // The log is only asked about this moment, so no later correction gets into the report.
   claim before Pending.report(known_at: asked) { asked == (known_at?.micros() else old @sealed) }
@@ -649,8 +663,13 @@ pub fn Store.report(edit self, period: Period, known_at: Moment? = none) -> List
   // For a moment since the last migration, the roots' bounds rule out all of history without a
   // read.
   var stored = List<Row>()
-  shelves.collect(edit @cache, @saved.current, window, edit stored)
-  shelves.collect(edit @cache, @saved.history, window, edit stored)
+  {
+    shelves.collect(edit @cache, @saved.current, window, edit stored)
+    shelves.collect(edit @cache, @saved.history, window, edit stored)
+  } catch Damaged(e) {
+    fail @real_damage(e)
+  }
+
   stored.sort_by(row => (row.license, row.first_day))
   if not @pending.had_begun(moment) { return stored.map(facts.fact_of) }
   @pending.report(days, moment, stored)
@@ -658,9 +677,13 @@ pub fn Store.report(edit self, period: Period, known_at: Moment? = none) -> List
 
 // Returns all that was ever believed about a license during a period, oldest first.
 pub fn Store.trail(edit self, license: u64, period: Period = Period.always()) -> List<Version>
-    fails DriveError | Damaged uses Drive {
+    fails Refusal | DriveError | Damaged uses Drive {
   days = facts.days_of(period)
-  @believed_rows(Window.ever(license, days.0, days.1)).map(facts.version_of)
+  found = @believed_rows(Window.ever(license, days.0, days.1)) catch Damaged(e) {
+    fail @real_damage(e)
+  }
+
+  found.map(facts.version_of)
 }
 
 // Returns all the rows that match a window on one license, oldest first. It may return some from
@@ -692,7 +715,8 @@ pub fn Store.differences(
   earlier: Moment? = none,
   later: Moment? = none,
 ) -> List<Difference> fails Refusal | DriveError | Damaged uses Drive {
-  claim (fails Refusal(_)) == are_refused(earlier, later, old @sealed)
+  claim (fails Refusal(_))
+    == (are_refused(earlier, later, old @sealed) or has_read_another(old @saved))
 
   (start, end) = @sealed_moments(earlier, later)
   if start == end { return [] }
@@ -718,11 +742,14 @@ pub fn Store.explanation(
   earlier: Moment? = none,
   later: Moment? = none,
 ) -> List<Step> fails Refusal | DriveError | Damaged uses Drive {
-  claim (fails Refusal(_)) == are_refused(earlier, later, old @sealed)
+  claim (fails Refusal(_))
+    == (are_refused(earlier, later, old @sealed) or has_read_another(old @saved))
 
   (start, end) = @sealed_moments(earlier, later)
   if start == end { return [] }
-  @steps_between(license, facts.days_of(period), start, end)
+  @steps_between(license, facts.days_of(period), start, end) catch Damaged(e) {
+    fail @real_damage(e)
+  }
 }
 
 fn Store.steps_between(
