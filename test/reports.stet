@@ -1,0 +1,92 @@
+// Counts the pages that reports read if counts have end dates, at the size of the ticket's cases.
+import time { Date }
+import whenknown { Correction, Fact, Period, Store }
+import ../drive { Drive, SimulatedDisk }
+
+fn date(text: Str) -> Date { Date.parse(text) else panic("not a date: {text}") }
+fn moment(text: Str) -> Moment { date(text).start_of_day() }
+fn period(first: Str, last: Str) -> Period { Period { first: date(first), last: date(last) } }
+
+fn month(year: Int, later: Int) -> Period {
+  first = Date { year: year + later / 12, month: later % 12 + 1, day: 1 }
+  Period { first, last: first.year_month().last_day() }
+}
+
+fn check(name: Str, holds: Bool) {
+  if not holds { panic("{name} is wrong") }
+}
+
+// Migrates, and asks a store that has just been opened.
+fn report_within(
+  limit: Int,
+  edit disk: SimulatedDisk,
+  days: Period,
+  known_at: Moment? = none,
+) -> List<Fact> {
+  var store = with Drive = edit disk {
+    var writer = Store.open()
+    writer.migrate()
+    Store.open()
+  }
+
+  before = disk.reads
+  facts = with Drive = edit disk { store.report(days, known_at) }
+  Console.print("The report on {days.first} read {disk.reads - before} pages, of {limit} allowed.")
+  check("that number of pages", disk.reads - before <= limit)
+  facts
+}
+
+// Each period has a commit on its first day, which gives every license a count for just that
+// period.
+fn count_each(periods: [Period], licenses: Int, migrates_often: Bool) -> SimulatedDisk {
+  var disk = SimulatedDisk.new()
+  with Drive = edit disk {
+    var store = Store.create()
+    for index, days in periods {
+      corrections = List.filled_by(licenses, license => {
+        Correction { license: u64(license), period: days, count: u64((license + index + 1) % 1000) }
+      })
+
+      store.commit(days.first.start_of_day(), corrections)
+      if migrates_often { store.migrate() }
+    }
+  }
+
+  disk
+}
+
+fn monthly_counts(migrates_often: Bool) {
+  var disk = count_each(List.filled_by(23, later => month(2024, later)), 50_000, migrates_often)
+  facts = report_within(156, edit disk, Period.on(date("2025-11-30")))
+  check("case 5's report", facts.size == 50_000 and facts[4711].count == 734)
+
+  with Drive = edit disk {
+    var store = Store.open()
+    store.correct(moment("2025-11-20"), 4711, period("2025-10-15", "2025-11-25"), 9)
+  }
+
+  corrected = report_within(156, edit disk, Period.on(date("2025-11-20")))
+  check("case 5's second report", corrected.size == 50_000 and corrected[4711].count == 9)
+  with Drive = edit disk {
+    var store = Store.open()
+    now = ["10-14", "10-15", "11-25", "11-26"].map(on => store.fact(4711, date("2025-{on}"))?.count)
+    then = ["10-15", "11-25"].map(on => {
+      store.fact(4711, date("2025-{on}"), moment("2025-11-01"))?.count
+    })
+
+    check("case 5's facts", now == [733, 9, 9, 734] and then == [733, 734])
+  }
+}
+
+fn daily_counts() {
+  first = date("2024-01-01").day_number()
+  periods = List.filled_by(700, index => Period.on(Date.from_day_number(first + index)))
+  var disk = count_each(periods, 5000, false)
+  facts = report_within(27, edit disk, Period.on(date("2025-11-30")))
+  check("case 6's report", facts.size == 5000 and facts[4711].count == 411)
+}
+
+fn main() {
+  for migrates_often in [false, true] { monthly_counts(migrates_often) }
+  daily_counts()
+}
