@@ -1,0 +1,81 @@
+// What the present costs doesn't grow with the periods that have ended.
+import random
+import whenknown { Correction, Period, Store }
+import ../drive { Drive, SimulatedDisk }
+import ./helpers { day, days }
+
+with Drive = SimulatedDisk.new()
+
+const license_count = 150
+const commit_count = 24
+
+// Every `interval` days, each license gets a count that starts `notice` days later.
+data Habit { start: Int, interval: Int, notice: Int, is_irregular: Bool, migration_rate: F64 }
+
+fn any_habit(edit rng: random.Rng) -> Habit {
+  interval = [1, 7, 30, 91, 700][rng.below(5)]
+  Habit {
+    start: rng.between(-30_000, 3000),
+    interval,
+    notice: rng.below(2) * rng.below(interval),
+    is_irregular: rng.chance(0.5),
+    migration_rate: [0.0, 0.3, 1.0][rng.below(3)],
+  }
+}
+
+fn Habit.today(self) -> Int { @start + (commit_count - 1) * @interval }
+
+// Irregular counts end early, or years later, or in about 30 years, when the shelves come round.
+fn Habit.length(self, edit rng: random.Rng) -> Int {
+  if not @is_irregular or rng.chance(0.7) { return @interval }
+  [1 + rng.below(@interval), 1 + rng.below(2000), rng.between(10_000, 12_000)][rng.below(3)]
+}
+
+fn kept_records(habit: Habit, seed: u64, has_ends: Bool) -> SimulatedDisk {
+  var rng = random.new(seed), disk = SimulatedDisk.new()
+  with Drive = edit disk {
+    var store = Store.create(log_pages: 16)
+    for today in habit.start..=habit.today() by habit.interval {
+      first = today + habit.notice
+      corrections = List.filled_by(license_count, license => {
+        ended = days(first, first + habit.length(edit rng) - 1)
+        period = if has_ends { ended } else { Period.starting(ended.first) }
+        Correction { license: u64(license), period, count: rng.next() }
+      })
+
+      store.commit(day(today).start_of_day(), corrections, is_leap_meant: true)
+      if rng.chance(habit.migration_rate) { store.migrate() }
+    }
+
+    store.migrate()
+  }
+
+  disk
+}
+
+fn report_pages(edit disk: SimulatedDisk, on: Int) -> Int {
+  var store = with Drive = edit disk { Store.open() }
+  before = disk.reads
+  with Drive = edit disk { _ = store.report(days(on, on)) }
+  disk.reads - before
+}
+
+fn fact_pages(edit disk: SimulatedDisk, license: u64, on: Int) -> Int {
+  var store = with Drive = edit disk { Store.open() }
+  before = disk.reads
+  with Drive = edit disk { _ = store.fact(license, day(on)) }
+  disk.reads - before
+}
+
+test "a report on today or later reads little more than it would with no end dates" (seed: u64) {
+  var rng = random.new(seed)
+  habit = any_habit(edit rng)
+  var ended = kept_records(habit, seed, true), open = kept_records(habit, seed, false)
+  for on in [0, 1, habit.notice, rng.below(3000)].map(later => habit.today() + later) {
+    expect report_pages(edit ended, on) <= 3 * report_pages(edit open, on)
+  }
+
+  for _ in 0..5 {
+    expect fact_pages(edit ended, u64(rng.below(license_count)), habit.today()) <= 1
+  }
+}
