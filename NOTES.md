@@ -10,7 +10,7 @@
 4. A commit happens completely or not at all, and once it's acknowledged it survives a crash. One that's found not to be saved never comes back.
 5. A migration neither drops nor doubles a row, even if it crashes.
 6. A damaged page is reported, and never turned into an answer. Once a commit or seal has been acknowledged, or a reopened store has shown it as saved, damage to any one page, or to any number of the log's pages, is harmless or reported. A crash alone never keeps a store from opening.
-7. Questions about the present read few pages, and a past report skips the other eras' history. An era is two years.
+7. Questions about the present read few pages. A report as it's known now, on the day of the last commit or a later one, reads no more pages as periods end, and a past report skips the other eras' history. An era is two years.
 8. If the disk's commits, rewordings and migrations aren't the ones that a store knows, because another store has written or a backup was restored, that store is behind. It writes nothing until it's opened again, so it never undoes a commit that was acknowledged. Its questions get their answers as of its own last commit, or tell the caller to open it again. It never calls a sound disk damaged.
 9. A disk whose headers are blank, and that otherwise still holds a store's commits or rows or someone else's data, is reported as damaged by `open` and `create`, and isn't written to. A blank disk, or one whose creation was cut short, is empty.
 10. A commit, seal or rewording more than 365 days after the last one is refused, unless that call says that the leap is meant. A store's first has no such limit, and leaps that are already saved stay valid.
@@ -18,7 +18,7 @@
 12. Nothing is unexplained. For any license and day in the period, its steps lead without a gap from its count at the earlier moment to its count at the later one. It's in the differences, once, just if those two counts differ.
 13. An answer about two sealed moments never changes, reasons included, whatever is committed, reworded or migrated afterwards.
 14. A reason is saved with its commit, all or none, and is returned exactly as given, until it's reworded. Rules 4, 5 and 6 hold for reasons as they do for counts.
-15. An earlier build may refuse a disk that has reasons or rewordings, but never loses them.
+15. An earlier build may refuse a disk that this one has written, but never misreads or harms it, and never loses a reason or a rewording.
 16. Reasons add no pages to what facts, reports and trails read of the trees. Differences read no more pages than the two reports would. An explanation reads few pages, and doesn't go through every license's reasons.
 17. A rewording changes no count, and no reason but those of the license, commit and days that it names. It makes no step, and takes none away.
 18. A rewording happens completely or not at all. Once it's acknowledged, it survives crashes and migrations, and rule 6 holds for it.
@@ -27,6 +27,7 @@
 - A row holds a numeric license id and a count.
 - A seal on an empty store counts as its first commit, so the 365 days run from it.
 - A period includes both of its dates. Dates have no time zone, and run from the year 0 through 9999.
+- For rule 7, a commit's day is its moment's date in UTC.
 - A correction is known from its own moment on, so a question about that very moment sees it.
 - A count of zero is an answer, and a withdrawn count isn't.
 - A correction that repeats what's already believed is still recorded, and neighboring rows with the same count aren't joined.
@@ -46,7 +47,7 @@
 - A reason that's over 300 bytes refuses its commit even if its correction is overruled, or the commit is too large as well.
 - If a question's moment is unsealed and its two moments are out of order too, it's refused as unsealed. So is an earlier moment that's after the present, with no later one.
 - A step is cut off at the period's ends, as a difference is.
-- A first reason changes the disk's format for good, even if its commit then fails, and so does a first rewording. On a disk from the first release, that call migrates first.
+- A first reason changes the disk's format for good, even if its commit then fails, and so do a first rewording and any migration. On a disk from the first release, that call migrates first.
 - Reasons and rewordings take room in the log, so they may bring migrations sooner.
 - A rewording is only refused as having no such step if nothing else refuses it. A seal and a rewording have no steps, so naming the moment of one is refused in that way.
 - A rewording reads the pages that an explanation of its commit would, so it can report a damaged leaf. It then writes nothing.

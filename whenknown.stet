@@ -99,10 +99,8 @@ pub unique type Store {
   is_in_doubt: Bool = false,  // A write failed, and only reading the disk can tell what it saved.
 }
   claim every pub method { @sealed >= old @sealed }
-  // Once it has a rewording, it never goes back to a format that an earlier build would open.
-  claim every pub method {
-    if old @saved.format == :with_rewordings { @saved.format == :with_rewordings }
-  }
+  // It never goes back to a format that an earlier build would open.
+  claim every pub method { Int(@saved.format) >= Int(old @saved.format) }
 
 // Makes an empty store. A commit can have up to 162 corrections for each page of the log, though a
 // page usually holds over a thousand. The store migrates whenever the log is full.
@@ -231,9 +229,8 @@ pub fn Store.commit(
   // No reason reaches the log while the header is one that an earlier build would open.
   claim before Store.append(_, record, _) {
     if record.has_reasons() {
-      old @saved.format is :with_reasons | :with_rewordings or any header.save(written) returned _ {
-        written.format is :with_reasons | :with_rewordings
-      }
+      old @saved.format is not :first | :packed
+        or any header.save(written) returned _ { written.format is not :first | :packed }
     }
   }
 
@@ -456,8 +453,10 @@ pub fn Store.reword(
 
   // It doesn't reach the log while the header is one that an earlier build would open.
   claim before Store.append(_, _, _) {
-    old @saved.format == :with_rewordings
-      or any header.save(written) returned _ { written.format == :with_rewordings }
+    old @saved.format is not :first | :packed | :with_reasons
+      or any header.save(written) returned _ {
+        written.format is not :first | :packed | :with_reasons
+      }
   }
 
   // After a write that may or may not have been saved, every commit is refused.
@@ -523,15 +522,24 @@ fn Store.empty_log(edit self) fails DriveError | Damaged {
     sealed_through: @sealed,
     commits: 0,
     migrated_digest: @saved.digest,
+    format: :ended_apart,
   }
 
-  if next.format == :first {
-    next.format = :packed
+  if @saved.format == :first {
     next.current = shelves.reshelve(edit rewriter, edit @cache, @saved.current)
     next.history = shelves.reshelve(edit rewriter, edit @cache, @saved.history)
   }
 
-  @move_rows(edit rewriter, edit next)
+  // A period with no end hasn't ended, even after the last date there is.
+  today = i32(min(rows.day_at(@sealed), rows.end_of_time))
+  @move_rows(edit rewriter, edit next, today)
+  shelves.set_ended_apart(
+    edit rewriter,
+    edit @cache,
+    edit next.current,
+    today,
+    edit next.first_ending,
+  )
   var reason_rewriter: Rewriter<Reason> = rewrite.switch_items(rewriter)
   @move_reasons(edit reason_rewriter, edit next)
   Drive.flush()
@@ -548,7 +556,7 @@ fn Store.empty_log(edit self) fails DriveError | Damaged {
 }
 
 // Closes and splits the rows that the log's corrections overlap, a batch of licenses at a time.
-fn Store.move_rows(edit self, edit rewriter: Rewriter<Row>, edit next: Header)
+fn Store.move_rows(edit self, edit rewriter: Rewriter<Row>, edit next: Header, today: Day)
     fails DriveError | Damaged {
   var replay = Replay(), current = Moves(), history = Moves(), superseded = List<Row>()
   licenses = @pending.sorted_licenses()
@@ -561,6 +569,7 @@ fn Store.move_rows(edit self, edit rewriter: Rewriter<Row>, edit next: Header)
     history.add_closed(replay, edit superseded)
 
     if current.size + history.size >= @fanout.batch or index + 1 == licenses.size {
+      current.divert_waiting(edit @cache, next.current, today, edit next.first_ending)
       current.carry_out(edit rewriter, edit @cache, edit next.current)
       history.carry_out(edit rewriter, edit @cache, edit next.history)
     }

@@ -10,19 +10,20 @@
 // before, and not the same ones.
 import xxh
 import ../drive { Drive, DriveError, PageNumber }
-import ./layout { Damaged, Page, load_micros, store_micros }
+import ./layout { Damaged, Page, load_day, load_micros, store_day, store_micros }
 import ./node { Subtree }
-import ./rows { Micros }
+import ./rows { Day, Micros, end_of_time }
 import ./shelves { Shelves }
 
-// A build refuses a disk whose magic it doesn't know. The next migration converts the first format,
-// and a store only takes one of the last two when it's given a reason or a rewording, which an
-// earlier build would drop.
+// A build refuses a disk whose magic it doesn't know. A store takes the format for reasons or
+// rewordings when it's given one, which an earlier build would drop. A migration always leaves the
+// last format, since an earlier build would look for some rows on the wrong shelves.
 pub table Format  | magic: Str {
   first           | "WHENKNW1"
   packed          | "WHENKNW2"
   with_reasons    | "WHENKNW3"
   with_rewordings | "WHENKNW4"
+  ended_apart     | "WHENKNW5"
 }
 
 // Whether a disk in this format can hold all that one in another can.
@@ -31,6 +32,7 @@ pub fn Format.includes(self, other: Format) -> Bool { Int(self) >= Int(other) }
 const commits_at = 32 + 128 * shelves.shelf_count
 const reasons_at = commits_at + 8
 const digests_at = reasons_at + 64 * shelves.shelf_count
+const first_ending_at = digests_at + 16
 
 // A Drive doesn't say where it ends, so the search for a store with no header needs a limit.
 const tree_pages_searched = 16
@@ -42,6 +44,7 @@ pub data Header {
   current: Shelves = shelves.empty,  // The rows that were believed at that moment.
   history: Shelves = shelves.empty,  // Those that had been superseded.
   reasons: Shelves = shelves.empty,  // Those of the commits up to that moment.
+  first_ending: Day = end_of_time,   // No row on the open shelf ends before this day.
   format: Format = :packed,
   commits: u64 = 0,          // How many the log has. Earlier builds left this at 0.
   migrated_digest: u64 = 0,  // That of the commits before those in the log.
@@ -116,6 +119,9 @@ fn write_copy(page: PageNumber, header: Header) fails DriveError {
   bytes.store_le64(commits_at, header.commits)
   bytes.store_le64(digests_at, header.migrated_digest)
   bytes.store_le64(digests_at + 8, header.digest)
+
+  // It's counted back from the end, so that the zeros which earlier builds left are right.
+  store_day(edit bytes, first_ending_at, end_of_time -% header.first_ending)
   layout.stamp(page, edit bytes)
   Drive.write(page, bytes)
 }
@@ -180,6 +186,7 @@ fn decode(page: PageNumber, bytes: Page) -> Header? {
     log_pages: bytes.load_le32(12),
     generation: bytes.load_le64(16),
     sealed_through: load_micros(bytes, 24),
+    first_ending: end_of_time -% load_day(bytes, first_ending_at),
     format,
     commits: bytes.load_le64(commits_at),
     migrated_digest: bytes.load_le64(digests_at),

@@ -4,7 +4,7 @@ import ./cache { PageCache }
 import ./leaf
 import ./node { Subtree }
 import ./rewrite { Fanout }
-import ./rows { Row }
+import ./rows { Row, still_believed }
 import ./shelves { Shelves }
 
 pub data Contents { rows: List<Row> = [], pages: List<PageNumber> = [] }
@@ -20,7 +20,11 @@ pub fn inspect_shelves(roots: Shelves, fanout: Fanout) -> Contents {
   var all = Contents {}
   for shelf, root in roots {
     contents = inspect(root, fanout)
-    expect contents.rows.all(row => shelves.shelf_of(node.key_of(row)) == shelf)
+    expect contents.rows.all(row => {
+      shelves.shelf_of(node.key_of(row)) == shelf
+        or (shelf == shelves.open_shelf and row.known_until == still_believed)
+    })
+
     all.rows.extend(contents.rows)
     all.pages.extend(contents.pages)
   }

@@ -3,6 +3,11 @@
 //
 // A current row is shelved by its last day, and a superseded one by when it was closed. The shelves
 // take turns, an era each, so records of more than 30 years share them.
+//
+// A row that still applies mustn't share a leaf with those that have ended, or a report on today
+// would read them all. So it waits on the open shelf until a migration finds that it has ended.
+// After a migration, the current rows on any other shelf have either all ended, or all yet to
+// begin.
 import ../drive { DriveError, PageNumber }
 import ./cache { PageCache }
 import ./layout { Damaged }
@@ -17,17 +22,18 @@ pub const shelf_count = 16
 // With shorter eras a report reads fewer pages, and a trail reads more.
 const days_per_era = 730
 
-// The shelf of the rows that have no end date. In the first release's format, it has every row.
-const open_shelf = 0
+// The shelf of the rows that have no end date, and those that wait for theirs. In the first
+// release's format, it has every row.
+pub const open_shelf = 0
 
 pub type Shelves = [Subtree?; shelf_count]
 
 pub const empty: Shelves = [none; shelf_count]
 
-inline fn shelf_of_day(day: Int) -> Int {
-  1 + day.floor_div(days_per_era).floor_mod(shelf_count - 1)
-}
+inline fn era_of(day: Int) -> Int { day.floor_div(days_per_era) }
+inline fn shelf_of_day(day: Int) -> Int { 1 + era_of(day).floor_mod(shelf_count - 1) }
 
+// A row's own shelf, where it is unless it's waiting on the open one.
 pub inline fn shelf_of(key: Key) -> Int {
   if key.known_until != still_believed { return shelf_of_day(rows.day_at(key.known_until)) }
   if key.last_day == end_of_time { open_shelf } else { shelf_of_day(key.last_day) }
@@ -174,6 +180,40 @@ pub fn Moves.add_closed(edit self, replay: Replay, edit buffer: List<Row>) {
   }
 }
 
+// A license may have many short periods in later eras, which would only swell the open shelf.
+fn should_wait(row: Row, today: Day) -> Bool {
+  is_long = row.last_day - row.first_day >= days_per_era
+  row.last_day >= today and (era_of(row.first_day) <= era_of(today) or is_long)
+}
+
+// Turns the moves of the rows that are waiting on the open shelf, or should be, to that one. No row
+// there ends before `first_ending`.
+pub fn Moves.divert_waiting(
+  edit self,
+  edit cache: PageCache,
+  current: Shelves,
+  today: Day,
+  edit first_ending: Day,
+) fails DriveError | Damaged {
+  for shelf in 1..shelf_count {
+    for key in @removed[shelf].take() {
+      window = Window.ever(key.license, key.last_day, key.last_day).only_current()
+      is_waiting = key.last_day >= first_ending
+        and search.first_match(edit cache, current[open_shelf], window) is not none
+      @removed[if is_waiting { open_shelf } else { shelf }].push(key)
+    }
+
+    for row in @added[shelf].take() {
+      is_waiting = should_wait(row, today)
+      if is_waiting { first_ending = min(first_ending, row.last_day) }
+      @added[if is_waiting { open_shelf } else { shelf }].push(row)
+    }
+  }
+
+  @removed[open_shelf].sort_with(Key.is_before)
+  @added[open_shelf].sort_with((one, other) => key_of(one).is_before(key_of(other)))
+}
+
 // Writes new versions of the shelves that the moves change, and forgets the moves.
 pub fn Moves.carry_out(
   edit self,
@@ -190,31 +230,80 @@ pub fn Moves.carry_out(
   @size = 0
 }
 
+// Reads a tree's rows that apply on a day or later, a few whole licenses at a time.
+type Batches {
+  root: Subtree?,
+  size: Size,
+  first_day: Day = Day.min_value(),
+  next_license: u64? = 0,
+}
+
+fn Batches.next(edit self, edit cache: PageCache) -> List<Row>? fails DriveError | Damaged {
+  window = Window {
+    ..Window.ever(try @next_license.take(), @first_day, Day.max_value()),
+    last_license: u64.max_value(),
+  }
+
+  var batch = List<Row>()
+  search.scan(edit cache, @root, window, row => {
+    if batch.size >= @size and batch.last()?.license != row.license {
+      @next_license = row.license
+      return false
+    }
+
+    batch.push(row)
+    true
+  })
+
+  batch
+}
+
 // Returns shelves that have the rows of a tree in the first release's format, each on its own one.
 pub fn reshelve(edit rewriter: Rewriter<Row>, edit cache: PageCache, unsorted: Shelves) -> Shelves
     fails DriveError | Damaged {
-  var shelves = empty, moves = Moves(), next_license: u64? = 0
-  while next_license.take() is some(first_license) {
-    window = Window {
-      ..Window.ever(first_license, Day.min_value(), Day.max_value()),
-      last_license: u64.max_value(),
-    }
-
-    var latest = first_license
-    search.scan(edit cache, unsorted[open_shelf], window, row => {
-      if row.license != latest and moves.size >= rewriter.fanout.batch {
-        next_license = row.license
-        return false
-      }
-
-      latest = row.license
-      moves.add(row)
-      true
-    })
-
+  var shelves = empty, moves = Moves()
+  var batches = Batches { root: unsorted[open_shelf], size: rewriter.fanout.batch }
+  while batches.next(edit cache) is some(batch) {
+    for row in batch { moves.add(row) }
     moves.carry_out(edit rewriter, edit cache, edit shelves)
   }
 
   rewriter.retire(list_pages(edit cache, unsorted))
   shelves
+}
+
+// Moves the rows that have ended off the open shelf, and those that haven't onto it from any shelf
+// where some row has begun.
+pub fn set_ended_apart(
+  edit rewriter: Rewriter<Row>,
+  edit cache: PageCache,
+  edit current: Shelves,
+  today: Day,
+  edit first_ending: Day,
+) fails DriveError | Damaged {
+  // The open shelf is first, so the others are judged with the rows that it gives them.
+  for shelf in 0..shelf_count {
+    root = current[shelf] else continue
+    var moves = Moves(), batches = Batches { root, size: rewriter.fanout.batch }
+    if shelf == open_shelf {
+      if today <= first_ending { continue }
+      first_ending = end_of_time
+    } else {
+      if not (root.bounds.first_day <= today <= root.bounds.last_day) { continue }
+      batches.first_day = today
+    }
+
+    while batches.next(edit cache) is some(batch) {
+      for row in batch {
+        has_ended = row.last_day < today
+        if not has_ended { first_ending = min(first_ending, row.last_day) }
+        destination = if has_ended { shelf_of(key_of(row)) } else { open_shelf }
+        if destination == shelf { continue }
+        moves.removed[shelf].push(key_of(row))
+        moves.added[destination].push(row)
+      }
+
+      moves.carry_out(edit rewriter, edit cache, edit current)
+    }
+  }
 }

@@ -9,7 +9,8 @@ with Drive = SimulatedDisk.new()
 const license_count = 150
 const commit_count = 24
 
-// Every `interval` days, each license gets a count that starts `notice` days later.
+// Every `interval` days, each license's contract is replaced by one that starts `notice` days
+// later.
 data Habit { start: Int, interval: Int, notice: Int, is_irregular: Bool, migration_rate: F64 }
 
 fn any_habit(edit rng: random.Rng) -> Habit {
@@ -37,11 +38,17 @@ fn kept_records(habit: Habit, seed: u64, has_ends: Bool) -> SimulatedDisk {
     var store = Store.create(log_pages: 16)
     for today in habit.start..=habit.today() by habit.interval {
       first = today + habit.notice
-      corrections = List.filled_by(license_count, license => {
-        ended = days(first, first + habit.length(edit rng) - 1)
-        period = if has_ends { ended } else { Period.starting(ended.first) }
-        Correction { license: u64(license), period, count: rng.next() }
-      })
+      open = Period.starting(day(first))
+      var corrections = List<Correction>()
+      for license in 0..u64(license_count) {
+        period = days(first, first + habit.length(edit rng) - 1)
+        corrections.push(Correction { license, period: open, count: none })
+        corrections.push(Correction {
+          license,
+          period: if has_ends { period } else { open },
+          count: rng.next(),
+        })
+      }
 
       store.commit(day(today).start_of_day(), corrections, is_leap_meant: true)
       if rng.chance(habit.migration_rate) { store.migrate() }
@@ -77,5 +84,47 @@ test "a report on today or later reads little more than it would with no end dat
 
   for _ in 0..5 {
     expect fact_pages(edit ended, u64(rng.below(license_count)), habit.today()) <= 1
+  }
+}
+
+test "a report on today skips the periods that are entered for later eras" {
+  var disk = SimulatedDisk.new(), rng = random.new(1)
+  with Drive = edit disk {
+    var store = Store.create(log_pages: 64)
+    corrections = List.filled_by(50 * 120, index => {
+      first = 30 * (index / 50)
+      Correction { license: u64(index % 50), period: days(first, first + 29), count: rng.next() }
+    })
+
+    store.commit(day(0).start_of_day(), corrections)
+    store.migrate()
+  }
+
+  // Ten years of these take 20 pages, and an era's take 4.
+  for today in 0..3600 by 200 {
+    with Drive = edit disk {
+      var store = Store.open()
+      store.seal(day(today).start_of_day())
+      store.migrate()
+    }
+
+    expect report_pages(edit disk, today) <= 5 and fact_pages(edit disk, 7, today) == 1
+  }
+}
+
+test "a migration reads the rows that wait for their end only once one of them has ended" {
+  var store = Store.create(log_pages: 64)
+  corrections = List.filled_by(5000, license => {
+    Correction { license: u64(license), period: days(0, 9), count: u64(license) << 40 }
+  })
+
+  store.commit(day(0).start_of_day(), corrections)
+  store.migrate()
+  for today in [9, 10, 11] {
+    store = Store.open()
+    store.seal(day(today).start_of_day())
+    reads = Drive.reads
+    store.migrate()
+    expect (Drive.reads - reads > 2) == (today == 10)
   }
 }

@@ -281,14 +281,18 @@ test "7: damage to any page is reported, or leaves each step its reason" {
   expect reported > 0
 }
 
-test "a disk is open to earlier builds until it has a reason, and never after" {
+test "a disk is open to earlier builds until it has a reason or migrates, and never after" {
   var store = earlier_store(), old_copy = layout.blank_page()
   store.correct(on("09-15"), 4712, june, 1, reason: "")
-  store.migrate()
   expect store.correct(on("09-15"), 4712, june, 1, reason: "A") fails :not_later
   expect is_open_to_earlier_builds()
 
   Drive.read(1, edit old_copy)
+  if each(false, true) {
+    store.migrate()
+    expect not is_open_to(["WHENKNW1", "WHENKNW2", "WHENKNW3", "WHENKNW4"])
+  }
+
   amend_june(edit store)
   expect not is_open_to_earlier_builds()
 

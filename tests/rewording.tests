@@ -190,7 +190,15 @@ test "a seal, a rewording and a moment that's nearly a commit's have no step to 
   }
 }
 
-test "a disk has the last build's bytes until its first rewording, apart from the digests" {
+test "a disk keeps its format until its first rewording" {
+  var store = Store.create(log_pages: 4)
+  sign(edit store)
+  amend(edit store)
+  expect store.reword(on("10-01"), 4711, amended, june, "A") fails :no_such_step
+  expect is_open_to_earlier_builds()
+}
+
+test "reasons have the last build's bytes, in the log and in their leaves" {
   var store = Store.create(log_pages: 1), bytes = layout.blank_page()
   sign(edit store)
   store.migrate()
@@ -200,6 +208,8 @@ test "a disk has the last build's bytes until its first rewording, apart from th
   for page in 0..Drive.size() {
     Drive.read(u32(page), edit bytes)
     if page < 2 {
+      // The header now has digests, and the format that a migration leaves.
+      bytes[4..12].copy_from("WHENKNW3")
       bytes[3112..3128].fill(0)
       layout.stamp(u32(page), edit bytes)
     }

@@ -367,15 +367,8 @@ test "the format on the disk hasn't changed" {
   var bytes = List.filled(page_size, u8(0)), digest: u32 = 0
   for page in 0..u32(Drive.size()) {
     Drive.read(page, edit bytes)
-    if page < 2 {
-      // Earlier builds wrote the same, apart from the header's count of commits and their digests.
-      expect bytes.load_le64(2080) == 1
-      for at in [2080, 3112, 3120] { bytes.store_le64(at, 0) }
-      bytes.store_le32(0, crc.crc32c(page, bytes[4..]))
-    }
-
     digest = crc.crc32(digest, bytes)
   }
 
-  expect Drive.size() == 9 and digest == 2552692864
+  expect Drive.size() == 9 and digest == 2317059609
 }
