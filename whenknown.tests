@@ -1,17 +1,23 @@
 // These tests look inside the store, and make its pages tiny so that a few rows need deep trees.
 import random
 import ./drive { SimulatedDisk }
-import ./engine/inspection { inspect_shelves }
+import ./engine/inspection { inspect, inspect_shelves }
 import ./engine/space { accounts_for }
-import ./tests/helpers { day, days, tick }
+import ./tests/helpers
 import ./tests/model { Model, Rewording }
 
 with Drive = SimulatedDisk.new()
 
-const tiny = Fanout { rows: 4, children: 4, batch: 20, log_bytes: 200 }
+const tiny = Fanout { rows: 4, children: 4, batch: 20, log_bytes: 340 }
 const log_pages = 4
 const license_count = 3
 const day_count = 10
+
+// Each of these tests' days and ticks is 250 real days. So rows end, wait and lie ahead as the
+// commits go by, and are closed in later eras than they were made in.
+fn day(number: Int) -> Date { helpers.day(250 * number) }
+fn days(first: Int, last: Int) -> Period { helpers.days(250 * first, 250 * last + 249) }
+fn tick(number: Int) -> Moment { day(number - 2).start_of_day() }
 
 fn with_tiny_pages(take store: Store) -> Store {
   store.fanout = tiny
@@ -56,12 +62,26 @@ fn Store.check_steps(edit self, model: Model) {
   )
 }
 
+// No shelf has both a row that had ended by the last migration and one that hadn't.
+fn Store.expect_ended_apart(self) {
+  today = rows.day_at(@saved.sealed_through)
+  for shelf, root in @saved.current {
+    shelved = inspect(root, tiny).rows
+    if shelf == shelves.open_shelf {
+      expect shelved.all(row => today <= row.last_day and @saved.first_ending <= row.last_day)
+    } else {
+      expect shelved.all(row => row.last_day < today) or shelved.all(row => row.first_day > today)
+    }
+  }
+}
+
 // Every row that the store holds, wherever it is. It also checks the trees and the free pages.
 fn Store.all_rows(self) -> List<Row> {
   current = inspect_shelves(@saved.current, tiny)
   history = inspect_shelves(@saved.history, tiny)
   expect current.rows.all(row => row.known_until == rows.still_believed)
   expect history.rows.all(row => row.known_until <= @saved.sealed_through)
+  @expect_ended_apart()
   in_use = current.pages + history.pages + @reason_pages()
   expect accounts_for(@space, layout.first_log_page + log_pages, in_use)
 
@@ -231,7 +251,10 @@ fn crash_and_recover(edit disk: SimulatedDisk, edit rng: random.Rng) -> Store {
 }
 
 fn Store.try_committing(edit self, at: Moment, corrections: [Correction], reasons: [Text]) -> Bool {
-  @commit(at, corrections, reasons: reasons) catch DriveError(_) { return false }
+  @commit(at, corrections, is_leap_meant: true, reasons: reasons) catch DriveError(_) {
+    return false
+  }
+
   true
 }
 
@@ -283,7 +306,10 @@ fn allowed_rewording(edit rng: random.Rng, model: Model, at: Moment) -> Rewordin
 
 fn Store.try_rewording(edit self, rewording: Rewording) -> Bool {
   Rewording { at, license, commit, period, text } = rewording
-  @reword(at, license, commit, period, text) catch DriveError(_) { return false }
+  @reword(at, license, commit, period, text, is_leap_meant: true) catch DriveError(_) {
+    return false
+  }
+
   true
 }
 
