@@ -1,4 +1,4 @@
-// Counts the pages that reports read if counts have end dates, at the size of the ticket's cases.
+// Counts the pages that reports read if counts have end dates, or an old period is corrected.
 import time { Date }
 import whenknown { Correction, Fact, Period, Store }
 import ../drive { Drive, SimulatedDisk }
@@ -86,7 +86,47 @@ fn daily_counts() {
   check("case 6's report", facts.size == 5000 and facts[4711].count == 411)
 }
 
+// Each month has new counts from then on, and each January corrects spring 2018 for 200 licenses.
+fn old_corrections(migrates_often: Bool) {
+  var disk = SimulatedDisk.new()
+  (spring, filing) = (period("2018-03-01", "2018-05-31"), moment("2018-06-30"))
+  with Drive = edit disk {
+    var store = Store.create()
+    for later in 0..9 * 12 {
+      first = month(2018, later).first
+      var corrections = List.filled_by(5000, license => {
+        Correction {
+          license: u64(license),
+          period: Period.starting(first),
+          count: u64(100 + later),
+        }
+      })
+
+      if first.month == 1 and first.year >= 2020 {
+        for license in first.year % 25..5000 by 25 {
+          corrections.push(Correction { license: u64(license), period: spring, count: 50 })
+        }
+      }
+
+      store.commit(first.start_of_day(), corrections)
+      if migrates_often { store.migrate() }
+    }
+  }
+
+  filed = report_within(400, edit disk, spring, filing).map(fact => (fact.license, fact.count))
+  check("case 7's report", filed == List.filled_by(15_000, at => (u64(at / 3), u64(102 + at % 3))))
+  with Drive = edit disk {
+    var store = Store.open()
+    check("case 7's present", store.report(spring).size == 12_200)
+    check("case 7's differences", store.differences(spring, filing).size == 4200)
+  }
+}
+
 fn main() {
-  for migrates_often in [false, true] { monthly_counts(migrates_often) }
+  for migrates_often in [false, true] {
+    monthly_counts(migrates_often)
+    old_corrections(migrates_often)
+  }
+
   daily_counts()
 }
