@@ -10,7 +10,7 @@
 4. A commit happens completely or not at all, and once it's acknowledged it survives a crash. One that's found not to be saved never comes back.
 5. A migration neither drops nor doubles a row, even if it crashes.
 6. A damaged page is reported, and never turned into an answer. Once a commit or seal has been acknowledged, or a reopened store has shown it as saved, damage to any one page, or to any number of the log's pages, is harmless or reported. A crash alone never keeps a store from opening.
-7. Questions about the present read few pages. A report as it's known now, on the day of the last commit or a later one, reads no more pages as periods end, and a past report skips the other eras' history. An era is two years.
+7. Questions about the present read few pages. A report as it's known now, on the day of the last commit or a later one, reads no more pages as periods end, and a past report skips the other eras' history. Corrections of an old period only add pages in proportion to the rows that they close. An era is two years.
 8. If the disk's commits, rewordings and migrations aren't the ones that a store knows, because another store has written or a backup was restored, that store is behind. It writes nothing until it's opened again, so it never undoes a commit that was acknowledged. Its questions get their answers as of its own last commit, or tell the caller to open it again. It never calls a sound disk damaged.
 9. A disk whose headers are blank, and that otherwise still holds a store's commits or rows or someone else's data, is reported as damaged by `open` and `create`, and isn't written to. A blank disk, or one whose creation was cut short, is empty.
 10. A commit, seal or rewording more than 365 days after the last one is refused, unless that call says that the leap is meant. A store's first has no such limit, and leaps that are already saved stay valid.
@@ -40,6 +40,7 @@
 - A commit or migration first mends a copy of the header that's damaged. If both are, it reports that and writes nothing.
 - A commit that fails partway also stops the other stores, since it may have been saved.
 - A store that's behind, or whose write has failed, is told to open again before any other refusal, and even for a seal or a migration that has nothing to write.
+- An earlier build's disk has rule 7 in full after its next migration, which reads all of its history once, and so reports any damaged leaf there.
 - When the disk is too full for a migration, questions are still answered, and commits fail once the log is full too.
 - Opening a store writes to the disk if it finds a torn page in the log, or a copy of the header that's damaged or doesn't count just the log's commits or lacks their digest. So the first opening of a disk from an earlier build may write, and from then on that disk has rules 6 and 8.
 - If a crash cuts a commit short, and the header's second copy is damaged before the store is next opened, that may be reported as damage to the log.

@@ -164,6 +164,7 @@ fn Store.from_header(saved: Header, cache_pages: CachePages) -> Store fails Driv
   in_use = shelves.list_pages(edit cache, saved.reasons)
     + shelves.list_pages(edit cache, saved.current)
     + shelves.list_pages(edit cache, saved.history)
+    + shelves.list_pages(edit cache, saved.outlasting)
   Store {
     saved,
     log: :packed(CommitLog.new(saved.generation, saved.log_pages)),
@@ -522,12 +523,16 @@ fn Store.empty_log(edit self) fails DriveError | Damaged {
     sealed_through: @sealed,
     commits: 0,
     migrated_digest: @saved.digest,
-    format: :ended_apart,
+    format: :with_outlasting,
   }
 
   if @saved.format == :first {
     next.current = shelves.reshelve(edit rewriter, edit @cache, @saved.current)
     next.history = shelves.reshelve(edit rewriter, edit @cache, @saved.history)
+  }
+
+  if not @saved.format.includes(:with_outlasting) {
+    next.outlasting = shelves.copy_outlasting(edit rewriter, edit @cache, next.history)
   }
 
   // A period with no end hasn't ended, even after the last date there is.
@@ -558,7 +563,8 @@ fn Store.empty_log(edit self) fails DriveError | Damaged {
 // Closes and splits the rows that the log's corrections overlap, a batch of licenses at a time.
 fn Store.move_rows(edit self, edit rewriter: Rewriter<Row>, edit next: Header, today: Day)
     fails DriveError | Damaged {
-  var replay = Replay(), current = Moves(), history = Moves(), superseded = List<Row>()
+  var replay = Replay(), current = Moves(), history = Moves(), outlasting = Moves()
+  var superseded = List<Row>()
   licenses = @pending.sorted_licenses()
   for index, license in licenses {
     // The replay covers all days, since what's left of a split row may be outside the reach.
@@ -567,11 +573,14 @@ fn Store.move_rows(edit self, edit rewriter: Rewriter<Row>, edit next: Header, t
     current.remove_closed(replay, stored)
     current.add_current(replay, stored.size)
     history.add_closed(replay, edit superseded)
+    outlasting.add_outlasting(superseded)
 
-    if current.size + history.size >= @fanout.batch or index + 1 == licenses.size {
+    if current.size + history.size + outlasting.size >= @fanout.batch
+        or index + 1 == licenses.size {
       current.divert_waiting(edit @cache, next.current, today, edit next.first_ending)
       current.carry_out(edit rewriter, edit @cache, edit next.current)
       history.carry_out(edit rewriter, edit @cache, edit next.history)
+      outlasting.carry_out(edit rewriter, edit @cache, edit next.outlasting)
     }
   }
 }
@@ -633,18 +642,14 @@ fn Store.find(edit self, license: u64, day: Day, known_at: Micros) -> Row?
 
   // What was said about a day that hadn't come yet has usually been superseded since.
   window = Window.point(license, day, known_at)
-  today = rows.day_at(known_at)
-  if day >= today and shelves.first_match(edit @cache, @saved.history, window, today) is some(row) {
+  (today, history) = (rows.day_at(known_at), @saved.history_at(known_at))
+  if day >= today and shelves.first_match(edit @cache, history, window, today) is some(row) {
     return row
   }
 
   stored = shelves.current_row(edit @cache, @saved.current, license, day)
   if stored is some(row) and row.known_from <= known_at { return row }
-  if day >= today {
-    none
-  } else {
-    shelves.first_match(edit @cache, @saved.history, window, today)
-  }
+  if day >= today { none } else { shelves.first_match(edit @cache, history, window, today) }
 }
 
 // Returns what the records said at a moment about every license during a period, in order of
@@ -674,7 +679,7 @@ pub fn Store.report(edit self, period: Period, known_at: Moment? = none) -> List
   var stored = List<Row>()
   {
     shelves.collect(edit @cache, @saved.current, window, edit stored)
-    shelves.collect(edit @cache, @saved.history, window, edit stored)
+    shelves.collect(edit @cache, @saved.history_at(moment), window, edit stored)
   } catch Damaged(e) {
     fail @real_damage(e)
   }

@@ -75,6 +75,25 @@ fn Store.expect_ended_apart(self) {
   }
 }
 
+// Each shelf of copies has just the rows that were believed at the end of its era.
+fn Store.checked_outlasting_pages(self, history: [Row]) -> List<PageNumber> {
+  var pages = List<PageNumber>()
+  for era in 20..35 {
+    end = Date.from_day_number(730 * (era + 1)).start_of_day().micros()
+    copies = inspect(@saved.outlasting[1 + era % 15], tiny)
+    expected = history.filter(row => row.known_from < end <= row.known_until)
+    expect copies.rows == expected.sorted_by(row => (row.license, row.known_until, row.last_day))
+    pages.extend(copies.pages)
+  }
+
+  pages
+}
+
+fn Store.history_pages(self) -> List<PageNumber> {
+  history = inspect_shelves(@saved.history, tiny)
+  history.pages + @checked_outlasting_pages(history.rows)
+}
+
 // Every row that the store holds, wherever it is. It also checks the trees and the free pages.
 fn Store.all_rows(self) -> List<Row> {
   current = inspect_shelves(@saved.current, tiny)
@@ -82,7 +101,7 @@ fn Store.all_rows(self) -> List<Row> {
   expect current.rows.all(row => row.known_until == rows.still_believed)
   expect history.rows.all(row => row.known_until <= @saved.sealed_through)
   @expect_ended_apart()
-  in_use = current.pages + history.pages + @reason_pages()
+  in_use = current.pages + @history_pages() + @reason_pages()
   expect accounts_for(@space, layout.first_log_page + log_pages, in_use)
 
   var all = history.rows, replay = Replay(), pending = copy @pending
@@ -170,7 +189,7 @@ fn fill(edit rng: random.Rng, edit model: Model) -> Store {
 test "a question about the present reads no page of history or reasons" (seed: u64) {
   var rng = random.new(seed), model = Model {}, store = fill(edit rng, edit model)
   if each(false, true) { store.migrate() }
-  history = inspect_shelves(store.saved.history, tiny).pages + store.reason_pages()
+  history = store.history_pages() + store.reason_pages()
   reads = Drive.read.calls.size
   _ = store.checked_answers(model, tick(9))
   expect not Drive.read.calls[reads..].any(call => history.has(call.args.page))
@@ -374,9 +393,7 @@ test "damage to any page is reported or harmless" {
   var filled = SimulatedDisk.new(), rng = random.new(1), model = Model {}
   store = with Drive = edit filled { fill(edit rng, edit model) }
   in_use = with Drive = edit filled {
-    inspect_shelves(store.saved.current, tiny).pages
-      + inspect_shelves(store.saved.history, tiny).pages
-      + store.reason_pages()
+    inspect_shelves(store.saved.current, tiny).pages + store.history_pages() + store.reason_pages()
   }
 
   for page in 0..u32(filled.size()) {

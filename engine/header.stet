@@ -17,13 +17,15 @@ import ./shelves { Shelves }
 
 // A build refuses a disk whose magic it doesn't know. A store takes the format for reasons or
 // rewordings when it's given one, which an earlier build would drop. A migration always leaves the
-// last format, since an earlier build would look for some rows on the wrong shelves.
+// last format, since an earlier build would look for some rows on the wrong shelves, and lose the
+// copies.
 pub table Format  | magic: Str {
   first           | "WHENKNW1"
   packed          | "WHENKNW2"
   with_reasons    | "WHENKNW3"
   with_rewordings | "WHENKNW4"
   ended_apart     | "WHENKNW5"
+  with_outlasting | "WHENKNW6"
 }
 
 // Whether a disk in this format can hold all that one in another can.
@@ -34,21 +36,31 @@ const reasons_at = commits_at + 8
 const digests_at = reasons_at + 64 * shelves.shelf_count
 const first_ending_at = digests_at + 16
 
+// These roots have less padding than the others, so that they fit on the page.
+const outlasting_at = first_ending_at + 4
+
 // A Drive doesn't say where it ends, so the search for a store with no header needs a limit.
 const tree_pages_searched = 16
 
 pub data Header {
   generation: u64,  // Only log pages of this generation count.
   log_pages: u32,
-  sealed_through: Micros,            // The moment of the last commit before those in the log.
-  current: Shelves = shelves.empty,  // The rows that were believed at that moment.
-  history: Shelves = shelves.empty,  // Those that had been superseded.
-  reasons: Shelves = shelves.empty,  // Those of the commits up to that moment.
-  first_ending: Day = end_of_time,   // No row on the open shelf ends before this day.
+  sealed_through: Micros,               // The moment of the last commit before those in the log.
+  current: Shelves = shelves.empty,     // The rows that were believed at that moment.
+  history: Shelves = shelves.empty,     // Those that had been superseded.
+  outlasting: Shelves = shelves.empty,  // Copies of those, by the eras that they outlasted.
+  reasons: Shelves = shelves.empty,     // Those of the commits up to that moment.
+  first_ending: Day = end_of_time,      // No row on the open shelf ends before this day.
   format: Format = :packed,
   commits: u64 = 0,          // How many the log has. Earlier builds left this at 0.
   migrated_digest: u64 = 0,  // That of the commits before those in the log.
   digest: u64 = 0,           // That of the log's too. Earlier builds left both at 0.
+}
+
+// The trees to search for the superseded rows that were believed at a moment.
+pub fn Header.history_at(self, moment: Micros) -> Shelves {
+  if not @format.includes(:with_outlasting) { return @history }
+  shelves.history_at(@history, @outlasting, moment)
 }
 
 // The header as it was before the log's first commit.
@@ -111,9 +123,10 @@ fn write_copy(page: PageNumber, header: Header) fails DriveError {
   bytes.store_le64(16, header.generation)
   store_micros(edit bytes, 24, header.sealed_through)
   for shelf in 0..shelves.shelf_count {
-    store_root(edit bytes[32 + 128 * shelf..], header.current[shelf])
-    store_root(edit bytes[96 + 128 * shelf..], header.history[shelf])
-    store_root(edit bytes[reasons_at + 64 * shelf..], header.reasons[shelf])
+    store_root(edit bytes[32 + 128 * shelf..][..64], header.current[shelf])
+    store_root(edit bytes[96 + 128 * shelf..][..64], header.history[shelf])
+    store_root(edit bytes[reasons_at + 64 * shelf..][..64], header.reasons[shelf])
+    store_root(edit bytes[outlasting_at + 60 * shelf..][..60], header.outlasting[shelf])
   }
 
   bytes.store_le64(commits_at, header.commits)
@@ -194,9 +207,10 @@ fn decode(page: PageNumber, bytes: Page) -> Header? {
   }
 
   for shelf in 0..shelves.shelf_count {
-    header.current[shelf] = load_root(bytes[32 + 128 * shelf..])
-    header.history[shelf] = load_root(bytes[96 + 128 * shelf..])
-    header.reasons[shelf] = load_root(bytes[reasons_at + 64 * shelf..])
+    header.current[shelf] = load_root(bytes[32 + 128 * shelf..][..64])
+    header.history[shelf] = load_root(bytes[96 + 128 * shelf..][..64])
+    header.reasons[shelf] = load_root(bytes[reasons_at + 64 * shelf..][..64])
+    header.outlasting[shelf] = load_root(bytes[outlasting_at + 60 * shelf..][..60])
   }
 
   header
@@ -205,9 +219,9 @@ fn decode(page: PageNumber, bytes: Page) -> Header? {
 fn store_root(edit bytes: [u8], root: Subtree?) {
   subtree = root else return
   bytes[0] = 1
-  node.store_subtree(edit bytes[8..], subtree)
+  node.store_subtree(edit bytes[bytes.size - node.subtree_size..], subtree)
 }
 
 fn load_root(bytes: [u8]) -> Subtree? {
-  if bytes[0] == 0 { none } else { node.load_subtree(bytes[8..]) }
+  if bytes[0] == 0 { none } else { node.load_subtree(bytes[bytes.size - node.subtree_size..]) }
 }

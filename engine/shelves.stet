@@ -8,13 +8,16 @@
 // would read them all. So it waits on the open shelf until a migration finds that it has ended.
 // After a migration, the current rows on any other shelf have either all ended, or all yet to
 // begin.
+//
+// A past report would have to search all later history for the rows that were closed there. So a
+// row that outlasted an era is also copied to a shelf for that era, and the report reads just that.
 import ../drive { DriveError, PageNumber }
 import ./cache { PageCache }
 import ./layout { Damaged }
 import ./node { Key, Subtree, key_of }
 import ./replay { Replay }
 import ./rewrite { Rewriter }
-import ./rows { Day, Row, end_of_time, still_believed }
+import ./rows { Day, Micros, Row, end_of_time, still_believed }
 import ./search { Window }
 
 pub const shelf_count = 16
@@ -31,12 +34,22 @@ pub type Shelves = [Subtree?; shelf_count]
 pub const empty: Shelves = [none; shelf_count]
 
 inline fn era_of(day: Int) -> Int { day.floor_div(days_per_era) }
-inline fn shelf_of_day(day: Int) -> Int { 1 + era_of(day).floor_mod(shelf_count - 1) }
+inline fn shelf_of_era(era: Int) -> Int { 1 + era.floor_mod(shelf_count - 1) }
+inline fn shelf_of_day(day: Int) -> Int { shelf_of_era(era_of(day)) }
 
 // A row's own shelf, where it is unless it's waiting on the open one.
 pub inline fn shelf_of(key: Key) -> Int {
   if key.known_until != still_believed { return shelf_of_day(rows.day_at(key.known_until)) }
   if key.last_day == end_of_time { open_shelf } else { shelf_of_day(key.last_day) }
+}
+
+// Returns two trees that between them have each superseded row that was believed at a moment, once.
+pub fn history_at(history: Shelves, outlasting: Shelves, moment: Micros) -> Shelves {
+  var shelves = empty
+  shelf = shelf_of_day(rows.day_at(moment))
+  shelves[shelf] = history[shelf]
+  shelves[open_shelf] = outlasting[shelf]
+  shelves
 }
 
 // Returns any row that matches. It's likeliest to be on that day's shelf, and else on the next.
@@ -180,6 +193,18 @@ pub fn Moves.add_closed(edit self, replay: Replay, edit buffer: List<Row>) {
   }
 }
 
+// Adds each of some closed rows to the shelves of the eras that it outlasted, apart from its own.
+pub fn Moves.add_outlasting(edit self, closed: [Row]) {
+  for row in closed {
+    (made_in, closed_in) =
+      (era_of(rows.day_at(row.known_from)), era_of(rows.day_at(row.known_until)))
+    for era in max(made_in, closed_in - (shelf_count - 2))..closed_in {
+      @added[shelf_of_era(era)].push(row)
+      @size += 1
+    }
+  }
+}
+
 // A license may have many short periods in later eras, which would only swell the open shelf.
 fn should_wait(row: Row, today: Day) -> Bool {
   is_long = row.last_day - row.first_day >= days_per_era
@@ -270,6 +295,24 @@ pub fn reshelve(edit rewriter: Rewriter<Row>, edit cache: PageCache, unsorted: S
 
   rewriter.retire(list_pages(edit cache, unsorted))
   shelves
+}
+
+// Returns the copies for a history that an earlier build wrote, which has none.
+pub fn copy_outlasting(
+  edit rewriter: Rewriter<Row>,
+  edit cache: PageCache,
+  history: Shelves,
+) -> Shelves fails DriveError | Damaged {
+  var outlasting = empty, moves = Moves()
+  for root in history {
+    var batches = Batches { root, size: rewriter.fanout.batch }
+    while batches.next(edit cache) is some(batch) {
+      moves.add_outlasting(batch)
+      moves.carry_out(edit rewriter, edit cache, edit outlasting)
+    }
+  }
+
+  outlasting
 }
 
 // Moves the rows that have ended off the open shelf, and those that haven't onto it from any shelf

@@ -34,11 +34,11 @@ data Limits {
 data Shape { licenses: Int, days: Int, limits: Limits }
 
 const shapes = [
-  // Its trees take about 1,500 pages. A past report near the end of an era reads two eras.
+  // Its trees take about 1,700 pages.
   Shape {
     licenses: 5000,
     days: 3650,
-    limits: Limits { today: 10, last_quarter: 66, any_quarter: 260, past: 500 },
+    limits: Limits { today: 10, last_quarter: 66, any_quarter: 260, past: 445 },
   },
 
   // All of its 520 or so pages are in one era, so a past report skips almost none.

@@ -83,10 +83,10 @@ test "it has the same answers before and after it's migrated, and as its periods
 
 test "its reports are cheaper after a commit and a migration" {
   var store = store_after_next_commit()
-  today = Period.on(date("2026-12-01"))
-  expect report_pages(today, none) > 1
+  (today, filing) = (Period.on(date("2026-12-01")), date("2018-06-30").start_of_day())
+  expect (report_pages(today, none), report_pages(spring, filing)) == (2, 10)
   store.migrate()
-  expect report_pages(today, none) == 1
+  expect (report_pages(today, none), report_pages(spring, filing)) == (1, 4)
 }
 
 test "a crash in that migration changes no answer, and once it's done that build is shut out" {

@@ -370,5 +370,5 @@ test "the format on the disk hasn't changed" {
     digest = crc.crc32(digest, bytes)
   }
 
-  expect Drive.size() == 9 and digest == 2317059609
+  expect Drive.size() == 9 and digest == 878972306
 }
