@@ -287,6 +287,9 @@ spec fn has_read_another(own: Header) -> Bool {
   any header.read returned found { found is some(copies) and copies.latest() != own }
 }
 
+// Whether the header was read, and was this one if either copy was whole.
+spec fn has_read_own(own: Header) -> Bool { header.read returned _ and not has_read_another(own) }
+
 // Whether the header was read, and neither copy had a later migration or commit than this one.
 spec fn has_read_nothing_after(own: Header) -> Bool {
   any header.read returned found {
@@ -370,6 +373,9 @@ fn Store.append(edit self, record: Record, corrections: [Correction]) fails Driv
   claim if succeeds {
     any header.confirm(written) returned _ { written.commits == old @saved.commits + 1 }
   }
+
+  // Its digest takes in the whole record, and the digest of all before it.
+  claim before header.confirm(written) { written == (old @saved).after(record.bytes()) }
 
   claim before header.confirm(_) {
     (CommitLog.append returned _ or FirstLog.append returned _)
@@ -617,6 +623,7 @@ pub fn Store.fact(edit self, license: u64, date: Date, known_at: Moment? = none)
     fails Refusal | DriveError | Damaged uses Drive {
   claim (fails Refusal(_))
     == ((known_at is some(asked) and asked.micros() > old @sealed) or has_read_another(old @saved))
+  claim if fails Damaged(_) { has_read_own(old @saved) }
 
   // If the log has corrections of that date by that moment, the last of them gives the count.
   spec moment = known_at?.micros() else old @sealed
@@ -659,6 +666,7 @@ pub fn Store.report(edit self, period: Period, known_at: Moment? = none) -> List
     fails Refusal | DriveError | Damaged uses Drive {
   claim (fails Refusal(_))
     == ((known_at is some(asked) and asked.micros() > old @sealed) or has_read_another(old @saved))
+  claim if fails Damaged(_) { has_read_own(old @saved) }
 
   // The log is only asked about this moment, so no later correction gets into the report.
   claim before Pending.report(known_at: asked) { asked == (known_at?.micros() else old @sealed) }
@@ -692,6 +700,9 @@ pub fn Store.report(edit self, period: Period, known_at: Moment? = none) -> List
 // Returns all that was ever believed about a license during a period, oldest first.
 pub fn Store.trail(edit self, license: u64, period: Period = Period.always()) -> List<Version>
     fails Refusal | DriveError | Damaged uses Drive {
+  claim (fails Refusal(_)) == has_read_another(old @saved)
+  claim if fails Damaged(_) { has_read_own(old @saved) }
+
   days = facts.days_of(period)
   found = @believed_rows(Window.ever(license, days.0, days.1)) catch Damaged(e) {
     fail @real_damage(e)
@@ -731,6 +742,7 @@ pub fn Store.differences(
 ) -> List<Difference> fails Refusal | DriveError | Damaged uses Drive {
   claim (fails Refusal(_))
     == (are_refused(earlier, later, old @sealed) or has_read_another(old @saved))
+  claim if fails Damaged(_) { has_read_own(old @saved) }
 
   (start, end) = @sealed_moments(earlier, later)
   if start == end { return [] }
@@ -758,6 +770,7 @@ pub fn Store.explanation(
 ) -> List<Step> fails Refusal | DriveError | Damaged uses Drive {
   claim (fails Refusal(_))
     == (are_refused(earlier, later, old @sealed) or has_read_another(old @saved))
+  claim if fails Damaged(_) { has_read_own(old @saved) }
 
   (start, end) = @sealed_moments(earlier, later)
   if start == end { return [] }

@@ -135,6 +135,8 @@ pub fn Record.reasons(self) -> List<Str> {
 
 // It names its license in full, since the roster only has those with corrections in the log.
 pub fn Record.of_rewording(rewording: Reason) -> Record {
+  claim result.at == rewording.at and result.is_rewording()
+
   Reason { license, at, first_day, last_day, text, rewords } = rewording
   commit = rewords else panic("a rewording is about a commit")
   var record = pack(at, [], [], [])
