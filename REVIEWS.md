@@ -1,4 +1,5 @@
 # Reviews
+The three bugs below and gap 8 have since been fixed. The owner has decided that gaps 1 to 7 stay as built.
 
 ## 2027-01-07, after "Fix a mistyped reason"
 One bug was found. It takes a backup that's restored while a store is open.

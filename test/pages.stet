@@ -41,7 +41,7 @@ const shapes = [
     limits: Limits { today: 10, last_quarter: 66, any_quarter: 260, past: 445 },
   },
 
-  // All of its 520 or so pages are in one era, so a past report skips almost none.
+  // Nearly all of its 560 or so pages are in one era, so a past report skips almost none.
   Shape {
     licenses: 20_000,
     days: 365,

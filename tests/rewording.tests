@@ -280,3 +280,18 @@ test "a store that's behind is told to open again, even about a commit that it h
   reword_spring(edit b)
   expect a.seal(on("10-02")) fails :must_reopen
 }
+
+test "README.md's way to tell whether a rewording was saved works with another store about" {
+  var a = starting_store()
+  Drive.fail_after(each(0..24))
+  reword_spring(edit a) catch DriveError(_) {}
+  Drive.cut_power(u64(each(0..4)))
+
+  var b = Store.open()
+  is_saved = b.sealed_through() == on("10-01")
+  b.reword(on("10-02"), 4711, amended, spring, each("Amendment 8", "Amendment 9"))
+
+  a = Store.open()
+  steps = a.explanation(4711, spring, amended - 1us, on("10-01")).filter(it => it.at == amended)
+  expect steps.all(it => it.reason == "Amendment 8") == is_saved
+}
