@@ -128,9 +128,9 @@ A rewording costs an explanation of its commit and period, and then a commit. Re
 
 Until a migration, a trail, an explanation, a rewording or a report on a long period goes through all of a license's corrections in the log each time. That takes a tenth of a second or so if one license has 600,000 of them. A license can have any number of separate periods, but it's slower if very many of them didn't come in order of date, and so is a migration: 36,500 single days, latest first, take 0.16 s, and 292,000 take 10 s.
 
-**A report as it's known now, on the day of the last commit or a later one, reads no period that had ended by the last migration.** That day is the moment's date in UTC. With a count for each month, it reads 50 pages for 50,000 licenses, as it does with no end dates. A fact on the day of the last migration reads one leaf. There are two limits:
+**A report as it's known now, on the day of the last commit or a later one, reads no period that had ended by the last migration.** That day is the moment's date in UTC. With a count for each month, it reads 50 pages for 50,000 licenses, about as many as with no end dates. A fact on the day of the last migration reads one leaf. There are two limits:
 - **A report on an earlier day may read all the periods that ended in that day's two-year era.** For those monthly counts, that's about 1,050 pages.
-- **Periods that are entered ahead cost more.** A report may read all those of the present era, and of its own day's. With a count for each month of the next five years, today's reads 55 pages for 5,000 licenses, where one count each takes 5 or so.
+- **Periods that are entered ahead cost more.** A report may read all those of the present era, and of its own day's. With a count for each month of the next five years, today's reads 55 pages for 5,000 licenses, where one count each takes about 6.
 
 **A report on a past moment reads most of that moment's era,** and the rows from then that were closed in later eras, but none of their other history. So it only skips most history once there are several eras. 1,400 corrections of one old spring, beside 540,000 others, take that spring's report from 234 pages to 279. Records of more than 30 years share their eras' trees. These are the most pages that test/pages.stet sees, with 8 corrections a year for each license, all migrated.
 
