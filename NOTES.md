@@ -5,23 +5,22 @@ None.
 
 ## Rules that must always hold
 1. For one license, date and moment of knowledge, there is at most one answer.
-2. A correction never changes what an earlier moment is reported to have known.
+2. An answer about sealed moments never changes, reasons included, whatever is committed, reworded or migrated afterwards.
 3. A correction changes the dates that it names, and no other date or license.
-4. A commit happens completely or not at all, and once it's acknowledged it survives a crash. One that's found not to be saved never comes back.
-5. A migration neither drops nor doubles a row, even if it crashes.
-6. A damaged page is reported, and never turned into an answer. Once a commit or seal has been acknowledged, or a reopened store has shown it as saved, damage to any one page, or to any number of the log's pages, is harmless or reported. A crash alone never keeps a store from opening.
-7. Questions about the present read few pages. A report as it's known now, on the day of the last commit or a later one, reads no more pages as periods end, and a past report skips the other eras' history. Corrections of an old period only add pages in proportion to the rows that they close. An era is two years.
+4. A commit with its reasons, or a rewording, happens completely or not at all. Once it's acknowledged, it survives crashes and migrations, and a reason is returned exactly as given until it's reworded. One that's found not to be saved never comes back.
+5. A migration neither drops nor doubles a row, a reason or a rewording, even if it crashes.
+6. A damaged page is reported, and never turned into an answer. Once a commit, seal or rewording has been acknowledged, or a reopened store has shown it as saved, damage to any one page, or to any number of the log's pages, is harmless or reported. That goes for reasons as it does for counts. A crash alone never keeps a store from opening.
+7. Questions read few pages.
+   - Those about the present do. A report as it's known now, on the day of the last commit or a later one, reads no more pages as periods end.
+   - A past report skips the other eras' history, where an era is two years. Corrections of an old period only add pages in proportion to the rows that they close.
+   - Reasons add no pages to what facts, reports and trails read of the trees. Differences read no more pages than the two reports would. An explanation reads few pages, and doesn't go through every license's reasons.
 8. If the disk's commits, rewordings and migrations aren't the ones that a store knows, because another store has written or a backup was restored, that store is behind. It writes nothing until it's opened again, so it never undoes a commit that was acknowledged. Its questions get their answers as of its own last commit, or tell the caller to open it again. It never calls a sound disk damaged.
 9. A disk whose headers are blank, and that otherwise still holds a store's commits or rows or someone else's data in the log's pages or the 16 after them, is reported as damaged by `open` and `create`, and isn't written to. `create` goes by its `log_pages`, and `open` by the default. Data that's only on page 0, or further on, isn't noticed. A blank disk, or one whose creation was cut short, is empty.
-10. A commit, seal or rewording more than 365 days after the last one is refused, unless that call says that the leap is meant. A store's first has no such limit, and leaps that are already saved stay valid.
+10. A commit, seal or rewording more than 365 days after the last one is refused, unless that call says that the leap is meant. The limit doesn't apply to a store's first, or to what's already on a disk that's opened.
 11. A refused call changes nothing.
 12. Nothing is unexplained. For any license and day in the period, its steps lead without a gap from its count at the earlier moment to its count at the later one. It's in the differences, once, just if those two counts differ.
-13. An answer about two sealed moments never changes, reasons included, whatever is committed, reworded or migrated afterwards. So an explanation that ends before a rewording keeps the old text.
-14. A reason is saved with its commit, all or none, and is returned exactly as given, until it's reworded. Rules 4, 5 and 6 hold for reasons as they do for counts.
-15. An earlier build may refuse a disk that this one has written, but never misreads or harms it, and never loses a reason or a rewording.
-16. Reasons add no pages to what facts, reports and trails read of the trees. Differences read no more pages than the two reports would. An explanation reads few pages, and doesn't go through every license's reasons.
-17. A rewording changes no count, and no reason but those of the license, commit and days that it names. It makes no step, and takes none away.
-18. A rewording happens completely or not at all. Once it's acknowledged, it survives crashes and migrations, and rule 6 holds for it.
+13. An earlier build may refuse a disk that this one has written, but never misreads or harms it, and never loses a reason or a rewording.
+14. A rewording changes no count, and no reason but those of the license, commit and days that it names. It makes no step, and takes none away.
 
 ## Other rules
 - A row holds a numeric license id and a count.

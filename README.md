@@ -189,19 +189,19 @@ A *stored row* is one that was current at the last migration. A *replay* applies
 - The comparison lists a day of the period just if its two counts differ or it has a reason. It lists it once, with those counts and that reason or its rewording, in order of date and in stretches that are as long as possible. This assumes that each list it's given is in order, with no overlaps.
 - Both calls are refused just if a moment is unsealed, the two are out of order, or they find that the store is behind.
 
-**Earlier builds are shut out before a reason is saved (rule 15).** A rewording isn't logged until both copies of the header have been saved in the format for rewordings, unless the store already had that format or a later one. The same goes for a commit that's found to have reasons, and a format for those. Finding that it has reasons, that later headers keep the format, and that a migration leaves the newest, are only tested. That earlier builds refuse these formats was tried by hand, on four of them for reasons and on the last of its time for rewordings and for migrations.
+**Earlier builds are shut out before a reason is saved (rule 13).** A rewording isn't logged until both copies of the header have been saved in the format for rewordings, unless the store already had that format or a later one. The same goes for a commit that's found to have reasons, and a format for those. Finding that it has reasons, that later headers keep the format, and that a migration leaves the newest, are only tested. That earlier builds refuse these formats was tried by hand, on four of them for reasons and on the last of its time for rewordings and for migrations.
 
-**A rewording changes just what it names (rule 17).** Storing its license, commit, days and text, finding a commit's rewordings, and putting them in order of age are only tested.
+**A rewording changes just what it names (rule 14).** Storing its license, commit, days and text, finding a commit's rewordings, and putting them in order of age are only tested.
 - It logs no correction.
 - Given a commit's rewordings, oldest first, a day gets the text of the last one that names it.
 - In rule 12's comparison, rewordings add no day, drop none and change no count. A day that none of them names keeps its reason.
 
-**A rewording is durable (rule 18).** That it survives recovery and migration is only tested.
+**A rewording is durable (rule 4).** That it survives recovery and migration is only tested.
 - It writes to the disk, and flushes all that it wrote, before it takes effect or is acknowledged. The store is then sealed through its moment.
 - Unless the header can't be read, it's refused just if its moment isn't later, its text is empty or too long, it's a leap that isn't meant, the store has to be opened again, or its search finds no step. A rewording that's refused writes nothing. The search is only tested.
 
 ## What's only tested
-Rules 7, 13, 14 and 16, converting dates, and everything that involves the pages' contents: packing commits and leaves, finding the stored rows, recovery and writing trees. That includes every answer about a moment before the last migration.
+Rule 7, what rules 2 and 4 say of reasons, converting dates, and everything that involves the pages' contents: packing commits and leaves, finding the stored rows, recovery and writing trees. That includes every answer about a moment before the last migration.
 - Facts, reports and trails are compared with those of a plain version, on usual and odd records and on a disk that the first release wrote. The plain version's rule for closing and splitting rows (tests/timeline.stet) is proved.
 - Differences and steps, with their reasons, are compared with a model's, and again after each later commit, rewording, migration and reopening. Each day's steps are followed from its earlier fact to its later one.
 - Random rewordings are refused just when the model has no such step. Every license's steps are compared day by day before and after each one, and so are its trails.
