@@ -202,7 +202,7 @@ A *stored row* is one that was current at the last migration. A *replay* applies
 
 ## What's only tested
 Rule 7, what rules 2 and 4 say of reasons, converting dates, and everything that involves the pages' contents: packing commits and leaves, finding the stored rows, recovery and writing trees. That includes every answer about a moment before the last migration.
-- Facts, reports and trails are compared with those of a plain version, on usual and odd records and on a disk that the first release wrote. The plain version's rule for closing and splitting rows (tests/timeline.stet) is proved.
+- Facts, reports and trails are compared with those of a plain version, on usual and odd records and on a disk that the first release wrote. The plain version's rule for closing and splitting rows (tests/helpers/timeline.stet) is proved.
 - Differences and steps, with their reasons, are compared with a model's, and again after each later commit, rewording, migration and reopening. Each day's steps are followed from its earlier fact to its later one.
 - Random rewordings are refused just when the model has no such step. Every license's steps are compared day by day before and after each one, and so are its trails.
 - The answers to the ten-year load are compared with the first release's, by a digest.

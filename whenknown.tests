@@ -3,8 +3,8 @@ import random
 import ./drive { SimulatedDisk }
 import ./engine/inspection { inspect, inspect_shelves }
 import ./engine/space { accounts_for }
-import ./tests/helpers
-import ./tests/model { Model, Rewording }
+import ./tests/helpers/dates
+import ./tests/helpers/model { Model, Rewording }
 
 with Drive = SimulatedDisk.new()
 
@@ -15,8 +15,8 @@ const day_count = 10
 
 // Each of these tests' days and ticks is 250 real days. So rows end, wait and lie ahead as the
 // commits go by, and are closed in later eras than they were made in.
-fn day(number: Int) -> Date { helpers.day(250 * number) }
-fn days(first: Int, last: Int) -> Period { helpers.days(250 * first, 250 * last + 249) }
+fn day(number: Int) -> Date { dates.day(250 * number) }
+fn days(first: Int, last: Int) -> Period { dates.days(250 * first, 250 * last + 249) }
 fn tick(number: Int) -> Moment { day(number - 2).start_of_day() }
 
 fn with_tiny_pages(take store: Store) -> Store {

@@ -1,5 +1,5 @@
 import random
-import ../tests/timeline { Timeline }
+import ../tests/helpers/timeline { Timeline }
 
 test "each day has the plain version's row, with or without blocks and a summary" (seed: u64) {
   var rng = random.new(seed), changes = Changes(), timeline = Timeline(), moments = List<Micros>()

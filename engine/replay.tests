@@ -1,4 +1,4 @@
-import ../tests/timeline { Timeline }
+import ../tests/helpers/timeline { Timeline }
 
 type SmallDay = i32 where 0 <= it < 40
 data Step { ends: (SmallDay, SmallDay), is_short: Bool, count: u64?, starts_commit: Bool }

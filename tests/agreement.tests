@@ -3,8 +3,9 @@ import random
 import time { Date }
 import whenknown { Correction, Period, Store, Version }
 import ../drive { Drive, DriveError, SimulatedDisk }
-import ./helpers { day, days, first_format, tick, write_disk }
-import ./plain { Plain }
+import ./helpers { first_format, write_disk }
+import ./helpers/dates { day, days, tick }
+import ./helpers/plain { Plain }
 
 with Drive = SimulatedDisk.new()
 

@@ -2,7 +2,7 @@
 import random
 import whenknown { Correction, Period, Store }
 import ../drive { Drive, DriveError, PageNumber, SimulatedDisk }
-import ./helpers { day, days, tick }
+import ./helpers/dates { day, days, tick }
 
 with Drive = SimulatedDisk.new()
 

@@ -2,10 +2,13 @@
 import random
 import whenknown { Damaged, Period, Store }
 import ../drive { Drive, DriveError, PageNumber, SimulatedDisk, page_size }
-import ./helpers { any_corrections, any_start, commit_any, date, day, every_step }
-import ./spring { april_count, correct_spring, january_store, log_pages, moment }
+import ./helpers { any_corrections, any_start, commit_any, every_step }
+import ./helpers/dates { date, day }
+import ./helpers/story { amended, april_count, correct_spring, january_store, signed }
 
 with Drive = SimulatedDisk.new()
+
+const log_pages = 8
 
 type Outcome = damaged | opened(Moment?, u64?)
 
@@ -26,14 +29,14 @@ fn expect_spring_survives_damage(disk: SimulatedDisk) {
   for page in 0..u32(disk.size()) {
     var damaged = copy disk
     damaged.damage(page, 100)
-    expect_kept_or_damaged(edit damaged, moment("2026-09-14"), 450)
+    expect_kept_or_damaged(edit damaged, amended, 450)
   }
 }
 
 test "damage to one page doesn't take back the spring correction" {
   var disk = SimulatedDisk.new()
   with Drive = edit disk {
-    var store = january_store()
+    var store = january_store(log_pages)
     correct_spring(edit store)
   }
 
@@ -43,11 +46,11 @@ test "damage to one page doesn't take back the spring correction" {
 test "damage to any set of the log's pages doesn't take back a hundred commits" {
   var disk = SimulatedDisk.new(), last = date("2026-09-14")
   with Drive = edit disk {
-    var store = january_store()
+    var store = january_store(log_pages)
     correct_spring(edit store)
     for count in 1..=100 {
       last = last.plus_days(1) else panic("not a date")
-      correct_spring(edit store, "{last}", u64(count))
+      correct_spring(edit store, last.start_of_day(), u64(count))
     }
   }
 
@@ -65,7 +68,7 @@ test "a correction that a reopened store shows as saved isn't taken back by dama
   for calls in 0..100 {
     for seed in 0..20 {
       var disk = SimulatedDisk.new(), has_finished = true
-      var store = with Drive = edit disk { january_store() }
+      var store = with Drive = edit disk { january_store(log_pages) }
       disk.fail_after(calls)
       with Drive = edit disk {
         correct_spring(edit store) catch DriveError(_) { has_finished = false }
@@ -73,10 +76,10 @@ test "a correction that a reopened store shows as saved isn't taken back by dama
 
       disk.cut_power(u64(seed))
       found = outcome(edit disk)
-      if found == :opened(moment("2026-09-14"), 450) {
+      if found == :opened(amended, 450) {
         expect_spring_survives_damage(disk)
       } else {
-        expect found == :opened(moment("2026-01-05"), 500) and not has_finished
+        expect found == :opened(signed, 500) and not has_finished
       }
 
       if has_finished { return }
@@ -88,7 +91,7 @@ test "a correction that a reopened store shows as saved isn't taken back by dama
 
 test "a crash in a commit, and another in the recovery, never keep the store from opening" {
   var disk = SimulatedDisk.new(), rng = random.new(u64(each(0..8)))
-  var store = with Drive = edit disk { january_store() }
+  var store = with Drive = edit disk { january_store(log_pages) }
   disk.fail_after(each(0..8))
   with Drive = edit disk {
     correct_spring(edit store) catch DriveError(_) {}
@@ -104,8 +107,7 @@ test "a crash in a commit, and another in the recovery, never keep the store fro
 
     again.cut_power(rng.next())
     found = outcome(edit again)
-    expect found == :opened(moment("2026-01-05"), 500)
-      or found == :opened(moment("2026-09-14"), 450)
+    expect found == :opened(signed, 500) or found == :opened(amended, 450)
     if has_opened { return }
   }
 
@@ -113,7 +115,7 @@ test "a crash in a commit, and another in the recovery, never keep the store fro
 }
 
 test "a copy of the header that's damaged in an open store is mended before the other is at risk" {
-  var store = january_store()
+  var store = january_store(log_pages)
   Drive.damage(each(0, 1), 100)
   Drive.fail_after(each(0..13))
   {
@@ -122,12 +124,11 @@ test "a copy of the header that's damaged in an open store is mended before the 
 
   Drive.cut_power(u64(each(0..10)))
   store = Store.open()
-  expect april_count(edit store)
-    == if store.sealed_through() == moment("2026-09-14") { 450 } else { 500 }
+  expect april_count(edit store) == if store.sealed_through() == amended { 450 } else { 500 }
 }
 
 test "an open store writes nothing once both copies of the header are damaged" {
-  var store = january_store()
+  var store = january_store(log_pages)
   for page in 0..u32(2) { Drive.damage(page, 100) }
   writes = Drive.writes
   expect correct_spring(edit store) fails Damaged { page: 0 }
@@ -214,7 +215,7 @@ fn expect_not_empty(log_size: Int) {
 }
 
 test "a store whose headers are blank isn't taken for an empty disk" {
-  var store = january_store()
+  var store = january_store(log_pages)
   correct_spring(edit store)
   if each(false, true) { store.migrate() }
   zero([0, 1])

@@ -2,7 +2,7 @@
 import random
 import whenknown { Correction, Period, Store }
 import ../drive { Drive, SimulatedDisk }
-import ./helpers { day, days }
+import ./helpers/dates { day, days }
 
 with Drive = SimulatedDisk.new()
 

@@ -1,68 +1,31 @@
 // The cases of the ticket "Explain why the counts changed". Dates are in 2026.
-import whenknown { Correction, Damaged, Difference, Period, Step, Store }
+import whenknown { Correction, Damaged, Step, Store }
 import ../drive { Drive, DriveError, SimulatedDisk }
 import ../engine/layout
-import ./helpers { date, period, write_disk }
+import ./helpers { write_disk }
+import ./helpers/dates { on, span }
+import ./helpers/story {
+  amended, april, correct_june, difference, explained_store, filing, june, settle, spring, step,
+  year, years_steps,
+}
 
 with Drive = SimulatedDisk.new()
 
-pub fn on(day: Str) -> Moment { date("2026-{day}").start_of_day() }
-pub fn span(first: Str, last: Str) -> Period { period("2026-{first}", "2026-{last}") }
-
-pub const filing = on("06-30")
-pub const year = span("01-01", "12-31")
-pub const spring = span("03-01", "05-31")
-pub const april = span("04-01", "04-30")
-pub const june = span("06-01", "06-30")
-
-pub fn step(at: Str, days: Period, before: u64?, after: u64?, reason: Text?) -> Step {
-  Step { at: on(at), period: days, before, after, reason }
-}
-
-pub fn difference(license: u64, days: Period, before: u64?, after: u64?) -> Difference {
-  Difference { license, period: days, before, after }
-}
-
-// Each test is run with and without a migration after each commit, and a reopening after that.
-pub fn settle(edit store: Store) {
-  if each(false, true) { store.migrate() }
-  if each(false, true) { store = Store.open() }
-}
-
-pub fn sign(edit store: Store) {
-  store.correct(on("01-05"), 4711, Period.starting(year.first), 500, reason: "계약 C-17")
-}
-
-pub fn amend(edit store: Store) {
-  store.correct(on("09-14"), 4711, spring, 450, reason: "Amendment 3")
-}
-
-pub fn starting_store() -> Store {
-  var store = Store.create(log_pages: 4)
-  sign(edit store)
-  if each(false, true) { store.migrate() }
-  amend(edit store)
-  settle(edit store)
-  store
-}
-
-fn expect_case_1(edit store: Store, signed: Text?, amended: Text?) {
+fn expect_case_1(edit store: Store, first_reason: Text?, second_reason: Text?) {
   expect store.differences(span("04-01", "06-30"), filing)
     == [difference(4711, span("04-01", "05-31"), 500, 450)]
   expect store.differences(span("06-01", "12-31"), filing).is_empty()
   expect store.explanation(4711, span("06-01", "12-31"), filing).is_empty()
-  expect store.explanation(4711, year)
-    == [step("01-05", year, none, 500, signed), step("09-14", spring, 500, 450, amended)]
+  expect store.explanation(4711, year) == years_steps(first_reason, second_reason)
 }
 
 test "1: a split row's leftovers are neither differences nor steps" {
-  var store = starting_store()
+  var store = explained_store()
   expect_case_1(edit store, "계약 C-17", "Amendment 3")
 }
 
 test "2: the moments have to be sealed and in order, and equal ones give nothing" {
-  var store = starting_store()
-  amended = on("09-14")
+  var store = explained_store()
   expect store.differences(year, amended - 1us, amended) == [difference(4711, spring, 500, 450)]
   expect store.differences(year, amended, amended).is_empty()
   expect store.explanation(4711, year, amended, amended).is_empty()
@@ -72,14 +35,10 @@ test "2: the moments have to be sealed and in order, and equal ones give nothing
   expect store.explanation(4711, year, amended, filing) fails :out_of_order
 }
 
-fn amend_june(edit store: Store) {
-  store.correct(on("10-01"), 4711, june, 450, reason: "Amendment 4")
-  settle(edit store)
-}
-
 test "3: two commits' neighboring days are one difference, and two steps" {
-  var store = starting_store()
-  amend_june(edit store)
+  var store = explained_store()
+  correct_june(edit store)
+  settle(edit store)
   first = step("09-14", spring, 500, 450, "Amendment 3")
   expect store.differences(year, filing) == [difference(4711, span("03-01", "06-30"), 500, 450)]
   expect store.explanation(4711, year, filing)
@@ -89,7 +48,7 @@ test "3: two commits' neighboring days are one difference, and two steps" {
 }
 
 test "4: a count that's put back is no difference, and a repeat is a step if it has a reason" {
-  var store = starting_store()
+  var store = explained_store()
   for (at, reason) in [("10-01", "Amendment 3 void"), ("10-02", ""), ("10-03", "Checked")] {
     store.correct(on(at), 4711, spring, 500, reason: reason)
     if each(false, true) { store.migrate() }
@@ -135,23 +94,23 @@ fn case_5_steps(license: u64) -> List<Step> {
 }
 
 fn expect_case_5(edit store: Store) {
-  differences = store.differences(april, on("09-14"))
+  differences = store.differences(april, amended)
   expect differences == case_5_differences
   for license in [u64(4711), 4712] {
-    steps = store.explanation(license, april, on("09-14"))
+    steps = store.explanation(license, april, amended)
     expect steps == case_5_steps(license)
   }
 }
 
 test "5: a day's reason is that of the commit's last correction to name it" {
-  var store = starting_store()
+  var store = explained_store()
   commit_case_5(edit store)
   settle(edit store)
   expect_case_5(edit store)
 }
 
 test "6: a reason of 301 bytes refuses the whole commit, and one of 300 is kept" {
-  var store = starting_store()
+  var store = explained_store()
   (may, longest, writes) = (span("05-01", "05-31"), "가".repeat(100), Drive.writes)
   corrections = [
     Correction { license: 4711, period: april, count: 400 },
@@ -162,11 +121,11 @@ test "6: a reason of 301 bytes refuses the whole commit, and one of 300 is kept"
     "A",
     longest + "a",
   ]) fails :reason_too_long
-  expect Drive.writes == writes and store.sealed_through() == on("09-14")
+  expect Drive.writes == writes and store.sealed_through() == amended
 
   store.commit(on("10-01"), corrections, reasons: ["A", longest])
   settle(edit store)
-  expect store.explanation(4711, may, on("09-14")) == [step("10-01", may, 450, 300, longest)]
+  expect store.explanation(4711, may, amended) == [step("10-01", may, 450, 300, longest)]
 }
 
 // The first release and the last build with no reasons each made the two starting commits, with a
@@ -184,7 +143,8 @@ test "8: an earlier build's disk explains its history, and takes new reasons" {
   expect_case_1(edit store, none, none)
   settle(edit store)
   expect_case_1(edit store, none, none)
-  amend_june(edit store)
+  correct_june(edit store)
+  settle(edit store)
   expect store.explanation(4711, year, filing)
     == [step("09-14", spring, 500, 450, none), step("10-01", june, 500, 450, "Amendment 4")]
 }
@@ -216,7 +176,7 @@ pub fn copy_of_disk() -> SimulatedDisk {
 
 test "7: a power cut in a commit or its migration leaves all of its reasons, or no commit" {
   // On an earlier build's disk, these are the first reasons.
-  _ = if each(false, true) { earlier_store() } else { starting_store() }
+  _ = if each(false, true) { earlier_store() } else { explained_store() }
   original = copy_of_disk()
   for calls in 0..100 {
     var disk = copy original, is_acknowledged = false, has_finished = false
@@ -251,15 +211,13 @@ fn expect_all_or_nothing(is_acknowledged: Bool) {
     return expect_case_5(edit store)
   }
 
-  expect not is_acknowledged and store.sealed_through() == on("09-14")
-  expect store.differences(april, on("09-14")).is_empty()
-  for license in [u64(4711), 4712] {
-    expect store.explanation(license, april, on("09-14")).is_empty()
-  }
+  expect not is_acknowledged and store.sealed_through() == amended
+  expect store.differences(april, amended).is_empty()
+  for license in [u64(4711), 4712] { expect store.explanation(license, april, amended).is_empty() }
 }
 
 test "7: damage to any page is reported, or leaves each step its reason" {
-  var store = starting_store()
+  var store = explained_store()
   commit_case_5(edit store)
   if each(false, true) { store.migrate() }
 
@@ -293,7 +251,8 @@ test "a disk is open to earlier builds until it has a reason or migrates, and ne
     expect not is_open_to(["WHENKNW1", "WHENKNW2", "WHENKNW3", "WHENKNW4"])
   }
 
-  amend_june(edit store)
+  correct_june(edit store)
+  settle(edit store)
   expect not is_open_to_earlier_builds()
 
   // Opening the store mends an old copy of the header, even if that's the one it goes by.
@@ -304,10 +263,10 @@ test "a disk is open to earlier builds until it has a reason or migrates, and ne
 }
 
 test "a withdrawal of nothing is a step only if it has a reason" {
-  var store = starting_store()
+  var store = explained_store()
   store.correct(on("10-01"), 4712, april, none)
   store.correct(on("10-02"), 4712, june, none, reason: "Never bought")
   settle(edit store)
-  expect store.differences(year, on("09-14")).is_empty()
+  expect store.differences(year, amended).is_empty()
   expect store.explanation(4712, year) == [step("10-02", june, none, none, "Never bought")]
 }

@@ -1,22 +1,14 @@
 import random
-import time { Date }
-import whenknown { Correction, Period, Step, Store }
+import whenknown { Correction, Step, Store }
 import ../drive { Drive, page_size }
-
-pub fn date(text: Str) -> Date { Date.parse(text) else panic("not a date: {text}") }
-pub fn period(first: Str, last: Str) -> Period { Period { first: date(first), last: date(last) } }
-
-// A day of 2026 and a moment, for tests in which only their order matters.
-pub fn day(number: Int) -> Date { Date.from_day_number(20_454 + number) }
-pub fn days(first: Int, last: Int) -> Period { Period { first: day(first), last: day(last) } }
-pub fn tick(number: Int) -> Moment { Moment.epoch() + number * 1us }
+import ./helpers/dates { days }
 
 // The first release wrote this with a log of 4 pages, from the first six commits of a test in
 // agreement.tests, and migrated before the third and the fifth.
 pub const first_format: [u8] = embed "first_format.disk"
 
 // The last build whose header didn't count the log's commits wrote this, with a log of 4 pages. It
-// migrated the January record of spring.tests, corrected the spring, and sealed through 2062-09-14.
+// migrated the January record of the story, corrected the spring, and sealed through 2062-09-14.
 pub const second_format: [u8] = embed "second_format.disk"
 
 pub fn write_disk(image: [u8]) {

@@ -5,8 +5,9 @@ import time { Date }
 import whenknown { Correction, Period, Store }
 import ../drive { Drive, DriveError, SimulatedDisk }
 import ./explaining { copy_of_disk, is_open_to }
-import ./helpers { date, period, write_disk }
-import ./plain { Plain }
+import ./helpers { write_disk }
+import ./helpers/dates { date, moment, period }
+import ./helpers/plain { Plain }
 
 with Drive = SimulatedDisk.new()
 
@@ -83,7 +84,7 @@ test "it has the same answers before and after it's migrated, and as its periods
 
 test "its reports are cheaper after a commit and a migration" {
   var store = store_after_next_commit()
-  (today, filing) = (Period.on(date("2026-12-01")), date("2018-06-30").start_of_day())
+  (today, filing) = (Period.on(date("2026-12-01")), moment("2018-06-30"))
   expect (report_pages(today, none), report_pages(spring, filing)) == (2, 10)
   store.migrate()
   expect (report_pages(today, none), report_pages(spring, filing)) == (1, 4)

@@ -1,17 +1,17 @@
 // A mistyped year can't shut the store for decades.
 import whenknown { Period, Store }
 import ../drive { Drive, SimulatedDisk }
-import ./helpers { tick }
-import ./spring { april_count, correct_spring, january_store, log_pages, moment }
+import ./helpers/dates { moment, tick }
+import ./helpers/story { april_count, correct_spring, january_store, signed }
 
 with Drive = SimulatedDisk.new()
 
 test "a correction that's dated decades ahead is refused, and the right date is then taken" {
   var store = january_store()
   writes = Drive.writes
-  expect correct_spring(edit store, "2062-09-14") fails :too_far_ahead
-  expect store.sealed_through() == moment("2026-01-05") and Drive.writes == writes
-  correct_spring(edit store, "2026-09-14")
+  expect correct_spring(edit store, moment("2062-09-14")) fails :too_far_ahead
+  expect store.sealed_through() == signed and Drive.writes == writes
+  correct_spring(edit store)
 
   store.seal(moment("2062-09-14"), is_leap_meant: true)
   store = Store.open()
@@ -38,7 +38,7 @@ test "365 days on is taken, and a microsecond more only if that call means it" {
 }
 
 test "a store's first commit can have any moment, and sets the limit for the next" {
-  var store = Store.create(log_pages)
+  var store = Store.create(log_pages: 4)
   if each(false, true) { store = Store.open() }
   first = each(moment("2062-09-14"), tick(-(1 << 59)))
   expect advance(edit store, each(0..3), first, false) succeeds
@@ -49,7 +49,7 @@ test "a refused leap doesn't even mend the header" {
   var store = january_store()
   Drive.damage(each(0, 1), 100)
   writes = Drive.writes
-  expect correct_spring(edit store, "2062-09-14") fails :too_far_ahead
+  expect correct_spring(edit store, moment("2062-09-14")) fails :too_far_ahead
   expect Drive.writes == writes
 }
 

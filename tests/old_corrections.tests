@@ -2,7 +2,7 @@
 import random
 import whenknown { Correction, Fact, Period, Store }
 import ../drive { Drive, SimulatedDisk }
-import ./helpers { day, days }
+import ./helpers/dates { day, days }
 
 const license_count = 120
 

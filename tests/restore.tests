@@ -3,9 +3,10 @@
 import random
 import whenknown { Correction, Period, Store }
 import ../drive { Drive, DriveError, SimulatedDisk, page_size }
-import ./explaining { copy_of_disk, on, spring }
-import ./helpers { any_start, day, days, period, write_disk }
-import ./spring as records { april_count, correct_spring }
+import ./explaining { copy_of_disk }
+import ./helpers { any_start, write_disk }
+import ./helpers/dates { day, days, on }
+import ./helpers/story { amended, april_count, correct_spring, january_store, spring }
 
 with Drive = SimulatedDisk.new()
 
@@ -19,8 +20,7 @@ pub fn back_up() -> List<u8> {
 }
 
 fn september_store() -> Store {
-  var store = Store.create()
-  store.correct(on("01-05"), 4711, period("2026-01-01", "9999-12-31"), 500)
+  var store = january_store(log_pages: 4096)
   correct_spring(edit store)
   store
 }
@@ -36,7 +36,7 @@ fn expect_refused(edit store: Store) {
   writes = Drive.writes
   expect store.correct(on("09-17"), 3, spring, 333) fails :must_reopen
   expect store.seal(on("09-17")) fails :must_reopen
-  expect store.reword(on("09-17"), 4711, on("09-14"), spring, "A") fails :must_reopen
+  expect store.reword(on("09-17"), 4711, amended, spring, "A") fails :must_reopen
   expect store.migrate() fails :must_reopen
   expect Drive.writes == writes
 }
@@ -110,7 +110,7 @@ test "a store doesn't go by a commit or a migration that a restore has undone" {
   write_disk(backup)
   expect a.seal(on("09-15")) fails :must_reopen
   expect a.correct(on("09-15"), 1, spring, 111) fails :must_reopen
-  expect a.reword(on("09-15"), 4711, on("09-14"), spring, "A") fails :must_reopen
+  expect a.reword(on("09-15"), 4711, amended, spring, "A") fails :must_reopen
   expect_refused(edit a)
 }
 

@@ -2,26 +2,18 @@
 import whenknown { Correction, Damaged, Period, Step, Store }
 import ../drive { Drive, DriveError, SimulatedDisk, page_size }
 import ../engine/layout
-import ./explaining {
-  amend, april, copy_of_disk, difference, earlier_store, filing, is_open_to, june, on, settle, sign,
-  span, spring, starting_store, step, year,
+import ./explaining { copy_of_disk, earlier_store, is_open_to }
+import ./helpers { write_disk }
+import ./helpers/dates { moment, on, period, span }
+import ./helpers/story {
+  amended, april, correct_spring, difference, explained_store, filing, january_store, june,
+  reword_spring, settle, signed, spring, step, year, years_steps,
 }
-import ./helpers { date, period, write_disk }
 
 with Drive = SimulatedDisk.new()
 
-const amended = on("09-14")
-
-fn reword_spring(edit store: Store) {
-  store.reword(on("10-01"), 4711, amended, spring, "Amendment 8")
-}
-
-fn years_steps(first_reason: Text?, second_reason: Text?) -> List<Step> {
-  [step("01-05", year, none, 500, first_reason), step("09-14", spring, 500, 450, second_reason)]
-}
-
 test "1: a rewording replaces the text, and makes no step, row or difference" {
-  var store = starting_store()
+  var store = explained_store()
   trail = store.trail(4711)
   reword_spring(edit store)
   settle(edit store)
@@ -33,7 +25,7 @@ test "1: a rewording replaces the text, and makes no step, row or difference" {
 }
 
 test "2: steps are split and joined by their new reasons, and the latest text wins" {
-  var store = starting_store()
+  var store = explained_store()
   store.reword(on("10-01"), 4711, amended, april, "Amendment 8")
   settle(edit store)
   split = [
@@ -51,8 +43,8 @@ test "2: steps are split and joined by their new reasons, and the latest text wi
 }
 
 test "3: another commit's steps, and the days outside the period, keep their reasons" {
-  var store = starting_store()
-  store.reword(on("10-01"), 4711, on("01-05"), year, "계약 C-71")
+  var store = explained_store()
+  store.reword(on("10-01"), 4711, signed, year, "계약 C-71")
   settle(edit store)
   january = period("2027-01-01", "2027-01-31")
   expect store.explanation(4711, year) == years_steps("계약 C-71", "Amendment 3")
@@ -60,7 +52,7 @@ test "3: another commit's steps, and the days outside the period, keep their rea
 }
 
 test "4: a step with no reason gets one, and a repeat or another license's step doesn't" {
-  var store = starting_store()
+  var store = explained_store()
   store.commit(on("10-01"), [
     Correction { license: 4711, period: june, count: 450 },
     Correction { license: 4711, period: span("07-01", "07-31"), count: 500 },
@@ -75,7 +67,7 @@ test "4: a step with no reason gets one, and a repeat or another license's step 
 }
 
 test "5: a rewording that's refused writes nothing, even to mend the header" {
-  var store = starting_store()
+  var store = explained_store()
   if each(false, true) { Drive.damage(0, 100) }
   (at, text, writes) = (on("10-01"), "Amendment 8", Drive.writes)
   expect store.reword(at, 4711, on("09-13"), spring, text) fails :no_such_step
@@ -84,13 +76,7 @@ test "5: a rewording that's refused writes nothing, even to mend the header" {
   expect store.reword(at, 4711, amended, spring, "") fails :reason_empty
   expect store.reword(at, 4711, amended, spring, "가".repeat(100) + "a") fails :reason_too_long
   expect store.reword(amended, 4711, amended, spring, text) fails :not_later
-  expect store.reword(
-    date("2027-09-15").start_of_day(),
-    4711,
-    amended,
-    spring,
-    text,
-  ) fails :too_far_ahead
+  expect store.reword(moment("2027-09-15"), 4711, amended, spring, text) fails :too_far_ahead
   expect Drive.writes == writes and store.sealed_through() == amended
   expect store.explanation(4711, year) == years_steps("계약 C-17", "Amendment 3")
 }
@@ -108,7 +94,7 @@ fn is_open_to_earlier_builds() -> Bool { is_open_to(["WHENKNW1", "WHENKNW2", "WH
 
 test "6: a power cut in a rewording or its migration leaves all of it or none" {
   var store = match each(0..3) {
-    0 => starting_store()
+    0 => explained_store()
     1 => last_builds_store()
     else => earlier_store()
   }
@@ -159,7 +145,7 @@ test "7: the steps on an earlier build's disk can be reworded" {
 }
 
 test "an explanation that ends before a rewording keeps the text that it had" {
-  var store = starting_store()
+  var store = explained_store()
   reword_spring(edit store)
   settle(edit store)
   for (later, text) in [
@@ -172,8 +158,8 @@ test "an explanation that ends before a rewording keeps the text that it had" {
 }
 
 test "a rewording can have 300 bytes, and be a leap that's meant" {
-  var store = starting_store()
-  (at, longest) = (date("2027-09-15").start_of_day(), "가".repeat(100))
+  var store = explained_store()
+  (at, longest) = (moment("2027-09-15"), "가".repeat(100))
   store.reword(at, 4711, amended, spring, longest, is_leap_meant: true)
   settle(edit store)
   expect store.sealed_through() == at
@@ -181,7 +167,7 @@ test "a rewording can have 300 bytes, and be a leap that's meant" {
 }
 
 test "a seal, a rewording and a moment that's nearly a commit's have no step to reword" {
-  var store = starting_store()
+  var store = explained_store()
   store.seal(on("09-20"))
   reword_spring(edit store)
   settle(edit store)
@@ -191,18 +177,16 @@ test "a seal, a rewording and a moment that's nearly a commit's have no step to 
 }
 
 test "a disk keeps its format until its first rewording" {
-  var store = Store.create(log_pages: 4)
-  sign(edit store)
-  amend(edit store)
+  var store = january_store(reason: "계약 C-17")
+  correct_spring(edit store, reason: "Amendment 3")
   expect store.reword(on("10-01"), 4711, amended, june, "A") fails :no_such_step
   expect is_open_to_earlier_builds()
 }
 
 test "reasons have the last build's bytes, in the log and in their leaves" {
-  var store = Store.create(log_pages: 1), bytes = layout.blank_page()
-  sign(edit store)
+  var store = january_store(log_pages: 1, reason: "계약 C-17"), bytes = layout.blank_page()
   store.migrate()
-  amend(edit store)
+  correct_spring(edit store, reason: "Amendment 3")
   expect store.reword(on("10-01"), 4711, amended, june, "A") fails :no_such_step
   expect Drive.size() * page_size == third_spring.size
   for page in 0..Drive.size() {
@@ -219,7 +203,7 @@ test "reasons have the last build's bytes, in the log and in their leaves" {
 }
 
 test "after a rewording, nothing opens the disk to earlier builds again" {
-  var store = starting_store(), old_copy = layout.blank_page()
+  var store = explained_store(), old_copy = layout.blank_page()
   Drive.read(1, edit old_copy)
   reword_spring(edit store)
   store.correct(on("10-02"), 4712, june, 1, reason: "A")
@@ -234,7 +218,7 @@ test "after a rewording, nothing opens the disk to earlier builds again" {
 }
 
 test "damage to any page is reported, or leaves the new text" {
-  var store = starting_store()
+  var store = explained_store()
   reword_spring(edit store)
   if each(false, true) { store.migrate() }
 
@@ -258,7 +242,7 @@ test "damage to any page is reported, or leaves the new text" {
 }
 
 test "a rewording that needs a damaged leaf reports it, and writes nothing" {
-  var store = starting_store()
+  var store = explained_store()
   store.migrate()
   store = Store.open()
   for page in 6..u32(Drive.size()) { Drive.damage(page, 20) }
@@ -268,7 +252,7 @@ test "a rewording that needs a damaged leaf reports it, and writes nothing" {
 }
 
 test "a store that's behind is told to open again, even about a commit that it hasn't seen" {
-  var a = starting_store(), b = Store.open()
+  var a = explained_store(), b = Store.open()
   a.correct(on("09-20"), 4711, june, 450)
   writes = Drive.writes
   for commit in [amended, on("09-20")] {
@@ -282,7 +266,7 @@ test "a store that's behind is told to open again, even about a commit that it h
 }
 
 test "README.md's way to tell whether a rewording was saved works with another store about" {
-  var a = starting_store()
+  var a = explained_store()
   Drive.fail_after(each(0..24))
   reword_spring(edit a) catch DriveError(_) {}
   Drive.cut_power(u64(each(0..4)))

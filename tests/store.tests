@@ -3,8 +3,9 @@ import random
 import time
 import whenknown { Correction, Damaged, Fact, Period, Store, Version }
 import ../drive { Drive, DriveError, PageNumber, SimulatedDisk, page_size }
-import ./helpers { date, day, days, period, second_format, tick, write_disk }
-import ./spring { april_count, correct_spring, moment }
+import ./helpers { second_format, write_disk }
+import ./helpers/dates { date, day, days, moment, period, tick }
+import ./helpers/story { april_count, correct_spring }
 
 with Drive = SimulatedDisk.new()
 
@@ -344,7 +345,7 @@ test "a disk with a packed log from an earlier build still opens, and takes more
   var store = Store.open()
   expect store.sealed_through() == moment("2062-09-14") and april_count(edit store) == 450
   if each(false, true) { store.migrate() }
-  correct_spring(edit store, "2062-09-15", 400)
+  correct_spring(edit store, moment("2062-09-15"), 400)
   store = Store.open()
   expect store.trail(4711, Period.on(date("2026-04-15"))).map(version => version.fact.count)
     == [500, 450, 400]

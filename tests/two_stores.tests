@@ -2,23 +2,22 @@
 import random
 import whenknown { Damaged, Fact, Period, Step, Store }
 import ../drive { Drive, DriveError, SimulatedDisk, page_size }
-import ./helpers { any_start, commit_any, day, every_step, period, write_disk }
+import ./helpers { any_start, commit_any, every_step, write_disk }
+import ./helpers/dates { day, on }
+import ./helpers/story { amended, april_count, correct_spring, january_store, signed, spring }
 import ./restore { back_up }
-import ./spring { april_count, correct_spring, january_store, moment }
 
 with Drive = SimulatedDisk.new()
 
-fn record_4712(edit store: Store) {
-  store.correct(moment("2026-09-15"), 4712, period("2026-03-01", "2026-05-31"), 30)
-}
+fn record_4712(edit store: Store) { store.correct(on("09-15"), 4712, spring, 30) }
 
 fn expect_refused(edit store: Store) {
   writes = Drive.writes
   expect record_4712(edit store) fails :must_reopen
-  expect store.seal(moment("2026-09-15")) fails :must_reopen
+  expect store.seal(on("09-15")) fails :must_reopen
   expect store.migrate() fails :must_reopen
   expect Drive.writes == writes
-  expect store.sealed_through() == moment("2026-01-05") and april_count(edit store) == 500
+  expect store.sealed_through() == signed and april_count(edit store) == 500
 }
 
 test "a store is refused once another has committed or migrated, until it's opened again" {
@@ -65,7 +64,7 @@ test "a first reason that fails stops the other store once the header's second c
   var a = january_store(), b = Store.open()
   calls = each(0..11)
   Drive.fail_after(calls)
-  expect a.correct(moment("2026-09-14"), 4711, Period.always(), 1, reason: "A") fails :failed
+  expect a.correct(amended, 4711, Period.always(), 1, reason: "A") fails :failed
   Drive.resume()
 
   // It reads the two copies, and then writes and flushes each.
@@ -81,7 +80,7 @@ type Question = fact | report | trail | differences | explanation
 fn answer(edit store: Store, question: Question) -> Text {
   (licenses, all) = ([u64(0), 7, 4711], Period.always())
   match question {
-    :fact => "{licenses.map(license => [day(9), day(104)].map(on => store.fact(license, on)))}"
+    :fact => "{licenses.map(license => [day(9), day(104)].map(date => store.fact(license, date)))}"
     :report => "{store.report(all)}"
     :trail => "{licenses.map(license => store.trail(license))}"
     :differences => "{store.differences(all)}"
@@ -93,8 +92,8 @@ test "3: a store whose pages have been used again is told to open again" {
   var a = january_store()
   a.migrate()
   var b = Store.open()
-  for (on, count) in [("2026-09-14", u64(450)), ("2026-09-15", 400)] {
-    correct_spring(edit a, on, count)
+  for (at, count) in [(amended, u64(450)), (on("09-15"), u64(400))] {
+    correct_spring(edit a, at, count)
     a.migrate()
   }
 

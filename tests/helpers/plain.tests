@@ -3,8 +3,8 @@
 import random
 import time { Date }
 import whenknown { Correction, Fact, Period, Store, Version }
-import ../engine/facts
-import ../engine/rows { Row }
+import ../../engine/facts
+import ../../engine/rows { Row }
 import ./timeline { Timeline }
 
 pub type Plain { timelines: Map<u64, Timeline> = Map(), pub readonly moments: List<Moment> = [] }

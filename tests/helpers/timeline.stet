@@ -1,6 +1,6 @@
 // The plain version of the rule by which a correction closes and splits a license's rows. The store
 // doesn't use it, but the tests compare the store with it.
-import ../engine/rows { Change, Day, Micros, Row }
+import ../../engine/rows { Change, Day, Micros, Row }
 
 pub type Timeline {
   pub readonly current: List<Row> = [],     // In order of date, with no overlaps.
