@@ -3,23 +3,13 @@ import random
 import time { Date }
 import whenknown { Correction, Period, Store, Version }
 import ../drive { Drive, DriveError, SimulatedDisk }
-import ./helpers { first_format, write_disk }
+import ./helpers/backups { restore }
 import ./helpers/dates { day, days, tick }
+import ./helpers/earlier_builds { first_format, store_of }
 import ./helpers/plain { Plain }
+import ./helpers/random_records { usual_correction }
 
 with Drive = SimulatedDisk.new()
-
-// Mostly a count from today on, and otherwise one for up to 90 days of the last 13 months.
-fn usual_correction(edit rng: random.Rng, license: Int, today: Int) -> Correction {
-  first = today - rng.between(1, 396)
-  period = if rng.chance(0.7) {
-    Period.starting(day(today))
-  } else {
-    days(first, first + rng.below(90))
-  }
-
-  Correction { license: u64(license), period, count: u64(rng.below(5000)) }
-}
 
 fn any_number(edit rng: random.Rng) -> u64 {
   match rng.below(4) {
@@ -141,8 +131,7 @@ test "a license that's summarized again, after each of several large commits" {
 }
 
 test "a disk that the first release wrote still opens, and takes more commits" {
-  write_disk(first_format)
-  var rng = random.new(1), asker = random.new(2), plain = Plain(), store = Store.open()
+  var rng = random.new(1), asker = random.new(2), plain = Plain(), store = store_of(first_format)
   migrates_first = each(false, true)
   for round in 0..12 {
     size = if round == 4 { 170 } else { 60 }
@@ -163,8 +152,7 @@ fn every_trail(edit store: Store) -> List<List<Version>> {
 test "a crash while that disk is converted neither drops nor doubles a row" {
   var original = SimulatedDisk.new()
   before = with Drive = edit original {
-    write_disk(first_format)
-    var store = Store.open()
+    var store = store_of(first_format)
     every_trail(edit store)
   }
 
@@ -235,7 +223,7 @@ test "of several tries at a commit, only the latest can turn out to be saved" (s
   var rng = random.new(seed), original = SimulatedDisk.new()
   is_first_format = each(false, true)
   with Drive = edit original {
-    if is_first_format { write_disk(first_format) } else { _ = Store.create(log_pages: 4) }
+    if is_first_format { restore(first_format) } else { _ = Store.create(log_pages: 4) }
   }
 
   for _ in 0..10 {

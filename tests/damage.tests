@@ -2,8 +2,8 @@
 import random
 import whenknown { Damaged, Period, Store }
 import ../drive { Drive, DriveError, PageNumber, SimulatedDisk, page_size }
-import ./helpers { any_corrections, any_start, commit_any, every_step }
 import ./helpers/dates { date, day }
+import ./helpers/random_records { any_corrections, any_start, commit_any, every_step }
 import ./helpers/story { amended, april_count, correct_spring, january_store, signed }
 
 with Drive = SimulatedDisk.new()

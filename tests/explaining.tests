@@ -2,8 +2,9 @@
 import whenknown { Correction, Damaged, Step, Store }
 import ../drive { Drive, DriveError, SimulatedDisk }
 import ../engine/layout
-import ./helpers { write_disk }
+import ./helpers/backups { back_up, disk_of }
 import ./helpers/dates { on, span }
+import ./helpers/earlier_builds { is_open_to_builds_of, store_from_before_reasons }
 import ./helpers/story {
   amended, april, correct_june, difference, explained_store, filing, june, settle, spring, step,
   year, years_steps,
@@ -11,7 +12,7 @@ import ./helpers/story {
 
 with Drive = SimulatedDisk.new()
 
-fn expect_case_1(edit store: Store, first_reason: Text?, second_reason: Text?) {
+fn expect_spring_explained(edit store: Store, first_reason: Text?, second_reason: Text?) {
   expect store.differences(span("04-01", "06-30"), filing)
     == [difference(4711, span("04-01", "05-31"), 500, 450)]
   expect store.differences(span("06-01", "12-31"), filing).is_empty()
@@ -21,7 +22,7 @@ fn expect_case_1(edit store: Store, first_reason: Text?, second_reason: Text?) {
 
 test "1: a split row's leftovers are neither differences nor steps" {
   var store = explained_store()
-  expect_case_1(edit store, "계약 C-17", "Amendment 3")
+  expect_spring_explained(edit store, "계약 C-17", "Amendment 3")
 }
 
 test "2: the moments have to be sealed and in order, and equal ones give nothing" {
@@ -128,56 +129,21 @@ test "6: a reason of 301 bytes refuses the whole commit, and one of 300 is kept"
   expect store.explanation(4711, may, amended) == [step("10-01", may, 450, 300, longest)]
 }
 
-// The first release and the last build with no reasons each made the two starting commits, with a
-// log of one page, and migrated. The builds between them wrote the same bytes as the last.
-const first_spring: [u8] = embed "first_spring.disk"
-const second_spring: [u8] = embed "second_spring.disk"
-
-pub fn earlier_store() -> Store {
-  write_disk(if each(false, true) { first_spring } else { second_spring })
-  Store.open()
-}
-
 test "8: an earlier build's disk explains its history, and takes new reasons" {
-  var store = earlier_store()
-  expect_case_1(edit store, none, none)
+  var store = store_from_before_reasons()
+  expect_spring_explained(edit store, none, none)
   settle(edit store)
-  expect_case_1(edit store, none, none)
+  expect_spring_explained(edit store, none, none)
   correct_june(edit store)
   settle(edit store)
   expect store.explanation(4711, year, filing)
     == [step("09-14", spring, 500, 450, none), step("10-01", june, 500, 450, "Amendment 4")]
 }
 
-// A build goes by a whole copy of the header whose magic it knows. With none, it reports damage and
-// writes nothing.
-pub fn is_open_to(magics: [Str]) -> Bool {
-  var bytes = layout.blank_page()
-  for page in 0..u32(2) {
-    Drive.read(page, edit bytes)
-    is_known = magics.any(magic => bytes[4..].starts_with(magic))
-    if is_known and layout.is_stamped(page, bytes) { return true }
-  }
-
-  false
-}
-
-fn is_open_to_earlier_builds() -> Bool { is_open_to(["WHENKNW1", "WHENKNW2"]) }
-
-pub fn copy_of_disk() -> SimulatedDisk {
-  var disk = SimulatedDisk.new(), bytes = layout.blank_page()
-  for page in 0..u32(Drive.size()) {
-    Drive.read(page, edit bytes)
-    with Drive = edit disk { Drive.write(page, bytes) }
-  }
-
-  disk
-}
-
 test "7: a power cut in a commit or its migration leaves all of its reasons, or no commit" {
   // On an earlier build's disk, these are the first reasons.
-  _ = if each(false, true) { earlier_store() } else { explained_store() }
-  original = copy_of_disk()
+  _ = if each(false, true) { store_from_before_reasons() } else { explained_store() }
+  original = disk_of(back_up())
   for calls in 0..100 {
     var disk = copy original, is_acknowledged = false, has_finished = false
     var store = with Drive = edit disk { Store.open() }
@@ -204,10 +170,10 @@ test "7: a power cut in a commit or its migration leaves all of its reasons, or 
 }
 
 fn expect_all_or_nothing(is_acknowledged: Bool) {
-  was_open_to_earlier_builds = is_open_to_earlier_builds()
+  was_open_to_earlier_builds = is_open_to_builds_of(:packed)
   var store = Store.open()
   if store.sealed_through() == on("10-01") {
-    expect not was_open_to_earlier_builds and not is_open_to_earlier_builds()
+    expect not was_open_to_earlier_builds and not is_open_to_builds_of(:packed)
     return expect_case_5(edit store)
   }
 
@@ -240,25 +206,25 @@ test "7: damage to any page is reported, or leaves each step its reason" {
 }
 
 test "a disk is open to earlier builds until it has a reason or migrates, and never after" {
-  var store = earlier_store(), old_copy = layout.blank_page()
+  var store = store_from_before_reasons(), old_copy = layout.blank_page()
   store.correct(on("09-15"), 4712, june, 1, reason: "")
   expect store.correct(on("09-15"), 4712, june, 1, reason: "A") fails :not_later
-  expect is_open_to_earlier_builds()
+  expect is_open_to_builds_of(:packed)
 
   Drive.read(1, edit old_copy)
   if each(false, true) {
     store.migrate()
-    expect not is_open_to(["WHENKNW1", "WHENKNW2", "WHENKNW3", "WHENKNW4"])
+    expect not is_open_to_builds_of(:with_rewordings)
   }
 
   correct_june(edit store)
   settle(edit store)
-  expect not is_open_to_earlier_builds()
+  expect not is_open_to_builds_of(:packed)
 
   // Opening the store mends an old copy of the header, even if that's the one it goes by.
   Drive.write(1, old_copy)
   store = Store.open()
-  expect not is_open_to_earlier_builds()
+  expect not is_open_to_builds_of(:packed)
   expect store.explanation(4711, june, filing) == [step("10-01", june, 500, 450, "Amendment 4")]
 }
 

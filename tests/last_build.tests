@@ -4,16 +4,12 @@ import random
 import time { Date }
 import whenknown { Correction, Period, Store }
 import ../drive { Drive, DriveError, SimulatedDisk }
-import ./explaining { copy_of_disk, is_open_to }
-import ./helpers { write_disk }
+import ./helpers/backups { back_up, disk_of }
 import ./helpers/dates { date, moment, period }
+import ./helpers/earlier_builds { fourth_monthly, is_open_to_builds_of, store_of }
 import ./helpers/plain { Plain }
 
 with Drive = SimulatedDisk.new()
-
-// That build made the first 107 monthly commits with a log of 9 pages, and migrated before the
-// last.
-const fourth_monthly: [u8] = embed "fourth_monthly.disk"
 
 const spring = period("2018-03-01", "2018-05-31")
 const license_count = 30
@@ -54,8 +50,7 @@ fn plain_of(months: Int) -> Plain {
 }
 
 fn store_after_next_commit() -> Store {
-  write_disk(fourth_monthly)
-  var store = Store.open()
+  var store = store_of(fourth_monthly)
   (at, corrections) = monthly_commit(107)
   store.commit(at, corrections)
   store
@@ -69,8 +64,7 @@ fn report_pages(days: Period, known_at: Moment?) -> Int {
 }
 
 test "it has the same answers before and after it's migrated, and as its periods end" {
-  write_disk(fourth_monthly)
-  var rng = random.new(1), plain = plain_of(107), store = Store.open()
+  var rng = random.new(1), plain = plain_of(107), store = store_of(fourth_monthly)
   plain.expect_same(edit store, edit rng, 10)
   for month in [107, 108, 119, 131, 143] {
     (at, corrections) = monthly_commit(month)
@@ -92,7 +86,7 @@ test "its reports are cheaper after a commit and a migration" {
 
 test "a crash in that migration changes no answer, and once it's done that build is shut out" {
   _ = store_after_next_commit()
-  (original, plain) = (copy_of_disk(), plain_of(108))
+  (original, plain) = (disk_of(back_up()), plain_of(108))
   var rng = random.new(1)
   for calls in 0..1000 {
     var disk = copy original, has_finished = true
@@ -108,7 +102,7 @@ test "a crash in that migration changes no answer, and once it's done that build
       plain.expect_same(edit store, edit rng, 1)
       store.migrate()
       plain.expect_same(edit store, edit rng, 1)
-      expect not is_open_to(["WHENKNW1", "WHENKNW2", "WHENKNW3", "WHENKNW4"])
+      expect not is_open_to_builds_of(:with_rewordings)
     }
 
     if has_finished { return }

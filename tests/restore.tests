@@ -2,22 +2,13 @@
 // are in 2026.
 import random
 import whenknown { Correction, Period, Store }
-import ../drive { Drive, DriveError, SimulatedDisk, page_size }
-import ./explaining { copy_of_disk }
-import ./helpers { any_start, write_disk }
+import ../drive { Drive, DriveError, SimulatedDisk }
+import ./helpers/backups { back_up, disk_of, restore }
 import ./helpers/dates { day, days, on }
+import ./helpers/random_records { any_start }
 import ./helpers/story { amended, april_count, correct_spring, january_store, spring }
 
 with Drive = SimulatedDisk.new()
-
-pub fn back_up() -> List<u8> {
-  var image = List.filled(Drive.size() * page_size, u8(0))
-  for page in 0..Drive.size() {
-    Drive.read(u32(page), edit image[page * page_size..][..page_size])
-  }
-
-  image
-}
 
 fn september_store() -> Store {
   var store = january_store(log_pages: 4096)
@@ -57,7 +48,7 @@ test "1, 2: a store is refused if another has committed in place of its own comm
     a.correct(on("09-15"), 1, spring, 111)
   }
 
-  write_disk(backup)
+  restore(backup)
   var b = Store.open()
   day = each("09-16", "09-15")
   b.correct(on(day), 2, spring, 222)
@@ -69,7 +60,7 @@ test "2: so it is if the other has only sealed" {
   var a = september_store()
   backup = back_up()
   a.correct(on("09-15"), 1, spring, 111)
-  write_disk(backup)
+  restore(backup)
   var b = Store.open()
   b.seal(on("09-16"))
   expect_refused(edit a)
@@ -81,7 +72,7 @@ test "2: so it is if their moments and their last commits are the same" {
   backup = back_up()
   a.correct(on("09-15"), 1, spring, 111)
   a.correct(on("09-16"), 4, spring, 7)
-  write_disk(backup)
+  restore(backup)
   var b = Store.open()
   b.correct(on("09-15"), 2, spring, 222)
   b.correct(on("09-16"), 4, spring, 7)
@@ -93,7 +84,7 @@ test "so it is if the other only began to make the very same commit" {
   var a = september_store()
   backup = back_up()
   a.commit(on("09-15"), large_commit())
-  write_disk(backup)
+  restore(backup)
   var b = Store.open()
   Drive.fail_after(3)  // The header's first copy is written, and the commit's first page.
   expect b.commit(on("09-15"), large_commit()) fails :failed
@@ -107,7 +98,7 @@ test "a store doesn't go by a commit or a migration that a restore has undone" {
   backup = back_up()
   a.correct(on("09-15"), 1, spring, 111)
   a.migrate()
-  write_disk(backup)
+  restore(backup)
   expect a.seal(on("09-15")) fails :must_reopen
   expect a.correct(on("09-15"), 1, spring, 111) fails :must_reopen
   expect a.reword(on("09-15"), 4711, amended, spring, "A") fails :must_reopen
@@ -140,7 +131,7 @@ test "whatever is restored, a store only writes after the commits that it knows"
     backup = back_up()
     undone = List.filled_by(rng.below(4), _ => any_call(edit rng))
     for call in undone { make(edit a, call, first) }
-    write_disk(backup)
+    restore(backup)
 
     // The other store makes much the same calls, and the disk may fail in the last.
     var b = Store.open()
@@ -153,7 +144,7 @@ test "whatever is restored, a store only writes after the commits that it knows"
     }
 
     Drive.resume()
-    var disk = copy_of_disk()
+    var disk = disk_of(back_up())
     (sealed, saved) = with Drive = edit disk {
       var store = Store.open()
       (store.sealed_through(), store.report(Period.always()))

@@ -2,9 +2,11 @@
 import whenknown { Correction, Damaged, Period, Step, Store }
 import ../drive { Drive, DriveError, SimulatedDisk, page_size }
 import ../engine/layout
-import ./explaining { copy_of_disk, earlier_store, is_open_to }
-import ./helpers { write_disk }
+import ./helpers/backups { back_up, disk_of }
 import ./helpers/dates { moment, on, period, span }
+import ./helpers/earlier_builds {
+  is_open_to_builds_of, store_from_before_reasons, store_of, third_spring,
+}
 import ./helpers/story {
   amended, april, correct_spring, difference, explained_store, filing, january_store, june,
   reword_spring, settle, signed, spring, step, year, years_steps,
@@ -81,25 +83,14 @@ test "5: a rewording that's refused writes nothing, even to mend the header" {
   expect store.explanation(4711, year) == years_steps("계약 C-17", "Amendment 3")
 }
 
-// The last build with no rewordings made the two starting commits, with a log of one page, and
-// migrated between them.
-const third_spring: [u8] = embed "third_spring.disk"
-
-fn last_builds_store() -> Store {
-  write_disk(third_spring)
-  Store.open()
-}
-
-fn is_open_to_earlier_builds() -> Bool { is_open_to(["WHENKNW1", "WHENKNW2", "WHENKNW3"]) }
-
 test "6: a power cut in a rewording or its migration leaves all of it or none" {
   var store = match each(0..3) {
     0 => explained_store()
-    1 => last_builds_store()
-    else => earlier_store()
+    1 => store_of(third_spring)
+    else => store_from_before_reasons()
   }
 
-  (original, before) = (copy_of_disk(), store.explanation(4711, year))
+  (original, before) = (disk_of(back_up()), store.explanation(4711, year))
   for calls in 0..100 {
     var disk = copy original, is_acknowledged = false, has_finished = false
     store = with Drive = edit disk { Store.open() }
@@ -126,11 +117,11 @@ test "6: a power cut in a rewording or its migration leaves all of it or none" {
 }
 
 fn expect_all_or_nothing(before: [Step], is_acknowledged: Bool) {
-  was_open_to_earlier_builds = is_open_to_earlier_builds()
+  was_open_to_earlier_builds = is_open_to_builds_of(:with_reasons)
   var store = Store.open()
   expect store.explanation(4711, year, later: amended) == before
   if store.sealed_through() == on("10-01") {
-    expect not was_open_to_earlier_builds and not is_open_to_earlier_builds()
+    expect not was_open_to_earlier_builds and not is_open_to_builds_of(:with_reasons)
     expect store.explanation(4711, year) == years_steps(before[0].reason, "Amendment 8")
   } else {
     expect not is_acknowledged and store.sealed_through() == amended
@@ -138,7 +129,7 @@ fn expect_all_or_nothing(before: [Step], is_acknowledged: Bool) {
 }
 
 test "7: the steps on an earlier build's disk can be reworded" {
-  var store = earlier_store()
+  var store = store_from_before_reasons()
   reword_spring(edit store)
   settle(edit store)
   expect store.explanation(4711, year) == years_steps(none, "Amendment 8")
@@ -180,7 +171,7 @@ test "a disk keeps its format until its first rewording" {
   var store = january_store(reason: "계약 C-17")
   correct_spring(edit store, reason: "Amendment 3")
   expect store.reword(on("10-01"), 4711, amended, june, "A") fails :no_such_step
-  expect is_open_to_earlier_builds()
+  expect is_open_to_builds_of(:with_reasons)
 }
 
 test "reasons have the last build's bytes, in the log and in their leaves" {
@@ -207,13 +198,13 @@ test "after a rewording, nothing opens the disk to earlier builds again" {
   Drive.read(1, edit old_copy)
   reword_spring(edit store)
   store.correct(on("10-02"), 4712, june, 1, reason: "A")
-  expect not is_open_to_earlier_builds()
+  expect not is_open_to_builds_of(:with_reasons)
 
   // Opening the store mends an old copy of the header, even if that's the one it goes by.
   if each(false, true) { store.migrate() }
   Drive.write(1, old_copy)
   store = Store.open()
-  expect not is_open_to_earlier_builds()
+  expect not is_open_to_builds_of(:with_reasons)
   expect store.explanation(4711, year) == years_steps("계약 C-17", "Amendment 8")
 }
 

@@ -3,8 +3,8 @@ import random
 import time
 import whenknown { Correction, Damaged, Fact, Period, Store, Version }
 import ../drive { Drive, DriveError, PageNumber, SimulatedDisk, page_size }
-import ./helpers { second_format, write_disk }
 import ./helpers/dates { date, day, days, moment, period, tick }
+import ./helpers/earlier_builds { second_format, store_of }
 import ./helpers/story { april_count, correct_spring }
 
 with Drive = SimulatedDisk.new()
@@ -341,8 +341,7 @@ test "a dropped write is reported or harmless" {
 }
 
 test "a disk with a packed log from an earlier build still opens, and takes more commits" {
-  write_disk(second_format)
-  var store = Store.open()
+  var store = store_of(second_format)
   expect store.sealed_through() == moment("2062-09-14") and april_count(edit store) == 450
   if each(false, true) { store.migrate() }
   correct_spring(edit store, moment("2062-09-15"), 400)

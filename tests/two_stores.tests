@@ -2,10 +2,10 @@
 import random
 import whenknown { Damaged, Fact, Period, Step, Store }
 import ../drive { Drive, DriveError, SimulatedDisk, page_size }
-import ./helpers { any_start, commit_any, every_step, write_disk }
+import ./helpers/backups { back_up, restore }
 import ./helpers/dates { day, on }
+import ./helpers/random_records { any_start, commit_any, every_step }
 import ./helpers/story { amended, april_count, correct_spring, january_store, signed, spring }
-import ./restore { back_up }
 
 with Drive = SimulatedDisk.new()
 
@@ -201,7 +201,7 @@ test "on a sound disk, a store that's behind answers as before or is told to ope
   var left_open = List<Caller>(), backups = List<List<u8>>()
   for _ in 0..8 {
     if rng.chance(0.3) and rng.choice(backups) is some(backup) {
-      write_disk(backup)
+      restore(backup)
       a = Store.open()
     }
 

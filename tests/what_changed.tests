@@ -3,9 +3,9 @@ import random
 import time { Date }
 import whenknown { Correction, Period, Step, Store }
 import ../drive { Drive, SimulatedDisk }
-import ./helpers { any_reason }
 import ./helpers/dates { day, tick }
 import ./helpers/model { Model, Rewording }
+import ./helpers/random_records { any_reason }
 
 with Drive = SimulatedDisk.new()
 

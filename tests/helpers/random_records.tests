@@ -1,26 +1,13 @@
+// Random stores and commits.
 import random
-import whenknown { Correction, Step, Store }
-import ../drive { Drive, page_size }
-import ./helpers/dates { days }
-
-// The first release wrote this with a log of 4 pages, from the first six commits of a test in
-// agreement.tests, and migrated before the third and the fifth.
-pub const first_format: [u8] = embed "first_format.disk"
-
-// The last build whose header didn't count the log's commits wrote this, with a log of 4 pages. It
-// migrated the January record of the story, corrected the spring, and sealed through 2062-09-14.
-pub const second_format: [u8] = embed "second_format.disk"
-
-pub fn write_disk(image: [u8]) {
-  for page in 0..image.size / page_size { Drive.write(u32(page), image.chunk(page, page_size)) }
-  Drive.flush()
-}
+import whenknown { Correction, Period, Step, Store }
+import ./dates { day, days }
+import ./earlier_builds { first_format, second_format, store_of }
 
 // A new store or one from an earlier build. Its log is pages 2 through 5.
 pub fn any_start(edit rng: random.Rng) -> Store {
   if rng.chance(0.5) { return Store.create(log_pages: 4) }
-  write_disk(if rng.chance(0.5) { first_format } else { second_format })
-  Store.open()
+  store_of(if rng.chance(0.5) { first_format } else { second_format })
 }
 
 // A seal, a commit that shares a page of the log, or one that needs two pages.
@@ -53,4 +40,16 @@ pub fn commit_any(edit store: Store, at: Moment, edit rng: random.Rng) {
 // The steps of each license that `any_corrections` names.
 pub fn every_step(edit store: Store) -> List<Step> {
   List.filled_by(20, license => store.explanation(u64(license), days(0, 9))).flatten()
+}
+
+// Mostly a count from today on, and otherwise one for up to 90 days of the last 13 months.
+pub fn usual_correction(edit rng: random.Rng, license: Int, today: Int) -> Correction {
+  first = today - rng.between(1, 396)
+  period = if rng.chance(0.7) {
+    Period.starting(day(today))
+  } else {
+    days(first, first + rng.below(90))
+  }
+
+  Correction { license: u64(license), period, count: u64(rng.below(5000)) }
 }
