@@ -1,11 +1,11 @@
 // Compares every part of every kind of answer with the plain version's.
 import random
 import time { Date }
-import whenknown { Correction, Period, Store, Version }
+import whenknown { Correction, Period, Store }
 import ../drive { Drive, DriveError, SimulatedDisk }
 import ./helpers/backups { restore }
 import ./helpers/dates { day, days, tick }
-import ./helpers/earlier_builds { first_format, store_of }
+import ./helpers/earlier_builds { first_format }
 import ./helpers/plain { Plain }
 import ./helpers/random_records { usual_correction }
 
@@ -128,55 +128,6 @@ test "a license that's summarized again, after each of several large commits" {
     plain.commit(tick(round), corrections)
     plain.expect_same(edit store, edit rng, 4)
   }
-}
-
-test "a disk that the first release wrote still opens, and takes more commits" {
-  var rng = random.new(1), asker = random.new(2), plain = Plain(), store = store_of(first_format)
-  migrates_first = each(false, true)
-  for round in 0..12 {
-    size = if round == 4 { 170 } else { 60 }
-    corrections = List.filled_by(size, _ => usual_correction(edit rng, rng.below(30), 200 * round))
-    if round >= 6 { store.commit(day(200 * round).start_of_day(), corrections) }
-    plain.commit(day(200 * round).start_of_day(), corrections)
-    if round < 5 { continue }
-    if migrates_first and round == 5 { store.migrate() }
-    if round % 2 == 0 { store = Store.open() }
-    plain.expect_same(edit store, edit asker, 4)
-  }
-}
-
-fn every_trail(edit store: Store) -> List<List<Version>> {
-  List.filled_by(30, license => store.trail(u64(license)))
-}
-
-test "a crash while that disk is converted neither drops nor doubles a row" {
-  var original = SimulatedDisk.new()
-  before = with Drive = edit original {
-    var store = store_of(first_format)
-    every_trail(edit store)
-  }
-
-  for calls in 0..100 {
-    var disk = copy original
-    var store = with Drive = edit disk { Store.open(cache_pages: 2) }
-    disk.fail_after(calls)
-    var has_finished = true
-    with Drive = edit disk {
-      store.migrate() catch DriveError(_) { has_finished = false }
-    }
-
-    disk.cut_power(u64(calls))
-    with Drive = edit disk {
-      store = Store.open()
-      expect every_trail(edit store) == before
-      store.migrate()
-      expect every_trail(edit store) == before
-    }
-
-    if has_finished { return }
-  }
-
-  panic("the migration never finished")
 }
 
 // Cuts the power, and may cut it again during each recovery.

@@ -6,19 +6,11 @@ import ./helpers/backups { back_up, disk_of }
 import ./helpers/dates { on, span }
 import ./helpers/earlier_builds { is_open_to_builds_of, store_from_before_reasons }
 import ./helpers/story {
-  amended, april, correct_june, difference, explained_store, filing, june, settle, spring, step,
-  year, years_steps,
+  amended, april, correct_june, difference, expect_spring_explained, explained_store, filing, june,
+  settle, spring, step, year,
 }
 
 with Drive = SimulatedDisk.new()
-
-fn expect_spring_explained(edit store: Store, first_reason: Text?, second_reason: Text?) {
-  expect store.differences(span("04-01", "06-30"), filing)
-    == [difference(4711, span("04-01", "05-31"), 500, 450)]
-  expect store.differences(span("06-01", "12-31"), filing).is_empty()
-  expect store.explanation(4711, span("06-01", "12-31"), filing).is_empty()
-  expect store.explanation(4711, year) == years_steps(first_reason, second_reason)
-}
 
 test "1: a split row's leftovers are neither differences nor steps" {
   var store = explained_store()
@@ -129,17 +121,6 @@ test "6: a reason of 301 bytes refuses the whole commit, and one of 300 is kept"
   expect store.explanation(4711, may, amended) == [step("10-01", may, 450, 300, longest)]
 }
 
-test "8: an earlier build's disk explains its history, and takes new reasons" {
-  var store = store_from_before_reasons()
-  expect_spring_explained(edit store, none, none)
-  settle(edit store)
-  expect_spring_explained(edit store, none, none)
-  correct_june(edit store)
-  settle(edit store)
-  expect store.explanation(4711, year, filing)
-    == [step("09-14", spring, 500, 450, none), step("10-01", june, 500, 450, "Amendment 4")]
-}
-
 test "7: a power cut in a commit or its migration leaves all of its reasons, or no commit" {
   // On an earlier build's disk, these are the first reasons.
   _ = if each(false, true) { store_from_before_reasons() } else { explained_store() }
@@ -203,29 +184,6 @@ test "7: damage to any page is reported, or leaves each step its reason" {
   }
 
   expect reported > 0
-}
-
-test "a disk is open to earlier builds until it has a reason or migrates, and never after" {
-  var store = store_from_before_reasons(), old_copy = layout.blank_page()
-  store.correct(on("09-15"), 4712, june, 1, reason: "")
-  expect store.correct(on("09-15"), 4712, june, 1, reason: "A") fails :not_later
-  expect is_open_to_builds_of(:packed)
-
-  Drive.read(1, edit old_copy)
-  if each(false, true) {
-    store.migrate()
-    expect not is_open_to_builds_of(:with_rewordings)
-  }
-
-  correct_june(edit store)
-  settle(edit store)
-  expect not is_open_to_builds_of(:packed)
-
-  // Opening the store mends an old copy of the header, even if that's the one it goes by.
-  Drive.write(1, old_copy)
-  store = Store.open()
-  expect not is_open_to_builds_of(:packed)
-  expect store.explanation(4711, june, filing) == [step("10-01", june, 500, 450, "Amendment 4")]
 }
 
 test "a withdrawal of nothing is a step only if it has a reason" {

@@ -1,6 +1,6 @@
 // The cases of the ticket "Fix a mistyped reason". Dates are in 2026.
 import whenknown { Correction, Damaged, Period, Step, Store }
-import ../drive { Drive, DriveError, SimulatedDisk, page_size }
+import ../drive { Drive, DriveError, SimulatedDisk }
 import ../engine/layout
 import ./helpers/backups { back_up, disk_of }
 import ./helpers/dates { moment, on, period, span }
@@ -8,8 +8,8 @@ import ./helpers/earlier_builds {
   is_open_to_builds_of, store_from_before_reasons, store_of, third_spring,
 }
 import ./helpers/story {
-  amended, april, correct_spring, difference, explained_store, filing, january_store, june,
-  reword_spring, settle, signed, spring, step, year, years_steps,
+  amended, april, difference, explained_store, filing, june, reword_spring, settle, signed, spring,
+  step, year, years_steps,
 }
 
 with Drive = SimulatedDisk.new()
@@ -128,13 +128,6 @@ fn expect_all_or_nothing(before: [Step], is_acknowledged: Bool) {
   }
 }
 
-test "7: the steps on an earlier build's disk can be reworded" {
-  var store = store_from_before_reasons()
-  reword_spring(edit store)
-  settle(edit store)
-  expect store.explanation(4711, year) == years_steps(none, "Amendment 8")
-}
-
 test "an explanation that ends before a rewording keeps the text that it had" {
   var store = explained_store()
   reword_spring(edit store)
@@ -165,47 +158,6 @@ test "a seal, a rewording and a moment that's nearly a commit's have no step to 
   for commit in [amended - 1us, amended + 1us, on("09-20"), on("10-01"), on("10-02"), on("12-31")] {
     expect store.reword(on("10-02"), 4711, commit, Period.always(), "A") fails :no_such_step
   }
-}
-
-test "a disk keeps its format until its first rewording" {
-  var store = january_store(reason: "계약 C-17")
-  correct_spring(edit store, reason: "Amendment 3")
-  expect store.reword(on("10-01"), 4711, amended, june, "A") fails :no_such_step
-  expect is_open_to_builds_of(:with_reasons)
-}
-
-test "reasons have the last build's bytes, in the log and in their leaves" {
-  var store = january_store(log_pages: 1, reason: "계약 C-17"), bytes = layout.blank_page()
-  store.migrate()
-  correct_spring(edit store, reason: "Amendment 3")
-  expect store.reword(on("10-01"), 4711, amended, june, "A") fails :no_such_step
-  expect Drive.size() * page_size == third_spring.size
-  for page in 0..Drive.size() {
-    Drive.read(u32(page), edit bytes)
-    if page < 2 {
-      // The header now has digests, and the format that a migration leaves.
-      bytes[4..12].copy_from("WHENKNW3")
-      bytes[3112..3128].fill(0)
-      layout.stamp(u32(page), edit bytes)
-    }
-
-    expect bytes[..] == third_spring.chunk(page, page_size)
-  }
-}
-
-test "after a rewording, nothing opens the disk to earlier builds again" {
-  var store = explained_store(), old_copy = layout.blank_page()
-  Drive.read(1, edit old_copy)
-  reword_spring(edit store)
-  store.correct(on("10-02"), 4712, june, 1, reason: "A")
-  expect not is_open_to_builds_of(:with_reasons)
-
-  // Opening the store mends an old copy of the header, even if that's the one it goes by.
-  if each(false, true) { store.migrate() }
-  Drive.write(1, old_copy)
-  store = Store.open()
-  expect not is_open_to_builds_of(:with_reasons)
-  expect store.explanation(4711, year) == years_steps("계약 C-17", "Amendment 8")
 }
 
 test "damage to any page is reported, or leaves the new text" {

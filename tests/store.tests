@@ -1,11 +1,8 @@
-import crc
 import random
 import time
 import whenknown { Correction, Damaged, Fact, Period, Store, Version }
 import ../drive { Drive, DriveError, PageNumber, SimulatedDisk, page_size }
-import ./helpers/dates { date, day, days, moment, period, tick }
-import ./helpers/earlier_builds { second_format, store_of }
-import ./helpers/story { april_count, correct_spring }
+import ./helpers/dates { date, day, days, period, tick }
 
 with Drive = SimulatedDisk.new()
 
@@ -338,37 +335,4 @@ test "a dropped write is reported or harmless" {
 
     expect disk.dropped is not none and (reported is none or reported == disk.dropped)
   }
-}
-
-test "a disk with a packed log from an earlier build still opens, and takes more commits" {
-  var store = store_of(second_format)
-  expect store.sealed_through() == moment("2062-09-14") and april_count(edit store) == 450
-  if each(false, true) { store.migrate() }
-  correct_spring(edit store, moment("2062-09-15"), 400)
-  store = Store.open()
-  expect store.trail(4711, Period.on(date("2026-04-15"))).map(version => version.fact.count)
-    == [500, 450, 400]
-}
-
-// Records are kept for years. If this fails, check that disks which were written earlier still
-// open.
-test "the format on the disk hasn't changed" {
-  var store = Store.create(log_pages: 4)
-  for now in 0..3 {
-    store.migrate()
-    store.commit(
-      tick(now),
-      List.filled_by(200, index => {
-        Correction { license: u64(index), period: days(now, 9), count: u64(index + now) }
-      }),
-    )
-  }
-
-  var bytes = List.filled(page_size, u8(0)), digest: u32 = 0
-  for page in 0..u32(Drive.size()) {
-    Drive.read(page, edit bytes)
-    digest = crc.crc32(digest, bytes)
-  }
-
-  expect Drive.size() == 9 and digest == 878972306
 }

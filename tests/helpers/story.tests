@@ -61,3 +61,12 @@ pub fn difference(license: u64, days: Period, before: u64?, after: u64?) -> Diff
 pub fn years_steps(first_reason: Text?, second_reason: Text?) -> List<Step> {
   [step("01-05", year, none, 500, first_reason), step("09-14", spring, 500, 450, second_reason)]
 }
+
+// The spring is all that has changed since the filing.
+pub fn expect_spring_explained(edit store: Store, first_reason: Text?, second_reason: Text?) {
+  expect store.differences(span("04-01", "06-30"), filing)
+    == [difference(4711, span("04-01", "05-31"), 500, 450)]
+  expect store.differences(span("06-01", "12-31"), filing).is_empty()
+  expect store.explanation(4711, span("06-01", "12-31"), filing).is_empty()
+  expect store.explanation(4711, year) == years_steps(first_reason, second_reason)
+}
