@@ -4,6 +4,7 @@ import ./drive { SimulatedDisk }
 import ./engine/inspection { inspect, inspect_shelves }
 import ./engine/space { accounts_for }
 import ./tests/helpers/dates
+import ./tests/helpers/faults { crash_and_recover, crash_at_each_call, migrate_on }
 import ./tests/helpers/model { Model, Rewording }
 
 with Drive = SimulatedDisk.new()
@@ -26,6 +27,10 @@ fn with_tiny_pages(take store: Store) -> Store {
 
 fn create() -> Store { with_tiny_pages(Store.create(log_pages, cache_pages: 3)) }
 fn reopen() -> Store { with_tiny_pages(Store.open(cache_pages: 3)) }
+
+fn reopen_on(edit disk: SimulatedDisk) -> Store {
+  with Drive = edit disk { reopen() }
+}
 
 fn random_corrections(edit rng: random.Rng, size: Size) -> List<Correction> {
   List.filled_by(size, _ => {
@@ -201,11 +206,6 @@ fn filled_disk(seed: u64) -> (SimulatedDisk, List<Row>) {
   (disk, all)
 }
 
-fn Store.try_migrating(edit self) -> Bool {
-  @migrate() catch DriveError(_) { return false }
-  true
-}
-
 test "a crash at any call of a migration neither drops nor doubles a row or a reason" {
   var (filled, before) = filled_disk(u64(each(1, 2)))
   steps_before = with Drive = edit filled {
@@ -213,28 +213,17 @@ test "a crash at any call of a migration neither drops nor doubles a row or a re
     store.all_steps()
   }
 
-  power_cut = each(0..5)
-  for calls in 0..1000 {
-    var disk = copy filled
-    var store = with Drive = edit disk { reopen() }
-    disk.fail_after(calls)
-    has_finished = with Drive = edit disk { store.try_migrating() }
-    if power_cut == 0 { disk.resume() } else { disk.cut_power(u64(1000 * power_cut + calls)) }
-
-    with Drive = edit disk {
-      store = reopen()
+  try_number = each(0..5)
+  crashes = crash_at_each_call(filled, reopen_on, migrate_on, most_calls: 1000)
+  expect crashes.size > 21
+  for crash in crashes {
+    with Drive = crash.restarted(try_number) {
+      var store = reopen()
       expect store.all_rows() == before and store.all_steps() == steps_before
       store.migrate()
       expect reopen().all_rows() == before and store.all_steps() == steps_before
     }
-
-    if has_finished {
-      expect calls > 20
-      return
-    }
   }
-
-  panic("the migration never finished")
 }
 
 test "a store whose migration failed still has every row" {
@@ -253,20 +242,6 @@ test "a store whose migration failed still has every row" {
 
   expect store.migrate() fails :must_reopen
   expect reopen().all_rows() == before
-}
-
-// Crashes, and may crash again in each recovery.
-fn crash_and_recover(edit disk: SimulatedDisk, edit rng: random.Rng) -> Store {
-  loop {
-    if rng.chance(0.7) { disk.cut_power(rng.next()) } else { disk.resume() }
-    disk.fail_after(if rng.chance(0.5) { rng.below(8) } else { 1000 })
-    store = with Drive = edit disk {
-      reopen() catch DriveError(_) { continue }
-    }
-
-    disk.resume()
-    return store
-  }
 }
 
 fn Store.try_committing(edit self, at: Moment, corrections: [Correction], reasons: [Text]) -> Bool {
@@ -289,7 +264,9 @@ test "through any crashes, a commit is whole or absent, and stays if acknowledge
     disk.fail_after(rng.below(if rng.chance(0.5) { 13 } else { 200 }))
     is_acknowledged = with Drive = edit disk { store.try_committing(now, corrections, reasons) }
     disk.resume()
-    if not is_acknowledged or rng.chance(0.3) { store = crash_and_recover(edit disk, edit rng) }
+    if not is_acknowledged or rng.chance(0.3) {
+      store = crash_and_recover(edit disk, edit rng, reopen_on, power_cut_rate: 0.7)
+    }
 
     if store.sealed_through() == now {
       model.commit(now, corrections, reasons)
@@ -299,7 +276,7 @@ test "through any crashes, a commit is whole or absent, and stays if acknowledge
     }
   }
 
-  store = crash_and_recover(edit disk, edit rng)
+  store = crash_and_recover(edit disk, edit rng, reopen_on, power_cut_rate: 0.7)
   with Drive = edit disk {
     store.check_steps(model)
     expect_no_overlaps(store.all_rows())
@@ -342,7 +319,9 @@ test "through any crashes, a rewording is whole or absent, and stays if acknowle
     disk.fail_after(rng.below(if rng.chance(0.5) { 30 } else { 300 }))
     is_acknowledged = with Drive = edit disk { store.try_rewording(rewording) }
     disk.resume()
-    if not is_acknowledged or rng.chance(0.3) { store = crash_and_recover(edit disk, edit rng) }
+    if not is_acknowledged or rng.chance(0.3) {
+      store = crash_and_recover(edit disk, edit rng, reopen_on, power_cut_rate: 0.7)
+    }
 
     if store.sealed_through() == rewording.at {
       model.rewordings.push(rewording)
@@ -351,7 +330,7 @@ test "through any crashes, a rewording is whole or absent, and stays if acknowle
     }
   }
 
-  store = crash_and_recover(edit disk, edit rng)
+  store = crash_and_recover(edit disk, edit rng, reopen_on, power_cut_rate: 0.7)
   with Drive = edit disk {
     store.check_steps(model)
     expect store.all_rows() == rows_before

@@ -6,6 +6,7 @@ import ../drive { Drive, DriveError, SimulatedDisk }
 import ./helpers/backups { restore }
 import ./helpers/dates { day, days, tick }
 import ./helpers/earlier_builds { first_format }
+import ./helpers/faults { crash_and_recover, open_on }
 import ./helpers/plain { Plain }
 import ./helpers/random_records { usual_correction }
 
@@ -130,25 +131,11 @@ test "a license that's summarized again, after each of several large commits" {
   }
 }
 
-// Cuts the power, and may cut it again during each recovery.
-fn recover_from_power_cut(edit disk: SimulatedDisk, edit rng: random.Rng) -> Store {
-  loop {
-    disk.cut_power(rng.next())
-    if rng.chance(0.3) { disk.fail_after(rng.below(16)) }
-    store = with Drive = edit disk {
-      Store.open() catch DriveError(_) { continue }
-    }
-
-    disk.resume()
-    return store
-  }
-}
-
 // Tries a commit until it's saved, with a power cut each time. As a caller's retries do, the tries
 // differ in little, so what's left of one may fit another.
 fn retry_until_saved(edit disk: SimulatedDisk, edit rng: random.Rng, size: Size) {
   date = day(9000)
-  var at = date.start_of_day(), store = recover_from_power_cut(edit disk, edit rng)
+  var at = date.start_of_day(), store = crash_and_recover(edit disk, edit rng, open_on)
   var corrections = List.filled_by(size, index => {
     Correction { license: u64(1000 + index), period: Period.on(date), count: rng.next() }
   })
@@ -161,7 +148,7 @@ fn retry_until_saved(edit disk: SimulatedDisk, edit rng: random.Rng, size: Size)
       store.commit(at, corrections, is_leap_meant: true) catch DriveError(_) {}
     }
 
-    store = recover_from_power_cut(edit disk, edit rng)
+    store = crash_and_recover(edit disk, edit rng, open_on)
   }
 
   expect store.sealed_through() == at

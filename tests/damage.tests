@@ -3,6 +3,7 @@ import random
 import whenknown { Damaged, Period, Store }
 import ../drive { Drive, DriveError, PageNumber, SimulatedDisk, page_size }
 import ./helpers/dates { date, day }
+import ./helpers/faults { crash_at_each_call, open_on }
 import ./helpers/random_records { any_corrections, any_start, commit_any, every_step }
 import ./helpers/story { amended, april_count, correct_spring, january_store, signed }
 
@@ -64,54 +65,44 @@ test "damage to any set of the log's pages doesn't take back a hundred commits" 
   }
 }
 
-test "a correction that a reopened store shows as saved isn't taken back by damage" {
-  for calls in 0..100 {
-    for seed in 0..20 {
-      var disk = SimulatedDisk.new(), has_finished = true
-      var store = with Drive = edit disk { january_store(log_pages) }
-      disk.fail_after(calls)
-      with Drive = edit disk {
-        correct_spring(edit store) catch DriveError(_) { has_finished = false }
-      }
+fn january_on(edit disk: SimulatedDisk) -> Store {
+  with Drive = edit disk { january_store(log_pages) }
+}
 
-      disk.cut_power(u64(seed))
+fn correct_spring_on(edit disk: SimulatedDisk, edit store: Store) {
+  with Drive = edit disk { correct_spring(edit store) }
+}
+
+test "a correction that a reopened store shows as saved isn't taken back by damage" {
+  for crash in crash_at_each_call(SimulatedDisk.new(), january_on, correct_spring_on) {
+    for try_number in 1..=20 {
+      var disk = crash.restarted(try_number)
       found = outcome(edit disk)
       if found == :opened(amended, 450) {
         expect_spring_survives_damage(disk)
       } else {
-        expect found == :opened(signed, 500) and not has_finished
+        expect found == :opened(signed, 500) and not crash.has_finished
       }
-
-      if has_finished { return }
     }
   }
-
-  panic("the correction never finished")
 }
 
 test "a crash in a commit, and another in the recovery, never keep the store from opening" {
   var disk = SimulatedDisk.new(), rng = random.new(u64(each(0..8)))
-  var store = with Drive = edit disk { january_store(log_pages) }
+  var store = january_on(edit disk)
   disk.fail_after(each(0..8))
-  with Drive = edit disk {
-    correct_spring(edit store) catch DriveError(_) {}
-  }
-
+  correct_spring_on(edit disk, edit store) catch DriveError(_) {}
   disk.cut_power(rng.next())
-  for calls in 0..100 {
-    var again = copy disk, has_opened = true
-    again.fail_after(calls)
-    with Drive = edit again {
-      _ = Store.open() catch DriveError(_) { has_opened = false }
-    }
 
-    again.cut_power(rng.next())
+  for crash in crash_at_each_call(
+    disk,
+    (edit _) => 0,
+    (edit again, edit _) => { _ = open_on(edit again) },
+  ) {
+    var again = crash.restarted(rng.between(1, 1_000_000))
     found = outcome(edit again)
     expect found == :opened(signed, 500) or found == :opened(amended, 450)
-    if has_opened { return }
   }
-
-  panic("the store never opened")
 }
 
 test "a copy of the header that's damaged in an open store is mended before the other is at risk" {

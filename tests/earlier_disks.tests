@@ -2,13 +2,14 @@
 import random
 import time { Date }
 import whenknown { Correction, Period, Store, Version }
-import ../drive { Drive, DriveError, SimulatedDisk }
+import ../drive { Drive, SimulatedDisk }
 import ./helpers/backups { back_up, disk_of }
 import ./helpers/dates { date, day, moment, period }
 import ./helpers/earlier_builds {
   first_format, fourth_monthly, is_open_to_builds_of, second_format, store_from_before_reasons,
   store_of,
 }
+import ./helpers/faults { crash_at_each_call, migrate_on, open_on }
 import ./helpers/plain { Plain }
 import ./helpers/random_records { usual_correction }
 import ./helpers/story {
@@ -37,34 +38,21 @@ fn every_trail(edit store: Store) -> List<List<Version>> {
   List.filled_by(30, license => store.trail(u64(license)))
 }
 
+fn open_with_tiny_cache(edit disk: SimulatedDisk) -> Store {
+  with Drive = edit disk { Store.open(cache_pages: 2) }
+}
+
 test "a crash while the first release's disk is converted neither drops nor doubles a row" {
-  var original = SimulatedDisk.new()
-  before = with Drive = edit original {
-    var store = store_of(first_format)
-    every_trail(edit store)
-  }
-
-  for calls in 0..100 {
-    var disk = copy original
-    var store = with Drive = edit disk { Store.open(cache_pages: 2) }
-    disk.fail_after(calls)
-    var has_finished = true
-    with Drive = edit disk {
-      store.migrate() catch DriveError(_) { has_finished = false }
-    }
-
-    disk.cut_power(u64(calls))
-    with Drive = edit disk {
+  var store = store_of(first_format)
+  before = every_trail(edit store)
+  for crash in crash_at_each_call(disk_of(back_up()), open_with_tiny_cache, migrate_on) {
+    with Drive = crash.restarted(1) {
       store = Store.open()
       expect every_trail(edit store) == before
       store.migrate()
       expect every_trail(edit store) == before
     }
-
-    if has_finished { return }
   }
-
-  panic("the migration never finished")
 }
 
 test "a disk with a packed log from an earlier build still opens, and takes more commits" {
@@ -170,27 +158,14 @@ test "an earlier build's disk has cheaper reports after a commit and a migration
 
 test "a crash in a conversion changes no answer, and once it's done the earlier build is shut out" {
   _ = store_after_next_commit()
-  (original, plain) = (disk_of(back_up()), plain_of(108))
-  var rng = random.new(1)
-  for calls in 0..1000 {
-    var disk = copy original, has_finished = true
-    var store = with Drive = edit disk { Store.open() }
-    disk.fail_after(calls)
-    with Drive = edit disk {
-      store.migrate() catch DriveError(_) { has_finished = false }
-    }
-
-    disk.cut_power(u64(calls))
-    with Drive = edit disk {
-      store = Store.open()
+  var rng = random.new(1), plain = plain_of(108)
+  for crash in crash_at_each_call(disk_of(back_up()), open_on, migrate_on, most_calls: 1000) {
+    with Drive = crash.restarted(1) {
+      var store = Store.open()
       plain.expect_same(edit store, edit rng, 1)
       store.migrate()
       plain.expect_same(edit store, edit rng, 1)
       expect not is_open_to_builds_of(:with_rewordings)
     }
-
-    if has_finished { return }
   }
-
-  panic("the migration never finished")
 }

@@ -1,13 +1,11 @@
 // The cases of the ticket "Explain why the counts changed". Dates are in 2026.
-import whenknown { Correction, Damaged, Step, Store }
-import ../drive { Drive, DriveError, SimulatedDisk }
+import whenknown { Correction, Damaged, Store }
+import ../drive { Drive, SimulatedDisk }
 import ../engine/layout
-import ./helpers/backups { back_up, disk_of }
 import ./helpers/dates { on, span }
-import ./helpers/earlier_builds { is_open_to_builds_of, store_from_before_reasons }
 import ./helpers/story {
-  amended, april, correct_june, difference, expect_spring_explained, explained_store, filing, june,
-  settle, spring, step, year,
+  amended, april, correct_june, difference, expect_april_overruled, expect_spring_explained,
+  explained_store, filing, june, overrule_april, settle, spring, step, year,
 }
 
 with Drive = SimulatedDisk.new()
@@ -56,50 +54,11 @@ test "4: a count that's put back is no difference, and a repeat is a step if it 
   ]
 }
 
-fn commit_case_5(edit store: Store) {
-  corrections = [
-    Correction { license: 4712, period: span("04-15", "04-15"), count: 9 },
-    Correction { license: 4711, period: april, count: 400 },
-    Correction { license: 4711, period: span("04-10", "04-20"), count: none },
-    Correction { license: 4712, period: span("04-15", "04-15"), count: 0 },
-  ]
-
-  store.commit(on("10-01"), corrections, reasons: ["C", "A", "B", ""])
-}
-
-const case_5_differences = [
-  difference(4711, span("04-01", "04-09"), 450, 400),
-  difference(4711, span("04-10", "04-20"), 450, none),
-  difference(4711, span("04-21", "04-30"), 450, 400),
-  difference(4712, span("04-15", "04-15"), none, 0),
-]
-
-fn case_5_steps(license: u64) -> List<Step> {
-  if license == 4712 {
-    return [step("10-01", span("04-15", "04-15"), none, 0, none)]
-  }
-
-  [
-    step("10-01", span("04-01", "04-09"), 450, 400, "A"),
-    step("10-01", span("04-10", "04-20"), 450, none, "B"),
-    step("10-01", span("04-21", "04-30"), 450, 400, "A"),
-  ]
-}
-
-fn expect_case_5(edit store: Store) {
-  differences = store.differences(april, amended)
-  expect differences == case_5_differences
-  for license in [u64(4711), 4712] {
-    steps = store.explanation(license, april, amended)
-    expect steps == case_5_steps(license)
-  }
-}
-
 test "5: a day's reason is that of the commit's last correction to name it" {
   var store = explained_store()
-  commit_case_5(edit store)
+  overrule_april(edit store)
   settle(edit store)
-  expect_case_5(edit store)
+  expect_april_overruled(edit store)
 }
 
 test "6: a reason of 301 bytes refuses the whole commit, and one of 300 is kept" {
@@ -121,51 +80,9 @@ test "6: a reason of 301 bytes refuses the whole commit, and one of 300 is kept"
   expect store.explanation(4711, may, amended) == [step("10-01", may, 450, 300, longest)]
 }
 
-test "7: a power cut in a commit or its migration leaves all of its reasons, or no commit" {
-  // On an earlier build's disk, these are the first reasons.
-  _ = if each(false, true) { store_from_before_reasons() } else { explained_store() }
-  original = disk_of(back_up())
-  for calls in 0..100 {
-    var disk = copy original, is_acknowledged = false, has_finished = false
-    var store = with Drive = edit disk { Store.open() }
-    disk.fail_after(calls)
-    with Drive = edit disk {
-      {
-        commit_case_5(edit store)
-        is_acknowledged = true
-        store.migrate()
-        has_finished = true
-      } catch DriveError(_) {}
-    }
-
-    for seed in 0..8 {
-      var cut = copy disk
-      if seed == 0 { cut.resume() } else { cut.cut_power(u64(100 * seed + calls)) }
-      with Drive = edit cut { expect_all_or_nothing(is_acknowledged) }
-    }
-
-    if has_finished { return }
-  }
-
-  panic("the migration never finished")
-}
-
-fn expect_all_or_nothing(is_acknowledged: Bool) {
-  was_open_to_earlier_builds = is_open_to_builds_of(:packed)
-  var store = Store.open()
-  if store.sealed_through() == on("10-01") {
-    expect not was_open_to_earlier_builds and not is_open_to_builds_of(:packed)
-    return expect_case_5(edit store)
-  }
-
-  expect not is_acknowledged and store.sealed_through() == amended
-  expect store.differences(april, amended).is_empty()
-  for license in [u64(4711), 4712] { expect store.explanation(license, april, amended).is_empty() }
-}
-
 test "7: damage to any page is reported, or leaves each step its reason" {
   var store = explained_store()
-  commit_case_5(edit store)
+  overrule_april(edit store)
   if each(false, true) { store.migrate() }
 
   var whole = layout.blank_page(), reported = 0
@@ -174,7 +91,7 @@ test "7: damage to any page is reported, or leaves each step its reason" {
     Drive.damage(page, 20)
     {
       store = Store.open()
-      expect_case_5(edit store)
+      expect_april_overruled(edit store)
     } catch Damaged(e) {
       expect e.page == page
       reported += 1

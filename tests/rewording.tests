@@ -1,12 +1,8 @@
 // The cases of the ticket "Fix a mistyped reason". Dates are in 2026.
-import whenknown { Correction, Damaged, Period, Step, Store }
+import whenknown { Correction, Damaged, Period, Store }
 import ../drive { Drive, DriveError, SimulatedDisk }
 import ../engine/layout
-import ./helpers/backups { back_up, disk_of }
 import ./helpers/dates { moment, on, period, span }
-import ./helpers/earlier_builds {
-  is_open_to_builds_of, store_from_before_reasons, store_of, third_spring,
-}
 import ./helpers/story {
   amended, april, difference, explained_store, filing, june, reword_spring, settle, signed, spring,
   step, year, years_steps,
@@ -81,51 +77,6 @@ test "5: a rewording that's refused writes nothing, even to mend the header" {
   expect store.reword(moment("2027-09-15"), 4711, amended, spring, text) fails :too_far_ahead
   expect Drive.writes == writes and store.sealed_through() == amended
   expect store.explanation(4711, year) == years_steps("계약 C-17", "Amendment 3")
-}
-
-test "6: a power cut in a rewording or its migration leaves all of it or none" {
-  var store = match each(0..3) {
-    0 => explained_store()
-    1 => store_of(third_spring)
-    else => store_from_before_reasons()
-  }
-
-  (original, before) = (disk_of(back_up()), store.explanation(4711, year))
-  for calls in 0..100 {
-    var disk = copy original, is_acknowledged = false, has_finished = false
-    store = with Drive = edit disk { Store.open() }
-    disk.fail_after(calls)
-    with Drive = edit disk {
-      {
-        reword_spring(edit store)
-        is_acknowledged = true
-        store.migrate()
-        has_finished = true
-      } catch DriveError(_) {}
-    }
-
-    for seed in 0..8 {
-      var cut = copy disk
-      if seed == 0 { cut.resume() } else { cut.cut_power(u64(100 * seed + calls)) }
-      with Drive = edit cut { expect_all_or_nothing(before, is_acknowledged) }
-    }
-
-    if has_finished { return }
-  }
-
-  panic("the migration never finished")
-}
-
-fn expect_all_or_nothing(before: [Step], is_acknowledged: Bool) {
-  was_open_to_earlier_builds = is_open_to_builds_of(:with_reasons)
-  var store = Store.open()
-  expect store.explanation(4711, year, later: amended) == before
-  if store.sealed_through() == on("10-01") {
-    expect not was_open_to_earlier_builds and not is_open_to_builds_of(:with_reasons)
-    expect store.explanation(4711, year) == years_steps(before[0].reason, "Amendment 8")
-  } else {
-    expect not is_acknowledged and store.sealed_through() == amended
-  }
 }
 
 test "an explanation that ends before a rewording keeps the text that it had" {

@@ -1,6 +1,6 @@
 // The story that many tests share. On 01-05, license 4711 gets 500 seats from 2026 on. The counts
 // are filed on 06-30, and on 09-14 the spring is corrected to 450. Dates are in 2026.
-import whenknown { Difference, Period, Step, Store }
+import whenknown { Correction, Difference, Period, Step, Store }
 import ./dates { date, on, span }
 
 pub const signed = on("01-05")
@@ -69,4 +69,37 @@ pub fn expect_spring_explained(edit store: Store, first_reason: Text?, second_re
   expect store.differences(span("06-01", "12-31"), filing).is_empty()
   expect store.explanation(4711, span("06-01", "12-31"), filing).is_empty()
   expect store.explanation(4711, year) == years_steps(first_reason, second_reason)
+}
+
+// Its corrections overlap, one is a withdrawal, and the last overrules the first's reason.
+pub fn overrule_april(edit store: Store) {
+  corrections = [
+    Correction { license: 4712, period: span("04-15", "04-15"), count: 9 },
+    Correction { license: 4711, period: april, count: 400 },
+    Correction { license: 4711, period: span("04-10", "04-20"), count: none },
+    Correction { license: 4712, period: span("04-15", "04-15"), count: 0 },
+  ]
+
+  store.commit(on("10-01"), corrections, reasons: ["C", "A", "B", ""])
+}
+
+pub fn expect_april_overruled(edit store: Store) {
+  (early, middle, late) = (span("04-01", "04-09"), span("04-10", "04-20"), span("04-21", "04-30"))
+  differences = store.differences(april, amended)
+  expect differences == [
+    difference(4711, early, 450, 400),
+    difference(4711, middle, 450, none),
+    difference(4711, late, 450, 400),
+    difference(4712, span("04-15", "04-15"), none, 0),
+  ]
+
+  steps = store.explanation(4711, april, amended)
+  expect steps == [
+    step("10-01", early, 450, 400, "A"),
+    step("10-01", middle, 450, none, "B"),
+    step("10-01", late, 450, 400, "A"),
+  ]
+
+  other_steps = store.explanation(4712, april, amended)
+  expect other_steps == [step("10-01", span("04-15", "04-15"), none, 0, none)]
 }
