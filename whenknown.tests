@@ -4,7 +4,9 @@ import ./drive { SimulatedDisk }
 import ./engine/inspection { inspect, inspect_shelves }
 import ./engine/space { accounts_for }
 import ./tests/helpers/dates
-import ./tests/helpers/faults { crash_and_recover, crash_at_each_call, migrate_on }
+import ./tests/helpers/faults {
+  crash_and_recover, crash_at_each_call, damage_each_page, migrate_on,
+}
 import ./tests/helpers/model { Model, Rewording }
 
 with Drive = SimulatedDisk.new()
@@ -371,25 +373,23 @@ test "a full disk stops a migration, and it goes through once there's room" {
 test "damage to any page is reported or harmless" {
   var filled = SimulatedDisk.new(), rng = random.new(1), model = Model {}
   store = with Drive = edit filled { fill(edit rng, edit model) }
-  in_use = with Drive = edit filled {
+  in_trees = with Drive = edit filled {
     inspect_shelves(store.saved.current, tiny).pages + store.history_pages() + store.reason_pages()
   }
 
-  for page in 0..u32(filled.size()) {
-    var disk = copy filled, reported: PageNumber? = none
-    disk.damage(page, rng.below(drive.page_size))
-    with Drive = edit disk {
-      {
+  reported = damage_each_page(
+    filled,
+    () => rng.below(drive.page_size),
+    (edit disk) => {
+      with Drive = edit disk {
         var damaged = reopen()
         expect damaged.sealed_through() == tick(9)
         for moment in 0..=9 { _ = damaged.checked_answers(model, tick(moment)) }
         damaged.check_steps(model)
-      } catch Damaged(e) {
-        reported = e.page
       }
-    }
+    },
+  )
 
-    is_in_log = page == layout.first_log_page or page == layout.first_log_page + 2
-    expect reported == if in_use.has(page) or is_in_log { page } else { none }
-  }
+  in_log: List<PageNumber> = [layout.first_log_page, layout.first_log_page + 2]
+  expect reported == in_log + in_trees.sorted()
 }

@@ -2,10 +2,14 @@
 import random
 import whenknown { Damaged, Period, Store }
 import ../drive { Drive, DriveError, PageNumber, SimulatedDisk, page_size }
+import ./helpers/backups { back_up, disk_of }
 import ./helpers/dates { date, day }
-import ./helpers/faults { crash_at_each_call, open_on }
+import ./helpers/faults { crash_at_each_call, damage_each_page, open_on }
 import ./helpers/random_records { any_corrections, any_start, commit_any, every_step }
-import ./helpers/story { amended, april_count, correct_spring, january_store, signed }
+import ./helpers/story {
+  amended, april_count, correct_spring, expect_april_overruled, explained_store, january_store,
+  overrule_april, reword_spring, signed, year, years_steps,
+}
 
 with Drive = SimulatedDisk.new()
 
@@ -27,11 +31,11 @@ fn expect_kept_or_damaged(edit disk: SimulatedDisk, sealed: Moment, count: u64) 
 }
 
 fn expect_spring_survives_damage(disk: SimulatedDisk) {
-  for page in 0..u32(disk.size()) {
-    var damaged = copy disk
-    damaged.damage(page, 100)
-    expect_kept_or_damaged(edit damaged, amended, 450)
-  }
+  _ = damage_each_page(
+    disk,
+    () => 100,
+    (edit damaged) => { expect_kept_or_damaged(edit damaged, amended, 450) },
+  )
 }
 
 test "damage to one page doesn't take back the spring correction" {
@@ -42,6 +46,49 @@ test "damage to one page doesn't take back the spring correction" {
   }
 
   expect_spring_survives_damage(disk)
+}
+
+test "damage to any page is reported, or leaves each step its reason" {
+  var store = explained_store()
+  overrule_april(edit store)
+  if each(false, true) { store.migrate() }
+  reported = damage_each_page(
+    disk_of(back_up()),
+    () => 20,
+    (edit disk) => {
+      store = open_on(edit disk)
+      with Drive = edit disk { expect_april_overruled(edit store) }
+    },
+  )
+
+  expect not reported.is_empty()
+}
+
+test "damage to any page is reported, or leaves a rewording's text" {
+  var store = explained_store()
+  reword_spring(edit store)
+  if each(false, true) { store.migrate() }
+  reported = damage_each_page(
+    disk_of(back_up()),
+    () => 20,
+    (edit disk) => {
+      store = open_on(edit disk)
+      steps = with Drive = edit disk { store.explanation(4711, year) }
+      expect steps == years_steps("계약 C-17", "Amendment 8")
+    },
+  )
+
+  expect not reported.is_empty()
+}
+
+test "a rewording that needs a damaged leaf reports it, and writes nothing" {
+  var store = explained_store()
+  store.migrate()
+  store = Store.open()
+  for page in 6..u32(Drive.size()) { Drive.damage(page, 20) }
+  writes = Drive.writes
+  expect reword_spring(edit store) fails Damaged { .. }
+  expect Drive.writes == writes and store.sealed_through() == amended
 }
 
 test "damage to any set of the log's pages doesn't take back a hundred commits" {

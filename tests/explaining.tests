@@ -1,7 +1,6 @@
 // The cases of the ticket "Explain why the counts changed". Dates are in 2026.
-import whenknown { Correction, Damaged, Store }
+import whenknown { Correction, Store }
 import ../drive { Drive, SimulatedDisk }
-import ../engine/layout
 import ./helpers/dates { on, span }
 import ./helpers/story {
   amended, april, correct_june, difference, expect_april_overruled, expect_spring_explained,
@@ -78,29 +77,6 @@ test "6: a reason of 301 bytes refuses the whole commit, and one of 300 is kept"
   store.commit(on("10-01"), corrections, reasons: ["A", longest])
   settle(edit store)
   expect store.explanation(4711, may, amended) == [step("10-01", may, 450, 300, longest)]
-}
-
-test "7: damage to any page is reported, or leaves each step its reason" {
-  var store = explained_store()
-  overrule_april(edit store)
-  if each(false, true) { store.migrate() }
-
-  var whole = layout.blank_page(), reported = 0
-  for page in 0..u32(Drive.size()) {
-    Drive.read(page, edit whole)
-    Drive.damage(page, 20)
-    {
-      store = Store.open()
-      expect_april_overruled(edit store)
-    } catch Damaged(e) {
-      expect e.page == page
-      reported += 1
-    }
-
-    Drive.write(page, whole)
-  }
-
-  expect reported > 0
 }
 
 test "a withdrawal of nothing is a step only if it has a reason" {

@@ -1,7 +1,6 @@
 // The cases of the ticket "Fix a mistyped reason". Dates are in 2026.
-import whenknown { Correction, Damaged, Period, Store }
+import whenknown { Correction, Period, Store }
 import ../drive { Drive, DriveError, SimulatedDisk }
-import ../engine/layout
 import ./helpers/dates { moment, on, period, span }
 import ./helpers/story {
   amended, april, difference, explained_store, filing, june, reword_spring, settle, signed, spring,
@@ -109,40 +108,6 @@ test "a seal, a rewording and a moment that's nearly a commit's have no step to 
   for commit in [amended - 1us, amended + 1us, on("09-20"), on("10-01"), on("10-02"), on("12-31")] {
     expect store.reword(on("10-02"), 4711, commit, Period.always(), "A") fails :no_such_step
   }
-}
-
-test "damage to any page is reported, or leaves the new text" {
-  var store = explained_store()
-  reword_spring(edit store)
-  if each(false, true) { store.migrate() }
-
-  var whole = layout.blank_page(), reported = 0
-  for page in 0..u32(Drive.size()) {
-    Drive.read(page, edit whole)
-    Drive.damage(page, 20)
-    {
-      store = Store.open()
-      steps = store.explanation(4711, year)
-      expect steps == years_steps("계약 C-17", "Amendment 8")
-    } catch Damaged(e) {
-      expect e.page == page
-      reported += 1
-    }
-
-    Drive.write(page, whole)
-  }
-
-  expect reported > 0
-}
-
-test "a rewording that needs a damaged leaf reports it, and writes nothing" {
-  var store = explained_store()
-  store.migrate()
-  store = Store.open()
-  for page in 6..u32(Drive.size()) { Drive.damage(page, 20) }
-  writes = Drive.writes
-  expect reword_spring(edit store) fails Damaged { .. }
-  expect Drive.writes == writes and store.sealed_through() == amended
 }
 
 test "a store that's behind is told to open again, even about a commit that it hasn't seen" {

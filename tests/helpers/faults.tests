@@ -1,10 +1,10 @@
-// Crashes, tried at each place where they can happen.
+// Crashes and damage, tried at each place where they can happen.
 //
 // A closure's calls go to the Drive around it in the source, so each closure here is given the disk
 // that it's to use.
 import random
 import whenknown { Damaged, Refusal, Store }
-import ../../drive { Drive, DriveError, SimulatedDisk }
+import ../../drive { Drive, DriveError, PageNumber, SimulatedDisk }
 
 pub fn open_on(edit disk: SimulatedDisk) -> Store {
   with Drive = edit disk { Store.open() }
@@ -59,4 +59,24 @@ pub fn crash_and_recover(
     disk.resume()
     return store
   }
+}
+
+// Runs `check` on copies of a disk, with a byte of each page damaged in turn. Returns the pages for
+// which it reported damage, and expects it never to name another.
+pub fn damage_each_page(
+  original: SimulatedDisk,
+  offset: fn() -> Size,
+  check: fn(edit SimulatedDisk) fails DriveError | Damaged | Refusal,
+) -> List<PageNumber> {
+  var reported = List<PageNumber>()
+  for page in 0..u32(original.size()) {
+    var disk = copy original
+    disk.damage(page, offset())
+    check(edit disk) catch Damaged(e) {
+      expect e.page == page
+      reported.push(page)
+    }
+  }
+
+  reported
 }
