@@ -1,7 +1,8 @@
 // Counts the pages that reports read if counts have end dates, or an old period is corrected.
 import time { Date }
-import whenknown { Correction, Fact, Period, Store }
+import whenknown { Correction, Period, Store }
 import ../drive { Drive, SimulatedDisk }
+import ../tests/helpers/page_counts { counted_report }
 
 fn date(text: Str) -> Date { Date.parse(text) else panic("not a date: {text}") }
 fn moment(text: Str) -> Moment { date(text).start_of_day() }
@@ -16,24 +17,9 @@ fn check(name: Str, holds: Bool) {
   if not holds { panic("{name} is wrong") }
 }
 
-// Migrates, and asks a store that has just been opened.
-fn report_within(
-  limit: Int,
-  edit disk: SimulatedDisk,
-  days: Period,
-  known_at: Moment? = none,
-) -> List<Fact> {
-  var store = with Drive = edit disk {
-    var writer = Store.open()
-    writer.migrate()
-    Store.open()
-  }
-
-  before = disk.reads
-  facts = with Drive = edit disk { store.report(days, known_at) }
-  Console.print("The report on {days.first} read {disk.reads - before} pages, of {limit} allowed.")
-  check("that number of pages", disk.reads - before <= limit)
-  facts
+fn check_pages(name: Str, pages: Int, limit: Int) {
+  Console.print("{name} read {pages} pages, of {limit} allowed.")
+  check("that number of pages", pages <= limit)
 }
 
 // Each period has a commit on its first day, which gives every license a count for just that
@@ -50,6 +36,8 @@ fn count_each(periods: [Period], licenses: Int, migrates_often: Bool) -> Simulat
       store.commit(days.first.start_of_day(), corrections)
       if migrates_often { store.migrate() }
     }
+
+    store.migrate()
   }
 
   disk
@@ -57,16 +45,19 @@ fn count_each(periods: [Period], licenses: Int, migrates_often: Bool) -> Simulat
 
 fn monthly_counts(migrates_often: Bool) {
   var disk = count_each(List.filled_by(23, later => month(2024, later)), 50_000, migrates_often)
-  facts = report_within(156, edit disk, Period.on(date("2025-11-30")))
-  check("case 5's report", facts.size == 50_000 and facts[4711].count == 734)
+  today = counted_report(edit disk, Period.on(date("2025-11-30")))
+  check_pages("Today's report on monthly counts", today.pages, 156)
+  check("that report", today.facts.size == 50_000 and today.facts[4711].count == 734)
 
   with Drive = edit disk {
     var store = Store.open()
     store.correct(moment("2025-11-20"), 4711, period("2025-10-15", "2025-11-25"), 9)
+    store.migrate()
   }
 
-  corrected = report_within(156, edit disk, Period.on(date("2025-11-20")))
-  check("case 5's second report", corrected.size == 50_000 and corrected[4711].count == 9)
+  corrected = counted_report(edit disk, Period.on(date("2025-11-20")))
+  check_pages("The report after a correction across two months", corrected.pages, 156)
+  check("that report", corrected.facts.size == 50_000 and corrected.facts[4711].count == 9)
   with Drive = edit disk {
     var store = Store.open()
     now = ["10-14", "10-15", "11-25", "11-26"].map(on => store.fact(4711, date("2025-{on}"))?.count)
@@ -74,7 +65,7 @@ fn monthly_counts(migrates_often: Bool) {
       store.fact(4711, date("2025-{on}"), moment("2025-11-01"))?.count
     })
 
-    check("case 5's facts", now == [733, 9, 9, 734] and then == [733, 734])
+    check("a fact at that correction's edge", now == [733, 9, 9, 734] and then == [733, 734])
   }
 }
 
@@ -82,8 +73,9 @@ fn daily_counts() {
   first = date("2024-01-01").day_number()
   periods = List.filled_by(700, index => Period.on(Date.from_day_number(first + index)))
   var disk = count_each(periods, 5000, false)
-  facts = report_within(27, edit disk, Period.on(date("2025-11-30")))
-  check("case 6's report", facts.size == 5000 and facts[4711].count == 411)
+  today = counted_report(edit disk, Period.on(date("2025-11-30")))
+  check_pages("Today's report on daily counts", today.pages, 27)
+  check("that report", today.facts.size == 5000 and today.facts[4711].count == 411)
 }
 
 // Each month has new counts from then on, and each January corrects spring 2018 for 200 licenses.
@@ -111,14 +103,18 @@ fn old_corrections(migrates_often: Bool) {
       store.commit(first.start_of_day(), corrections)
       if migrates_often { store.migrate() }
     }
+
+    store.migrate()
   }
 
-  filed = report_within(400, edit disk, spring, filing).map(fact => (fact.license, fact.count))
-  check("case 7's report", filed == List.filled_by(15_000, at => (u64(at / 3), u64(102 + at % 3))))
+  filed = counted_report(edit disk, spring, filing)
+  check_pages("The spring's report as it was filed", filed.pages, 400)
+  counts = filed.facts.map(fact => (fact.license, fact.count))
+  check("that report", counts == List.filled_by(15_000, at => (u64(at / 3), u64(102 + at % 3))))
   with Drive = edit disk {
     var store = Store.open()
-    check("case 7's present", store.report(spring).size == 12_200)
-    check("case 7's differences", store.differences(spring, filing).size == 4200)
+    check("the spring's report as it's known now", store.report(spring).size == 12_200)
+    check("the spring's list of differences", store.differences(spring, filing).size == 4200)
   }
 }
 

@@ -10,6 +10,7 @@ import ./helpers/earlier_builds {
   store_of,
 }
 import ./helpers/faults { crash_at_each_call, migrate_on, open_on }
+import ./helpers/page_counts { counted_report }
 import ./helpers/plain { Plain }
 import ./helpers/random_records { usual_correction }
 import ./helpers/story {
@@ -128,13 +129,6 @@ fn store_after_next_commit() -> Store {
   store
 }
 
-fn report_pages(days: Period, known_at: Moment?) -> Int {
-  var store = Store.open()
-  reads = Drive.reads
-  _ = store.report(days, known_at)
-  Drive.reads - reads
-}
-
 test "nine years of monthly counts have the same answers once converted, and as periods end" {
   var rng = random.new(1), plain = plain_of(107), store = store_of(fourth_monthly)
   plain.expect_same(edit store, edit rng, 10)
@@ -150,10 +144,12 @@ test "nine years of monthly counts have the same answers once converted, and as 
 
 test "an earlier build's disk has cheaper reports after a commit and a migration" {
   var store = store_after_next_commit()
-  (today, filed) = (Period.on(date("2026-12-01")), moment("2018-06-30"))
-  expect (report_pages(today, none), report_pages(spring_2018, filed)) == (2, 10)
-  store.migrate()
-  expect (report_pages(today, none), report_pages(spring_2018, filed)) == (1, 4)
+  for (present_pages, past_pages) in [(2, 10), (1, 4)] {
+    var disk = disk_of(back_up())
+    expect counted_report(edit disk, Period.on(date("2026-12-01"))).pages == present_pages
+    expect counted_report(edit disk, spring_2018, moment("2018-06-30")).pages == past_pages
+    store.migrate()
+  }
 }
 
 test "a crash in a conversion changes no answer, and once it's done the earlier build is shut out" {

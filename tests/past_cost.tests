@@ -1,8 +1,9 @@
 // Corrections of old periods only add their own rows to what a past report reads.
 import random
-import whenknown { Correction, Fact, Period, Store }
+import whenknown { Correction, Period, Store }
 import ../drive { Drive, SimulatedDisk }
 import ./helpers/dates { day, days }
+import ./helpers/page_counts { counted_report }
 
 const license_count = 120
 
@@ -43,19 +44,6 @@ fn kept_records(habit: Habit, filed: Int, seed: u64, old_corrections: Int) -> Si
   disk
 }
 
-// Returns a past report, and the pages that it reads besides the current rows'.
-fn report_and_pages(
-  edit disk: SimulatedDisk,
-  period: Period,
-  known_at: Moment,
-) -> (List<Fact>, Int) {
-  var store = with Drive = edit disk { Store.open() }
-  with Drive = edit disk { _ = store.report(period) }
-  before = disk.reads
-  facts = with Drive = edit disk { store.report(period, known_at) }
-  (facts, disk.reads - before)
-}
-
 test "old corrections add a page for their rows, and none of the later history" (seed: u64) {
   var rng = random.new(seed)
   habit = Habit {
@@ -68,9 +56,9 @@ test "old corrections add a page for their rows, and none of the later history" 
   filed = rng.below(habit.commits - 1)
   var plain = kept_records(habit, filed, seed, 0), corrected = kept_records(habit, filed, seed, 40)
   (period, known_at) = (days(habit.start, habit.day(filed)), day(habit.day(filed)).start_of_day())
-  (facts, pages) = report_and_pages(edit plain, period, known_at)
-  (same_facts, more_pages) = report_and_pages(edit corrected, period, known_at)
+  without = counted_report(edit plain, period, known_at, is_present_cached: true)
+  found = counted_report(edit corrected, period, known_at, is_present_cached: true)
 
   // The rows that they close fit on one page, and may split another.
-  expect same_facts == facts and more_pages <= pages + 2
+  expect found.facts == without.facts and found.pages <= without.pages + 2
 }

@@ -3,6 +3,8 @@ import random
 import whenknown { Correction, Period, Store }
 import ../drive { Drive, SimulatedDisk }
 import ./helpers/dates { day, days }
+import ./helpers/faults { open_on }
+import ./helpers/page_counts { counted_report }
 
 with Drive = SimulatedDisk.new()
 
@@ -60,15 +62,8 @@ fn kept_records(habit: Habit, seed: u64, has_ends: Bool) -> SimulatedDisk {
   disk
 }
 
-fn report_pages(edit disk: SimulatedDisk, on: Int) -> Int {
-  var store = with Drive = edit disk { Store.open() }
-  before = disk.reads
-  with Drive = edit disk { _ = store.report(days(on, on)) }
-  disk.reads - before
-}
-
 fn fact_pages(edit disk: SimulatedDisk, license: u64, on: Int) -> Int {
-  var store = with Drive = edit disk { Store.open() }
+  var store = open_on(edit disk)
   before = disk.reads
   with Drive = edit disk { _ = store.fact(license, day(on)) }
   disk.reads - before
@@ -79,7 +74,8 @@ test "a report on today or later reads little more than it would with no end dat
   habit = any_habit(edit rng)
   var ended = kept_records(habit, seed, true), open = kept_records(habit, seed, false)
   for on in [0, 1, habit.notice, rng.below(3000)].map(later => habit.today() + later) {
-    expect report_pages(edit ended, on) <= 3 * report_pages(edit open, on)
+    period = days(on, on)
+    expect counted_report(edit ended, period).pages <= 3 * counted_report(edit open, period).pages
   }
 
   for _ in 0..5 {
@@ -108,7 +104,8 @@ test "a report on today skips the periods that are entered for later eras" {
       store.migrate()
     }
 
-    expect report_pages(edit disk, today) <= 5 and fact_pages(edit disk, 7, today) == 1
+    expect counted_report(edit disk, days(today, today)).pages <= 5
+    expect fact_pages(edit disk, 7, today) == 1
   }
 }
 
