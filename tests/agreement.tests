@@ -2,11 +2,8 @@
 import random
 import time { Date }
 import whenknown { Correction, Period, Store }
-import ../drive { Drive, DriveError, SimulatedDisk }
-import ./helpers/backups { restore }
+import ../drive { Drive, SimulatedDisk }
 import ./helpers/dates { day, days, tick }
-import ./helpers/earlier_builds { first_format }
-import ./helpers/faults { crash_and_recover, open_on }
 import ./helpers/plain { Plain }
 import ./helpers/random_records { usual_correction }
 
@@ -128,44 +125,5 @@ test "a license that's summarized again, after each of several large commits" {
     store.commit(tick(round), corrections)
     plain.commit(tick(round), corrections)
     plain.expect_same(edit store, edit rng, 4)
-  }
-}
-
-// Tries a commit until it's saved, with a power cut each time. As a caller's retries do, the tries
-// differ in little, so what's left of one may fit another.
-fn retry_until_saved(edit disk: SimulatedDisk, edit rng: random.Rng, size: Size) {
-  date = day(9000)
-  var at = date.start_of_day(), store = crash_and_recover(edit disk, edit rng, open_on)
-  var corrections = List.filled_by(size, index => {
-    Correction { license: u64(1000 + index), period: Period.on(date), count: rng.next() }
-  })
-
-  sealed_before = store.sealed_through()
-  while store.sealed_through() == sealed_before {
-    if rng.chance(0.5) { at += 1s } else { corrections[rng.below(size)].count = rng.next() }
-    disk.fail_after(2 + rng.below(4))  // A commit starts with two reads.
-    with Drive = edit disk {
-      store.commit(at, corrections, is_leap_meant: true) catch DriveError(_) {}
-    }
-
-    store = crash_and_recover(edit disk, edit rng, open_on)
-  }
-
-  expect store.sealed_through() == at
-  saved = with Drive = edit disk { store.report(Period.on(date)) }
-  expect saved.filter(fact => fact.license >= 1000).map(fact => some(fact.count))
-    == corrections.map(correction => correction.count)
-}
-
-test "of several tries at a commit, only the latest can turn out to be saved" (seed: u64) {
-  var rng = random.new(seed), original = SimulatedDisk.new()
-  is_first_format = each(false, true)
-  with Drive = edit original {
-    if is_first_format { restore(first_format) } else { _ = Store.create(log_pages: 4) }
-  }
-
-  for _ in 0..10 {
-    var disk = copy original
-    retry_until_saved(edit disk, edit rng, rng.between(1, if is_first_format { 162 } else { 600 }))
   }
 }

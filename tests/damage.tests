@@ -1,9 +1,9 @@
 // Damage is harmless or reported, and never takes a saved commit back.
 import random
-import whenknown { Damaged, Period, Store }
+import whenknown { Correction, Damaged, Fact, Period, Store }
 import ../drive { Drive, DriveError, PageNumber, SimulatedDisk, page_size }
 import ./helpers/backups { back_up, disk_of }
-import ./helpers/dates { date, day }
+import ./helpers/dates { date, day, days, tick }
 import ./helpers/faults { crash_at_each_call, damage_each_page, open_on }
 import ./helpers/random_records { any_corrections, any_start, commit_any, every_step }
 import ./helpers/story {
@@ -278,4 +278,87 @@ test "a disk that still has commits or rows is never taken for an empty one" (se
   zero(List.filled_by(if has_rows { rng.between(2, 6) } else { 2 }, page => page))
   if rng.chance(0.2) { Drive.damage(0, rng.below(page_size)) }
   expect_not_empty(rng.between(1, 8))
+}
+
+test "an old first copy of the header doesn't take the store back" {
+  var store = Store.create(log_pages: 4), old_copy = List.filled(page_size, u8(0))
+  store.correct(tick(1), 7, days(0, 9), 500)
+  store.migrate()
+  Drive.read(0, edit old_copy)
+  store.correct(tick(2), 7, days(0, 9), 450)
+  store.migrate()
+  store.correct(tick(3), 7, days(0, 9), 400)
+
+  // It's as if the disk had dropped the last write to that page.
+  Drive.write(0, old_copy)
+  store = Store.open()
+  expect store.trail(7).map(version => version.fact.count) == [500, 450, 400]
+}
+
+// A disk that says that it made one of its writes, and didn't.
+type ForgetfulDisk {
+  disk: SimulatedDisk = SimulatedDisk.new(),
+  writes_before: Int,
+  dropped: PageNumber? = none,
+}
+
+ForgetfulDisk is Drive {
+  fn read(edit self, page: PageNumber, edit bytes: [u8]) fails DriveError {
+    with Drive = edit @disk { Drive.read(page, edit bytes) }
+  }
+
+  fn write(edit self, page: PageNumber, bytes: [u8]) fails DriveError {
+    @writes_before -= 1
+    if @writes_before == -1 {
+      @dropped = page
+    } else {
+      with Drive = edit @disk { Drive.write(page, bytes) }
+    }
+  }
+
+  fn flush(edit self) fails DriveError {
+    with Drive = edit @disk { Drive.flush() }
+  }
+}
+
+// Makes small and large commits, with some migrations.
+fn keep_records(seed: u64, commits: Size) -> Store {
+  var rng = random.new(seed), store = Store.create(log_pages: 8)
+  for now in 0..commits {
+    corrections = List.filled_by(if rng.chance(0.2) { 500 } else { 3 }, index => {
+      Correction { license: u64(index), period: days(rng.below(9), 9), count: rng.next() }
+    })
+
+    store.commit(tick(now), corrections)
+    if rng.chance(0.3) { store.migrate() }
+  }
+
+  store
+}
+
+fn every_report(edit store: Store, commits: Size) -> List<List<Fact>> {
+  List.filled_by(commits, now => store.report(Period.always(), tick(now)))
+}
+
+test "a dropped write is reported or harmless" {
+  (seed, commits, is_sealed) = (u64(each(0..3)), each(3, 9), each(false, true))
+  var kept = keep_records(seed, commits)
+  expected = every_report(edit kept, commits)
+  for writes_before in 0..Drive.writes {
+    var disk = ForgetfulDisk { writes_before }, reported: PageNumber? = none
+    with Drive = edit disk {
+      {
+        var store = keep_records(seed, commits)
+        if is_sealed { store.seal(tick(commits)) }
+        store = Store.open()
+        expect store.sealed_through() == tick(if is_sealed { commits } else { commits - 1 })
+        reports = every_report(edit store, commits)
+        expect reports == expected
+      } catch Damaged(e) {
+        reported = e.page
+      }
+    }
+
+    expect disk.dropped is not none and (reported is none or reported == disk.dropped)
+  }
 }

@@ -1,7 +1,7 @@
 // The cases of the ticket "Explain why the counts changed". Dates are in 2026.
-import whenknown { Correction, Store }
+import whenknown { Period, Store }
 import ../drive { Drive, SimulatedDisk }
-import ./helpers/dates { on, span }
+import ./helpers/dates { days, on, span, tick }
 import ./helpers/story {
   amended, april, correct_june, difference, expect_april_overruled, expect_spring_explained,
   explained_store, filing, june, overrule_april, settle, spring, step, year,
@@ -60,25 +60,6 @@ test "5: a day's reason is that of the commit's last correction to name it" {
   expect_april_overruled(edit store)
 }
 
-test "6: a reason of 301 bytes refuses the whole commit, and one of 300 is kept" {
-  var store = explained_store()
-  (may, longest, writes) = (span("05-01", "05-31"), "가".repeat(100), Drive.writes)
-  corrections = [
-    Correction { license: 4711, period: april, count: 400 },
-    Correction { license: 4711, period: may, count: 300 },
-  ]
-
-  expect store.commit(on("10-01"), corrections, reasons: [
-    "A",
-    longest + "a",
-  ]) fails :reason_too_long
-  expect Drive.writes == writes and store.sealed_through() == amended
-
-  store.commit(on("10-01"), corrections, reasons: ["A", longest])
-  settle(edit store)
-  expect store.explanation(4711, may, amended) == [step("10-01", may, 450, 300, longest)]
-}
-
 test "a withdrawal of nothing is a step only if it has a reason" {
   var store = explained_store()
   store.correct(on("10-01"), 4712, april, none)
@@ -86,4 +67,15 @@ test "a withdrawal of nothing is a step only if it has a reason" {
   settle(edit store)
   expect store.differences(year, amended).is_empty()
   expect store.explanation(4712, year) == [step("10-02", june, none, none, "Never bought")]
+}
+
+test "a reason is returned exactly as it was given" (reason: Text) {
+  var store = Store.create(log_pages: 1)
+  for now, text in [reason.first_bytes(300), " \u{0}\r\n\u{feff}\u{1100}\u{1161} "] {
+    store.correct(tick(now), 7, days(0, 9), u64(now), reason: text)
+    if each(false, true) { store.migrate() }
+    store = Store.open()
+    [step] = store.explanation(7, Period.always(), tick(now - 1)) else panic("it has one step")
+    expect (step.reason else "") == text and (step.reason is none) == text.is_empty()
+  }
 }

@@ -63,21 +63,6 @@ test "4: a step with no reason gets one, and a repeat or another license's step 
   expect store.explanation(4712, year, amended) == [step("10-01", june, none, 7, none)]
 }
 
-test "5: a rewording that's refused writes nothing, even to mend the header" {
-  var store = explained_store()
-  if each(false, true) { Drive.damage(0, 100) }
-  (at, text, writes) = (on("10-01"), "Amendment 8", Drive.writes)
-  expect store.reword(at, 4711, on("09-13"), spring, text) fails :no_such_step
-  expect store.reword(at, 4712, amended, spring, text) fails :no_such_step
-  expect store.reword(at, 4711, amended, june, text) fails :no_such_step
-  expect store.reword(at, 4711, amended, spring, "") fails :reason_empty
-  expect store.reword(at, 4711, amended, spring, "가".repeat(100) + "a") fails :reason_too_long
-  expect store.reword(amended, 4711, amended, spring, text) fails :not_later
-  expect store.reword(moment("2027-09-15"), 4711, amended, spring, text) fails :too_far_ahead
-  expect Drive.writes == writes and store.sealed_through() == amended
-  expect store.explanation(4711, year) == years_steps("계약 C-17", "Amendment 3")
-}
-
 test "an explanation that ends before a rewording keeps the text that it had" {
   var store = explained_store()
   reword_spring(edit store)

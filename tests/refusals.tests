@@ -1,0 +1,49 @@
+// A call that's refused says why, and writes nothing.
+import whenknown { Correction, Store }
+import ../drive { Drive, SimulatedDisk }
+import ./helpers/dates { moment, on, span }
+import ./helpers/story {
+  amended, april, explained_store, june, settle, spring, step, year, years_steps,
+}
+
+with Drive = SimulatedDisk.new()
+
+test "a store isn't created twice, or opened before it's created" {
+  expect Store.open() fails :no_store
+  _ = Store.create(log_pages: 1)
+  expect Store.create(log_pages: 1) fails :store_exists
+}
+
+test "6: a reason of 301 bytes refuses the whole commit, and one of 300 is kept" {
+  var store = explained_store()
+  (may, longest, writes) = (span("05-01", "05-31"), "가".repeat(100), Drive.writes)
+  corrections = [
+    Correction { license: 4711, period: april, count: 400 },
+    Correction { license: 4711, period: may, count: 300 },
+  ]
+
+  expect store.commit(on("10-01"), corrections, reasons: [
+    "A",
+    longest + "a",
+  ]) fails :reason_too_long
+  expect Drive.writes == writes and store.sealed_through() == amended
+
+  store.commit(on("10-01"), corrections, reasons: ["A", longest])
+  settle(edit store)
+  expect store.explanation(4711, may, amended) == [step("10-01", may, 450, 300, longest)]
+}
+
+test "5: a rewording that's refused writes nothing, even to mend the header" {
+  var store = explained_store()
+  if each(false, true) { Drive.damage(0, 100) }
+  (at, text, writes) = (on("10-01"), "Amendment 8", Drive.writes)
+  expect store.reword(at, 4711, on("09-13"), spring, text) fails :no_such_step
+  expect store.reword(at, 4712, amended, spring, text) fails :no_such_step
+  expect store.reword(at, 4711, amended, june, text) fails :no_such_step
+  expect store.reword(at, 4711, amended, spring, "") fails :reason_empty
+  expect store.reword(at, 4711, amended, spring, "가".repeat(100) + "a") fails :reason_too_long
+  expect store.reword(amended, 4711, amended, spring, text) fails :not_later
+  expect store.reword(moment("2027-09-15"), 4711, amended, spring, text) fails :too_far_ahead
+  expect Drive.writes == writes and store.sealed_through() == amended
+  expect store.explanation(4711, year) == years_steps("계약 C-17", "Amendment 3")
+}
