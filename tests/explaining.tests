@@ -1,4 +1,4 @@
-// The cases of the ticket "Explain why the counts changed". Dates are in 2026.
+// Differences and explanations, in worked examples. what_changed.tests has random ones.
 import whenknown { Period, Store }
 import ../drive { Drive, SimulatedDisk }
 import ./helpers/dates { days, on, span, tick }
@@ -9,12 +9,12 @@ import ./helpers/story {
 
 with Drive = SimulatedDisk.new()
 
-test "1: a split row's leftovers are neither differences nor steps" {
+test "a split row's leftovers are neither differences nor steps" {
   var store = explained_store()
   expect_spring_explained(edit store, "계약 C-17", "Amendment 3")
 }
 
-test "2: the moments have to be sealed and in order, and equal ones give nothing" {
+test "the moments have to be sealed and in order, and equal ones give nothing" {
   var store = explained_store()
   expect store.differences(year, amended - 1us, amended) == [difference(4711, spring, 500, 450)]
   expect store.differences(year, amended, amended).is_empty()
@@ -25,7 +25,7 @@ test "2: the moments have to be sealed and in order, and equal ones give nothing
   expect store.explanation(4711, year, amended, filing) fails :out_of_order
 }
 
-test "3: two commits' neighboring days are one difference, and two steps" {
+test "two commits' neighboring days are one difference, and two steps" {
   var store = explained_store()
   correct_june(edit store)
   settle(edit store)
@@ -37,7 +37,7 @@ test "3: two commits' neighboring days are one difference, and two steps" {
   expect store.explanation(4711, year, filing, on("09-30")) == [first]
 }
 
-test "4: a count that's put back is no difference, and a repeat is a step if it has a reason" {
+test "a count that's put back is no difference, and a repeat is a step if it has a reason" {
   var store = explained_store()
   for (at, reason) in [("10-01", "Amendment 3 void"), ("10-02", ""), ("10-03", "Checked")] {
     store.correct(on(at), 4711, spring, 500, reason: reason)
@@ -53,7 +53,7 @@ test "4: a count that's put back is no difference, and a repeat is a step if it 
   ]
 }
 
-test "5: a day's reason is that of the commit's last correction to name it" {
+test "a day's reason is that of the commit's last correction to name it" {
   var store = explained_store()
   overrule_april(edit store)
   settle(edit store)

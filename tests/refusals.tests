@@ -14,7 +14,7 @@ test "a store isn't created twice, or opened before it's created" {
   expect Store.create(log_pages: 1) fails :store_exists
 }
 
-test "6: a reason of 301 bytes refuses the whole commit, and one of 300 is kept" {
+test "a reason of 301 bytes refuses the whole commit, and one of 300 is kept" {
   var store = explained_store()
   (may, longest, writes) = (span("05-01", "05-31"), "가".repeat(100), Drive.writes)
   corrections = [
@@ -33,7 +33,7 @@ test "6: a reason of 301 bytes refuses the whole commit, and one of 300 is kept"
   expect store.explanation(4711, may, amended) == [step("10-01", may, 450, 300, longest)]
 }
 
-test "5: a rewording that's refused writes nothing, even to mend the header" {
+test "a rewording that's refused writes nothing, even to mend the header" {
   var store = explained_store()
   if each(false, true) { Drive.damage(0, 100) }
   (at, text, writes) = (on("10-01"), "Amendment 8", Drive.writes)

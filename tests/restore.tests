@@ -39,7 +39,7 @@ fn expect_saved(sealed: Str, others: List<(u64, u64)>) {
   expect store.report(spring).map(fact => (fact.license, fact.count)) == others + [(4711, 450)]
 }
 
-test "1, 2: a store is refused if another has committed in place of its own commit" {
+test "a store is refused if another has committed in place of its own commit" {
   var a = september_store()
   backup = back_up()
   if each(false, true) {
@@ -56,7 +56,7 @@ test "1, 2: a store is refused if another has committed in place of its own comm
   expect_saved(day, [(2, 222)])
 }
 
-test "2: so it is if the other has only sealed" {
+test "a store is refused if another has only sealed in place of its commit" {
   var a = september_store()
   backup = back_up()
   a.correct(on("09-15"), 1, spring, 111)
@@ -67,7 +67,7 @@ test "2: so it is if the other has only sealed" {
   expect_saved("09-16", [])
 }
 
-test "2: so it is if their moments and their last commits are the same" {
+test "a store is refused even if the other's moments and last commit are the same as its own" {
   var a = september_store()
   backup = back_up()
   a.correct(on("09-15"), 1, spring, 111)
@@ -80,7 +80,7 @@ test "2: so it is if their moments and their last commits are the same" {
   expect_saved("09-16", [(2, 222), (4, 7)])
 }
 
-test "so it is if the other only began to make the very same commit" {
+test "a store is refused if another only began to make its commit again" {
   var a = september_store()
   backup = back_up()
   a.commit(on("09-15"), large_commit())

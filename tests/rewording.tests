@@ -1,6 +1,6 @@
-// The cases of the ticket "Fix a mistyped reason". Dates are in 2026.
-import whenknown { Correction, Period, Store }
-import ../drive { Drive, DriveError, SimulatedDisk }
+// Which steps a rewording gives its text to, and from when.
+import whenknown { Correction, Period }
+import ../drive { Drive, SimulatedDisk }
 import ./helpers/dates { moment, on, period, span }
 import ./helpers/story {
   amended, april, difference, explained_store, filing, june, reword_spring, settle, signed, spring,
@@ -9,7 +9,7 @@ import ./helpers/story {
 
 with Drive = SimulatedDisk.new()
 
-test "1: a rewording replaces the text, and makes no step, row or difference" {
+test "a rewording replaces the text, and makes no step, row or difference" {
   var store = explained_store()
   trail = store.trail(4711)
   reword_spring(edit store)
@@ -21,7 +21,7 @@ test "1: a rewording replaces the text, and makes no step, row or difference" {
   expect store.differences(year, filing) == [difference(4711, spring, 500, 450)]
 }
 
-test "2: steps are split and joined by their new reasons, and the latest text wins" {
+test "steps are split and joined by their new reasons, and the latest text wins" {
   var store = explained_store()
   store.reword(on("10-01"), 4711, amended, april, "Amendment 8")
   settle(edit store)
@@ -39,7 +39,7 @@ test "2: steps are split and joined by their new reasons, and the latest text wi
   expect store.explanation(4711, year, filing, on("10-01")) == split
 }
 
-test "3: another commit's steps, and the days outside the period, keep their reasons" {
+test "another commit's steps, and the days outside the period, keep their reasons" {
   var store = explained_store()
   store.reword(on("10-01"), 4711, signed, year, "계약 C-71")
   settle(edit store)
@@ -48,7 +48,7 @@ test "3: another commit's steps, and the days outside the period, keep their rea
   expect store.explanation(4711, january) == [step("01-05", january, none, 500, "계약 C-17")]
 }
 
-test "4: a step with no reason gets one, and a repeat or another license's step doesn't" {
+test "a step with no reason gets one, and a repeat or another license's step doesn't" {
   var store = explained_store()
   store.commit(on("10-01"), [
     Correction { license: 4711, period: june, count: 450 },
@@ -93,33 +93,4 @@ test "a seal, a rewording and a moment that's nearly a commit's have no step to 
   for commit in [amended - 1us, amended + 1us, on("09-20"), on("10-01"), on("10-02"), on("12-31")] {
     expect store.reword(on("10-02"), 4711, commit, Period.always(), "A") fails :no_such_step
   }
-}
-
-test "a store that's behind is told to open again, even about a commit that it hasn't seen" {
-  var a = explained_store(), b = Store.open()
-  a.correct(on("09-20"), 4711, june, 450)
-  writes = Drive.writes
-  for commit in [amended, on("09-20")] {
-    expect b.reword(on("10-01"), 4711, commit, year, "A") fails :must_reopen
-  }
-
-  expect Drive.writes == writes
-  b = Store.open()
-  reword_spring(edit b)
-  expect a.seal(on("10-02")) fails :must_reopen
-}
-
-test "README.md's way to tell whether a rewording was saved works with another store about" {
-  var a = explained_store()
-  Drive.fail_after(each(0..24))
-  reword_spring(edit a) catch DriveError(_) {}
-  Drive.cut_power(u64(each(0..4)))
-
-  var b = Store.open()
-  is_saved = b.sealed_through() == on("10-01")
-  b.reword(on("10-02"), 4711, amended, spring, each("Amendment 8", "Amendment 9"))
-
-  a = Store.open()
-  steps = a.explanation(4711, spring, amended - 1us, on("10-01")).filter(it => it.at == amended)
-  expect steps.all(it => it.reason == "Amendment 8") == is_saved
 }

@@ -5,7 +5,10 @@ import ../drive { Drive, DriveError, SimulatedDisk, page_size }
 import ./helpers/backups { back_up, restore }
 import ./helpers/dates { day, on }
 import ./helpers/random_records { any_start, commit_any, every_step }
-import ./helpers/story { amended, april_count, correct_spring, january_store, signed, spring }
+import ./helpers/story {
+  amended, april_count, correct_spring, explained_store, january_store, june, reword_spring, signed,
+  spring, year,
+}
 
 with Drive = SimulatedDisk.new()
 
@@ -35,7 +38,7 @@ test "a store is refused once another has committed or migrated, until it's open
   expect april_count(edit b, 4712) == 30
 }
 
-test "it's refused even if a copy of the header has been damaged since" {
+test "a store that's behind is refused even if a copy of the header has been damaged since" {
   var a = january_store(), b = Store.open()
   if each(false, true) { a.migrate() } else { correct_spring(edit a) }
   Drive.damage(each(0, 1), 100)
@@ -88,7 +91,7 @@ fn answer(edit store: Store, question: Question) -> Text {
   }
 }
 
-test "3: a store whose pages have been used again is told to open again" {
+test "a store whose pages have been used again is told to open again" {
   var a = january_store()
   a.migrate()
   var b = Store.open()
@@ -104,7 +107,7 @@ test "3: a store whose pages have been used again is told to open again" {
   expect april_count(edit b) == 400
 }
 
-test "4: a store that isn't behind reports a damaged leaf" {
+test "a store that isn't behind reports a damaged leaf" {
   var store = january_store()
   store.migrate()
   store = Store.open()
@@ -218,4 +221,33 @@ test "on a sound disk, a store that's behind answers as before or is told to ope
 
     expect Drive.writes == writes
   }
+}
+
+test "a store that's behind is told to open again, even about a commit that it hasn't seen" {
+  var a = explained_store(), b = Store.open()
+  a.correct(on("09-20"), 4711, june, 450)
+  writes = Drive.writes
+  for commit in [amended, on("09-20")] {
+    expect b.reword(on("10-01"), 4711, commit, year, "A") fails :must_reopen
+  }
+
+  expect Drive.writes == writes
+  b = Store.open()
+  reword_spring(edit b)
+  expect a.seal(on("10-02")) fails :must_reopen
+}
+
+test "an explanation tells whether a failed rewording was saved, even with another store about" {
+  var a = explained_store()
+  Drive.fail_after(each(0..24))
+  reword_spring(edit a) catch DriveError(_) {}
+  Drive.cut_power(u64(each(0..4)))
+
+  var b = Store.open()
+  is_saved = b.sealed_through() == on("10-01")
+  b.reword(on("10-02"), 4711, amended, spring, each("Amendment 8", "Amendment 9"))
+
+  a = Store.open()
+  steps = a.explanation(4711, spring, amended - 1us, on("10-01")).filter(it => it.at == amended)
+  expect steps.all(it => it.reason == "Amendment 8") == is_saved
 }
