@@ -1,13 +1,13 @@
 // A disk that an earlier build wrote keeps its answers, before and after it's converted.
 import random
 import time { Date }
-import whenknown { Correction, Period, Store, Version }
+import whenknown { Correction, Damaged, Period, Store, Version }
 import ../drive { Drive, SimulatedDisk }
-import ./helpers/backups { back_up, disk_of }
-import ./helpers/dates { date, day, moment, period }
+import ./helpers/backups { back_up, disk_of, restore }
+import ./helpers/dates { date, day, moment, on, period }
 import ./helpers/earlier_builds {
-  first_format, fourth_monthly, is_open_to_builds_of, second_format, store_from_before_reasons,
-  store_of,
+  first_format, fourth_monthly, is_open_to_builds_of, second_format, second_spring,
+  store_from_before_reasons, store_of,
 }
 import ./helpers/faults { crash_at_each_call, migrate_on, open_on }
 import ./helpers/page_counts { counted_report }
@@ -82,6 +82,33 @@ test "the steps on an earlier build's disk can be reworded" {
   reword_spring(edit store)
   settle(edit store)
   expect store.explanation(4711, year) == years_steps(none, "Amendment 8")
+}
+
+test "an earlier build's disk isn't converted while its log is empty" {
+  var store = store_of(second_spring)
+  writes = Drive.writes
+  expect store.migrate() succeeds
+  expect Drive.writes == writes and is_open_to_builds_of(:packed)
+
+  store.seal(on("09-15"))
+  expect is_open_to_builds_of(:packed)
+  store.migrate()
+  expect not is_open_to_builds_of(:ended_apart) and is_open_to_builds_of(:with_outlasting)
+  expect_spring_explained(edit store, none, none)
+}
+
+test "a damaged leaf of history stops a conversion, and the present is still answered" {
+  restore(second_spring)
+  Drive.damage(6, 100)
+  var store = Store.open()
+  store.correct(on("09-15"), 4712, spring, 30)
+  expect store.migrate() fails Damaged { page: 6 }
+
+  // That commit has filled the log's one page.
+  expect store.seal(on("09-16")) fails Damaged { page: 6 }
+  expect april_count(edit store) == 450 and april_count(edit store, 4712) == 30
+  store = Store.open()
+  expect april_count(edit store) == 450 and april_count(edit store, 4712) == 30
 }
 
 const spring_2018 = period("2018-03-01", "2018-05-31")

@@ -2,7 +2,8 @@
 import time
 import whenknown { Correction, Fact, Period, Store, Version }
 import ../drive { Drive, SimulatedDisk }
-import ./helpers/dates { date, day, days, period, tick }
+import ./helpers/dates { date, day, days, moment, on, period, span, tick }
+import ./helpers/story { amended, difference, spring }
 
 with Drive = SimulatedDisk.new()
 
@@ -10,7 +11,6 @@ test "last spring's count can be explained after the contract is corrected" {
   signed = time.parse("2026-01-05T09:00:00+09:00") else panic("not a time")
   corrected = time.parse("2026-09-14T09:00:00+09:00") else panic("not a time")
   year = period("2026-01-01", "2026-12-31")
-  spring = period("2026-03-01", "2026-05-31")
   var store = Store.create(log_pages: 4)
   store.correct(signed, 7, year, 500)
   store.correct(corrected, 7, spring, 450)
@@ -90,4 +90,55 @@ test "a count of zero is an answer, and a withdrawn one isn't" {
 
   if each(false, true) { store = Store.open() }
   expect [4, 5, 6].map(number => store.fact(7, day(number))?.count) == [0, none, 0]
+}
+
+fn migrate_and_reopen(edit store: Store) {
+  store.migrate()
+  store = Store.open()
+}
+
+test "a period that has ended can be corrected" {
+  var store = Store.create(log_pages: 4)
+  march = span("03-01", "03-31")
+  store.correct(on("01-05"), 4711, march, 500)
+  migrate_and_reopen(edit store)
+  for through in ["03-31", "04-01"] {
+    store.seal(on(through))
+    migrate_and_reopen(edit store)
+  }
+
+  store.correct(on("04-02"), 4711, span("03-15", "04-15"), 7)
+  migrate_and_reopen(edit store)
+  store.seal(on("04-16"))
+  migrate_and_reopen(edit store)
+
+  original = Fact { license: 4711, period: march, count: 500, known_since: on("01-05") }
+  left_over = Fact { ..original, period: span("03-01", "03-14"), known_since: on("04-02") }
+  corrected = Fact { ..left_over, period: span("03-15", "04-15"), count: 7 }
+  expect store.trail(4711) == [
+    Version { fact: original, superseded_at: on("04-02") },
+    Version { fact: left_over, superseded_at: none },
+    Version { fact: corrected, superseded_at: none },
+  ]
+
+  expect store.report(Period.always(), on("04-01")) == [original]
+  expect store.differences(Period.always(), on("04-01")) == [
+    difference(4711, span("03-15", "03-31"), 500, 7),
+    difference(4711, span("04-01", "04-15"), none, 7),
+  ]
+}
+
+test "a row that was believed for more than 30 years is in each of their reports once" {
+  var store = Store.create(log_pages: 4)
+  (start, ever_since) = (moment("1990-01-01"), Period.starting(date("1990-01-01")))
+  store.correct(start, 4711, ever_since, 500)
+  store.correct(amended, 4711, spring, 450, is_leap_meant: true)
+  migrate_and_reopen(edit store)
+  for number in 1990..=2026 {
+    expect store.report(spring, moment("{number}-01-01"))
+      == [Fact { license: 4711, period: ever_since, count: 500, known_since: start }]
+  }
+
+  expect store.report(spring, moment("1989-12-31")).is_empty()
+  expect store.trail(4711).size == 4
 }

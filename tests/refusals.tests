@@ -3,7 +3,8 @@ import whenknown { Correction, Store }
 import ../drive { Drive, SimulatedDisk }
 import ./helpers/dates { moment, on, span }
 import ./helpers/story {
-  amended, april, explained_store, june, settle, spring, step, year, years_steps,
+  amended, april, explained_store, january_store, june, settle, signed, spring, step, year,
+  years_steps,
 }
 
 with Drive = SimulatedDisk.new()
@@ -46,4 +47,51 @@ test "a rewording that's refused writes nothing, even to mend the header" {
   expect store.reword(moment("2027-09-15"), 4711, amended, spring, text) fails :too_far_ahead
   expect Drive.writes == writes and store.sealed_through() == amended
   expect store.explanation(4711, year) == years_steps("계약 C-17", "Amendment 3")
+}
+
+const far_ahead = moment("2062-01-05")
+
+// A log of 4 pages takes a commit of 648 corrections.
+fn repeated(size: Size) -> List<Correction> {
+  List.filled(size, Correction { license: 4711, period: spring, count: 450 })
+}
+
+// The first reason is too long, though its correction is overruled by the second.
+fn commit_too_much(edit store: Store, at: Moment) {
+  reasons = List.filled_by(649, index => "a".repeat(if index == 0 { 301 } else { 0 }))
+  store.commit(at, repeated(649), reasons: reasons)
+}
+
+fn reword_missing_step(edit store: Store, at: Moment, text: Str) {
+  store.reword(at, 4712, signed, spring, text)
+}
+
+test "a commit is refused for its order, then its reasons, then its size, and then a leap" {
+  var store = january_store()
+  writes = Drive.writes
+  expect commit_too_much(edit store, signed) fails :not_later
+  expect commit_too_much(edit store, far_ahead) fails :reason_too_long
+  expect store.commit(far_ahead, repeated(649)) fails :too_large
+  expect store.commit(far_ahead, repeated(648)) fails :too_far_ahead
+  expect Drive.writes == writes
+}
+
+test "a rewording is refused for its order, then its text, then a leap, and then its step" {
+  var store = january_store()
+  writes = Drive.writes
+  expect reword_missing_step(edit store, signed, "") fails :not_later
+  expect reword_missing_step(edit store, far_ahead, "") fails :reason_empty
+  expect reword_missing_step(edit store, far_ahead, "a".repeat(301)) fails :reason_too_long
+  expect reword_missing_step(edit store, far_ahead, "A") fails :too_far_ahead
+  expect reword_missing_step(edit store, on("01-06"), "A") fails :no_such_step
+  expect Drive.writes == writes
+}
+
+test "a store that's behind is told to open again before any other refusal" {
+  var store = january_store(), other = Store.open()
+  other.seal(on("01-06"))
+  writes = Drive.writes
+  expect commit_too_much(edit store, signed) fails :must_reopen
+  expect reword_missing_step(edit store, signed, "") fails :must_reopen
+  expect Drive.writes == writes
 }

@@ -6,7 +6,9 @@ import ../drive { Drive, DriveError, SimulatedDisk }
 import ./helpers/backups { back_up, disk_of, restore }
 import ./helpers/dates { day, days, on }
 import ./helpers/random_records { any_start }
-import ./helpers/story { amended, april_count, correct_spring, january_store, spring }
+import ./helpers/story {
+  amended, april_count, correct_spring, january_store, spring, year, years_steps,
+}
 
 with Drive = SimulatedDisk.new()
 
@@ -91,6 +93,25 @@ test "a store is refused if another only began to make its commit again" {
   Drive.resume()
   expect_refused(edit a)
   expect_saved("09-14", [])
+}
+
+test "two histories differ if just a reason does, and not if nothing does" {
+  var a = january_store()
+  backup = back_up()
+  correct_spring(edit a, reason: "Amendment 3")
+  restore(backup)
+  var b = Store.open()
+  (reason, is_same) = each(("Amendment 8", false), ("Amendment 3", true))
+  correct_spring(edit b, reason: reason)
+  if is_same {
+    expect a.seal(on("09-15")) succeeds
+  } else {
+    expect a.seal(on("09-15")) fails :must_reopen
+  }
+
+  a = Store.open()
+  expect a.sealed_through() == if is_same { on("09-15") } else { amended }
+  expect a.explanation(4711, year) == years_steps(none, reason)
 }
 
 test "a store doesn't go by a commit or a migration that a restore has undone" {

@@ -116,6 +116,21 @@ test "a store that isn't behind reports a damaged leaf" {
   expect answer(edit store, each(Question.all)) fails Damaged { page }
 }
 
+test "a store that's behind reports real damage only once it's opened again" {
+  var a = january_store()
+  a.migrate()
+  a = Store.open()
+  var b = Store.open()
+  b.correct(amended, 4712, spring, 30)
+  page = u32(Drive.size() - 1)
+  Drive.damage(page, 100)
+  expect april_count(edit a) fails :must_reopen
+
+  a = Store.open()
+  expect april_count(edit a) fails Damaged { page }
+  expect april_count(edit a, 4712) == 30
+}
+
 // An open store, and what the disk held when it was opened or last wrote.
 type Caller { store: Store, seen: History }
 
