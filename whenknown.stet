@@ -12,6 +12,7 @@ import ./engine/facts
 import ./engine/first_log { FirstLog }
 import ./engine/header { Copies, Format, Header }
 import ./engine/layout
+import ./engine/migration
 import ./engine/pending { Pending }
 import ./engine/reasons as reason_trees { Reason, most_reason_bytes }
 import ./engine/record { Record }
@@ -19,7 +20,7 @@ import ./engine/replay { Replay }
 import ./engine/rewrite { Fanout, Rewriter }
 import ./engine/rows { Day, Micros, Row }
 import ./engine/search { Window }
-import ./engine/shelves { Moves }
+import ./engine/shelves
 import ./engine/space { Space }
 import ./engine/steps
 import ./engine/told { last_naming }
@@ -250,7 +251,7 @@ pub fn Store.commit(
   // A migration empties the roster that the record refers to, so it has to be packed again.
   var record = @pack(at, corrections, reasons)
   if not @has_room(record) {
-    @empty_log()
+    @run_migration()
     record = @pack(at, corrections, reasons)
   }
 
@@ -488,7 +489,7 @@ pub fn Store.reword(
     rewords,
   })
 
-  if not @has_room(record) { @empty_log() }
+  if not @has_room(record) { @run_migration() }
   @save(record, [])
 }
 
@@ -514,45 +515,16 @@ pub fn Store.migrate(edit self) fails Refusal | DriveError | Damaged uses Drive 
   copies = @check_header()
   if not @pending.had_begun(@sealed) { return }
   @mend_header(copies)
-  @empty_log()
+  @run_migration()
 }
 
-fn Store.empty_log(edit self) fails DriveError | Damaged {
+// Moves all that the log has into the trees, and starts a new log.
+fn Store.run_migration(edit self) fails DriveError | Damaged {
   claim before header.save(_) { Drive.flush returned _ }
   claim after Drive.flush returned _ { Rewriter.update never called }
 
-  // The new trees go on free pages, so nothing has changed until the header points to them.
-  var rewriter = Rewriter<Row>.new(@space, @fanout)
-  var next = Header {
-    ..@saved,
-    generation: @saved.generation + 1,
-    sealed_through: @sealed,
-    commits: 0,
-    migrated_digest: @saved.digest,
-    format: :with_outlasting,
-  }
-
-  if @saved.format == :first {
-    next.current = shelves.reshelve(edit rewriter, edit @cache, @saved.current)
-    next.history = shelves.reshelve(edit rewriter, edit @cache, @saved.history)
-  }
-
-  if not @saved.format.includes(:with_outlasting) {
-    next.outlasting = shelves.copy_outlasting(edit rewriter, edit @cache, next.history)
-  }
-
-  // A period with no end hasn't ended, even after the last date there is.
-  today = i32(min(rows.day_at(@sealed), rows.end_of_time))
-  @move_rows(edit rewriter, edit next, today)
-  shelves.set_ended_apart(
-    edit rewriter,
-    edit @cache,
-    edit next.current,
-    today,
-    edit next.first_ending,
-  )
-  var reason_rewriter: Rewriter<Reason> = rewrite.switch_items(rewriter)
-  @move_reasons(edit reason_rewriter, edit next)
+  (next, space) =
+    migration.write_trees(@saved, @sealed, edit @pending, edit @cache, @space, @fanout)
   Drive.flush()
 
   // One write both switches to the new trees and retires the log that they've taken in.
@@ -563,58 +535,7 @@ fn Store.empty_log(edit self) fails DriveError | Damaged {
   @saved = next
   @log = :packed(CommitLog.new(next.generation, next.log_pages))
   @pending = Pending()
-  @space = reason_rewriter.into_space()
-}
-
-// Closes and splits the rows that the log's corrections overlap, a batch of licenses at a time.
-fn Store.move_rows(edit self, edit rewriter: Rewriter<Row>, edit next: Header, today: Day)
-    fails DriveError | Damaged {
-  var replay = Replay(), current = Moves(), history = Moves(), outlasting = Moves()
-  var superseded = List<Row>()
-  licenses = @pending.sorted_licenses()
-  for index, license in licenses {
-    // The replay covers all days, since what's left of a split row may be outside the reach.
-    stored = @stored_rows(license, @pending.reach(license))
-    @pending.replay(edit replay, license, (rows.dawn_of_time, rows.end_of_time), stored)
-    current.remove_closed(replay, stored)
-    current.add_current(replay, stored.size)
-    history.add_closed(replay, edit superseded)
-    outlasting.add_outlasting(superseded)
-
-    if current.size + history.size + outlasting.size >= @fanout.batch
-        or index + 1 == licenses.size {
-      current.divert_waiting(edit @cache, next.current, today, edit next.first_ending)
-      current.carry_out(edit rewriter, edit @cache, edit next.current)
-      history.carry_out(edit rewriter, edit @cache, edit next.history)
-      outlasting.carry_out(edit rewriter, edit @cache, edit next.outlasting)
-    }
-  }
-}
-
-fn Store.move_reasons(edit self, edit rewriter: Rewriter<Reason>, edit next: Header)
-    fails DriveError | Damaged {
-  var batch = List<Reason>()
-  licenses = @pending.reasons.sorted_licenses()
-  for index, license in licenses {
-    @pending.reasons.collect(Window.ever(license, rows.dawn_of_time, rows.end_of_time), edit batch)
-    if batch.size >= @fanout.batch or index + 1 == licenses.size {
-      reason_trees.shelve(edit rewriter, edit @cache, edit next.reasons, batch.take())
-    }
-  }
-}
-
-// Returns a license's rows on some days that were current at the last migration, in order of date.
-fn Store.stored_rows(edit self, license: u64, days: (Day, Day)) -> List<Row>
-    fails DriveError | Damaged {
-  var found = List<Row>()
-  shelves.collect(
-    edit @cache,
-    @saved.current,
-    Window.ever(license, days.0, days.1).only_current(),
-    edit found,
-  )
-  found.sort_by(row => row.first_day)
-  found
+  @space = space
 }
 
 // Returns what the records said at a moment about a license on a date, or none if they said
@@ -716,7 +637,7 @@ pub fn Store.trail(edit self, license: u64, period: Period = Period.always()) ->
 fn Store.believed_rows(edit self, window: Window) -> List<Row> fails DriveError | Damaged {
   license = window.first_license
   days = (window.first_day, window.last_day)
-  stored = @stored_rows(license, days)
+  stored = shelves.current_rows(edit @cache, @saved.current, license, days)
   var replay = Replay(), found = List<Row>()
   @pending.replay(edit replay, license, days, stored)
   shelves.collect(edit @cache, @saved.history, window, edit found)

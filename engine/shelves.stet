@@ -69,6 +69,19 @@ pub fn current_row(edit cache: PageCache, current: Shelves, license: u64, day: D
   first_match(edit cache, current, Window.ever(license, day, day).only_current(), day)
 }
 
+// Returns a license's current rows on some days, in order of date.
+pub fn current_rows(
+  edit cache: PageCache,
+  current: Shelves,
+  license: u64,
+  days: (Day, Day),
+) -> List<Row> fails DriveError | Damaged {
+  var found = List<Row>()
+  collect(edit cache, current, Window.ever(license, days.0, days.1).only_current(), edit found)
+  found.sort_by(row => row.first_day)
+  found
+}
+
 // Adds the rows that match to a list, a shelf at a time.
 pub fn collect(edit cache: PageCache, shelves: Shelves, window: Window, edit found: List<Row>)
     fails DriveError | Damaged {

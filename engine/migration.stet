@@ -1,0 +1,106 @@
+// Writes new versions of the trees that have taken in the log's corrections and reasons. They go on
+// free pages, so nothing has changed until the store saves the header that points to them.
+import ../drive { DriveError }
+import ./cache { PageCache }
+import ./header { Header }
+import ./layout { Damaged }
+import ./logged_reasons { LoggedReasons }
+import ./pending { Pending }
+import ./reasons { Reason }
+import ./replay { Replay }
+import ./rewrite { Fanout, Rewriter }
+import ./rows { Day, Micros, Row, dawn_of_time, end_of_time }
+import ./search { Window }
+import ./shelves { Moves, Shelves }
+import ./space { Space }
+
+// Returns the next header, and the pages that are free once that's saved. `sealed` is the moment of
+// the log's last commit.
+pub fn write_trees(
+  saved: Header,
+  sealed: Micros,
+  edit pending: Pending,
+  edit cache: PageCache,
+  take space: Space,
+  fanout: Fanout,
+) -> (Header, Space) fails DriveError | Damaged {
+  var rewriter = Rewriter<Row>.new(space, fanout)
+  var next = Header {
+    ..saved,
+    generation: saved.generation + 1,
+    sealed_through: sealed,
+    commits: 0,
+    migrated_digest: saved.digest,
+    format: :with_outlasting,
+  }
+
+  if saved.format == :first {
+    next.current = shelves.reshelve(edit rewriter, edit cache, saved.current)
+    next.history = shelves.reshelve(edit rewriter, edit cache, saved.history)
+  }
+
+  if not saved.format.includes(:with_outlasting) {
+    next.outlasting = shelves.copy_outlasting(edit rewriter, edit cache, next.history)
+  }
+
+  // A period with no end hasn't ended, even after the last date there is.
+  today = i32(min(rows.day_at(sealed), end_of_time))
+  move_rows(edit rewriter, edit cache, edit pending, saved, edit next, today)
+  shelves.set_ended_apart(
+    edit rewriter,
+    edit cache,
+    edit next.current,
+    today,
+    edit next.first_ending,
+  )
+  var reason_rewriter: Rewriter<Reason> = rewrite.switch_items(rewriter)
+  move_reasons(edit reason_rewriter, edit cache, pending.reasons, edit next.reasons)
+  (next, reason_rewriter.into_space())
+}
+
+// Closes and splits the rows that the log's corrections overlap, a batch of licenses at a time.
+fn move_rows(
+  edit rewriter: Rewriter<Row>,
+  edit cache: PageCache,
+  edit pending: Pending,
+  saved: Header,
+  edit next: Header,
+  today: Day,
+) fails DriveError | Damaged {
+  var replay = Replay(), current = Moves(), history = Moves(), outlasting = Moves()
+  var superseded = List<Row>()
+  licenses = pending.sorted_licenses()
+  for index, license in licenses {
+    // The replay covers all days, since what's left of a split row may be outside the reach.
+    stored = shelves.current_rows(edit cache, saved.current, license, pending.reach(license))
+    pending.replay(edit replay, license, (dawn_of_time, end_of_time), stored)
+    current.remove_closed(replay, stored)
+    current.add_current(replay, stored.size)
+    history.add_closed(replay, edit superseded)
+    outlasting.add_outlasting(superseded)
+
+    if current.size + history.size + outlasting.size >= rewriter.fanout.batch
+        or index + 1 == licenses.size {
+      current.divert_waiting(edit cache, next.current, today, edit next.first_ending)
+      current.carry_out(edit rewriter, edit cache, edit next.current)
+      history.carry_out(edit rewriter, edit cache, edit next.history)
+      outlasting.carry_out(edit rewriter, edit cache, edit next.outlasting)
+    }
+  }
+}
+
+fn move_reasons(
+  edit rewriter: Rewriter<Reason>,
+  edit cache: PageCache,
+  logged: LoggedReasons,
+  edit roots: Shelves,
+) fails DriveError | Damaged {
+  var batch = List<Reason>()
+  licenses = logged.sorted_licenses()
+  for index, license in licenses {
+    logged.collect(Window.ever(license, dawn_of_time, end_of_time), edit batch)
+    if batch.size >= rewriter.fanout.batch or index + 1 == licenses.size {
+      reasons.shelve(edit rewriter, edit cache, edit roots, batch.take())
+    }
+  }
+}
