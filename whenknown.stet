@@ -12,6 +12,7 @@ import ./engine/facts
 import ./engine/first_log { FirstLog }
 import ./engine/header { Copies, Format, Header }
 import ./engine/layout
+import ./engine/log { Entry, Log }
 import ./engine/migration
 import ./engine/pending { Pending }
 import ./engine/reasons as reason_trees { Reason, most_reason_bytes }
@@ -78,14 +79,6 @@ const before_any_commit: Micros = Int.min_value()
 // Moments only move forward, so a mistyped year would shut out every commit until then.
 const longest_step = 365 * 24h
 
-// However badly they pack, this many corrections fit on each page of an empty log.
-const corrections_per_page = 162
-
-// So many bytes of a reason take no more of the log than a correction may.
-const reason_bytes_per_correction = 20
-
-type Log = packed(CommitLog) | first_format(FirstLog)
-
 // An open store. Make all of its calls with the same Drive. If other stores are open on that, their
 // calls have to take turns, and once one has written the rest can't until they're opened again.
 // Their questions are answered as of their own last commit, or refused with `:must_reopen`.
@@ -135,23 +128,8 @@ pub fn Store.open(cache_pages: CachePages = default_cache_pages) -> Store
 
   copies = header.recover(default_log_pages) else fail Refusal.no_store
   var store = Store.from_header(copies.trusted.without_log(), cache_pages)
-  Header { generation, log_pages, commits, .. } = copies.trusted
-  if store.saved.format == :first {
-    var log = FirstLog.new(generation, log_pages)
-    while log.read_next(is_saved: store.saved.commits < commits) is some(commit) {
-      store.apply(
-        Record(store.pending.roster, commit.at, commit.changes.size, index => commit.changes[index])
-      )
-    }
-
-    store.log = :first_format(log)
-  } else {
-    log = CommitLog.recover(generation, log_pages, commits, bytes => {
-      store.apply(Record.from_bytes(bytes))
-    })
-
-    store.log = :packed(log)
-  }
+  recovered = Log.recover(copies.trusted, found => store.apply(found.record(store.pending.roster)))
+  store.log = recovered
 
   // A commit that was never acknowledged may be whole, and is about to be shown as saved.
   copies.mend(store.saved)
@@ -168,7 +146,7 @@ fn Store.from_header(saved: Header, cache_pages: CachePages) -> Store fails Driv
     + shelves.list_pages(edit cache, saved.outlasting)
   Store {
     saved,
-    log: :packed(CommitLog.new(saved.generation, saved.log_pages)),
+    log: Log(saved),
     pending: Pending(),
     cache,
     space: Space.new(layout.first_log_page + Int(saved.log_pages), in_use),
@@ -212,7 +190,7 @@ pub fn Store.commit(
   spec is_refused = at.micros() <= old @sealed
     or reasons.any(reason => reason.size > 300)
     or corrections.size + reasons.sum(reason => reason.size.ceil_div(20))
-      > corrections_per_page * Int(old @saved.log_pages)
+      > 162 * Int(old @saved.log_pages)
   spec is_slip = not is_leap_meant
     and old @sealed != before_any_commit
     and at.micros() - old @sealed > 365 * 24 * 60 * 60 * 1_000_000
@@ -229,8 +207,8 @@ pub fn Store.commit(
   claim before Drive.write(_, _) { has_read_nothing_after(old @saved) }
 
   // No reason reaches the log while the header is one that an earlier build would open.
-  claim before Store.append(_, record, _) {
-    if record.has_reasons() {
+  claim before Store.append(_, entry) {
+    if entry.record.has_reasons() {
       old @saved.format is not :first | :packed
         or any header.save(written) returned _ { written.format is not :first | :packed }
     }
@@ -243,29 +221,32 @@ pub fn Store.commit(
   copies = @check_header()
   if at.micros() <= @sealed { fail Refusal.not_later }
   if reasons.any(reason => reason.size > most_reason_bytes) { fail Refusal.reason_too_long }
-  size = corrections.size + reasons.sum(reason => reason.size.ceil_div(reason_bytes_per_correction))
-  if size > corrections_per_page * Int(@saved.log_pages) { fail Refusal.too_large }
+  if not log.could_hold(@saved.log_pages, corrections.size, reasons) { fail Refusal.too_large }
   if not is_leap_meant and @is_leap(at) { fail Refusal.too_far_ahead }
   @mend_header(copies)
 
   // A migration empties the roster that the record refers to, so it has to be packed again.
-  var record = @pack(at, corrections, reasons)
-  if not @has_room(record) {
+  var entry = @log.entry_for(@pending.roster, at.micros(), corrections, reasons)
+  if not @has_room(entry) {
     @run_migration()
-    record = @pack(at, corrections, reasons)
+    entry = @log.entry_for(@pending.roster, at.micros(), corrections, reasons)
   }
 
-  @save(record, corrections)
+  @save(entry)
 }
 
-// The log has to have room for the record.
-fn Store.save(edit self, take record: Record, corrections: [Correction]) fails DriveError {
-  format = format_for(record)
+fn Store.has_room(self, entry: Entry) -> Bool {
+  @log.has_room(entry, @fanout.log_bytes) and @pending.has_room(entry.record, @saved.log_pages)
+}
+
+// The log has to have room for the entry.
+fn Store.save(edit self, take entry: Entry) fails DriveError {
+  format = format_for(entry.record)
   if not @saved.format.includes(format) { @shut_out_earlier_builds(format) }
   @is_in_doubt = true
-  @append(record, corrections)
+  @append(entry)
   @is_in_doubt = false
-  @apply(record)
+  @apply(entry.into_record())
 }
 
 // The earliest format whose builds would keep all that a record says.
@@ -280,7 +261,7 @@ fn Store.is_leap(self, at: Moment) -> Bool {
 
 // Whether a write had failed, or the disk turned out not to be as the store knows it.
 spec fn must_reopen(store: Store) -> Bool {
-  store.is_in_doubt or has_read_another(store.saved) or Store.is_log_on_disk returned false
+  store.is_in_doubt or has_read_another(store.saved) or Log.is_on_disk returned false
 }
 
 // Whether the header on the disk turned out not to be this one.
@@ -313,15 +294,8 @@ fn Store.check_header(self) -> Copies fails Refusal | DriveError | Damaged {
   if copies.latest() != @saved { fail Refusal.must_reopen }
 
   // A restore may have undone this store's last commit, and left a failed try at the same one.
-  if not copies.is_confirmed() and not @is_log_on_disk() { fail Refusal.must_reopen }
+  if not copies.is_confirmed() and not @log.is_on_disk() { fail Refusal.must_reopen }
   copies
-}
-
-fn Store.is_log_on_disk(self) -> Bool fails DriveError {
-  match @log {
-    :packed(log) => log.is_on_disk()
-    :first_format(log) => log.is_on_disk()
-  }
 }
 
 // A page that doesn't match is only damaged if this store isn't behind. If it is, a migration may
@@ -347,25 +321,7 @@ fn Store.shut_out_earlier_builds(edit self, format: Format) fails DriveError {
   @saved.format = format
 }
 
-fn Store.pack(self, at: Moment, corrections: [Correction], reasons: [Text]) -> Record {
-  Record(
-    @pending.roster,
-    at.micros(),
-    corrections.size,
-    index => facts.change_of(corrections[index]),
-    reasons,
-  )
-}
-
-fn Store.has_room(self, record: Record) -> Bool {
-  match @log {
-    :packed(log) => log.has_room(record.bytes(), @fanout.log_bytes)
-      and @pending.has_room(record, @saved.log_pages)
-    :first_format(log) => log.has_room(record.size()) and not record.has_reasons()
-  }
-}
-
-fn Store.append(edit self, record: Record, corrections: [Correction]) fails DriveError {
+fn Store.append(edit self, entry: Entry) fails DriveError {
   claim if succeeds {
     Drive.write returned _ and after Drive.write(_, _) returned _ { Drive.flush returned _ }
   }
@@ -376,20 +332,16 @@ fn Store.append(edit self, record: Record, corrections: [Correction]) fails Driv
   }
 
   // Its digest takes in the whole record, and the digest of all before it.
-  claim before header.confirm(written) { written == (old @saved).after(record.bytes()) }
+  claim before header.confirm(written) { written == (old @saved).after(entry.record.bytes()) }
 
   claim before header.confirm(_) {
     (CommitLog.append returned _ or FirstLog.append returned _)
       and after Drive.write(_, _) returned _ { Drive.flush returned _ }
   }
 
-  next = @saved.after(record.bytes())
+  next = @saved.after(entry.record.bytes())
   header.announce(next)
-  match edit @log {
-    :packed(log) => log.append(record.bytes(), @fanout.log_bytes)
-    :first_format(log) => log.append(record.at, corrections.map(facts.change_of))
-  }
-
+  @log.append(entry, @fanout.log_bytes)
   header.confirm(next)
 }
 
@@ -435,9 +387,7 @@ pub fn Store.reword(
   claim before Store.apply(_, _) { Store.append returned _ }
 
   // It logs no correction, and so can't change a count.
-  claim before Store.append(_, record, corrections) {
-    record.size() == 0 and corrections.is_empty()
-  }
+  claim before Store.append(_, entry) { entry.has_no_correction() }
 
   // It's refused for just these reasons, and then writes nothing.
   spec is_refused = at.micros() <= old @sealed or not (1 <= reason.size <= 300)
@@ -460,7 +410,7 @@ pub fn Store.reword(
   claim before Drive.write(_, _) { has_read_nothing_after(old @saved) }
 
   // It doesn't reach the log while the header is one that an earlier build would open.
-  claim before Store.append(_, _, _) {
+  claim before Store.append(_, _) {
     old @saved.format is not :first | :packed | :with_reasons
       or any header.save(written) returned _ {
         written.format is not :first | :packed | :with_reasons
@@ -480,7 +430,7 @@ pub fn Store.reword(
   if @steps_between(license, days, rewords - 1, rewords).is_empty() { fail Refusal.no_such_step }
   @mend_header(copies)
 
-  record = Record.of_rewording(Reason {
+  entry = Entry.of_rewording(Reason {
     license,
     at: at.micros(),
     first_day: days.0,
@@ -489,8 +439,8 @@ pub fn Store.reword(
     rewords,
   })
 
-  if not @has_room(record) { @run_migration() }
-  @save(record, [])
+  if not @has_room(entry) { @run_migration() }
+  @save(entry)
 }
 
 fn Store.apply(edit self, take record: Record) {
@@ -533,7 +483,7 @@ fn Store.run_migration(edit self) fails DriveError | Damaged {
   @is_in_doubt = false
 
   @saved = next
-  @log = :packed(CommitLog.new(next.generation, next.log_pages))
+  @log = Log(next)
   @pending = Pending()
   @space = space
 }

@@ -7,6 +7,7 @@ import parallel
 import ./bits
 import ./changes { Changes, Progress, ask }
 import ./facts { Fact }
+import ./log
 import ./logged_reasons { LoggedReasons }
 import ./node
 import ./record { Record }
@@ -45,11 +46,18 @@ pub spec fn Pending.known_by(self, license: u64, known_at: Micros) -> [Told] {
 pub fn Pending.new() -> Pending { Pending {} }
 
 // Corrections that are all alike pack into a few bits each, so the log's size alone wouldn't limit
-// the memory that they take once they're unpacked.
+// the memory that they take once they're unpacked. The log is full once it has this many for each
+// of its pages.
+const most_corrections_per_page = 2048
+
+// A license takes more memory than a correction. This is as low as it can be, since each correction
+// of the largest commit may name a different one.
+const most_licenses_per_page = log.corrections_per_page
+
 pub fn Pending.has_room(self, record: Record, log_pages: Size) -> Bool {
-  @corrections + record.size() <= 2048 * log_pages
-    and @roster.licenses.size + record.new_licenses.size <= 162 * log_pages
-    and @moments.size < u32.max_value()
+  @corrections + record.size() <= most_corrections_per_page * log_pages
+    and @roster.licenses.size + record.new_licenses.size <= most_licenses_per_page * log_pages
+    and @moments.size < u32.max_value()  // A correction keeps its commit's number in 32 bits.
 }
 
 pub fn Pending.add(edit self, take record: Record) {
