@@ -1,7 +1,11 @@
 // A store of license counts that tells what was true on a date, and what the records claimed about
 // that date at any earlier moment.
+//
+// This file has the public calls and their claims, and its parts in store/ carry them out.
 
 pub module
+
+part store/searches, store/terms, store/writes
 
 import time { Date }
 import ./drive { Drive, DriveError, PageNumber }
@@ -75,9 +79,6 @@ const default_cache_pages = 4096
 
 // Earlier than any Moment.
 const before_any_commit: Micros = Int.min_value()
-
-// Moments only move forward, so a mistyped year would shut out every commit until then.
-const longest_step = 365 * 24h
 
 // An open store. Make all of its calls with the same Drive. If other stores are open on that, their
 // calls have to take turns, and once one has written the rest can't until they're opened again.
@@ -235,116 +236,6 @@ pub fn Store.commit(
   @save(entry)
 }
 
-fn Store.has_room(self, entry: Entry) -> Bool {
-  @log.has_room(entry, @fanout.log_bytes) and @pending.has_room(entry.record, @saved.log_pages)
-}
-
-// The log has to have room for the entry.
-fn Store.save(edit self, take entry: Entry) fails DriveError {
-  format = format_for(entry.record)
-  if not @saved.format.includes(format) { @shut_out_earlier_builds(format) }
-  @is_in_doubt = true
-  @append(entry)
-  @is_in_doubt = false
-  @apply(entry.into_record())
-}
-
-// The earliest format whose builds would keep all that a record says.
-fn format_for(record: Record) -> Format {
-  if record.is_rewording() { return :with_rewordings }
-  if record.has_reasons() { :with_reasons } else { :first }
-}
-
-fn Store.is_leap(self, at: Moment) -> Bool {
-  @sealed != before_any_commit and at.micros() - longest_step.micros() > @sealed
-}
-
-// Whether a write had failed, or the disk turned out not to be as the store knows it.
-spec fn must_reopen(store: Store) -> Bool {
-  store.is_in_doubt or has_read_another(store.saved) or Log.is_on_disk returned false
-}
-
-// Whether the header on the disk turned out not to be this one.
-spec fn has_read_another(own: Header) -> Bool {
-  any header.read returned found { found is some(copies) and copies.latest() != own }
-}
-
-// Whether the header was read, and was this one if either copy was whole.
-spec fn has_read_own(own: Header) -> Bool { header.read returned _ and not has_read_another(own) }
-
-// Whether the header was read, and neither copy had a later migration or commit than this one.
-spec fn has_read_nothing_after(own: Header) -> Bool {
-  any header.read returned found {
-    found is some(copies)
-      and not is_after(copies.trusted, own)
-      and not (copies.other is some(other) and is_after(other, own))
-  }
-}
-
-spec fn is_after(one: Header, other: Header) -> Bool {
-  one.generation > other.generation
-    or (one.generation == other.generation and one.commits > other.commits)
-}
-
-// A store that's behind would take the pages that another one has filled for free ones. This comes
-// before any other test, since such a store may be wrong about the last commit's moment too.
-fn Store.check_header(self) -> Copies fails Refusal | DriveError | Damaged {
-  if @is_in_doubt { fail Refusal.must_reopen }
-  copies = header.read() else fail Damaged { page: 0 }
-  if copies.latest() != @saved { fail Refusal.must_reopen }
-
-  // A restore may have undone this store's last commit, and left a failed try at the same one.
-  if not copies.is_confirmed() and not @log.is_on_disk() { fail Refusal.must_reopen }
-  copies
-}
-
-// A page that doesn't match is only damaged if this store isn't behind. If it is, a migration may
-// have used the page again, or a restore may have put back what it held before.
-fn Store.real_damage(self, mismatch: Damaged) -> Damaged fails Refusal | DriveError {
-  if header.read() is some(copies) and copies.latest() != @saved { fail Refusal.must_reopen }
-  mismatch
-}
-
-// If one copy has been damaged, a crash mustn't get the chance to tear the other.
-fn Store.mend_header(edit self, copies: Copies) fails DriveError {
-  @is_in_doubt = true
-  copies.mend(@saved)
-  @is_in_doubt = false
-}
-
-// An earlier build would open the disk by either copy of the header, and its next migration would
-// lose the reasons. So both copies change before the first reason or rewording is written.
-fn Store.shut_out_earlier_builds(edit self, format: Format) fails DriveError {
-  @is_in_doubt = true
-  header.save(Header { ..@saved, format })
-  @is_in_doubt = false
-  @saved.format = format
-}
-
-fn Store.append(edit self, entry: Entry) fails DriveError {
-  claim if succeeds {
-    Drive.write returned _ and after Drive.write(_, _) returned _ { Drive.flush returned _ }
-  }
-
-  // The trusted header counts each commit that's acknowledged, and none that could be torn.
-  claim if succeeds {
-    any header.confirm(written) returned _ { written.commits == old @saved.commits + 1 }
-  }
-
-  // Its digest takes in the whole record, and the digest of all before it.
-  claim before header.confirm(written) { written == (old @saved).after(entry.record.bytes()) }
-
-  claim before header.confirm(_) {
-    (CommitLog.append returned _ or FirstLog.append returned _)
-      and after Drive.write(_, _) returned _ { Drive.flush returned _ }
-  }
-
-  next = @saved.after(entry.record.bytes())
-  header.announce(next)
-  @log.append(entry, @fanout.log_bytes)
-  header.confirm(next)
-}
-
 // Commits one correction.
 pub fn Store.correct(
   edit self,
@@ -443,16 +334,6 @@ pub fn Store.reword(
   @save(entry)
 }
 
-fn Store.apply(edit self, take record: Record) {
-  @sealed = record.at
-  @saved = @saved.after(record.bytes())
-
-  // The store may have been opened by an old copy of the header, which is about to be mended.
-  format = format_for(record)
-  if not @saved.format.includes(format) { @saved.format = format }
-  @pending.add(record)
-}
-
 // Moves the superseded rows to history pages, the new rows to current pages and the reasons to
 // their own, and empties the log. It changes no answer, whether it succeeds, fails or is cut short
 // by a crash.
@@ -466,26 +347,6 @@ pub fn Store.migrate(edit self) fails Refusal | DriveError | Damaged uses Drive 
   if not @pending.had_begun(@sealed) { return }
   @mend_header(copies)
   @run_migration()
-}
-
-// Moves all that the log has into the trees, and starts a new log.
-fn Store.run_migration(edit self) fails DriveError | Damaged {
-  claim before header.save(_) { Drive.flush returned _ }
-  claim after Drive.flush returned _ { Rewriter.update never called }
-
-  (next, space) =
-    migration.write_trees(@saved, @sealed, edit @pending, edit @cache, @space, @fanout)
-  Drive.flush()
-
-  // One write both switches to the new trees and retires the log that they've taken in.
-  @is_in_doubt = true
-  header.save(next)
-  @is_in_doubt = false
-
-  @saved = next
-  @log = Log(next)
-  @pending = Pending()
-  @space = space
 }
 
 // Returns what the records said at a moment about a license on a date, or none if they said
@@ -508,26 +369,6 @@ pub fn Store.fact(edit self, license: u64, date: Date, known_at: Moment? = none)
   }
 
   row.map(facts.fact_of)
-}
-
-fn Store.find(edit self, license: u64, day: Day, known_at: Micros) -> Row?
-    fails DriveError | Damaged {
-  if known_at >= @saved.sealed_through {
-    return @pending.find(license, day, known_at, () => {
-      shelves.current_row(edit @cache, @saved.current, license, day)
-    })
-  }
-
-  // What was said about a day that hadn't come yet has usually been superseded since.
-  window = Window.point(license, day, known_at)
-  (today, history) = (rows.day_at(known_at), @saved.history_at(known_at))
-  if day >= today and shelves.first_match(edit @cache, history, window, today) is some(row) {
-    return row
-  }
-
-  stored = shelves.current_row(edit @cache, @saved.current, license, day)
-  if stored is some(row) and row.known_from <= known_at { return row }
-  if day >= today { none } else { shelves.first_match(edit @cache, history, window, today) }
 }
 
 // Returns what the records said at a moment about every license during a period, in order of
@@ -582,25 +423,6 @@ pub fn Store.trail(edit self, license: u64, period: Period = Period.always()) ->
   found.map(facts.version_of)
 }
 
-// Returns all the rows that match a window on one license, oldest first. It may return some from
-// other moments too.
-fn Store.believed_rows(edit self, window: Window) -> List<Row> fails DriveError | Damaged {
-  license = window.first_license
-  days = (window.first_day, window.last_day)
-  stored = shelves.current_rows(edit @cache, @saved.current, license, days)
-  var replay = Replay(), found = List<Row>()
-  @pending.replay(edit replay, license, days, stored)
-  shelves.collect(edit @cache, @saved.history, window, edit found)
-  found.extend(replay.rows[..stored.size])
-  found.sort_by_int(row => row.known_from)
-  for row in replay.rows[stored.size..] {
-    if row.was_believed() { found.push(row) }
-  }
-
-  rows.sort_ties(edit found, row => row.known_from)
-  found
-}
-
 // Returns the days of a period whose counts at the later moment aren't what they were at the
 // earlier one, in order of license and date. Neighboring days with the same two counts are one
 // entry. With no earlier moment it starts before the first commit, and with no later one it ends at
@@ -648,44 +470,4 @@ pub fn Store.explanation(
   @steps_between(license, facts.days_of(period), start, end) catch Damaged(e) {
     fail @real_damage(e)
   }
-}
-
-fn Store.steps_between(
-  edit self,
-  license: u64,
-  days: (Day, Day),
-  start: Micros,
-  end: Micros,
-) -> List<Step> fails DriveError | Damaged {
-  // A rewording comes after its commit, so this has each one that had been made by the end.
-  window = Window { ..Window.ever(license, days.0, days.1), recorded_by: end, believed_at: start }
-
-  var reasons = reason_trees.collect(edit @cache, @saved.reasons, window)
-  @pending.reasons.collect(window, edit reasons)
-
-  var found = List<Step>()
-  steps.each_step(@believed_rows(window), reasons, days, (start, end), (at, stretch) => {
-    found.push(facts.step_of(at, stretch))
-  })
-
-  found
-}
-
-// Whether either moment is unsealed, or they're out of order.
-spec fn are_refused(earlier: Moment?, later: Moment?, sealed: Micros) -> Bool {
-  (later is some(end) and end.micros() > sealed)
-    or (earlier is some(start) and start.micros() > (later?.micros() else sealed))
-}
-
-fn Store.sealed_moments(self, earlier: Moment?, later: Moment?) -> (Micros, Micros) fails Refusal {
-  start = if earlier is none { before_any_commit } else { @sealed_moment(earlier) }
-  end = @sealed_moment(later)
-  if start > end { fail :out_of_order }
-  (start, end)
-}
-
-fn Store.sealed_moment(self, known_at: Moment?) -> Micros fails Refusal {
-  moment = known_at else return @sealed
-  if moment.micros() > @sealed { fail :not_sealed }
-  moment.micros()
 }

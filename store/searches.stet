@@ -1,0 +1,83 @@
+// How a question finds its rows and reasons, in the trees and in the log.
+
+part of whenknown
+
+fn Store.sealed_moment(self, known_at: Moment?) -> Micros fails Refusal {
+  moment = known_at else return @sealed
+  if moment.micros() > @sealed { fail :not_sealed }
+  moment.micros()
+}
+
+fn Store.sealed_moments(self, earlier: Moment?, later: Moment?) -> (Micros, Micros) fails Refusal {
+  start = if earlier is none { before_any_commit } else { @sealed_moment(earlier) }
+  end = @sealed_moment(later)
+  if start > end { fail :out_of_order }
+  (start, end)
+}
+
+// A page that doesn't match is only damaged if this store isn't behind. If it is, a migration may
+// have used the page again, or a restore may have put back what it held before.
+fn Store.real_damage(self, mismatch: Damaged) -> Damaged fails Refusal | DriveError {
+  if header.read() is some(copies) and copies.latest() != @saved { fail Refusal.must_reopen }
+  mismatch
+}
+
+fn Store.find(edit self, license: u64, day: Day, known_at: Micros) -> Row?
+    fails DriveError | Damaged {
+  if known_at >= @saved.sealed_through {
+    return @pending.find(license, day, known_at, () => {
+      shelves.current_row(edit @cache, @saved.current, license, day)
+    })
+  }
+
+  // What was said about a day that hadn't come yet has usually been superseded since.
+  window = Window.point(license, day, known_at)
+  (today, history) = (rows.day_at(known_at), @saved.history_at(known_at))
+  if day >= today and shelves.first_match(edit @cache, history, window, today) is some(row) {
+    return row
+  }
+
+  stored = shelves.current_row(edit @cache, @saved.current, license, day)
+  if stored is some(row) and row.known_from <= known_at { return row }
+  if day >= today { none } else { shelves.first_match(edit @cache, history, window, today) }
+}
+
+// Returns all the rows that match a window on one license, oldest first. It may return some from
+// other moments too.
+fn Store.believed_rows(edit self, window: Window) -> List<Row> fails DriveError | Damaged {
+  license = window.first_license
+  days = (window.first_day, window.last_day)
+  stored = shelves.current_rows(edit @cache, @saved.current, license, days)
+  var replay = Replay(), found = List<Row>()
+  @pending.replay(edit replay, license, days, stored)
+  shelves.collect(edit @cache, @saved.history, window, edit found)
+  found.extend(replay.rows[..stored.size])
+  found.sort_by_int(row => row.known_from)
+  for row in replay.rows[stored.size..] {
+    if row.was_believed() { found.push(row) }
+  }
+
+  rows.sort_ties(edit found, row => row.known_from)
+  found
+}
+
+fn Store.steps_between(
+  edit self,
+  license: u64,
+  days: (Day, Day),
+  start: Micros,
+  end: Micros,
+) -> List<Step> fails DriveError | Damaged {
+  // A rewording comes after its commit, so this has each one that had been made by the end.
+  window = Window { ..Window.ever(license, days.0, days.1), recorded_by: end, believed_at: start }
+
+  var reasons = reason_trees.collect(edit @cache, @saved.reasons, window)
+  @pending.reasons.collect(window, edit reasons)
+
+  var found = List<Step>()
+  steps.each_step(@believed_rows(window), reasons, days, (start, end), (at, stretch) => {
+    found.push(facts.step_of(at, stretch))
+  })
+
+  found
+}

@@ -1,0 +1,112 @@
+// How a write gets to the disk.
+
+part of whenknown
+
+// Moments only move forward, so a mistyped year would shut out every commit until then.
+const longest_step = 365 * 24h
+
+// A store that's behind would take the pages that another one has filled for free ones. This comes
+// before any other test, since such a store may be wrong about the last commit's moment too.
+fn Store.check_header(self) -> Copies fails Refusal | DriveError | Damaged {
+  if @is_in_doubt { fail Refusal.must_reopen }
+  copies = header.read() else fail Damaged { page: 0 }
+  if copies.latest() != @saved { fail Refusal.must_reopen }
+
+  // A restore may have undone this store's last commit, and left a failed try at the same one.
+  if not copies.is_confirmed() and not @log.is_on_disk() { fail Refusal.must_reopen }
+  copies
+}
+
+fn Store.is_leap(self, at: Moment) -> Bool {
+  @sealed != before_any_commit and at.micros() - longest_step.micros() > @sealed
+}
+
+// If one copy has been damaged, a crash mustn't get the chance to tear the other.
+fn Store.mend_header(edit self, copies: Copies) fails DriveError {
+  @is_in_doubt = true
+  copies.mend(@saved)
+  @is_in_doubt = false
+}
+
+fn Store.has_room(self, entry: Entry) -> Bool {
+  @log.has_room(entry, @fanout.log_bytes) and @pending.has_room(entry.record, @saved.log_pages)
+}
+
+// The log has to have room for the entry.
+fn Store.save(edit self, take entry: Entry) fails DriveError {
+  format = format_for(entry.record)
+  if not @saved.format.includes(format) { @shut_out_earlier_builds(format) }
+  @is_in_doubt = true
+  @append(entry)
+  @is_in_doubt = false
+  @apply(entry.into_record())
+}
+
+// The earliest format whose builds would keep all that a record says.
+fn format_for(record: Record) -> Format {
+  if record.is_rewording() { return :with_rewordings }
+  if record.has_reasons() { :with_reasons } else { :first }
+}
+
+// An earlier build would open the disk by either copy of the header, and its next migration would
+// lose the reasons. So both copies change before the first reason or rewording is written.
+fn Store.shut_out_earlier_builds(edit self, format: Format) fails DriveError {
+  @is_in_doubt = true
+  header.save(Header { ..@saved, format })
+  @is_in_doubt = false
+  @saved.format = format
+}
+
+fn Store.append(edit self, entry: Entry) fails DriveError {
+  claim if succeeds {
+    Drive.write returned _ and after Drive.write(_, _) returned _ { Drive.flush returned _ }
+  }
+
+  // The trusted header counts each commit that's acknowledged, and none that could be torn.
+  claim if succeeds {
+    any header.confirm(written) returned _ { written.commits == old @saved.commits + 1 }
+  }
+
+  // Its digest takes in the whole record, and the digest of all before it.
+  claim before header.confirm(written) { written == (old @saved).after(entry.record.bytes()) }
+
+  claim before header.confirm(_) {
+    (CommitLog.append returned _ or FirstLog.append returned _)
+      and after Drive.write(_, _) returned _ { Drive.flush returned _ }
+  }
+
+  next = @saved.after(entry.record.bytes())
+  header.announce(next)
+  @log.append(entry, @fanout.log_bytes)
+  header.confirm(next)
+}
+
+fn Store.apply(edit self, take record: Record) {
+  @sealed = record.at
+  @saved = @saved.after(record.bytes())
+
+  // The store may have been opened by an old copy of the header, which is about to be mended.
+  format = format_for(record)
+  if not @saved.format.includes(format) { @saved.format = format }
+  @pending.add(record)
+}
+
+// Moves all that the log has into the trees, and starts a new log.
+fn Store.run_migration(edit self) fails DriveError | Damaged {
+  claim before header.save(_) { Drive.flush returned _ }
+  claim after Drive.flush returned _ { Rewriter.update never called }
+
+  (next, space) =
+    migration.write_trees(@saved, @sealed, edit @pending, edit @cache, @space, @fanout)
+  Drive.flush()
+
+  // One write both switches to the new trees and retires the log that they've taken in.
+  @is_in_doubt = true
+  header.save(next)
+  @is_in_doubt = false
+
+  @saved = next
+  @log = Log(next)
+  @pending = Pending()
+  @space = space
+}
