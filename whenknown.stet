@@ -353,8 +353,7 @@ pub fn Store.migrate(edit self) fails Refusal | DriveError | Damaged uses Drive 
 // nothing. With no moment, it returns what they say now.
 pub fn Store.fact(edit self, license: u64, date: Date, known_at: Moment? = none) -> Fact?
     fails Refusal | DriveError | Damaged uses Drive {
-  claim (fails Refusal(_))
-    == ((known_at is some(asked) and asked.micros() > old @sealed) or has_read_another(old @saved))
+  claim (fails Refusal(_)) == (is_unsealed(known_at, old @sealed) or has_read_another(old @saved))
   claim if fails Damaged(_) { has_read_own(old @saved) }
 
   // If the log has corrections of that date by that moment, the last of them gives the count.
@@ -364,11 +363,8 @@ pub fn Store.fact(edit self, license: u64, date: Date, known_at: Moment? = none)
     succeeds and result?.count == last.count
   }
 
-  row = @find(license, facts.day_of(date), @sealed_moment(known_at)) catch Damaged(e) {
-    fail @real_damage(e)
-  }
-
-  row.map(facts.fact_of)
+  (day, asked) = (facts.day_of(date), @sealed_moment(known_at))
+  @search((edit store) => store.find(license, day, asked)).map(facts.fact_of)
 }
 
 // Returns what the records said at a moment about every license during a period, in order of
@@ -376,8 +372,7 @@ pub fn Store.fact(edit self, license: u64, date: Date, known_at: Moment? = none)
 // which may reach outside the one that was asked about.
 pub fn Store.report(edit self, period: Period, known_at: Moment? = none) -> List<Fact>
     fails Refusal | DriveError | Damaged uses Drive {
-  claim (fails Refusal(_))
-    == ((known_at is some(asked) and asked.micros() > old @sealed) or has_read_another(old @saved))
+  claim (fails Refusal(_)) == (is_unsealed(known_at, old @sealed) or has_read_another(old @saved))
   claim if fails Damaged(_) { has_read_own(old @saved) }
 
   // The log is only asked about this moment, so no later correction gets into the report.
@@ -385,26 +380,7 @@ pub fn Store.report(edit self, period: Period, known_at: Moment? = none) -> List
 
   moment = @sealed_moment(known_at)
   days = facts.days_of(period)
-  window = Window {
-    first_license: 0,
-    last_license: u64.max_value(),
-    first_day: days.0,
-    last_day: days.1,
-    recorded_by: moment,
-    believed_at: moment,
-  }
-
-  // For a moment since the last migration, the roots' bounds rule out all of history without a
-  // read.
-  var stored = List<Row>()
-  {
-    shelves.collect(edit @cache, @saved.current, window, edit stored)
-    shelves.collect(edit @cache, @saved.history_at(moment), window, edit stored)
-  } catch Damaged(e) {
-    fail @real_damage(e)
-  }
-
-  stored.sort_by(row => (row.license, row.first_day))
+  stored = @search((edit store) => store.stored_rows(days, moment))
   if not @pending.had_begun(moment) { return stored.map(facts.fact_of) }
   @pending.report(days, moment, stored)
 }
@@ -416,11 +392,8 @@ pub fn Store.trail(edit self, license: u64, period: Period = Period.always()) ->
   claim if fails Damaged(_) { has_read_own(old @saved) }
 
   days = facts.days_of(period)
-  found = @believed_rows(Window.ever(license, days.0, days.1)) catch Damaged(e) {
-    fail @real_damage(e)
-  }
-
-  found.map(facts.version_of)
+  window = Window.ever(license, days.0, days.1)
+  @search((edit store) => store.believed_rows(window)).map(facts.version_of)
 }
 
 // Returns the days of a period whose counts at the later moment aren't what they were at the
@@ -467,7 +440,5 @@ pub fn Store.explanation(
 
   (start, end) = @sealed_moments(earlier, later)
   if start == end { return [] }
-  @steps_between(license, facts.days_of(period), start, end) catch Damaged(e) {
-    fail @real_damage(e)
-  }
+  @search((edit store) => store.steps_between(license, facts.days_of(period), start, end))
 }

@@ -15,11 +15,14 @@ fn Store.sealed_moments(self, earlier: Moment?, later: Moment?) -> (Micros, Micr
   (start, end)
 }
 
-// A page that doesn't match is only damaged if this store isn't behind. If it is, a migration may
-// have used the page again, or a restore may have put back what it held before.
-fn Store.real_damage(self, mismatch: Damaged) -> Damaged fails Refusal | DriveError {
-  if header.read() is some(copies) and copies.latest() != @saved { fail Refusal.must_reopen }
-  mismatch
+// Runs a question's search. A page that doesn't match is only damaged if this store isn't behind.
+// If it is, a migration may have used the page again, or a restore may have put back what it held.
+inline fn Store.search<T>(edit self, find: fn(edit Store) -> T fails DriveError | Damaged) -> T
+    fails Refusal | DriveError | Damaged {
+  find(edit self) catch Damaged(mismatch) {
+    if header.read() is some(copies) and copies.latest() != @saved { fail Refusal.must_reopen }
+    fail mismatch
+  }
 }
 
 fn Store.find(edit self, license: u64, day: Day, known_at: Micros) -> Row?
@@ -40,6 +43,28 @@ fn Store.find(edit self, license: u64, day: Day, known_at: Micros) -> Row?
   stored = shelves.current_row(edit @cache, @saved.current, license, day)
   if stored is some(row) and row.known_from <= known_at { return row }
   if day >= today { none } else { shelves.first_match(edit @cache, history, window, today) }
+}
+
+// Returns the rows in the trees that were believed about some days at a moment, in order of license
+// and date.
+fn Store.stored_rows(edit self, days: (Day, Day), known_at: Micros) -> List<Row>
+    fails DriveError | Damaged {
+  window = Window {
+    first_license: 0,
+    last_license: u64.max_value(),
+    first_day: days.0,
+    last_day: days.1,
+    recorded_by: known_at,
+    believed_at: known_at,
+  }
+
+  // For a moment since the last migration, the roots' bounds rule out all of history without a
+  // read.
+  var found = List<Row>()
+  shelves.collect(edit @cache, @saved.current, window, edit found)
+  shelves.collect(edit @cache, @saved.history_at(known_at), window, edit found)
+  found.sort_by(row => (row.license, row.first_day))
+  found
 }
 
 // Returns all the rows that match a window on one license, oldest first. It may return some from

@@ -30,8 +30,12 @@ spec fn is_after(one: Header, other: Header) -> Bool {
     or (one.generation == other.generation and one.commits > other.commits)
 }
 
+spec fn is_unsealed(known_at: Moment?, sealed: Micros) -> Bool {
+  known_at is some(asked) and asked.micros() > sealed
+}
+
 // Whether either moment is unsealed, or they're out of order.
 spec fn are_refused(earlier: Moment?, later: Moment?, sealed: Micros) -> Bool {
-  (later is some(end) and end.micros() > sealed)
+  is_unsealed(later, sealed)
     or (earlier is some(start) and start.micros() > (later?.micros() else sealed))
 }

@@ -21,11 +21,22 @@ fn Store.is_leap(self, at: Moment) -> Bool {
   @sealed != before_any_commit and at.micros() - longest_step.micros() > @sealed
 }
 
+// Makes a write to the header or the log. If that fails, only reading the disk can tell what it
+// saved, so the store stays in doubt and refuses every later write.
+inline fn Store.risk(edit self, write: fn(edit Store) fails DriveError) fails DriveError {
+  @is_in_doubt = true
+  write(edit self)
+  @is_in_doubt = false
+}
+
 // If one copy has been damaged, a crash mustn't get the chance to tear the other.
 fn Store.mend_header(edit self, copies: Copies) fails DriveError {
-  @is_in_doubt = true
-  copies.mend(@saved)
-  @is_in_doubt = false
+  @risk((edit store) => copies.mend(store.saved))
+}
+
+fn Store.save_header(edit self, next: Header) fails DriveError {
+  @risk((edit _) => header.save(next))
+  @saved = next
 }
 
 fn Store.has_room(self, entry: Entry) -> Bool {
@@ -34,11 +45,11 @@ fn Store.has_room(self, entry: Entry) -> Bool {
 
 // The log has to have room for the entry.
 fn Store.save(edit self, take entry: Entry) fails DriveError {
+  // An earlier build would open the disk by either copy of the header, and its next migration would
+  // lose the reasons. So both copies change before the first reason or rewording is written.
   format = format_for(entry.record)
-  if not @saved.format.includes(format) { @shut_out_earlier_builds(format) }
-  @is_in_doubt = true
-  @append(entry)
-  @is_in_doubt = false
+  if not @saved.format.includes(format) { @save_header(Header { ..@saved, format }) }
+  @risk((edit store) => store.append(entry))
   @apply(entry.into_record())
 }
 
@@ -46,15 +57,6 @@ fn Store.save(edit self, take entry: Entry) fails DriveError {
 fn format_for(record: Record) -> Format {
   if record.is_rewording() { return :with_rewordings }
   if record.has_reasons() { :with_reasons } else { :first }
-}
-
-// An earlier build would open the disk by either copy of the header, and its next migration would
-// lose the reasons. So both copies change before the first reason or rewording is written.
-fn Store.shut_out_earlier_builds(edit self, format: Format) fails DriveError {
-  @is_in_doubt = true
-  header.save(Header { ..@saved, format })
-  @is_in_doubt = false
-  @saved.format = format
 }
 
 fn Store.append(edit self, entry: Entry) fails DriveError {
@@ -101,11 +103,7 @@ fn Store.run_migration(edit self) fails DriveError | Damaged {
   Drive.flush()
 
   // One write both switches to the new trees and retires the log that they've taken in.
-  @is_in_doubt = true
-  header.save(next)
-  @is_in_doubt = false
-
-  @saved = next
+  @save_header(next)
   @log = Log(next)
   @pending = Pending()
   @space = space
