@@ -96,6 +96,31 @@ pub unique type Store {
   claim every pub method { @sealed >= old @sealed }
   // It never goes back to a format that an earlier build would open.
   claim every pub method { Int(@saved.format) >= Int(old @saved.format) }
+  // A call that's refused writes nothing.
+  claim every pub method {
+    if fails Refusal(_) { Drive.write never called }
+  }
+  // A write that succeeds has flushed all that it wrote.
+  claim every pub method except [fact, report, trail, differences, explanation] {
+    if succeeds {
+      after Drive.write(_, _) returned _ { Drive.flush returned _ }
+    }
+  }
+  // Nothing takes effect until it's in the log.
+  claim every pub method {
+    before Store.apply(_, _) { Store.append returned _ }
+  }
+  // It never writes over what another store has done.
+  claim every pub method {
+    before Drive.write(_, _) { has_read_nothing_after(old @saved) }
+  }
+  // After a write that may or may not have been saved, every other is refused.
+  claim every pub method {
+    if has_failed_to_save() { @is_in_doubt }
+  }
+  claim every pub method {
+    if old @is_in_doubt { @is_in_doubt }
+  }
 
 // Makes an empty store. A commit can have up to 162 corrections for each page of the log, though a
 // page usually holds over a thousand. The store migrates whenever the log is full.
@@ -179,61 +204,28 @@ pub fn Store.commit(
 ) fails Refusal | DriveError | Damaged uses Drive {
   require reasons.is_empty() or reasons.size == corrections.size
 
-  claim if succeeds { old @sealed < at.micros() == @sealed } else { @sealed == old @sealed }
   claim if succeeds { Store.append returned _ }
-  claim if succeeds {
-    after Drive.write(_, _) returned _ { Drive.flush returned _ }
-  }
+  claim if succeeds { has_moved_on(at, is_leap_meant, old @sealed, @sealed) }
+  claim if fails { @sealed == old @sealed }
 
-  claim before Store.apply(_, _) { Store.append returned _ }
-
-  // It's refused for just these reasons, and then writes nothing.
-  spec is_refused = at.micros() <= old @sealed
+  // It's refused for just these reasons.
+  spec is_wrong = is_mistimed(at, is_leap_meant, old @sealed)
     or reasons.any(reason => reason.size > 300)
     or corrections.size + reasons.sum(reason => reason.size.ceil_div(20))
       > 162 * Int(old @saved.log_pages)
-  spec is_slip = not is_leap_meant
-    and old @sealed != before_any_commit
-    and at.micros() - old @sealed > 365 * 24 * 60 * 60 * 1_000_000
   claim (fails Refusal(_))
-    == (must_reopen(old self) or ((is_refused or is_slip) and Store.check_header returned _))
-  claim if fails Refusal(_) { Drive.write never called }
-
-  // No slip in a moment can shut the store for more than a year.
-  claim if succeeds and not is_leap_meant and old @sealed != before_any_commit {
-    @sealed - old @sealed <= 365 * 24 * 60 * 60 * 1_000_000
-  }
-
-  // It never writes over what another store has done.
-  claim before Drive.write(_, _) { has_read_nothing_after(old @saved) }
+    == (must_reopen(old self) or (is_wrong and Store.check_header returned _))
 
   // No reason reaches the log while the header is one that an earlier build would open.
   claim before Store.append(_, entry) {
-    if entry.record.has_reasons() {
-      old @saved.format is not :first | :packed
-        or any header.save(written) returned _ { written.format is not :first | :packed }
-    }
+    if entry.record.has_reasons() { has_shut_out_builds(old @saved, is_rewording: false) }
   }
 
-  // After a write that may or may not have been saved, every commit is refused.
-  claim if old @is_in_doubt or Store.append failed _ or header.save failed _ { @is_in_doubt }
-  claim if Copies.mend failed _ { @is_in_doubt }
-
-  copies = @check_header()
-  if at.micros() <= @sealed { fail Refusal.not_later }
-  if reasons.any(reason => reason.size > most_reason_bytes) { fail Refusal.reason_too_long }
-  if not log.could_hold(@saved.log_pages, corrections.size, reasons) { fail Refusal.too_large }
-  if not is_leap_meant and @is_leap(at) { fail Refusal.too_far_ahead }
-  @mend_header(copies)
-
-  // A migration empties the roster that the record refers to, so it has to be packed again.
-  var entry = @log.entry_for(@pending.roster, at.micros(), corrections, reasons)
-  if not @has_room(entry) {
-    @run_migration()
-    entry = @log.entry_for(@pending.roster, at.micros(), corrections, reasons)
-  }
-
-  @save(entry)
+  copies = @admit(at, is_leap_meant, commit_refusal(@saved.log_pages, corrections.size, reasons))
+  @write(
+    copies,
+    store => store.log.entry_for(store.pending.roster, at.micros(), corrections, reasons),
+  )
 }
 
 // Commits one correction.
@@ -269,69 +261,37 @@ pub fn Store.reword(
   reason: Str,
   is_leap_meant: Bool = false,
 ) fails Refusal | DriveError | Damaged uses Drive {
-  claim if succeeds { old @sealed < at.micros() == @sealed } else { @sealed == old @sealed }
   claim if succeeds { Store.append returned _ }
-  claim if succeeds {
-    after Drive.write(_, _) returned _ { Drive.flush returned _ }
-  }
+  claim if succeeds { has_moved_on(at, is_leap_meant, old @sealed, @sealed) }
+  claim if fails { @sealed == old @sealed }
 
-  claim before Store.apply(_, _) { Store.append returned _ }
+  // It's refused for just these reasons.
+  spec is_wrong = is_mistimed(at, is_leap_meant, old @sealed) or not (1 <= reason.size <= 300)
+  claim (fails Refusal(_))
+    == (must_reopen(old self)
+      or (is_wrong and Store.check_header returned _)
+      or any Store.steps_between returned found { found.is_empty() })
+  claim before Drive.write(_, _) { Store.steps_between returned _ }
 
   // It logs no correction, and so can't change a count.
   claim before Store.append(_, entry) { entry.has_no_correction() }
 
-  // It's refused for just these reasons, and then writes nothing.
-  spec is_refused = at.micros() <= old @sealed or not (1 <= reason.size <= 300)
-  spec is_slip = not is_leap_meant
-    and old @sealed != before_any_commit
-    and at.micros() - old @sealed > 365 * 24 * 60 * 60 * 1_000_000
-  claim (fails Refusal(_))
-    == (must_reopen(old self)
-      or ((is_refused or is_slip) and Store.check_header returned _)
-      or any Store.steps_between returned found { found.is_empty() })
-  claim if fails Refusal(_) { Drive.write never called }
-  claim before Drive.write(_, _) { Store.steps_between returned _ }
-
-  // No slip in a moment can shut the store for more than a year.
-  claim if succeeds and not is_leap_meant and old @sealed != before_any_commit {
-    @sealed - old @sealed <= 365 * 24 * 60 * 60 * 1_000_000
-  }
-
-  // It never writes over what another store has done.
-  claim before Drive.write(_, _) { has_read_nothing_after(old @saved) }
-
   // It doesn't reach the log while the header is one that an earlier build would open.
-  claim before Store.append(_, _) {
-    old @saved.format is not :first | :packed | :with_reasons
-      or any header.save(written) returned _ {
-        written.format is not :first | :packed | :with_reasons
-      }
-  }
+  claim before Store.append(_, _) { has_shut_out_builds(old @saved, is_rewording: true) }
 
-  // After a write that may or may not have been saved, every commit is refused.
-  claim if old @is_in_doubt or Store.append failed _ or header.save failed _ { @is_in_doubt }
-  claim if Copies.mend failed _ { @is_in_doubt }
-
-  copies = @check_header()
-  if at.micros() <= @sealed { fail Refusal.not_later }
-  if reason.is_empty() { fail Refusal.reason_empty }
-  if reason.size > most_reason_bytes { fail Refusal.reason_too_long }
-  if not is_leap_meant and @is_leap(at) { fail Refusal.too_far_ahead }
+  copies = @admit(at, is_leap_meant, rewording_refusal(reason))
   (days, rewords) = (facts.days_of(period), commit.micros())
   if @steps_between(license, days, rewords - 1, rewords).is_empty() { fail Refusal.no_such_step }
-  @mend_header(copies)
-
-  entry = Entry.of_rewording(Reason {
+  rewording = Reason {
     license,
     at: at.micros(),
     first_day: days.0,
     last_day: days.1,
     text: reason,
     rewords,
-  })
+  }
 
-  if not @has_room(entry) { @run_migration() }
-  @save(entry)
+  @write(copies, _ => Entry.of_rewording(rewording))
 }
 
 // Moves the superseded rows to history pages, the new rows to current pages and the reasons to
@@ -339,9 +299,6 @@ pub fn Store.reword(
 // by a crash.
 pub fn Store.migrate(edit self) fails Refusal | DriveError | Damaged uses Drive {
   claim (fails Refusal(_)) == must_reopen(old self)
-  claim if fails Refusal(_) { Drive.write never called }
-  claim before Drive.write(_, _) { has_read_nothing_after(old @saved) }
-  claim if old @is_in_doubt or header.save failed _ or Copies.mend failed _ { @is_in_doubt }
 
   copies = @check_header()
   if not @pending.had_begun(@sealed) { return }

@@ -3,6 +3,36 @@
 
 part of whenknown
 
+// Whether the store has moved on to just this moment, and no slip in that can have shut it for more
+// than a year.
+spec fn has_moved_on(at: Moment, is_leap_meant: Bool, before: Micros, now: Micros) -> Bool {
+  before < at.micros() == now and (is_leap_meant or not is_over_a_year(before, now))
+}
+
+spec fn is_over_a_year(before: Micros, now: Micros) -> Bool {
+  before != before_any_commit and now - before > 365 * 24 * 60 * 60 * 1_000_000
+}
+
+// Whether a moment isn't later than the last commit's, or is a leap that isn't meant.
+spec fn is_mistimed(at: Moment, is_leap_meant: Bool, sealed: Micros) -> Bool {
+  at.micros() <= sealed or (not is_leap_meant and is_over_a_year(sealed, at.micros()))
+}
+
+// Whether the builds that would lose a reason, or else a rewording, can't open the disk by either
+// copy of the header. `own` is the header that the store began the call with.
+spec fn has_shut_out_builds(own: Header, is_rewording: Bool) -> Bool {
+  not would_lose(own.format, is_rewording)
+    or any header.save(written) returned _ { not would_lose(written.format, is_rewording) }
+}
+
+spec fn would_lose(format: Format, is_rewording: Bool) -> Bool {
+  format is :first | :packed or (is_rewording and format is :with_reasons)
+}
+
+spec fn has_failed_to_save() -> Bool {
+  Store.append failed _ or header.save failed _ or Copies.mend failed _
+}
+
 // Whether a write had failed, or the disk turned out not to be as the store knows it.
 spec fn must_reopen(store: Store) -> Bool {
   store.is_in_doubt or has_read_another(store.saved) or Log.is_on_disk returned false

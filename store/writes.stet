@@ -1,9 +1,37 @@
 // How a write gets to the disk.
+//
+// A commit or a rewording is first admitted, which only reads, and then written. A seal is a commit
+// of nothing.
 
 part of whenknown
 
 // Moments only move forward, so a mistyped year would shut out every commit until then.
 const longest_step = 365 * 24h
+
+// Refuses a commit or a rewording for the first thing that's wrong with it, or else returns the
+// header's copies. `own_refusal` is what's wrong with its contents, if anything is.
+fn Store.admit(self, at: Moment, is_leap_meant: Bool, own_refusal: Refusal?) -> Copies
+    fails Refusal | DriveError | Damaged {
+  copies = @check_header()
+  if at.micros() <= @sealed { fail Refusal.not_later }
+  if own_refusal is some(refusal) { fail refusal }
+  if not is_leap_meant and @is_leap(at) { fail Refusal.too_far_ahead }
+  copies
+}
+
+fn commit_refusal(log_pages: Size, corrections: Size, reasons: [Text]) -> Refusal? {
+  if reasons.any(reason => reason.size > most_reason_bytes) { return :reason_too_long }
+  if log.could_hold(log_pages, corrections, reasons) { none } else { :too_large }
+}
+
+fn rewording_refusal(reason: Str) -> Refusal? {
+  if reason.is_empty() { return :reason_empty }
+  if reason.size > most_reason_bytes { :reason_too_long } else { none }
+}
+
+fn Store.is_leap(self, at: Moment) -> Bool {
+  @sealed != before_any_commit and at.micros() - longest_step.micros() > @sealed
+}
 
 // A store that's behind would take the pages that another one has filled for free ones. This comes
 // before any other test, since such a store may be wrong about the last commit's moment too.
@@ -17,8 +45,30 @@ fn Store.check_header(self) -> Copies fails Refusal | DriveError | Damaged {
   copies
 }
 
-fn Store.is_leap(self, at: Moment) -> Bool {
-  @sealed != before_any_commit and at.micros() - longest_step.micros() > @sealed
+// Saves a commit or a rewording that has been admitted, and migrates first if the log is full.
+fn Store.write(edit self, copies: Copies, entry_for: fn(Store) -> Entry)
+    fails DriveError | Damaged {
+  claim if has_failed_to_save() { @is_in_doubt }
+
+  @mend_header(copies)
+
+  // A migration empties the roster that an entry refers to, so it has to be made again.
+  var entry = entry_for(self)
+  if not @has_room(entry) {
+    @run_migration()
+    entry = entry_for(self)
+  }
+
+  // An earlier build would open the disk by either copy of the header, and its next migration would
+  // lose the reasons. So both copies change before the first reason or rewording is written.
+  format = format_for(entry.record)
+  if not @saved.format.includes(format) { @save_header(Header { ..@saved, format }) }
+  @risk((edit store) => store.append(entry))
+  @apply(entry.into_record())
+}
+
+fn Store.has_room(self, entry: Entry) -> Bool {
+  @log.has_room(entry, @fanout.log_bytes) and @pending.has_room(entry.record, @saved.log_pages)
 }
 
 // Makes a write to the header or the log. If that fails, only reading the disk can tell what it
@@ -37,20 +87,6 @@ fn Store.mend_header(edit self, copies: Copies) fails DriveError {
 fn Store.save_header(edit self, next: Header) fails DriveError {
   @risk((edit _) => header.save(next))
   @saved = next
-}
-
-fn Store.has_room(self, entry: Entry) -> Bool {
-  @log.has_room(entry, @fanout.log_bytes) and @pending.has_room(entry.record, @saved.log_pages)
-}
-
-// The log has to have room for the entry.
-fn Store.save(edit self, take entry: Entry) fails DriveError {
-  // An earlier build would open the disk by either copy of the header, and its next migration would
-  // lose the reasons. So both copies change before the first reason or rewording is written.
-  format = format_for(entry.record)
-  if not @saved.format.includes(format) { @save_header(Header { ..@saved, format }) }
-  @risk((edit store) => store.append(entry))
-  @apply(entry.into_record())
 }
 
 // The earliest format whose builds would keep all that a record says.
