@@ -218,7 +218,7 @@ pub fn Store.commit(
 
   // No reason reaches the log while the header is one that an earlier build would open.
   claim before Store.append(_, entry) {
-    if entry.record.has_reasons() { has_shut_out_builds(old @saved, is_rewording: false) }
+    if entry.record.kind() != :plain_commit { has_shut_out_builds(old @saved, is_rewording: false) }
   }
 
   copies = @admit(at, is_leap_meant, commit_refusal(@saved.log_pages, corrections.size, reasons))

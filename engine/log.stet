@@ -69,7 +69,7 @@ pub fn Log.has_room(self, entry: Entry, room: Size) -> Bool {
     :packed(log) => log.has_room(entry.record.bytes(), room)
 
     // It has nowhere to put a text, so a reason or a rewording has to wait for a migration.
-    :first_format(log) => log.has_room(entry.unpacked.size) and not entry.record.has_reasons()
+    :first_format(log) => log.has_room(entry.unpacked.size) and entry.record.kind() == :plain_commit
   }
 }
 

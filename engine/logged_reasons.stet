@@ -26,7 +26,7 @@ pub fn LoggedReasons.new() -> LoggedReasons { LoggedReasons {} }
 
 // The roster has to have the record's licenses.
 pub fn LoggedReasons.add(edit self, record: Record, roster: Roster) {
-  if not record.has_reasons() { return }
+  if record.kind() == :plain_commit { return }
   if record.rewording() is some(rewording) { return @add_rewording(rewording) }
   texts = record.reasons()
   var position = 0, reasoned_slot: Size? = none

@@ -66,9 +66,14 @@ pub type Record {
 pub fn Record.size(self) -> Size { @shape.size }
 pub fn Record.bytes(self) -> [u8] { @padded[..@padded.size - bits.padding] }
 
-// A rewording counts as a reason.
-pub fn Record.has_reasons(self) -> Bool { @bytes().size > @starts.end }
-pub fn Record.is_rewording(self) -> Bool { @has_reasons() and @size() == 0 }
+// A seal is a plain commit with no corrections.
+pub type Kind = plain_commit | commit_with_reasons | rewording
+
+pub fn Record.kind(self) -> Kind {
+  has_text = @bytes().size > @starts.end
+  if not has_text { return :plain_commit }
+  if @size() > 0 { :commit_with_reasons } else { :rewording }
+}
 
 data Item { count: u64, first_day: Day, last_day: Day, is_withdrawn: Bool }
 
@@ -118,7 +123,7 @@ fn Record.put_reasons(edit self, reasons: [Text], order: [u64]) {
 
 // Returns each correction's reason, by its position. It's empty for one that has none.
 pub fn Record.reasons(self) -> List<Str> {
-  require not @is_rewording()
+  require @kind() != :rewording
 
   bytes = @bytes()
   var reasons = List<Str>(), at: Int = @starts.end
@@ -135,7 +140,7 @@ pub fn Record.reasons(self) -> List<Str> {
 
 // It names its license in full, since the roster only has those with corrections in the log.
 pub fn Record.of_rewording(rewording: Reason) -> Record {
-  claim result.at == rewording.at and result.is_rewording()
+  claim result.at == rewording.at and result.kind() == :rewording
 
   Reason { license, at, first_day, last_day, text, rewords } = rewording
   commit = rewords else panic("a rewording is about a commit")
@@ -149,7 +154,7 @@ pub fn Record.of_rewording(rewording: Reason) -> Record {
 }
 
 pub fn Record.rewording(self) -> Reason? {
-  if not @is_rewording() { return none }
+  if @kind() != :rewording { return none }
   bytes = @bytes()
   var at: Int = @starts.end
   Reason {

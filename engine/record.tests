@@ -55,7 +55,9 @@ test "a record gives back each correction's reason" (told: List<(u8, Text)>) {
   )
 
   back = Record.from_bytes(record.bytes())
-  expect back == record and back.has_reasons() == told.any(((_, reason)) => not reason.is_empty())
+  has_reasons = told.any(((_, reason)) => not reason.is_empty())
+  expect back == record
+  expect back.kind() == if has_reasons { :commit_with_reasons } else { :plain_commit }
   expect back.rewording() is none
   var expected = List<Text>()
   back.each_change(0, 3, (_, _, _, index) => expected.push(told[index else panic("it has one")].1))
@@ -65,7 +67,7 @@ test "a record gives back each correction's reason" (told: List<(u8, Text)>) {
 test "a record gives back its rewording, which is no correction" (told: Reason, commit: Micros) {
   rewording = Reason { ..told, rewords: commit }
   back = Record.from_bytes(Record.of_rewording(rewording).bytes())
-  expect back.rewording() == rewording
+  expect back.kind() == :rewording and back.rewording() == rewording
   expect back.at == rewording.at and back.size() == 0 and back.new_licenses.is_empty()
 }
 

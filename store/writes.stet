@@ -91,8 +91,11 @@ fn Store.save_header(edit self, next: Header) fails DriveError {
 
 // The earliest format whose builds would keep all that a record says.
 fn format_for(record: Record) -> Format {
-  if record.is_rewording() { return :with_rewordings }
-  if record.has_reasons() { :with_reasons } else { :first }
+  match record.kind() {
+    :plain_commit => :first
+    :commit_with_reasons => :with_reasons
+    :rewording => :with_rewordings
+  }
 }
 
 fn Store.append(edit self, entry: Entry) fails DriveError {
