@@ -14,7 +14,8 @@ import ./engine/commit_log { CommitLog }
 import ./engine/compare
 import ./engine/facts
 import ./engine/first_log { FirstLog }
-import ./engine/header { Copies, Format, Header }
+import ./engine/format { Format }
+import ./engine/header { Copies, Header }
 import ./engine/layout
 import ./engine/log { Entry, Log }
 import ./engine/migration

@@ -10,26 +10,11 @@
 // before, and not the same ones.
 import xxh
 import ../drive { Drive, DriveError, PageNumber }
+import ./format { Format, for_new_store }
 import ./layout { Damaged, Page, load_day, load_micros, store_day, store_micros }
 import ./node { Subtree }
 import ./rows { Day, Micros, end_of_time }
 import ./shelves { Shelves }
-
-// A build refuses a disk whose magic it doesn't know. A store takes the format for reasons or
-// rewordings when it's given one, which an earlier build would drop. A migration always leaves the
-// last format, since an earlier build would look for some rows on the wrong shelves, and lose the
-// copies.
-pub table Format  | magic: Str {
-  first           | "WHENKNW1"
-  packed          | "WHENKNW2"
-  with_reasons    | "WHENKNW3"
-  with_rewordings | "WHENKNW4"
-  ended_apart     | "WHENKNW5"
-  with_outlasting | "WHENKNW6"
-}
-
-// Whether a disk in this format can hold all that one in another can.
-pub fn Format.includes(self, other: Format) -> Bool { Int(self) >= Int(other) }
 
 const commits_at = 32 + 128 * shelves.shelf_count
 const reasons_at = commits_at + 8
@@ -51,7 +36,7 @@ pub data Header {
   outlasting: Shelves = shelves.empty,  // Copies of those, by the eras that they outlasted.
   reasons: Shelves = shelves.empty,     // Those of the commits up to that moment.
   first_ending: Day = end_of_time,      // No row on the open shelf ends before this day.
-  format: Format = :packed,
+  format: Format = for_new_store,
   commits: u64 = 0,          // How many the log has. Earlier builds left this at 0.
   migrated_digest: u64 = 0,  // That of the commits before those in the log.
   digest: u64 = 0,           // That of the log's too. Earlier builds left both at 0.
@@ -59,7 +44,7 @@ pub data Header {
 
 // The trees to search for the superseded rows that were believed at a moment.
 pub fn Header.history_at(self, moment: Micros) -> Shelves {
-  if not @format.includes(:with_outlasting) { return @history }
+  if not @format.has_copies { return @history }
   shelves.history_at(@history, @outlasting, moment)
 }
 

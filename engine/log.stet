@@ -102,7 +102,7 @@ pub fn Recovered.record(self, roster: Roster) -> Record {
 // Visits each whole commit of a header's log, and returns that log, ready for the next one.
 pub fn Log.recover(header: Header, visit: fn(Recovered)) -> Log fails DriveError | Damaged {
   Header { generation, log_pages, commits, .. } = header
-  if header.format != :first {
+  if header.format.has_packed_log {
     return :packed(
       CommitLog.recover(generation, log_pages, commits, bytes => visit(:packed(bytes)))
     )

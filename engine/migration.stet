@@ -2,6 +2,8 @@
 // free pages, so nothing has changed until the store saves the header that points to them.
 import ../drive { DriveError }
 import ./cache { PageCache }
+import ./conversion
+import ./format
 import ./header { Header }
 import ./layout { Damaged }
 import ./logged_reasons { LoggedReasons }
@@ -31,17 +33,10 @@ pub fn write_trees(
     sealed_through: sealed,
     commits: 0,
     migrated_digest: saved.digest,
-    format: :with_outlasting,
+    format: format.newest,
   }
 
-  if saved.format == :first {
-    next.current = shelves.reshelve(edit rewriter, edit cache, saved.current)
-    next.history = shelves.reshelve(edit rewriter, edit cache, saved.history)
-  }
-
-  if not saved.format.includes(:with_outlasting) {
-    next.outlasting = shelves.copy_outlasting(edit rewriter, edit cache, next.history)
-  }
+  conversion.convert_trees(edit rewriter, edit cache, saved.format, edit next)
 
   // A period with no end hasn't ended, even after the last date there is.
   today = i32(min(rows.day_at(sealed), end_of_time))

@@ -25,8 +25,7 @@ pub const shelf_count = 16
 // With shorter eras a report reads fewer pages, and a trail reads more.
 const days_per_era = 730
 
-// The shelf of the rows that have no end date, and those that wait for theirs. In the first
-// release's format, it has every row.
+// The shelf of the rows that have no end date, and those that wait for theirs.
 pub const open_shelf = 0
 
 pub type Shelves = [Subtree?; shelf_count]
@@ -131,7 +130,7 @@ inline fn Moves.remove(edit self, key: Key) {
   @size += 1
 }
 
-inline fn Moves.add(edit self, row: Row) {
+pub inline fn Moves.add(edit self, row: Row) {
   claim every one: Row {
     @times_added(one) == (old self).times_added(one) + Int(one == row)
   }
@@ -269,14 +268,14 @@ pub fn Moves.carry_out(
 }
 
 // Reads a tree's rows that apply on a day or later, a few whole licenses at a time.
-type Batches {
+pub data Batches {
   root: Subtree?,
   size: Size,
   first_day: Day = Day.min_value(),
   next_license: u64? = 0,
 }
 
-fn Batches.next(edit self, edit cache: PageCache) -> List<Row>? fails DriveError | Damaged {
+pub fn Batches.next(edit self, edit cache: PageCache) -> List<Row>? fails DriveError | Damaged {
   window = Window {
     ..Window.ever(try @next_license.take(), @first_day, Day.max_value()),
     last_license: u64.max_value(),
@@ -294,38 +293,6 @@ fn Batches.next(edit self, edit cache: PageCache) -> List<Row>? fails DriveError
   })
 
   batch
-}
-
-// Returns shelves that have the rows of a tree in the first release's format, each on its own one.
-pub fn reshelve(edit rewriter: Rewriter<Row>, edit cache: PageCache, unsorted: Shelves) -> Shelves
-    fails DriveError | Damaged {
-  var shelves = empty, moves = Moves()
-  var batches = Batches { root: unsorted[open_shelf], size: rewriter.fanout.batch }
-  while batches.next(edit cache) is some(batch) {
-    for row in batch { moves.add(row) }
-    moves.carry_out(edit rewriter, edit cache, edit shelves)
-  }
-
-  rewriter.retire(list_pages(edit cache, unsorted))
-  shelves
-}
-
-// Returns the copies for a history that an earlier build wrote, which has none.
-pub fn copy_outlasting(
-  edit rewriter: Rewriter<Row>,
-  edit cache: PageCache,
-  history: Shelves,
-) -> Shelves fails DriveError | Damaged {
-  var outlasting = empty, moves = Moves()
-  for root in history {
-    var batches = Batches { root, size: rewriter.fanout.batch }
-    while batches.next(edit cache) is some(batch) {
-      moves.add_outlasting(batch)
-      moves.carry_out(edit rewriter, edit cache, edit outlasting)
-    }
-  }
-
-  outlasting
 }
 
 // Moves the rows that have ended off the open shelf, and those that haven't onto it from any shelf

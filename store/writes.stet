@@ -61,8 +61,8 @@ fn Store.write(edit self, copies: Copies, entry_for: fn(Store) -> Entry)
 
   // An earlier build would open the disk by either copy of the header, and its next migration would
   // lose the reasons. So both copies change before the first reason or rewording is written.
-  format = format_for(entry.record)
-  if not @saved.format.includes(format) { @save_header(Header { ..@saved, format }) }
+  format = @saved.format.holding(entry.record)
+  if format != @saved.format { @save_header(Header { ..@saved, format }) }
   @risk((edit store) => store.append(entry))
   @apply(entry.into_record())
 }
@@ -87,15 +87,6 @@ fn Store.mend_header(edit self, copies: Copies) fails DriveError {
 fn Store.save_header(edit self, next: Header) fails DriveError {
   @risk((edit _) => header.save(next))
   @saved = next
-}
-
-// The earliest format whose builds would keep all that a record says.
-fn format_for(record: Record) -> Format {
-  match record.kind() {
-    :plain_commit => :first
-    :commit_with_reasons => :with_reasons
-    :rewording => :with_rewordings
-  }
 }
 
 fn Store.append(edit self, entry: Entry) fails DriveError {
@@ -127,8 +118,7 @@ fn Store.apply(edit self, take record: Record) {
   @saved = @saved.after(record.bytes())
 
   // The store may have been opened by an old copy of the header, which is about to be mended.
-  format = format_for(record)
-  if not @saved.format.includes(format) { @saved.format = format }
+  @saved.format = @saved.format.holding(record)
   @pending.add(record)
 }
 

@@ -4,7 +4,7 @@
 // A build is known here by the newest Format that it had.
 import whenknown { Store }
 import ../../drive { Drive }
-import ../../engine/header { Format }
+import ../../engine/format { Format }
 import ../../engine/layout
 import ./backups { restore }
 

@@ -1,6 +1,9 @@
 import ../drive { Drive, SimulatedDisk }
 import ./inspection { inspect_shelves }
 import ./rewrite { Fanout }
+import ./rows { end_of_time }
+import ./search { Window }
+import ./shelves { first_match }
 import ./space { Space, accounts_for }
 
 with Drive = SimulatedDisk.new()
@@ -21,15 +24,15 @@ test "one tree's rows are shelved by era, and each is found again" {
   var rewriter = Rewriter<Row>.new(Space.new(0, []), fanout)
   var unsorted = empty
   unsorted[open_shelf] = rewriter.update(edit cache, none, [], yearly_rows())
-  shelves = reshelve(edit rewriter, edit cache, unsorted)
+  sorted = reshelve(edit rewriter, edit cache, unsorted)
 
-  contents = inspect_shelves(shelves, fanout)
-  expect shelves.all(root => root is not none)
+  contents = inspect_shelves(sorted, fanout)
+  expect sorted.all(root => root is not none)
   expect contents.rows.sorted_by(row => (row.license, row.first_day)) == yearly_rows()
   expect accounts_for(rewriter.into_space(), 0, contents.pages)
   likely_day = each(0, 3000)
   for row in yearly_rows() {
     window = Window.point(row.license, row.first_day, 0)
-    expect first_match(edit cache, shelves, window, likely_day) == row
+    expect first_match(edit cache, sorted, window, likely_day) == row
   }
 }
