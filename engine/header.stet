@@ -16,13 +16,29 @@ import ./node { Subtree }
 import ./rows { Day, Micros, end_of_time }
 import ./shelves { Shelves }
 
-const commits_at = 32 + 128 * shelves.shelf_count
-const reasons_at = commits_at + 8
-const digests_at = reasons_at + 64 * shelves.shelf_count
-const first_ending_at = digests_at + 16
+// Where one kind of tree has its shelves' roots. Each takes `size` bytes, and ends with its
+// Subtree.
+data Roots { start: Size, stride: Size, size: Size }
 
-// These roots have less padding than the others, so that they fit on the page.
-const outlasting_at = first_ending_at + 4
+const root_size = 64
+
+// Where each field is. The first four bytes are the page's checksum.
+const magic_at = 4
+const log_pages_at = 12
+const generation_at = 16
+const sealed_through_at = 24
+
+// These two kinds of root alternate.
+const current_roots = Roots { start: 32, stride: 2 * root_size, size: root_size }
+const history_roots = Roots { ..current_roots, start: current_roots.start + root_size }
+const commits_at = current_roots.end()
+const reason_roots = Roots { start: commits_at + 8, stride: root_size, size: root_size }
+const migrated_digest_at = reason_roots.end()
+const digest_at = migrated_digest_at + 8
+const first_ending_at = digest_at + 8
+
+// These have less padding than the others, so that they fit on the page.
+const outlasting_roots = Roots { start: first_ending_at + 4, stride: 60, size: 60 }
 
 // A Drive doesn't say where it ends, so the search for a store with no header needs a limit.
 const tree_pages_searched = 16
@@ -103,20 +119,17 @@ fn save_copy(page: PageNumber, header: Header) fails DriveError {
 
 fn write_copy(page: PageNumber, header: Header) fails DriveError {
   var bytes = layout.blank_page()
-  bytes[4..12].copy_from(header.format.magic)
-  bytes.store_le32(12, header.log_pages)
-  bytes.store_le64(16, header.generation)
-  store_micros(edit bytes, 24, header.sealed_through)
-  for shelf in 0..shelves.shelf_count {
-    store_root(edit bytes[32 + 128 * shelf..][..64], header.current[shelf])
-    store_root(edit bytes[96 + 128 * shelf..][..64], header.history[shelf])
-    store_root(edit bytes[reasons_at + 64 * shelf..][..64], header.reasons[shelf])
-    store_root(edit bytes[outlasting_at + 60 * shelf..][..60], header.outlasting[shelf])
-  }
-
+  bytes[magic_at..log_pages_at].copy_from(header.format.magic)
+  bytes.store_le32(log_pages_at, header.log_pages)
+  bytes.store_le64(generation_at, header.generation)
+  store_micros(edit bytes, sealed_through_at, header.sealed_through)
+  current_roots.store(edit bytes, header.current)
+  history_roots.store(edit bytes, header.history)
+  reason_roots.store(edit bytes, header.reasons)
+  outlasting_roots.store(edit bytes, header.outlasting)
   bytes.store_le64(commits_at, header.commits)
-  bytes.store_le64(digests_at, header.migrated_digest)
-  bytes.store_le64(digests_at + 8, header.digest)
+  bytes.store_le64(migrated_digest_at, header.migrated_digest)
+  bytes.store_le64(digest_at, header.digest)
 
   // It's counted back from the end, so that the zeros which earlier builds left are right.
   store_day(edit bytes, first_ending_at, end_of_time -% header.first_ending)
@@ -178,35 +191,44 @@ pub fn Copies.mend(self, header: Header) fails DriveError {
 }
 
 fn decode(page: PageNumber, bytes: Page) -> Header? {
-  format = try Format.all.first_where(it => bytes[4..].starts_with(it.magic))
+  format = try Format.all.first_where(it => bytes[magic_at..].starts_with(it.magic))
   if not layout.is_stamped(page, bytes) { return none }
   var header = Header {
-    log_pages: bytes.load_le32(12),
-    generation: bytes.load_le64(16),
-    sealed_through: load_micros(bytes, 24),
+    log_pages: bytes.load_le32(log_pages_at),
+    generation: bytes.load_le64(generation_at),
+    sealed_through: load_micros(bytes, sealed_through_at),
     first_ending: end_of_time -% load_day(bytes, first_ending_at),
     format,
     commits: bytes.load_le64(commits_at),
-    migrated_digest: bytes.load_le64(digests_at),
-    digest: bytes.load_le64(digests_at + 8),
+    migrated_digest: bytes.load_le64(migrated_digest_at),
+    digest: bytes.load_le64(digest_at),
   }
 
-  for shelf in 0..shelves.shelf_count {
-    header.current[shelf] = load_root(bytes[32 + 128 * shelf..][..64])
-    header.history[shelf] = load_root(bytes[96 + 128 * shelf..][..64])
-    header.reasons[shelf] = load_root(bytes[reasons_at + 64 * shelf..][..64])
-    header.outlasting[shelf] = load_root(bytes[outlasting_at + 60 * shelf..][..60])
-  }
-
+  current_roots.load(bytes, edit header.current)
+  history_roots.load(bytes, edit header.history)
+  reason_roots.load(bytes, edit header.reasons)
+  outlasting_roots.load(bytes, edit header.outlasting)
   header
 }
 
-fn store_root(edit bytes: [u8], root: Subtree?) {
-  subtree = root else return
-  bytes[0] = 1
-  node.store_subtree(edit bytes[bytes.size - node.subtree_size..], subtree)
+fn Roots.end(self) -> Size { @start + @stride * shelves.shelf_count }
+
+// A root's first byte says whether its shelf has a tree.
+inline fn Roots.store(self, edit bytes: Page, roots: Shelves) {
+  for shelf, root in roots {
+    subtree = root else continue
+    at = @start + @stride * shelf
+    bytes[at] = 1
+    node.store_subtree(edit bytes[at + @size - node.subtree_size..], subtree)
+  }
 }
 
-fn load_root(bytes: [u8]) -> Subtree? {
-  if bytes[0] == 0 { none } else { node.load_subtree(bytes[bytes.size - node.subtree_size..]) }
+// It leaves a root alone if its shelf has no tree.
+inline fn Roots.load(self, bytes: Page, edit roots: Shelves) {
+  for shelf, edit root in roots {
+    at = @start + @stride * shelf
+    if bytes[at] != 0 {
+      root = node.load_subtree(bytes[at + @size - node.subtree_size..])
+    }
+  }
 }
