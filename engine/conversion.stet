@@ -6,9 +6,11 @@ import ./cache { PageCache }
 import ./format { Format }
 import ./header { Header }
 import ./layout { Damaged }
+import ./moves { Batches, Moves }
+import ./node { key_of }
 import ./rewrite { Rewriter }
 import ./rows { Row }
-import ./shelves { Batches, Moves, Shelves, empty, list_pages, open_shelf }
+import ./shelves { Shelves, empty, list_pages, open_shelf, own_shelf }
 
 // Gives a header's trees, which are in an earlier format, all that they have in the newest.
 pub fn convert_trees(
@@ -33,7 +35,7 @@ fn reshelve(edit rewriter: Rewriter<Row>, edit cache: PageCache, unsorted: Shelv
   var sorted = empty, moves = Moves()
   var batches = Batches { root: unsorted[open_shelf], size: rewriter.fanout.batch }
   while batches.next(edit cache) is some(batch) {
-    for row in batch { moves.add(row) }
+    for row in batch { moves.add(own_shelf(key_of(row)), row) }
     moves.carry_out(edit rewriter, edit cache, edit sorted)
   }
 

@@ -21,7 +21,7 @@ pub fn inspect_shelves(roots: Shelves, fanout: Fanout) -> Contents {
   for shelf, root in roots {
     contents = inspect(root, fanout)
     expect contents.rows.all(row => {
-      shelves.shelf_of(node.key_of(row)) == shelf
+      shelves.own_shelf(node.key_of(row)) == shelf
         or (shelf == shelves.open_shelf and row.known_until == still_believed)
     })
 

@@ -152,7 +152,7 @@ pub fn shelve(
   take added: List<Reason>,
 ) fails DriveError | Damaged {
   var by_shelf = List.filled(shelves.shelf_count, List<Reason>())
-  for reason in take added { by_shelf[shelves.shelf_of(reason.key())].push(reason) }
+  for reason in take added { by_shelf[shelves.own_shelf(reason.key())].push(reason) }
   for shelf, edit root in roots {
     root = rewriter.update(edit cache, root, [], by_shelf[shelf])
   }

@@ -72,7 +72,8 @@ fn Store.stored_rows(edit self, days: (Day, Day), known_at: Micros) -> List<Row>
 fn Store.believed_rows(edit self, window: Window) -> List<Row> fails DriveError | Damaged {
   license = window.first_license
   days = (window.first_day, window.last_day)
-  stored = shelves.current_rows(edit @cache, @saved.current, license, days)
+  stored =
+    shelves.current_rows(edit @cache, @saved.current, @saved.first_ending, license, days).rows
   var replay = Replay(), found = List<Row>()
   @pending.replay(edit replay, license, days, stored)
   shelves.collect(edit @cache, @saved.history, window, edit found)
