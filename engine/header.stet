@@ -14,7 +14,7 @@ import ./format { Format, for_new_store }
 import ./layout { Damaged, Page, load_day, load_micros, store_day, store_micros }
 import ./node { Subtree }
 import ./rows { Day, Micros, end_of_time }
-import ./shelves { Shelves }
+import ./shelves { PastTrees, Shelves }
 
 // Where one kind of tree has its shelves' roots. Each takes `size` bytes, and ends with its
 // Subtree.
@@ -59,9 +59,12 @@ pub data Header {
 }
 
 // The trees to search for the superseded rows that were believed at a moment.
-pub fn Header.history_at(self, moment: Micros) -> Shelves {
-  if not @format.has_copies { return @history }
-  shelves.history_at(@history, @outlasting, moment)
+pub fn Header.history_at(self, moment: Micros) -> PastTrees {
+  if @format.has_copies {
+    :one_era(shelves.era_at(@history, @outlasting, moment))
+  } else {
+    :every_era(@history)
+  }
 }
 
 // The header as it was before the log's first commit.

@@ -67,15 +67,6 @@ pub inline fn each_outlasted_shelf(row: Row, visit: fn(Int)) {
   for era in max(made_in, closed_in - other_shelves)..closed_in { visit(shelf_of_era(era)) }
 }
 
-// Returns two trees that between them have each superseded row that was believed at a moment, once.
-pub fn history_at(history: Shelves, outlasting: Shelves, moment: Micros) -> Shelves {
-  var shelves = empty
-  shelf = shelf_of_day(rows.day_at(moment))
-  shelves[shelf] = history[shelf]
-  shelves[open_shelf] = outlasting[shelf]
-  shelves
-}
-
 // Returns any row that matches. It's likeliest to be on that day's shelf, and else on the next.
 pub fn first_match(edit cache: PageCache, shelves: Shelves, window: Window, likely_day: Int) -> Row?
     fails DriveError | Damaged {
@@ -130,14 +121,48 @@ pub fn current_rows(
   Stored { rows: found, waiting }
 }
 
-// Adds the rows that match to a list, a shelf at a time.
-pub fn collect(edit cache: PageCache, shelves: Shelves, window: Window, edit found: List<Row>)
+// Adds the rows that match to a list, a tree at a time.
+pub fn collect(edit cache: PageCache, roots: [Subtree?], window: Window, edit found: List<Row>)
     fails DriveError | Damaged {
-  for root in shelves {
+  for root in roots {
     search.scan(edit cache, root, window, row => {
       found.push(row)
       true
     })
+  }
+}
+
+// The trees that between them have each superseded row that was believed at some moment, once.
+pub type PastTrees =
+  | one_era(Era)
+  | every_era(Shelves)  // Without copies, such a row may be anywhere in history.
+
+// The rows that were closed in an era, and the copies of those that outlasted it.
+pub data Era { closed: Subtree?, outlasting: Subtree? }
+
+pub fn era_at(history: Shelves, outlasting: Shelves, moment: Micros) -> Era {
+  shelf = shelf_of_day(rows.day_at(moment))
+  Era { closed: history[shelf], outlasting: outlasting[shelf] }
+}
+
+// Returns any row that matches a window on that moment.
+pub fn PastTrees.first_match(self, edit cache: PageCache, window: Window) -> Row?
+    fails DriveError | Damaged {
+  match self {
+    :one_era(era) => {
+      if search.first_match(edit cache, era.closed, window) is some(row) { return row }
+      search.first_match(edit cache, era.outlasting, window)
+    }
+    :every_era(history) => first_match(edit cache, history, window, rows.day_at(window.believed_at))
+  }
+}
+
+// Adds the rows that match a window on that moment to a list.
+pub fn PastTrees.collect(self, edit cache: PageCache, window: Window, edit found: List<Row>)
+    fails DriveError | Damaged {
+  match self {
+    :one_era(era) => collect(edit cache, [era.outlasting, era.closed], window, edit found)
+    :every_era(history) => collect(edit cache, history, window, edit found)
   }
 }
 

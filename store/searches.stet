@@ -36,13 +36,11 @@ fn Store.find(edit self, license: u64, day: Day, known_at: Micros) -> Row?
   // What was said about a day that hadn't come yet has usually been superseded since.
   window = Window.point(license, day, known_at)
   (today, history) = (rows.day_at(known_at), @saved.history_at(known_at))
-  if day >= today and shelves.first_match(edit @cache, history, window, today) is some(row) {
-    return row
-  }
+  if day >= today and history.first_match(edit @cache, window) is some(row) { return row }
 
   stored = shelves.current_row(edit @cache, @saved.current, license, day)
   if stored is some(row) and row.known_from <= known_at { return row }
-  if day >= today { none } else { shelves.first_match(edit @cache, history, window, today) }
+  if day >= today { none } else { history.first_match(edit @cache, window) }
 }
 
 // Returns the rows in the trees that were believed about some days at a moment, in order of license
@@ -62,7 +60,7 @@ fn Store.stored_rows(edit self, days: (Day, Day), known_at: Micros) -> List<Row>
   // read.
   var found = List<Row>()
   shelves.collect(edit @cache, @saved.current, window, edit found)
-  shelves.collect(edit @cache, @saved.history_at(known_at), window, edit found)
+  @saved.history_at(known_at).collect(edit @cache, window, edit found)
   found.sort_by(row => (row.license, row.first_day))
   found
 }
