@@ -2,6 +2,7 @@
 import ./node
 import ./replay { Replay }
 import ./rows { Change, Day, Micros, Row, dawn_of_time, end_of_time, row_among }
+import ./sources
 import ./told {
   Told, are_in_order, can_start_at, is_end_of, is_row_for, known_by, last_naming, leads_to,
   row_after, source_row,
@@ -55,8 +56,10 @@ spec fn are_blocks_of(blocks: [Span], entries: [Entry]) -> Bool {
 // is the current rows that its first corrections leave, and those that they withdrew.
 const most_unsummarized = 4096
 
+// Days whose source is the correction at the position `source`.
 data Piece { first_day: Day, last_day: Day, source: Size, commit: u32 }
 
+// The row that it is in a replay of sources.
 inline fn Piece.row(self) -> Row {
   Piece { first_day, last_day, source, commit } = self
   Row { license: 0, count: u64(source), first_day, last_day, known_from: commit }
@@ -186,7 +189,7 @@ fn Changes.summarize(edit self) {
   extras.summary = summary
 }
 
-// It replays each correction with its position for a count, and its commit for a moment.
+// Finds each day's source, as sources.stet describes. A commit's number stands for its moment.
 fn Changes.next_summary(self) -> List<Piece> {
   claim is_summary_of(result, @told)
 
@@ -197,8 +200,7 @@ fn Changes.next_summary(self) -> List<Piece> {
     invariant replays_sources(replay, @told[..index])
 
     entry = @entries[index]
-    (first_day, last_day) = (entry.first_day(), entry.last_day())
-    replay.correct(Change { license: 0, first_day, last_day, count: u64(index) }, entry.commit)
+    replay.correct(sources.change_for(index, entry.first_day(), entry.last_day()), entry.commit)
   }
 
   pieces_of(replay, proof_only(@told))
@@ -234,8 +236,9 @@ fn pieces_of(replay: Replay, told: ProofOnly<List<Told>>) -> List<Piece> {
   claim is_summary_of(result, told)
 
   pieces = replay.current.map(at => {
-    Row { first_day, last_day, count, known_from, .. } = replay.rows[at]
-    Piece { first_day, last_day, source: Int(count), commit: u32(known_from) }
+    row = replay.rows[at]
+    Row { first_day, last_day, known_from, .. } = row
+    Piece { first_day, last_day, source: sources.position_of(row), commit: u32(known_from) }
   })
 
   pieces

@@ -6,6 +6,7 @@ import ./replay { Replay }
 import ./roster { Roster }
 import ./rows { Change, Day, Micros, Row }
 import ./search { Window }
+import ./sources
 
 // A correction or a rewording, and where its reason is among the texts.
 data Entry {
@@ -64,15 +65,16 @@ pub fn LoggedReasons.collect(self, window: Window, edit found: List<Reason>) {
     at = commit[0].at
     if not (window.believed_at < at <= window.recorded_by) { continue }
 
-    // It replays each correction with its position for a count.
+    // A day's reason is that of its source, which is the commit's last entry to name it.
     replay.begin(window.first_day, window.last_day)
     for index, Entry { first_day, last_day, .. } in commit {
-      replay.correct(Change { license, first_day, last_day, count: u64(index) }, at)
+      replay.correct(sources.change_for(index, first_day, last_day), at)
     }
 
     for position in replay.current {
-      Row { first_day, last_day, count: index, .. } = replay.rows[position]
-      Entry { start, end, rewords, .. } = commit[index]
+      part = replay.rows[position]
+      Row { first_day, last_day, .. } = part
+      Entry { start, end, rewords, .. } = commit[sources.position_of(part)]
       if start == end { continue }
       text = @texts[start..end]
       found.push(Reason { license, at, first_day, last_day, text, rewords })

@@ -1,4 +1,4 @@
-import ./rows { dawn_of_time, end_of_time }
+import ./rows { Change, dawn_of_time, end_of_time }
 
 data Said { license: u64, first_day: Day, last_day: Day, reason: Text }
 

@@ -4,6 +4,7 @@ import ./compare { Stretch, reason_on, reasons_are_apart }
 import ./reasons { Reason }
 import ./replay { Replay }
 import ./rows { Change, Day, Micros, Row }
+import ./sources
 
 // Visits the stretches that each commit after one moment and up to another changed or gave a reason
 // for, in order of moment and date. `believed` has the license's rows that were believed at any
@@ -61,22 +62,26 @@ fn still_standing(rewordings: [Reason], days: (Day, Day)) -> List<Reason> {
     }
   }
 
-  // It replays each with its position for a count.
+  // A day's text is that of its source, which is the last rewording to name it.
   var replay = Replay()
   replay.begin(days.0, days.1)
-  for index, Reason { license, at, first_day, last_day, .. } in rewordings {
+  for index, Reason { at, first_day, last_day, .. } in rewordings {
     invariant every day: Day {
       if days.0 <= day <= days.1 {
         replay.row_on(day).map(row => Int(row.count)) == last_naming(rewordings, index, day)
       }
     }
 
-    replay.correct(Change { license, first_day, last_day, count: u64(index) }, at)
+    replay.correct(sources.change_for(index, first_day, last_day), at)
   }
 
   replay.current.map(position => {
-    Row { first_day, last_day, count: index, .. } = replay.rows[position]
-    Reason { ..rewordings[index], first_day, last_day }
+    part = replay.rows[position]
+    Reason {
+      ..rewordings[sources.position_of(part)],
+      first_day: part.first_day,
+      last_day: part.last_day,
+    }
   })
 }
 
