@@ -25,7 +25,7 @@ import ./engine/record { Record }
 import ./engine/replay { Replay }
 import ./engine/rewrite { Fanout, Rewriter }
 import ./engine/rows { Day, Micros, Row }
-import ./engine/search { Window }
+import ./engine/search { Scope, Window }
 import ./engine/shelves
 import ./engine/space { Space }
 import ./engine/steps
@@ -349,9 +349,8 @@ pub fn Store.trail(edit self, license: u64, period: Period = Period.always()) ->
   claim (fails Refusal(_)) == has_read_another(old @saved)
   claim if fails Damaged(_) { has_read_own(old @saved) }
 
-  days = facts.days_of(period)
-  window = Window.ever(license, days.0, days.1)
-  @search((edit store) => store.believed_rows(window)).map(facts.version_of)
+  scope = Scope.ever(license, facts.days_of(period))
+  @search((edit store) => store.believed_rows(scope)).map(facts.version_of)
 }
 
 // Returns the days of a period whose counts at the later moment aren't what they were at the

@@ -5,7 +5,7 @@ import ./record { Record }
 import ./replay { Replay }
 import ./roster { Roster }
 import ./rows { Change, Day, Micros, Row }
-import ./search { Window }
+import ./search { Scope }
 import ./sources
 
 // A correction or a rewording, and where its reason is among the texts.
@@ -55,18 +55,17 @@ fn LoggedReasons.add_rewording(edit self, rewording: Reason) {
 
 pub fn LoggedReasons.sorted_licenses(self) -> List<u64> { @by_license.keys().sorted() }
 
-// Adds the reasons that match a window on one license to a list, in order of moment and date.
-// They're only right about the window's days.
-pub fn LoggedReasons.collect(self, window: Window, edit found: List<Reason>) {
-  license = window.first_license
+// Adds a scope's reasons to a list, in order of moment and date. They're only right about its days.
+pub fn LoggedReasons.collect(self, scope: Scope, edit found: List<Reason>) {
+  license = scope.license
   entries = @by_license.get(license) else return
   var replay = Replay()
   for commit in entries.chunks_by(entry => entry.at) {
     at = commit[0].at
-    if not (window.believed_at < at <= window.recorded_by) { continue }
+    if not scope.has_commit(at) { continue }
 
     // A day's reason is that of its source, which is the commit's last entry to name it.
-    replay.begin(window.first_day, window.last_day)
+    replay.begin(scope.first_day, scope.last_day)
     for index, Entry { first_day, last_day, .. } in commit {
       replay.correct(sources.change_for(index, first_day, last_day), at)
     }

@@ -23,8 +23,8 @@ fn said(license: u64, first_day: Day, last_day: Day, reason: Str) -> Said {
 
 fn LoggedReasons.listed(self, license: u64, after: Micros = -1) -> List<Text> {
   var found = List<Reason>()
-  window = Window { ..Window.ever(license, dawn_of_time, end_of_time), believed_at: after }
-  @collect(window, edit found)
+  scope = Scope { ..Scope.ever(license, (dawn_of_time, end_of_time)), earlier: after }
+  @collect(scope, edit found)
   found.map(reason => "{reason.at}: {reason.first_day}-{reason.last_day} {reason.text}")
 }
 
@@ -52,8 +52,8 @@ test "a rewording is listed at its own moment, beside the reason that it replace
   log.add(Record.of_rewording(rewording), Roster())
   expect log.listed(7) == ["0: 1-9 A", "5: 3-20 B"]
 
-  log.collect(Window { ..Window.ever(7, 0, 30), recorded_by: 4 }, edit found)
+  log.collect(Scope { ..Scope.ever(7, (0, 30)), later: 4 }, edit found)
   expect found.map(reason => reason.rewords) == [none]
-  log.collect(Window { ..Window.ever(7, 0, 30), believed_at: 4 }, edit found)
+  log.collect(Scope { ..Scope.ever(7, (0, 30)), earlier: 4 }, edit found)
   expect found[1..] == [rewording]
 }

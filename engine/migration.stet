@@ -14,7 +14,7 @@ import ./reasons { Reason }
 import ./replay { Replay }
 import ./rewrite { Fanout, Rewriter }
 import ./rows { Day, Micros, Row, dawn_of_time, end_of_time }
-import ./search { Window }
+import ./search { Scope }
 import ./shelves { Shelves, open_shelf, shelf_count }
 import ./space { Space }
 
@@ -142,7 +142,7 @@ fn move_reasons(
   var batch = List<Reason>()
   licenses = logged.sorted_licenses()
   for index, license in licenses {
-    logged.collect(Window.ever(license, dawn_of_time, end_of_time), edit batch)
+    logged.collect(Scope.ever(license, (dawn_of_time, end_of_time)), edit batch)
     if batch.size >= rewriter.fanout.batch or index + 1 == licenses.size {
       reasons.shelve(edit rewriter, edit cache, edit roots, batch.take())
     }

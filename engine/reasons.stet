@@ -9,7 +9,7 @@ import ./layout { Damaged, Page }
 import ./node { Bounds, Item, Key }
 import ./rewrite { Rewriter }
 import ./rows { Day, Micros, end_of_time }
-import ./search { Window }
+import ./search { Scope }
 import ./shelves { Shelves }
 
 pub const most_reason_bytes = 300
@@ -129,19 +129,27 @@ fn next(page: Page, edit at: Int) -> u64 {
   leb128.read(page, edit at) else panic("a leaf is whole")
 }
 
-// Returns the reasons that match, a shelf at a time. A reason matches if its own moment is after
-// the window's `believed_at`, and no later than its `recorded_by`.
-pub fn collect(edit cache: PageCache, roots: Shelves, window: Window) -> List<Reason>
+// Returns a scope's reasons, a shelf at a time. In a tree, a reason has the bounds of a row that
+// was both made and closed at its moment. So the window on the scope's rows leads to its reasons
+// too.
+pub fn collect(edit cache: PageCache, roots: Shelves, scope: Scope) -> List<Reason>
     fails DriveError | Damaged {
   var found = List<Reason>()
   for root in roots {
-    search.scan_leaves(edit cache, root, window, page => {
-      found.append(Reason.unpack(page).filter(reason => window.matches(reason)))
+    search.scan_leaves(edit cache, root, scope.window(), page => {
+      found.append(Reason.unpack(page).filter(reason => reason.is_in(scope)))
       true
     })
   }
 
   found
+}
+
+fn Reason.is_in(self, scope: Scope) -> Bool {
+  @license == scope.license
+    and scope.has_commit(@at)
+    and @first_day <= scope.last_day
+    and scope.first_day <= @last_day
 }
 
 // Writes new versions of the shelves that some reasons go on. Those are in order of their keys.

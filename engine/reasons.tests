@@ -83,8 +83,8 @@ test "a search finds what a look at every reason does, and no page is lost" (see
   for _ in 0..20 {
     (license, day) = (u64(rng.below(5)), i32(rng.below(9)))
     (start, end) = (rng.between(-2, 3) * year, rng.between(0, 40) * year)
-    window = Window { ..Window.ever(license, day, day + 2), believed_at: start, recorded_by: end }
-    expect collect(edit cache, roots, window).sorted_by(reason => reason.at)
+    scope = Scope { license, first_day: day, last_day: day + 2, earlier: start, later: end }
+    expect collect(edit cache, roots, scope).sorted_by(reason => reason.at)
       == all.filter(reason => {
         reason.license == license
           and start < reason.at <= end

@@ -43,8 +43,8 @@ pub fn Window.ever(license: u64, first_day: Day, last_day: Day) -> Window {
 // Narrows it to the current rows, among which a search can go straight to the first day.
 pub fn Window.only_current(self) -> Window { Window { ..self, believed_at: still_believed - 1 } }
 
-pub fn Window.matches(self, item: any Item) -> Bool {
-  @first_license <= item.key().license <= @last_license and @meets(item.bounds())
+fn Window.matches(self, row: Row) -> Bool {
+  @first_license <= row.license <= @last_license and @meets(node.bounds_of(row))
 }
 
 fn Window.meets(self, bounds: Bounds) -> Bool {
@@ -62,6 +62,33 @@ fn Window.start_key(self) -> Key {
 // Once a row has reached this key, none after it matches, since current rows don't overlap.
 fn Window.end_key(self) -> Key {
   Key { license: @last_license, known_until: still_believed, last_day: @last_day }
+}
+
+// What happened to one license's days between two moments. Its rows are those that were believed at
+// either moment or in between. Its reasons are those given after `earlier`, and up to `later`.
+pub data Scope { license: u64, first_day: Day, last_day: Day, earlier: Micros, later: Micros }
+
+pub fn Scope.ever(license: u64, days: (Day, Day)) -> Scope {
+  Scope {
+    license,
+    first_day: days.0,
+    last_day: days.1,
+    earlier: Int.min_value(),
+    later: Int.max_value(),
+  }
+}
+
+pub fn Scope.days(self) -> (Day, Day) { (@first_day, @last_day) }
+
+pub fn Scope.has_commit(self, at: Micros) -> Bool { @earlier < at <= @later }
+
+// Matches its rows.
+pub fn Scope.window(self) -> Window {
+  Window {
+    ..Window.ever(@license, @first_day, @last_day),
+    recorded_by: @later,
+    believed_at: @earlier,
+  }
 }
 
 // Visits the matching rows in order of their keys, until `visit` returns false.

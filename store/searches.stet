@@ -65,16 +65,14 @@ fn Store.stored_rows(edit self, days: (Day, Day), known_at: Micros) -> List<Row>
   found
 }
 
-// Returns all the rows that match a window on one license, oldest first. It may return some from
-// other moments too.
-fn Store.believed_rows(edit self, window: Window) -> List<Row> fails DriveError | Damaged {
-  license = window.first_license
-  days = (window.first_day, window.last_day)
+// Returns all of a scope's rows, oldest first. It may return some from other moments too.
+fn Store.believed_rows(edit self, scope: Scope) -> List<Row> fails DriveError | Damaged {
+  (license, days) = (scope.license, scope.days())
   stored =
     shelves.current_rows(edit @cache, @saved.current, @saved.first_ending, license, days).rows
   var replay = Replay(), found = List<Row>()
   @pending.replay(edit replay, license, days, stored)
-  shelves.collect(edit @cache, @saved.history, window, edit found)
+  shelves.collect(edit @cache, @saved.history, scope.window(), edit found)
   found.extend(replay.rows[..stored.size])
   found.sort_by_int(row => row.known_from)
   for row in replay.rows[stored.size..] {
@@ -93,13 +91,13 @@ fn Store.steps_between(
   end: Micros,
 ) -> List<Step> fails DriveError | Damaged {
   // A rewording comes after its commit, so this has each one that had been made by the end.
-  window = Window { ..Window.ever(license, days.0, days.1), recorded_by: end, believed_at: start }
+  scope = Scope { ..Scope.ever(license, days), earlier: start, later: end }
 
-  var reasons = reason_trees.collect(edit @cache, @saved.reasons, window)
-  @pending.reasons.collect(window, edit reasons)
+  var reasons = reason_trees.collect(edit @cache, @saved.reasons, scope)
+  @pending.reasons.collect(scope, edit reasons)
 
   var found = List<Step>()
-  steps.each_step(@believed_rows(window), reasons, days, (start, end), (at, stretch) => {
+  steps.each_step(@believed_rows(scope), reasons, days, (start, end), (at, stretch) => {
     found.push(facts.step_of(at, stretch))
   })
 
