@@ -1,5 +1,5 @@
 import random
-import ../tests/helpers/timeline { Timeline }
+import ../tests/helpers/timeline { Timeline, answers }
 
 test "each day has the plain version's row, with or without blocks and a summary" (seed: u64) {
   var rng = random.new(seed), changes = Changes(), timeline = Timeline(), moments = List<Micros>()
@@ -23,8 +23,12 @@ test "each day has the plain version's row, with or without blocks and a summary
     day = i32(rng.below(500))
     commits = if rng.chance(0.5) { moments.size } else { rng.below(moments.size) }
     end = changes.made_by(Progress { commits, share: rng.below(1 << 16) })
-    found =
-      changes.row_on(7, day, end, moments, () => if stored.answers(day, 0) { stored } else { none })
+    found = changes.row_on(7, day, end, moments, () => if answers(stored, day, 0) {
+      stored
+    } else {
+      none
+    })
+
     expected = timeline.find(day, 10 * commits - 1)
     expect found == expected.map(row => Row { ..row, known_until: rows.still_believed })
   }

@@ -28,11 +28,6 @@ pub data Row {
   known_until: Micros = still_believed,
 }
 
-// Whether this row is what was believed about the day at that moment.
-pub fn Row.answers(self, day: Day, known_at: Micros) -> Bool {
-  @first_day <= day <= @last_day and @known_from <= known_at < @known_until
-}
-
 // A row that's overruled within its own commit never was.
 pub inline fn Row.was_believed(self) -> Bool { @known_from < @known_until }
 

@@ -92,14 +92,19 @@ fn replacements(overlapped: [Row], change: Change, now: Micros) -> List<Row> {
   rows
 }
 
+// Whether a row is what was believed about the day at that moment.
+pub fn answers(row: Row, day: Day, known_at: Micros) -> Bool {
+  row.first_day <= day <= row.last_day and row.known_from <= known_at < row.known_until
+}
+
 // Returns the row that was believed about the day at that moment, if it's one of these.
 pub fn Timeline.find(self, day: Day, known_at: Micros) -> Row? {
   at = @current.partition_point(row => row.last_day < day)
-  if @current.get(at) is some(row) and row.answers(day, known_at) { return row }
+  if @current.get(at) is some(row) and answers(row, day, known_at) { return row }
 
   closed_later = @superseded.partition_point(row => row.known_until <= known_at)
   for row in @superseded[closed_later..] {
-    if row.answers(day, known_at) { return row }
+    if answers(row, day, known_at) { return row }
   }
 
   none

@@ -48,7 +48,7 @@ test "each moment keeps the calendar that it had" (steps: List<Step>) {
   for moment, calendar in calendars {
     for day, count in calendar {
       expect timeline.find(i32(day), moment)?.count == count
-      expect all_rows.count(each => each.answers(i32(day), moment)) == Int(count is not none)
+      expect all_rows.count(each => answers(each, i32(day), moment)) == Int(count is not none)
     }
   }
 }
