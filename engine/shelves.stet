@@ -48,7 +48,7 @@ pub inline fn own_shelf(key: Key) -> Int {
 // Where a migration puts a current row that it has made. A license may have many short periods in
 // later eras, which would only swell the open shelf, so those start out on their own.
 pub inline fn shelf_for_new(row: Row, today: Day) -> Int {
-  is_short = row.last_day - row.first_day < days_per_era
+  is_short = Int(row.last_day) - row.first_day < days_per_era
   if is_short and era_of(row.first_day) > era_of(today) { return own_shelf(key_of(row)) }
   shelf_on(row, today)
 }
