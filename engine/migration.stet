@@ -15,7 +15,7 @@ import ./replay { Replay }
 import ./rewrite { Fanout, Rewriter }
 import ./rows { Day, Micros, Row, dawn_of_time, end_of_time }
 import ./search { Scope }
-import ./shelves { Shelves, open_shelf, shelf_count }
+import ./shelves { Shelves, Stored, open_shelf, shelf_count }
 import ./space { Space }
 
 // Returns the next header, and the pages that are free once that's saved. `sealed` is the moment of
@@ -64,13 +64,8 @@ fn move_rows(
   licenses = pending.sorted_licenses()
   for index, license in licenses {
     // The replay covers all days, since what's left of a split row may be outside the reach.
-    stored = shelves.current_rows(
-      edit cache,
-      saved.current,
-      saved.first_ending,
-      license,
-      pending.reach(license),
-    )
+    stored =
+      Stored.read(edit cache, saved.current, saved.first_ending, license, pending.reach(license))
     pending.replay(edit replay, license, (dawn_of_time, end_of_time), stored.rows)
     current.remove_closed(replay, stored)
     current.add_current(replay, stored.rows.size, today)

@@ -84,7 +84,20 @@ pub fn current_row(edit cache: PageCache, current: Shelves, license: u64, day: D
   first_match(edit cache, current, Window.ever(license, day, day).only_current(), day)
 }
 
-// A license's current rows on some days, and where they are.
+// Returns a license's current rows on some days, in order of date.
+pub fn current_rows(
+  edit cache: PageCache,
+  current: Shelves,
+  license: u64,
+  days: (Day, Day),
+) -> List<Row> fails DriveError | Damaged {
+  var found = List<Row>()
+  collect(edit cache, current, Window.ever(license, days.0, days.1).only_current(), edit found)
+  found.sort_by(row => row.first_day)
+  found
+}
+
+// The same rows and where they are, for a migration that may take them off their shelves.
 pub type Stored {
   pub readonly rows: List<Row>,  // In order of date.
   waiting: Set<Day>,             // The last days of those that aren't on their own shelves.
@@ -97,7 +110,7 @@ pub inline fn Stored.shelf_of(self, key: Key) -> Int {
 // No row that ends before `first_ending` is waiting. That rules out all of the first release's
 // rows, which are read from the open shelf's place, and go to their own shelves before any is
 // closed.
-pub fn current_rows(
+pub fn Stored.read(
   edit cache: PageCache,
   current: Shelves,
   first_ending: Day,

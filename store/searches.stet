@@ -68,8 +68,7 @@ fn Store.stored_rows(edit self, days: (Day, Day), known_at: Micros) -> List<Row>
 // Returns all of a scope's rows, oldest first. It may return some from other moments too.
 fn Store.believed_rows(edit self, scope: Scope) -> List<Row> fails DriveError | Damaged {
   (license, days) = (scope.license, scope.days())
-  stored =
-    shelves.current_rows(edit @cache, @saved.current, @saved.first_ending, license, days).rows
+  stored = shelves.current_rows(edit @cache, @saved.current, license, days)
   var replay = Replay(), found = List<Row>()
   @pending.replay(edit replay, license, days, stored)
   shelves.collect(edit @cache, @saved.history, scope.window(), edit found)

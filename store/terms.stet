@@ -1,5 +1,5 @@
-// The terms in which the store's claims are stated. They share nothing with the code that they
-// judge.
+// The terms in which the store's claims are stated. Some look like copies of the code's own
+// tests. They're kept apart from those, so that one slip can't change both.
 
 part of whenknown
 
