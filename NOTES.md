@@ -23,32 +23,31 @@ None.
 14. A rewording changes no count, and no reason but those of the license, commit and days that it names. It makes no step, and takes none away.
 
 ## Other rules
-- A row holds a numeric license id and a count.
-- A seal on an empty store counts as its first commit, so the 365 days run from it.
-- A period includes both of its dates. Dates have no time zone, and run from the year 0 through 9999.
-- For rule 7, a commit's day is its moment's date in UTC.
+Rows and history
 - A correction is known from its own moment on, so a question about that very moment sees it.
-- A count of zero is an answer, and a withdrawn count isn't.
 - A correction that repeats what's already believed is still recorded, and neighboring rows with the same count aren't joined.
 - When a row is split, the parts that are left over count as known since the correction. The original stays in the trail.
 - A correction that's overruled within its own commit was never believed, and isn't in the trail.
 - History is never deleted.
-- The log also counts as full at 2,048 corrections or 162 licenses for each of its pages, which limits the memory that it takes.
-- A commit reads only the header unless it has to migrate, so it's a question or a migration that reports a damaged leaf. If the header's second copy is damaged or old, it reads the log too.
-- A question reads the header only once a page has failed its checksum. If the store is behind, or its own failed write changed the header, even real damage is only reported after it's opened again.
-- A commit or migration first mends a copy of the header that's damaged. If both are, it reports that and writes nothing.
-- A commit that fails partway also stops the other stores, since it may have been saved.
-- A store that's behind, or whose write has failed, is told to open again before any other refusal, and even for a seal or a migration that has nothing to write.
-- An earlier build's disk has rule 7 in full after its next migration, which reads all of its history once, and so reports any damaged leaf there.
-- When the disk is too full for a migration, questions are still answered, and commits fail once the log is full too.
-- Opening a store writes to the disk if it finds a torn page in the log, or a copy of the header that's damaged or doesn't count just the log's commits or lacks their digest. So the first opening of a disk from an earlier build may write, and from then on that disk has rules 6 and 8.
-- If a crash cuts a commit short, and the header's second copy is damaged before the store is next opened, that may be reported as damage to the log.
-- After a failed write to the log or the header, questions are answered as of the last acknowledged commit, and writes are refused until the store is opened again.
-- A reason that's over 300 bytes refuses its commit even if its correction is overruled, or the commit is too large as well.
-- If a question's moment is unsealed and its two moments are out of order too, it's refused as unsealed. So is an earlier moment that's after the present, with no later one.
-- A step is cut off at the period's ends, as a difference is.
-- A first reason changes the disk's format for good, even if its commit then fails, and so do a first rewording and any migration. On a disk from the first release, that call migrates first.
-- Reasons and rewordings take room in the log, so they may bring migrations sooner.
-- A rewording is only refused as having no such step if nothing else refuses it. A seal and a rewording have no steps, so naming the moment of one is refused in that way.
-- A rewording reads the pages that an explanation of its commit would, so it can report a damaged leaf. It then writes nothing.
 - A rewording to the text that a step already has is still saved.
+
+Refusals
+- A write with several things wrong is refused for the first of these: the store is behind or a write of its own has failed, the moment isn't later, a reason is too long or a rewording's is empty, the commit is too large, the moment is too far ahead, and a rewording has no such step.
+- A reason that's too long refuses its commit even if its correction is overruled.
+- A seal and a rewording have no steps, so a rewording that names the moment of one has no such step.
+- If a question's moment is unsealed and its two moments are out of order too, it's refused as unsealed. So is an earlier moment that's after the present, with no later one.
+
+The log and the disk
+- The log also counts as full at 2,048 corrections or 162 licenses for each of its pages, which limits the memory that it takes. Reasons and rewordings take room in it, so they may bring migrations sooner.
+- When the disk is too full for a migration, questions are still answered, and commits fail once the log is full too.
+- A first reason changes the disk's format for good, even if its commit then fails, and so do a first rewording and any migration. On a disk from the first release, that call migrates first.
+
+Failures and damage
+- After a failed write to the log or the header, questions are answered as of the last acknowledged commit. Until the store is opened again, even a seal or a migration with nothing to write is refused.
+- A commit that fails partway also stops the other stores, since it may have been saved.
+- A commit reads only the header unless it has to migrate, so it doesn't report a damaged leaf. If the header's second copy is damaged or old, it reads the log too.
+- A rewording reads the pages that an explanation of its commit would, so it can report a damaged leaf. It then writes nothing.
+- A question reads the header only once a page has failed its checksum. If the store's own failed write changed the header, even real damage is only reported after it's opened again.
+- A commit or migration first mends a copy of the header that's damaged. If both are, it reports that and writes nothing.
+- Opening a store writes to the disk if it finds a torn page in the log, or a copy of the header that's damaged or doesn't count just the log's commits or lacks their digest. So the first opening of a disk from an earlier build may write.
+- If a crash cuts a commit short, and the header's second copy is damaged before the store is next opened, that may be reported as damage to the log.
